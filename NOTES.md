@@ -1,0 +1,18 @@
+# Notes
+
+## Open questions
+SPEC.md is a brief, so these were decided here. The owner may want them otherwise.
+
+- **Which format?** It names none. The package works on a tree of nodes that a program maps its own format onto, so "reproduces the original document" means the same tree, and not the same bytes.
+- **What is an unknown part's "core data"?** Whatever its dependencies name. A node's content leaves out the ignorable additions and the wrappers in it, known or not, so adding a comment to a paragraph doesn't make a word count stale.
+- **Do the other alternatives survive an edit of the chosen one?** No, even if they declare no dependency, since two readers would then see different documents. If that drops the fallback, readers without the extension can no longer open the document.
+- **What if no alternative suits a reader, and there's no fallback?** The read stops, as it does for an essential addition.
+
+## Rules that must always hold
+1. I'm never shown a document whose chosen content has an essential addition that I don't know. Nothing that I'm not shown stops me from reading.
+2. My view has all the ordinary content that was chosen for me, and no addition that I don't know.
+3. If I change nothing, I get back the document that I opened.
+4. An unknown part is never kept after data that it depends on has changed.
+5. Every part that's dropped is reported, and nothing else is.
+6. An unknown part that my edits didn't affect is kept, just as it was.
+7. My edits are never lost: when I open what I saved, I see what I wrote.
