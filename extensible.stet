@@ -2,3 +2,13 @@
 // unknown parts remain safe to keep after editing.
 
 pub module
+
+import ./inner/tree
+
+pub type Node = tree.Node
+pub type Kind = tree.Kind
+pub type Addition = tree.Addition
+pub type Role = tree.Role
+pub type Dependency = tree.Dependency
+pub type Malformed = tree.Malformed
+pub type Flaw = tree.Flaw

@@ -1,0 +1,103 @@
+// The tree that a document is made of, and what makes one well formed.
+
+// A document is its root node. The id is how a node is recognized after an edit, and how a
+// dependency names it, so no two nodes of a document may share one.
+pub data Node {
+  id: Text,
+  name: Text = "",
+  kind: Kind = :core,
+  fields: Map<Text, Text> = Map(),
+  children: List<Node> = [],
+}
+
+pub type Kind =
+  | core  // Ordinary content, which every reader knows.
+  | addition(Addition)
+  | choice    // Its children are alternatives, best first, and then perhaps a fallback.
+  | fallback  // Its children are for the readers that know none of the choice's alternatives.
+
+// A reader knows an addition if it knows `extension` and all of `also_needs`.
+pub data Addition {
+  extension: Text,
+  role: Role,
+  depends_on: List<Dependency> = [],
+  also_needs: List<Text> = [],
+}
+
+// What a reader that doesn't know an addition does about it.
+pub type Role =
+  | essential    // It stops.
+  | ignorable    // It skips the addition and all that's in it.
+  | wrapper      // It reads the addition's children in its place.
+  | alternative  // It tries the choice's next option. Outside a choice, it stops.
+
+// Some data of the node with the given id. Each also covers that node's existence and its name.
+pub type Dependency =
+  | node(Text)
+  | field(Text, Text)  // The value of the field with this name, or its absence.
+  | children(Text)     // Which children it has, and their order.
+  | content(Text)      // Its fields, and everything below it.
+
+pub data Malformed { id: Text, flaw: Flaw }
+pub type Flaw = root_not_core | id_in_use | not_an_option | misplaced_fallback
+
+Malformed is Shown {
+  fn text(self) -> Text {
+    match @flaw {
+      :root_not_core => "the root, {@id}, isn't a core node"
+      :id_in_use => "two nodes have the id {@id}"
+      :not_an_option => "{@id} is in a choice, but is neither an alternative nor a fallback"
+      :misplaced_fallback => "the fallback {@id} isn't the last option of a choice"
+    }
+  }
+}
+
+pub fn Node.role(self) -> Role? {
+  if @kind is :addition(addition) { addition.role } else { none }
+}
+
+// Whether this is something that a choice can hold.
+pub fn Node.is_option(self) -> Bool { @kind is :fallback or @role() == :alternative }
+
+// Returns this node and all that are below it, in document order.
+pub fn Node.all(self) -> List<read Node> {
+  var nodes = List<read Node>()
+  collect(self, edit nodes)
+  nodes
+}
+
+fn collect(node: read Node, edit nodes: List<read Node>) {
+  from node
+
+  nodes.push(node)
+  for child in node.children { collect(child, edit nodes) }
+}
+
+// A document's nodes, by their ids.
+pub type Index = Map<Str, read Node>
+
+// Indexes a document, and fails if it isn't well formed.
+pub fn index(root: Node) -> Index fails Malformed {
+  if root.kind is not :core { fail Malformed { id: root.id, flaw: :root_not_core } }
+
+  var nodes = Index()
+  for node in root.all() {
+    if nodes.has(node.id) { fail Malformed { id: node.id, flaw: :id_in_use } }
+    check_options(node)
+    nodes[node.id] = node
+  }
+
+  nodes
+}
+
+fn check_options(parent: Node) fails Malformed {
+  is_choice = parent.kind is :choice
+  for at, child in parent.children {
+    if is_choice and not child.is_option() { fail Malformed { id: child.id, flaw: :not_an_option } }
+
+    // A fallback suits every reader, so none would reach the options after it.
+    if child.kind is :fallback and not (is_choice and at == parent.children.size - 1) {
+      fail Malformed { id: child.id, flaw: :misplaced_fallback }
+    }
+  }
+}
