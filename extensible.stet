@@ -4,6 +4,7 @@
 pub module
 
 import ./inner/tree
+import ./inner/view
 
 pub type Node = tree.Node
 pub type Kind = tree.Kind
@@ -12,3 +13,21 @@ pub type Role = tree.Role
 pub type Dependency = tree.Dependency
 pub type Malformed = tree.Malformed
 pub type Flaw = tree.Flaw
+pub type Unsupported = view.Unsupported
+
+// A document that has been opened for one reader.
+pub type Reading {
+  original: Node,
+  known: view.Known,
+
+  // What the reader sees.
+  pub readonly view: Node,
+}
+
+// Opens a document for a reader that knows the given extensions.
+pub fn open(take document: Node, extensions: [Text]) -> Reading fails Malformed | Unsupported {
+  _ = tree.index(document)
+  known = Set.of(extensions)
+  seen = view.of(document, known)
+  Reading { original: document, known, view: seen }
+}

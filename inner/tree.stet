@@ -39,13 +39,14 @@ pub type Dependency =
   | content(Text)      // Its fields, and everything below it.
 
 pub data Malformed { id: Text, flaw: Flaw }
-pub type Flaw = root_not_core | id_in_use | not_an_option | misplaced_fallback
+pub type Flaw = root_not_core | id_in_use | empty_choice | not_an_option | misplaced_fallback
 
 Malformed is Shown {
   fn text(self) -> Text {
     match @flaw {
       :root_not_core => "the root, {@id}, isn't a core node"
       :id_in_use => "two nodes have the id {@id}"
+      :empty_choice => "the choice {@id} has no options"
       :not_an_option => "{@id} is in a choice, but is neither an alternative nor a fallback"
       :misplaced_fallback => "the fallback {@id} isn't the last option of a choice"
     }
@@ -58,6 +59,11 @@ pub fn Node.role(self) -> Role? {
 
 // Whether this is something that a choice can hold.
 pub fn Node.is_option(self) -> Bool { @kind is :fallback or @role() == :alternative }
+
+// Returns a copy of this node that has other children.
+pub fn Node.with_children(self, take children: List<Node>) -> Node {
+  Node { id: @id, name: @name, kind: @kind, fields: @fields, children }
+}
 
 // Returns this node and all that are below it, in document order.
 pub fn Node.all(self) -> List<read Node> {
@@ -92,6 +98,10 @@ pub fn index(root: Node) -> Index fails Malformed {
 
 fn check_options(parent: Node) fails Malformed {
   is_choice = parent.kind is :choice
+  if is_choice and parent.children.is_empty() {
+    fail Malformed { id: parent.id, flaw: :empty_choice }
+  }
+
   for at, child in parent.children {
     if is_choice and not child.is_option() { fail Malformed { id: child.id, flaw: :not_an_option } }
 

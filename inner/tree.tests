@@ -15,6 +15,10 @@ test "an id can't be used twice, even inside an addition" {
   expect index(document) fails Malformed { id: "a", flaw: :id_in_use }
 }
 
+test "a choice needs an option" {
+  expect index(core("doc", [choice("c", [])])) fails Malformed { id: "c", flaw: :empty_choice }
+}
+
 test "a choice holds only options" {
   document = core("doc", [choice("c", [each(core("a"), added(:essential, "a"), choice("a", []))])])
   expect index(document) fails Malformed { id: "a", flaw: :not_an_option }

@@ -1,0 +1,73 @@
+// Decides what a reader sees of a document.
+
+import ./tree { Addition, Node }
+
+// The extensions that a reader knows.
+pub type Known = Set<Text>
+
+// The reader can't do without the node with this id, which is an addition or a choice. `missing`
+// has the extensions that it lacks for the addition, or for any of the choice's alternatives.
+pub data Unsupported { id: Text, missing: List<Text> }
+
+Unsupported is Shown {
+  fn text(self) -> Text {
+    "{@id} can't be read without an extension that isn't known: {@missing.join(", ")}"
+  }
+}
+
+pub type Treatment = show | unwrap | choose(Size) | hide | stop
+
+// What happens to a node that the reader gets to.
+pub fn treatment(node: Node, known: Known) -> Treatment {
+  match node.kind {
+    :core => :show
+    :fallback => :unwrap
+    :choice => {
+      at = node.children.find_where(option => suits(option, known)) else return :stop
+      :choose(at)
+    }
+    :addition(addition) if is_known(addition, known) => :show
+    :addition(addition) => match addition.role {
+      :essential | :alternative => :stop
+      :ignorable => :hide
+      :wrapper => :unwrap
+    }
+  }
+}
+
+fn is_known(addition: Addition, known: Known) -> Bool {
+  known.has(addition.extension) and addition.also_needs.all(extension => known.has(extension))
+}
+
+fn suits(option: Node, known: Known) -> Bool {
+  if option.kind is :addition(addition) { is_known(addition, known) } else { true }
+}
+
+// Returns what the reader sees of a core node.
+pub fn of(node: Node, known: Known) -> Node fails Unsupported {
+  var children = List<Node>()
+  for child in node.children { add_shown(child, known, edit children) }
+  node.with_children(children)
+}
+
+fn add_shown(node: Node, known: Known, edit shown: List<Node>) fails Unsupported {
+  match treatment(node, known) {
+    :show => shown.push(of(node, known))
+    :unwrap => for child in node.children { add_shown(child, known, edit shown) }
+    :choose(at) => add_shown(node.children[at], known, edit shown)
+    :hide => {}
+    :stop => fail Unsupported { id: node.id, missing: missing(node, known).keys() }
+  }
+}
+
+fn missing(node: Node, known: Known) -> Set<Text> {
+  var needed = Set<Text>()
+  if node.kind is :addition(addition) {
+    needed.add(addition.extension)
+    needed.extend(addition.also_needs)
+  } else {
+    for option in node.children { needed.add_all(missing(option, known)) }
+  }
+
+  needed.difference(known)
+}
