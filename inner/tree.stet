@@ -32,11 +32,20 @@ pub type Role =
   | alternative  // It tries the choice's next option. Outside a choice, it stops.
 
 // Some data of the node with the given id. Each also covers that node's existence and its name.
+// `children` and `content` are about core data, so below that node they skip ignorable additions
+// and look through wrappers. To depend on one of those, name it.
 pub type Dependency =
   | node(Text)
   | field(Text, Text)  // The value of the field with this name, or its absence.
   | children(Text)     // Which children it has, and their order.
   | content(Text)      // Its fields, and everything below it.
+
+// The id of the node that this dependency is on.
+pub fn Dependency.target(self) -> Str {
+  match self {
+    :node(id) | :field(id, _) | :children(id) | :content(id) => id
+  }
+}
 
 pub data Malformed { id: Text, flaw: Flaw }
 pub type Flaw = root_not_core | id_in_use | empty_choice | not_an_option | misplaced_fallback
