@@ -26,7 +26,7 @@ pub type Reading {
 
 // Opens a document for a reader that knows the given extensions.
 pub fn open(take document: Node, extensions: [Text]) -> Reading fails Malformed | Unsupported {
-  _ = tree.index(document)
+  tree.check(document)
   known = Set.of(extensions)
   seen = view.of(document, known)
   Reading { original: document, known, view: seen }

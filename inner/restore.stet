@@ -45,8 +45,7 @@ type Plan {
 
 // The edited view has to be well formed, and not use the id of a node that the reader didn't see.
 pub fn put_back(root: Node, known: Known, edited: Node) -> Restored {
-  original = Map.of(root.all(), node => (node.id[..], node))
-  var plan = Plan { original }
+  var plan = Plan { original: tree.index(root) }
   for number, parent in edited.all() { plan.note_places(parent, number) }
   _ = plan.survey(root, known)
   Restored { document: plan.rebuild(edited), broken: plan.broken }

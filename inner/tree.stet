@@ -91,18 +91,18 @@ fn collect(node: read Node, edit nodes: List<read Node>) {
 // A document's nodes, by their ids.
 pub type Index = Map<Str, read Node>
 
-// Indexes a document, and fails if it isn't well formed.
-pub fn index(root: Node) -> Index fails Malformed {
+pub fn index(root: Node) -> Index { Map.of(root.all(), node => (node.id[..], node)) }
+
+// Fails if a document isn't well formed.
+pub fn check(root: Node) fails Malformed {
   if root.kind is not :core { fail Malformed { id: root.id, flaw: :root_not_core } }
 
-  var nodes = Index()
+  var ids = Set<Str>()
   for node in root.all() {
-    if nodes.has(node.id) { fail Malformed { id: node.id, flaw: :id_in_use } }
+    if ids.has(node.id) { fail Malformed { id: node.id, flaw: :id_in_use } }
+    ids.add(node.id)
     check_options(node)
-    nodes[node.id] = node
   }
-
-  nodes
 }
 
 fn check_options(parent: Node) fails Malformed {

@@ -3,29 +3,30 @@ import ./samples { added, choice, core, fallback }
 test "every node is indexed, in document order" {
   options = choice("c", [added(:alternative, "x"), fallback("f", [core("b")])])
   document = core("doc", [core("a"), options])
+  check(document)
   expect index(document).keys() == ["doc", "a", "c", "x", "f", "b"]
 }
 
 test "the root has to be a core node" {
-  expect index(added(:wrapper, "w")) fails Malformed { id: "w", flaw: :root_not_core }
+  expect check(added(:wrapper, "w")) fails Malformed { id: "w", flaw: :root_not_core }
 }
 
 test "an id can't be used twice, even inside an addition" {
   document = core("doc", [core("a"), added(:ignorable, "x", [core("a")])])
-  expect index(document) fails Malformed { id: "a", flaw: :id_in_use }
+  expect check(document) fails Malformed { id: "a", flaw: :id_in_use }
 }
 
 test "a choice needs an option" {
-  expect index(core("doc", [choice("c", [])])) fails Malformed { id: "c", flaw: :empty_choice }
+  expect check(core("doc", [choice("c", [])])) fails Malformed { id: "c", flaw: :empty_choice }
 }
 
 test "a choice holds only options" {
   document = core("doc", [choice("c", [each(core("a"), added(:essential, "a"), choice("a", []))])])
-  expect index(document) fails Malformed { id: "a", flaw: :not_an_option }
+  expect check(document) fails Malformed { id: "a", flaw: :not_an_option }
 }
 
 test "a fallback comes last in a choice, and nowhere else" {
   early = choice("c", [fallback("f", []), added(:alternative, "x")])
   document = core("doc", [each(early, fallback("f", []))])
-  expect index(document) fails Malformed { id: "f", flaw: :misplaced_fallback }
+  expect check(document) fails Malformed { id: "f", flaw: :misplaced_fallback }
 }
