@@ -1,0 +1,55 @@
+// Drops the parts whose data has changed.
+
+import ./changes
+import ./parts { Part }
+import ./tree { Dependency, Index, Node }
+
+pub data Pruned {
+  document: Node,
+
+  // The parts that were dropped, by their ids, each with a dependency that had changed.
+  causes: Map<Text, Dependency>,
+}
+
+// Dropping one part can change the data of another, so this repeats until none is stale.
+pub fn prune(take document: Node, original: Node, unseen: [Part]) -> Pruned {
+  before = tree.index(original)
+  frames = Set.of(unseen.filter(part => part.is_frame).map(part => part.id))
+  var causes = Map<Text, Dependency>()
+  loop {
+    stale = find_stale(unseen, before, tree.index(document))
+    if stale.is_empty() { return Pruned { document, causes } }
+    remove_below(edit document, stale, frames)
+    for id, cause in stale { causes[id] = cause }
+  }
+}
+
+fn find_stale(unseen: [Part], before: Index, after: Index) -> Map<Text, Dependency> {
+  // Many parts may depend on the same large piece of content, which is only compared once.
+  declared = Set.of(unseen.flat_map(part => part.depends_on))
+  changed = declared.filter(dependency => changes.has_changed(dependency, before, after))
+
+  var stale = Map<Text, Dependency>()
+  for part in unseen {
+    if not after.has(part.id) { continue }
+    if part.depends_on.first_where(dependency => changed.has(dependency)) is some(cause) {
+      stale[part.id] = cause
+    }
+  }
+
+  stale
+}
+
+fn remove_below(edit node: Node, stale: Map<Text, Dependency>, frames: Set<Text>) {
+  for edit child in node.children { remove_below(edit child, stale, frames) }
+  if not node.children.any(child => stale.has(child.id)) { return }
+
+  children = replace(edit node.children, [])
+  for child in take children {
+    if not stale.has(child.id) {
+      node.children.push(child)
+    } else if frames.has(child.id) {
+      node.children.append(take child.children)
+    }
+  }
+}
