@@ -5,6 +5,7 @@ pub module
 
 import ./inner/tree
 import ./inner/view
+import ./inner/writing
 
 pub type Node = tree.Node
 pub type Kind = tree.Kind
@@ -14,11 +15,14 @@ pub type Dependency = tree.Dependency
 pub type Malformed = tree.Malformed
 pub type Flaw = tree.Flaw
 pub type Unsupported = view.Unsupported
+pub type Dropped = writing.Dropped
+pub type Reason = writing.Reason
 
 // A document that has been opened for one reader.
 pub type Reading {
   original: Node,
   known: view.Known,
+  ids: Set<Text>,
 
   // What the reader sees.
   pub readonly view: Node,
@@ -29,5 +33,38 @@ pub fn open(take document: Node, extensions: [Text]) -> Reading fails Malformed 
   tree.check(document)
   known = Set.of(extensions)
   seen = view.of(document, known)
-  Reading { original: document, known, view: seen }
+  ids = Set.of(document.all().map(node => node.id))
+  Reading { original: document, known, ids, view: seen }
+}
+
+// Whether the document has a node with this id, even one that the reader doesn't see. A new node
+// needs an id that it doesn't have.
+pub fn Reading.has_id(self, id: Str) -> Bool { @ids.has(id) }
+
+// The whole document after an edit. If any part was dropped, it comes with the list of them, in
+// their original order.
+pub type Written = lossless(Node) | lossy(Node, List<Dropped>)
+
+// Takes an edited copy of the view, puts back what the reader didn't see, and drops what's stale.
+// The Reading isn't changed, so a later call can bring back a part whose edit has been undone.
+pub fn Reading.write_back(self, edited: Node) -> Written fails Malformed {
+  if edited == @view { return :lossless(@original) }
+
+  @check_edit(edited)
+  writing.Outcome { document, dropped } = writing.merge(@original, @known, edited)
+  if dropped.is_empty() { :lossless(document) } else { :lossy(document, dropped) }
+}
+
+fn Reading.check_edit(self, edited: Node) fails Malformed {
+  tree.check(edited)
+  shown = tree.index(@view)
+  for node in edited.all() {
+    if not @has_id(node.id) { continue }
+    was = shown.get(node.id) else fail Malformed { id: node.id, flaw: :id_in_use }
+
+    // What goes back in and around a node may not be allowed there once it has another role.
+    if node.role() != was.role() or node.kind is :choice | :fallback {
+      fail Malformed { id: node.id, flaw: :role_changed }
+    }
+  }
 }

@@ -1,8 +1,106 @@
-import ./inner/samples { added, core, outline }
+import ./inner/samples { added, choice, core, fallback, outline }
 
 test "a document is checked, and then viewed" {
   document = core("doc", [core("a"), added(:ignorable, "x"), added(:essential, "y")])
   expect outline(open(document, ["y"]).view) == "doc(a y)"
   expect open(document, ["x"]) fails Unsupported { id: "y", missing: ["y"] }
   expect open(core("a", [core("a")]), []) fails Malformed { id: "a", flaw: :id_in_use }
+}
+
+fn report() -> Node {
+  core("doc", [
+    core("title"),
+    added(:ignorable, "count", on: [:content("body")]),
+    core("body", [
+      added(:wrapper, "lock", [core("p1"), core("p2")], on: [:content("lock")]),
+      choice("figure", [added(:alternative, "chart"), fallback("plain", [core("picture")])]),
+      added(:ignorable, "comment", [core("reply")], on: [:node("p1")]),
+    ]),
+  ])
+}
+
+// Returns an outline of the document, and then a line for each part that was dropped.
+fn summary(written: Written) -> List<Text> {
+  match written {
+    :lossless(document) => [outline(document)]
+    :lossy(document, dropped) => [outline(document)] + dropped.map(each => "{each}")
+  }
+}
+
+test "without edits, the original comes back" {
+  reading = open(report(), each([], ["chart"], ["count", "lock", "chart", "comment"]))
+  expect reading.write_back(reading.view) == :lossless(report())
+}
+
+test "an edit that nothing depends on loses nothing" {
+  reading = open(report(), [])
+  var edited = copy reading.view, expected = report()
+  edited.children[0].fields["text"] = "Sales"
+  expected.children[0].fields["text"] = "Sales"
+  expect reading.write_back(edited) == :lossless(expected)
+}
+
+test "an edit drops what depends on it, and undoing the edit brings that back" {
+  reading = open(report(), [])
+  var edited = copy reading.view
+  edited.children[1].children[0].fields["text"] = "Hello"
+  expect summary(reading.write_back(edited)) == [
+    "doc(title body(p1 p2 figure(chart plain(picture)) comment(reply)))",
+    "count was dropped, because the content of body has changed",
+    "lock was dropped, because the content of lock has changed",
+  ]
+
+  edited.children[1].children[0].fields.clear()
+  edited.fields["author"] = "Ann"
+  expect reading.write_back(edited) is :lossless(_)
+}
+
+test "editing the fallback drops the alternative" {
+  reading = open(report(), ["count"])
+  var edited = copy reading.view
+  edited.children[2].children[2].fields["source"] = "new.png"
+  expect summary(reading.write_back(edited)) == [
+    "doc(title count body(lock(p1 p2) figure(plain(picture)) comment(reply)))",
+    "chart was dropped, because the content of plain has changed",
+  ]
+}
+
+test "editing an alternative drops the fallback, so a plain reader isn't shown the old one" {
+  reading = open(report(), ["count", "chart"])
+  var edited = copy reading.view
+  edited.children[2].children[2].fields["style"] = "pie"
+  :lossy(document, dropped) = reading.write_back(edited) else panic("the fallback was kept")
+  expect dropped
+    == [Dropped { part: fallback("plain", [core("picture")]), reason: :changed(:content("chart")) }]
+  expect open(document, []) fails Unsupported { id: "figure", missing: ["chart"] }
+}
+
+test "removing a node reports every part that was in it" {
+  expect summary(open(report(), []).write_back(core("doc", [core("title")]))) == [
+    "doc(title)",
+    "count was dropped, because the content of body has changed",
+    "lock was dropped, because its content was removed",
+    "figure was dropped, because its content was removed",
+    "chart was dropped, because what held it was removed",
+    "plain was dropped, because its content was removed",
+    "comment was dropped, because what held it was removed",
+  ]
+}
+
+test "a new node can't take the id of one that the reader doesn't see" {
+  reading = open(report(), [])
+  id = each("count", "reply", "lock", "figure", "chart", "plain")
+  expect reading.has_id(id) and not reading.has_id("new")
+  expect reading.write_back(core("doc", [core(id)])) fails Malformed { flaw: :id_in_use, .. }
+}
+
+test "an edited view has to be well formed, and its nodes keep their roles" {
+  reading = open(report(), ["chart"])
+  expect reading.write_back(core("doc", [core("a"), core("a")])) fails Malformed {
+    id: "a",
+    flaw: :id_in_use,
+  }
+
+  changed = each(core("chart"), added(:ignorable, "p1"), choice("p1", [fallback("f", [])]))
+  expect reading.write_back(core("doc", [changed])) fails Malformed { flaw: :role_changed, .. }
 }

@@ -47,8 +47,26 @@ pub fn Dependency.target(self) -> Str {
   }
 }
 
+Dependency is Shown {
+  fn text(self) -> Text {
+    match self {
+      :node(id) => "the node {id}"
+      :field(id, name) => "the field {name} of {id}"
+      :children(id) => "the list of children of {id}"
+      :content(id) => "the content of {id}"
+    }
+  }
+}
+
 pub data Malformed { id: Text, flaw: Flaw }
-pub type Flaw = root_not_core | id_in_use | empty_choice | not_an_option | misplaced_fallback
+
+pub type Flaw =
+  | root_not_core
+  | id_in_use
+  | empty_choice
+  | not_an_option
+  | misplaced_fallback
+  | role_changed
 
 Malformed is Shown {
   fn text(self) -> Text {
@@ -58,6 +76,7 @@ Malformed is Shown {
       :empty_choice => "the choice {@id} has no options"
       :not_an_option => "{@id} is in a choice, but is neither an alternative nor a fallback"
       :misplaced_fallback => "the fallback {@id} isn't the last option of a choice"
+      :role_changed => "{@id} has another role than it had, so it needs a new id"
     }
   }
 }

@@ -1,0 +1,60 @@
+// Turns an edited view back into a whole document, and accounts for what was dropped.
+
+import ./parts { Part }
+import ./restore { Restored }
+import ./stale { Pruned }
+import ./tree { Dependency, Node }
+import ./view { Known }
+
+// `part` is as it was in the original. A wrapper, a choice or a chosen fallback comes without its
+// children, since each of those was either shown to the reader or is a part of its own.
+pub data Dropped { part: Node, reason: Reason }
+
+pub type Reason =
+  | changed(Dependency)
+  | parent_removed   // The node that held it is gone.
+  | content_removed  // The reader removed all that it held.
+  | content_split    // What it held is no longer side by side, or has been put in a new choice.
+
+Dropped is Shown {
+  fn text(self) -> Text {
+    why = match @reason {
+      :changed(dependency) => "{dependency} has changed"
+      :parent_removed => "what held it was removed"
+      :content_removed => "its content was removed"
+      :content_split => "its content was split up"
+    }
+
+    "{@part.id} was dropped, because {why}"
+  }
+}
+
+pub data Outcome { document: Node, dropped: List<Dropped> }
+
+pub fn merge(original: Node, known: Known, edited: Node) -> Outcome {
+  unseen = parts.unseen(original, known)
+  Restored { document: restored, broken } = restore.put_back(original, known, edited)
+  Pruned { document, causes } = stale.prune(restored, original, unseen)
+
+  // The report comes from what's missing at the end, so no step can drop a part without saying so.
+  before = tree.index(original)
+  after = tree.index(document)
+  var dropped = List<Dropped>()
+  for part in unseen {
+    if after.has(part.id) { continue }
+    reason: Reason = match (causes.get(part.id), broken.get(part.id)) {
+      (some(cause), _) => :changed(cause)
+      (none, some(:content_removed)) => :content_removed
+      (none, some(:content_split)) => :content_split
+      (none, none) => :parent_removed
+    }
+
+    node = before[part.id]
+    dropped.push(Dropped {
+      part: if part.is_frame { node.with_children([]) } else { node },
+      reason,
+    })
+  }
+
+  Outcome { document, dropped }
+}
