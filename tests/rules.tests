@@ -1,0 +1,152 @@
+// Tries the rules in NOTES.md on random documents, readers and edits.
+
+import extensible { Dropped, Node, Unsupported }
+import ./generated { Maker }
+import ./model { datum, find, ids, nodes }
+import /inner/writing
+
+test "the view is the model's, and the read stops just when the model's does" (seed: u64) {
+  var maker = Maker.new(seed)
+  document = maker.document()
+  known = maker.known()
+  if model.seen(document, known) is some(expected) {
+    expect [extensible.open(document, known).view] == expected
+  } else {
+    expect extensible.open(document, known) fails Unsupported { .. }
+  }
+}
+
+// write_back doesn't merge an unedited view, so this calls the merge itself.
+test "merging an unedited view gives the original" (seed: u64) {
+  var maker = Maker.new(seed)
+  document = maker.document()
+  known = maker.known()
+  some([view]) = model.seen(document, known) else return
+  outcome = writing.merge(document, Set.of(known), view)
+  expect outcome.document == document and outcome.dropped.is_empty()
+}
+
+data Session {
+  original: Node,
+  known: List<Text>,
+  view: Node,
+  edited: Node,
+  saved: Node,
+  dropped: List<Dropped>,
+}
+
+fn session(seed: u64) -> Session? {
+  var maker = Maker.new(seed)
+  original = maker.document()
+  known = maker.known()
+  reading = extensible.open(original, known) catch Unsupported(_) { return none }
+  var edited = copy reading.view
+  for _ in 0..=maker.below(4) { maker.change(edit edited) }
+
+  (saved, dropped) = match reading.write_back(edited) {
+    :lossless(saved) => (saved, List<Dropped>())
+    :lossy(saved, dropped) => (saved, dropped)
+  }
+
+  Session { original, known, view: reading.view, edited, saved, dropped }
+}
+
+fn Session.unseen(self) -> List<Node> {
+  shown = ids(@view)
+  nodes(@original).filter(node => not shown.has(node.id))
+}
+
+// The ids of the nodes that a part gave to the view, and that the edit has left somewhere.
+fn Session.content_left(self, id: Str) -> List<Text> {
+  part = find(@original, id) else panic("a part comes from the original")
+  given = (model.seen(part, @known) else []).map(node => node.id)
+  given.filter(each => ids(@view).has(each) and ids(@edited).has(each))
+}
+
+fn Session.expect_edits_kept(self) { expect model.seen(@saved, @known) == some([@edited]) }
+
+fn Session.expect_nothing_stale(self) {
+  kept = ids(@saved)
+  for node in @unseen() {
+    if not kept.has(node.id) { continue }
+    for dependency in model.dependencies(@original, node, @known) {
+      expect datum(@saved, dependency) == datum(@original, dependency)
+    }
+  }
+}
+
+fn Session.expect_all_accounted_for(self) {
+  reported = @dropped.flat_map(each => ids(each.part))
+  expected = ids(@edited) + @unseen().map(node => node.id)
+  expect (ids(@saved) + reported).sorted() == expected.sorted()
+}
+
+fn Session.expect_kept_parts_intact(self) {
+  for node in @unseen() {
+    now = find(@saved, node.id) else continue
+    expect Node { ..now, children: [] } == Node { ..node, children: [] }
+
+    // What was around some content is still around all that's left of it, and no other old content.
+    held = (model.seen(now, @known) else []).map(each => each.id).filter(id => ids(@view).has(id))
+    expect held.sorted() == @content_left(node.id).sorted()
+    if node.role() == :ignorable or node.role() == :alternative { expect now == node }
+  }
+}
+
+fn Session.expect_true_reasons(self) {
+  for Dropped { part, reason } in @dropped {
+    left = @content_left(part.id)
+    match reason {
+      :changed(dependency) => {
+        expect nodes(part).any(node => model.dependencies(@original, node, @known).has(dependency))
+        expect datum(@saved, dependency) != datum(@original, dependency)
+      }
+      :parent_removed => expect @has_lost_holder(part.id)
+      :content_removed => expect left.is_empty()
+      :content_split => expect not left.is_empty() and not @are_side_by_side(left)
+    }
+  }
+}
+
+// Whether a part's choice is gone, or else the nearest node around it that the reader saw.
+fn Session.has_lost_holder(self, id: Str) -> Bool {
+  holder = model.parent(@original, id) else return false
+  if ids(@view).has(holder.id) { return not ids(@saved).has(holder.id) }
+  if ids(@saved).has(holder.id) { return false }
+  holder.kind is :choice or @has_lost_holder(holder.id)
+}
+
+fn Session.are_side_by_side(self, content: [Text]) -> Bool {
+  nodes(@edited).any(parent => {
+    row = parent.children.map(child => child.id).filter(id => ids(@view).has(id))
+    first = row.find_where(id => content.has(id)) else return false
+    row[first..].first_items(content.size).sorted() == content.sorted()
+  })
+}
+
+fn Session.expect_rules(self) {
+  @expect_edits_kept()
+  @expect_nothing_stale()
+  @expect_all_accounted_for()
+  @expect_kept_parts_intact()
+  @expect_true_reasons()
+  _ = extensible.open(@saved, @known)
+}
+
+test "a write keeps every rule" (seed: u64) {
+  if session(seed) is some(written) { written.expect_rules() }
+}
+
+test "the rules hold in sessions that drop parts for every reason" {
+  set_time_limit(120s)
+  var reasons = Map<Text, Int>()
+  for seed in 0..1500 {
+    written = session(u64(seed)) else continue
+    written.expect_rules()
+    for each in written.dropped {
+      reasons.increment(if each.reason is :changed(_) { "changed" } else { "{each.reason}" })
+    }
+  }
+
+  expect reasons.size == 4 and reasons.all((_, count) => count >= 20)
+}
