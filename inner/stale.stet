@@ -1,5 +1,6 @@
 // Drops the parts whose data has changed.
 
+import ./cascade
 import ./changes
 import ./parts { Part }
 import ./tree { Dependency, Index, Node }
@@ -11,14 +12,19 @@ pub data Pruned {
   causes: Map<Text, Dependency>,
 }
 
-// Dropping one part can change the data of another, so this repeats until none is stale.
+// Dropping one part can change the data of another, so this repeats until none is stale. The
+// cascade foresees those changes, and the second pass should find nothing, but safety doesn't rest
+// on that.
 pub fn prune(take document: Node, original: Node, unseen: [Part]) -> Pruned {
   before = tree.index(original)
   frames = Set.of(unseen.filter(part => part.is_frame).map(part => part.id))
   var causes = Map<Text, Dependency>()
   loop {
-    stale = find_stale(unseen, before, tree.index(document))
-    if stale.is_empty() { return Pruned { document, causes } }
+    after = tree.index(document)
+    found = find_stale(unseen, before, after)
+    if found.is_empty() { return Pruned { document, causes } }
+
+    stale = cascade.extended(found, unseen, after)
     remove_below(edit document, stale, frames)
     for id, cause in stale { causes[id] = cause }
   }

@@ -1,0 +1,79 @@
+// Works out which other parts become stale when some are dropped. Comparing the documents again
+// would find those too, but only one link at a time, so a long chain would take quadratic time.
+
+import ./parts { Part }
+import ./tree { Dependency, Index, Node }
+
+type Cascade {
+  // The parts that are still waiting on each dependency, by their positions in the list of parts.
+  dependents: Map<Dependency, List<Size>> = Map(),
+  by_target: Map<Text, List<Dependency>> = Map(),
+  parents: Map<Text, Text> = Map(),
+
+  // The nodes whose content has already been found to change.
+  altered: Set<Text> = Set(),
+  pending: List<Dependency> = [],
+}
+
+// Returns `stale`, along with the parts of the document that dropping those would make stale.
+pub fn extended(
+  take stale: Map<Text, Dependency>,
+  unseen: [Part],
+  document: Index,
+) -> Map<Text, Dependency> {
+  var cascade = Cascade.new(unseen, document)
+  for part in unseen {
+    if stale.has(part.id) { cascade.drop(part, document) }
+  }
+
+  while cascade.pending.pop() is some(dependency) {
+    dependents = cascade.dependents.swap_remove(dependency) else continue
+    for at in dependents {
+      part = unseen[at]
+      if stale.has(part.id) { continue }
+      stale[part.id] = dependency
+      cascade.drop(part, document)
+    }
+  }
+
+  stale
+}
+
+fn Cascade.new(unseen: [Part], document: Index) -> Cascade {
+  var cascade = Cascade {}
+  for at, part in unseen {
+    if not document.has(part.id) { continue }
+    for dependency in part.depends_on {
+      cascade.dependents.get_or_insert(dependency, []).push(at)
+      cascade.by_target.get_or_insert(dependency.target(), []).push(dependency)
+    }
+  }
+
+  for id, node in document {
+    for child in node.children { cascade.parents[child.id] = id }
+  }
+
+  cascade
+}
+
+// Notes the data that changes when this part is dropped.
+fn Cascade.drop(edit self, part: Part, document: Index) {
+  node = document[part.id]
+  if part.is_frame { return @remove(node.id) }
+  for inner in node.all() { @remove(inner.id) }
+
+  // An option is the only kind of part that's core data of the nodes around it.
+  if not node.is_option() { return }
+  var id = @parents[node.id]
+  @pending.push(:children(id))
+  while not @altered.has(id) {
+    @altered.add(id)
+    @pending.push(:content(id))
+    if document[id].role() == :ignorable { return }
+    id = @parents.get(id) else return
+  }
+}
+
+fn Cascade.remove(edit self, id: Str) {
+  if @by_target.swap_remove(id) is some(dependencies) { @pending.append(dependencies) }
+}
