@@ -107,6 +107,20 @@ fn collect(node: read Node, edit nodes: List<read Node>) {
   for child in node.children { collect(child, edit nodes) }
 }
 
+// Calls `change` on the node with this id, at or below this one. Returns false if there's none.
+pub fn Node.change(edit self, id: Str, change: fn(edit Node)) -> Bool {
+  if @id == id {
+    change(edit self)
+    return true
+  }
+
+  for edit child in @children {
+    if child.change(id, change) { return true }
+  }
+
+  false
+}
+
 // A document's nodes, by their ids.
 pub type Index = Map<Str, read Node>
 

@@ -30,3 +30,10 @@ test "a fallback comes last in a choice, and nowhere else" {
   document = core("doc", [each(early, fallback("f", []))])
   expect check(document) fails Malformed { id: "f", flaw: :misplaced_fallback }
 }
+
+test "a node is changed by its id" {
+  var document = core("doc", [core("a"), core("b", [core("c")])])
+  expect document.change("c", (edit node) => node.children.push(core("d")))
+  expect not document.change("missing", (edit node) => node.children.clear())
+  expect document == core("doc", [core("a"), core("b", [core("c", [core("d")])])])
+}
