@@ -30,6 +30,15 @@ pub type Reading {
 
 // Opens a document for a reader that knows the given extensions.
 pub fn open(take document: Node, extensions: [Text]) -> Reading fails Malformed | Unsupported {
+  claim if view.is_blocked(old document, Set.of(extensions)) { fails }
+  claim if tree.check(old document) succeeds
+      and not view.is_blocked(old document, Set.of(extensions)) {
+    succeeds
+  }
+
+  claim if succeeds { view.is_all_known(result.view, Set.of(extensions)) }
+  claim if succeeds { identical(result.original, old document) }
+
   tree.check(document)
   known = Set.of(extensions)
   seen = view.of(document, known)
@@ -48,7 +57,11 @@ pub type Written = lossless(Node) | lossy(Node, List<Dropped>)
 // Takes an edited copy of the view, puts back what the reader didn't see, and drops what's stale.
 // The Reading isn't changed, so a later call can bring back a part whose edit has been undone.
 pub fn Reading.write_back(self, edited: Node) -> Written fails Malformed {
-  if edited == @view { return :lossless(@original) }
+  claim if identical(edited, @view) {
+    succeeds and result is :lossless(document) and identical(document, @original)
+  }
+
+  if tree.are_equal(edited, @view) { return :lossless(@original) }
 
   @check_edit(edited)
   writing.Outcome { document, dropped } = writing.merge(@original, @known, edited)

@@ -26,6 +26,7 @@ fn same_content(a: Node, b: Node) -> Bool {
   theirs = core_children(b)
   if ours.size != theirs.size { return false }
   for at, child in ours {
+    // allow(may-not-terminate): each call is on nodes that are below these.
     if not same_content(child, theirs[at]) { return false }
   }
 

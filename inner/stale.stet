@@ -47,6 +47,7 @@ fn find_stale(unseen: [Part], before: Index, after: Index) -> Map<Text, Dependen
 }
 
 fn remove_below(edit node: Node, stale: Map<Text, Dependency>, frames: Set<Text>) {
+  // allow(may-not-terminate): each call is on a child of this node.
   for edit child in node.children { remove_below(edit child, stale, frames) }
   if not node.children.any(child => stale.has(child.id)) { return }
 

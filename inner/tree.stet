@@ -115,6 +115,7 @@ pub fn Node.change(edit self, id: Str, change: fn(edit Node)) -> Bool {
   }
 
   for edit child in @children {
+    // allow(may-not-terminate): each call is on a child of this node.
     if child.change(id, change) { return true }
   }
 
@@ -152,4 +153,19 @@ fn check_options(parent: Node) fails Malformed {
       fail Malformed { id: child.id, flaw: :misplaced_fallback }
     }
   }
+}
+
+// This is `==`, written out because the prover can't follow the built-in one through a tree of
+// Maps.
+pub fn are_equal(a: Node, b: Node) -> Bool {
+  claim if identical(a, b) { result }
+  tested claim result == (a == b)
+
+  if a.id != b.id or a.name != b.name or a.kind != b.kind or a.fields != b.fields { return false }
+  if a.children.size != b.children.size { return false }
+  for at, child in a.children {
+    if not are_equal(child, b.children[at]) { return false }
+  }
+
+  true
 }

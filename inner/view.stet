@@ -1,6 +1,6 @@
 // Decides what a reader sees of a document.
 
-import ./tree { Addition, Node }
+import ./tree { Addition, Node, Role }
 
 // The extensions that a reader knows.
 pub type Known = Set<Text>
@@ -45,12 +45,22 @@ fn suits(option: Node, known: Known) -> Bool {
 
 // Returns what the reader sees of a core node.
 pub fn of(node: Node, known: Known) -> Node fails Unsupported {
+  claim fails == any child in node.children { is_blocked(child, known) }
+  claim if succeeds {
+    result.kind == node.kind and every child in result.children { is_all_known(child, known) }
+  }
+
   var children = List<Node>()
   for child in node.children { add_shown(child, known, edit children) }
   node.with_children(children)
 }
 
 fn add_shown(node: Node, known: Known, edit shown: List<Node>) fails Unsupported {
+  claim fails == is_blocked(node, known)
+  claim if every each in old shown { is_all_known(each, known) } {
+    every each in shown { is_all_known(each, known) }
+  }
+
   match treatment(node, known) {
     :show => shown.push(of(node, known))
     :unwrap => for child in node.children { add_shown(child, known, edit shown) }
@@ -70,4 +80,35 @@ fn missing(node: Node, known: Known) -> Set<Text> {
   }
 
   needed.difference(known)
+}
+
+// The claims are written in terms of these definitions, which share nothing with the code above.
+
+pub spec fn is_unknown(node: Node, known: Known) -> Bool {
+  node.kind is :addition(addition)
+    and (not known.has(addition.extension)
+      or any name in addition.also_needs { not known.has(name) })
+}
+
+pub spec fn has_role(node: Node, role: Role) -> Bool {
+  node.kind is :addition(addition) and addition.role == role
+}
+
+// Whether the content that's chosen from this node has something that the reader can't do without.
+pub spec fn is_blocked(node: Node, known: Known) -> Bool {
+  if node.kind is :choice {
+    at = node.children.find_where(option => not is_unknown(option, known)) else return true
+    is_blocked(node.children[at], known)
+  } else if is_unknown(node, known) and not has_role(node, :wrapper) {
+    not has_role(node, :ignorable)
+  } else {
+    any child in node.children { is_blocked(child, known) }
+  }
+}
+
+// Whether a tree has only core nodes and additions that the reader knows.
+pub spec fn is_all_known(node: Node, known: Known) -> Bool {
+  (node.kind is :core | :addition(_))
+    and not is_unknown(node, known)
+    and every child in node.children { is_all_known(child, known) }
 }
