@@ -37,7 +37,9 @@ pub fn open(take document: Node, extensions: [Text]) -> Reading fails Malformed 
   }
 
   claim if succeeds { view.is_all_known(result.view, Set.of(extensions)) }
-  claim if succeeds { identical(result.original, old document) }
+  claim if succeeds {
+    identical(result.original, old document) and identical(result.known, Set.of(extensions))
+  }
 
   tree.check(document)
   known = Set.of(extensions)
@@ -61,11 +63,24 @@ pub fn Reading.write_back(self, edited: Node) -> Written fails Malformed {
     succeeds and result is :lossless(document) and identical(document, @original)
   }
 
+  claim if succeeds {
+    match result {
+      :lossless(document) => identical(document, @original) or @is_safe(document, [])
+      :lossy(document, dropped) => not dropped.is_empty() and @is_safe(document, dropped)
+    }
+  }
+
   if tree.are_equal(edited, @view) { return :lossless(@original) }
 
   @check_edit(edited)
   writing.Outcome { document, dropped } = writing.merge(@original, @known, edited)
   if dropped.is_empty() { :lossless(document) } else { :lossy(document, dropped) }
+}
+
+// Nothing stale was kept, and the report has just the parts that weren't.
+pub spec fn Reading.is_safe(self, saved: Node, dropped: [Dropped]) -> Bool {
+  writing.is_fresh(saved, @original, @known)
+    and writing.is_accounted_for(saved, dropped, @original, @known)
 }
 
 fn Reading.check_edit(self, edited: Node) fails Malformed {

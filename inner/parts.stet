@@ -1,7 +1,7 @@
 // Lists the parts of a document that a reader doesn't see, and what each depends on.
 
 import ./tree { Dependency, Node }
-import ./view { Known }
+import ./view { Known, has_role, is_unknown }
 
 // A frame is a single node, whose children stay if it's dropped. Any other part is kept or dropped
 // whole, since we can't tell whether it would still make sense with a piece missing.
@@ -9,12 +9,31 @@ pub data Part { id: Text, is_frame: Bool, depends_on: List<Dependency> }
 
 // Returns the parts in document order.
 pub fn unseen(root: Node, known: Known) -> List<Part> {
+  claim every id: Text { lists(result, id) == is_part(root, known, id) }
+  claim every id: Text {
+    every dependency: Dependency {
+      if relies(root, known, id, dependency) { lists_reliance(result, id, dependency) }
+    }
+  }
+
   var parts = List<Part>()
   add_parts(root, known, edit parts)
   parts
 }
 
 fn add_parts(node: Node, known: Known, edit parts: List<Part>) {
+  claim every id: Text {
+    lists(parts, id) == (lists(old parts, id) or is_part(node, known, id))
+  }
+
+  claim every id: Text {
+    every dependency: Dependency {
+      if lists_reliance(old parts, id, dependency) or relies(node, known, id, dependency) {
+        lists_reliance(parts, id, dependency)
+      }
+    }
+  }
+
   match view.treatment(node, known) {
     :show => for child in node.children { add_parts(child, known, edit parts) }
     :unwrap => {
@@ -24,6 +43,20 @@ fn add_parts(node: Node, known: Known, edit parts: List<Part>) {
     :choose(chosen) => {
       parts.push(Part { id: node.id, is_frame: true, depends_on: [] })
       for at, option in node.children {
+        invariant every id: Text {
+          lists(parts, id)
+            == (lists(old parts, id) or node.id == id or has_part(node, chosen, at, known, id))
+        }
+
+        invariant every id: Text {
+          every dependency: Dependency {
+            if lists_reliance(old parts, id, dependency)
+                or has_reliance(node, chosen, at, known, id, dependency) {
+              lists_reliance(parts, id, dependency)
+            }
+          }
+        }
+
         if at == chosen {
           add_parts(option, known, edit parts)
         } else {
@@ -39,6 +72,11 @@ fn add_parts(node: Node, known: Known, edit parts: List<Part>) {
 // An option says what the chosen one does in another way, so it depends on that one's content. A
 // fallback can't declare anything, and depends on whatever the alternatives do.
 fn passed_over(option: Node, choice: Node, chosen: Node) -> Part {
+  claim result.id == option.id
+  claim every dependency: Dependency {
+    if option_relies(option, choice, chosen, dependency) { result.depends_on.has(dependency) }
+  }
+
   var depends_on = declared_within(option)
   depends_on.push(:content(chosen.id))
   if option.kind is :fallback { depends_on.append(choice.children.flat_map(declared)) }
@@ -49,4 +87,97 @@ fn declared(node: Node) -> List<Dependency> {
   if node.kind is :addition(addition) { addition.depends_on } else { [] }
 }
 
-fn declared_within(node: Node) -> List<Dependency> { node.all().flat_map(inner => declared(inner)) }
+fn declared_within(node: Node) -> List<Dependency> {
+  claim every dependency: Dependency {
+    if declares_within(node, dependency) { result.has(dependency) }
+  }
+
+  node.all().flat_map(inner => declared(inner))
+}
+
+// The claims are written in terms of these definitions, which share nothing with the code above.
+
+// Whether the id is that of a part, at or below a node that the reader gets to.
+pub spec fn is_part(node: Node, known: Known, id: Str) -> Bool {
+  if node.kind is :choice {
+    chosen = node.children.find_where(option => not is_unknown(option, known)) else return false
+    node.id == id
+      or is_part(node.children[chosen], known, id)
+      or any at, option in node.children { at != chosen and option.id == id }
+  } else if is_unknown(node, known) and not has_role(node, :wrapper) {
+    node.id == id
+  } else {
+    (node.id == id and (node.kind is :fallback or is_unknown(node, known)))
+      or any child in node.children { is_part(child, known, id) }
+  }
+}
+
+// Whether such a part has this dependency.
+pub spec fn relies(node: Node, known: Known, id: Str, dependency: Dependency) -> Bool {
+  if node.kind is :choice {
+    chosen = node.children.find_where(option => not is_unknown(option, known)) else return false
+    relies(node.children[chosen], known, id, dependency) or any at, option in node.children {
+      at != chosen
+        and option.id == id
+        and option_relies(option, node, node.children[chosen], dependency)
+    }
+  } else if is_unknown(node, known) and not has_role(node, :wrapper) {
+    node.id == id and declares_within(node, dependency)
+  } else {
+    (node.id == id and is_unknown(node, known) and declares(node, dependency))
+      or any child in node.children { relies(child, known, id, dependency) }
+  }
+}
+
+pub spec fn option_relies(
+  option: Node,
+  choice: Node,
+  chosen: Node,
+  dependency: Dependency,
+) -> Bool {
+  declares_within(option, dependency)
+    or (dependency is :content(id) and id == chosen.id)
+    or (option.kind is :fallback and any other in choice.children { declares(other, dependency) })
+}
+
+pub spec fn declares(node: Node, dependency: Dependency) -> Bool {
+  node.kind is :addition(addition) and addition.depends_on.has(dependency)
+}
+
+pub spec fn declares_within(part: Node, dependency: Dependency) -> Bool {
+  any node: Node { tree.is_within(node, part) and declares(node, dependency) }
+}
+
+pub spec fn lists(parts: [Part], id: Str) -> Bool {
+  any part in parts { part.id == id }
+}
+
+pub spec fn lists_reliance(parts: [Part], id: Str, dependency: Dependency) -> Bool {
+  any part in parts { part.id == id and part.depends_on.has(dependency) }
+}
+
+// These two are `is_part` and `relies` for the first `count` options of a choice.
+spec fn has_part(choice: Node, chosen: Int, count: Int, known: Known, id: Str) -> Bool {
+  any at, option in choice.children {
+    at < count and if at == chosen { is_part(option, known, id) } else { option.id == id }
+  }
+}
+
+spec fn has_reliance(
+  choice: Node,
+  chosen: Int,
+  count: Int,
+  known: Known,
+  id: Str,
+  dependency: Dependency,
+) -> Bool {
+  best = choice.children.get(chosen) else return false
+  any at, option in choice.children {
+    at < count
+      and if at == chosen {
+        relies(option, known, id, dependency)
+      } else {
+        option.id == id and option_relies(option, choice, best, dependency)
+      }
+  }
+}

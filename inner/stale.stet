@@ -16,6 +16,14 @@ pub data Pruned {
 // cascade foresees those changes, and the second pass should find nothing, but safety doesn't rest
 // on that.
 pub fn prune(take document: Node, original: Node, unseen: [Part]) -> Pruned {
+  claim every part in unseen {
+    if tree.holds(result.document, part.id) {
+      every dependency in part.depends_on {
+        not changes.has_changed(dependency, tree.index(original), tree.index(result.document))
+      }
+    }
+  }
+
   before = tree.index(original)
   frames = Set.of(unseen.filter(part => part.is_frame).map(part => part.id))
   var causes = Map<Text, Dependency>()
@@ -31,6 +39,14 @@ pub fn prune(take document: Node, original: Node, unseen: [Part]) -> Pruned {
 }
 
 fn find_stale(unseen: [Part], before: Index, after: Index) -> Map<Text, Dependency> {
+  claim if result.is_empty() {
+    every part in unseen {
+      if after.has(part.id) {
+        every dependency in part.depends_on { not changes.has_changed(dependency, before, after) }
+      }
+    }
+  }
+
   // Many parts may depend on the same large piece of content, which is only compared once.
   declared = Set.of(unseen.flat_map(part => part.depends_on))
   changed = declared.filter(dependency => changes.has_changed(dependency, before, after))

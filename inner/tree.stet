@@ -95,6 +95,8 @@ pub fn Node.with_children(self, take children: List<Node>) -> Node {
 
 // Returns this node and all that are below it, in document order.
 pub fn Node.all(self) -> List<read Node> {
+  claim every node: Node { is_listed(node, result) == is_within(node, self) }
+
   var nodes = List<read Node>()
   collect(self, edit nodes)
   nodes
@@ -102,6 +104,10 @@ pub fn Node.all(self) -> List<read Node> {
 
 fn collect(node: read Node, edit nodes: List<read Node>) {
   from node
+
+  claim every other: Node {
+    is_listed(other, nodes) == (is_listed(other, old nodes) or is_within(other, node))
+  }
 
   nodes.push(node)
   for child in node.children { collect(child, edit nodes) }
@@ -125,7 +131,12 @@ pub fn Node.change(edit self, id: Str, change: fn(edit Node)) -> Bool {
 // A document's nodes, by their ids.
 pub type Index = Map<Str, read Node>
 
-pub fn index(root: Node) -> Index { Map.of(root.all(), node => (node.id[..], node)) }
+pub fn index(root: Node) -> Index {
+  claim every id: Text { result.has(id) == holds(root, id) }
+  claim every id, node in result { node.id == id and is_within(node, root) }
+
+  Map.of(root.all(), node => (node.id[..], node))
+}
 
 // Fails if a document isn't well formed.
 pub fn check(root: Node) fails Malformed {
@@ -168,4 +179,17 @@ pub fn are_equal(a: Node, b: Node) -> Bool {
   }
 
   true
+}
+
+// Whether a tree has a node with this id.
+pub spec fn holds(root: Node, id: Str) -> Bool {
+  any node: Node { node.id == id and is_within(node, root) }
+}
+
+pub spec fn is_within(node: Node, root: Node) -> Bool {
+  identical(node, root) or any child in root.children { is_within(node, child) }
+}
+
+pub spec fn is_listed(node: Node, nodes: [read Node]) -> Bool {
+  any each in nodes { identical(each, node) }
 }

@@ -37,3 +37,17 @@ test "a node is changed by its id" {
   expect not document.change("missing", (edit node) => node.children.clear())
   expect document == core("doc", [core("a"), core("b", [core("c", [core("d")])])])
 }
+
+test "two trees differ if anything in any of their nodes does" {
+  original = core("doc", [core("a", [core("b")])])
+  other = each(
+    core("c"),
+    Node { id: "b", name: "heading" },
+    Node { id: "b", kind: :fallback },
+    Node { id: "b", fields: Map.of_pairs([(Text("text"), Text(""))]) },
+    core("b", [core("c")]),
+  )
+
+  expect are_equal(original, original)
+  expect not are_equal(original, core("doc", [core("a", [other])]))
+}

@@ -1,5 +1,6 @@
 // Turns an edited view back into a whole document, and accounts for what was dropped.
 
+import ./changes
 import ./parts { Part }
 import ./restore { Restored }
 import ./stale { Pruned }
@@ -32,6 +33,9 @@ Dropped is Shown {
 pub data Outcome { document: Node, dropped: List<Dropped> }
 
 pub fn merge(original: Node, known: Known, edited: Node) -> Outcome {
+  claim is_fresh(result.document, original, known)
+  claim is_accounted_for(result.document, result.dropped, original, known)
+
   unseen = parts.unseen(original, known)
   Restored { document: restored, broken } = restore.put_back(original, known, edited)
   Pruned { document, causes } = stale.prune(restored, original, unseen)
@@ -57,4 +61,28 @@ pub fn merge(original: Node, known: Known, edited: Node) -> Outcome {
   }
 
   Outcome { document, dropped }
+}
+
+// No part that was kept depends on data that differs from the original's.
+pub spec fn is_fresh(saved: Node, original: Node, known: Known) -> Bool {
+  every id: Text {
+    every dependency: Dependency {
+      if parts.relies(original, known, id, dependency) and tree.holds(saved, id) {
+        not changes.has_changed(dependency, tree.index(original), tree.index(saved))
+      }
+    }
+  }
+}
+
+// What's reported is exactly the parts that are missing.
+pub spec fn is_accounted_for(
+  saved: Node,
+  dropped: [Dropped],
+  original: Node,
+  known: Known,
+) -> Bool {
+  every id: Text {
+    (any each in dropped { each.part.id == id })
+      == (parts.is_part(original, known, id) and not tree.holds(saved, id))
+  }
 }
