@@ -16,3 +16,13 @@ SPEC.md is a brief, so these were decided here. The owner may want them otherwis
 5. Every part that's dropped is reported, and nothing else is.
 6. An unknown part that my edits didn't affect is kept, just as it was.
 7. My edits are never lost: when I open what I saved, I see what I wrote.
+
+## Other rules
+- An alternative outside a choice is treated as essential. A chosen alternative is never given up for a later one because of what's inside it.
+- A dependency may name a node that doesn't exist. It has changed only once that node is created.
+- An ignorable part, or an option that wasn't chosen, is kept or dropped whole. It's stale if any addition in it is.
+- A hidden part moves with the node that holds it, and is dropped with it. Among its siblings, it follows the nearest one that used to come before it and is still there, or else goes first.
+- An unknown wrapper or a choice follows its content, for as long as what's left of that is side by side. New nodes between that content go inside it, and new nodes at its edges stay outside.
+- A wrapper or a choice is dropped if its content is all removed, is split by an old node, goes to different parents, or becomes an option of a new choice. Its content and the ignorable parts in it stay, and a choice's other options go.
+- Dropped parts are reported in their original order, each with one reason. A wrapper, a choice or a chosen fallback is reported without its children.
+- Only the final view counts, so an edit that's undone drops nothing. The order of a node's fields isn't data.
