@@ -55,7 +55,7 @@ An addition's `depends_on` lists the data that it was made from:
 | `:children(id)` | A child was added, removed or moved |
 | `:content(id)` | The node's fields changed, or anything below it |
 
-Below the named node, ignorable additions don't count, and wrappers are looked through. The options of a choice that weren't chosen also depend on the content of the one that was, and a fallback depends on all that its alternatives do.
+Below the named node, ignorable additions don't count, and wrappers are looked through. The options of a choice that weren't chosen also depend on the content of the one that was, and a fallback that wasn't chosen depends on all that's declared in its alternatives, however deep.
 
 ## Calls
 | Call | What it does |

@@ -104,3 +104,16 @@ test "an edited view has to be well formed, and its nodes keep their roles" {
   changed = each(core("chart"), added(:ignorable, "p1"), choice("p1", [fallback("f", [])]))
   expect reading.write_back(core("doc", [changed])) fails Malformed { flaw: :role_changed, .. }
 }
+
+test "a fallback is stale if anything deep inside an alternative is" {
+  chart = added(:alternative, "chart", [added(:essential, "series", on: [:content("table")])])
+  options = choice("c", [added(:alternative, "figure"), chart, fallback("plain", [core("bars")])])
+  reading = open(core("doc", [core("table"), options]), ["figure"])
+  var edited = copy reading.view
+  edited.children[0].fields["total"] = "7"
+  expect summary(reading.write_back(edited)) == [
+    "doc(table c(figure))",
+    "chart was dropped, because the content of table has changed",
+    "plain was dropped, because the content of table has changed",
+  ]
+}

@@ -70,16 +70,15 @@ fn add_parts(node: Node, known: Known, edit parts: List<Part>) {
 }
 
 // An option says what the chosen one does in another way, so it depends on that one's content. A
-// fallback can't declare anything, and depends on whatever the alternatives do.
+// fallback can't declare anything, and depends on whatever is declared anywhere in its choice.
 fn passed_over(option: Node, choice: Node, chosen: Node) -> Part {
   claim result.id == option.id
   claim every dependency: Dependency {
     if option_relies(option, choice, chosen, dependency) { result.depends_on.has(dependency) }
   }
 
-  var depends_on = declared_within(option)
+  var depends_on = declared_within(if option.kind is :fallback { choice } else { option })
   depends_on.push(:content(chosen.id))
-  if option.kind is :fallback { depends_on.append(choice.children.flat_map(declared)) }
   Part { id: option.id, is_frame: false, depends_on }
 }
 
@@ -135,9 +134,8 @@ pub spec fn option_relies(
   chosen: Node,
   dependency: Dependency,
 ) -> Bool {
-  declares_within(option, dependency)
-    or (dependency is :content(id) and id == chosen.id)
-    or (option.kind is :fallback and any other in choice.children { declares(other, dependency) })
+  (dependency is :content(id) and id == chosen.id)
+    or declares_within(if option.kind is :fallback { choice } else { option }, dependency)
 }
 
 pub spec fn declares(node: Node, dependency: Dependency) -> Bool {

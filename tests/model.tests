@@ -73,7 +73,7 @@ pub fn dependencies(root: Node, node: Node, known: [Text]) -> List<Dependency> {
   choice = parent(root, node.id) else return all
   if choice.kind is :choice and chosen(choice, known) is some(best) and best.id != node.id {
     all.push(:content(best.id))
-    if node.kind is :fallback { all.append(choice.children.flat_map(declared)) }
+    if node.kind is :fallback { all.append(nodes(choice).flat_map(declared)) }
   }
 
   all
