@@ -7,6 +7,7 @@ SPEC.md is a brief, so these were decided here. The owner may want them otherwis
 - **What is an unknown part's "core data"?** Whatever its dependencies name. A node's content leaves out the ignorable additions and the wrappers in it, known or not, so adding a comment to a paragraph doesn't make a word count stale.
 - **Do the other alternatives survive an edit of the chosen one?** No, even if they declare no dependency, since two readers would then see different documents. If that drops the fallback, readers without the extension can no longer open the document.
 - **What if no alternative suits a reader, and there's no fallback?** The read stops, as it does for an essential addition.
+- **May a reader write an addition that it doesn't know?** No, since it wouldn't see that in what it saved, and an essential one would lock it out. The exception is in a choice that it adds, where the options that it wouldn't choose are for other readers.
 
 ## Rules that must always hold
 1. I'm never shown a document whose chosen content has an essential addition that I don't know. Nothing that I'm not shown stops me from reading.
@@ -15,7 +16,7 @@ SPEC.md is a brief, so these were decided here. The owner may want them otherwis
 4. An unknown part is never kept after data that it depends on has changed.
 5. Every part that's dropped is reported, and nothing else is.
 6. An unknown part that my edits didn't affect is kept, just as it was.
-7. My edits are never lost: when I open what I saved, I see what I wrote.
+7. My edits are never lost: when I open what I saved, I see what I wrote. Of a choice that I added, I see the option that suits me, and the others are saved too.
 
 ## Other rules
 - An alternative outside a choice is treated as essential. A chosen alternative is never given up for a later one because of what's inside it.

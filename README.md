@@ -64,9 +64,9 @@ Below the named node, ignorable additions don't count, and wrappers are looked t
 | `reading.view` | The tree that the reader sees. Copy it, and set, add, remove or move what you like. A node is recognized by its id |
 | `reading.has_id(id)` | Says whether an id is taken, perhaps by a node that the reader doesn't see |
 | `node.change(id, f)` | Edits the node with that id, and says whether there was one |
-| `reading.write_back(edited)` | Returns `:lossless(document)` or `:lossy(document, dropped)`. Each `Dropped` has the `part` itself and a `reason`. It fails with `Malformed` if the edited tree is, takes a hidden node's id, or gives an old node another role |
+| `reading.write_back(edited)` | Returns `:lossless(document)` or `:lossy(document, dropped)`. Each `Dropped` has the `part` itself and a `reason`. It fails with `Malformed` if the edited tree is, takes a hidden node's id, gives an old node another role, or has an addition that the reader doesn't know |
 
-**An addition that the reader knows is the reader's to keep up to date.** It's saved as the reader left it, even if its data has changed.
+**An addition that the reader knows is the reader's to keep up to date.** It's saved as the reader left it, even if its data has changed. A reader may also add a choice, if one of its options suits that reader. The other options may need any extensions.
 
 The work grows with the number of nodes, and at worst with that times their depth. On one core, bench/main.stet opens a document of 1.2 million nodes in half a second, and writes it back in three.
 

@@ -95,4 +95,6 @@ fn Reading.check_edit(self, edited: Node) fails Malformed {
       fail Malformed { id: node.id, flaw: :role_changed }
     }
   }
+
+  view.check_known(edited, @known)
 }

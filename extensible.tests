@@ -117,3 +117,42 @@ test "a fallback is stale if anything deep inside an alternative is" {
     "plain was dropped, because the content of table has changed",
   ]
 }
+
+test "a reader can't save an addition that it doesn't know" {
+  unknown = added(each(:essential, :ignorable, :wrapper, :alternative), "x")
+  place = each(
+    unknown,
+    core("a", [unknown]),
+    choice("c", [fallback("f", [unknown])]),
+    choice("c", [added(:alternative, "known", [unknown]), fallback("f", [])]),
+  )
+
+  reading = open(core("doc"), ["known"])
+  expect reading.write_back(core("doc", [place])) fails Malformed { id: "x", flaw: :not_known }
+}
+
+test "a reader can't make an addition need an extension that it doesn't know" {
+  reading = open(core("doc", [added(:essential, "x")]), ["x"])
+  var edited = copy reading.view
+  edited.children[0].kind = :addition(
+    each(
+      Addition { extension: "y", role: :essential },
+      Addition { extension: "x", role: :essential, also_needs: ["y"] },
+    )
+  )
+
+  expect reading.write_back(edited) fails Malformed { id: "x", flaw: :not_known }
+}
+
+test "a new choice needs an option for its writer, and the others can be for anyone" {
+  reading = open(core("doc"), [])
+  foreign = added(:alternative, "x", [added(:essential, "y")])
+  expect reading.write_back(core("doc", [choice("c", [foreign])])) fails Malformed {
+    id: "c",
+    flaw: :not_known,
+  }
+
+  edited = core("doc", [choice("c", [foreign, fallback("f", [core("a")])])])
+  expect reading.write_back(edited) == :lossless(edited)
+  expect outline(open(edited, []).view) == "doc(a)"
+}

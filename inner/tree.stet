@@ -67,6 +67,7 @@ pub type Flaw =
   | not_an_option
   | misplaced_fallback
   | role_changed
+  | not_known
 
 Malformed is Shown {
   fn text(self) -> Text {
@@ -77,6 +78,7 @@ Malformed is Shown {
       :not_an_option => "{@id} is in a choice, but is neither an alternative nor a fallback"
       :misplaced_fallback => "the fallback {@id} isn't the last option of a choice"
       :role_changed => "{@id} has another role than it had, so it needs a new id"
+      :not_known => "{@id} needs an extension that the reader who wrote it doesn't know"
     }
   }
 }

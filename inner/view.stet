@@ -1,6 +1,6 @@
 // Decides what a reader sees of a document.
 
-import ./tree { Addition, Node, Role }
+import ./tree { Addition, Malformed, Node, Role }
 
 // The extensions that a reader knows.
 pub type Known = Set<Text>
@@ -68,6 +68,19 @@ fn add_shown(node: Node, known: Known, edit shown: List<Node>) fails Unsupported
     :hide => {}
     :stop => fail Unsupported { id: node.id, missing: missing(node, known).keys() }
   }
+}
+
+// Fails if the content that's chosen from an edited view has something that the reader doesn't
+// know. It couldn't open what it had saved, or wouldn't see that part of it.
+pub fn check_known(node: Node, known: Known) fails Malformed {
+  match treatment(node, known) {
+    :choose(at) => return check_known(node.children[at], known)
+    :show => {}
+    :unwrap if node.kind is :fallback => {}
+    :unwrap | :hide | :stop => fail Malformed { id: node.id, flaw: :not_known }
+  }
+
+  for child in node.children { check_known(child, known) }
 }
 
 fn missing(node: Node, known: Known) -> Set<Text> {
