@@ -68,6 +68,8 @@ Below the named node, ignorable additions don't count, and wrappers are looked t
 
 **An addition that the reader knows is the reader's to keep up to date.** It's saved as the reader left it, even if its data has changed. A reader may also add a choice, if one of its options suits that reader. The other options may need any extensions.
 
+A document may have 10,000 levels below its root (`depth_limit`). `open` fails with `Malformed` for a deeper one, and so does `write_back` if the edited tree is deeper, with or without the unknown parts put back. That keeps both within a native program's stack, but a browser's is much smaller. A `Node`'s own methods, such as `change`, don't check the depth.
+
 The work grows with the number of nodes, and at worst with that times their depth. On one core, bench/main.stet opens a document of 1.2 million nodes in half a second, and writes it back in three.
 
 ## What's proved

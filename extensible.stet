@@ -18,6 +18,9 @@ pub type Unsupported = view.Unsupported
 pub type Dropped = writing.Dropped
 pub type Reason = writing.Reason
 
+// How many levels a document may have below its root.
+pub const depth_limit = tree.depth_limit
+
 // A document that has been opened for one reader.
 pub type Reading {
   original: Node,

@@ -58,6 +58,10 @@ Dependency is Shown {
   }
 }
 
+// How many levels a document may have below its root. Walking a tree takes stack for each level,
+// and a native program runs out after about 50,000.
+pub const depth_limit = 10_000
+
 pub data Malformed { id: Text, flaw: Flaw }
 
 pub type Flaw =
@@ -68,6 +72,7 @@ pub type Flaw =
   | misplaced_fallback
   | role_changed
   | not_known
+  | too_deep
 
 Malformed is Shown {
   fn text(self) -> Text {
@@ -79,6 +84,7 @@ Malformed is Shown {
       :misplaced_fallback => "the fallback {@id} isn't the last option of a choice"
       :role_changed => "{@id} has another role than it had, so it needs a new id"
       :not_known => "{@id} needs an extension that the reader who wrote it doesn't know"
+      :too_deep => "{@id} is more than {depth_limit} levels below the root"
     }
   }
 }
@@ -143,12 +149,21 @@ pub fn index(root: Node) -> Index {
 // Fails if a document isn't well formed.
 pub fn check(root: Node) fails Malformed {
   if root.kind is not :core { fail Malformed { id: root.id, flaw: :root_not_core } }
+  check_depth(root)
 
   var ids = Set<Str>()
   for node in root.all() {
     if ids.has(node.id) { fail Malformed { id: node.id, flaw: :id_in_use } }
     ids.add(node.id)
     check_options(node)
+  }
+}
+
+// Fails if a tree is too deep. It goes no deeper than the limit, so it's safe on any tree.
+pub fn check_depth(node: Node, levels_left: Size = depth_limit) fails Malformed {
+  for child in node.children {
+    if levels_left == 0 { fail Malformed { id: child.id, flaw: :too_deep } }
+    check_depth(child, levels_left - 1)
   }
 }
 

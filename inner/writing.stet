@@ -4,7 +4,7 @@ import ./changes
 import ./parts { Part }
 import ./restore { Restored }
 import ./stale { Pruned }
-import ./tree { Dependency, Node }
+import ./tree { Dependency, Malformed, Node }
 import ./view { Known }
 
 // `part` is as it was in the original. A wrapper, a choice or a chosen fallback comes without its
@@ -32,12 +32,17 @@ Dropped is Shown {
 
 pub data Outcome { document: Node, dropped: List<Dropped> }
 
-pub fn merge(original: Node, known: Known, edited: Node) -> Outcome {
-  claim is_fresh(result.document, original, known)
-  claim is_accounted_for(result.document, result.dropped, original, known)
+pub fn merge(original: Node, known: Known, edited: Node) -> Outcome fails Malformed {
+  claim if succeeds { is_fresh(result.document, original, known) }
+  claim if succeeds {
+    is_accounted_for(result.document, result.dropped, original, known)
+  }
 
   unseen = parts.unseen(original, known)
   Restored { document: restored, broken } = restore.put_back(original, known, edited)
+
+  // The parts that were put back can make it far deeper than either the original or the edit.
+  tree.check_depth(restored)
   Pruned { document, causes } = stale.prune(restored, original, unseen)
 
   // The report comes from what's missing at the end, so no step can drop a part without saying so.

@@ -1,0 +1,53 @@
+// Tries documents that are at the limit on depth, and far past it.
+
+import extensible { Addition, Kind, Malformed, Node, Role, depth_limit }
+
+fn unknown(role: Role) -> Kind { :addition(Addition { extension: "x", role }) }
+
+// Puts a node inside this many others. The one that's n levels above it has the id "{prefix}{n}".
+fn buried(take node: Node, levels: Int, kind: Kind = :core, prefix: Str = "n") -> Node {
+  for n in 1..=levels { node = Node { id: "{prefix}{n}", kind, children: [node] } }
+  node
+}
+
+fn document(levels: Int, kind: Kind = :core) -> Node {
+  Node { id: "doc", children: [buried(Node { id: "leaf" }, levels - 1, kind)] }
+}
+
+test "the deepest document can be opened, edited and written back" {
+  set_time_limit(120s)
+  var original = document(10_000, each(Kind.core, unknown(:wrapper)))
+  count = Addition { extension: "x", role: :ignorable, depends_on: [:content("doc")] }
+  original.children.push(Node { id: "count", kind: :addition(count) })
+  reading = extensible.open(original, [])
+  var edited = copy reading.view
+  expect edited.change("leaf", (edit node) => { node.name = "changed" })
+
+  :lossy(saved, dropped) = reading.write_back(edited) else panic("the count was kept")
+  expect dropped.map(each => each.part.id) == ["count"]
+  expect saved.all().size == 10_001 and saved.all()[10_000].name == "changed"
+}
+
+test "a deeper one is refused, even if the reader wouldn't see that far" {
+  deep = document(each(10_001, 100_000), each(Kind.core, unknown(:ignorable)))
+  expect extensible.open(deep, []) fails Malformed { flaw: :too_deep, .. }
+}
+
+test "an edit that's too deep is refused" {
+  reading = extensible.open(document(1), [])
+  expect reading.write_back(document(each(10_001, 100_000))) fails Malformed { flaw: :too_deep, .. }
+}
+
+test "an edit is refused if putting the wrappers back makes it too deep" {
+  count = each(2, 12)
+  wrapped = List.filled_by(count, n => {
+    buried(Node { id: "p{n}" }, depth_limit - 1, unknown(:wrapper), "w{n}-")
+  })
+
+  // Each paragraph is moved into the next, and takes all of its wrappers along.
+  var nested = List<Node>()
+  for n in 0..count { nested = [Node { id: "p{n}", children: nested }] }
+  reading = extensible.open(Node { id: "doc", children: wrapped }, [])
+  edited = Node { id: "doc", children: nested }
+  expect reading.write_back(edited) fails Malformed { flaw: :too_deep, .. }
+}
