@@ -25,6 +25,6 @@ SPEC.md is a brief, so these were decided here. The owner may want them otherwis
 - An ignorable part, or an option that wasn't chosen, is kept or dropped whole. It's stale if any addition in it is.
 - A hidden part moves with the node that holds it, and is dropped with it. Among its siblings, it follows the nearest one that used to come before it and is still there, or else goes first.
 - An unknown wrapper or a choice follows its content, for as long as what's left of that is side by side. New nodes between that content go inside it, and new nodes at its edges stay outside.
-- A wrapper or a choice is dropped if its content is all removed, is split by an old node, goes to different parents, or becomes an option of a new choice. A choice's other options go with it. What's left of the content stays, and the ignorable parts in it pass to the node that held it.
+- A wrapper or a choice is dropped if its content is all removed, is split by an old node, goes to different parents, or becomes the root or an option of a new choice. A choice's other options go with it. What's left of the content stays, and the ignorable parts in it pass to the node that held it.
 - Dropped parts are reported in their original order, each with one reason. A wrapper, a choice or a chosen fallback is reported without its children.
 - Only the final view counts, so an edit that's undone drops nothing. The order of a node's fields isn't data.

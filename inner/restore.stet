@@ -32,6 +32,7 @@ data Frame { id: Text, first: Size }
 
 type Plan {
   original: Index,
+  new_root: Text,
   places: Map<Text, Place> = Map(),
 
   // The choices that the reader made. They can hold only options, so no frame can go in one.
@@ -45,7 +46,7 @@ type Plan {
 
 // The edited view has to be well formed, and not use the id of a node that the reader didn't see.
 pub fn put_back(root: Node, known: Known, edited: Node) -> Restored {
-  var plan = Plan { original: tree.index(root) }
+  var plan = Plan { original: tree.index(root), new_root: edited.id }
   for number, parent in edited.all() { plan.note_places(parent, number) }
   _ = plan.survey(root, known)
   Restored { document: plan.rebuild(edited), broken: plan.broken }
@@ -67,6 +68,9 @@ fn Plan.survey(edit self, node: Node, known: Known) -> Extent {
   match view.treatment(node, known) {
     :show => {
       for child in node.children { _ = @survey(child, known) }
+
+      // Nothing can go around the root.
+      if node.id == @new_root { return :scattered }
       Place { parent, rank } = @places.get(node.id) else return :removed
       :together(Run { parent, first: rank, last: rank, count: 1 })
     }

@@ -63,3 +63,10 @@ test "an alternative that the reader puts in a new choice leaves its old one" {
   edited = [choice("c2", [added(:alternative, "x"), fallback("f2", plain("b"))])]
   expect restored(original, edited, ["x"]) == "doc(c2(x f2(b))) c:content_split"
 }
+
+test "a frame is split if some of its content becomes the root" {
+  original = core("doc", [added(:wrapper, "w", plain("a b"))])
+  edited = core("a", each(plain(""), plain("b")))
+  result = put_back(original, Set(), edited)
+  expect result.document == edited and result.broken.get("w") == :content_split
+}

@@ -15,7 +15,7 @@ pub type Reason =
   | changed(Dependency)
   | parent_removed   // The node that held it is gone.
   | content_removed  // The reader removed all that it held.
-  | content_split    // What it held is no longer side by side, or has been put in a new choice.
+  | content_split    // What it held is no longer side by side, or nothing can go around it.
 
 Dropped is Shown {
   fn text(self) -> Text {

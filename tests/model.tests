@@ -1,6 +1,6 @@
 // A slow, plain statement of the rules, which calls nothing of the package's.
 
-import extensible { Addition, Dependency, Node }
+import extensible { Addition, Dependency, Node, Role }
 
 pub fn nodes(node: Node) -> List<Node> { [node] + node.children.flat_map(nodes) }
 
@@ -35,6 +35,42 @@ pub fn seen(node: Node, known: [Text]) -> List<Node>? {
   } else {
     [Node { ..node, children }]
   }
+}
+
+// Takes out the nodes that don't have one of these ids, and leaves their children in their place.
+pub fn only(node: Node, kept: [Text]) -> List<Node> {
+  children = node.children.flat_map(child => only(child, kept))
+  if kept.has(node.id) { [Node { ..node, children }] } else { children }
+}
+
+fn role(node: Node) -> Role? {
+  if node.kind is :addition(a) { a.role } else { none }
+}
+
+pub fn is_well_formed(root: Node) -> Bool {
+  root.kind is :core and Set.of(ids(root)).size == ids(root).size and nodes(root).all(node => {
+    others = node.children.filter(child => child.kind is not :fallback)
+    if node.kind is not :choice { return others == node.children }
+    not node.children.is_empty()
+      and others.all(option => role(option) == :alternative)
+      and node.children.reversed()[1..].all(option => option.kind is not :fallback)
+  })
+}
+
+fn is_all_known(node: Node, known: [Text]) -> Bool {
+  if node.kind is :choice {
+    return chosen(node, known) is some(best) and is_all_known(best, known)
+  }
+
+  not is_unknown(node, known) and node.children.all(child => is_all_known(child, known))
+}
+
+// Whether a reader may save this tree in place of its view.
+pub fn is_allowed(edited: Node, original: Node, view: Node, known: [Text]) -> Bool {
+  is_well_formed(edited) and is_all_known(edited, known) and nodes(edited).all(node => {
+    was = find(original, node.id) else return true
+    ids(view).has(node.id) and role(node) == role(was) and node.kind is :core | :addition(_)
+  })
 }
 
 fn core_data(node: Node) -> Node {

@@ -1,6 +1,6 @@
 // Tries the rules in NOTES.md on random documents, readers and edits.
 
-import extensible { Dropped, Node, Unsupported }
+import extensible { Dropped, Malformed, Node, Unsupported }
 import ./generated { Maker }
 import ./model { datum, find, ids, nodes }
 import /inner/writing
@@ -41,7 +41,11 @@ fn session(seed: u64) -> Session? {
   known = maker.known()
   reading = extensible.open(original, known) catch Unsupported(_) { return none }
   var edited = copy reading.view
-  for _ in 0..=maker.below(4) { maker.change(edit edited) }
+  for _ in 0..=maker.below(4) { maker.change(edit edited, known) }
+  if not model.is_allowed(edited, original, reading.view, known) {
+    expect reading.write_back(edited) fails Malformed { .. }
+    return none
+  }
 
   (saved, dropped) = match reading.write_back(edited) {
     :lossless(saved) => (saved, List<Dropped>())
@@ -63,7 +67,10 @@ fn Session.content_left(self, id: Str) -> List<Text> {
   given.filter(each => ids(@view).has(each) and ids(@edited).has(each))
 }
 
-fn Session.expect_edits_kept(self) { expect model.seen(@saved, @known) == some([@edited]) }
+fn Session.expect_edits_kept(self) {
+  expect model.only(@saved, ids(@edited)) == [@edited]
+  expect model.seen(@saved, @known) == model.seen(@edited, @known)
+}
 
 fn Session.expect_nothing_stale(self) {
   kept = ids(@saved)
@@ -87,7 +94,7 @@ fn Session.expect_kept_parts_intact(self) {
     expect Node { ..now, children: [] } == Node { ..node, children: [] }
 
     // What was around some content is still around all that's left of it, and no other old content.
-    held = (model.seen(now, @known) else []).map(each => each.id).filter(id => ids(@view).has(id))
+    held = model.only(now, ids(@edited)).map(each => each.id).filter(id => ids(@view).has(id))
     expect held.sorted() == @content_left(node.id).sorted()
     if node.role() == :ignorable or node.role() == :alternative { expect now == node }
   }
@@ -117,7 +124,7 @@ fn Session.has_lost_holder(self, id: Str) -> Bool {
 }
 
 fn Session.are_side_by_side(self, content: [Text]) -> Bool {
-  nodes(@edited).any(parent => {
+  nodes(@edited).filter(parent => parent.kind is not :choice).any(parent => {
     row = parent.children.map(child => child.id).filter(id => ids(@view).has(id))
     first = row.find_where(id => content.has(id)) else return false
     row[first..].first_items(content.size).sorted() == content.sorted()
@@ -130,7 +137,8 @@ fn Session.expect_rules(self) {
   @expect_all_accounted_for()
   @expect_kept_parts_intact()
   @expect_true_reasons()
-  _ = extensible.open(@saved, @known)
+  expect model.is_well_formed(@saved)
+  expect model.seen(@edited, @known) == some([extensible.open(@saved, @known).view])
 }
 
 test "a write keeps every rule" (seed: u64) {
