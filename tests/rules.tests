@@ -1,8 +1,9 @@
 // Tries the rules in NOTES.md on random documents, readers and edits.
 
-import extensible { Dropped, Malformed, Node, Unsupported }
+import extensible { Dropped, Malformed, Node, Reason, Unsupported }
 import ./generated { Maker }
 import ./model { datum, find, ids, nodes }
+import ./model_saving { Loss, Saving }
 import /inner/writing
 
 test "the view is the model's, and the read stops just when the model's does" (seed: u64) {
@@ -131,6 +132,16 @@ fn Session.are_side_by_side(self, content: [Text]) -> Bool {
   })
 }
 
+fn Session.expect_as_modeled(self) {
+  (saved, losses) = Saving { original: @original, known: @known, edited: @edited }.result()
+  expect @saved == saved
+  expect @dropped.map(each => Loss { part: each.part, why: case_of(each.reason) }) == losses
+}
+
+fn case_of(reason: Reason) -> Text {
+  if reason is :changed(_) { "changed" } else { "{reason}" }
+}
+
 fn Session.expect_rules(self) {
   @expect_edits_kept()
   @expect_nothing_stale()
@@ -142,7 +153,18 @@ fn Session.expect_rules(self) {
 }
 
 test "a write keeps every rule" (seed: u64) {
-  if session(seed) is some(written) { written.expect_rules() }
+  written = session(seed) else return
+  written.expect_rules()
+  written.expect_as_modeled()
+}
+
+// This covers where each kept part goes, and the order of the report.
+test "a write gives just the model's document and report" {
+  set_time_limit(120s)
+  batch = each(0..4)
+  for seed in batch * 400..(batch + 1) * 400 {
+    if session(u64(seed)) is some(written) { written.expect_as_modeled() }
+  }
 }
 
 test "the rules hold in sessions that drop parts for every reason" {
@@ -151,9 +173,7 @@ test "the rules hold in sessions that drop parts for every reason" {
   for seed in 0..1500 {
     written = session(u64(seed)) else continue
     written.expect_rules()
-    for each in written.dropped {
-      reasons.increment(if each.reason is :changed(_) { "changed" } else { "{each.reason}" })
-    }
+    for each in written.dropped { reasons.increment(case_of(each.reason)) }
   }
 
   expect reasons.size == 4 and reasons.all((_, count) => count >= 20)

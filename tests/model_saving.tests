@@ -1,0 +1,109 @@
+// A slow, plain statement of what a write gives, taken from NOTES.md. It puts back one part at a
+// time, and calls nothing of the package's.
+
+import extensible { Node }
+import ./model { datum, find, ids, nodes }
+
+// `why` is the name of its Reason's case.
+pub data Loss { part: Node, why: Text }
+
+pub data Saving { original: Node, known: List<Text>, edited: Node }
+
+// A frame comes without its children. `content` has the ids of the nodes that it gave to the view.
+data Part { node: Node, content: List<Text> = [] }
+
+// Returns the saved document, and what was dropped from it.
+pub fn Saving.result(self) -> (Node, List<Loss>) {
+  parts = @parts(@original)
+  var saved = copy @edited, broken = Map<Text, Text>()
+  for part in reverse parts {
+    if part.content.is_empty() { continue }
+    if @breakage(part) is some(why) { broken[part.node.id] = why } else { @wrap(edit saved, part) }
+  }
+
+  for part in parts {
+    if part.content.is_empty() { @place(edit saved, part.node, broken.keys()) }
+  }
+
+  restored = ids(saved)
+  while parts.first_where(part => @is_stale(part, saved)) is some(part) { drop(edit saved, part) }
+
+  kept = ids(saved)
+  losses = parts.filter(part => not kept.has(part.node.id)).map(part => {
+    id = part.node.id
+    why: Text = if restored.has(id) { "changed" } else { broken.get(id) else "parent_removed" }
+    Loss { part: part.node, why }
+  })
+
+  (saved, losses)
+}
+
+fn Saving.parts(self, node: Node) -> List<Part> {
+  content = (model.seen(node, @known) else panic("the document opens")).map(each => each.id)
+  if content == [node.id] { return node.children.flat_map(child => @parts(child)) }
+  if node.role() == :ignorable { return [Part { node }] }
+
+  [Part { node: Node { ..node, children: [] }, content }] + node.children.flat_map(child => {
+    is_passed_over = node.kind is :choice and model.chosen(node, @known) != some(child)
+    if is_passed_over { [Part { node: child }] } else { @parts(child) }
+  })
+}
+
+// Says why a frame can't go back around its content.
+fn Saving.breakage(self, frame: Part) -> Text? {
+  left = ids(@edited).filter(id => frame.content.has(id))
+  first = left.first() else return "content_removed"
+  parent = model.parent(@edited, first) else return "content_split"
+  old_ids = ids(@original)
+  row = parent.children.map(child => child.id).filter(id => old_ids.has(id))
+  start = row.find(first) else panic("it's an old node")
+  is_together = row[start..].first_items(left.size) == left
+  if is_together and parent.kind is not :choice { none } else { "content_split" }
+}
+
+// The frames that were inside this one are already back.
+fn Saving.wrap(self, edit node: Node, frame: Part) {
+  written = ids(@edited)
+  is_content = node.children.map(child => {
+    model.only(child, written).any(each => frame.content.has(each.id))
+  })
+
+  first = is_content.find(true) else {
+    for edit child in node.children { @wrap(edit child, frame) }
+    return
+  }
+
+  end = is_content.size - (is_content.reversed().find(true) else panic("one was found"))
+  wrapped = Node { ..frame.node, children: copy node.children[first..end] }
+  node.children.remove_range(first, end)
+  node.children.insert(first, wrapped)
+}
+
+// The parts that came before this one are already back.
+fn Saving.place(self, edit saved: Node, part: Node, broken: [Text]) {
+  parent = model.parent(@original, part.id) else panic("the root isn't a part")
+  if parent.kind is :choice and broken.has(parent.id) { return }
+
+  [outline] = model.only(@original, ids(@original).filter(id => not broken.has(id)))
+    else panic("the root isn't a frame")
+  holder = model.parent(outline, part.id) else panic("the root isn't a part")
+  siblings = holder.children.map(child => child.id)
+  earlier = siblings[..siblings.find(part.id) else panic("that's its parent")]
+  _ = saved.change(holder.id, (edit node) => {
+    positions = earlier.filter_map(id => node.children.find_where(child => child.id == id))
+    node.children.insert((positions.last() else -1) + 1, part)
+  })
+}
+
+fn Saving.is_stale(self, part: Part, saved: Node) -> Bool {
+  find(saved, part.node.id) is not none and nodes(part.node).any(node => {
+    model.dependencies(@original, node, @known).any(on => datum(saved, on) != datum(@original, on))
+  })
+}
+
+fn drop(edit saved: Node, part: Part) {
+  gone = ids(part.node)
+  [rest] =
+    model.only(saved, ids(saved).filter(id => not gone.has(id))) else panic("the root isn't a part")
+  saved = rest
+}
