@@ -41,6 +41,10 @@ pub fn open(take document: Node, extensions: [Text]) -> Reading fails Malformed 
 
   claim if succeeds { view.is_all_known(result.view, Set.of(extensions)) }
   claim if succeeds {
+    identical([tree.as_tree(result.view)], view.seen(old document, Set.of(extensions)))
+  }
+
+  claim if succeeds {
     identical(result.original, old document) and identical(result.known, Set.of(extensions))
   }
 

@@ -210,3 +210,20 @@ pub spec fn is_within(node: Node, root: Node) -> Bool {
 pub spec fn is_listed(node: Node, nodes: [read Node]) -> Bool {
   any each in nodes { identical(each, node) }
 }
+
+// A Node for proofs, whose lists can be any size.
+pub spec data Tree {
+  id: Text,
+  name: Text,
+  kind: Kind,
+  fields: Map<Text, Text>,
+  children: List<Tree>,
+}
+
+pub spec fn tree_with(node: Node, children: [Tree]) -> Tree {
+  Tree { id: node.id, name: node.name, kind: node.kind, fields: node.fields, children }
+}
+
+pub spec fn as_tree(node: Node) -> Tree {
+  tree_with(node, node.children.map(child => as_tree(child)))
+}

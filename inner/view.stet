@@ -1,6 +1,6 @@
 // Decides what a reader sees of a document.
 
-import ./tree { Addition, Malformed, Node, Role }
+import ./tree { Addition, Malformed, Node, Role, Tree, as_tree, tree_with }
 
 // The extensions that a reader knows.
 pub type Known = Set<Text>
@@ -50,6 +50,10 @@ pub fn of(node: Node, known: Known) -> Node fails Unsupported {
     result.kind == node.kind and every child in result.children { is_all_known(child, known) }
   }
 
+  claim if succeeds {
+    identical(as_tree(result), tree_with(node, node.children.flat_map(child => seen(child, known))))
+  }
+
   var children = List<Node>()
   for child in node.children { add_shown(child, known, edit children) }
   node.with_children(children)
@@ -59,6 +63,13 @@ fn add_shown(node: Node, known: Known, edit shown: List<Node>) fails Unsupported
   claim fails == is_blocked(node, known)
   claim if every each in old shown { is_all_known(each, known) } {
     every each in shown { is_all_known(each, known) }
+  }
+
+  claim if succeeds {
+    identical(
+      shown.map(each => as_tree(each)),
+      (old shown).map(each => as_tree(each)) + seen(node, known),
+    )
   }
 
   match treatment(node, known) {
@@ -124,4 +135,20 @@ pub spec fn is_all_known(node: Node, known: Known) -> Bool {
   (node.kind is :core | :addition(_))
     and not is_unknown(node, known)
     and every child in node.children { is_all_known(child, known) }
+}
+
+// What a reader sees in this node's place, if it isn't blocked.
+pub spec fn seen(node: Node, known: Known) -> [Tree] {
+  if node.kind is :choice {
+    at = node.children.find_where(option => not is_unknown(option, known)) else return []
+    return seen(node.children[at], known)
+  }
+
+  if is_unknown(node, known) and not has_role(node, :wrapper) { return [] }
+  content = node.children.flat_map(child => seen(child, known))
+  if node.kind is :fallback or is_unknown(node, known) {
+    content
+  } else {
+    [tree_with(node, content)]
+  }
 }
