@@ -33,11 +33,8 @@ pub type Reading {
 
 // Opens a document for a reader that knows the given extensions.
 pub fn open(take document: Node, extensions: [Text]) -> Reading fails Malformed | Unsupported {
-  claim if view.is_blocked(old document, Set.of(extensions)) { fails }
-  claim if tree.check(old document) succeeds
-      and not view.is_blocked(old document, Set.of(extensions)) {
-    succeeds
-  }
+  claim succeeds
+    == (tree.is_well_formed(old document) and not view.is_blocked(old document, Set.of(extensions)))
 
   claim if succeeds { view.is_all_known(result.view, Set.of(extensions)) }
   claim if succeeds {

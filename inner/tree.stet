@@ -148,19 +148,52 @@ pub fn index(root: Node) -> Index {
 
 // Fails if a document isn't well formed.
 pub fn check(root: Node) fails Malformed {
+  claim succeeds == is_well_formed(root)
+
   if root.kind is not :core { fail Malformed { id: root.id, flaw: :root_not_core } }
   check_depth(root)
 
   var ids = Set<Str>()
-  for node in root.all() {
-    if ids.has(node.id) { fail Malformed { id: node.id, flaw: :id_in_use } }
-    ids.add(node.id)
-    check_options(node)
+  check_nodes(root, edit ids)
+}
+
+// `ids` has those of the nodes that came before this one.
+fn check_nodes(node: read Node, edit ids: Set<Str>) fails Malformed {
+  from node
+
+  claim succeeds
+    == (has_unique_ids(node)
+      and has_valid_choices(node)
+      and every id: Text { not ((old ids).has(id) and holds(node, id)) })
+  claim if succeeds {
+    every id: Text { ids.has(id) == ((old ids).has(id) or holds(node, id)) }
+  }
+
+  if ids.has(node.id) { fail Malformed { id: node.id, flaw: :id_in_use } }
+  ids.add(node.id)
+  check_options(node)
+  for at, child in node.children {
+    invariant every id: Text {
+      ids.has(id)
+        == ((old ids).has(id) or node.id == id or any i in 0..at { holds(node.children[i], id) })
+    }
+
+    invariant every i in 0..at {
+      has_unique_ids(node.children[i])
+        and has_valid_choices(node.children[i])
+        and not holds(node.children[i], node.id)
+        and (every id: Text { not ((old ids).has(id) and holds(node.children[i], id)) })
+        and every j in 0..i { are_disjoint(node.children[j], node.children[i]) }
+    }
+
+    check_nodes(child, edit ids)
   }
 }
 
 // Fails if a tree is too deep. It goes no deeper than the limit, so it's safe on any tree.
 pub fn check_depth(node: Node, levels_left: Size = depth_limit) fails Malformed {
+  claim succeeds == fits_in(node, levels_left)
+
   for child in node.children {
     if levels_left == 0 { fail Malformed { id: child.id, flaw: :too_deep } }
     check_depth(child, levels_left - 1)
@@ -168,6 +201,8 @@ pub fn check_depth(node: Node, levels_left: Size = depth_limit) fails Malformed 
 }
 
 fn check_options(parent: Node) fails Malformed {
+  claim succeeds == has_valid_options(parent)
+
   is_choice = parent.kind is :choice
   if is_choice and parent.children.is_empty() {
     fail Malformed { id: parent.id, flaw: :empty_choice }
@@ -187,6 +222,7 @@ fn check_options(parent: Node) fails Malformed {
 // Maps.
 pub fn are_equal(a: Node, b: Node) -> Bool {
   claim if identical(a, b) { result }
+  claim result == are_alike(as_tree(a), as_tree(b))
   tested claim result == (a == b)
 
   if a.id != b.id or a.name != b.name or a.kind != b.kind or a.fields != b.fields { return false }
@@ -200,7 +236,9 @@ pub fn are_equal(a: Node, b: Node) -> Bool {
 
 // Whether a tree has a node with this id.
 pub spec fn holds(root: Node, id: Str) -> Bool {
-  any node: Node { node.id == id and is_within(node, root) }
+  claim result == any node: Node { node.id == id and is_within(node, root) }
+
+  root.id == id or any child in root.children { holds(child, id) }
 }
 
 pub spec fn is_within(node: Node, root: Node) -> Bool {
@@ -209,6 +247,43 @@ pub spec fn is_within(node: Node, root: Node) -> Bool {
 
 pub spec fn is_listed(node: Node, nodes: [read Node]) -> Bool {
   any each in nodes { identical(each, node) }
+}
+
+pub spec fn is_well_formed(root: Node) -> Bool {
+  root.kind is :core and fits_in(root, 10_000) and has_unique_ids(root) and has_valid_choices(root)
+}
+
+// Whether there are at most this many levels below a node.
+pub spec fn fits_in(node: Node, levels: Int) -> Bool {
+  every child in node.children { levels > 0 and fits_in(child, levels - 1) }
+}
+
+pub spec fn has_unique_ids(node: Node) -> Bool {
+  every at, child in node.children {
+    has_unique_ids(child)
+      and not holds(child, node.id)
+      and every earlier in 0..at { are_disjoint(node.children[earlier], child) }
+  }
+}
+
+pub spec fn are_disjoint(a: Node, b: Node) -> Bool {
+  every id: Text { not (holds(a, id) and holds(b, id)) }
+}
+
+pub spec fn has_valid_choices(node: Node) -> Bool {
+  has_valid_options(node) and every child in node.children { has_valid_choices(child) }
+}
+
+// A choice holds alternatives and then perhaps a fallback, and nothing else holds a fallback.
+pub spec fn has_valid_options(node: Node) -> Bool {
+  if node.kind is not :choice {
+    return every child in node.children { child.kind is not :fallback }
+  }
+
+  node.children.size > 0 and every at, option in node.children {
+    option.kind is :addition(Addition { role: :alternative, .. })
+      or (option.kind is :fallback and at == node.children.size - 1)
+  }
 }
 
 // A Node for proofs, whose lists can be any size.
@@ -226,4 +301,14 @@ pub spec fn tree_with(node: Node, children: [Tree]) -> Tree {
 
 pub spec fn as_tree(node: Node) -> Tree {
   tree_with(node, node.children.map(child => as_tree(child)))
+}
+
+// Whether two trees are the same, apart from the order of each node's fields.
+pub spec fn are_alike(a: Tree, b: Tree) -> Bool {
+  a.id == b.id
+    and a.name == b.name
+    and a.kind == b.kind
+    and a.fields == b.fields
+    and a.children.size == b.children.size
+    and every at, child in a.children { are_alike(child, b.children[at]) }
 }
