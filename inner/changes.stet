@@ -1,9 +1,16 @@
 // Decides whether the data that a dependency names differs between two versions of a document. That
 // doesn't depend on what any reader knows, or on the steps that led from one version to the other.
 
-import ./tree { Dependency, Index, Node }
+import ./tree { Dependency, Index, Node, Tree, are_alike, tree_with }
+import ./view { has_role }
 
 pub fn has_changed(dependency: Dependency, before: Index, after: Index) -> Bool {
+  claim result == match (before.get(dependency.target()), after.get(dependency.target())) {
+    (some(was), some(now)) => not agree_on(dependency, was, now)
+    (none, none) => false
+    else => true
+  }
+
   id = dependency.target()
   was = before.get(id) else return after.has(id)
   now = after.get(id) else return true
@@ -17,9 +24,15 @@ pub fn has_changed(dependency: Dependency, before: Index, after: Index) -> Bool 
   }
 }
 
-fn child_ids(node: Node) -> List<Text> { core_children(node).map(child => child.id) }
+fn child_ids(node: Node) -> List<Text> {
+  claim result == core_below(node).map(child => child.id)
+
+  core_children(node).map(child => child.id)
+}
 
 fn same_content(a: Node, b: Node) -> Bool {
+  claim result == are_alike(core_data(a), core_data(b))
+
   if a.id != b.id or a.name != b.name or a.kind != b.kind or a.fields != b.fields { return false }
 
   ours = core_children(a)
@@ -36,6 +49,8 @@ fn same_content(a: Node, b: Node) -> Bool {
 // Returns a node's children without its ignorable additions, and with each wrapper replaced by its
 // content. Other additions count as core data, since no reader can make do without them.
 fn core_children(node: Node) -> List<read Node> {
+  claim identical(result.map(child => core_data(child)), core_below(node))
+
   var found = List<read Node>()
   for child in node.children {
     match child.role() {
@@ -46,4 +61,28 @@ fn core_children(node: Node) -> List<read Node> {
   }
 
   found
+}
+
+// The claims are written in terms of these definitions, which share nothing with the code above.
+
+// Whether two versions of a node have the same data, of the kind that a dependency names.
+pub spec fn agree_on(dependency: Dependency, was: Node, now: Node) -> Bool {
+  was.name == now.name and match dependency {
+    :node(_) => true
+    :field(_, name) => was.fields.get(name) == now.fields.get(name)
+    :children(_) => core_below(was).map(child => child.id) == core_below(now).map(child => child.id)
+    :content(_) => are_alike(core_data(was), core_data(now))
+  }
+}
+
+pub spec fn core_data(node: Node) -> Tree { tree_with(node, core_below(node)) }
+
+pub spec fn core_below(node: Node) -> [Tree] {
+  node.children.flat_map(child => if has_role(child, :ignorable) {
+    []
+  } else if has_role(child, :wrapper) {
+    core_below(child)
+  } else {
+    [tree_with(child, core_below(child))]
+  })
 }
