@@ -3,6 +3,7 @@
 
 pub module
 
+import ./inner/lemmas
 import ./inner/tree
 import ./inner/view
 import ./inner/writing
@@ -30,6 +31,10 @@ pub type Reading {
   // What the reader sees.
   pub readonly view: Node,
 }
+  claim tree.is_well_formed(@original) and not view.is_blocked(@original, @known)
+  claim identical(tree.as_tree(@view), view.view_of(@original, @known))
+  claim view.is_all_known(@view, @known)
+  claim every id: Text { @ids.has(id) == tree.holds(@original, id) }
 
 // Opens a document for a reader that knows the given extensions.
 pub fn open(take document: Node, extensions: [Text]) -> Reading fails Malformed | Unsupported {
@@ -38,7 +43,7 @@ pub fn open(take document: Node, extensions: [Text]) -> Reading fails Malformed 
 
   claim if succeeds { view.is_all_known(result.view, Set.of(extensions)) }
   claim if succeeds {
-    identical([tree.as_tree(result.view)], view.seen(old document, Set.of(extensions)))
+    identical(tree.as_tree(result.view), view.view_of(old document, Set.of(extensions)))
   }
 
   claim if succeeds {
@@ -74,11 +79,22 @@ pub fn Reading.write_back(self, edited: Node) -> Written fails Malformed {
     }
   }
 
-  if tree.are_equal(edited, @view) { return :lossless(@original) }
+  claim if succeeds { writing.reopens_as(document_in(result), edited, @known) }
+
+  if tree.are_equal(edited, @view) {
+    proof lemmas.view_is_its_own(edited, @view, @known)
+    return :lossless(@original)
+  }
 
   @check_edit(edited)
   writing.Outcome { document, dropped } = writing.merge(@original, @known, edited)
   if dropped.is_empty() { :lossless(document) } else { :lossy(document, dropped) }
+}
+
+pub spec fn document_in(written: Written) -> Node {
+  match written {
+    :lossless(document) | :lossy(document, _) => document
+  }
 }
 
 // Nothing stale was kept, and the report has just the parts that weren't.

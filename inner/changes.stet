@@ -33,7 +33,7 @@ fn child_ids(node: Node) -> List<Text> {
 fn same_content(a: Node, b: Node) -> Bool {
   claim result == are_alike(core_data(a), core_data(b))
 
-  if a.id != b.id or a.name != b.name or a.kind != b.kind or a.fields != b.fields { return false }
+  if not tree.have_same_head(a, b) { return false }
 
   ours = core_children(a)
   theirs = core_children(b)

@@ -31,7 +31,7 @@ type Extent = never_shown | removed | together(Run) | scattered
 data Frame { id: Text, first: Size }
 
 type Plan {
-  original: Index,
+  original: read Index,
   new_root: Text,
   places: Map<Text, Place> = Map(),
 
@@ -45,8 +45,8 @@ type Plan {
 }
 
 // The edited view has to be well formed, and not use the id of a node that the reader didn't see.
-pub fn put_back(root: Node, known: Known, edited: Node) -> Restored {
-  var plan = Plan { original: tree.index(root), new_root: edited.id }
+pub fn put_back(root: Node, original: Index, known: Known, edited: Node) -> Restored {
+  var plan = Plan { original, new_root: edited.id }
   for number, parent in edited.all() { plan.note_places(parent, number) }
   _ = plan.survey(root, known)
   Restored { document: plan.rebuild(edited), broken: plan.broken }

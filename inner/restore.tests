@@ -2,7 +2,8 @@ import ./samples { added, choice, core, fallback, outline }
 
 // Returns an outline of the result, and then the frames that were broken.
 fn restored(take original: List<Node>, take edited: List<Node>, known: [Text] = []) -> Text {
-  result = put_back(core("doc", original), Set.of(known), core("doc", edited))
+  root = core("doc", original)
+  result = put_back(root, tree.index(root), Set.of(known), core("doc", edited))
   outline(result.document) + result.broken.map((id, why) => " {id}:{why.name}").join("")
 }
 
@@ -67,6 +68,6 @@ test "an alternative that the reader puts in a new choice leaves its old one" {
 test "a frame is split if some of its content becomes the root" {
   original = core("doc", [added(:wrapper, "w", plain("a b"))])
   edited = core("a", each(plain(""), plain("b")))
-  result = put_back(original, Set(), edited)
+  result = put_back(original, tree.index(original), Set(), edited)
   expect result.document == edited and result.broken.get("w") == :content_split
 }

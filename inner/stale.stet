@@ -15,16 +15,15 @@ pub data Pruned {
 // Dropping one part can change the data of another, so this repeats until none is stale. The
 // cascade foresees those changes, and the second pass should find nothing, but safety doesn't rest
 // on that.
-pub fn prune(take document: Node, original: Node, unseen: [Part]) -> Pruned {
+pub fn prune(take document: Node, before: Index, unseen: [Part]) -> Pruned {
   claim every part in unseen {
     if tree.holds(result.document, part.id) {
       every dependency in part.depends_on {
-        not changes.has_changed(dependency, tree.index(original), tree.index(result.document))
+        not changes.has_changed(dependency, before, tree.index(result.document))
       }
     }
   }
 
-  before = tree.index(original)
   frames = Set.of(unseen.filter(part => part.is_frame).map(part => part.id))
   var causes = Map<Text, Dependency>()
   loop {

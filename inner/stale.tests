@@ -3,7 +3,7 @@ import ./samples { added, choice, core, fallback, outline }
 // Prunes a document from which the node "a" has been removed.
 fn pruned(rest: List<Node>) -> Text {
   original = core("doc", [core("a")] + rest)
-  result = prune(core("doc", rest), original, parts.unseen(original, Set()))
+  result = prune(core("doc", rest), tree.index(original), parts.unseen(original, Set()))
   outline(result.document) + result.causes.map((id, cause) => " {id}:{cause.target()}").join("")
 }
 

@@ -218,6 +218,11 @@ fn check_options(parent: Node) fails Malformed {
   }
 }
 
+// Whether two nodes are the same, apart from their children.
+pub fn have_same_head(a: Node, b: Node) -> Bool {
+  a.id == b.id and a.name == b.name and a.kind == b.kind and a.fields == b.fields
+}
+
 // This is `==`, written out because the prover can't follow the built-in one through a tree of
 // Maps.
 pub fn are_equal(a: Node, b: Node) -> Bool {
@@ -225,7 +230,7 @@ pub fn are_equal(a: Node, b: Node) -> Bool {
   claim result == are_alike(as_tree(a), as_tree(b))
   tested claim result == (a == b)
 
-  if a.id != b.id or a.name != b.name or a.kind != b.kind or a.fields != b.fields { return false }
+  if not have_same_head(a, b) { return false }
   if a.children.size != b.children.size { return false }
   for at, child in a.children {
     if not are_equal(child, b.children[at]) { return false }

@@ -1,6 +1,6 @@
 // Decides what a reader sees of a document.
 
-import ./tree { Addition, Malformed, Node, Role, Tree, as_tree, tree_with }
+import ./tree { Addition, Malformed, Node, Role, Tree, are_alike, as_tree, tree_with }
 
 // The extensions that a reader knows.
 pub type Known = Set<Text>
@@ -45,14 +45,12 @@ fn suits(option: Node, known: Known) -> Bool {
 
 // Returns what the reader sees of a core node.
 pub fn of(node: Node, known: Known) -> Node fails Unsupported {
-  claim fails == any child in node.children { is_blocked(child, known) }
+  claim fails == is_blocked_below(node, known)
   claim if succeeds {
     result.kind == node.kind and every child in result.children { is_all_known(child, known) }
   }
 
-  claim if succeeds {
-    identical(as_tree(result), tree_with(node, node.children.flat_map(child => seen(child, known))))
-  }
+  claim if succeeds { identical(as_tree(result), view_of(node, known)) }
 
   var children = List<Node>()
   for child in node.children { add_shown(child, known, edit children) }
@@ -92,6 +90,72 @@ pub fn check_known(node: Node, known: Known) fails Malformed {
   }
 
   for child in node.children { check_known(child, known) }
+}
+
+// Whether the reader can open `saved`, and sees the same in it as in `edited`. This is like
+// comparing their views, but copies nothing.
+pub fn look_alike(saved: Node, edited: Node, known: Known) -> Bool {
+  claim if result { not is_blocked_below(saved, known) }
+  claim if result { are_alike(view_of(saved, known), view_of(edited, known)) }
+
+  if not tree.have_same_head(saved, edited) { return false }
+  ours = shown_children(saved, known) else return false
+  theirs = shown_children(edited, known) else return false
+  if ours.size != theirs.size { return false }
+  for at, child in ours {
+    // allow(may-not-terminate): each call is on nodes that are below these.
+    if not look_alike(child, theirs[at], known) { return false }
+  }
+
+  true
+}
+
+fn shown_children(node: Node, known: Known) -> List<read Node>? {
+  from node
+
+  claim if result is some(found) {
+    identical(found.map(each => view_of(each, known)), view_of(node, known).children)
+  }
+
+  claim if result is some(found) {
+    is_blocked_below(node, known) == any each in found { is_blocked_below(each, known) }
+  }
+
+  var found = List<read Node>()
+  for child in node.children {
+    if not find_shown(child, known, edit found) { return none }
+  }
+
+  found
+}
+
+// Adds the nodes that are shown in this one's place. Returns false if the read stops there.
+fn find_shown(node: read Node, known: Known, edit found: List<read Node>) -> Bool {
+  from node
+
+  claim if result {
+    identical(
+      found.map(each => view_of(each, known)),
+      (old found).map(each => view_of(each, known)) + seen(node, known),
+    )
+  }
+
+  claim if result {
+    (any each in found { is_blocked_below(each, known) })
+      == (is_blocked(node, known) or any each in old found { is_blocked_below(each, known) })
+  }
+
+  match treatment(node, known) {
+    :show => found.push(node)
+    :unwrap => for child in node.children {
+      if not find_shown(child, known, edit found) { return false }
+    }
+    :choose(at) => return find_shown(node.children[at], known, edit found)
+    :hide => {}
+    :stop => return false
+  }
+
+  true
 }
 
 fn missing(node: Node, known: Known) -> Set<Text> {
@@ -151,4 +215,13 @@ pub spec fn seen(node: Node, known: Known) -> [Tree] {
   } else {
     [tree_with(node, content)]
   }
+}
+
+// What a reader sees of a node that it's shown.
+pub spec fn view_of(node: Node, known: Known) -> Tree {
+  tree_with(node, node.children.flat_map(child => seen(child, known)))
+}
+
+pub spec fn is_blocked_below(node: Node, known: Known) -> Bool {
+  any child in node.children { is_blocked(child, known) }
 }

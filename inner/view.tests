@@ -55,3 +55,12 @@ test "a choice that has nothing for the reader stops the read" {
   options = choice("c", [added(:alternative, "x"), added(:alternative, "y")])
   expect seen([options]) fails Unsupported { id: "c", missing: ["x", "y"] }
 }
+
+test "two trees look alike if the reader opens both, and sees the same" {
+  edited = core("doc", [core("a"), core("b")])
+  framed = core("doc", [added(:wrapper, "w", [core("a"), added(:ignorable, "x")]), core("b")])
+  expect look_alike(framed, edited, Set())
+
+  other = each(core("c"), core("b", [core("c")]), added(:ignorable, "b"), added(:essential, "b"))
+  expect not look_alike(core("doc", [core("a"), other]), edited, Set())
+}

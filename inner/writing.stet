@@ -33,20 +33,22 @@ Dropped is Shown {
 pub data Outcome { document: Node, dropped: List<Dropped> }
 
 pub fn merge(original: Node, known: Known, edited: Node) -> Outcome fails Malformed {
+  claim if succeeds { reopens_as(result.document, edited, known) }
   claim if succeeds { is_fresh(result.document, original, known) }
   claim if succeeds {
     is_accounted_for(result.document, result.dropped, original, known)
   }
 
+  before = tree.index(original)
   unseen = parts.unseen(original, known)
-  Restored { document: restored, broken } = restore.put_back(original, known, edited)
+  Restored { document: restored, broken } = restore.put_back(original, before, known, edited)
 
   // The parts that were put back can make it far deeper than either the original or the edit.
   tree.check_depth(restored)
-  Pruned { document, causes } = stale.prune(restored, original, unseen)
+  Pruned { document, causes } = stale.prune(restored, before, unseen)
+  check_reopens(document, edited, known)
 
   // The report comes from what's missing at the end, so no step can drop a part without saying so.
-  before = tree.index(original)
   after = tree.index(document)
   var dropped = List<Dropped>()
   for part in unseen {
@@ -66,6 +68,21 @@ pub fn merge(original: Node, known: Known, edited: Node) -> Outcome fails Malfor
   }
 
   Outcome { document, dropped }
+}
+
+// Only a bug of ours can make this panic, which is better than letting a caller overwrite its file.
+fn check_reopens(saved: Node, edited: Node, known: Known) {
+  claim reopens_as(saved, edited, known)
+
+  tree.check(saved) catch flaw { panic("the saved document is malformed: {flaw}") }
+  if not view.look_alike(saved, edited, known) { panic("the saved document doesn't show the edit") }
+}
+
+// The reader can open what was saved, and sees what it wrote.
+pub spec fn reopens_as(saved: Node, edited: Node, known: Known) -> Bool {
+  tree.is_well_formed(saved)
+    and not view.is_blocked(saved, known)
+    and tree.are_alike(view.view_of(saved, known), view.view_of(edited, known))
 }
 
 // No part that was kept depends on data that differs from the original's.
