@@ -5,11 +5,7 @@ import ./tree { Dependency, Index, Node, Tree, are_alike, tree_with }
 import ./view { has_role }
 
 pub fn has_changed(dependency: Dependency, before: Index, after: Index) -> Bool {
-  claim result == match (before.get(dependency.target()), after.get(dependency.target())) {
-    (some(was), some(now)) => not agree_on(dependency, was, now)
-    (none, none) => false
-    else => true
-  }
+  claim result == differs(dependency, before, after)
 
   id = dependency.target()
   was = before.get(id) else return after.has(id)
@@ -64,6 +60,30 @@ fn core_children(node: Node) -> List<read Node> {
 }
 
 // The claims are written in terms of these definitions, which share nothing with the code above.
+
+// Whether the data that a dependency names is the same in two documents.
+pub spec fn is_unchanged(dependency: Dependency, before: Node, after: Node) -> Bool {
+  id = dependency.target()
+  tree.holds(before, id) == tree.holds(after, id) and every was: Node {
+    every now: Node {
+      if was.id == id
+          and now.id == id
+          and tree.is_within(was, before)
+          and tree.is_within(now, after) {
+        agree_on(dependency, was, now)
+      }
+    }
+  }
+}
+
+// The opposite, for documents that have been indexed.
+pub spec fn differs(dependency: Dependency, before: Index, after: Index) -> Bool {
+  match (before.get(dependency.target()), after.get(dependency.target())) {
+    (some(was), some(now)) => not agree_on(dependency, was, now)
+    (none, none) => false
+    else => true
+  }
+}
 
 // Whether two versions of a node have the same data, of the kind that a dependency names.
 pub spec fn agree_on(dependency: Dependency, was: Node, now: Node) -> Bool {

@@ -1,6 +1,9 @@
 // Facts about trees and views that the proofs need. None of this is built.
 
-import ./tree { Node, Tree, are_alike, as_tree }
+import ./changes
+import ./tree {
+  Dependency, Index, Node, Tree, are_alike, as_tree, has_unique_ids, holds, is_index_of, is_within,
+}
 import ./view { Known, is_all_known, seen, view_of }
 
 // A tree that's like a view is its own view.
@@ -49,5 +52,51 @@ proof fn alike_both_ways(a: Tree, b: Tree) {
 
   prove every at, child in b.children { are_alike(child, a.children[at]) } by {
     alike_both_ways(a.children[at], child)
+  }
+}
+
+// Comparing two documents through their indexes finds just the changes that there are.
+pub proof fn indexes_agree(original: Node, before: Index, saved: Node, after: Index) {
+  require has_unique_ids(original), has_unique_ids(saved)
+  require is_index_of(before, original), is_index_of(after, saved)
+
+  claim every dependency: Dependency {
+    changes.differs(dependency, before, after)
+      == not changes.is_unchanged(dependency, original, saved)
+  }
+
+  prove every node: Node {
+    if is_within(node, original) { before.has(node.id) and identical(before[node.id], node) }
+  } by {
+    id_names_one_node(original, node, before[node.id])
+  }
+
+  prove every node: Node {
+    if is_within(node, saved) { after.has(node.id) and identical(after[node.id], node) }
+  } by {
+    id_names_one_node(saved, node, after[node.id])
+  }
+}
+
+pub proof fn id_names_one_node(root: Node, a: Node, b: Node) {
+  require has_unique_ids(root), is_within(a, root), is_within(b, root), a.id == b.id
+
+  claim identical(a, b)
+
+  prove every child in root.children {
+    (not is_within(a, child) or holds(child, a.id))
+      and (not is_within(b, child) or holds(child, a.id))
+  }
+
+  prove every i, x in root.children {
+    every j, y in root.children {
+      if is_within(a, x) and is_within(b, y) { i == j }
+    }
+  }
+
+  prove every child in root.children {
+    if is_within(a, child) and is_within(b, child) { identical(a, b) }
+  } by {
+    id_names_one_node(child, a, b)
   }
 }

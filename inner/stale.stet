@@ -19,7 +19,7 @@ pub fn prune(take document: Node, before: Index, unseen: [Part]) -> Pruned {
   claim every part in unseen {
     if tree.holds(result.document, part.id) {
       every dependency in part.depends_on {
-        not changes.has_changed(dependency, before, tree.index(result.document))
+        not changes.differs(dependency, before, tree.index(result.document))
       }
     }
   }
@@ -28,7 +28,8 @@ pub fn prune(take document: Node, before: Index, unseen: [Part]) -> Pruned {
   var causes = Map<Text, Dependency>()
   loop {
     after = tree.index(document)
-    found = find_stale(unseen, before, after)
+    changed = find_changed(unseen, before, after)
+    found = find_stale(unseen, changed, after)
     if found.is_empty() { return Pruned { document, causes } }
 
     stale = cascade.extended(found, unseen, after)
@@ -37,18 +38,41 @@ pub fn prune(take document: Node, before: Index, unseen: [Part]) -> Pruned {
   }
 }
 
-fn find_stale(unseen: [Part], before: Index, after: Index) -> Map<Text, Dependency> {
-  claim if result.is_empty() {
-    every part in unseen {
-      if after.has(part.id) {
-        every dependency in part.depends_on { not changes.has_changed(dependency, before, after) }
-      }
+// Many parts may depend on the same large piece of content, which is only compared once.
+fn find_changed(unseen: [Part], before: Index, after: Index) -> Set<Dependency> {
+  claim every dependency in result { changes.differs(dependency, before, after) }
+  claim every part in unseen {
+    every dependency in part.depends_on {
+      result.has(dependency) == changes.differs(dependency, before, after)
     }
   }
 
-  // Many parts may depend on the same large piece of content, which is only compared once.
-  declared = Set.of(unseen.flat_map(part => part.depends_on))
-  changed = declared.filter(dependency => changes.has_changed(dependency, before, after))
+  var changed = Set<Dependency>()
+  for dependency in all_dependencies(unseen) {
+    if changes.has_changed(dependency, before, after) { changed.add(dependency) }
+  }
+
+  changed
+}
+
+fn all_dependencies(unseen: [Part]) -> Set<Dependency> {
+  claim every part in unseen {
+    every dependency in part.depends_on { result.has(dependency) }
+  }
+
+  var all = Set<Dependency>()
+  for part in unseen { all.extend(part.depends_on) }
+  all
+}
+
+fn find_stale(unseen: [Part], changed: Set<Dependency>, after: Index) -> Map<Text, Dependency> {
+  claim if result.is_empty() {
+    every part in unseen {
+      if after.has(part.id) {
+        every dependency in part.depends_on { not changed.has(dependency) }
+      }
+    }
+  }
 
   var stale = Map<Text, Dependency>()
   for part in unseen {

@@ -140,8 +140,7 @@ pub fn Node.change(edit self, id: Str, change: fn(edit Node)) -> Bool {
 pub type Index = Map<Str, read Node>
 
 pub fn index(root: Node) -> Index {
-  claim every id: Text { result.has(id) == holds(root, id) }
-  claim every id, node in result { node.id == id and is_within(node, root) }
+  claim is_index_of(result, root)
 
   Map.of(root.all(), node => (node.id[..], node))
 }
@@ -248,6 +247,11 @@ pub spec fn holds(root: Node, id: Str) -> Bool {
 
 pub spec fn is_within(node: Node, root: Node) -> Bool {
   identical(node, root) or any child in root.children { is_within(node, child) }
+}
+
+pub spec fn is_index_of(nodes: Index, root: Node) -> Bool {
+  (every id: Text { nodes.has(id) == holds(root, id) })
+    and every id, node in nodes { node.id == id and is_within(node, root) }
 }
 
 pub spec fn is_listed(node: Node, nodes: [read Node]) -> Bool {

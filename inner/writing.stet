@@ -1,6 +1,7 @@
 // Turns an edited view back into a whole document, and accounts for what was dropped.
 
 import ./changes
+import ./lemmas
 import ./parts { Part }
 import ./restore { Restored }
 import ./stale { Pruned }
@@ -33,6 +34,8 @@ Dropped is Shown {
 pub data Outcome { document: Node, dropped: List<Dropped> }
 
 pub fn merge(original: Node, known: Known, edited: Node) -> Outcome fails Malformed {
+  proved require tree.is_well_formed(original)
+
   claim if succeeds { reopens_as(result.document, edited, known) }
   claim if succeeds { is_fresh(result.document, original, known) }
   claim if succeeds {
@@ -50,6 +53,7 @@ pub fn merge(original: Node, known: Known, edited: Node) -> Outcome fails Malfor
 
   // The report comes from what's missing at the end, so no step can drop a part without saying so.
   after = tree.index(document)
+  proof lemmas.indexes_agree(original, before, document, after)
   var dropped = List<Dropped>()
   for part in unseen {
     if after.has(part.id) { continue }
@@ -90,7 +94,7 @@ pub spec fn is_fresh(saved: Node, original: Node, known: Known) -> Bool {
   every id: Text {
     every dependency: Dependency {
       if parts.relies(original, known, id, dependency) and tree.holds(saved, id) {
-        not changes.has_changed(dependency, tree.index(original), tree.index(saved))
+        changes.is_unchanged(dependency, original, saved)
       }
     }
   }
