@@ -101,6 +101,7 @@ pub spec fn document_in(written: Written) -> Node {
 pub spec fn Reading.is_safe(self, saved: Node, dropped: [Dropped]) -> Bool {
   writing.is_fresh(saved, @original, @known)
     and writing.is_accounted_for(saved, dropped, @original, @known)
+    and every each in dropped { writing.is_justified(each, saved, @original, @known) }
 }
 
 fn Reading.check_edit(self, edited: Node) fails Malformed {

@@ -21,12 +21,18 @@ pub fn extended(
   unseen: [Part],
   document: Index,
 ) -> Map<Text, Dependency> {
+  claim every id, cause in result {
+    (old stale).get(id) == cause or parts.lists_reliance(unseen, id, cause)
+  }
+
   var cascade = Cascade.new(unseen, document)
   for part in unseen {
     if stale.has(part.id) { cascade.drop(part, document) }
   }
 
   while cascade.pending.pop() is some(dependency) {
+    invariant are_dependents(cascade.dependents, unseen)
+
     dependents = cascade.dependents.swap_remove(dependency) else continue
     for at in dependents {
       part = unseen[at]
@@ -40,6 +46,8 @@ pub fn extended(
 }
 
 fn Cascade.new(unseen: [Part], document: Index) -> Cascade {
+  claim are_dependents(result.dependents, unseen)
+
   var cascade = Cascade {}
   for at, part in unseen {
     if not document.has(part.id) { continue }
@@ -58,6 +66,8 @@ fn Cascade.new(unseen: [Part], document: Index) -> Cascade {
 
 // Notes the data that changes when this part is dropped.
 fn Cascade.drop(edit self, part: Part, document: Index) {
+  claim identical(@dependents, old @dependents)
+
   node = document[part.id]
   if part.is_frame { return @remove(node.id) }
   for inner in node.all() { @remove(inner.id) }
@@ -76,4 +86,10 @@ fn Cascade.drop(edit self, part: Part, document: Index) {
 
 fn Cascade.remove(edit self, id: Str) {
   if @by_target.swap_remove(id) is some(dependencies) { @pending.append(dependencies) }
+}
+
+spec fn are_dependents(dependents: Map<Dependency, List<Size>>, unseen: [Part]) -> Bool {
+  every dependency, positions in dependents {
+    every at in positions { at < unseen.size and unseen[at].depends_on.has(dependency) }
+  }
 }

@@ -12,7 +12,7 @@ pub fn unseen(root: Node, known: Known) -> List<Part> {
   claim every id: Text { lists(result, id) == is_part(root, known, id) }
   claim every id: Text {
     every dependency: Dependency {
-      if relies(root, known, id, dependency) { lists_reliance(result, id, dependency) }
+      lists_reliance(result, id, dependency) == relies(root, known, id, dependency)
     }
   }
 
@@ -28,17 +28,16 @@ fn add_parts(node: Node, known: Known, edit parts: List<Part>) {
 
   claim every id: Text {
     every dependency: Dependency {
-      if lists_reliance(old parts, id, dependency) or relies(node, known, id, dependency) {
-        lists_reliance(parts, id, dependency)
-      }
+      lists_reliance(parts, id, dependency)
+        == (lists_reliance(old parts, id, dependency) or relies(node, known, id, dependency))
     }
   }
 
   match view.treatment(node, known) {
-    :show => for child in node.children { add_parts(child, known, edit parts) }
+    :show => add_parts_below(node, known, edit parts)
     :unwrap => {
       parts.push(Part { id: node.id, is_frame: true, depends_on: declared(node) })
-      for child in node.children { add_parts(child, known, edit parts) }
+      add_parts_below(node, known, edit parts)
     }
     :choose(chosen) => {
       parts.push(Part { id: node.id, is_frame: true, depends_on: [] })
@@ -50,10 +49,9 @@ fn add_parts(node: Node, known: Known, edit parts: List<Part>) {
 
         invariant every id: Text {
           every dependency: Dependency {
-            if lists_reliance(old parts, id, dependency)
-                or has_reliance(node, chosen, at, known, id, dependency) {
-              lists_reliance(parts, id, dependency)
-            }
+            lists_reliance(parts, id, dependency)
+              == (lists_reliance(old parts, id, dependency)
+                or has_reliance(node, chosen, at, known, id, dependency))
           }
         }
 
@@ -69,12 +67,39 @@ fn add_parts(node: Node, known: Known, edit parts: List<Part>) {
   }
 }
 
+fn add_parts_below(node: Node, known: Known, edit parts: List<Part>) {
+  claim every id: Text {
+    lists(parts, id)
+      == (lists(old parts, id) or any child in node.children { is_part(child, known, id) })
+  }
+
+  claim every id: Text {
+    every dependency: Dependency {
+      lists_reliance(parts, id, dependency)
+        == (lists_reliance(old parts, id, dependency)
+          or any child in node.children { relies(child, known, id, dependency) })
+    }
+  }
+
+  for at, child in node.children {
+    invariant every id: Text {
+      every dependency: Dependency {
+        lists_reliance(parts, id, dependency)
+          == (lists_reliance(old parts, id, dependency)
+            or any i in 0..at { relies(node.children[i], known, id, dependency) })
+      }
+    }
+
+    add_parts(child, known, edit parts)
+  }
+}
+
 // An option says what the chosen one does in another way, so it depends on that one's content. A
 // fallback can't declare anything, and depends on whatever is declared anywhere in its choice.
 fn passed_over(option: Node, choice: Node, chosen: Node) -> Part {
   claim result.id == option.id
   claim every dependency: Dependency {
-    if option_relies(option, choice, chosen, dependency) { result.depends_on.has(dependency) }
+    result.depends_on.has(dependency) == option_relies(option, choice, chosen, dependency)
   }
 
   var depends_on = declared_within(if option.kind is :fallback { choice } else { option })
@@ -87,9 +112,7 @@ fn declared(node: Node) -> List<Dependency> {
 }
 
 fn declared_within(node: Node) -> List<Dependency> {
-  claim every dependency: Dependency {
-    if declares_within(node, dependency) { result.has(dependency) }
-  }
+  claim every dependency: Dependency { result.has(dependency) == declares_within(node, dependency) }
 
   node.all().flat_map(inner => declared(inner))
 }

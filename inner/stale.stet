@@ -24,13 +24,26 @@ pub fn prune(take document: Node, before: Index, unseen: [Part]) -> Pruned {
     }
   }
 
+  claim every id, cause in result.causes {
+    parts.lists_reliance(unseen, id, cause)
+      and changes.differs(cause, before, tree.index(result.document))
+  }
+
   frames = Set.of(unseen.filter(part => part.is_frame).map(part => part.id))
   var causes = Map<Text, Dependency>()
   loop {
+    invariant every id, cause in causes { parts.lists_reliance(unseen, id, cause) }
+
     after = tree.index(document)
     changed = find_changed(unseen, before, after)
     found = find_stale(unseen, changed, after)
-    if found.is_empty() { return Pruned { document, causes } }
+    if found.is_empty() {
+      if not causes.all((_, cause) => changed.has(cause)) {
+        panic("the cascade foresaw a change that didn't happen")
+      }
+
+      return Pruned { document, causes }
+    }
 
     stale = cascade.extended(found, unseen, after)
     remove_below(edit document, stale, frames)
@@ -73,6 +86,8 @@ fn find_stale(unseen: [Part], changed: Set<Dependency>, after: Index) -> Map<Tex
       }
     }
   }
+
+  claim every id, cause in result { parts.lists_reliance(unseen, id, cause) }
 
   var stale = Map<Text, Dependency>()
   for part in unseen {

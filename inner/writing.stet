@@ -37,6 +37,10 @@ pub fn merge(original: Node, known: Known, edited: Node) -> Outcome fails Malfor
   proved require tree.is_well_formed(original)
 
   claim if succeeds { reopens_as(result.document, edited, known) }
+  claim if succeeds {
+    every each in result.dropped { is_justified(each, result.document, original, known) }
+  }
+
   claim if succeeds { is_fresh(result.document, original, known) }
   claim if succeeds {
     is_accounted_for(result.document, result.dropped, original, known)
@@ -110,5 +114,14 @@ pub spec fn is_accounted_for(
   every id: Text {
     (any each in dropped { each.part.id == id })
       == (parts.is_part(original, known, id) and not tree.holds(saved, id))
+  }
+}
+
+// The reason that's given for dropping a part is true.
+pub spec fn is_justified(dropped: Dropped, saved: Node, original: Node, known: Known) -> Bool {
+  match dropped.reason {
+    :changed(dependency) => parts.relies(original, known, dropped.part.id, dependency)
+      and not changes.is_unchanged(dependency, original, saved)
+    else => true
   }
 }
