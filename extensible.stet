@@ -79,6 +79,7 @@ pub fn Reading.write_back(self, edited: Node) -> Written fails Malformed {
     }
   }
 
+  claim if @is_allowed(edited) { succeeds or fails Malformed { flaw: :too_deep, .. } }
   claim if succeeds { writing.reopens_as(document_in(result), edited, @known) }
 
   if tree.are_equal(edited, @view) {
@@ -89,6 +90,20 @@ pub fn Reading.write_back(self, edited: Node) -> Written fails Malformed {
   @check_edit(edited)
   writing.Outcome { document, dropped } = writing.merge(@original, @known, edited)
   if dropped.is_empty() { :lossless(document) } else { :lossy(document, dropped) }
+}
+
+// The edit is well formed, the reader knows what it wrote, and each old id is on a node that the
+// reader saw and that has kept its role.
+pub spec fn Reading.is_allowed(self, edited: Node) -> Bool {
+  tree.is_well_formed(edited) and view.is_readable(edited, @known) and every node: Node {
+    if tree.is_within(node, edited) and tree.holds(@original, node.id) { keeps_role(node, @view) }
+  }
+}
+
+pub spec fn keeps_role(node: Node, shown: Node) -> Bool {
+  tree.holds(shown, node.id) and node.kind is :core | :addition(_) and every was: Node {
+    if tree.is_within(was, shown) and was.id == node.id { was.role() == node.role() }
+  }
 }
 
 pub spec fn document_in(written: Written) -> Node {
@@ -105,6 +120,8 @@ pub spec fn Reading.is_safe(self, saved: Node, dropped: [Dropped]) -> Bool {
 }
 
 fn Reading.check_edit(self, edited: Node) fails Malformed {
+  claim if @is_allowed(edited) { succeeds }
+
   tree.check(edited)
   shown = tree.index(@view)
   for node in edited.all() {

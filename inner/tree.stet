@@ -192,6 +192,7 @@ fn check_nodes(node: read Node, edit ids: Set<Str>) fails Malformed {
 // Fails if a tree is too deep. It goes no deeper than the limit, so it's safe on any tree.
 pub fn check_depth(node: Node, levels_left: Size = depth_limit) fails Malformed {
   claim succeeds == fits_in(node, levels_left)
+  claim succeeds or fails Malformed { flaw: :too_deep, .. }
 
   for child in node.children {
     if levels_left == 0 { fail Malformed { id: child.id, flaw: :too_deep } }

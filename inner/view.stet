@@ -82,6 +82,8 @@ fn add_shown(node: Node, known: Known, edit shown: List<Node>) fails Unsupported
 // Fails if the content that's chosen from an edited view has something that the reader doesn't
 // know. It couldn't open what it had saved, or wouldn't see that part of it.
 pub fn check_known(node: Node, known: Known) fails Malformed {
+  claim succeeds == is_readable(node, known)
+
   match treatment(node, known) {
     :choose(at) => return check_known(node.children[at], known)
     :show => {}
@@ -199,6 +201,16 @@ pub spec fn is_all_known(node: Node, known: Known) -> Bool {
   (node.kind is :core | :addition(_))
     and not is_unknown(node, known)
     and every child in node.children { is_all_known(child, known) }
+}
+
+// Whether the reader knows all of the content that's chosen from this node.
+pub spec fn is_readable(node: Node, known: Known) -> Bool {
+  if node.kind is :choice {
+    at = node.children.find_where(option => not is_unknown(option, known)) else return false
+    return is_readable(node.children[at], known)
+  }
+
+  not is_unknown(node, known) and every child in node.children { is_readable(child, known) }
 }
 
 // What a reader sees in this node's place, if it isn't blocked.

@@ -36,6 +36,7 @@ pub data Outcome { document: Node, dropped: List<Dropped> }
 pub fn merge(original: Node, known: Known, edited: Node) -> Outcome fails Malformed {
   proved require tree.is_well_formed(original)
 
+  claim succeeds or fails Malformed { flaw: :too_deep, .. }
   claim if succeeds { reopens_as(result.document, edited, known) }
   claim if succeeds {
     every each in result.dropped { is_justified(each, result.document, original, known) }
