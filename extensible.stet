@@ -74,8 +74,8 @@ pub fn Reading.write_back(self, edited: Node) -> Written fails Malformed {
 
   claim if succeeds {
     match result {
-      :lossless(document) => identical(document, @original) or @is_safe(document, [])
-      :lossy(document, dropped) => not dropped.is_empty() and @is_safe(document, dropped)
+      :lossless(document) => identical(document, @original) or @is_safe(edited, document, [])
+      :lossy(document, dropped) => not dropped.is_empty() and @is_safe(edited, document, dropped)
     }
   }
 
@@ -112,15 +112,16 @@ pub spec fn document_in(written: Written) -> Node {
   }
 }
 
-// Nothing stale was kept, and the report has just the parts that weren't.
-pub spec fn Reading.is_safe(self, saved: Node, dropped: [Dropped]) -> Bool {
+// Nothing stale was kept, and the report has just the missing parts, each for a true reason.
+pub spec fn Reading.is_safe(self, edited: Node, saved: Node, dropped: [Dropped]) -> Bool {
   writing.is_fresh(saved, @original, @known)
     and writing.is_accounted_for(saved, dropped, @original, @known)
-    and every each in dropped { writing.is_justified(each, saved, @original, @known) }
+    and every each in dropped { writing.is_justified(each, saved, @original, @known, edited) }
 }
 
 fn Reading.check_edit(self, edited: Node) fails Malformed {
   claim if @is_allowed(edited) { succeeds }
+  claim if succeeds { tree.is_well_formed(edited) }
 
   tree.check(edited)
   shown = tree.index(@view)

@@ -100,3 +100,105 @@ pub proof fn id_names_one_node(root: Node, a: Node, b: Node) {
     id_names_one_node(child, a, b)
   }
 }
+
+pub proof fn index_is_exact(root: Node, nodes: Index) {
+  require has_unique_ids(root), is_index_of(nodes, root)
+
+  claim tree.is_indexed(root, nodes)
+
+  prove every node: Node {
+    if is_within(node, root) { nodes.has(node.id) and identical(nodes[node.id], node) }
+  } by {
+    id_names_one_node(root, node, nodes[node.id])
+  }
+
+  all_are_indexed(root, nodes)
+}
+
+proof fn all_are_indexed(root: Node, nodes: Index) {
+  require every node: Node {
+    if is_within(node, root) { nodes.has(node.id) and identical(nodes[node.id], node) }
+  }
+
+  claim tree.is_indexed(root, nodes)
+
+  prove every child in root.children { tree.is_indexed(child, nodes) } by {
+    all_are_indexed(child, nodes)
+  }
+}
+
+pub proof fn unique_within(root: Node, node: Node) {
+  require has_unique_ids(root), is_within(node, root)
+
+  claim has_unique_ids(node)
+}
+
+pub proof fn child_is_below(root: Node, parent: Node, child: Node) {
+  require has_unique_ids(root),
+    is_within(parent, root),
+    any each in parent.children { identical(each, child) }
+
+  claim child.id != root.id and holds(root, child.id)
+
+  prove every branch in root.children {
+    if is_within(parent, branch) { holds(branch, child.id) }
+  } by {
+    child_is_below(branch, parent, child)
+  }
+}
+
+pub proof fn has_a_parent(root: Node, id: Str) {
+  claim if holds(root, id) and id != root.id {
+    any parent: Node { is_within(parent, root) and tree.has_child(parent, id) }
+  }
+
+  prove every child in root.children {
+    if holds(child, id) and id != child.id {
+      any parent: Node { is_within(parent, child) and tree.has_child(parent, id) }
+    }
+  } by {
+    has_a_parent(child, id)
+  }
+
+  prove is_within(root, root)
+}
+
+pub proof fn parent_is_unique(root: Node, a: Node, b: Node) {
+  require has_unique_ids(root), is_within(a, root), is_within(b, root)
+
+  claim identical(a, b) or every x in a.children {
+    every y in b.children { x.id != y.id }
+  }
+
+  prove every branch in root.children {
+    if is_within(a, branch) {
+      every x in a.children { x.id != branch.id and holds(branch, x.id) }
+    }
+  } by {
+    prove every x in a.children { x.id != branch.id and holds(branch, x.id) } by {
+      child_is_below(branch, a, x)
+    }
+  }
+
+  prove every branch in root.children {
+    if is_within(b, branch) {
+      every y in b.children { y.id != branch.id and holds(branch, y.id) }
+    }
+  } by {
+    prove every y in b.children { y.id != branch.id and holds(branch, y.id) } by {
+      child_is_below(branch, b, y)
+    }
+  }
+
+  prove every branch in root.children {
+    if is_within(a, branch) and is_within(b, branch) {
+      identical(a, b) or every x in a.children {
+        every y in b.children { x.id != y.id }
+      }
+    }
+  } by {
+    parent_is_unique(branch, a, b)
+  }
+
+  prove every branch in root.children { holds(branch, branch.id) }
+}

@@ -5,8 +5,10 @@
 // chosen fallback. It goes back around that content. Anything else that the reader didn't see is
 // loose, and goes back beside its old neighbors.
 
+import ./layout { Extent, Layout, Place }
+import ./lemmas
 import ./tree { Index, Node }
-import ./view { Known }
+import ./view { Known, shown_ids }
 
 pub data Restored {
   document: Node,
@@ -17,26 +19,13 @@ pub data Restored {
 
 pub type Breakage = content_removed | content_split
 
-// Where a node of the original is in the edited view, whose nodes are numbered in document order.
-// The rank doesn't count new nodes, so they can come between a frame's nodes without splitting it.
-data Place { parent: Size, rank: Size }
-
-// `count` nodes that are children of one parent, and have ranks from `first` to `last`.
-data Run { parent: Size, first: Size, last: Size, count: Size }
-
-// What has become of the nodes that some part of the original gave to the view.
-type Extent = never_shown | removed | together(Run) | scattered
-
 // A frame to put back, and the rank of its first node.
 data Frame { id: Text, first: Size }
 
 type Plan {
   original: read Index,
-  new_root: Text,
-  places: Map<Text, Place> = Map(),
-
-  // The choices that the reader made. They can hold only options, so no frame can go in one.
-  new_choices: Set<Size> = Set(),
+  edited: read Node,
+  layout: Layout,
 
   // The frames that end at each place, innermost first.
   frames: Map<Place, List<Frame>> = Map(),
@@ -46,43 +35,55 @@ type Plan {
 
 // The edited view has to be well formed, and not use the id of a node that the reader didn't see.
 pub fn put_back(root: Node, original: Index, known: Known, edited: Node) -> Restored {
-  var plan = Plan { original, new_root: edited.id }
-  for number, parent in edited.all() { plan.note_places(parent, number) }
+  proved require tree.is_index_of(original, root)
+    and tree.is_indexed(root, original)
+    and tree.has_unique_ids(edited)
+
+  claim every id, why in result.broken { is_broken_in(root, known, id, why, edited) }
+
+  var plan = Plan { original, edited, layout: Layout.of(edited, original) }
   _ = plan.survey(root, known)
   Restored { document: plan.rebuild(edited), broken: plan.broken }
 }
 
-fn Plan.note_places(edit self, parent: Node, number: Size) {
-  if parent.kind is :choice { @new_choices.add(number) }
-
-  var rank = 0
-  for child in parent.children {
-    if not @original.has(child.id) { continue }
-    @places[child.id] = Place { parent: number, rank }
-    rank += 1
-  }
-}
-
 // Plans what to do with the frames and the loose nodes in one part of the original.
 fn Plan.survey(edit self, node: Node, known: Known) -> Extent {
+  proved require tree.is_indexed(node, @original) and @layout.is_layout_of(@edited, @original)
+
+  claim @layout.describes(result, shown_ids(node, known))
+  claim if (old self).explains_broken(known) { @explains_broken(known) }
+
   match view.treatment(node, known) {
     :show => {
       for child in node.children { _ = @survey(child, known) }
-
-      // Nothing can go around the root.
-      if node.id == @new_root { return :scattered }
-      Place { parent, rank } = @places.get(node.id) else return :removed
-      :together(Run { parent, first: rank, last: rank, count: 1 })
+      @layout.extent_of(node.id)
     }
     :unwrap => {
       var extent: Extent = :never_shown
-      for child in node.children { extent = joined(extent, @survey(child, known)) }
-      @plan_frame(node, extent)
+      for at, child in node.children {
+        invariant @layout.describes(
+          extent,
+          node.children[..at].flat_map(each => shown_ids(each, known)),
+        )
+        invariant if (old self).explains_broken(known) { @explains_broken(known) }
+
+        next = @survey(child, known)
+        proof layout.join_is_described(
+          @layout,
+          extent,
+          node.children[..at].flat_map(each => shown_ids(each, known)),
+          next,
+          shown_ids(child, known),
+        )
+        extent = layout.joined(extent, next)
+      }
+
+      @plan_frame(node, extent, known)
       extent
     }
     :choose(chosen) => {
       extent = @survey(node.children[chosen], known)
-      @plan_frame(node, extent)
+      @plan_frame(node, extent, known)
 
       // The other options mean nothing outside their choice.
       if not @broken.has(node.id) {
@@ -101,27 +102,25 @@ fn Plan.survey(edit self, node: Node, known: Known) -> Extent {
   }
 }
 
-fn joined(a: Extent, b: Extent) -> Extent {
-  match (a, b) {
-    (:never_shown, _) => b
-    (_, :never_shown) | (_, :removed) => a
-    (:removed, _) => b
-    (:together(x), :together(y)) if x.parent == y.parent => :together(Run {
-      parent: x.parent,
-      first: min(x.first, y.first),
-      last: max(x.last, y.last),
-      count: x.count + y.count,
-    })
-    else => :scattered
-  }
-}
+fn Plan.plan_frame(edit self, node: Node, extent: Extent, known: Known) {
+  proved require tree.is_indexed(node, @original) and @layout.is_layout_of(@edited, @original)
+  proved require @layout.describes(extent, shown_ids(node, known))
 
-fn Plan.plan_frame(edit self, node: Node, extent: Extent) {
+  claim if (old self).explains_broken(known) { @explains_broken(known) }
+
+  prove if extent is not :never_shown {
+    ((extent is :removed) == not any id in shown_ids(node, known) { tree.holds(@edited, id) })
+      and if layout.is_in_place(shown_ids(node, known), @edited) {
+        extent is :together(run) and @layout.can_frame(run)
+      }
+  } by {
+    layout.extent_is_true(@layout, @edited, @original, extent, shown_ids(node, known))
+  }
+
   match extent {
     :never_shown => @loose.add(node.id)
     :removed => @broken[node.id] = :content_removed
-    :together(run)
-        if run.last - run.first + 1 == run.count and not @new_choices.has(run.parent) => {
+    :together(run) if @layout.can_frame(run) => {
       end = Place { parent: run.parent, rank: run.last }
       @frames.get_or_insert(end, []).push(Frame { id: node.id, first: run.first })
     }
@@ -135,7 +134,7 @@ fn Plan.rebuild(self, edited: Node) -> Node {
   for child in edited.children {
     start = children.size
     children.push(@rebuild(child))
-    place = @places.get(child.id) else continue
+    place = @layout.places.get(child.id) else continue
     starts.push(start)
     frames = @frames.get(place) else continue
     for frame in frames {
@@ -184,4 +183,28 @@ fn Plan.old_children(self, parent: Node) -> List<read Node> {
   }
 
   found
+}
+
+// Whether the frame with this id can't be put back, for this reason.
+pub spec fn is_broken_in(root: Node, known: Known, id: Str, why: Breakage, edited: Node) -> Bool {
+  any frame: Node {
+    tree.is_within(frame, root)
+      and frame.id == id
+      and is_broken(shown_ids(frame, known), why, edited)
+  }
+}
+
+// `content` has the ids of the nodes that the frame gave to the view.
+pub spec fn is_broken(content: [Text], why: Breakage, edited: Node) -> Bool {
+  is_any_left = any id in content { tree.holds(edited, id) }
+  match why {
+    :content_removed => content.size > 0 and not is_any_left
+    :content_split => is_any_left and not layout.is_in_place(content, edited)
+  }
+}
+
+spec fn Plan.explains_broken(self, known: Known) -> Bool {
+  every id, why in @broken {
+    @original.has(id) and is_broken(shown_ids(@original[id], known), why, @edited)
+  }
 }

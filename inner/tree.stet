@@ -255,6 +255,23 @@ pub spec fn is_index_of(nodes: Index, root: Node) -> Bool {
     and every id, node in nodes { node.id == id and is_within(node, root) }
 }
 
+// Whether looking up the id of any node in this tree gives that very node.
+pub spec fn is_indexed(node: Node, nodes: Index) -> Bool {
+  claim if result {
+    every id: Text {
+      if holds(node, id) { nodes.has(id) }
+    }
+  }
+
+  nodes.has(node.id)
+    and identical(nodes[node.id], node)
+    and every child in node.children { is_indexed(child, nodes) }
+}
+
+pub spec fn has_child(parent: Node, id: Str) -> Bool {
+  any child in parent.children { child.id == id }
+}
+
 pub spec fn is_listed(node: Node, nodes: [read Node]) -> Bool {
   any each in nodes { identical(each, node) }
 }

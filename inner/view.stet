@@ -237,3 +237,17 @@ pub spec fn view_of(node: Node, known: Known) -> Tree {
 pub spec fn is_blocked_below(node: Node, known: Known) -> Bool {
   any child in node.children { is_blocked(child, known) }
 }
+
+// The ids of the nodes that a reader sees in this one's place, without those below them.
+pub spec fn shown_ids(node: Node, known: Known) -> [Text] {
+  claim every id in result { tree.holds(node, id) }
+
+  if node.kind is :choice {
+    at = node.children.find_where(option => not is_unknown(option, known)) else return []
+    return shown_ids(node.children[at], known)
+  }
+
+  if node.kind is not :fallback and not is_unknown(node, known) { return [node.id] }
+  if node.kind is not :fallback and not has_role(node, :wrapper) { return [] }
+  node.children.flat_map(child => shown_ids(child, known))
+}

@@ -34,12 +34,12 @@ Dropped is Shown {
 pub data Outcome { document: Node, dropped: List<Dropped> }
 
 pub fn merge(original: Node, known: Known, edited: Node) -> Outcome fails Malformed {
-  proved require tree.is_well_formed(original)
+  proved require tree.is_well_formed(original) and tree.is_well_formed(edited)
 
   claim succeeds or fails Malformed { flaw: :too_deep, .. }
   claim if succeeds { reopens_as(result.document, edited, known) }
   claim if succeeds {
-    every each in result.dropped { is_justified(each, result.document, original, known) }
+    every each in result.dropped { is_justified(each, result.document, original, known, edited) }
   }
 
   claim if succeeds { is_fresh(result.document, original, known) }
@@ -48,6 +48,7 @@ pub fn merge(original: Node, known: Known, edited: Node) -> Outcome fails Malfor
   }
 
   before = tree.index(original)
+  proof lemmas.index_is_exact(original, before)
   unseen = parts.unseen(original, known)
   Restored { document: restored, broken } = restore.put_back(original, before, known, edited)
 
@@ -119,10 +120,19 @@ pub spec fn is_accounted_for(
 }
 
 // The reason that's given for dropping a part is true.
-pub spec fn is_justified(dropped: Dropped, saved: Node, original: Node, known: Known) -> Bool {
+pub spec fn is_justified(
+  dropped: Dropped,
+  saved: Node,
+  original: Node,
+  known: Known,
+  edited: Node,
+) -> Bool {
+  id = dropped.part.id
   match dropped.reason {
-    :changed(dependency) => parts.relies(original, known, dropped.part.id, dependency)
+    :changed(dependency) => parts.relies(original, known, id, dependency)
       and not changes.is_unchanged(dependency, original, saved)
-    else => true
+    :content_removed => restore.is_broken_in(original, known, id, :content_removed, edited)
+    :content_split => restore.is_broken_in(original, known, id, :content_split, edited)
+    :parent_removed => true
   }
 }
