@@ -228,7 +228,6 @@ pub fn have_same_head(a: Node, b: Node) -> Bool {
 pub fn are_equal(a: Node, b: Node) -> Bool {
   claim if identical(a, b) { result }
   claim result == are_alike(as_tree(a), as_tree(b))
-  tested claim result == (a == b)
 
   if not have_same_head(a, b) { return false }
   if a.children.size != b.children.size { return false }

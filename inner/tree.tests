@@ -51,3 +51,12 @@ test "two trees differ if anything in any of their nodes does" {
   expect are_equal(original, original)
   expect not are_equal(original, core("doc", [core("a", [other])]))
 }
+
+test "are_equal agrees with ==" (a: Node, b: Node) {
+  expect are_equal(a, b) == (a == b)
+  expect are_equal(a, a)
+
+  var reordered = copy a
+  reordered.fields = Map.of_pairs(a.fields.map((name, value) => (name, value)).reversed())
+  expect are_equal(a, reordered)
+}

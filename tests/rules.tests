@@ -4,6 +4,7 @@ import extensible { Dropped, Malformed, Node, Reason, Unsupported }
 import ./generated { Maker }
 import ./model { datum, find, ids, nodes }
 import ./model_saving { Loss, Saving }
+import /inner/tree
 import /inner/writing
 
 test "the view is the model's, and the read stops just when the model's does" (seed: u64) {
@@ -149,6 +150,7 @@ fn Session.expect_rules(self) {
   @expect_kept_parts_intact()
   @expect_true_reasons()
   expect model.is_well_formed(@saved)
+  expect tree.are_equal(@edited, @view) == (@edited == @view)
   expect model.seen(@edited, @known) == some([extensible.open(@saved, @known).view])
 }
 
