@@ -4,6 +4,7 @@
 pub module
 
 import ./inner/lemmas
+import ./inner/parts { Source }
 import ./inner/tree
 import ./inner/view
 import ./inner/writing
@@ -34,6 +35,9 @@ pub type Reading {
   claim tree.is_well_formed(@original) and not view.is_blocked(@original, @known)
   claim identical(tree.as_tree(@view), view.view_of(@original, @known))
   claim view.is_all_known(@view, @known)
+  claim every id: Text {
+    if tree.holds(@view, id) { view.reaches(@original, @known, id) }
+  }
   claim every id: Text { @ids.has(id) == tree.holds(@original, id) }
 
 // Opens a document for a reader that knows the given extensions.
@@ -115,13 +119,16 @@ pub spec fn document_in(written: Written) -> Node {
 // Nothing stale was kept, and the report has just the missing parts, each for a true reason.
 pub spec fn Reading.is_safe(self, edited: Node, saved: Node, dropped: [Dropped]) -> Bool {
   writing.is_fresh(saved, @original, @known)
+    and parts.is_intact(saved, Source { root: @original, known: @known })
     and writing.is_accounted_for(saved, dropped, @original, @known)
     and every each in dropped { writing.is_justified(each, saved, @original, @known, edited) }
 }
 
 fn Reading.check_edit(self, edited: Node) fails Malformed {
   claim if @is_allowed(edited) { succeeds }
-  claim if succeeds { tree.is_well_formed(edited) }
+  claim if succeeds {
+    tree.is_well_formed(edited) and view.has_no_hidden_id(edited, @original, @known)
+  }
 
   tree.check(edited)
   shown = tree.index(@view)

@@ -1,6 +1,7 @@
 // Facts about trees and views that the proofs need. None of this is built.
 
 import ./changes
+import ./parts { Source, is_intact, is_whole }
 import ./tree {
   Dependency, Index, Node, Tree, are_alike, as_tree, has_unique_ids, holds, is_index_of, is_within,
 }
@@ -201,4 +202,100 @@ pub proof fn parent_is_unique(root: Node, a: Node, b: Node) {
   }
 
   prove every branch in root.children { holds(branch, branch.id) }
+}
+
+// Nothing in a part that's kept or dropped whole is shown, or is a part of its own.
+pub proof fn whole_is_sealed(root: Node, known: Known, part: Node, id: Str) {
+  require has_unique_ids(root),
+    is_within(part, root),
+    is_whole(root, known, part.id),
+    holds(part, id)
+
+  claim not view.reaches(root, known, id)
+  claim id == part.id or not is_whole(root, known, id)
+
+  prove every child in root.children {
+    if is_within(part, child) { holds(child, part.id) and holds(child, id) }
+  } by {
+    holds_within(child, part, id)
+  }
+
+  prove every child in root.children { holds(child, child.id) }
+  prove every child in root.children {
+    if is_within(part, child) and is_whole(child, known, part.id) {
+      not view.reaches(child, known, id) and (id == part.id or not is_whole(child, known, id))
+    }
+  } by {
+    whole_is_sealed(child, known, part, id)
+  }
+
+  prove every child in root.children {
+    if is_within(part, child) and id == child.id { id == part.id }
+  }
+
+  prove every i, x in root.children {
+    every j, y in root.children {
+      if is_within(part, x) and (holds(y, id) or holds(y, part.id)) { i == j }
+    }
+  }
+}
+
+pub proof fn holds_within(root: Node, node: Node, id: Str) {
+  require is_within(node, root), holds(node, id)
+
+  claim holds(root, id)
+}
+
+pub proof fn within_within(root: Node, middle: Node, node: Node) {
+  require is_within(middle, root), is_within(node, middle)
+
+  claim is_within(node, root)
+}
+
+pub proof fn original_is_intact(node: Node, source: Source) {
+  require is_within(node, source.root)
+
+  claim is_intact(node, source)
+
+  prove every child in node.children { is_intact(child, source) } by {
+    prove is_within(child, child)
+    within_within(source.root, node, child)
+    original_is_intact(child, source)
+  }
+}
+
+pub proof fn whole_is_not_reached(root: Node, known: Known) {
+  require has_unique_ids(root)
+
+  claim every id: Text {
+    not (is_whole(root, known, id) and view.reaches(root, known, id))
+  }
+
+  prove every part: Node {
+    if is_within(part, root) and is_whole(root, known, part.id) {
+      not view.reaches(root, known, part.id)
+    }
+  } by {
+    whole_is_sealed(root, known, part, part.id)
+  }
+}
+
+// There's no part to drop inside a whole one.
+pub proof fn whole_has_no_parts(node: Node, source: Source) {
+  require has_unique_ids(source.root),
+    is_intact(node, source),
+    is_whole(source.root, source.known, node.id)
+
+  claim every child in node.children {
+    every id: Text {
+      if holds(child, id) { not parts.is_outside_wholes(id, source) }
+    }
+  }
+
+  unique_within(source.root, node)
+  prove every id: Text {
+    if holds(node, id) and id != node.id { not parts.is_outside_wholes(id, source) }
+  } by {
+    whole_is_sealed(source.root, source.known, node, id)
+  }
 }

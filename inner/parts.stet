@@ -16,6 +16,8 @@ pub fn unseen(root: Node, known: Known) -> List<Part> {
     }
   }
 
+  claim every part in result { is_labeled(part, root, known) }
+
   var parts = List<Part>()
   add_parts(root, known, edit parts)
   parts
@@ -32,6 +34,8 @@ fn add_parts(node: Node, known: Known, edit parts: List<Part>) {
         == (lists_reliance(old parts, id, dependency) or relies(node, known, id, dependency))
     }
   }
+
+  claim every part in parts { (old parts).has(part) or is_labeled(part, node, known) }
 
   match view.treatment(node, known) {
     :show => add_parts_below(node, known, edit parts)
@@ -54,6 +58,8 @@ fn add_parts(node: Node, known: Known, edit parts: List<Part>) {
                 or has_reliance(node, chosen, at, known, id, dependency))
           }
         }
+
+        invariant every part in parts { (old parts).has(part) or is_labeled(part, node, known) }
 
         if at == chosen {
           add_parts(option, known, edit parts)
@@ -81,6 +87,10 @@ fn add_parts_below(node: Node, known: Known, edit parts: List<Part>) {
     }
   }
 
+  claim every part in parts {
+    (old parts).has(part) or any child in node.children { is_labeled(part, child, known) }
+  }
+
   for at, child in node.children {
     invariant every id: Text {
       every dependency: Dependency {
@@ -97,7 +107,7 @@ fn add_parts_below(node: Node, known: Known, edit parts: List<Part>) {
 // An option says what the chosen one does in another way, so it depends on that one's content. A
 // fallback can't declare anything, and depends on whatever is declared anywhere in its choice.
 fn passed_over(option: Node, choice: Node, chosen: Node) -> Part {
-  claim result.id == option.id
+  claim result.id == option.id and not result.is_frame
   claim every dependency: Dependency {
     result.depends_on.has(dependency) == option_relies(option, choice, chosen, dependency)
   }
@@ -132,6 +142,38 @@ pub spec fn is_part(node: Node, known: Known, id: Str) -> Bool {
     (node.id == id and (node.kind is :fallback or is_unknown(node, known)))
       or any child in node.children { is_part(child, known, id) }
   }
+}
+
+// Whether it's a part that's kept or dropped whole.
+pub spec fn is_whole(node: Node, known: Known, id: Str) -> Bool {
+  claim if result { tree.holds(node, id) }
+
+  if node.kind is :choice {
+    chosen = node.children.find_where(option => not is_unknown(option, known)) else return false
+    is_whole(node.children[chosen], known, id)
+      or any at, option in node.children { at != chosen and option.id == id }
+  } else if is_unknown(node, known) and not has_role(node, :wrapper) {
+    node.id == id
+  } else {
+    any child in node.children { is_whole(child, known, id) }
+  }
+}
+
+// A document and its reader, for the functions that need them only in their claims.
+pub data Source { root: Node, known: Known }
+
+// Whether each whole part in this tree is exactly as it was in the original.
+pub spec fn is_intact(node: Node, source: Source) -> Bool {
+  (not is_whole(source.root, source.known, node.id) or tree.is_within(node, source.root))
+    and every child in node.children { is_intact(child, source) }
+}
+
+pub spec fn is_outside_wholes(id: Str, source: Source) -> Bool {
+  is_whole(source.root, source.known, id) or view.reaches(source.root, source.known, id)
+}
+
+pub spec fn is_labeled(part: Part, node: Node, known: Known) -> Bool {
+  if part.is_frame { view.reaches(node, known, part.id) } else { is_whole(node, known, part.id) }
 }
 
 // Whether such a part has this dependency.

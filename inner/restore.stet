@@ -7,6 +7,7 @@
 
 import ./layout { Extent, Layout, Place }
 import ./lemmas
+import ./parts { Source, is_intact, is_whole }
 import ./tree { Index, Node }
 import ./view { Known, shown_ids }
 
@@ -24,7 +25,8 @@ data Frame { id: Text, first: Size }
 
 type Plan {
   original: read Index,
-  edited: read Node,
+  source: ProofOnly<Source>,
+  edited: ProofOnly<Node>,
   layout: Layout,
 
   // The frames that end at each place, innermost first.
@@ -38,10 +40,20 @@ pub fn put_back(root: Node, original: Index, known: Known, edited: Node) -> Rest
   proved require tree.is_index_of(original, root)
     and tree.is_indexed(root, original)
     and tree.has_unique_ids(edited)
+  proved require tree.has_unique_ids(root) and view.has_no_hidden_id(edited, root, known)
 
   claim every id, why in result.broken { is_broken_in(root, known, id, why, edited) }
 
-  var plan = Plan { original, edited, layout: Layout.of(edited, original) }
+  claim is_intact(result.document, Source { root, known })
+
+  proof lemmas.whole_is_not_reached(root, known)
+  var plan = Plan {
+    original,
+    source: proof_only(Source { root, known }),
+    edited: proof_only(edited),
+    layout: Layout.of(edited, original),
+  }
+
   _ = plan.survey(root, known)
   Restored { document: plan.rebuild(edited), broken: plan.broken }
 }
@@ -52,6 +64,10 @@ fn Plan.survey(edit self, node: Node, known: Known) -> Extent {
 
   claim @layout.describes(result, shown_ids(node, known))
   claim if (old self).explains_broken(known) { @explains_broken(known) }
+
+  claim every id: Text {
+    if @has_frame(id) { (old self).has_frame(id) or view.reaches(node, known, id) }
+  }
 
   match view.treatment(node, known) {
     :show => {
@@ -108,6 +124,10 @@ fn Plan.plan_frame(edit self, node: Node, extent: Extent, known: Known) {
 
   claim if (old self).explains_broken(known) { @explains_broken(known) }
 
+  claim every id: Text {
+    if @has_frame(id) { (old self).has_frame(id) or id == node.id }
+  }
+
   prove if extent is not :never_shown {
     ((extent is :removed) == not any id in shown_ids(node, known) { tree.holds(@edited, id) })
       and if layout.is_in_place(shown_ids(node, known), @edited) {
@@ -129,15 +149,27 @@ fn Plan.plan_frame(edit self, node: Node, extent: Extent, known: Known) {
 }
 
 fn Plan.rebuild(self, edited: Node) -> Node {
+  proved require tree.is_index_of(@original, @source.root)
+  proved require every id: Text {
+    if @has_frame(id) or tree.holds(edited, id) { not is_whole(@source.root, @source.known, id) }
+  }
+
+  claim is_intact(result, @source)
+
   // `starts` says, for each rank, how many children there were just before that node was added.
   var children = List<Node>(), starts = List<Size>()
   for child in edited.children {
+    invariant every each in children { is_intact(each, @source) }
+
     start = children.size
     children.push(@rebuild(child))
     place = @layout.places.get(child.id) else continue
     starts.push(start)
     frames = @frames.get(place) else continue
     for frame in frames {
+      invariant every each in children { is_intact(each, @source) }
+
+      prove @has_frame(frame.id)
       content = children.split_off(starts[frame.first])
       node = @original[frame.id]
       children.push(node.with_children(@with_loose(node, content)))
@@ -151,12 +183,27 @@ fn Plan.rebuild(self, edited: Node) -> Node {
 // Adds a parent's loose nodes to its new children. Each follows the nearest of the siblings that
 // used to come before it that's still there, or else goes first.
 fn Plan.with_loose(self, parent: Node, take children: List<Node>) -> List<Node> {
+  proved require tree.is_within(parent, @source.root)
+  proved require every child in children { is_intact(child, @source) }
+
+  claim every child in result { is_intact(child, @source) }
+
   siblings = @old_children(parent)
+  prove every node in siblings { is_intact(node, @source) } by {
+    lemmas.within_within(@source.root, parent, node)
+    lemmas.original_is_intact(node, @source)
+  }
+
   if not siblings.any(node => @loose.has(node.id)) { return children }
 
   positions = Map.of_pairs(List.filled_by(children.size, at => (children[at].id, at)))
   var gaps = List.filled(children.size + 1, List<Node>()), gap = 0
   for node in siblings {
+    invariant gaps.size == children.size + 1
+    invariant every waiting in gaps {
+      every each in waiting { is_intact(each, @source) }
+    }
+
     if positions.get(node.id) is some(at) {
       gap = at + 1
     } else if @loose.has(node.id) {
@@ -166,6 +213,12 @@ fn Plan.with_loose(self, parent: Node, take children: List<Node>) -> List<Node> 
 
   var merged = replace(edit gaps[0], [])
   for at, child in take children {
+    invariant every waiting in gaps {
+      every each in waiting { is_intact(each, @source) }
+    }
+
+    invariant every each in merged { is_intact(each, @source) }
+
     merged.push(child)
     merged.append(replace(edit gaps[at + 1], []))
   }
@@ -176,6 +229,8 @@ fn Plan.with_loose(self, parent: Node, take children: List<Node>) -> List<Node> 
 // Returns a node's children in the original, with each broken frame replaced by what was in it.
 fn Plan.old_children(self, parent: Node) -> List<read Node> {
   from parent
+
+  claim every node in result { tree.is_within(node, parent) }
 
   var found = List<read Node>()
   for child in parent.children {
@@ -206,5 +261,11 @@ pub spec fn is_broken(content: [Text], why: Breakage, edited: Node) -> Bool {
 spec fn Plan.explains_broken(self, known: Known) -> Bool {
   every id, why in @broken {
     @original.has(id) and is_broken(shown_ids(@original[id], known), why, @edited)
+  }
+}
+
+spec fn Plan.has_frame(self, id: Str) -> Bool {
+  any _, frames in @frames {
+    any frame in frames { frame.id == id }
   }
 }

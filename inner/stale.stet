@@ -2,7 +2,8 @@
 
 import ./cascade
 import ./changes
-import ./parts { Part }
+import ./lemmas
+import ./parts { Part, Source, is_intact, is_outside_wholes }
 import ./tree { Dependency, Index, Node }
 
 pub data Pruned {
@@ -15,7 +16,16 @@ pub data Pruned {
 // Dropping one part can change the data of another, so this repeats until none is stale. The
 // cascade foresees those changes, and the second pass should find nothing, but safety doesn't rest
 // on that.
-pub fn prune(take document: Node, before: Index, unseen: [Part]) -> Pruned {
+pub fn prune(
+  take document: Node,
+  before: Index,
+  unseen: [Part],
+  source: ProofOnly<Source>,
+) -> Pruned {
+  proved require tree.has_unique_ids(source.root) and is_intact(document, source)
+  proved require every part in unseen { parts.is_labeled(part, source.root, source.known) }
+
+  claim is_intact(result.document, source)
   claim every part in unseen {
     if tree.holds(result.document, part.id) {
       every dependency in part.depends_on {
@@ -32,6 +42,7 @@ pub fn prune(take document: Node, before: Index, unseen: [Part]) -> Pruned {
   frames = Set.of(unseen.filter(part => part.is_frame).map(part => part.id))
   var causes = Map<Text, Dependency>()
   loop {
+    invariant is_intact(document, source)
     invariant every id, cause in causes { parts.lists_reliance(unseen, id, cause) }
 
     after = tree.index(document)
@@ -46,7 +57,7 @@ pub fn prune(take document: Node, before: Index, unseen: [Part]) -> Pruned {
     }
 
     stale = cascade.extended(found, unseen, after)
-    remove_below(edit document, stale, frames)
+    remove_below(edit document, stale, frames, source)
     for id, cause in stale { causes[id] = cause }
   }
 }
@@ -100,17 +111,59 @@ fn find_stale(unseen: [Part], changed: Set<Dependency>, after: Index) -> Map<Tex
   stale
 }
 
-fn remove_below(edit node: Node, stale: Map<Text, Dependency>, frames: Set<Text>) {
-  // allow(may-not-terminate): each call is on a child of this node.
-  for edit child in node.children { remove_below(edit child, stale, frames) }
+fn remove_below(
+  edit node: Node,
+  stale: Map<Text, Dependency>,
+  frames: Set<Text>,
+  source: ProofOnly<Source>,
+) {
+  proved require tree.has_unique_ids(source.root) and is_intact(node, source)
+  proved require every id, _ in stale { is_outside_wholes(id, source) }
+
+  claim node.id == old node.id and is_intact(node, source)
+  claim if every child in old node.children { has_none_of(child, stale) } {
+    identical(node, old node)
+  }
+
+  spec was = node
+  prove if parts.is_whole(source.root, source.known, node.id) {
+    every child in node.children { has_none_of(child, stale) }
+  } by {
+    lemmas.whole_has_no_parts(node, source)
+  }
+
+  for at, edit child in node.children {
+    invariant node.children.size == was.children.size
+    invariant every i in at..was.children.size { identical(node.children[i], was.children[i]) }
+    invariant every i in 0..at {
+      node.children[i].id == was.children[i].id
+        and is_intact(node.children[i], source)
+        and (not has_none_of(was.children[i], stale)
+          or identical(node.children[i], was.children[i]))
+    }
+
+    // allow(may-not-terminate): each call is on a child of this node.
+    remove_below(edit child, stale, frames, source)
+  }
+
+  prove if every child in was.children { has_none_of(child, stale) } {
+    identical(node.children, was.children) and not node.children.any(child => stale.has(child.id))
+  }
+
   if not node.children.any(child => stale.has(child.id)) { return }
 
   children = replace(edit node.children, [])
   for child in take children {
+    invariant every each in node.children { is_intact(each, source) }
+
     if not stale.has(child.id) {
       node.children.push(child)
     } else if frames.has(child.id) {
       node.children.append(take child.children)
     }
   }
+}
+
+spec fn has_none_of(node: Node, stale: Map<Text, Dependency>) -> Bool {
+  not stale.has(node.id) and every id, _ in stale { not tree.holds(node, id) }
 }

@@ -3,7 +3,12 @@ import ./samples { added, choice, core, fallback, outline }
 // Prunes a document from which the node "a" has been removed.
 fn pruned(rest: List<Node>) -> Text {
   original = core("doc", [core("a")] + rest)
-  result = prune(core("doc", rest), tree.index(original), parts.unseen(original, Set()))
+  result = prune(
+    core("doc", rest),
+    tree.index(original),
+    parts.unseen(original, Set()),
+    proof_only(Source { root: original, known: Set() }),
+  )
   outline(result.document) + result.causes.map((id, cause) => " {id}:{cause.target()}").join("")
 }
 

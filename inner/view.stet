@@ -52,6 +52,14 @@ pub fn of(node: Node, known: Known) -> Node fails Unsupported {
 
   claim if succeeds { identical(as_tree(result), view_of(node, known)) }
 
+  claim if succeeds {
+    every id: Text {
+      if tree.holds(result, id) {
+        id == node.id or any child in node.children { reaches(child, known, id) }
+      }
+    }
+  }
+
   var children = List<Node>()
   for child in node.children { add_shown(child, known, edit children) }
   node.with_children(children)
@@ -68,6 +76,12 @@ fn add_shown(node: Node, known: Known, edit shown: List<Node>) fails Unsupported
       shown.map(each => as_tree(each)),
       (old shown).map(each => as_tree(each)) + seen(node, known),
     )
+  }
+
+  claim every id: Text {
+    if any each in shown { tree.holds(each, id) } {
+      reaches(node, known, id) or any each in old shown { tree.holds(each, id) }
+    }
   }
 
   match treatment(node, known) {
@@ -250,4 +264,23 @@ pub spec fn shown_ids(node: Node, known: Known) -> [Text] {
   if node.kind is not :fallback and not is_unknown(node, known) { return [node.id] }
   if node.kind is not :fallback and not has_role(node, :wrapper) { return [] }
   node.children.flat_map(child => shown_ids(child, known))
+}
+
+// Whether the id is that of a node that the reader is shown, or of a frame that it looks through.
+pub spec fn reaches(node: Node, known: Known, id: Str) -> Bool {
+  claim if result { tree.holds(node, id) }
+
+  if node.kind is :choice {
+    at = node.children.find_where(option => not is_unknown(option, known)) else return false
+    return node.id == id or reaches(node.children[at], known, id)
+  }
+
+  if is_unknown(node, known) and not has_role(node, :wrapper) { return false }
+  node.id == id or any child in node.children { reaches(child, known, id) }
+}
+
+pub spec fn has_no_hidden_id(edited: Node, original: Node, known: Known) -> Bool {
+  every id: Text {
+    if tree.holds(edited, id) and tree.holds(original, id) { reaches(original, known, id) }
+  }
 }

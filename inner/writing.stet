@@ -2,10 +2,10 @@
 
 import ./changes
 import ./lemmas
-import ./parts { Part }
-import ./restore { Restored }
+import ./parts { Part, Source }
+import ./restore { Breakage, Restored }
 import ./stale { Pruned }
-import ./tree { Dependency, Malformed, Node }
+import ./tree { Dependency, Index, Malformed, Node }
 import ./view { Known }
 
 // `part` is as it was in the original. A wrapper, a choice or a chosen fallback comes without its
@@ -35,11 +35,16 @@ pub data Outcome { document: Node, dropped: List<Dropped> }
 
 pub fn merge(original: Node, known: Known, edited: Node) -> Outcome fails Malformed {
   proved require tree.is_well_formed(original) and tree.is_well_formed(edited)
+  proved require view.has_no_hidden_id(edited, original, known)
 
   claim succeeds or fails Malformed { flaw: :too_deep, .. }
   claim if succeeds { reopens_as(result.document, edited, known) }
   claim if succeeds {
     every each in result.dropped { is_justified(each, result.document, original, known, edited) }
+  }
+
+  claim if succeeds {
+    parts.is_intact(result.document, Source { root: original, known })
   }
 
   claim if succeeds { is_fresh(result.document, original, known) }
@@ -54,30 +59,57 @@ pub fn merge(original: Node, known: Known, edited: Node) -> Outcome fails Malfor
 
   // The parts that were put back can make it far deeper than either the original or the edit.
   tree.check_depth(restored)
-  Pruned { document, causes } = stale.prune(restored, before, unseen)
+  Pruned { document, causes } =
+    stale.prune(restored, before, unseen, proof_only(Source { root: original, known }))
   check_reopens(document, edited, known)
 
-  // The report comes from what's missing at the end, so no step can drop a part without saying so.
   after = tree.index(document)
   proof lemmas.indexes_agree(original, before, document, after)
+  dropped = report(unseen, before, after, causes, broken)
+  Outcome { document, dropped }
+}
+
+// The report comes from what's missing at the end, so no step can drop a part without saying so.
+fn report(
+  unseen: [Part],
+  before: Index,
+  after: Index,
+  causes: Map<Text, Dependency>,
+  broken: Map<Text, Breakage>,
+) -> List<Dropped> {
+  proved require every id, node in before { node.id == id }
+
+  claim every id: Text {
+    (any each in result { each.part.id == id }) == (parts.lists(unseen, id) and not after.has(id))
+  }
+
+  claim every each in result { each.reason == reason_for(each.part.id, causes, broken) }
+
   var dropped = List<Dropped>()
-  for part in unseen {
-    if after.has(part.id) { continue }
-    reason: Reason = match (causes.get(part.id), broken.get(part.id)) {
-      (some(cause), _) => :changed(cause)
-      (none, some(:content_removed)) => :content_removed
-      (none, some(:content_split)) => :content_split
-      (none, none) => :parent_removed
+  for at, part in unseen {
+    invariant every id: Text {
+      (any each in dropped { each.part.id == id })
+        == (parts.lists(unseen[..at], id) and not after.has(id))
     }
 
+    if after.has(part.id) { continue }
     node = before[part.id]
     dropped.push(Dropped {
       part: if part.is_frame { node.with_children([]) } else { node },
-      reason,
+      reason: reason_for(part.id, causes, broken),
     })
   }
 
-  Outcome { document, dropped }
+  dropped
+}
+
+fn reason_for(id: Str, causes: Map<Text, Dependency>, broken: Map<Text, Breakage>) -> Reason {
+  match (causes.get(id), broken.get(id)) {
+    (some(cause), _) => :changed(cause)
+    (none, some(:content_removed)) => :content_removed
+    (none, some(:content_split)) => :content_split
+    (none, none) => :parent_removed
+  }
 }
 
 // Only a bug of ours can make this panic, which is better than letting a caller overwrite its file.
