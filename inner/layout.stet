@@ -175,10 +175,17 @@ pub spec fn Layout.is_row(self, ids: [Text]) -> Bool {
     and every at in 1..ids.size { @follows(ids[at], ids[at - 1]) }
 }
 
+pub spec fn Layout.is_taken(self, place: Place) -> Bool {
+  any _, each in @places { each == place }
+}
+
 // What an extent tells us about the nodes that it's of.
 pub spec fn Layout.describes(self, extent: Extent, ids: [Text]) -> Bool {
   if ids.size == 0 { return extent is :never_shown }
   extent is not :never_shown
+    and (if extent is :together(found) {
+      @is_taken(Place { parent: found.parent, rank: found.last })
+    })
     and (extent is :removed) == (every id in ids { id != @root and not @places.has(id) })
     and if @is_row(ids) {
       extent is :together(run)

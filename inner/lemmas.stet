@@ -299,3 +299,34 @@ pub proof fn whole_has_no_parts(node: Node, source: Source) {
     whole_is_sealed(source.root, source.known, node, id)
   }
 }
+
+pub proof fn indexed_within(root: Node, node: Node, nodes: Index) {
+  require tree.is_indexed(root, nodes), is_within(node, root)
+
+  claim tree.is_indexed(node, nodes)
+}
+
+pub proof fn holds_its_children(node: Node, nodes: Index, parent: Str, id: Str) {
+  require tree.is_indexed(node, nodes),
+    holds(node, parent),
+    nodes.has(parent),
+    tree.has_child(nodes[parent], id)
+
+  claim holds(node, id)
+
+  prove every child in node.children {
+    if holds(child, parent) { holds(child, id) }
+  } by {
+    holds_its_children(child, nodes, parent, id)
+  }
+
+  prove every child in node.children { holds(child, child.id) }
+}
+
+pub proof fn root_is_no_part(root: Node, known: Known) {
+  require tree.is_well_formed(root)
+
+  claim every id: Text {
+    if parts.is_part(root, known, id) { id != root.id and holds(root, id) }
+  }
+}

@@ -131,6 +131,8 @@ fn declared_within(node: Node) -> List<Dependency> {
 
 // Whether the id is that of a part, at or below a node that the reader gets to.
 pub spec fn is_part(node: Node, known: Known, id: Str) -> Bool {
+  claim if result { tree.holds(node, id) }
+
   if node.kind is :choice {
     chosen = node.children.find_where(option => not is_unknown(option, known)) else return false
     node.id == id

@@ -40,11 +40,19 @@ pub fn put_back(root: Node, original: Index, known: Known, edited: Node) -> Rest
   proved require tree.is_index_of(original, root)
     and tree.is_indexed(root, original)
     and tree.has_unique_ids(edited)
-  proved require tree.has_unique_ids(root) and view.has_no_hidden_id(edited, root, known)
+  proved require tree.is_well_formed(root) and view.has_no_hidden_id(edited, root, known)
 
   claim every id, why in result.broken { is_broken_in(root, known, id, why, edited) }
 
   claim is_intact(result.document, Source { root, known })
+
+  claim every id: Text {
+    if parts.is_part(root, known, id) {
+      tree.holds(result.document, id)
+        or result.broken.has(id)
+        or is_orphan(root, known, id, result.document, edited)
+    }
+  }
 
   proof lemmas.whole_is_not_reached(root, known)
   var plan = Plan {
@@ -55,7 +63,19 @@ pub fn put_back(root: Node, original: Index, known: Known, edited: Node) -> Rest
   }
 
   _ = plan.survey(root, known)
-  Restored { document: plan.rebuild(edited), broken: plan.broken }
+  document = plan.rebuild(edited)
+  prove every id: Text {
+    if plan.accounts_for(id) and id != root.id and tree.holds(root, id) {
+      tree.holds(document, id)
+        or plan.broken.has(id)
+        or is_orphan(root, known, id, document, edited)
+    }
+  } by {
+    plan_is_followed(plan, document, id)
+  }
+
+  proof lemmas.root_is_no_part(root, known)
+  Restored { document, broken: plan.broken }
 }
 
 // Plans what to do with the frames and the loose nodes in one part of the original.
@@ -69,9 +89,29 @@ fn Plan.survey(edit self, node: Node, known: Known) -> Extent {
     if @has_frame(id) { (old self).has_frame(id) or view.reaches(node, known, id) }
   }
 
+  claim every id: Text {
+    if (old self).accounts_for(id) or parts.is_part(node, known, id) { @accounts_for(id) }
+  }
+
+  claim if (old self).has_real_places() { @has_real_places() }
+
   match view.treatment(node, known) {
     :show => {
-      for child in node.children { _ = @survey(child, known) }
+      for at, child in node.children {
+        invariant every id: Text {
+          if (old self).accounts_for(id)
+              or any i in 0..at { parts.is_part(node.children[i], known, id) } {
+            @accounts_for(id)
+          }
+        }
+
+        invariant every id: Text {
+          if @has_frame(id) { (old self).has_frame(id) or view.reaches(node, known, id) }
+        }
+
+        _ = @survey(child, known)
+      }
+
       @layout.extent_of(node.id)
     }
     :unwrap => {
@@ -82,6 +122,17 @@ fn Plan.survey(edit self, node: Node, known: Known) -> Extent {
           node.children[..at].flat_map(each => shown_ids(each, known)),
         )
         invariant if (old self).explains_broken(known) { @explains_broken(known) }
+
+        invariant every id: Text {
+          if (old self).accounts_for(id)
+              or any i in 0..at { parts.is_part(node.children[i], known, id) } {
+            @accounts_for(id)
+          }
+        }
+
+        invariant every id: Text {
+          if @has_frame(id) { (old self).has_frame(id) or view.reaches(node, known, id) }
+        }
 
         next = @survey(child, known)
         proof layout.join_is_described(
@@ -100,14 +151,7 @@ fn Plan.survey(edit self, node: Node, known: Known) -> Extent {
     :choose(chosen) => {
       extent = @survey(node.children[chosen], known)
       @plan_frame(node, extent, known)
-
-      // The other options mean nothing outside their choice.
-      if not @broken.has(node.id) {
-        for at, option in node.children {
-          if at != chosen { @loose.add(option.id) }
-        }
-      }
-
+      @plan_options(node, chosen)
       extent
     }
     :hide => {
@@ -115,6 +159,22 @@ fn Plan.survey(edit self, node: Node, known: Known) -> Extent {
       :never_shown
     }
     :stop => panic("the document was opened for this reader")
+  }
+}
+
+fn Plan.plan_options(edit self, choice: Node, chosen: Size) {
+  proved require tree.is_indexed(choice, @original) and choice.kind is :choice
+
+  claim every id: Text {
+    if (old self).accounts_for(id) { @accounts_for(id) }
+  }
+
+  claim every at, option in choice.children { at == chosen or @accounts_for(option.id) }
+
+  // The other options mean nothing outside their choice.
+  if @broken.has(choice.id) { return }
+  for at, option in choice.children {
+    if at != chosen { @loose.add(option.id) }
   }
 }
 
@@ -127,6 +187,12 @@ fn Plan.plan_frame(edit self, node: Node, extent: Extent, known: Known) {
   claim every id: Text {
     if @has_frame(id) { (old self).has_frame(id) or id == node.id }
   }
+
+  claim every id: Text {
+    if (old self).accounts_for(id) or id == node.id { @accounts_for(id) }
+  }
+
+  claim if (old self).has_real_places() { @has_real_places() }
 
   prove if extent is not :never_shown {
     ((extent is :removed) == not any id in shown_ids(node, known) { tree.holds(@edited, id) })
@@ -154,70 +220,170 @@ fn Plan.rebuild(self, edited: Node) -> Node {
     if @has_frame(id) or tree.holds(edited, id) { not is_whole(@source.root, @source.known, id) }
   }
 
-  claim is_intact(result, @source)
+  proved require tree.is_indexed(@source.root, @original)
+
+  claim @is_sound(result)
+  claim every id: Text {
+    if @is_due(edited, id) { tree.holds(result, id) }
+  }
 
   // `starts` says, for each rank, how many children there were just before that node was added.
   var children = List<Node>(), starts = List<Size>()
-  for child in edited.children {
-    invariant every each in children { is_intact(each, @source) }
+  for at, child in edited.children {
+    invariant every each in children { @is_sound(each) }
+    invariant every id: Text {
+      if any i in 0..at {
+        @ends_at(edited.children[i].id, id) or @is_due(edited.children[i], id)
+      } {
+        any_holds(children, id)
+      }
+    }
 
     start = children.size
+    spec earlier = children
     children.push(@rebuild(child))
+    prove every id: Text {
+      if any_holds(earlier, id) or @is_due(child, id) { any_holds(children, id) }
+    }
+
     place = @layout.places.get(child.id) else continue
     starts.push(start)
     frames = @frames.get(place) else continue
-    for frame in frames {
-      invariant every each in children { is_intact(each, @source) }
+    for done, frame in frames {
+      invariant every each in children { @is_sound(each) }
+      invariant every id: Text {
+        if any_holds(earlier, id) or @is_due(child, id) or any i in 0..done { frames[i].id == id } {
+          any_holds(children, id)
+        }
+      }
 
       prove @has_frame(frame.id)
-      content = children.split_off(starts[frame.first])
-      node = @original[frame.id]
-      children.push(node.with_children(@with_loose(node, content)))
+      @wrap(edit children, starts[frame.first], frame.id)
     }
   }
 
   if @original.get(edited.id) is some(was) { children = @with_loose(was, children) }
-  edited.with_children(children)
+  node = edited.with_children(children)
+  proof parent_is_sound(self, node)
+  node
+}
+
+// Puts a frame around the children from `start` on.
+fn Plan.wrap(self, edit children: List<Node>, start: Size, id: Str) {
+  proved require tree.is_index_of(@original, @source.root)
+    and tree.is_indexed(@source.root, @original)
+  proved require not is_whole(@source.root, @source.known, id)
+  proved require every each in children { @is_sound(each) }
+
+  claim every each in children { @is_sound(each) }
+  claim every other: Text {
+    if other == id or any_holds(old children, other) { any_holds(children, other) }
+  }
+
+  spec all = children
+  content = children.split_off(start)
+  prove every other: Text {
+    if any_holds(all, other) { any_holds(children, other) or any_holds(content, other) }
+  } by {
+    prove every i in start..all.size { identical(all[i], content[i - start]) }
+  }
+
+  was = @original[id]
+  frame = was.with_children(@with_loose(was, content))
+  proof parent_is_sound(self, frame)
+  children.push(frame)
 }
 
 // Adds a parent's loose nodes to its new children. Each follows the nearest of the siblings that
 // used to come before it that's still there, or else goes first.
 fn Plan.with_loose(self, parent: Node, take children: List<Node>) -> List<Node> {
-  proved require tree.is_within(parent, @source.root)
-  proved require every child in children { is_intact(child, @source) }
+  proved require tree.is_within(parent, @source.root) and tree.is_indexed(@source.root, @original)
+  proved require every child in children { @is_sound(child) }
 
-  claim every child in result { is_intact(child, @source) }
+  claim every child in result { @is_sound(child) }
+
+  claim every id: Text {
+    if any_holds(old children, id) { any_holds(result, id) }
+  }
+
+  claim every child in parent.children {
+    if @is_loose(child.id) { any_holds(result, child.id) }
+  }
 
   siblings = @old_children(parent)
-  prove every node in siblings { is_intact(node, @source) } by {
+  prove every node in siblings { @is_sound(node) } by {
     lemmas.within_within(@source.root, parent, node)
-    lemmas.original_is_intact(node, @source)
+    original_is_sound(self, node)
   }
 
   if not siblings.any(node => @loose.has(node.id)) { return children }
 
   positions = Map.of_pairs(List.filled_by(children.size, at => (children[at].id, at)))
+  prove every id, _ in positions { any_holds(children, id) }
   var gaps = List.filled(children.size + 1, List<Node>()), gap = 0
-  for node in siblings {
+  for done, node in siblings {
     invariant gaps.size == children.size + 1
     invariant every waiting in gaps {
-      every each in waiting { is_intact(each, @source) }
+      every each in waiting { @is_sound(each) }
+    }
+
+    invariant every i in 0..done {
+      if @loose.has(siblings[i].id) {
+        positions.has(siblings[i].id) or any waiting in gaps { any_holds(waiting, siblings[i].id) }
+      }
     }
 
     if positions.get(node.id) is some(at) {
       gap = at + 1
     } else if @loose.has(node.id) {
+      spec before = gaps
       gaps[gap].push(node)
+      prove any_holds(gaps[gap], node.id)
+      prove every i in 0..gaps.size {
+        every id: Text {
+          if any_holds(before[i], id) { any_holds(gaps[i], id) }
+        }
+      }
     }
+  }
+
+  spec all_gaps = gaps
+  merged = interleaved(gaps, children)
+  prove every id: Text {
+    if any_holds(old children, id) { any_holds(merged, id) }
+  }
+
+  prove every waiting in all_gaps {
+    every id: Text {
+      if any_holds(waiting, id) { any_holds(merged, id) }
+    }
+  }
+
+  prove every node in siblings {
+    if @loose.has(node.id) { any_holds(merged, node.id) }
+  }
+
+  merged
+}
+
+// Puts the first gap's nodes before the first child, and so on.
+fn interleaved(take gaps: List<List<Node>>, take children: List<Node>) -> List<Node> {
+  proved require gaps.size == children.size + 1
+
+  claim every node: Node {
+    is_among(node, result)
+      == (is_among(node, old children) or any gap in old gaps { is_among(node, gap) })
   }
 
   var merged = replace(edit gaps[0], [])
   for at, child in take children {
-    invariant every waiting in gaps {
-      every each in waiting { is_intact(each, @source) }
+    invariant gaps.size == (old gaps).size
+      and every i in at + 1..gaps.size { identical(gaps[i], (old gaps)[i]) }
+    invariant every node: Node {
+      is_among(node, merged)
+        == (is_among(node, (old children)[..at])
+          or any i in 0..=at { is_among(node, (old gaps)[i]) })
     }
-
-    invariant every each in merged { is_intact(each, @source) }
 
     merged.push(child)
     merged.append(replace(edit gaps[at + 1], []))
@@ -231,6 +397,9 @@ fn Plan.old_children(self, parent: Node) -> List<read Node> {
   from parent
 
   claim every node in result { tree.is_within(node, parent) }
+  claim every child in parent.children {
+    @broken.has(child.id) or any node in result { node.id == child.id }
+  }
 
   var found = List<read Node>()
   for child in parent.children {
@@ -267,5 +436,145 @@ spec fn Plan.explains_broken(self, known: Known) -> Bool {
 spec fn Plan.has_frame(self, id: Str) -> Bool {
   any _, frames in @frames {
     any frame in frames { frame.id == id }
+  }
+}
+
+// Whether the node that was directly around this one is gone, or is a choice that can't be put
+// back.
+pub spec fn is_orphan(root: Node, known: Known, id: Str, saved: Node, edited: Node) -> Bool {
+  any parent: Node {
+    tree.is_within(parent, root)
+      and tree.has_child(parent, id)
+      and (not tree.holds(saved, parent.id)
+        or (parent.kind is :choice
+          and any why: Breakage { is_broken(shown_ids(parent, known), why, edited) }))
+  }
+}
+
+spec fn is_among(node: Node, nodes: [Node]) -> Bool {
+  any each in nodes { identical(each, node) }
+}
+
+spec fn any_holds(nodes: [Node], id: Str) -> Bool {
+  any node in nodes { tree.holds(node, id) }
+}
+
+spec fn Plan.accounts_for(self, id: Str) -> Bool {
+  @loose.has(id) or @broken.has(id) or @has_frame(id) or @is_in_broken_choice(id)
+}
+
+spec fn Plan.is_in_broken_choice(self, id: Str) -> Bool {
+  any frame, _ in @broken {
+    @original.get(frame) is some(node) and node.kind is :choice and tree.has_child(node, id)
+  }
+}
+
+spec fn Plan.has_real_places(self) -> Bool {
+  every place, _ in @frames { @layout.is_taken(place) }
+}
+
+spec fn Plan.is_loose(self, id: Str) -> Bool { @loose.has(id) and not @broken.has(id) }
+
+// Whether the last node of this frame is that child.
+spec fn Plan.ends_at(self, child: Str, frame: Str) -> Bool {
+  @layout.places.get(child) is some(place)
+    and @frames.get(place) is some(frames)
+    and any each in frames { each.id == frame }
+}
+
+// Whether this frame goes somewhere below a node of the edited view.
+spec fn Plan.is_due(self, node: Node, frame: Str) -> Bool {
+  any child in node.children { @ends_at(child.id, frame) or @is_due(child, frame) }
+}
+
+spec fn Plan.is_loose_in(self, parent: Str, id: Str) -> Bool {
+  @original.get(parent) is some(was) and tree.has_child(was, id) and @is_loose(id)
+}
+
+// The whole parts in a tree are as they were, and each of its nodes has its loose children.
+spec fn Plan.is_sound(self, node: Node) -> Bool {
+  is_intact(node, @source) and every parent: Text {
+    every id: Text {
+      if tree.holds(node, parent) and @is_loose_in(parent, id) { tree.holds(node, id) }
+    }
+  }
+}
+
+proof fn parent_is_sound(plan: Plan, node: Node) {
+  require not is_whole(plan.source.root, plan.source.known, node.id)
+  require every child in node.children { plan.is_sound(child) }
+  require every id: Text {
+    if plan.is_loose_in(node.id, id) { any_holds(node.children, id) }
+  }
+
+  claim plan.is_sound(node)
+}
+
+proof fn original_is_sound(plan: Plan, node: Node) {
+  require tree.is_within(node, plan.source.root), tree.is_indexed(plan.source.root, plan.original)
+
+  claim plan.is_sound(node)
+
+  lemmas.original_is_intact(node, plan.source)
+  lemmas.indexed_within(plan.source.root, node, plan.original)
+  prove every parent: Text {
+    every id: Text {
+      if tree.holds(node, parent) and plan.is_loose_in(parent, id) { tree.holds(node, id) }
+    }
+  } by {
+    lemmas.holds_its_children(node, plan.original, parent, id)
+  }
+}
+
+proof fn frame_is_due(plan: Plan, node: Node, child: Str, frame: Str) {
+  require tree.holds(node, child), child != node.id, plan.ends_at(child, frame)
+
+  claim plan.is_due(node, frame)
+
+  prove every each in node.children {
+    if tree.holds(each, child) and child != each.id { plan.is_due(each, frame) }
+  } by {
+    frame_is_due(plan, each, child, frame)
+  }
+}
+
+// Whatever the plan accounts for is in the document that it built, or is missing for a reason.
+proof fn plan_is_followed(plan: Plan, document: Node, id: Str) {
+  require plan.accounts_for(id), id != plan.source.root.id, tree.holds(plan.source.root, id)
+  require tree.is_index_of(plan.original, plan.source.root),
+    tree.is_indexed(plan.source.root, plan.original)
+  require plan.layout.is_layout_of(plan.edited, plan.original),
+    plan.has_real_places(),
+    plan.explains_broken(plan.source.known)
+  require plan.is_sound(document)
+  require every frame: Text {
+    if plan.is_due(plan.edited, frame) { tree.holds(document, frame) }
+  }
+
+  claim tree.holds(document, id)
+    or plan.broken.has(id)
+    or is_orphan(plan.source.root, plan.source.known, id, document, plan.edited)
+
+  prove every child, _ in plan.layout.places {
+    if plan.ends_at(child, id) { tree.holds(document, id) }
+  } by {
+    frame_is_due(plan, plan.edited, child, id)
+  }
+
+  prove if plan.has_frame(id) { tree.holds(document, id) }
+
+  lemmas.has_a_parent(plan.source.root, id)
+  prove every parent: Node {
+    if tree.is_within(parent, plan.source.root)
+        and tree.has_child(parent, id)
+        and plan.is_loose(id) {
+      plan.is_loose_in(parent.id, id)
+    }
+  } by {
+    lemmas.indexed_within(plan.source.root, parent, plan.original)
+  }
+
+  prove if plan.is_in_broken_choice(id) {
+    is_orphan(plan.source.root, plan.source.known, id, document, plan.edited)
   }
 }

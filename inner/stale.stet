@@ -26,6 +26,7 @@ pub fn prune(
   proved require every part in unseen { parts.is_labeled(part, source.root, source.known) }
 
   claim is_intact(result.document, source)
+  claim has_lost_only(result.document, old document, result.causes, source)
   claim every part in unseen {
     if tree.holds(result.document, part.id) {
       every dependency in part.depends_on {
@@ -40,9 +41,14 @@ pub fn prune(
   }
 
   frames = Set.of(unseen.filter(part => part.is_frame).map(part => part.id))
+  prove every part in unseen {
+    frames.has(part.id) or parts.is_whole(source.root, source.known, part.id)
+  }
+
   var causes = Map<Text, Dependency>()
   loop {
     invariant is_intact(document, source)
+    invariant has_lost_only(document, old document, causes, source)
     invariant every id, cause in causes { parts.lists_reliance(unseen, id, cause) }
 
     after = tree.index(document)
@@ -58,7 +64,9 @@ pub fn prune(
 
     stale = cascade.extended(found, unseen, after)
     remove_below(edit document, stale, frames, source)
+    spec earlier = causes
     for id, cause in stale { causes[id] = cause }
+    prove every id: Text { causes.has(id) == (earlier.has(id) or stale.has(id)) }
   }
 }
 
@@ -119,7 +127,11 @@ fn remove_below(
 ) {
   proved require tree.has_unique_ids(source.root) and is_intact(node, source)
   proved require every id, _ in stale { is_outside_wholes(id, source) }
+  proved require every id, _ in stale {
+    frames.has(id) or parts.is_whole(source.root, source.known, id)
+  }
 
+  claim has_lost_only(node, old node, stale, source)
   claim node.id == old node.id and is_intact(node, source)
   claim if every child in old node.children { has_none_of(child, stale) } {
     identical(node, old node)
@@ -142,6 +154,10 @@ fn remove_below(
           or identical(node.children[i], was.children[i]))
     }
 
+    invariant every i in 0..at {
+      has_lost_only(node.children[i], was.children[i], stale, source)
+    }
+
     // allow(may-not-terminate): each call is on a child of this node.
     remove_below(edit child, stale, frames, source)
   }
@@ -150,16 +166,49 @@ fn remove_below(
     identical(node.children, was.children) and not node.children.any(child => stale.has(child.id))
   }
 
+  prove has_lost_only(node, was, stale, source)
   if not node.children.any(child => stale.has(child.id)) { return }
 
   children = replace(edit node.children, [])
-  for child in take children {
+  spec all = children
+  for at, child in take children {
     invariant every each in node.children { is_intact(each, source) }
+    invariant every id: Text {
+      if any each in node.children { tree.holds(each, id) } {
+        any i in 0..at { tree.holds(all[i], id) }
+      }
+    }
+
+    invariant every id: Text {
+      if is_outside_wholes(id, source)
+          and not stale.has(id)
+          and any i in 0..at { tree.holds(all[i], id) } {
+        any each in node.children { tree.holds(each, id) }
+      }
+    }
 
     if not stale.has(child.id) {
       node.children.push(child)
     } else if frames.has(child.id) {
       node.children.append(take child.children)
+    } else {
+      proof lemmas.whole_has_no_parts(child, source)
+    }
+  }
+}
+
+// Whether `now` has no new node, and lacks only the stale parts and what was inside the whole ones.
+pub spec fn has_lost_only(
+  now: Node,
+  was: Node,
+  stale: Map<Text, Dependency>,
+  source: Source,
+) -> Bool {
+  every id: Text {
+    if tree.holds(now, id) {
+      tree.holds(was, id)
+    } else {
+      not tree.holds(was, id) or stale.has(id) or not is_outside_wholes(id, source)
     }
   }
 }

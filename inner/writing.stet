@@ -165,6 +165,6 @@ pub spec fn is_justified(
       and not changes.is_unchanged(dependency, original, saved)
     :content_removed => restore.is_broken_in(original, known, id, :content_removed, edited)
     :content_split => restore.is_broken_in(original, known, id, :content_split, edited)
-    :parent_removed => true
+    :parent_removed => restore.is_orphan(original, known, id, saved, edited)
   }
 }
