@@ -72,13 +72,13 @@ pub type Written = lossless(Node) | lossy(Node, List<Dropped>)
 // Takes an edited copy of the view, puts back what the reader didn't see, and drops what's stale.
 // The Reading isn't changed, so a later call can bring back a part whose edit has been undone.
 pub fn Reading.write_back(self, edited: Node) -> Written fails Malformed {
-  claim if identical(edited, @view) {
+  claim if identical(edited, @view) or @is_unedited(edited) {
     succeeds and result is :lossless(document) and identical(document, @original)
   }
 
   claim if succeeds {
     match result {
-      :lossless(document) => identical(document, @original) or @is_safe(edited, document, [])
+      :lossless(document) => @is_unedited(edited) or @is_safe(edited, document, [])
       :lossy(document, dropped) => not dropped.is_empty() and @is_safe(edited, document, dropped)
     }
   }
@@ -94,6 +94,10 @@ pub fn Reading.write_back(self, edited: Node) -> Written fails Malformed {
   @check_edit(edited)
   writing.Outcome { document, dropped } = writing.merge(@original, @known, edited)
   if dropped.is_empty() { :lossless(document) } else { :lossy(document, dropped) }
+}
+
+pub spec fn Reading.is_unedited(self, edited: Node) -> Bool {
+  tree.are_alike(tree.as_tree(edited), tree.as_tree(@view))
 }
 
 // The edit is well formed, the reader knows what it wrote, and each old id is on a node that the
