@@ -46,7 +46,6 @@ pub fn Layout.of(edited: Node, original: Index) -> Layout {
 
     prove every done in 0..number { layout.has_children_of(nodes[done], original) } by {
       lemmas.parent_is_unique(edited, parent, nodes[done])
-      cases identical(parent, nodes[done])
     }
   }
 
@@ -73,13 +72,6 @@ fn Layout.note_places(edit self, parent: Node, number: Size, original: Index) {
 
   var rank = 0
   for at, child in parent.children {
-    invariant every id: Text {
-      @places.get(id) == (old @places).get(id)
-        or (tree.has_child(parent, id)
-          and @places.get(id) is some(place)
-          and place.parent == number)
-    }
-
     invariant rank == old_count(parent, at, original)
     invariant every done in 0..at {
       if original.has(parent.children[done].id) {
@@ -200,11 +192,6 @@ pub proof fn join_is_described(layout: Layout, a: Extent, left: [Text], b: Exten
   require layout.describes(a, left), layout.describes(b, right)
 
   claim if joined(a, b) returns both { layout.describes(both, left + right) }
-
-  prove if layout.is_row(left + right) { layout.is_row(left) }
-  prove if layout.is_row(left + right) { layout.is_row(right) } by {
-    prove every at in 0..right.size { right[at] == (left + right)[left.size + at] }
-  }
 }
 
 // What the layout says of some old nodes is true of the edited view.
@@ -229,18 +216,5 @@ pub proof fn extent_is_true(
     holds(edited, id) == (id == layout.root or layout.places.has(id))
   } by {
     lemmas.has_a_parent(edited, id)
-  }
-
-  prove every parent: Node {
-    every start in 0..parent.children.size {
-      if is_within(parent, edited) and parent.kind is not :choice and is_at(ids, parent, start) {
-        layout.is_row(ids) and not layout.new_choices.has(layout.places[ids[0]].parent)
-      }
-    }
-  } by {
-    prove layout.has_children_of(parent, original)
-    prove every at, id in ids {
-      parent.children[start + at].id == id and layout.places.has(id)
-    }
   }
 }

@@ -37,13 +37,6 @@ proof fn known_is_seen(node: Node, known: Known) {
   prove every child in node.children { identical(seen(child, known), [as_tree(child)]) } by {
     known_is_seen(child, known)
   }
-
-  prove every n in 0..=node.children.size {
-    identical(
-      node.children[..n].flat_map(child => seen(child, known)),
-      node.children[..n].map(child => as_tree(child)),
-    )
-  }
 }
 
 proof fn alike_both_ways(a: Tree, b: Tree) {
@@ -87,12 +80,6 @@ pub proof fn id_names_one_node(root: Node, a: Node, b: Node) {
   prove every child in root.children {
     (not is_within(a, child) or holds(child, a.id))
       and (not is_within(b, child) or holds(child, a.id))
-  }
-
-  prove every i, x in root.children {
-    every j, y in root.children {
-      if is_within(a, x) and is_within(b, y) { i == j }
-    }
   }
 
   prove every child in root.children {
@@ -160,8 +147,6 @@ pub proof fn has_a_parent(root: Node, id: Str) {
   } by {
     has_a_parent(child, id)
   }
-
-  prove is_within(root, root)
 }
 
 pub proof fn parent_is_unique(root: Node, a: Node, b: Node) {
@@ -185,10 +170,6 @@ pub proof fn parent_is_unique(root: Node, a: Node, b: Node) {
     if is_within(b, branch) {
       every y in b.children { y.id != branch.id and holds(branch, y.id) }
     }
-  } by {
-    prove every y in b.children { y.id != branch.id and holds(branch, y.id) } by {
-      child_is_below(branch, b, y)
-    }
   }
 
   prove every branch in root.children {
@@ -200,8 +181,6 @@ pub proof fn parent_is_unique(root: Node, a: Node, b: Node) {
   } by {
     parent_is_unique(branch, a, b)
   }
-
-  prove every branch in root.children { holds(branch, branch.id) }
 }
 
 // Nothing in a part that's kept or dropped whole is shown, or is a part of its own.
@@ -229,10 +208,6 @@ pub proof fn whole_is_sealed(root: Node, known: Known, part: Node, id: Str) {
     whole_is_sealed(child, known, part, id)
   }
 
-  prove every child in root.children {
-    if is_within(part, child) and id == child.id { id == part.id }
-  }
-
   prove every i, x in root.children {
     every j, y in root.children {
       if is_within(part, x) and (holds(y, id) or holds(y, part.id)) { i == j }
@@ -258,7 +233,6 @@ pub proof fn original_is_intact(node: Node, source: Source) {
   claim is_intact(node, source)
 
   prove every child in node.children { is_intact(child, source) } by {
-    prove is_within(child, child)
     within_within(source.root, node, child)
     original_is_intact(child, source)
   }
@@ -269,14 +243,6 @@ pub proof fn whole_is_not_reached(root: Node, known: Known) {
 
   claim every id: Text {
     not (is_whole(root, known, id) and view.reaches(root, known, id))
-  }
-
-  prove every part: Node {
-    if is_within(part, root) and is_whole(root, known, part.id) {
-      not view.reaches(root, known, part.id)
-    }
-  } by {
-    whole_is_sealed(root, known, part, part.id)
   }
 }
 
@@ -319,8 +285,6 @@ pub proof fn holds_its_children(node: Node, nodes: Index, parent: Str, id: Str) 
   } by {
     holds_its_children(child, nodes, parent, id)
   }
-
-  prove every child in node.children { holds(child, child.id) }
 }
 
 pub proof fn root_is_no_part(root: Node, known: Known) {

@@ -91,17 +91,7 @@ fn add_parts_below(node: Node, known: Known, edit parts: List<Part>) {
     (old parts).has(part) or any child in node.children { is_labeled(part, child, known) }
   }
 
-  for at, child in node.children {
-    invariant every id: Text {
-      every dependency: Dependency {
-        lists_reliance(parts, id, dependency)
-          == (lists_reliance(old parts, id, dependency)
-            or any i in 0..at { relies(node.children[i], known, id, dependency) })
-      }
-    }
-
-    add_parts(child, known, edit parts)
-  }
+  for child in node.children { add_parts(child, known, edit parts) }
 }
 
 // An option says what the chosen one does in another way, so it depends on that one's content. A

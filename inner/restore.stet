@@ -74,7 +74,6 @@ pub fn put_back(root: Node, original: Index, known: Known, edited: Node) -> Rest
     plan_is_followed(plan, document, id)
   }
 
-  proof lemmas.root_is_no_part(root, known)
   Restored { document, broken: plan.broken }
 }
 
@@ -242,29 +241,23 @@ fn Plan.rebuild(self, edited: Node) -> Node {
     start = children.size
     spec earlier = children
     children.push(@rebuild(child))
-    prove every id: Text {
-      if any_holds(earlier, id) or @is_due(child, id) { any_holds(children, id) }
-    }
 
     place = @layout.places.get(child.id) else continue
     starts.push(start)
     frames = @frames.get(place) else continue
     for done, frame in frames {
-      invariant every each in children { @is_sound(each) }
       invariant every id: Text {
         if any_holds(earlier, id) or @is_due(child, id) or any i in 0..done { frames[i].id == id } {
           any_holds(children, id)
         }
       }
 
-      prove @has_frame(frame.id)
       @wrap(edit children, starts[frame.first], frame.id)
     }
   }
 
   if @original.get(edited.id) is some(was) { children = @with_loose(was, children) }
   node = edited.with_children(children)
-  proof parent_is_sound(self, node)
   node
 }
 
@@ -280,17 +273,10 @@ fn Plan.wrap(self, edit children: List<Node>, start: Size, id: Str) {
     if other == id or any_holds(old children, other) { any_holds(children, other) }
   }
 
-  spec all = children
   content = children.split_off(start)
-  prove every other: Text {
-    if any_holds(all, other) { any_holds(children, other) or any_holds(content, other) }
-  } by {
-    prove every i in start..all.size { identical(all[i], content[i - start]) }
-  }
 
   was = @original[id]
   frame = was.with_children(@with_loose(was, content))
-  proof parent_is_sound(self, frame)
   children.push(frame)
 }
 
@@ -322,7 +308,6 @@ fn Plan.with_loose(self, parent: Node, take children: List<Node>) -> List<Node> 
   prove every id, _ in positions { any_holds(children, id) }
   var gaps = List.filled(children.size + 1, List<Node>()), gap = 0
   for done, node in siblings {
-    invariant gaps.size == children.size + 1
     invariant every waiting in gaps {
       every each in waiting { @is_sound(each) }
     }
@@ -336,14 +321,8 @@ fn Plan.with_loose(self, parent: Node, take children: List<Node>) -> List<Node> 
     if positions.get(node.id) is some(at) {
       gap = at + 1
     } else if @loose.has(node.id) {
-      spec before = gaps
       gaps[gap].push(node)
       prove any_holds(gaps[gap], node.id)
-      prove every i in 0..gaps.size {
-        every id: Text {
-          if any_holds(before[i], id) { any_holds(gaps[i], id) }
-        }
-      }
     }
   }
 
@@ -357,10 +336,6 @@ fn Plan.with_loose(self, parent: Node, take children: List<Node>) -> List<Node> 
     every id: Text {
       if any_holds(waiting, id) { any_holds(merged, id) }
     }
-  }
-
-  prove every node in siblings {
-    if @loose.has(node.id) { any_holds(merged, node.id) }
   }
 
   merged
@@ -377,8 +352,6 @@ fn interleaved(take gaps: List<List<Node>>, take children: List<Node>) -> List<N
 
   var merged = replace(edit gaps[0], [])
   for at, child in take children {
-    invariant gaps.size == (old gaps).size
-      and every i in at + 1..gaps.size { identical(gaps[i], (old gaps)[i]) }
     invariant every node: Node {
       is_among(node, merged)
         == (is_among(node, (old children)[..at])
@@ -500,16 +473,6 @@ spec fn Plan.is_sound(self, node: Node) -> Bool {
   }
 }
 
-proof fn parent_is_sound(plan: Plan, node: Node) {
-  require not is_whole(plan.source.root, plan.source.known, node.id)
-  require every child in node.children { plan.is_sound(child) }
-  require every id: Text {
-    if plan.is_loose_in(node.id, id) { any_holds(node.children, id) }
-  }
-
-  claim plan.is_sound(node)
-}
-
 proof fn original_is_sound(plan: Plan, node: Node) {
   require tree.is_within(node, plan.source.root), tree.is_indexed(plan.source.root, plan.original)
 
@@ -561,8 +524,6 @@ proof fn plan_is_followed(plan: Plan, document: Node, id: Str) {
     frame_is_due(plan, plan.edited, child, id)
   }
 
-  prove if plan.has_frame(id) { tree.holds(document, id) }
-
   lemmas.has_a_parent(plan.source.root, id)
   prove every parent: Node {
     if tree.is_within(parent, plan.source.root)
@@ -572,9 +533,5 @@ proof fn plan_is_followed(plan: Plan, document: Node, id: Str) {
     }
   } by {
     lemmas.indexed_within(plan.source.root, parent, plan.original)
-  }
-
-  prove if plan.is_in_broken_choice(id) {
-    is_orphan(plan.source.root, plan.source.known, id, document, plan.edited)
   }
 }

@@ -64,9 +64,7 @@ pub fn prune(
 
     stale = cascade.extended(found, unseen, after)
     remove_below(edit document, stale, frames, source)
-    spec earlier = causes
     for id, cause in stale { causes[id] = cause }
-    prove every id: Text { causes.has(id) == (earlier.has(id) or stale.has(id)) }
   }
 }
 
@@ -145,17 +143,12 @@ fn remove_below(
   }
 
   for at, edit child in node.children {
-    invariant node.children.size == was.children.size
     invariant every i in at..was.children.size { identical(node.children[i], was.children[i]) }
     invariant every i in 0..at {
       node.children[i].id == was.children[i].id
         and is_intact(node.children[i], source)
         and (not has_none_of(was.children[i], stale)
           or identical(node.children[i], was.children[i]))
-    }
-
-    invariant every i in 0..at {
-      has_lost_only(node.children[i], was.children[i], stale, source)
     }
 
     // allow(may-not-terminate): each call is on a child of this node.
