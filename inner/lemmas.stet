@@ -286,11 +286,3 @@ pub proof fn holds_its_children(node: Node, nodes: Index, parent: Str, id: Str) 
     holds_its_children(child, nodes, parent, id)
   }
 }
-
-pub proof fn root_is_no_part(root: Node, known: Known) {
-  require tree.is_well_formed(root)
-
-  claim every id: Text {
-    if parts.is_part(root, known, id) { id != root.id and holds(root, id) }
-  }
-}

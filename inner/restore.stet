@@ -5,6 +5,8 @@
 // chosen fallback. It goes back around that content. Anything else that the reader didn't see is
 // loose, and goes back beside its old neighbors.
 
+part restore_proofs
+
 import ./layout { Extent, Layout, Place }
 import ./lemmas
 import ./parts { Source, is_intact, is_whole }
@@ -43,9 +45,7 @@ pub fn put_back(root: Node, original: Index, known: Known, edited: Node) -> Rest
   proved require tree.is_well_formed(root) and view.has_no_hidden_id(edited, root, known)
 
   claim every id, why in result.broken { is_broken_in(root, known, id, why, edited) }
-
   claim is_intact(result.document, Source { root, known })
-
   claim every id: Text {
     if parts.is_part(root, known, id) {
       tree.holds(result.document, id)
@@ -82,31 +82,15 @@ fn Plan.survey(edit self, node: Node, known: Known) -> Extent {
   proved require tree.is_indexed(node, @original) and @layout.is_layout_of(@edited, @original)
 
   claim @layout.describes(result, shown_ids(node, known))
-  claim if (old self).explains_broken(known) { @explains_broken(known) }
-
+  claim @has_grown(old self, node, known)
   claim every id: Text {
-    if @has_frame(id) { (old self).has_frame(id) or view.reaches(node, known, id) }
+    if parts.is_part(node, known, id) { @accounts_for(id) }
   }
-
-  claim every id: Text {
-    if (old self).accounts_for(id) or parts.is_part(node, known, id) { @accounts_for(id) }
-  }
-
-  claim if (old self).has_real_places() { @has_real_places() }
 
   match view.treatment(node, known) {
     :show => {
       for at, child in node.children {
-        invariant every id: Text {
-          if (old self).accounts_for(id)
-              or any i in 0..at { parts.is_part(node.children[i], known, id) } {
-            @accounts_for(id)
-          }
-        }
-
-        invariant every id: Text {
-          if @has_frame(id) { (old self).has_frame(id) or view.reaches(node, known, id) }
-        }
+        invariant @has_grown(old self, node, known) and @covers(node, at, known)
 
         _ = @survey(child, known)
       }
@@ -116,31 +100,12 @@ fn Plan.survey(edit self, node: Node, known: Known) -> Extent {
     :unwrap => {
       var extent: Extent = :never_shown
       for at, child in node.children {
-        invariant @layout.describes(
-          extent,
-          node.children[..at].flat_map(each => shown_ids(each, known)),
-        )
-        invariant if (old self).explains_broken(known) { @explains_broken(known) }
-
-        invariant every id: Text {
-          if (old self).accounts_for(id)
-              or any i in 0..at { parts.is_part(node.children[i], known, id) } {
-            @accounts_for(id)
-          }
-        }
-
-        invariant every id: Text {
-          if @has_frame(id) { (old self).has_frame(id) or view.reaches(node, known, id) }
-        }
+        invariant @has_grown(old self, node, known) and @covers(node, at, known)
+        invariant @layout.describes(extent, shown_by(node.children[..at], known))
 
         next = @survey(child, known)
-        proof layout.join_is_described(
-          @layout,
-          extent,
-          node.children[..at].flat_map(each => shown_ids(each, known)),
-          next,
-          shown_ids(child, known),
-        )
+        spec done = shown_by(node.children[..at], known)
+        proof layout.join_is_described(@layout, extent, done, next, shown_ids(child, known))
         extent = layout.joined(extent, next)
       }
 
@@ -215,11 +180,10 @@ fn Plan.plan_frame(edit self, node: Node, extent: Extent, known: Known) {
 
 fn Plan.rebuild(self, edited: Node) -> Node {
   proved require tree.is_index_of(@original, @source.root)
+    and tree.is_indexed(@source.root, @original)
   proved require every id: Text {
     if @has_frame(id) or tree.holds(edited, id) { not is_whole(@source.root, @source.known, id) }
   }
-
-  proved require tree.is_indexed(@source.root, @original)
 
   claim @is_sound(result)
   claim every id: Text {
@@ -241,7 +205,6 @@ fn Plan.rebuild(self, edited: Node) -> Node {
     start = children.size
     spec earlier = children
     children.push(@rebuild(child))
-
     place = @layout.places.get(child.id) else continue
     starts.push(start)
     frames = @frames.get(place) else continue
@@ -257,8 +220,7 @@ fn Plan.rebuild(self, edited: Node) -> Node {
   }
 
   if @original.get(edited.id) is some(was) { children = @with_loose(was, children) }
-  node = edited.with_children(children)
-  node
+  edited.with_children(children)
 }
 
 // Puts a frame around the children from `start` on.
@@ -274,10 +236,8 @@ fn Plan.wrap(self, edit children: List<Node>, start: Size, id: Str) {
   }
 
   content = children.split_off(start)
-
   was = @original[id]
-  frame = was.with_children(@with_loose(was, content))
-  children.push(frame)
+  children.push(was.with_children(@with_loose(was, content)))
 }
 
 // Adds a parent's loose nodes to its new children. Each follows the nearest of the siblings that
@@ -287,7 +247,6 @@ fn Plan.with_loose(self, parent: Node, take children: List<Node>) -> List<Node> 
   proved require every child in children { @is_sound(child) }
 
   claim every child in result { @is_sound(child) }
-
   claim every id: Text {
     if any_holds(old children, id) { any_holds(result, id) }
   }
@@ -400,18 +359,6 @@ pub spec fn is_broken(content: [Text], why: Breakage, edited: Node) -> Bool {
   }
 }
 
-spec fn Plan.explains_broken(self, known: Known) -> Bool {
-  every id, why in @broken {
-    @original.has(id) and is_broken(shown_ids(@original[id], known), why, @edited)
-  }
-}
-
-spec fn Plan.has_frame(self, id: Str) -> Bool {
-  any _, frames in @frames {
-    any frame in frames { frame.id == id }
-  }
-}
-
 // Whether the node that was directly around this one is gone, or is a choice that can't be put
 // back.
 pub spec fn is_orphan(root: Node, known: Known, id: Str, saved: Node, edited: Node) -> Bool {
@@ -421,117 +368,5 @@ pub spec fn is_orphan(root: Node, known: Known, id: Str, saved: Node, edited: No
       and (not tree.holds(saved, parent.id)
         or (parent.kind is :choice
           and any why: Breakage { is_broken(shown_ids(parent, known), why, edited) }))
-  }
-}
-
-spec fn is_among(node: Node, nodes: [Node]) -> Bool {
-  any each in nodes { identical(each, node) }
-}
-
-spec fn any_holds(nodes: [Node], id: Str) -> Bool {
-  any node in nodes { tree.holds(node, id) }
-}
-
-spec fn Plan.accounts_for(self, id: Str) -> Bool {
-  @loose.has(id) or @broken.has(id) or @has_frame(id) or @is_in_broken_choice(id)
-}
-
-spec fn Plan.is_in_broken_choice(self, id: Str) -> Bool {
-  any frame, _ in @broken {
-    @original.get(frame) is some(node) and node.kind is :choice and tree.has_child(node, id)
-  }
-}
-
-spec fn Plan.has_real_places(self) -> Bool {
-  every place, _ in @frames { @layout.is_taken(place) }
-}
-
-spec fn Plan.is_loose(self, id: Str) -> Bool { @loose.has(id) and not @broken.has(id) }
-
-// Whether the last node of this frame is that child.
-spec fn Plan.ends_at(self, child: Str, frame: Str) -> Bool {
-  @layout.places.get(child) is some(place)
-    and @frames.get(place) is some(frames)
-    and any each in frames { each.id == frame }
-}
-
-// Whether this frame goes somewhere below a node of the edited view.
-spec fn Plan.is_due(self, node: Node, frame: Str) -> Bool {
-  any child in node.children { @ends_at(child.id, frame) or @is_due(child, frame) }
-}
-
-spec fn Plan.is_loose_in(self, parent: Str, id: Str) -> Bool {
-  @original.get(parent) is some(was) and tree.has_child(was, id) and @is_loose(id)
-}
-
-// The whole parts in a tree are as they were, and each of its nodes has its loose children.
-spec fn Plan.is_sound(self, node: Node) -> Bool {
-  is_intact(node, @source) and every parent: Text {
-    every id: Text {
-      if tree.holds(node, parent) and @is_loose_in(parent, id) { tree.holds(node, id) }
-    }
-  }
-}
-
-proof fn original_is_sound(plan: Plan, node: Node) {
-  require tree.is_within(node, plan.source.root), tree.is_indexed(plan.source.root, plan.original)
-
-  claim plan.is_sound(node)
-
-  lemmas.original_is_intact(node, plan.source)
-  lemmas.indexed_within(plan.source.root, node, plan.original)
-  prove every parent: Text {
-    every id: Text {
-      if tree.holds(node, parent) and plan.is_loose_in(parent, id) { tree.holds(node, id) }
-    }
-  } by {
-    lemmas.holds_its_children(node, plan.original, parent, id)
-  }
-}
-
-proof fn frame_is_due(plan: Plan, node: Node, child: Str, frame: Str) {
-  require tree.holds(node, child), child != node.id, plan.ends_at(child, frame)
-
-  claim plan.is_due(node, frame)
-
-  prove every each in node.children {
-    if tree.holds(each, child) and child != each.id { plan.is_due(each, frame) }
-  } by {
-    frame_is_due(plan, each, child, frame)
-  }
-}
-
-// Whatever the plan accounts for is in the document that it built, or is missing for a reason.
-proof fn plan_is_followed(plan: Plan, document: Node, id: Str) {
-  require plan.accounts_for(id), id != plan.source.root.id, tree.holds(plan.source.root, id)
-  require tree.is_index_of(plan.original, plan.source.root),
-    tree.is_indexed(plan.source.root, plan.original)
-  require plan.layout.is_layout_of(plan.edited, plan.original),
-    plan.has_real_places(),
-    plan.explains_broken(plan.source.known)
-  require plan.is_sound(document)
-  require every frame: Text {
-    if plan.is_due(plan.edited, frame) { tree.holds(document, frame) }
-  }
-
-  claim tree.holds(document, id)
-    or plan.broken.has(id)
-    or is_orphan(plan.source.root, plan.source.known, id, document, plan.edited)
-
-  prove every child, _ in plan.layout.places {
-    if plan.ends_at(child, id) { tree.holds(document, id) }
-  } by {
-    frame_is_due(plan, plan.edited, child, id)
-  }
-
-  lemmas.has_a_parent(plan.source.root, id)
-  prove every parent: Node {
-    if tree.is_within(parent, plan.source.root)
-        and tree.has_child(parent, id)
-        and plan.is_loose(id) {
-      plan.is_loose_in(parent.id, id)
-    }
-  } by {
-    lemmas.indexed_within(plan.source.root, parent, plan.original)
   }
 }

@@ -15,7 +15,7 @@ pub data Pruned {
 
 // Dropping one part can change the data of another, so this repeats until none is stale. The
 // cascade foresees those changes, and the second pass should find nothing, but safety doesn't rest
-// on that.
+// on that. The last pass also checks that each change that was foreseen has happened.
 pub fn prune(
   take document: Node,
   before: Index,

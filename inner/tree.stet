@@ -42,6 +42,8 @@ pub type Dependency =
 
 // The id of the node that this dependency is on.
 pub fn Dependency.target(self) -> Str {
+  claim self is :node(id) | :field(id, _) | :children(id) | :content(id) and result == id
+
   match self {
     :node(id) | :field(id, _) | :children(id) | :content(id) => id
   }
@@ -90,6 +92,10 @@ Malformed is Shown {
 }
 
 pub fn Node.role(self) -> Role? {
+  claim every role: Role {
+    (result == role) == (@kind is :addition(addition) and addition.role == role)
+  }
+
   if @kind is :addition(addition) { addition.role } else { none }
 }
 
@@ -275,6 +281,7 @@ pub spec fn is_listed(node: Node, nodes: [read Node]) -> Bool {
   any each in nodes { identical(each, node) }
 }
 
+// The limit is README.md's, and not `depth_limit`, so that the proof notices if they differ.
 pub spec fn is_well_formed(root: Node) -> Bool {
   root.kind is :core and fits_in(root, 10_000) and has_unique_ids(root) and has_valid_choices(root)
 }

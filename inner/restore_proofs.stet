@@ -1,0 +1,155 @@
+// The terms and lemmas that only the proofs of restore.stet use.
+
+part of restore
+
+// What surveying some of `node` may do to a plan: it forgets nothing, gives true reasons, and adds
+// only frames that the reader gets to.
+spec fn Plan.has_grown(self, was: Plan, node: Node, known: Known) -> Bool {
+  (every id: Text {
+    if was.accounts_for(id) { @accounts_for(id) }
+  })
+    and (every id: Text {
+      if @has_frame(id) { was.has_frame(id) or view.reaches(node, known, id) }
+    })
+    and (not was.explains_broken(known) or @explains_broken(known))
+    and (not was.has_real_places() or @has_real_places())
+}
+
+// Whether the plan accounts for the parts in the first `count` children of a node.
+spec fn Plan.covers(self, node: Node, count: Int, known: Known) -> Bool {
+  every at, child in node.children {
+    every id: Text {
+      if at < count and parts.is_part(child, known, id) { @accounts_for(id) }
+    }
+  }
+}
+
+spec fn shown_by(nodes: [Node], known: Known) -> [Text] {
+  nodes.flat_map(each => shown_ids(each, known))
+}
+
+spec fn Plan.explains_broken(self, known: Known) -> Bool {
+  every id, why in @broken {
+    @original.has(id) and is_broken(shown_ids(@original[id], known), why, @edited)
+  }
+}
+
+spec fn Plan.has_frame(self, id: Str) -> Bool {
+  any _, frames in @frames {
+    any frame in frames { frame.id == id }
+  }
+}
+
+spec fn is_among(node: Node, nodes: [Node]) -> Bool {
+  any each in nodes { identical(each, node) }
+}
+
+spec fn any_holds(nodes: [Node], id: Str) -> Bool {
+  any node in nodes { tree.holds(node, id) }
+}
+
+// Whether the plan says what becomes of this part.
+spec fn Plan.accounts_for(self, id: Str) -> Bool {
+  @loose.has(id) or @broken.has(id) or @has_frame(id) or @is_in_broken_choice(id)
+}
+
+spec fn Plan.is_in_broken_choice(self, id: Str) -> Bool {
+  any frame, _ in @broken {
+    @original.get(frame) is some(node) and node.kind is :choice and tree.has_child(node, id)
+  }
+}
+
+// Each frame ends at some node of the edited view, so the rebuild comes across it.
+spec fn Plan.has_real_places(self) -> Bool {
+  every place, _ in @frames { @layout.is_taken(place) }
+}
+
+spec fn Plan.is_loose(self, id: Str) -> Bool { @loose.has(id) and not @broken.has(id) }
+
+// Whether the last node of this frame is that child.
+spec fn Plan.ends_at(self, child: Str, frame: Str) -> Bool {
+  @layout.places.get(child) is some(place)
+    and @frames.get(place) is some(frames)
+    and any each in frames { each.id == frame }
+}
+
+// Whether this frame goes somewhere below a node of the edited view.
+spec fn Plan.is_due(self, node: Node, frame: Str) -> Bool {
+  any child in node.children { @ends_at(child.id, frame) or @is_due(child, frame) }
+}
+
+spec fn Plan.is_loose_in(self, parent: Str, id: Str) -> Bool {
+  @original.get(parent) is some(was) and tree.has_child(was, id) and @is_loose(id)
+}
+
+// The whole parts in a tree are as they were, and each of its nodes has its loose children.
+spec fn Plan.is_sound(self, node: Node) -> Bool {
+  is_intact(node, @source) and every parent: Text {
+    every id: Text {
+      if tree.holds(node, parent) and @is_loose_in(parent, id) { tree.holds(node, id) }
+    }
+  }
+}
+
+proof fn original_is_sound(plan: Plan, node: Node) {
+  require tree.is_within(node, plan.source.root), tree.is_indexed(plan.source.root, plan.original)
+
+  claim plan.is_sound(node)
+
+  lemmas.original_is_intact(node, plan.source)
+  lemmas.indexed_within(plan.source.root, node, plan.original)
+  prove every parent: Text {
+    every id: Text {
+      if tree.holds(node, parent) and plan.is_loose_in(parent, id) { tree.holds(node, id) }
+    }
+  } by {
+    lemmas.holds_its_children(node, plan.original, parent, id)
+  }
+}
+
+proof fn frame_is_due(plan: Plan, node: Node, child: Str, frame: Str) {
+  require tree.holds(node, child), child != node.id, plan.ends_at(child, frame)
+
+  claim plan.is_due(node, frame)
+
+  prove every each in node.children {
+    if tree.holds(each, child) and child != each.id { plan.is_due(each, frame) }
+  } by {
+    frame_is_due(plan, each, child, frame)
+  }
+}
+
+// Whatever the plan accounts for is in the document that it built, or is missing for a reason.
+proof fn plan_is_followed(plan: Plan, document: Node, id: Str) {
+  require plan.accounts_for(id), id != plan.source.root.id, tree.holds(plan.source.root, id)
+  require tree.is_index_of(plan.original, plan.source.root),
+    tree.is_indexed(plan.source.root, plan.original)
+  require plan.layout.is_layout_of(plan.edited, plan.original),
+    plan.has_real_places(),
+    plan.explains_broken(plan.source.known)
+  require plan.is_sound(document)
+  require every frame: Text {
+    if plan.is_due(plan.edited, frame) { tree.holds(document, frame) }
+  }
+
+  claim tree.holds(document, id)
+    or plan.broken.has(id)
+    or is_orphan(plan.source.root, plan.source.known, id, document, plan.edited)
+
+  prove every child, _ in plan.layout.places {
+    if plan.ends_at(child, id) { tree.holds(document, id) }
+  } by {
+    frame_is_due(plan, plan.edited, child, id)
+  }
+
+  lemmas.has_a_parent(plan.source.root, id)
+  prove every parent: Node {
+    if tree.is_within(parent, plan.source.root)
+        and tree.has_child(parent, id)
+        and plan.is_loose(id) {
+      plan.is_loose_in(parent.id, id)
+    }
+  } by {
+    lemmas.indexed_within(plan.source.root, parent, plan.original)
+  }
+}
