@@ -70,21 +70,43 @@ Below the named node, ignorable additions don't count, and wrappers are looked t
 
 A document may have 10,000 levels below its root (`depth_limit`). `open` fails with `Malformed` for a deeper one, and so does `write_back` if the edited tree is deeper, with or without the unknown parts put back. That keeps both within a native program's stack, but a browser's is much smaller. A `Node`'s own methods, such as `change`, don't check the depth.
 
-The work grows with the number of nodes, and at worst with that times their depth. On one core, bench/main.stet opens a document of 1.2 million nodes in half a second, and writes it back in three.
+Time and memory grow with the number of nodes, and at worst with that times their depth: 5,000 choices, each inside the last one's chosen alternative, take 3.5 seconds and 1 GB to write back. On one core, bench/main.stet opens a document of 1.2 million nodes in half a second, and writes it back in two or three.
 
 ## What's proved
-A *part* is an unknown addition, a choice or an option that's in the chosen content but not in the view. For calls that return:
-- The read fails if the chosen content has an unknown essential addition, or a choice with nothing for the reader. Otherwise it succeeds, if the document passes the check that it's well formed. That check is only tested.
-- A view has only core nodes and additions that the reader knows.
-- Writing back an unedited view returns the original, with nothing dropped.
-- `write_back` returns either the original itself, or a document that has no part with a dependency that the comparison finds changed. That covers dependencies declared deep inside a part, and data that was lost with another part. The comparison, which is the table above, is only tested.
-- Unless the original is returned, the report names exactly the parts whose ids are missing from the result.
+A *part* is an unknown addition, a choice or an option that's in the chosen content but not in the view. The proofs cover calls that return or fail, and don't rule out a panic.
+
+Reading:
+- `open` succeeds just when the document is well formed, and its chosen content has no unknown essential addition and no choice with nothing for the reader. Well formed means a core root, unique ids, choices that hold only their options, and at most 10,000 levels.
+- The view is exactly the chosen content, in order, with its names and fields. It has only core nodes and additions that the reader knows.
+
+Writing an unedited view returns the original, with nothing dropped. For any other tree:
+- An edit that's allowed, as described above, is accepted, unless it's refused as too deep.
+- No kept part depends on data that differs between the original and the result, by the table above. That covers dependencies declared deep inside a part, a fallback's dependencies, and data that was lost with another part. It relies on the result's ids being unique, which is checked on every call.
+- If a node's content counts as unchanged, it still has every core node that it had outside ignorable additions, with the same name and fields.
+- An ignorable part, or an option that wasn't chosen, is exactly as it was if it's kept.
+- The report names exactly the parts whose ids are missing from the result.
+- Each part is dropped for a reason, of which this much is proved:
+
+| Reason | What's proved |
+|-|-|
+| `:changed` | The dependency is one of that part's own |
+| `:content_removed` | The part gave the view some nodes, and the edit has none of them |
+| `:content_split` | The edit has some of those nodes, but not all of them one right after another, in their old order and outside a new choice's list of options |
+| `:parent_removed` | The node directly around the part isn't in the result, or is a choice for which one of the two rows above holds |
+
+## What's checked on every call
+After an edit, `write_back` checks these itself, and panics sooner than return a result that breaks one. The checks are proved to mean what's said here. That they never fail is only tested.
+- The result is well formed, the same reader can open it, and it sees there just what it wrote. Of a choice that it added, it sees the option that suits it.
+- The data that a `:changed` reason names does differ in the result.
 
 ## What's only tested
-These are checked by examples, and against a plain model on random documents, readers and edits:
-- The view has all of the chosen content, in order.
-- The reader's edits are all in the result, and the result is well formed.
-- A part is dropped only for a true reason, and a kept part is unchanged.
-- A kept wrapper or choice is still around its content.
+These are checked by examples, and against a plain model of the whole result and report, on random documents, readers and edits:
+- An edit that isn't allowed is refused with `Malformed`.
+- The options that a reader wrote for other readers are saved.
+- Where a kept part goes. A kept wrapper or choice is unchanged, and still around its content.
+- A wrapper or a choice survives when its content is reordered, is partly removed or has new nodes put into it.
+- The ignorable parts in a dropped wrapper or fallback pass to the node that held it.
+- Parts that depend on each other, or on themselves, aren't dropped without some other cause.
+- The report is in the original order, and each entry holds its part as it was.
 
-Where a kept part goes among its siblings is checked only by examples.
+Only examples check what a failure says, `node.change`, that an edit is refused as too deep only past the limit, and that the deepest documents fit on the stack.
