@@ -8,7 +8,7 @@ SPEC.md is a brief, so these were decided here. The owner may want them otherwis
 - **Do the other alternatives survive an edit of the chosen one?** No, even if they declare no dependency, since two readers would then see different documents. If that drops the fallback, readers without the extension can no longer open the document.
 - **What if no alternative suits a reader, and there's no fallback?** The read stops, as it does for an essential addition.
 - **May a reader write an addition that it doesn't know?** No, since it wouldn't see that in what it saved, and an essential one would lock it out. The exception is in a choice that it adds, where the options that it wouldn't choose are for other readers.
-- **How deep may a document be?** 10,000 levels below its root, so that no document can use up the stack. An edit is refused if it's deeper than that once the unknown parts are back, even if dropping the stale ones would have made it fit.
+- **How deep may a document be?** 10,000 levels below its root, so that no document can use up the stack. A deeper one is malformed for every reader, even one that wouldn't be shown the deep part. An edit is refused if it's deeper than that once the unknown parts are back, even if dropping the stale ones would have made it fit.
 
 ## Rules that must always hold
 1. I'm never shown a document whose chosen content has an essential addition that I don't know. Nothing that I'm not shown stops me from reading.
