@@ -1,0 +1,32 @@
+// Tries documents that are small, but shaped to be costly. A test counts CPU time in steps, so
+// these limits don't depend on the machine.
+
+import extensible { Addition, Dependency, Node }
+import tasks { Limits }
+import /inner/samples { added, choice, core, fallback }
+
+// Renames the root, and returns how many parts that drops.
+fn save(document: Node, known: [Text], limits: Limits) -> Int {
+  tasks.isolated(limits, () => {
+    reading = extensible.open(document, known)
+    written = reading.write_back(Node { ..reading.view, name: "renamed" })
+    if written is :lossy(_, dropped) { dropped.size } else { 0 }
+  })
+}
+
+test "the fallbacks of nested choices don't each copy the dependencies inside them" {
+  on = List.filled_by(2_000, n => Dependency.node("missing{n}")) + [Dependency.node("doc")]
+  var inner = added(:essential, "x", on: on), known: List<Text> = ["x"]
+  for n in 0..500 {
+    inner = choice("c{n}", [added(:alternative, "a{n}", [inner]), fallback("f{n}", [])])
+    known.push("a{n}")
+  }
+
+  expect save(core("doc", [inner]), known, Limits { memory: 16 << 20 }) == 500
+}
+
+test "a node's children don't each copy its id" {
+  parent = core("p".repeat(50_000), List.filled_by(2_000, n => core("p{n}")))
+  document = core("doc", [parent, added(:ignorable, "x", on: [:node("doc")])])
+  expect save(document, [], Limits { memory: 16 << 20 }) == 1
+}
