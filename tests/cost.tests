@@ -1,8 +1,9 @@
 // Tries documents that are small, but shaped to be costly. A test counts CPU time in steps, so
 // these limits don't depend on the machine.
 
-import extensible { Addition, Dependency, Node }
+import extensible { Dependency, Node }
 import tasks { Limits }
+import ./nested { Edit, Layer, Level, Need }
 import /inner/samples { added, choice, core, fallback }
 
 // Renames the root, and returns how many parts that drops.
@@ -29,4 +30,27 @@ test "a node's children don't each copy its id" {
   parent = core("p".repeat(50_000), List.filled_by(2_000, n => core("p{n}")))
   document = core("doc", [parent, added(:ignorable, "x", on: [:node("doc")])])
   expect save(document, [], Limits { memory: 16 << 20 }) == 1
+}
+
+// The limit is for each node, and doesn't allow for how deep they are.
+fn expect_in_proportion(levels: [Level], edit_kind: Edit) {
+  document = nested.document(levels)
+  count = document.all().size
+  tasks.isolated(Limits { memory: count * 3_000 }, () => {
+    reading = extensible.open(document, ["known"])
+    _ = reading.write_back(nested.edited(reading.view, edit_kind))
+  })
+}
+
+test "the cost is in proportion to the size, whatever is nested" {
+  set_time_limit(120s)
+  expect_in_proportion([Level { layer: each(Layer.all), need: each(Need.all) }], each(Edit.all))
+}
+
+test "the cost is in proportion to the size, whatever is nested in what" (
+  levels: [Level; 3],
+  edit_kind: Edit,
+) {
+  set_time_limit(120s)
+  expect_in_proportion(levels, edit_kind)
 }

@@ -1,0 +1,89 @@
+// Makes documents that have a wide body inside many levels, so that anything that's done or kept
+// once for each level around a node stands out.
+
+import extensible { Addition, Dependency, Node, Role }
+import /inner/samples { choice, core, fallback }
+
+const depth = 400
+const width = 800
+
+// What a level is made of. The reader knows the extension "known".
+pub type Layer =
+  | section
+  | known_wrapper
+  | unknown_wrapper
+  | known_ignorable
+  | unknown_ignorable
+  | chosen_alternative
+  | chosen_fallback
+
+// What the additions of a level depend on.
+pub type Need = the_title | its_node | its_children | its_content
+
+pub data Level { layer: Layer, need: Need }
+
+pub type Edit = change_title | change_body | split_body | remove_body
+
+// The levels are repeated until it's deep enough.
+pub fn document(levels: [Level]) -> Node {
+  var content = body()
+  for n in 0..depth { content = [around(content, levels[n % levels.size], "level{n}")] }
+
+  // Every edit makes this stale, so that some part is always dropped.
+  count = added("count", "unknown", :ignorable, :content("doc"))
+  core("doc", [core("title"), count] + content)
+}
+
+fn body() -> List<Node> {
+  var nodes: List<Node> = [core("long".repeat(10_000), List.filled_by(width, n => core("item{n}")))]
+  for n in 0..width {
+    nodes.push(core("p{n}"))
+    nodes.push(added("note{n}", "unknown", :ignorable, :field("p{n}", "text")))
+  }
+
+  nodes
+}
+
+fn around(take content: List<Node>, level: Level, id: Str) -> Node {
+  on: Dependency = match level.need {
+    :the_title => :content("title")
+    :its_node => :node(id)
+    :its_children => :children(id)
+    :its_content => :content(id)
+  }
+
+  content.push(added("{id}-note", "unknown", :ignorable, on))
+  match level.layer {
+    :section => core(id, content)
+    :known_wrapper => added(id, "known", :wrapper, on, content)
+    :unknown_wrapper => added(id, "unknown", :wrapper, on, content)
+    :known_ignorable => added(id, "known", :ignorable, on, content)
+    :unknown_ignorable => added(id, "unknown", :ignorable, on, content)
+    :chosen_alternative =>
+      choice(id, [added("{id}-a", "known", :alternative, on, content), fallback("{id}-f", [])])
+    :chosen_fallback =>
+      choice(id, [added("{id}-a", "unknown", :alternative, on), fallback("{id}-f", content)])
+  }
+}
+
+fn added(
+  id: Str,
+  extension: Str,
+  role: Role,
+  take on: Dependency,
+  take children: List<Node> = [],
+) -> Node {
+  Node { id, kind: :addition(Addition { extension, role, depends_on: [on] }), children }
+}
+
+pub fn edited(take view: Node, kind: Edit) -> Node {
+  match kind {
+    :change_title => view.children[0].name = "changed"
+    :change_body => _ = view.change("p{width - 1}", (edit node) => { node.name = "changed" })
+    :split_body => if view.children.size > 2 { view.children.swap(0, 2) }
+    :remove_body => view.children.truncate(1)
+  }
+
+  view.fields["saved"] = "today"
+  view
+}
