@@ -2,16 +2,20 @@
 // would find those too, but only one link at a time, so a long chain would take quadratic time.
 
 import ./parts { Part }
+import ./scopes { Scopes }
 import ./tree { Dependency, Index, Node }
 
 type Cascade {
   // The parts that are still waiting on each dependency, by their positions in the list of parts.
   dependents: Map<Dependency, List<Size>> = Map(),
   by_target: Map<Text, List<Dependency>> = Map(),
-  parents: Map<Text, Text> = Map(),
+  parents: Map<Str, Str> = Map(),
+
+  // The positions of the fallbacks that are still waiting on a choice, by that choice's id.
+  fallbacks: Map<Text, Size> = Map(),
 
   // The nodes whose content has already been found to change.
-  altered: Set<Text> = Set(),
+  altered: Set<Str> = Set(),
   pending: List<Dependency> = [],
 }
 
@@ -19,21 +23,37 @@ type Cascade {
 pub fn extended(
   take stale: Map<Text, Dependency>,
   unseen: [Part],
+  take scopes: Scopes,
   document: Index,
 ) -> Map<Text, Dependency> {
+  proved require parts.are_choices_indexed(unseen, scopes.original)
+
   claim every id, cause in result {
     (old stale).get(id) == cause or parts.lists_reliance(unseen, id, cause)
   }
 
-  var cascade = Cascade.new(unseen, document)
+  var cascade = Cascade.new(unseen, scopes, document)
   for part in unseen {
     if stale.has(part.id) { cascade.drop(part, document) }
   }
 
   while cascade.pending.pop() is some(dependency) {
     invariant are_dependents(cascade.dependents, unseen)
+      and are_fallbacks(cascade.fallbacks, unseen)
 
-    dependents = cascade.dependents.swap_remove(dependency) else continue
+    invariant identical(scopes.original, old scopes.original)
+    invariant every id, cause in stale {
+      (old stale).get(id) == cause or parts.lists_reliance(unseen, id, cause)
+    }
+
+    var dependents = cascade.dependents.swap_remove(dependency) else []
+    for choice in scopes.take_choices(dependency) {
+      invariant are_fallbacks(cascade.fallbacks, unseen)
+      invariant every at in dependents { at < unseen.size and unseen[at].relies_on(dependency) }
+
+      if cascade.fallbacks.swap_remove(choice) is some(at) { dependents.push(at) }
+    }
+
     for at in dependents {
       part = unseen[at]
       if stale.has(part.id) { continue }
@@ -45,16 +65,23 @@ pub fn extended(
   stale
 }
 
-fn Cascade.new(unseen: [Part], document: Index) -> Cascade {
-  claim are_dependents(result.dependents, unseen)
+fn Cascade.new(unseen: [Part], scopes: Scopes, document: Index) -> Cascade {
+  from document
+
+  claim are_dependents(result.dependents, unseen) and are_fallbacks(result.fallbacks, unseen)
 
   var cascade = Cascade {}
   for at, part in unseen {
     if not document.has(part.id) { continue }
+    if part.choice is some(choice) { cascade.fallbacks[choice.id] = at }
     for dependency in part.depends_on {
       cascade.dependents.get_or_insert(dependency, []).push(at)
       cascade.by_target.get_or_insert(dependency.target(), []).push(dependency)
     }
+  }
+
+  for dependency, _ in scopes.innermost {
+    cascade.by_target.get_or_insert(dependency.target(), []).push(dependency)
   }
 
   for id, node in document {
@@ -66,7 +93,7 @@ fn Cascade.new(unseen: [Part], document: Index) -> Cascade {
 
 // Notes the data that changes when this part is dropped.
 fn Cascade.drop(edit self, part: Part, document: Index) {
-  claim identical(@dependents, old @dependents)
+  claim identical(@dependents, old @dependents) and identical(@fallbacks, old @fallbacks)
 
   node = document[part.id]
   if part.is_frame { return @remove(node.id) }
@@ -91,5 +118,11 @@ fn Cascade.remove(edit self, id: Str) {
 spec fn are_dependents(dependents: Map<Dependency, List<Size>>, unseen: [Part]) -> Bool {
   every dependency, positions in dependents {
     every at in positions { at < unseen.size and unseen[at].depends_on.has(dependency) }
+  }
+}
+
+spec fn are_fallbacks(fallbacks: Map<Text, Size>, unseen: [Part]) -> Bool {
+  every id, at in fallbacks {
+    at < unseen.size and unseen[at].choice is some(choice) and choice.id == id
   }
 }

@@ -4,7 +4,10 @@ import ./samples { added, choice, core, fallback }
 fn stale_with_x(take children: List<Node>, known: [Text] = []) -> List<Text> {
   document = core("doc", children)
   stale = Map.of_pairs([(Text("x"), Dependency.node("gone"))])
-  extended(stale, parts.unseen(document, Set.of(known)), tree.index(document)).keys().sorted()
+  index = tree.index(document)
+  extended(stale, parts.unseen(document, Set.of(known)), Scopes(document, index), index)
+    .keys()
+    .sorted()
 }
 
 test "a whole chain is found at once, even if it's a cycle" {
@@ -28,4 +31,19 @@ test "an option's loss changes the content around it, as far as an ignorable add
   ]
 
   expect stale_with_x(children, ["known"]) == ["on_a", "on_c", "on_known", "x"]
+}
+
+test "a loss reaches the fallback of each choice around what depends on it" {
+  inner = added(:essential, "e", on: [:node("x")])
+  options = choice("c", [added(:alternative, "a", [inner]), fallback("f", [])])
+
+  // The ignorable addition keeps the loss of "f" from changing the content of "b".
+  around = added(:alternative, "b", [added(:ignorable, "i", [options])])
+  children = [
+    added(:ignorable, "x"),
+    choice("outer", [around, fallback("g", [])]),
+    choice("other", [added(:alternative, "d"), fallback("safe", [])]),
+  ]
+
+  expect stale_with_x(children, ["a", "b", "d", "e", "i"]) == ["f", "g", "x"]
 }

@@ -4,7 +4,29 @@
 import ./tree { Dependency, Index, Node, Tree, are_alike, tree_with }
 import ./view { has_role }
 
-pub fn has_changed(dependency: Dependency, before: Index, after: Index) -> Bool {
+// Many parts may depend on the same large piece of content, which is only compared once.
+pub type Comparison {
+  pub readonly before: read Index,
+  pub readonly after: read Index,
+  verdicts: Map<Dependency, Bool> = Map(),
+}
+  claim every dependency, verdict in @verdicts { verdict == differs(dependency, @before, @after) }
+
+pub fn Comparison.new(before: read Index, after: read Index) -> Comparison {
+  Comparison { before, after }
+}
+
+pub fn Comparison.has_changed(edit self, dependency: Dependency) -> Bool {
+  claim result == differs(dependency, @before, @after)
+  claim @is_like(old self)
+
+  if @verdicts.get(dependency) is some(verdict) { return verdict }
+  verdict = compare(dependency, @before, @after)
+  @verdicts[dependency] = verdict
+  verdict
+}
+
+fn compare(dependency: Dependency, before: Index, after: Index) -> Bool {
   claim result == differs(dependency, before, after)
 
   id = dependency.target()
@@ -60,6 +82,11 @@ fn core_children(node: Node) -> List<read Node> {
 }
 
 // The claims are written in terms of these definitions, which share nothing with the code above.
+
+// Whether two comparisons are of the same documents.
+pub spec fn Comparison.is_like(self, other: Comparison) -> Bool {
+  identical(@before, other.before) and identical(@after, other.after)
+}
 
 // Whether the data that a dependency names is the same in two documents.
 pub spec fn is_unchanged(dependency: Dependency, before: Node, after: Node) -> Bool {

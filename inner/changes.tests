@@ -12,7 +12,10 @@ fn changed(take before: Node, take after: Node) -> List<Text> {
     ("content", :content("p")),
   ]
 
-  kinds.filter(kind => has_changed(kind.1, tree.index(was), tree.index(now))).map(kind => kind.0)
+  before_index = tree.index(was)
+  after_index = tree.index(now)
+  var comparison = Comparison(before_index, after_index)
+  kinds.filter(kind => comparison.has_changed(kind.1)).map(kind => kind.0)
 }
 
 fn with_field(id: Str, name: Str, value: Str) -> Node {

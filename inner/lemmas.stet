@@ -227,6 +227,18 @@ pub proof fn within_within(root: Node, middle: Node, node: Node) {
   claim is_within(node, root)
 }
 
+pub proof fn declared_further_out(outer: Node, inner: Node, dependency: Dependency) {
+  require is_within(inner, outer), parts.declares_within(inner, dependency)
+
+  claim parts.declares_within(outer, dependency)
+
+  prove every node: Node {
+    if is_within(node, inner) { is_within(node, outer) }
+  } by {
+    within_within(outer, inner, node)
+  }
+}
+
 pub proof fn original_is_intact(node: Node, source: Source) {
   require is_within(node, source.root)
 

@@ -5,10 +5,20 @@ import ./view { Known, has_role, is_unknown }
 
 // A frame is a single node, whose children stay if it's dropped. Any other part is kept or dropped
 // whole, since we can't tell whether it would still make sense with a piece missing.
-pub data Part { id: Text, is_frame: Bool, depends_on: List<Dependency> }
+pub data Part {
+  id: Text,
+  is_frame: Bool,
+  depends_on: List<Dependency>,
+
+  // A fallback that wasn't chosen also depends on all that's declared in its choice. That isn't
+  // copied here, since the fallbacks of nested choices would each have it.
+  choice: read Node? = none,
+}
 
 // Returns the parts in document order.
 pub fn unseen(root: Node, known: Known) -> List<Part> {
+  from root
+
   claim every id: Text { lists(result, id) == is_part(root, known, id) }
   claim every id: Text {
     every dependency: Dependency {
@@ -23,7 +33,9 @@ pub fn unseen(root: Node, known: Known) -> List<Part> {
   parts
 }
 
-fn add_parts(node: Node, known: Known, edit parts: List<Part>) {
+fn add_parts(node: read Node, known: Known, edit parts: List<Part>) {
+  from node
+
   claim every id: Text {
     lists(parts, id) == (lists(old parts, id) or is_part(node, known, id))
   }
@@ -35,7 +47,7 @@ fn add_parts(node: Node, known: Known, edit parts: List<Part>) {
     }
   }
 
-  claim every part in parts { (old parts).has(part) or is_labeled(part, node, known) }
+  claim every part in parts { is_among(part, old parts) or is_labeled(part, node, known) }
 
   match view.treatment(node, known) {
     :show => add_parts_below(node, known, edit parts)
@@ -59,7 +71,7 @@ fn add_parts(node: Node, known: Known, edit parts: List<Part>) {
           }
         }
 
-        invariant every part in parts { (old parts).has(part) or is_labeled(part, node, known) }
+        invariant every part in parts { is_among(part, old parts) or is_labeled(part, node, known) }
 
         if at == chosen {
           add_parts(option, known, edit parts)
@@ -73,7 +85,9 @@ fn add_parts(node: Node, known: Known, edit parts: List<Part>) {
   }
 }
 
-fn add_parts_below(node: Node, known: Known, edit parts: List<Part>) {
+fn add_parts_below(node: read Node, known: Known, edit parts: List<Part>) {
+  from node
+
   claim every id: Text {
     lists(parts, id)
       == (lists(old parts, id) or any child in node.children { is_part(child, known, id) })
@@ -88,26 +102,43 @@ fn add_parts_below(node: Node, known: Known, edit parts: List<Part>) {
   }
 
   claim every part in parts {
-    (old parts).has(part) or any child in node.children { is_labeled(part, child, known) }
+    is_among(part, old parts) or any child in node.children { is_labeled(part, child, known) }
   }
 
-  for child in node.children { add_parts(child, known, edit parts) }
+  for at, child in node.children {
+    invariant every id: Text {
+      every dependency: Dependency {
+        lists_reliance(parts, id, dependency)
+          == (lists_reliance(old parts, id, dependency)
+            or any i in 0..at { relies(node.children[i], known, id, dependency) })
+      }
+    }
+
+    add_parts(child, known, edit parts)
+  }
 }
 
 // An option says what the chosen one does in another way, so it depends on that one's content. A
 // fallback can't declare anything, and depends on whatever is declared anywhere in its choice.
 fn passed_over(option: Node, choice: Node, chosen: Node) -> Part {
   claim result.id == option.id and not result.is_frame
+  claim if result.choice is some(node) { identical(node, choice) }
   claim every dependency: Dependency {
-    result.depends_on.has(dependency) == option_relies(option, choice, chosen, dependency)
+    result.relies_on(dependency) == option_relies(option, choice, chosen, dependency)
   }
 
-  var depends_on = declared_within(if option.kind is :fallback { choice } else { option })
-  depends_on.push(:content(chosen.id))
-  Part { id: option.id, is_frame: false, depends_on }
+  var part = Part { id: option.id, is_frame: false, depends_on: [] }
+  if option.kind is :fallback {
+    part.choice = choice
+  } else {
+    part.depends_on = declared_within(option)
+  }
+
+  part.depends_on.push(:content(chosen.id))
+  part
 }
 
-fn declared(node: Node) -> List<Dependency> {
+pub fn declared(node: Node) -> List<Dependency> {
   if node.kind is :addition(addition) { addition.depends_on } else { [] }
 }
 
@@ -165,7 +196,12 @@ pub spec fn is_outside_wholes(id: Str, source: Source) -> Bool {
 }
 
 pub spec fn is_labeled(part: Part, node: Node, known: Known) -> Bool {
-  if part.is_frame { view.reaches(node, known, part.id) } else { is_whole(node, known, part.id) }
+  (if part.choice is some(choice) { tree.is_within(choice, node) })
+    and if part.is_frame {
+      view.reaches(node, known, part.id)
+    } else {
+      is_whole(node, known, part.id)
+    }
 }
 
 // Whether such a part has this dependency.
@@ -203,12 +239,26 @@ pub spec fn declares_within(part: Node, dependency: Dependency) -> Bool {
   any node: Node { tree.is_within(node, part) and declares(node, dependency) }
 }
 
+pub spec fn are_choices_indexed(parts: [Part], original: tree.Index) -> Bool {
+  every part in parts {
+    if part.choice is some(choice) { tree.is_indexed(choice, original) }
+  }
+}
+
+spec fn is_among(part: Part, parts: [Part]) -> Bool {
+  any each in parts { identical(each, part) }
+}
+
 pub spec fn lists(parts: [Part], id: Str) -> Bool {
   any part in parts { part.id == id }
 }
 
 pub spec fn lists_reliance(parts: [Part], id: Str, dependency: Dependency) -> Bool {
-  any part in parts { part.id == id and part.depends_on.has(dependency) }
+  any part in parts { part.id == id and part.relies_on(dependency) }
+}
+
+pub spec fn Part.relies_on(self, dependency: Dependency) -> Bool {
+  @depends_on.has(dependency) or (@choice is some(choice) and declares_within(choice, dependency))
 }
 
 // These two are `is_part` and `relies` for the first `count` options of a choice.

@@ -1,9 +1,10 @@
 // Drops the parts whose data has changed.
 
 import ./cascade
-import ./changes
+import ./changes { Comparison }
 import ./lemmas
 import ./parts { Part, Source, is_intact, is_outside_wholes }
+import ./scopes { Scopes }
 import ./tree { Dependency, Index, Node }
 
 pub data Pruned {
@@ -18,21 +19,19 @@ pub data Pruned {
 // on that. The last pass also checks that each change that was foreseen has happened.
 pub fn prune(
   take document: Node,
+  original: Node,
   before: Index,
   unseen: [Part],
   source: ProofOnly<Source>,
 ) -> Pruned {
   proved require tree.has_unique_ids(source.root) and is_intact(document, source)
+  proved require identical(original, source.root) and tree.is_indexed(original, before)
   proved require every part in unseen { parts.is_labeled(part, source.root, source.known) }
 
   claim is_intact(result.document, source)
   claim has_lost_only(result.document, old document, result.causes, source)
   claim every part in unseen {
-    if tree.holds(result.document, part.id) {
-      every dependency in part.depends_on {
-        not changes.differs(dependency, before, tree.index(result.document))
-      }
-    }
+    if tree.holds(result.document, part.id) { is_fresh(part, before, tree.index(result.document)) }
   }
 
   claim every id, cause in result.causes {
@@ -45,6 +44,12 @@ pub fn prune(
     frames.has(part.id) or parts.is_whole(source.root, source.known, part.id)
   }
 
+  prove every part in unseen {
+    if part.choice is some(choice) { tree.is_indexed(choice, before) }
+  } by {
+    if part.choice is some(choice) { lemmas.indexed_within(original, choice, before) }
+  }
+
   var causes = Map<Text, Dependency>()
   loop {
     invariant is_intact(document, source)
@@ -52,69 +57,103 @@ pub fn prune(
     invariant every id, cause in causes { parts.lists_reliance(unseen, id, cause) }
 
     after = tree.index(document)
-    changed = find_changed(unseen, before, after)
-    found = find_stale(unseen, changed, after)
+    var comparison = Comparison(before, after)
+    found = find_stale(unseen, edit comparison)
     if found.is_empty() {
-      if not causes.all((_, cause) => changed.has(cause)) {
-        panic("the cascade foresaw a change that didn't happen")
-      }
-
+      check_causes(causes, edit comparison)
       return Pruned { document, causes }
     }
 
-    stale = cascade.extended(found, unseen, after)
+    stale = cascade.extended(found, unseen, Scopes(original, before), after)
     remove_below(edit document, stale, frames, source)
     for id, cause in stale { causes[id] = cause }
   }
 }
 
-// Many parts may depend on the same large piece of content, which is only compared once.
-fn find_changed(unseen: [Part], before: Index, after: Index) -> Set<Dependency> {
-  claim every dependency in result { changes.differs(dependency, before, after) }
-  claim every part in unseen {
-    every dependency in part.depends_on {
-      result.has(dependency) == changes.differs(dependency, before, after)
+fn check_causes(causes: Map<Text, Dependency>, edit comparison: Comparison) {
+  claim every _, cause in causes {
+    changes.differs(cause, (old comparison).before, (old comparison).after)
+  }
+
+  for _, cause in causes {
+    if not comparison.has_changed(cause) {
+      panic("the cascade foresaw a change that didn't happen")
     }
   }
-
-  var changed = Set<Dependency>()
-  for dependency in all_dependencies(unseen) {
-    if changes.has_changed(dependency, before, after) { changed.add(dependency) }
-  }
-
-  changed
 }
 
-fn all_dependencies(unseen: [Part]) -> Set<Dependency> {
-  claim every part in unseen {
-    every dependency in part.depends_on { result.has(dependency) }
-  }
+fn find_stale(unseen: [Part], edit comparison: Comparison) -> Map<Text, Dependency> {
+  proved require parts.are_choices_indexed(unseen, comparison.before)
 
-  var all = Set<Dependency>()
-  for part in unseen { all.extend(part.depends_on) }
-  all
-}
-
-fn find_stale(unseen: [Part], changed: Set<Dependency>, after: Index) -> Map<Text, Dependency> {
+  claim comparison.is_like(old comparison)
   claim if result.is_empty() {
     every part in unseen {
-      if after.has(part.id) {
-        every dependency in part.depends_on { not changed.has(dependency) }
-      }
+      if comparison.after.has(part.id) { is_fresh(part, comparison.before, comparison.after) }
     }
   }
 
   claim every id, cause in result { parts.lists_reliance(unseen, id, cause) }
 
-  var stale = Map<Text, Dependency>()
+  var stale = Map<Text, Dependency>(), by_choice = Map<Text, Dependency?>()
   for part in unseen {
-    if not after.has(part.id) { continue }
-    if part.depends_on.first_where(dependency => changed.has(dependency)) is some(cause) {
+    if not comparison.after.has(part.id) { continue }
+    if part.choice is some(choice)
+        and first_changed_in(choice, edit comparison, edit by_choice) is some(cause) {
+      stale[part.id] = cause
+    } else if first_changed(part.depends_on, edit comparison) is some(cause) {
       stale[part.id] = cause
     }
   }
 
   stale
+}
+
+fn first_changed(dependencies: [Dependency], edit comparison: Comparison) -> Dependency? {
+  claim comparison.is_like(old comparison)
+  claim result
+    == dependencies.first_where(each => changes.differs(each, comparison.before, comparison.after))
+
+  for dependency in dependencies {
+    if comparison.has_changed(dependency) { return dependency }
+  }
+
+  none
+}
+
+// Looks at all that's declared in a node. `by_choice` has the answers for the choices that have
+// already been searched, so nested ones are only searched once.
+fn first_changed_in(
+  node: Node,
+  edit comparison: Comparison,
+  edit by_choice: Map<Text, Dependency?>,
+) -> Dependency? {
+  proved require tree.is_indexed(node, comparison.before)
+  proved require are_causes(by_choice, comparison.before, comparison.after)
+
+  claim comparison.is_like(old comparison)
+  claim are_causes(by_choice, comparison.before, comparison.after)
+  claim is_cause_in(node, result, comparison.before, comparison.after)
+
+  if by_choice.get(node.id) is some(answer) { return answer }
+
+  var cause = first_changed(parts.declared(node), edit comparison)
+  for at, child in node.children {
+    invariant comparison.is_like(old comparison)
+    invariant are_causes(by_choice, comparison.before, comparison.after)
+    invariant cause is none or is_cause_in(node, cause, comparison.before, comparison.after)
+    invariant cause is not none or every dependency: Dependency {
+      if parts.declares(node, dependency)
+          or any i in 0..at { parts.declares_within(node.children[i], dependency) } {
+        not changes.differs(dependency, comparison.before, comparison.after)
+      }
+    }
+
+    if cause is not none { break }
+    cause = first_changed_in(child, edit comparison, edit by_choice)
+  }
+
+  if node.kind is :choice { by_choice[node.id] = cause }
+  cause
 }
 
 fn remove_below(
@@ -187,6 +226,29 @@ fn remove_below(
     } else {
       proof lemmas.whole_has_no_parts(child, source)
     }
+  }
+}
+
+pub spec fn is_fresh(part: Part, before: Index, after: Index) -> Bool {
+  every dependency: Dependency {
+    if part.relies_on(dependency) { not changes.differs(dependency, before, after) }
+  }
+}
+
+// Whether this is a changed dependency that's declared in a node, or is none because there's none.
+spec fn is_cause_in(node: Node, cause: Dependency?, before: Index, after: Index) -> Bool {
+  if cause is some(found) {
+    return parts.declares_within(node, found) and changes.differs(found, before, after)
+  }
+
+  every dependency: Dependency {
+    if parts.declares_within(node, dependency) { not changes.differs(dependency, before, after) }
+  }
+}
+
+spec fn are_causes(answers: Map<Text, Dependency?>, before: Index, after: Index) -> Bool {
+  every id, cause in answers {
+    before.has(id) and is_cause_in(before[id], cause, before, after)
   }
 }
 

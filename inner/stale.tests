@@ -5,6 +5,7 @@ fn pruned(rest: List<Node>) -> Text {
   original = core("doc", [core("a")] + rest)
   result = prune(
     core("doc", rest),
+    original,
     tree.index(original),
     parts.unseen(original, Set()),
     proof_only(Source { root: original, known: Set() }),

@@ -60,7 +60,7 @@ pub fn merge(original: Node, known: Known, edited: Node) -> Outcome fails Malfor
   // The parts that were put back can make it far deeper than either the original or the edit.
   tree.check_depth(restored)
   Pruned { document, causes } =
-    stale.prune(restored, before, unseen, proof_only(Source { root: original, known }))
+    stale.prune(restored, original, before, unseen, proof_only(Source { root: original, known }))
   check_reopens(document, edited, known)
 
   after = tree.index(document)

@@ -27,7 +27,9 @@ pub type Edit = change_title | change_body | split_body | remove_body
 // The levels are repeated until it's deep enough.
 pub fn document(levels: [Level]) -> Node {
   var content = body()
-  for n in 0..depth { content = [around(content, levels[n % levels.size], "level{n}")] }
+  for n in 0..depth {
+    content = [around(content, levels[n % levels.size], "level{n}")]
+  }
 
   // Every edit makes this stale, so that some part is always dropped.
   count = added("count", "unknown", :ignorable, :content("doc"))
