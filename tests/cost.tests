@@ -32,6 +32,33 @@ test "a node's children don't each copy its id" {
   expect save(document, [], Limits { memory: 16 << 20 }) == 1
 }
 
+test "nested choices don't each compare the content inside them" {
+  var content = List.filled_by(2_000, n => core("p{n}"))
+  for n in 0..500 {
+    content = [choice("c{n}", [added(:alternative, "a{n}"), fallback("f{n}", content)])]
+  }
+
+  expect save(core("doc", content), [], Limits { cpu: :total(100ms) }) == 0
+}
+
+test "nested wrappers that are stale don't each move the content inside them" {
+  var content = List.filled_by(4_000, n => core("p{n}"))
+  for n in 0..2_000 {
+    content = [added(:wrapper, "w{n}", content, on: [:node("doc")])]
+  }
+
+  expect save(core("doc", content), [], Limits { cpu: :total(100ms) }) == 2_000
+}
+
+test "a wrapper's children aren't listed again by each wrapper inside it" {
+  var content = List.filled_by(4_000, n => core("p{n}"))
+  for n in 0..2_000 { content = [added(:wrapper, "w{n}", content)] }
+  content.push(
+    added(:ignorable, "x", on: List.filled_by(20, n => Dependency.children("w{1_980 + n}")))
+  )
+  expect save(core("doc", content), [], Limits { cpu: :total(100ms) }) == 0
+}
+
 // The limit is for each node, and doesn't allow for how deep they are.
 fn expect_in_proportion(levels: [Level], edit_kind: Edit) {
   document = nested.document(levels)
