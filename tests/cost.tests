@@ -59,11 +59,13 @@ test "a wrapper's children aren't listed again by each wrapper inside it" {
   expect save(core("doc", content), [], Limits { cpu: :total(100ms) }) == 0
 }
 
-// The limit is for each node, and doesn't allow for how deep they are.
+// The limits are for each node. They don't allow for how deep it is, apart from README.md's one
+// exception, which is the wrappers around it whose children or content something depends on.
 fn expect_in_proportion(levels: [Level], edit_kind: Edit) {
   document = nested.document(levels)
   count = document.all().size
-  tasks.isolated(Limits { memory: count * 3_000 }, () => {
+  each_node = 5us + 1us * nested.watched_wrappers(levels) / 4
+  tasks.isolated(Limits { memory: count * 3_000, cpu: :total(each_node * count) }, () => {
     reading = extensible.open(document, ["known"])
     _ = reading.write_back(nested.edited(reading.view, edit_kind))
   })

@@ -36,6 +36,13 @@ pub fn document(levels: [Level]) -> Node {
   core("doc", [core("title"), count] + content)
 }
 
+// How many levels of that document are wrappers whose children or content something depends on.
+pub fn watched_wrappers(levels: [Level]) -> Int {
+  List.filled_by(depth, n => levels[n % levels.size]).count(level => {
+    level.layer is :known_wrapper | :unknown_wrapper and level.need is :its_children | :its_content
+  })
+}
+
 fn body() -> List<Node> {
   var nodes: List<Node> = [core("long".repeat(10_000), List.filled_by(width, n => core("item{n}")))]
   for n in 0..width {
