@@ -70,7 +70,7 @@ Below the named node, ignorable additions don't count, and wrappers are looked t
 
 A document may have 10,000 levels below its root (`depth_limit`). `open` fails with `Malformed` for a deeper one, and so does `write_back` if the edited tree is deeper, with or without the unknown parts put back. That keeps both within a native program's stack, but a browser's is much smaller. A `Node`'s own methods, such as `change`, don't check the depth.
 
-Memory grows with the size of the document, and time at worst with that times its depth. On one core, bench/main.stet opens a document of 1.2 million nodes in half a second, and writes it back in two or three.
+Time and memory grow in proportion to the size of the document and of the report, however deep it is, as long as ids and names are short. The exception is a `:children` or `:content` dependency on a wrapper, which takes time for each node that the wrapper is around: 100,000 paragraphs inside 9,999 such wrappers take 47 seconds to write back. So give an untrusted document a CPU limit, with `tasks.isolated`. On one core, bench/main.stet opens a document of 1.2 million nodes in half a second, and writes it back in two or three.
 
 ## What's proved
 A *part* is an unknown addition, a choice or an option that's in the chosen content but not in the view. The proofs cover calls that return or fail, and don't rule out a panic.

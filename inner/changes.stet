@@ -1,18 +1,31 @@
 // Decides whether the data that a dependency names differs between two versions of a document. That
 // doesn't depend on what any reader knows, or on the steps that led from one version to the other.
 
+import ./lemmas
 import ./tree { Dependency, Index, Node, Tree, are_alike, tree_with }
 import ./view { has_role }
 
-// Many parts may depend on the same large piece of content, which is only compared once.
+// Many parts may depend on the same large piece of content, or on pieces that are inside each
+// other, so this remembers what it has compared.
 pub type Comparison {
   pub readonly before: read Index,
   pub readonly after: read Index,
   verdicts: Map<Dependency, Bool> = Map(),
+
+  // Whether a node's content is the same, by its id.
+  contents: Map<Text, Bool> = Map(),
 }
+  claim tree.is_closed(@before) and tree.is_closed(@after)
   claim every dependency, verdict in @verdicts { verdict == differs(dependency, @before, @after) }
+  claim every id, is_same in @contents {
+    @before.has(id)
+      and @after.has(id)
+      and is_same == are_alike(core_data(@before[id]), core_data(@after[id]))
+  }
 
 pub fn Comparison.new(before: read Index, after: read Index) -> Comparison {
+  proved require tree.is_closed(before) and tree.is_closed(after)
+
   Comparison { before, after }
 }
 
@@ -21,24 +34,25 @@ pub fn Comparison.has_changed(edit self, dependency: Dependency) -> Bool {
   claim @is_like(old self)
 
   if @verdicts.get(dependency) is some(verdict) { return verdict }
-  verdict = compare(dependency, @before, @after)
+  verdict = @compare(dependency)
   @verdicts[dependency] = verdict
   verdict
 }
 
-fn compare(dependency: Dependency, before: Index, after: Index) -> Bool {
-  claim result == differs(dependency, before, after)
+fn Comparison.compare(edit self, dependency: Dependency) -> Bool {
+  claim result == differs(dependency, @before, @after)
+  claim @is_like(old self)
 
   id = dependency.target()
-  was = before.get(id) else return after.has(id)
-  now = after.get(id) else return true
+  was = @before.get(id) else return @after.has(id)
+  now = @after.get(id) else return true
   if was.name != now.name { return true }
 
   match dependency {
     :node(_) => false
     :field(_, name) => was.fields.get(name) != now.fields.get(name)
     :children(_) => child_ids(was) != child_ids(now)
-    :content(_) => not same_content(was, now)
+    :content(_) => not @same_content(was, now)
   }
 }
 
@@ -48,17 +62,37 @@ fn child_ids(node: Node) -> List<Text> {
   core_children(node).map(child => child.id)
 }
 
-fn same_content(a: Node, b: Node) -> Bool {
+fn Comparison.same_content(edit self, a: Node, b: Node) -> Bool {
+  proved require tree.is_indexed(a, @before) and tree.is_indexed(b, @after)
+
   claim result == are_alike(core_data(a), core_data(b))
+  claim @is_like(old self)
 
   if not tree.have_same_head(a, b) { return false }
+  if a.children.is_empty() and b.children.is_empty() { return true }
+  if @contents.get(a.id) is some(answer) { return answer }
+
+  is_same = @same_children(a, b)
+  @contents[a.id] = is_same
+  is_same
+}
+
+fn Comparison.same_children(edit self, a: Node, b: Node) -> Bool {
+  proved require tree.is_indexed(a, @before) and tree.is_indexed(b, @after)
+  proved require tree.have_same_head(a, b)
+
+  claim result == are_alike(core_data(a), core_data(b))
+  claim @is_like(old self)
 
   ours = core_children(a)
   theirs = core_children(b)
   if ours.size != theirs.size { return false }
   for at, child in ours {
+    proof lemmas.indexed_within(a, child, @before)
+    proof lemmas.indexed_within(b, theirs[at], @after)
+
     // allow(may-not-terminate): each call is on nodes that are below these.
-    if not same_content(child, theirs[at]) { return false }
+    if not @same_content(child, theirs[at]) { return false }
   }
 
   true
@@ -68,17 +102,31 @@ fn same_content(a: Node, b: Node) -> Bool {
 // content. Other additions count as core data, since no reader can make do without them.
 fn core_children(node: Node) -> List<read Node> {
   claim identical(result.map(child => core_data(child)), core_below(node))
+  claim every child in result { tree.is_within(child, node) }
 
   var found = List<read Node>()
+  add_core_children(node, edit found)
+  found
+}
+
+fn add_core_children(node: read Node, edit found: List<read Node>) {
+  from node
+
+  claim identical(
+    found.map(child => core_data(child)),
+    (old found).map(child => core_data(child)) + core_below(node),
+  )
+  claim every child in found {
+    tree.is_listed(child, old found) or tree.is_within(child, node)
+  }
+
   for child in node.children {
     match child.role() {
       some(:ignorable) => {}
-      some(:wrapper) => found.append(core_children(child))
+      some(:wrapper) => add_core_children(child, edit found)
       some(:essential) | some(:alternative) | none => found.push(child)
     }
   }
-
-  found
 }
 
 // The claims are written in terms of these definitions, which share nothing with the code above.

@@ -103,6 +103,17 @@ pub proof fn index_is_exact(root: Node, nodes: Index) {
   all_are_indexed(root, nodes)
 }
 
+pub proof fn index_is_closed(root: Node, nodes: Index) {
+  require has_unique_ids(root), is_index_of(nodes, root)
+
+  claim tree.is_closed(nodes)
+
+  index_is_exact(root, nodes)
+  prove every _, node in nodes { tree.is_indexed(node, nodes) } by {
+    indexed_within(root, node, nodes)
+  }
+}
+
 proof fn all_are_indexed(root: Node, nodes: Index) {
   require every node: Node {
     if is_within(node, root) { nodes.has(node.id) and identical(nodes[node.id], node) }

@@ -10,7 +10,7 @@ part restore_proofs
 import ./layout { Extent, Layout, Place }
 import ./lemmas
 import ./parts { Source, is_intact, is_whole }
-import ./tree { Index, Node }
+import ./tree { Index, Node, any_holds }
 import ./view { Known, shown_ids }
 
 pub data Restored {
@@ -334,11 +334,23 @@ fn Plan.old_children(self, parent: Node) -> List<read Node> {
   }
 
   var found = List<read Node>()
-  for child in parent.children {
-    if @broken.has(child.id) { found.append(@old_children(child)) } else { found.push(child) }
+  @add_old_children(parent, edit found)
+  found
+}
+
+fn Plan.add_old_children(self, parent: read Node, edit found: List<read Node>) {
+  from parent
+
+  claim every node in found {
+    tree.is_listed(node, old found) or tree.is_within(node, parent)
   }
 
-  found
+  claim every node in old found { tree.is_listed(node, found) }
+  claim every child in parent.children { @broken.has(child.id) or tree.is_listed(child, found) }
+
+  for child in parent.children {
+    if @broken.has(child.id) { @add_old_children(child, edit found) } else { found.push(child) }
+  }
 }
 
 // Whether the frame with this id can't be put back, for this reason.

@@ -44,10 +44,6 @@ spec fn is_among(node: Node, nodes: [Node]) -> Bool {
   any each in nodes { identical(each, node) }
 }
 
-spec fn any_holds(nodes: [Node], id: Str) -> Bool {
-  any node in nodes { tree.holds(node, id) }
-}
-
 // Whether the plan says what becomes of this part.
 spec fn Plan.accounts_for(self, id: Str) -> Bool {
   @loose.has(id) or @broken.has(id) or @has_frame(id) or @is_in_broken_choice(id)

@@ -25,10 +25,12 @@ pub fn prune(
   source: ProofOnly<Source>,
 ) -> Pruned {
   proved require tree.has_unique_ids(source.root) and is_intact(document, source)
-  proved require identical(original, source.root) and tree.is_indexed(original, before)
+  proved require identical(original, source.root)
+    and tree.is_index_of(before, original)
+    and tree.is_indexed(original, before)
   proved require every part in unseen { parts.is_labeled(part, source.root, source.known) }
 
-  claim is_intact(result.document, source)
+  claim tree.is_well_formed(result.document) and is_intact(result.document, source)
   claim has_lost_only(result.document, old document, result.causes, source)
   claim every part in unseen {
     if tree.holds(result.document, part.id) { is_fresh(part, before, tree.index(result.document)) }
@@ -56,7 +58,11 @@ pub fn prune(
     invariant has_lost_only(document, old document, causes, source)
     invariant every id, cause in causes { parts.lists_reliance(unseen, id, cause) }
 
+    // Only a bug of ours can make this panic. The comparison relies on the ids being unique.
+    tree.check(document) catch flaw { panic("the saved document is malformed: {flaw}") }
     after = tree.index(document)
+    proof lemmas.index_is_closed(original, before)
+    proof lemmas.index_is_closed(document, after)
     var comparison = Comparison(before, after)
     found = find_stale(unseen, edit comparison)
     if found.is_empty() {
@@ -181,51 +187,50 @@ fn remove_below(
     lemmas.whole_has_no_parts(node, source)
   }
 
-  for at, edit child in node.children {
-    invariant every i in at..was.children.size { identical(node.children[i], was.children[i]) }
-    invariant every i in 0..at {
-      node.children[i].id == was.children[i].id
-        and is_intact(node.children[i], source)
-        and (not has_none_of(was.children[i], stale)
-          or identical(node.children[i], was.children[i]))
-    }
-
-    // allow(may-not-terminate): each call is on a child of this node.
-    remove_below(edit child, stale, frames, source)
-  }
-
-  prove if every child in was.children { has_none_of(child, stale) } {
-    identical(node.children, was.children) and not node.children.any(child => stale.has(child.id))
-  }
-
-  prove has_lost_only(node, was, stale, source)
-  if not node.children.any(child => stale.has(child.id)) { return }
-
   children = replace(edit node.children, [])
-  spec all = children
   for at, child in take children {
     invariant every each in node.children { is_intact(each, source) }
-    invariant every id: Text {
-      if any each in node.children { tree.holds(each, id) } {
-        any i in 0..at { tree.holds(all[i], id) }
-      }
+    invariant have_lost_only(node.children, was.children[..at], stale, source)
+    invariant if every i in 0..at { has_none_of(was.children[i], stale) } {
+      identical(node.children, was.children[..at])
     }
 
-    invariant every id: Text {
-      if is_outside_wholes(id, source)
-          and not stale.has(id)
-          and any i in 0..at { tree.holds(all[i], id) } {
-        any each in node.children { tree.holds(each, id) }
-      }
-    }
+    add_kept(child, edit node.children, stale, frames, source)
+  }
+}
 
-    if not stale.has(child.id) {
-      node.children.push(child)
-    } else if frames.has(child.id) {
-      node.children.append(take child.children)
-    } else {
-      proof lemmas.whole_has_no_parts(child, source)
+// Adds what's left of a node to its parent's children.
+fn add_kept(
+  take node: Node,
+  edit kept: List<Node>,
+  stale: Map<Text, Dependency>,
+  frames: Set<Text>,
+  source: ProofOnly<Source>,
+) {
+  proved require tree.has_unique_ids(source.root) and is_intact(node, source)
+  proved require every each in kept { is_intact(each, source) }
+  proved require every id, _ in stale { is_outside_wholes(id, source) }
+  proved require every id, _ in stale {
+    frames.has(id) or parts.is_whole(source.root, source.known, id)
+  }
+
+  claim every each in kept { is_intact(each, source) }
+  claim have_lost_only(kept, old kept + [old node], stale, source)
+  claim if has_none_of(old node, stale) { identical(kept, old kept + [old node]) }
+
+  if not stale.has(node.id) {
+    // allow(may-not-terminate): it calls this only on the node's children.
+    remove_below(edit node, stale, frames, source)
+    kept.push(node)
+  } else if frames.has(node.id) {
+    for at, child in take node.children {
+      invariant every each in kept { is_intact(each, source) }
+      invariant have_lost_only(kept, old kept + (old node).children[..at], stale, source)
+
+      add_kept(child, edit kept, stale, frames, source)
     }
+  } else {
+    proof lemmas.whole_has_no_parts(node, source)
   }
 }
 
@@ -264,6 +269,21 @@ pub spec fn has_lost_only(
       tree.holds(was, id)
     } else {
       not tree.holds(was, id) or stale.has(id) or not is_outside_wholes(id, source)
+    }
+  }
+}
+
+spec fn have_lost_only(
+  now: [Node],
+  was: [Node],
+  stale: Map<Text, Dependency>,
+  source: Source,
+) -> Bool {
+  every id: Text {
+    if tree.any_holds(now, id) {
+      tree.any_holds(was, id)
+    } else {
+      not tree.any_holds(was, id) or stale.has(id) or not is_outside_wholes(id, source)
     }
   }
 }

@@ -251,6 +251,10 @@ pub spec fn holds(root: Node, id: Str) -> Bool {
   root.id == id or any child in root.children { holds(child, id) }
 }
 
+pub spec fn any_holds(nodes: [Node], id: Str) -> Bool {
+  any node in nodes { holds(node, id) }
+}
+
 pub spec fn is_within(node: Node, root: Node) -> Bool {
   identical(node, root) or any child in root.children { is_within(node, child) }
 }
@@ -271,6 +275,11 @@ pub spec fn is_indexed(node: Node, nodes: Index) -> Bool {
   nodes.has(node.id)
     and identical(nodes[node.id], node)
     and every child in node.children { is_indexed(child, nodes) }
+}
+
+// Whether an index has all that's below each of its nodes.
+pub spec fn is_closed(nodes: Index) -> Bool {
+  every id, node in nodes { node.id == id and is_indexed(node, nodes) }
 }
 
 pub spec fn has_child(parent: Node, id: Str) -> Bool {

@@ -114,9 +114,10 @@ fn reason_for(id: Str, causes: Map<Text, Dependency>, broken: Map<Text, Breakage
 
 // Only a bug of ours can make this panic, which is better than letting a caller overwrite its file.
 fn check_reopens(saved: Node, edited: Node, known: Known) {
+  proved require tree.is_well_formed(saved)
+
   claim reopens_as(saved, edited, known)
 
-  tree.check(saved) catch flaw { panic("the saved document is malformed: {flaw}") }
   if not view.look_alike(saved, edited, known) { panic("the saved document doesn't show the edit") }
 }
 
