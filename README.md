@@ -80,7 +80,7 @@ Reading:
 - The view is exactly the chosen content, in order, with its names and fields. It has only core nodes and additions that the reader knows.
 
 Writing an unedited view returns the original, with nothing dropped. For any other tree:
-- An edit that's allowed, as described above, is accepted, unless it's refused as too deep.
+- An edit that's allowed, as described above, is accepted, unless it's refused as too deep. One that isn't allowed is never accepted.
 - No kept part depends on data that differs between the original and the result, by the table above. That covers dependencies declared deep inside a part, a fallback's dependencies, and data that was lost with another part. It relies on the result's ids being unique, which is checked on every call.
 - If a node's content counts as unchanged, it still has every core node that it had outside ignorable additions, with the same name and fields.
 - An ignorable part, or an option that wasn't chosen, is exactly as it was if it's kept.
@@ -101,7 +101,6 @@ After an edit, `write_back` checks these itself, and panics sooner than return a
 
 ## What's only tested
 These are checked by examples, and against a plain model of the whole result and report, on random documents, readers and edits:
-- An edit that isn't allowed is refused with `Malformed`.
 - The options that a reader wrote for other readers are saved.
 - Where a kept part goes. A kept wrapper or choice is unchanged, and still around its content.
 - A wrapper or a choice survives when its content is reordered, is partly removed or has new nodes put into it.

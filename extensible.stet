@@ -34,7 +34,7 @@ pub type Reading {
 }
   claim tree.is_well_formed(@original) and not view.is_blocked(@original, @known)
   claim identical(tree.as_tree(@view), view.view_of(@original, @known))
-  claim view.is_all_known(@view, @known)
+  claim view.is_all_known(@view, @known) and view.comes_from(@view, @original)
   claim every id: Text {
     if tree.holds(@view, id) { view.reaches(@original, @known, id) }
   }
@@ -84,6 +84,7 @@ pub fn Reading.write_back(self, edited: Node) -> Written fails Malformed {
   }
 
   claim if @is_allowed(edited) { succeeds or fails Malformed { flaw: :too_deep, .. } }
+  claim if succeeds { @is_unedited(edited) or @is_allowed(edited) }
   claim if succeeds { writing.reopens_as(document_in(result), edited, @known) }
 
   if tree.are_equal(edited, @view) {
@@ -129,13 +130,14 @@ pub spec fn Reading.is_safe(self, edited: Node, saved: Node, dropped: [Dropped])
 }
 
 fn Reading.check_edit(self, edited: Node) fails Malformed {
-  claim if @is_allowed(edited) { succeeds }
+  claim succeeds == @is_allowed(edited)
   claim if succeeds {
     tree.is_well_formed(edited) and view.has_no_hidden_id(edited, @original, @known)
   }
 
   tree.check(edited)
   shown = tree.index(@view)
+  proof lemmas.id_has_one_kind(@view, @original)
   for node in edited.all() {
     if not @has_id(node.id) { continue }
     was = shown.get(node.id) else fail Malformed { id: node.id, flaw: :id_in_use }

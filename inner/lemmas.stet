@@ -89,6 +89,24 @@ pub proof fn id_names_one_node(root: Node, a: Node, b: Node) {
   }
 }
 
+pub proof fn id_has_one_kind(shown: Node, original: Node) {
+  require has_unique_ids(original), view.comes_from(shown, original)
+
+  claim every a: Node {
+    every b: Node {
+      if is_within(a, shown) and is_within(b, shown) and a.id == b.id { identical(a.kind, b.kind) }
+    }
+  }
+
+  prove every a: Node {
+    every b: Node {
+      if is_within(a, original) and is_within(b, original) and a.id == b.id { identical(a, b) }
+    }
+  } by {
+    id_names_one_node(original, a, b)
+  }
+}
+
 pub proof fn index_is_exact(root: Node, nodes: Index) {
   require has_unique_ids(root), is_index_of(nodes, root)
 

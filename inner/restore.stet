@@ -10,7 +10,7 @@ part restore_proofs
 import ./layout { Extent, Layout, Place }
 import ./lemmas
 import ./parts { Source, is_intact, is_whole }
-import ./tree { Index, Node, any_holds }
+import ./tree { Index, Node, any_holds, is_among }
 import ./view { Known, shown_ids }
 
 pub data Restored {

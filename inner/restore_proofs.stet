@@ -40,10 +40,6 @@ spec fn Plan.has_frame(self, id: Str) -> Bool {
   }
 }
 
-spec fn is_among(node: Node, nodes: [Node]) -> Bool {
-  any each in nodes { identical(each, node) }
-}
-
 // Whether the plan says what becomes of this part.
 spec fn Plan.accounts_for(self, id: Str) -> Bool {
   @loose.has(id) or @broken.has(id) or @has_frame(id) or @is_in_broken_choice(id)

@@ -286,6 +286,10 @@ pub spec fn has_child(parent: Node, id: Str) -> Bool {
   any child in parent.children { child.id == id }
 }
 
+pub spec fn is_among(node: Node, nodes: [Node]) -> Bool {
+  any each in nodes { identical(each, node) }
+}
+
 pub spec fn is_listed(node: Node, nodes: [read Node]) -> Bool {
   any each in nodes { identical(each, node) }
 }

@@ -51,6 +51,7 @@ pub fn of(node: Node, known: Known) -> Node fails Unsupported {
   }
 
   claim if succeeds { identical(as_tree(result), view_of(node, known)) }
+  claim if succeeds { comes_from(result, node) }
 
   claim if succeeds {
     every id: Text {
@@ -83,6 +84,8 @@ fn add_shown(node: Node, known: Known, edit shown: List<Node>) fails Unsupported
       reaches(node, known, id) or any each in old shown { tree.holds(each, id) }
     }
   }
+
+  claim every each in shown { tree.is_among(each, old shown) or comes_from(each, node) }
 
   match treatment(node, known) {
     :show => shown.push(of(node, known))
@@ -215,6 +218,17 @@ pub spec fn is_all_known(node: Node, known: Known) -> Bool {
   (node.kind is :core | :addition(_))
     and not is_unknown(node, known)
     and every child in node.children { is_all_known(child, known) }
+}
+
+// Whether each node of a view has the id and the kind of some node of the original.
+pub spec fn comes_from(shown: Node, original: Node) -> Bool {
+  every each: Node {
+    if tree.is_within(each, shown) {
+      any was: Node {
+        tree.is_within(was, original) and was.id == each.id and identical(was.kind, each.kind)
+      }
+    }
+  }
 }
 
 // Whether the reader knows all of the content that's chosen from this node.
