@@ -156,3 +156,14 @@ test "a new choice needs an option for its writer, and the others can be for any
   expect reading.write_back(edited) == :lossless(edited)
   expect outline(open(edited, []).view) == "doc(a)"
 }
+
+test "a dropped part says which data has changed, or that its content was split" {
+  (reason, why) = each(
+    (Reason.changed(:node("a")), "the node a has changed"),
+    (Reason.changed(:field("a", "text")), "the field text of a has changed"),
+    (Reason.changed(:children("a")), "the list of children of a has changed"),
+    (Reason.content_split, "its content was split up"),
+  )
+
+  expect "{Dropped { part: core("x"), reason }}" == "x was dropped, because {why}"
+}

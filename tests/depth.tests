@@ -51,3 +51,15 @@ test "an edit is refused if putting the wrappers back makes it too deep" {
   edited = Node { id: "doc", children: nested }
   expect reading.write_back(edited) fails Malformed { flaw: :too_deep, .. }
 }
+
+test "an edit is accepted just as long as the hidden parts fit too" {
+  hidden = buried(Node { id: "leaf" }, depth_limit - 3, unknown(:ignorable))
+  reading =
+    extensible.open(Node { id: "doc", children: [Node { id: "p", children: [hidden] }] }, [])
+
+  fits = Node { id: "doc", children: [buried(Node { id: "p" }, 1, :core, "new")] }
+  expect reading.write_back(fits) is :lossless(_)
+
+  too_deep = Node { id: "doc", children: [buried(Node { id: "p" }, 2, :core, "new")] }
+  expect reading.write_back(too_deep) fails Malformed { id: "leaf", flaw: :too_deep }
+}
