@@ -5,13 +5,16 @@ SPEC.md is a brief, so these were decided here. The owner may want them otherwis
 
 - **Which format?** It names none. The package works on a tree of nodes that a program maps its own format onto, so "reproduces the original document" means the same tree, and not the same bytes.
 - **What is an unknown part's "core data"?** Whatever its dependencies name. A node's content leaves out the ignorable additions and the wrappers in it, known or not, so adding a comment to a paragraph doesn't make a word count stale.
-- **Do the other alternatives survive an edit of the chosen one?** No, even if they declare no dependency, since two readers would then see different documents. If that drops the fallback, readers without the extension can no longer open the document.
+- **Do the other alternatives survive an edit of the chosen one?** Not if its content has changed, even if they declare no dependency, since two readers would then see different documents. If that drops the fallback, readers without the extension can no longer open the document.
+- **Should an edit to a known wrapper or ignorable addition in the chosen option drop the others too?** Today it doesn't, since those aren't content. So after a reader changes a link's target, or deletes a comment, in a fallback, other readers still see the alternative as it was. Dropping it would be safer, but then adding a comment would cost a chart.
+- **Should an unknown wrapper survive the removal of a known wrapper that was all its content?** Today it's dropped as `content_removed`, though the paragraphs inside both are still there. It could follow those instead.
 - **What if no alternative suits a reader, and there's no fallback?** The read stops, as it does for an essential addition.
 - **May a reader write an addition that it doesn't know?** No, since it wouldn't see that in what it saved, and an essential one would lock it out. The exception is in a choice that it adds, where the options that it wouldn't choose are for other readers.
-- **How deep may a document be?** 10,000 levels below its root, so that no document can use up the stack. A deeper one is malformed for every reader, even one that wouldn't be shown the deep part. An edit is refused if it's deeper than that once the unknown parts are back, even if dropping the stale ones would have made it fit.
+- **How deep may a document be?** 10,000 levels below its root, so that no document can use up the stack. A deeper one is malformed for every reader, even one that wouldn't be shown the deep part. An edit is refused if it's deeper than that once the unknown parts are back, even if dropping the stale ones would have made it fit. As JavaScript the stack runs out well before that, so a page would need a lower limit, which callers can't set today.
+- **Should a costly document be refused?** None is, apart from its depth. Thousands of nested wrappers that each depend on their own content can still keep a write busy for a minute or more (README.md). A limit on such nesting would stop that, but would refuse well-formed documents.
 
 ## Rules that must always hold
-1. I'm never shown a document whose chosen content has an essential addition that I don't know. Nothing that I'm not shown stops me from reading.
+1. I'm never shown a document whose chosen content has an essential addition that I don't know. In a well-formed document, nothing outside the chosen content stops me from reading.
 2. My view has all the ordinary content that was chosen for me, and no addition that I don't know.
 3. If I change nothing, I get back the document that I opened.
 4. An unknown part is never kept after data that it depends on has changed.

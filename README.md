@@ -53,7 +53,7 @@ An addition's `depends_on` lists the data that it was made from:
 | `:node(id)` | That node was removed, created or given another name. This goes for the three below as well |
 | `:field(id, name)` | That field was set, changed or removed |
 | `:children(id)` | A child was added, removed or moved |
-| `:content(id)` | The node's fields changed, or anything below it |
+| `:content(id)` | The node's fields or `kind` changed, or anything below it |
 
 Below the named node, ignorable additions don't count, and wrappers are looked through. The options of a choice that weren't chosen also depend on the content of the one that was, and a fallback that wasn't chosen depends on all that's declared in its alternatives, however deep.
 
@@ -68,7 +68,7 @@ Below the named node, ignorable additions don't count, and wrappers are looked t
 
 **An addition that the reader knows is the reader's to keep up to date.** It's saved as the reader left it, even if its data has changed. A reader may also add a choice, if one of its options suits that reader. The other options may need any extensions.
 
-A document may have 10,000 levels below its root (`depth_limit`). `open` fails with `Malformed` for a deeper one, and so does `write_back` if the edited tree is deeper, with or without the unknown parts put back. That keeps both within a native program's stack, but a browser's is much smaller. A `Node`'s own methods, such as `change`, don't check the depth.
+A document may have 10,000 levels below its root (`depth_limit`). `open` fails with `Malformed` for a deeper one, and so does `write_back` if the edited tree is deeper, with or without the unknown parts put back. That keeps both within a native program's stack, but as JavaScript they run out of stack at about 2,000 levels, and a browser's may be smaller still. A `Node`'s own methods, such as `change`, don't check the depth.
 
 Time and memory grow in proportion to the size of the document and of the report, however deep it is, as long as ids and names are short. The exception is a `:children` or `:content` dependency on a wrapper, which takes time for each node that the wrapper is around: 100,000 paragraphs inside 9,999 such wrappers take 47 seconds to write back. So give an untrusted document a CPU limit, with `tasks.isolated`. On one core, bench/main.stet opens a document of 1.2 million nodes in half a second, and writes it back in two or three.
 

@@ -38,7 +38,7 @@ pub type Dependency =
   | node(Text)
   | field(Text, Text)  // The value of the field with this name, or its absence.
   | children(Text)     // Which children it has, and their order.
-  | content(Text)      // Its fields, and everything below it.
+  | content(Text)      // Its fields and kind, and everything below it.
 
 // The id of the node that this dependency is on.
 pub fn Dependency.target(self) -> Str {
