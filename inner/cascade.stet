@@ -41,11 +41,6 @@ pub fn extended(
     invariant are_dependents(cascade.dependents, unseen)
       and are_fallbacks(cascade.fallbacks, unseen)
 
-    invariant identical(scopes.original, old scopes.original)
-    invariant every id, cause in stale {
-      (old stale).get(id) == cause or parts.lists_reliance(unseen, id, cause)
-    }
-
     var dependents = cascade.dependents.swap_remove(dependency) else []
     for choice in scopes.take_choices(dependency) {
       invariant are_fallbacks(cascade.fallbacks, unseen)

@@ -88,6 +88,7 @@ fn Comparison.same_children(edit self, a: Node, b: Node) -> Bool {
   theirs = core_children(b)
   if ours.size != theirs.size { return false }
   for at, child in ours {
+    // Each id names one node in each document, so an answer can be remembered by id.
     proof lemmas.indexed_within(a, child, @before)
     proof lemmas.indexed_within(b, theirs[at], @after)
 

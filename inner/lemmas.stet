@@ -260,12 +260,6 @@ pub proof fn declared_further_out(outer: Node, inner: Node, dependency: Dependen
   require is_within(inner, outer), parts.declares_within(inner, dependency)
 
   claim parts.declares_within(outer, dependency)
-
-  prove every node: Node {
-    if is_within(node, inner) { is_within(node, outer) }
-  } by {
-    within_within(outer, inner, node)
-  }
 }
 
 pub proof fn original_is_intact(node: Node, source: Source) {

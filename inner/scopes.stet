@@ -64,9 +64,6 @@ pub fn Scopes.take_choices(edit self, dependency: Dependency) -> List<Str> {
     var id = innermost
     found.push(id)
     while @outer.swap_remove(id) is some(around) {
-      invariant is_declared_in(@original, id, dependency)
-      invariant every each in found { is_declared_in(@original, each, dependency) }
-
       proof lemmas.declared_further_out(@original[around], @original[id], dependency)
       id = around
       found.push(id)

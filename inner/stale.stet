@@ -62,7 +62,6 @@ pub fn prune(
     tree.check(document) catch flaw { panic("the saved document is malformed: {flaw}") }
     after = tree.index(document)
     proof lemmas.index_is_closed(original, before)
-    proof lemmas.index_is_closed(document, after)
     var comparison = Comparison(before, after)
     found = find_stale(unseen, edit comparison)
     if found.is_empty() {
@@ -144,8 +143,6 @@ fn first_changed_in(
 
   var cause = first_changed(parts.declared(node), edit comparison)
   for at, child in node.children {
-    invariant comparison.is_like(old comparison)
-    invariant are_causes(by_choice, comparison.before, comparison.after)
     invariant cause is none or is_cause_in(node, cause, comparison.before, comparison.after)
     invariant cause is not none or every dependency: Dependency {
       if parts.declares(node, dependency)
@@ -189,7 +186,6 @@ fn remove_below(
 
   children = replace(edit node.children, [])
   for at, child in take children {
-    invariant every each in node.children { is_intact(each, source) }
     invariant have_lost_only(node.children, was.children[..at], stale, source)
     invariant if every i in 0..at { has_none_of(was.children[i], stale) } {
       identical(node.children, was.children[..at])
@@ -224,7 +220,6 @@ fn add_kept(
     kept.push(node)
   } else if frames.has(node.id) {
     for at, child in take node.children {
-      invariant every each in kept { is_intact(each, source) }
       invariant have_lost_only(kept, old kept + (old node).children[..at], stale, source)
 
       add_kept(child, edit kept, stale, frames, source)
