@@ -108,4 +108,4 @@ These are checked by examples, and against a plain model of the whole result and
 - Parts that depend on each other, or on themselves, aren't dropped without some other cause.
 - The report is in the original order, and each entry holds its part as it was.
 
-Only examples check what a failure says, `node.change`, that an edit is refused as too deep only past the limit, and that the deepest documents fit on the stack.
+Only examples check what a failure says, `node.change`, that an edit is refused as too deep only past the limit, and that the deepest documents fit on the stack. The limits on time and memory are tested on documents that nest each kind of node 400 times.
