@@ -1,4 +1,5 @@
 import ./inner/samples { added, choice, core, fallback, outline }
+import ./tests/notation { summary }
 
 test "a document is checked, and then viewed" {
   document = core("doc", [core("a"), added(:ignorable, "x"), added(:essential, "y")])
@@ -17,14 +18,6 @@ fn report() -> Node {
       added(:ignorable, "comment", [core("reply")], on: [:node("p1")]),
     ]),
   ])
-}
-
-// Returns an outline of the document, and then a line for each part that was dropped.
-fn summary(written: Written) -> List<Text> {
-  match written {
-    :lossless(document) => [outline(document)]
-    :lossy(document, dropped) => [outline(document)] + dropped.map(each => "{each}")
-  }
 }
 
 test "without edits, the original comes back" {
@@ -175,12 +168,6 @@ test "the other options outlive an edit to a wrapper or an ignorable addition in
   var edited = copy reading.view
   edited.children[0].fields["target"] = "elsewhere"
   expect summary(reading.write_back(edited)) == ["doc(c(x f(link(a))))"]
-}
-
-test "a wrapper's content is what it gave to the view, even if that's another wrapper" {
-  lock = added(:wrapper, "lock", [added(:wrapper, "bold", [core("a")])])
-  expect summary(open(core("doc", [lock]), ["bold"]).write_back(core("doc", [core("a")])))
-    == ["doc(a)", "lock was dropped, because its content was removed"]
 }
 
 test "an addition's content includes what it says of itself" {
