@@ -3,6 +3,7 @@
 
 import extensible { Addition, Dependency, Kind, Node, Role }
 import random
+import ./model
 
 pub const extensions: List<Text> = ["a", "b", "c"]
 const names: List<Text> = ["", "paragraph", "heading"]
@@ -155,4 +156,80 @@ fn Maker.remove(edit self, edit node: Node) -> Node? {
   at = @below(node.children.size)
   if @below(2) == 0 and @remove(edit node.children[at]) is some(removed) { return removed }
   node.children.remove(at)
+}
+
+// The documents above seldom have one wrapper inside another, so these are mostly wrappers and
+// choices. They're for a reader that knows only "a".
+pub fn Maker.wrapped_document(edit self) -> Node { @holding(@wrapped_nodes(4)) }
+
+fn Maker.wrapped_nodes(edit self, depth: Int) -> List<Node> {
+  if depth < 0 { return [] }
+  List.filled_by(if @below(8) == 0 { 0 } else { 1 + @below(2) }, _ => @wrapped_node(depth - 1))
+}
+
+fn Maker.wrapped_node(edit self, depth: Int) -> Node {
+  children = @wrapped_nodes(depth)
+  match @below(16) {
+    0..=4 => @holding(children, @light_addition(:wrapper, "a"))
+    5..=7 => @holding(children, @light_addition(:wrapper, "b"))
+    8 | 9 => @holding(children, @light_addition(:ignorable, @one_of(["a", "a", "b"])))
+    10..=12 => {
+      alternative = @holding(@wrapped_nodes(0), @light_addition(:alternative, "b"))
+      if @below(3) > 0 { return @holding([alternative, @holding(children, :fallback)], :choice) }
+      @holding([@holding(children, @light_addition(:alternative, "a")), alternative], :choice)
+    }
+    else => @holding(if @below(2) == 0 { children } else { [] })
+  }
+}
+
+// Few of these declare anything, so that they're seldom stale for that reason.
+fn Maker.light_addition(edit self, role: Role, extension: Str) -> Kind {
+  :addition(Addition { extension, role, depends_on: if @below(6) == 0 { [@dependency()] } else { [] } })
+}
+
+// Makes one edit, which is usually to a wrapper or an ignorable addition, and keeps its children.
+pub fn Maker.rewrap(edit self, edit view: Node) {
+  additions = view.all().filter(node => node.role() == :wrapper or node.role() == :ignorable).map(node => node.id)
+  if additions.is_empty() or @below(5) == 0 { return @change(edit view, ["a"]) }
+
+  id = @one_of(additions)
+  parent = model.parent(view, id) else return
+  _ = view.change(copy parent.id, (edit node) => {
+    at = node.children.find_where(child => child.id == id) else panic("that's its parent")
+    @rewrap_child(edit node.children, at)
+  })
+}
+
+fn Maker.rewrap_child(edit self, edit row: List<Node>, at: Int) {
+  var node = row.remove(at), start = at
+  match @below(8) {
+    0 => node.fields["address"] = @one_of(values)
+    1 => node = @holding([node], @light_addition(:wrapper, "a"))
+
+    // It's removed, and its children stay.
+    2 | 3 => return insert_all(edit row, at, node.children)
+
+    // It changes places with its first child.
+    4 => if not node.children.is_empty() {
+      var inner = node.children.remove(0)
+      insert_all(edit node.children, 0, replace(edit inner.children, []))
+      inner.children.push(node)
+      node = inner
+    }
+
+    // It lets go of its children, and goes around some run of the row.
+    else => {
+      insert_all(edit row, at, replace(edit node.children, []))
+      start = @below(row.size + 1)
+      end = start + @below(row.size - start + 1)
+      node.children = copy row[start..end]
+      row.remove_range(start, end)
+    }
+  }
+
+  row.insert(start, node)
+}
+
+fn insert_all(edit row: List<Node>, at: Int, nodes: [Node]) {
+  row = row[..at] + nodes + row[at..]
 }

@@ -37,6 +37,25 @@ pub fn seen(node: Node, known: [Text]) -> List<Node>? {
   }
 }
 
+// The ids of the nodes that a part gives to the view, and of the children of each wrapper among
+// those, and so on.
+pub fn content(part: Node, known: [Text]) -> List<Text> {
+  (seen(part, known) else []).flat_map(through_wrappers)
+}
+
+fn through_wrappers(node: Node) -> List<Text> {
+  if role(node) != :wrapper { return [node.id] }
+  [node.id] + node.children.flat_map(through_wrappers)
+}
+
+// The nodes of some content that an edit has left, apart from those inside one of its wrappers.
+pub fn counted(edited: Node, content: [Text]) -> List<Text> {
+  is_content = content.has(edited.id)
+  own: List<Text> = if is_content { [edited.id] } else { [] }
+  if is_content and role(edited) == :wrapper { return own }
+  own + edited.children.flat_map(child => counted(child, content))
+}
+
 // Takes out the nodes that don't have one of these ids, and leaves their children in their place.
 pub fn only(node: Node, kept: [Text]) -> List<Node> {
   children = node.children.flat_map(child => only(child, kept))

@@ -9,7 +9,7 @@ pub data Loss { part: Node, why: Text }
 
 pub data Saving { original: Node, known: List<Text>, edited: Node }
 
-// A frame comes without its children. `content` has the ids of the nodes that it gave to the view.
+// A frame comes without its children. `content` has the ids of the nodes that it was around.
 data Part { node: Node, content: List<Text> = [] }
 
 // Returns the saved document, and what was dropped from it.
@@ -39,8 +39,8 @@ pub fn Saving.result(self) -> (Node, List<Loss>) {
 }
 
 fn Saving.parts(self, node: Node) -> List<Part> {
-  content = (model.seen(node, @known) else panic("the document opens")).map(each => each.id)
-  if content == [node.id] { return node.children.flat_map(child => @parts(child)) }
+  content = model.content(node, @known)
+  if content.has(node.id) { return node.children.flat_map(child => @parts(child)) }
   if node.role() == :ignorable { return [Part { node }] }
 
   [Part { node: Node { ..node, children: [] }, content }] + node.children.flat_map(child => {
@@ -51,7 +51,7 @@ fn Saving.parts(self, node: Node) -> List<Part> {
 
 // Says why a frame can't go back around its content.
 fn Saving.breakage(self, frame: Part) -> Text? {
-  left = ids(@edited).filter(id => frame.content.has(id))
+  left = model.counted(@edited, frame.content)
   first = left.first() else return "content_removed"
   parent = model.parent(@edited, first) else return "content_split"
   old_ids = ids(@original)

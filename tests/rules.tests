@@ -37,13 +37,25 @@ data Session {
   dropped: List<Dropped>,
 }
 
-fn session(seed: u64) -> Session? {
+// What a session's document and edits are mostly about.
+type Theme = anything | wrappers
+
+fn session(seed: u64, theme: Theme = :anything) -> Session? {
   var maker = Maker.new(seed)
-  original = maker.document()
-  known = maker.known()
+  (original, known): (Node, List<Text>) = match theme {
+    :anything => (maker.document(), maker.known())
+    :wrappers => (maker.wrapped_document(), ["a"])
+  }
+
   reading = extensible.open(original, known) catch Unsupported(_) { return none }
   var edited = copy reading.view
-  for _ in 0..=maker.below(4) { maker.change(edit edited, known) }
+  for _ in 0..=maker.below(4) {
+    match theme {
+      :anything => maker.change(edit edited, known)
+      :wrappers => maker.rewrap(edit edited)
+    }
+  }
+
   if not model.is_allowed(edited, original, reading.view, known) {
     expect reading.write_back(edited) fails Malformed { .. }
     return none
@@ -62,11 +74,34 @@ fn Session.unseen(self) -> List<Node> {
   nodes(@original).filter(node => not shown.has(node.id))
 }
 
-// The ids of the nodes that a part gave to the view, and that the edit has left somewhere.
+// The ids of the nodes of a part's content that the edit has left, and that count on their own.
 fn Session.content_left(self, id: Str) -> List<Text> {
   part = find(@original, id) else panic("a part comes from the original")
-  given = (model.seen(part, @known) else []).map(node => node.id)
-  given.filter(each => ids(@view).has(each) and ids(@edited).has(each))
+  model.counted(@edited, model.content(part, @known).filter(each => ids(@view).has(each)))
+}
+
+// The ids of the nodes that the reader saw and wrote, and that had nothing between them and this
+// part but wrappers and other parts. This doesn't ask which of them count.
+fn Session.marked_by(self, part: Node) -> List<Text> {
+  shown = ids(@view)
+  part.children.flat_map(child => {
+    is_shown = shown.has(child.id)
+    own: List<Text> = if is_shown and ids(@edited).has(child.id) { [child.id] } else { [] }
+    if is_shown and child.role() != :wrapper { own } else { own + @marked_by(child) }
+  })
+}
+
+fn Session.expect_no_marking_lost(self) {
+  for part in @unseen() {
+    if find(@saved, part.id) is some(now) {
+      expect Set.of(ids(now)).has_all(Set.of(@marked_by(part)))
+    }
+  }
+
+  for Dropped { part, reason } in @dropped {
+    was = find(@original, part.id) else panic("a part comes from the original")
+    if reason is :content_removed { expect @marked_by(was).is_empty() }
+  }
 }
 
 fn Session.expect_edits_kept(self) {
@@ -145,6 +180,7 @@ fn case_of(reason: Reason) -> Text {
 
 fn Session.expect_rules(self) {
   @expect_edits_kept()
+  @expect_no_marking_lost()
   @expect_nothing_stale()
   @expect_all_accounted_for()
   @expect_kept_parts_intact()
@@ -179,4 +215,22 @@ test "the rules hold in sessions that drop parts for every reason" {
   }
 
   expect reasons.size == 4 and reasons.all((_, count) => count >= 20)
+}
+
+test "whatever is done to known wrappers, no content leaves an unknown one unreported" {
+  set_time_limit(120s)
+  batch = each(0..4)
+  for seed in batch * 250..(batch + 1) * 250 {
+    if session(u64(seed), :wrappers) is some(written) { written.expect_no_marking_lost() }
+  }
+}
+
+test "a write after edits to wrappers keeps every rule, and gives the model's result" {
+  set_time_limit(120s)
+  batch = each(0..4)
+  for seed in batch * 250..(batch + 1) * 250 {
+    written = session(u64(seed), :wrappers) else continue
+    written.expect_rules()
+    written.expect_as_modeled()
+  }
 }
