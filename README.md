@@ -68,6 +68,8 @@ Below the named node, ignorable additions don't count, and wrappers are looked t
 
 **An addition that the reader knows is the reader's to keep up to date.** It's saved as the reader left it, even if its data has changed. A reader may also add a choice, if one of its options suits that reader. The other options may need any extensions.
 
+An unknown wrapper or a choice goes back around what's left of its *content*, if that's still side by side. Its content is the nodes that it gave the view, the children of each known wrapper among those, and so on. A node that the edit leaves anywhere inside one of those wrappers goes with that wrapper, and any other *counts* on its own. So removing the bold from `secret(bold(a) b)` saves `secret(a b)`.
+
 A document may have 10,000 levels below its root (`depth_limit`). `open` fails with `Malformed` for a deeper one, and so does `write_back` if the edited tree is deeper, with or without the unknown parts put back. That keeps both within a native program's stack, but as JavaScript they run out of stack at about 2,000 levels, and a browser's may be smaller still. A `Node`'s own methods, such as `change`, don't check the depth.
 
 Time and memory grow in proportion to the size of the document and of the report, however deep it is, as long as ids and names are short. The exception is a `:children` or `:content` dependency on a wrapper, which takes time for each node that the wrapper is around: 100,000 paragraphs inside 9,999 such wrappers take 47 seconds to write back. So give an untrusted document a CPU limit, with `tasks.isolated`. On one core, bench/main.stet opens a document of 1.2 million nodes in half a second, and writes it back in two or three.
@@ -90,8 +92,8 @@ Writing an unedited view returns the original, with nothing dropped. For any oth
 | Reason | What's proved |
 |-|-|
 | `:changed` | The dependency is one of that part's own |
-| `:content_removed` | The part gave the view some nodes, and the edit has none of them |
-| `:content_split` | The edit has some of those nodes, but not all of them one right after another, in their old order and outside a new choice's list of options |
+| `:content_removed` | The part had some content, and the edit has none of it |
+| `:content_split` | The edit has some of that content, but the nodes that count aren't one right after another, in their old order and outside a new choice's list of options |
 | `:parent_removed` | The node directly around the part isn't in the result, or is a choice for which one of the two rows above holds |
 
 ## What's checked on every call
@@ -102,7 +104,7 @@ After an edit, `write_back` checks these itself, and panics sooner than return a
 ## What's only tested
 These are checked by examples, and against a plain model of the whole result and report, on random documents, readers and edits:
 - The options that a reader wrote for other readers are saved.
-- Where a kept part goes. A kept wrapper or choice is unchanged, and still around its content.
+- Where a kept part goes. A kept wrapper or choice is unchanged, and still around all that's left of its content, whatever was done to the known wrappers.
 - A wrapper or a choice survives when its content is reordered, is partly removed or has new nodes put into it.
 - The ignorable parts in a dropped wrapper or fallback pass to the node that held it.
 - Parts that depend on each other, or on themselves, aren't dropped without some other cause.

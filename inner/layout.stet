@@ -1,27 +1,29 @@
-// Says where the nodes of the original have gone in an edited view, and whether some of them are
-// still side by side.
+// Says where the nodes of the original have gone in an edited view.
 
 part layout_proofs
 
 import ./lemmas
-import ./tree { Index, Node, holds, is_within }
+import ./spans { Span }
+import ./tree { Index, Node, any_holds, holds, is_within }
+import ./view { has_role }
 
 // Where a node of the original is in the edited view, whose nodes are numbered in document order.
 // The rank doesn't count new nodes, so they can come between a frame's nodes without splitting it.
 pub data Place { parent: Size, rank: Size }
 
-// `count` nodes that are children of one parent, and have ranks from `first` to `last`.
-pub data Run { parent: Size, first: Size, last: Size, count: Size }
-
-// What has become of the nodes that some part of the original gave to the view.
-pub type Extent = never_shown | removed | together(Run) | scattered
+// The root has no parent, so its place has a number that no node does.
+const above_root = 0
 
 pub data Layout {
-  root: Text,
   places: Map<Text, Place> = Map(),
 
-  // The choices that the reader made. They can hold only options, so no frame can go in one.
-  new_choices: Set<Size> = Set(),
+  // The numbers of each wrapper and all that's inside it.
+  wrappers: Map<Text, Span> = Map(),
+
+  // No frame can go around the root, or directly in a choice that the reader made, since that can
+  // hold only options.
+  closed: Set<Size> = Set(),
+  next_number: Size = above_root + 1,
 }
 
 pub fn Layout.of(edited: Node, original: Index) -> Layout {
@@ -29,40 +31,67 @@ pub fn Layout.of(edited: Node, original: Index) -> Layout {
 
   claim result.is_layout_of(edited, original)
 
-  var layout = Layout { root: edited.id }
-  nodes = edited.all()
-  for number, parent in nodes {
-    invariant every choice in layout.new_choices { choice < number }
-    invariant every id, place in layout.places {
-      place.parent < number and id != edited.id and holds(edited, id)
-    }
-
-    invariant every done in 0..number { layout.has_children_of(nodes[done], original) }
-
-    proof lemmas.unique_within(edited, parent)
-    prove every child in parent.children { holds(child, child.id) }
-    layout.note_places(parent, number, original)
-    prove every child in parent.children { child.id != edited.id and holds(edited, child.id) } by {
-      lemmas.child_is_below(edited, parent, child)
-    }
-
-    prove every done in 0..number { layout.has_children_of(nodes[done], original) } by {
-      lemmas.parent_is_unique(edited, parent, nodes[done])
-    }
-  }
-
+  var layout = Layout {}
+  layout.places[edited.id] = Place { parent: above_root, rank: 0 }
+  layout.closed.add(above_root)
+  layout.add(edited, original)
   layout
 }
 
+// Numbers a node and all that's below it.
+fn Layout.add(edit self, node: Node, original: Index) {
+  proved require tree.has_unique_ids(node) and @is_numbered() and @is_in_order()
+  proved require every id: Text {
+    if holds(node, id) {
+      not @wrappers.has(id) and (id == node.id or not @places.has(id))
+    }
+  }
+
+  claim @is_numbered() and @is_in_order() and @has_grown(old self, node)
+  claim @has_all_of(node, original)
+
+  prove every child in node.children { holds(child, child.id) }
+  number = @next_number
+  @next_number += 1
+  @note_places(node, number, original)
+  for at, child in node.children {
+    invariant @is_numbered() and @is_in_order() and @has_grown(old self, node)
+    invariant @has_children_of(node, original) and not @wrappers.has(node.id)
+    invariant every i in 0..at { @has_all_of(node.children[i], original) }
+    invariant every i in at..node.children.size {
+      every id: Text {
+        if holds(node.children[i], id) {
+          not @wrappers.has(id) and (id == node.children[i].id or not @places.has(id))
+        }
+      }
+    }
+
+    spec was = self
+    @add(child, original)
+    prove every i in 0..at { @has_all_of(node.children[i], original) } by {
+      others_are_kept(self, was, child, node.children[i], original)
+    }
+  }
+
+  spec was = self
+  if node.role() == :wrapper {
+    @wrappers[node.id] = Span { start: number, end: @next_number }
+  }
+
+  prove every child in node.children { @has_all_of(child, original) } by {
+    others_are_kept(self, was, Node { id: node.id }, child, original)
+  }
+}
+
 fn Layout.note_places(edit self, parent: Node, number: Size, original: Index) {
-  proved require not @new_choices.has(number)
+  proved require not @closed.has(number)
   proved require every at, child in parent.children {
     every earlier in 0..at { parent.children[earlier].id != child.id }
   }
 
   claim @has_children_of(parent, original)
   claim every other: Size {
-    other == number or @new_choices.has(other) == (old @new_choices).has(other)
+    other == number or @closed.has(other) == (old @closed).has(other)
   }
 
   claim every id: Text {
@@ -70,7 +99,7 @@ fn Layout.note_places(edit self, parent: Node, number: Size, original: Index) {
       or (tree.has_child(parent, id) and @places.get(id) is some(place) and place.parent == number)
   }
 
-  if parent.kind is :choice { @new_choices.add(number) }
+  if parent.kind is :choice { @closed.add(number) }
 
   var rank = 0
   for at, child in parent.children {
@@ -87,46 +116,4 @@ fn Layout.note_places(edit self, parent: Node, number: Size, original: Index) {
     @places[child.id] = Place { parent: number, rank }
     rank += 1
   }
-}
-
-pub fn Layout.extent_of(self, id: Str) -> Extent {
-  // Nothing can go around the root.
-  if id == @root { return :scattered }
-  Place { parent, rank } = @places.get(id) else return :removed
-  :together(Run { parent, first: rank, last: rank, count: 1 })
-}
-
-pub fn joined(a: Extent, b: Extent) -> Extent {
-  match (a, b) {
-    (:never_shown, _) => b
-    (_, :never_shown) | (_, :removed) => a
-    (:removed, _) => b
-    (:together(x), :together(y)) if x.parent == y.parent => :together(Run {
-      parent: x.parent,
-      first: min(x.first, y.first),
-      last: max(x.last, y.last),
-      count: x.count + y.count,
-    })
-    else => :scattered
-  }
-}
-
-// Whether a frame can go around a run, and no other old node.
-pub fn Layout.can_frame(self, run: Run) -> Bool {
-  run.last - run.first + 1 == run.count and not @new_choices.has(run.parent)
-}
-
-// Whether these nodes come one right after another, in this order, and not as a choice's options.
-pub spec fn is_in_place(ids: [Text], edited: Node) -> Bool {
-  any parent: Node {
-    is_within(parent, edited)
-      and parent.kind is not :choice
-      and any start in 0..parent.children.size { is_at(ids, parent, start) }
-  }
-}
-
-pub spec fn is_at(ids: [Text], parent: Node, start: Int) -> Bool {
-  start >= 0
-    and start + ids.size <= parent.children.size
-    and every at, id in ids { parent.children[start + at].id == id }
 }

@@ -1,4 +1,4 @@
-// What a Layout and an Extent mean, for the proofs here and in restore.stet.
+// What a Layout means, for the proofs here and in content.stet.
 
 part of layout
 
@@ -10,11 +10,31 @@ spec fn old_count(parent: Node, end: Int, original: Index) -> Int {
 }
 
 pub spec fn Layout.is_layout_of(self, edited: Node, original: Index) -> Bool {
-  @root == edited.id
-    and (every id, _ in @places { id != edited.id and holds(edited, id) })
-    and every parent: Node {
-      if is_within(parent, edited) { @has_children_of(parent, original) }
-    }
+  (@places.get(edited.id) is some(place) and @closed.has(place.parent))
+    and (every id, _ in @places { holds(edited, id) })
+    and (every id, _ in @wrappers { holds(edited, id) })
+    and @is_in_order()
+    and @has_all_of(edited, original)
+}
+
+// A wrapper's parent comes before it.
+pub spec fn Layout.is_in_order(self) -> Bool {
+  every id, span in @wrappers {
+    if @places.get(id) is some(place) { place.parent < span.start }
+  }
+}
+
+pub spec fn Layout.has_all_of(self, root: Node, original: Index) -> Bool {
+  every node: Node {
+    if is_within(node, root) { @has_children_of(node, original) and @has_span_of(node) }
+  }
+}
+
+// A wrapper's span has the parents of just the nodes that are inside it.
+pub spec fn Layout.has_span_of(self, node: Node) -> Bool {
+  span = @wrappers.get(node.id) else return not has_role(node, :wrapper)
+  has_role(node, :wrapper)
+    and every id, place in @places { span.has(place.parent) == any_holds(node.children, id) }
 }
 
 // Each old child has a place, and old neighbors have neighboring places.
@@ -22,7 +42,7 @@ pub spec fn Layout.has_children_of(self, parent: Node, original: Index) -> Bool 
   every at, child in parent.children {
     if original.has(child.id) {
       @places.get(child.id) is some(place)
-        and @new_choices.has(place.parent) == (parent.kind is :choice)
+        and @closed.has(place.parent) == (parent.kind is :choice)
         and (at == 0
           or not original.has(parent.children[at - 1].id)
           or @follows(child.id, parent.children[at - 1].id))
@@ -37,59 +57,51 @@ pub spec fn Layout.follows(self, id: Str, previous: Str) -> Bool {
     and a.rank == b.rank + 1
 }
 
-pub spec fn Layout.is_row(self, ids: [Text]) -> Bool {
-  (every id in ids { id != @root and @places.has(id) })
-    and every at in 1..ids.size { @follows(ids[at], ids[at - 1]) }
-}
-
+// Whether some node other than the root has this place.
 pub spec fn Layout.is_taken(self, place: Place) -> Bool {
-  any _, each in @places { each == place }
+  not @closed.has(place.parent) and any _, each in @places { each == place }
 }
 
-// What an extent tells us about the nodes that it's of.
-pub spec fn Layout.describes(self, extent: Extent, ids: [Text]) -> Bool {
-  if ids.size == 0 { return extent is :never_shown }
-  extent is not :never_shown
-    and (if extent is :together(found) {
-      @is_taken(Place { parent: found.parent, rank: found.last })
+// All the numbers that are in use have been given out.
+spec fn Layout.is_numbered(self) -> Bool {
+  (every number in @closed { number < @next_number })
+    and (every _, place in @places { place.parent < @next_number })
+    and every _, span in @wrappers { span.end <= @next_number }
+}
+
+// What numbering a node may do: it places only what's below that node, under new numbers.
+spec fn Layout.has_grown(self, was: Layout, node: Node) -> Bool {
+  @next_number >= was.next_number
+    and (every number: Size {
+      number >= was.next_number or @closed.has(number) == was.closed.has(number)
     })
-    and (extent is :removed) == (every id in ids { id != @root and not @places.has(id) })
-    and if @is_row(ids) {
-      extent is :together(run)
-        and run.count == ids.size
-        and run.last == run.first + ids.size - 1
-        and @places.get(ids[0]) == Place { parent: run.parent, rank: run.first }
-        and @places.get(ids[ids.size - 1]) == Place { parent: run.parent, rank: run.last }
+    and (every id: Text { holds(node, id) or @wrappers.get(id) == was.wrappers.get(id) })
+    and every id: Text {
+      @places.get(id) == was.places.get(id)
+        or (not was.places.has(id)
+          and any_holds(node.children, id)
+          and @places.get(id) is some(place)
+          and place.parent >= was.next_number)
     }
 }
 
-pub proof fn join_is_described(layout: Layout, a: Extent, left: [Text], b: Extent, right: [Text]) {
-  require layout.describes(a, left), layout.describes(b, right)
+proof fn others_are_kept(now: Layout, was: Layout, added: Node, other: Node, original: Index) {
+  require now.has_grown(was, added), was.is_numbered(), tree.are_disjoint(other, added)
+  require was.has_all_of(other, original)
 
-  claim if joined(a, b) returns both { layout.describes(both, left + right) }
-}
+  claim now.has_all_of(other, original)
 
-// What the layout says of some old nodes is true of the edited view.
-pub proof fn extent_is_true(
-  layout: Layout,
-  edited: Node,
-  original: Index,
-  extent: Extent,
-  ids: [Text],
-) {
-  require layout.is_layout_of(edited, original), layout.describes(extent, ids), ids.size > 0
-  require every id in ids { original.has(id) }
-
-  claim (extent is :removed) == not any id in ids { holds(edited, id) }
-  claim if is_in_place(ids, edited) {
-    extent is :together(run)
-      and run.last - run.first + 1 == run.count
-      and not layout.new_choices.has(run.parent)
-  }
-
-  prove every id in ids {
-    holds(edited, id) == (id == layout.root or layout.places.has(id))
+  prove every node: Node {
+    if is_within(node, other) {
+      now.has_children_of(node, original) and now.has_span_of(node)
+    }
   } by {
-    lemmas.has_a_parent(edited, id)
+    prove every id: Text {
+      if holds(node, id) { holds(other, id) }
+    } by {
+      lemmas.holds_within(other, node, id)
+    }
+
+    prove holds(node, node.id)
   }
 }

@@ -7,11 +7,12 @@
 
 part restore_proofs
 
-import ./layout { Extent, Layout, Place }
+import ./content { Content }
+import ./layout { Layout, Place }
 import ./lemmas
 import ./parts { Source, is_intact, is_whole }
 import ./tree { Index, Node, any_holds, is_among }
-import ./view { Known, shown_ids }
+import ./view { Known, content_ids }
 
 pub data Restored {
   document: Node,
@@ -78,10 +79,10 @@ pub fn put_back(root: Node, original: Index, known: Known, edited: Node) -> Rest
 }
 
 // Plans what to do with the frames and the loose nodes in one part of the original.
-fn Plan.survey(edit self, node: Node, known: Known) -> Extent {
+fn Plan.survey(edit self, node: Node, known: Known) -> Content {
   proved require tree.is_indexed(node, @original) and @layout.is_layout_of(@edited, @original)
 
-  claim @layout.describes(result, shown_ids(node, known))
+  claim result.describes(content_ids(node, known), @layout)
   claim @has_grown(old self, node, known)
   claim every id: Text {
     if parts.is_part(node, known, id) { @accounts_for(id) }
@@ -89,41 +90,62 @@ fn Plan.survey(edit self, node: Node, known: Known) -> Extent {
 
   match view.treatment(node, known) {
     :show => {
-      for at, child in node.children {
-        invariant @has_grown(old self, node, known) and @covers(node, at, known)
-
-        _ = @survey(child, known)
+      below = @survey_children(node, known)
+      var found = if node.role() == :wrapper { below } else { Content() }
+      spec inner: [Text] = if node.role() == :wrapper {
+        content_of(node.children, known)
+      } else {
+        []
       }
 
-      @layout.extent_of(node.id)
+      prove found.describes(inner, @layout)
+      prove identical(content_ids(node, known), inner + [node.id])
+      found.add(node.id, @layout)
+      prove found.describes(inner + [node.id], @layout)
+      found
     }
     :unwrap => {
-      var extent: Extent = :never_shown
-      for at, child in node.children {
-        invariant @has_grown(old self, node, known) and @covers(node, at, known)
-        invariant @layout.describes(extent, shown_by(node.children[..at], known))
-
-        next = @survey(child, known)
-        spec done = shown_by(node.children[..at], known)
-        proof layout.join_is_described(@layout, extent, done, next, shown_ids(child, known))
-        extent = layout.joined(extent, next)
-      }
-
-      @plan_frame(node, extent, known)
-      extent
+      var found = @survey_children(node, known)
+      prove identical(content_ids(node, known), content_of(node.children, known))
+      @plan_frame(node, edit found, known)
+      found
     }
     :choose(chosen) => {
-      extent = @survey(node.children[chosen], known)
-      @plan_frame(node, extent, known)
+      prove node.children.find_where(option => not view.is_unknown(option, known)) == chosen
+      var found = @survey(node.children[chosen], known)
+      @plan_frame(node, edit found, known)
       @plan_options(node, chosen)
-      extent
+      found
     }
     :hide => {
       @loose.add(node.id)
-      :never_shown
+      Content()
     }
     :stop => panic("the document was opened for this reader")
   }
+}
+
+fn Plan.survey_children(edit self, node: Node, known: Known) -> Content {
+  proved require tree.is_indexed(node, @original) and @layout.is_layout_of(@edited, @original)
+  proved require view.treatment(node, known) is :show | :unwrap
+
+  claim result.describes(content_of(node.children, known), @layout)
+  claim @has_grown(old self, node, known) and @covers(node, node.children.size, known)
+
+  var found = Content()
+  for at, child in node.children {
+    invariant @has_grown(old self, node, known) and @covers(node, at, known)
+    invariant found.describes(content_of(node.children[..at], known), @layout)
+
+    next = @survey(child, known)
+    spec was = found
+    spec added = next
+    found.add_all(next)
+    spec done = content_of(node.children[..at], known)
+    proof content.sum_is_described(found, was, done, added, content_ids(child, known), @layout)
+  }
+
+  found
 }
 
 fn Plan.plan_options(edit self, choice: Node, chosen: Size) {
@@ -142,10 +164,11 @@ fn Plan.plan_options(edit self, choice: Node, chosen: Size) {
   }
 }
 
-fn Plan.plan_frame(edit self, node: Node, extent: Extent, known: Known) {
+fn Plan.plan_frame(edit self, node: Node, edit found: Content, known: Known) {
   proved require tree.is_indexed(node, @original) and @layout.is_layout_of(@edited, @original)
-  proved require @layout.describes(extent, shown_ids(node, known))
+  proved require found.describes(content_ids(node, known), @layout)
 
+  claim found.describes(content_ids(node, known), @layout)
   claim if (old self).explains_broken(known) { @explains_broken(known) }
 
   claim every id: Text {
@@ -158,19 +181,13 @@ fn Plan.plan_frame(edit self, node: Node, extent: Extent, known: Known) {
 
   claim if (old self).has_real_places() { @has_real_places() }
 
-  prove if extent is not :never_shown {
-    ((extent is :removed) == not any id in shown_ids(node, known) { tree.holds(@edited, id) })
-      and if layout.is_in_place(shown_ids(node, known), @edited) {
-        extent is :together(run) and @layout.can_frame(run)
-      }
-  } by {
-    layout.extent_is_true(@layout, @edited, @original, extent, shown_ids(node, known))
-  }
-
+  extent = found.extent()
+  proof content.like_is_described(found, old found, content_ids(node, known), @layout)
+  proof content.extent_is_true(found, extent, content_ids(node, known), @layout, @edited, @original)
   match extent {
     :never_shown => @loose.add(node.id)
     :removed => @broken[node.id] = :content_removed
-    :together(run) if @layout.can_frame(run) => {
+    :together(run) if run.can_be_framed(@layout) => {
       end = Place { parent: run.parent, rank: run.last }
       @frames.get_or_insert(end, []).push(Frame { id: node.id, first: run.first })
     }
@@ -358,16 +375,16 @@ pub spec fn is_broken_in(root: Node, known: Known, id: Str, why: Breakage, edite
   any frame: Node {
     tree.is_within(frame, root)
       and frame.id == id
-      and is_broken(shown_ids(frame, known), why, edited)
+      and is_broken(content_ids(frame, known), why, edited)
   }
 }
 
-// `content` has the ids of the nodes that the frame gave to the view.
-pub spec fn is_broken(content: [Text], why: Breakage, edited: Node) -> Bool {
-  is_any_left = any id in content { tree.holds(edited, id) }
+// `ids` has those of the frame's content.
+pub spec fn is_broken(ids: [Text], why: Breakage, edited: Node) -> Bool {
+  is_any_left = any id in ids { tree.holds(edited, id) }
   match why {
-    :content_removed => content.size > 0 and not is_any_left
-    :content_split => is_any_left and not layout.is_in_place(content, edited)
+    :content_removed => ids.size > 0 and not is_any_left
+    :content_split => is_any_left and not content.is_in_place(content.counted(ids, edited), edited)
   }
 }
 
@@ -379,6 +396,6 @@ pub spec fn is_orphan(root: Node, known: Known, id: Str, saved: Node, edited: No
       and tree.has_child(parent, id)
       and (not tree.holds(saved, parent.id)
         or (parent.kind is :choice
-          and any why: Breakage { is_broken(shown_ids(parent, known), why, edited) }))
+          and any why: Breakage { is_broken(content_ids(parent, known), why, edited) }))
   }
 }

@@ -24,13 +24,13 @@ spec fn Plan.covers(self, node: Node, count: Int, known: Known) -> Bool {
   }
 }
 
-spec fn shown_by(nodes: [Node], known: Known) -> [Text] {
-  nodes.flat_map(each => shown_ids(each, known))
+spec fn content_of(nodes: [Node], known: Known) -> [Text] {
+  nodes.flat_map(each => content_ids(each, known))
 }
 
 spec fn Plan.explains_broken(self, known: Known) -> Bool {
   every id, why in @broken {
-    @original.has(id) and is_broken(shown_ids(@original[id], known), why, @edited)
+    @original.has(id) and is_broken(content_ids(@original[id], known), why, @edited)
   }
 }
 

@@ -3,7 +3,7 @@
 import sorted { SortedMap }
 
 // The numbers from `start` up to, but not including, `end`.
-pub data Span { start: Size, end: Size }
+pub data Span { start: Size, end: Size } where start < end
 
 pub spec fn Span.has(self, number: Int) -> Bool { @start <= number < @end }
 
@@ -29,15 +29,12 @@ pub fn Spans.has(self, number: Size) -> Bool {
 }
 
 pub fn Spans.add(edit self, span: Span) {
-  proved require span.start < span.end
-
   claim every number: Size {
     @covers(number) == ((old self).covers(number) or span.has(number))
   }
 
   var merged = span
   while @first_past(merged.start) is some(other) and other.start < merged.end {
-    invariant merged.start < merged.end
     invariant every number: Size {
       (@covers(number) or merged.has(number)) == ((old self).covers(number) or span.has(number))
     }

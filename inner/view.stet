@@ -266,18 +266,20 @@ pub spec fn is_blocked_below(node: Node, known: Known) -> Bool {
   any child in node.children { is_blocked(child, known) }
 }
 
-// The ids of the nodes that a reader sees in this one's place, without those below them.
-pub spec fn shown_ids(node: Node, known: Known) -> [Text] {
+// The ids of the nodes that a reader sees in this one's place, and of the children of each wrapper
+// among those, and so on.
+pub spec fn content_ids(node: Node, known: Known) -> [Text] {
   claim every id in result { tree.holds(node, id) }
 
   if node.kind is :choice {
     at = node.children.find_where(option => not is_unknown(option, known)) else return []
-    return shown_ids(node.children[at], known)
+    return content_ids(node.children[at], known)
   }
 
-  if node.kind is not :fallback and not is_unknown(node, known) { return [node.id] }
-  if node.kind is not :fallback and not has_role(node, :wrapper) { return [] }
-  node.children.flat_map(child => shown_ids(child, known))
+  is_shown = node.kind is not :fallback and not is_unknown(node, known)
+  own: [Text] = if is_shown { [node.id] } else { [] }
+  if node.kind is not :fallback and not has_role(node, :wrapper) { return own }
+  node.children.flat_map(child => content_ids(child, known)) + own
 }
 
 // Whether the id is that of a node that the reader is shown, or of a frame that it looks through.

@@ -1,7 +1,7 @@
 // Tries documents that are small, but shaped to be costly. A test counts CPU time in steps, so
 // these limits don't depend on the machine.
 
-import extensible { Dependency, Node }
+import extensible { Addition, Dependency, Node }
 import tasks { Limits }
 import ./nested { Edit, Layer, Level, Need }
 import /inner/samples { added, choice, core, fallback }
@@ -82,4 +82,49 @@ test "the cost is in proportion to the size, whatever is nested in what" (
 ) {
   set_time_limit(120s)
   expect_in_proportion(levels, edit_kind)
+}
+
+fn known_wrapper(id: Str, take children: List<Node>) -> Node {
+  Node { id, kind: :addition(Addition { extension: "known", role: :wrapper }), children }
+}
+
+// Where an edit puts the known wrappers that used to be around all of the body.
+type Nesting = as_before | inside_out | emptied | removed
+
+test "nested frames don't each look at the content that has left its known wrappers" {
+  set_time_limit(120s)
+  depth = 500
+  width = 2_000
+  var content = List.filled_by(width, n => known_wrapper("bold{n}", [core("p{n}")]))
+  for n in 0..depth {
+    content = [added(:wrapper, "secret{n}", [known_wrapper("link{n}", content)])]
+  }
+
+  // Each paragraph is taken out of its bold, and perhaps gets a parent of its own.
+  has_own_parent = each(false, true)
+  var body = List.filled_by(width, n => width - 1 - n).flat_map(n => {
+    paragraph = if has_own_parent { core("new{n}", [core("p{n}")]) } else { core("p{n}") }
+    [known_wrapper("bold{n}", []), paragraph]
+  })
+
+  nesting = each(Nesting.all)
+  for n in 0..depth {
+    match nesting {
+      :as_before => body = [known_wrapper("link{n}", body)]
+      :inside_out => body = [known_wrapper("link{depth - 1 - n}", body)]
+      :emptied => body.push(known_wrapper("link{n}", []))
+      :removed => {}
+    }
+  }
+
+  document = core("doc", content)
+  edited = core("doc", body)
+  count = document.all().size
+  written = tasks.isolated(Limits { memory: count * 3_000, cpu: :total(5us * count) }, () => {
+    extensible.open(document, ["known"]).write_back(edited)
+  })
+
+  is_split = has_own_parent and nesting is :emptied | :removed
+  expect (if written is :lossy(_, dropped) { dropped.size } else { 0 })
+    == if is_split { depth } else { 0 }
 }

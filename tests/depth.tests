@@ -63,3 +63,15 @@ test "an edit is accepted just as long as the hidden parts fit too" {
   too_deep = Node { id: "doc", children: [buried(Node { id: "p" }, 2, :core, "new")] }
   expect reading.write_back(too_deep) fails Malformed { id: "leaf", flaw: :too_deep }
 }
+
+test "the deepest wrappers can be edited, whether or not the reader knows them" {
+  set_time_limit(120s)
+  known: Kind = :addition(Addition { extension: "known", role: :wrapper })
+  inner = buried(Node { id: "leaf" }, depth_limit - 2, known)
+  original = Node { id: "doc", children: [buried(inner, 1, unknown(:wrapper), "secret")] }
+  reading = extensible.open(original, ["known"])
+  edited = Node { id: "doc", children: [buried(Node { id: "leaf" }, depth_limit - 3, known)] }
+
+  :lossless(saved) = reading.write_back(edited) else panic("the unknown wrapper was dropped")
+  expect saved.children[0].id == "secret1" and saved.all().size == depth_limit
+}

@@ -175,7 +175,10 @@ fn Maker.wrapped_node(edit self, depth: Int) -> Node {
     8 | 9 => @holding(children, @light_addition(:ignorable, @one_of(["a", "a", "b"])))
     10..=12 => {
       alternative = @holding(@wrapped_nodes(0), @light_addition(:alternative, "b"))
-      if @below(3) > 0 { return @holding([alternative, @holding(children, :fallback)], :choice) }
+      if @below(3) > 0 {
+        return @holding([alternative, @holding(children, :fallback)], :choice)
+      }
+
       @holding([@holding(children, @light_addition(:alternative, "a")), alternative], :choice)
     }
     else => @holding(if @below(2) == 0 { children } else { [] })
@@ -184,12 +187,18 @@ fn Maker.wrapped_node(edit self, depth: Int) -> Node {
 
 // Few of these declare anything, so that they're seldom stale for that reason.
 fn Maker.light_addition(edit self, role: Role, extension: Str) -> Kind {
-  :addition(Addition { extension, role, depends_on: if @below(6) == 0 { [@dependency()] } else { [] } })
+  :addition(Addition {
+    extension,
+    role,
+    depends_on: if @below(6) == 0 { [@dependency()] } else { [] },
+  })
 }
 
 // Makes one edit, which is usually to a wrapper or an ignorable addition, and keeps its children.
 pub fn Maker.rewrap(edit self, edit view: Node) {
-  additions = view.all().filter(node => node.role() == :wrapper or node.role() == :ignorable).map(node => node.id)
+  additions = view.all()
+    .filter(node => node.role() == :wrapper or node.role() == :ignorable)
+    .map(node => node.id)
   if additions.is_empty() or @below(5) == 0 { return @change(edit view, ["a"]) }
 
   id = @one_of(additions)
@@ -230,6 +239,4 @@ fn Maker.rewrap_child(edit self, edit row: List<Node>, at: Int) {
   row.insert(start, node)
 }
 
-fn insert_all(edit row: List<Node>, at: Int, nodes: [Node]) {
-  row = row[..at] + nodes + row[at..]
-}
+fn insert_all(edit row: List<Node>, at: Int, nodes: [Node]) { row = row[..at] + nodes + row[at..] }

@@ -22,7 +22,7 @@ pub type Need = the_title | its_node | its_children | its_content
 
 pub data Level { layer: Layer, need: Need }
 
-pub type Edit = change_title | change_body | split_body | remove_body
+pub type Edit = change_title | change_body | split_body | remove_body | remove_wrappers
 
 // The levels are repeated until it's deep enough.
 pub fn document(levels: [Level]) -> Node {
@@ -91,8 +91,16 @@ pub fn edited(take view: Node, kind: Edit) -> Node {
     :change_body => _ = view.change("p{width - 1}", (edit node) => { node.name = "changed" })
     :split_body => if view.children.size > 2 { view.children.swap(0, 2) }
     :remove_body => view.children.truncate(1)
+    :remove_wrappers => {
+      for child in replace(edit view.children, []) { add_unwrapped(child, edit view.children) }
+    }
   }
 
   view.fields["saved"] = "today"
   view
+}
+
+fn add_unwrapped(node: Node, edit row: List<Node>) {
+  if node.role() != :wrapper { return row.push(node) }
+  for child in node.children { add_unwrapped(child, edit row) }
 }
