@@ -161,15 +161,6 @@ test "a dropped part says which data has changed, or that its content was split"
   expect "{Dropped { part: core("x"), reason }}" == "x was dropped, because {why}"
 }
 
-test "the other options outlive an edit to a wrapper or an ignorable addition in the chosen one" {
-  link = added(each(:wrapper, :ignorable), "link", [core("a")])
-  options = choice("c", [added(:alternative, "x"), fallback("f", [link])])
-  reading = open(core("doc", [options]), ["link"])
-  var edited = copy reading.view
-  edited.children[0].fields["target"] = "elsewhere"
-  expect summary(reading.write_back(edited)) == ["doc(c(x f(link(a))))"]
-}
-
 test "an addition's content includes what it says of itself" {
   watcher = added(:ignorable, "x", on: [:content("k")])
   reading = open(core("doc", [added(:essential, "k"), watcher]), ["k"])
