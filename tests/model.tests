@@ -125,11 +125,28 @@ fn declared(node: Node) -> List<Dependency> {
 // What a node itself depends on, apart from the nodes that are in it.
 pub fn dependencies(root: Node, node: Node, known: [Text]) -> List<Dependency> {
   var all = declared(node)
-  choice = parent(root, node.id) else return all
-  if choice.kind is :choice and chosen(choice, known) is some(best) and best.id != node.id {
-    all.push(:content(best.id))
-    if node.kind is :fallback { all.append(nodes(choice).flat_map(declared)) }
+  best = chosen_instead(root, node.id, known) else return all
+  all.push(:content(best.id))
+  if node.kind is :fallback and parent(root, node.id) is some(choice) {
+    all.append(nodes(choice).flat_map(declared))
   }
 
   all
+}
+
+// The option that the reader is shown in place of this one.
+pub fn chosen_instead(root: Node, id: Str, known: [Text]) -> Node? {
+  choice = try parent(root, id)
+  if choice.kind is not :choice { return none }
+  best = try chosen(choice, known)
+  if best.id == id { none } else { best }
+}
+
+// What the reader sees of an option, leaving out the ignorable additions.
+pub fn appearance(root: Node, id: Str, known: [Text]) -> List<Node>? {
+  without_ignorables(try seen(try find(root, id), known))
+}
+
+pub fn without_ignorables(row: [Node]) -> List<Node> {
+  row.filter(node => role(node) != :ignorable).map(node => Node { ..node, children: without_ignorables(node.children) })
 }

@@ -96,7 +96,13 @@ fn Saving.place(self, edit saved: Node, part: Node, broken: [Text]) {
 }
 
 fn Saving.is_stale(self, part: Part, saved: Node) -> Bool {
-  find(saved, part.node.id) is not none and nodes(part.node).any(node => {
+  if find(saved, part.node.id) is none { return false }
+  if model.chosen_instead(@original, part.node.id, @known) is some(best)
+    and model.appearance(saved, best.id, @known) != model.appearance(@original, best.id, @known) {
+    return true
+  }
+
+  nodes(part.node).any(node => {
     model.dependencies(@original, node, @known).any(on => datum(saved, on) != datum(@original, on))
   })
 }

@@ -119,6 +119,20 @@ fn Session.expect_nothing_stale(self) {
   }
 }
 
+// This looks only at what the reader wrote, and not at where the choice was put back.
+fn Session.expect_no_old_version_kept(self) {
+  for option in @unseen() {
+    if find(@saved, option.id) is none { continue }
+    best = model.chosen_instead(@original, option.id, @known) else continue
+
+    // The choice may be inside a part that the reader didn't see.
+    shown =
+      (model.appearance(@original, best.id, @known) else []).filter(node => ids(@view).has(node.id))
+    written = nodes(@edited).filter(node => shown.any(was => was.id == node.id))
+    expect model.without_ignorables(written) == shown
+  }
+}
+
 fn Session.expect_all_accounted_for(self) {
   reported = @dropped.flat_map(each => ids(each.part))
   expected = ids(@edited) + @unseen().map(node => node.id)
@@ -182,6 +196,7 @@ fn Session.expect_rules(self) {
   @expect_edits_kept()
   @expect_no_marking_lost()
   @expect_nothing_stale()
+  @expect_no_old_version_kept()
   @expect_all_accounted_for()
   @expect_kept_parts_intact()
   @expect_true_reasons()
@@ -222,6 +237,14 @@ test "whatever is done to known wrappers, no content leaves an unknown one unrep
   batch = each(0..4)
   for seed in batch * 250..(batch + 1) * 250 {
     if session(u64(seed), :wrappers) is some(written) { written.expect_no_marking_lost() }
+  }
+}
+
+test "whatever is done to the chosen option, no other reader is shown the old version" {
+  set_time_limit(120s)
+  batch = each(0..4)
+  for seed in batch * 250..(batch + 1) * 250 {
+    if session(u64(seed), :wrappers) is some(written) { written.expect_no_old_version_kept() }
   }
 }
 
