@@ -6,7 +6,6 @@ SPEC.md is a brief, so these were decided here. The owner may want them otherwis
 - **Which format?** It names none. The package works on a tree of nodes that a program maps its own format onto, so "reproduces the original document" means the same tree, and not the same bytes.
 - **What is an unknown part's "core data"?** Whatever its dependencies name. A node's content leaves out the ignorable additions and the wrappers in it, known or not, so adding a comment to a paragraph doesn't make a word count stale.
 - **Do the other alternatives survive an edit of the chosen one?** Not if its content has changed, even if they declare no dependency, since two readers would then see different documents. If that drops the fallback, readers without the extension can no longer open the document.
-- **Should an edit to a known wrapper or ignorable addition in the chosen option drop the others too?** Today it doesn't, since those aren't content. So after a reader changes a link's target, or deletes a comment, in a fallback, other readers still see the alternative as it was. Dropping it would be safer, but then adding a comment would cost a chart.
 - **What if no alternative suits a reader, and there's no fallback?** The read stops, as it does for an essential addition.
 - **May a reader write an addition that it doesn't know?** No, since it wouldn't see that in what it saved, and an essential one would lock it out. The exception is in a choice that it adds, where the options that it wouldn't choose are for other readers.
 - **How deep may a document be?** 10,000 levels below its root, so that no document can use up the stack. A deeper one is malformed for every reader, even one that wouldn't be shown the deep part. An edit is refused if it's deeper than that once the unknown parts are back, even if dropping the stale ones would have made it fit. As JavaScript the stack runs out well before that, so a page would need a lower limit, which callers can't set today.
@@ -21,6 +20,7 @@ SPEC.md is a brief, so these were decided here. The owner may want them otherwis
 6. An unknown part that my edits didn't affect is kept, just as it was.
 7. My edits are never lost: when I open what I saved, I see what I wrote. Of a choice that I added, I see the option that suits me, and the others are saved too.
 8. An unknown wrapper that's kept is still around all that's left of its content, whatever I did to the known wrappers.
+9. An option that I wasn't shown is never kept after I've changed anything but ignorable additions in the one that I was shown.
 
 ## Other rules
 - An alternative outside a choice is treated as essential. A chosen alternative is never given up for a later one because of what's inside it.

@@ -55,7 +55,9 @@ An addition's `depends_on` lists the data that it was made from:
 | `:children(id)` | A child was added, removed or moved |
 | `:content(id)` | The node's fields or `kind` changed, or anything below it |
 
-Below the named node, ignorable additions don't count, and wrappers are looked through. The options of a choice that weren't chosen also depend on the content of the one that was, and a fallback that wasn't chosen depends on all that's declared in its alternatives, however deep.
+Below the named node, ignorable additions don't count, and wrappers are looked through, so bold doesn't make a word count stale.
+
+The options of a choice that weren't chosen also depend on the content of the one that was, and on its *appearance*, which is what the reader sees of it, leaving out ignorable additions and all that's in them. So they're dropped if a known wrapper in it is added, removed, changed or put around other nodes, and the reason is then `:option_edited`, with the chosen option's id. They outlive the loss of an unknown wrapper, and a new wrapper around all of the choice, which goes outside it. They also outlive edits to ignorable additions, so **other readers may see a comment as it was**. A fallback that wasn't chosen depends as well on all that's declared in its alternatives, however deep.
 
 ## Calls
 | Call | What it does |
@@ -84,6 +86,7 @@ Reading:
 Writing an unedited view returns the original, with nothing dropped. For any other tree:
 - An edit that's allowed, as described above, is accepted, unless it's refused as too deep. One that isn't allowed is never accepted.
 - No kept part depends on data that differs between the original and the result, by the table above. That covers dependencies declared deep inside a part, a fallback's dependencies, and data that was lost with another part. It relies on the result's ids being unique, which is checked on every call.
+- An option that wasn't chosen is kept only if the chosen one has the same appearance in the original and the result. Which of the edit's nodes go into that one is only tested.
 - If a node's content counts as unchanged, it still has every core node that it had outside ignorable additions, with the same name and fields.
 - An ignorable part, or an option that wasn't chosen, is exactly as it was if it's kept.
 - The report names exactly the parts whose ids are missing from the result.
@@ -92,14 +95,15 @@ Writing an unedited view returns the original, with nothing dropped. For any oth
 | Reason | What's proved |
 |-|-|
 | `:changed` | The dependency is one of that part's own |
+| `:option_edited` | The part is an option that wasn't chosen, and the id is that of the one that was |
 | `:content_removed` | The part had some content, and the edit has none of it |
 | `:content_split` | The edit has some of that content, but the nodes that count aren't one right after another, in their old order and outside a new choice's list of options |
-| `:parent_removed` | The node directly around the part isn't in the result, or is a choice for which one of the two rows above holds |
+| `:parent_removed` | The node directly around the part isn't in the result, or is a choice for which one of the two rows just above holds |
 
 ## What's checked on every call
 After an edit, `write_back` checks these itself, and panics sooner than return a result that breaks one. The checks are proved to mean what's said here. That they never fail is only tested.
 - The result is well formed, the same reader can open it, and it sees there just what it wrote. Of a choice that it added, it sees the option that suits it.
-- The data that a `:changed` reason names does differ in the result.
+- The data that a `:changed` reason names does differ in the result, and so does the appearance of the option that an `:option_edited` names.
 
 ## What's only tested
 These are checked by examples, and against a plain model of the whole result and report, on random documents, readers and edits:

@@ -24,8 +24,10 @@ data Chosen { option: read Node, start: Size, end: Size }
 // How many steps are known to be the same, from a position in one outline and one in the other.
 type Matches = Map<(Size, Size), Size>
 
-// Says whether each option that's chosen in both documents was edited, by its id.
-pub fn compare(original: Node, saved: Node, known: Known) -> Map<Str, Bool> {
+// Whether each option that's chosen in both documents was edited, by its id.
+pub type Edits = Map<Str, Bool>
+
+pub fn compare(original: Node, saved: Node, known: Known) -> Edits {
   from original
 
   proved require tree.has_unique_ids(original) and tree.has_unique_ids(saved)
@@ -34,7 +36,7 @@ pub fn compare(original: Node, saved: Node, known: Known) -> Map<Str, Bool> {
 
   before = Outline.of(original, known)
   after = Outline.of(saved, known)
-  var edits = Map<Str, Bool>(), matches = Matches()
+  var edits = Edits(), matches = Matches()
   for id, was in before.options {
     invariant are_true(matches, before.steps, after.steps)
 
@@ -122,6 +124,7 @@ fn are_same(
     } else if is_same_step(ours[here.0], theirs[here.1]) {
       count += 1
     } else {
+      prove not is_alike(ours[was.start..was.end][count], theirs[now.start..now.end][count])
       break
     }
   }

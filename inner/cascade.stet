@@ -1,7 +1,7 @@
 // Works out which other parts become stale when some are dropped. Comparing the documents again
 // would find those too, but only one link at a time, so a long chain would take quadratic time.
 
-import ./parts { Part }
+import ./parts { Basis, Part }
 import ./scopes { Scopes }
 import ./tree { Dependency, Index, Node }
 
@@ -21,11 +21,11 @@ type Cascade {
 
 // Returns `stale`, along with the parts of the document that dropping those would make stale.
 pub fn extended(
-  take stale: Map<Text, Dependency>,
+  take stale: Map<Text, Basis>,
   unseen: [Part],
   take scopes: Scopes,
   document: Index,
-) -> Map<Text, Dependency> {
+) -> Map<Text, Basis> {
   proved require parts.are_choices_indexed(unseen, scopes.original)
 
   claim every id, cause in result {
@@ -44,7 +44,9 @@ pub fn extended(
     var dependents = cascade.dependents.swap_remove(dependency) else []
     for choice in scopes.take_choices(dependency) {
       invariant are_fallbacks(cascade.fallbacks, unseen)
-      invariant every at in dependents { at < unseen.size and unseen[at].relies_on(dependency) }
+      invariant every at in dependents {
+        at < unseen.size and unseen[at].relies_on(:dependency(dependency))
+      }
 
       if cascade.fallbacks.swap_remove(choice) is some(at) { dependents.push(at) }
     }
@@ -52,7 +54,7 @@ pub fn extended(
     for at in dependents {
       part = unseen[at]
       if stale.has(part.id) { continue }
-      stale[part.id] = dependency
+      stale[part.id] = :dependency(dependency)
       cascade.drop(part, document)
     }
   }

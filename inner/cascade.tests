@@ -3,7 +3,7 @@ import ./samples { added, choice, core, fallback }
 // The parts that are stale if "x" is.
 fn stale_with_x(take children: List<Node>, known: [Text] = []) -> List<Text> {
   document = core("doc", children)
-  stale = Map.of_pairs([(Text("x"), Dependency.node("gone"))])
+  stale = Map.of_pairs([(Text("x"), Basis.dependency(:node("gone")))])
   index = tree.index(document)
   extended(stale, parts.unseen(document, Set.of(known)), Scopes(document, index), index)
     .keys()

@@ -13,7 +13,13 @@ pub data Part {
   // A fallback that wasn't chosen also depends on all that's declared in its choice. That isn't
   // copied here, since the fallbacks of nested choices would each have it.
   choice: read Node? = none,
+
+  // For an option that wasn't chosen, the id of the one that was.
+  chosen: Str? = none,
 }
+
+// Something that a part is stale without: some data, or how the option with this id looks.
+pub type Basis = dependency(Dependency) | appearance(Text)
 
 // Returns the parts in document order.
 pub fn unseen(root: Node, known: Known) -> List<Part> {
@@ -21,8 +27,8 @@ pub fn unseen(root: Node, known: Known) -> List<Part> {
 
   claim every id: Text { lists(result, id) == is_part(root, known, id) }
   claim every id: Text {
-    every dependency: Dependency {
-      lists_reliance(result, id, dependency) == relies(root, known, id, dependency)
+    every basis: Basis {
+      lists_reliance(result, id, basis) == relies(root, known, id, basis)
     }
   }
 
@@ -41,9 +47,9 @@ fn add_parts(node: read Node, known: Known, edit parts: List<Part>) {
   }
 
   claim every id: Text {
-    every dependency: Dependency {
-      lists_reliance(parts, id, dependency)
-        == (lists_reliance(old parts, id, dependency) or relies(node, known, id, dependency))
+    every basis: Basis {
+      lists_reliance(parts, id, basis)
+        == (lists_reliance(old parts, id, basis) or relies(node, known, id, basis))
     }
   }
 
@@ -64,10 +70,10 @@ fn add_parts(node: read Node, known: Known, edit parts: List<Part>) {
         }
 
         invariant every id: Text {
-          every dependency: Dependency {
-            lists_reliance(parts, id, dependency)
-              == (lists_reliance(old parts, id, dependency)
-                or has_reliance(node, chosen, at, known, id, dependency))
+          every basis: Basis {
+            lists_reliance(parts, id, basis)
+              == (lists_reliance(old parts, id, basis)
+                or has_reliance(node, chosen, at, known, id, basis))
           }
         }
 
@@ -94,10 +100,10 @@ fn add_parts_below(node: read Node, known: Known, edit parts: List<Part>) {
   }
 
   claim every id: Text {
-    every dependency: Dependency {
-      lists_reliance(parts, id, dependency)
-        == (lists_reliance(old parts, id, dependency)
-          or any child in node.children { relies(child, known, id, dependency) })
+    every basis: Basis {
+      lists_reliance(parts, id, basis)
+        == (lists_reliance(old parts, id, basis)
+          or any child in node.children { relies(child, known, id, basis) })
     }
   }
 
@@ -107,10 +113,10 @@ fn add_parts_below(node: read Node, known: Known, edit parts: List<Part>) {
 
   for at, child in node.children {
     invariant every id: Text {
-      every dependency: Dependency {
-        lists_reliance(parts, id, dependency)
-          == (lists_reliance(old parts, id, dependency)
-            or any i in 0..at { relies(node.children[i], known, id, dependency) })
+      every basis: Basis {
+        lists_reliance(parts, id, basis)
+          == (lists_reliance(old parts, id, basis)
+            or any i in 0..at { relies(node.children[i], known, id, basis) })
       }
     }
 
@@ -118,16 +124,17 @@ fn add_parts_below(node: read Node, known: Known, edit parts: List<Part>) {
   }
 }
 
-// An option says what the chosen one does in another way, so it depends on that one's content. A
-// fallback can't declare anything, and depends on whatever is declared anywhere in its choice.
+// An option says what the chosen one does in another way, so it depends on that one's content and
+// appearance. A fallback can't declare anything, and depends on whatever is declared anywhere in
+// its choice.
 fn passed_over(option: Node, choice: Node, chosen: Node) -> Part {
   claim result.id == option.id and not result.is_frame
   claim if result.choice is some(node) { identical(node, choice) }
-  claim every dependency: Dependency {
-    result.relies_on(dependency) == option_relies(option, choice, chosen, dependency)
+  claim every basis: Basis {
+    result.relies_on(basis) == option_relies(option, choice, chosen, basis)
   }
 
-  var part = Part { id: option.id, is_frame: false, depends_on: [] }
+  var part = Part { id: option.id, is_frame: false, depends_on: [], chosen: chosen.id }
   if option.kind is :fallback {
     part.choice = choice
   } else {
@@ -204,31 +211,30 @@ pub spec fn is_labeled(part: Part, node: Node, known: Known) -> Bool {
     }
 }
 
-// Whether such a part has this dependency.
-pub spec fn relies(node: Node, known: Known, id: Str, dependency: Dependency) -> Bool {
+// Whether such a part depends on this.
+pub spec fn relies(node: Node, known: Known, id: Str, basis: Basis) -> Bool {
   if node.kind is :choice {
     chosen = node.children.find_where(option => not is_unknown(option, known)) else return false
-    relies(node.children[chosen], known, id, dependency) or any at, option in node.children {
-      at != chosen
-        and option.id == id
-        and option_relies(option, node, node.children[chosen], dependency)
+    relies(node.children[chosen], known, id, basis) or any at, option in node.children {
+      at != chosen and option.id == id and option_relies(option, node, node.children[chosen], basis)
     }
   } else if is_unknown(node, known) and not has_role(node, :wrapper) {
-    node.id == id and declares_within(node, dependency)
+    node.id == id and basis is :dependency(dependency) and declares_within(node, dependency)
   } else {
-    (node.id == id and is_unknown(node, known) and declares(node, dependency))
-      or any child in node.children { relies(child, known, id, dependency) }
+    (node.id == id
+        and is_unknown(node, known)
+        and basis is :dependency(dependency)
+        and declares(node, dependency))
+      or any child in node.children { relies(child, known, id, basis) }
   }
 }
 
-pub spec fn option_relies(
-  option: Node,
-  choice: Node,
-  chosen: Node,
-  dependency: Dependency,
-) -> Bool {
-  (dependency is :content(id) and id == chosen.id)
-    or declares_within(if option.kind is :fallback { choice } else { option }, dependency)
+pub spec fn option_relies(option: Node, choice: Node, chosen: Node, basis: Basis) -> Bool {
+  match basis {
+    :dependency(dependency) => (dependency is :content(id) and id == chosen.id)
+      or declares_within(if option.kind is :fallback { choice } else { option }, dependency)
+    :appearance(id) => id == chosen.id
+  }
 }
 
 pub spec fn declares(node: Node, dependency: Dependency) -> Bool {
@@ -253,12 +259,16 @@ pub spec fn lists(parts: [Part], id: Str) -> Bool {
   any part in parts { part.id == id }
 }
 
-pub spec fn lists_reliance(parts: [Part], id: Str, dependency: Dependency) -> Bool {
-  any part in parts { part.id == id and part.relies_on(dependency) }
+pub spec fn lists_reliance(parts: [Part], id: Str, basis: Basis) -> Bool {
+  any part in parts { part.id == id and part.relies_on(basis) }
 }
 
-pub spec fn Part.relies_on(self, dependency: Dependency) -> Bool {
-  @depends_on.has(dependency) or (@choice is some(choice) and declares_within(choice, dependency))
+pub spec fn Part.relies_on(self, basis: Basis) -> Bool {
+  match basis {
+    :dependency(dependency) => @depends_on.has(dependency)
+      or (@choice is some(choice) and declares_within(choice, dependency))
+    :appearance(id) => @chosen is some(chosen) and chosen == id
+  }
 }
 
 // These two are `is_part` and `relies` for the first `count` options of a choice.
@@ -274,15 +284,15 @@ spec fn has_reliance(
   count: Int,
   known: Known,
   id: Str,
-  dependency: Dependency,
+  basis: Basis,
 ) -> Bool {
   best = choice.children.get(chosen) else return false
   any at, option in choice.children {
     at < count
       and if at == chosen {
-        relies(option, known, id, dependency)
+        relies(option, known, id, basis)
       } else {
-        option.id == id and option_relies(option, choice, best, dependency)
+        option.id == id and option_relies(option, choice, best, basis)
       }
   }
 }

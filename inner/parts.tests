@@ -19,7 +19,7 @@ test "options depend on the chosen one, and a fallback on what any alternative d
 
   expect unseen(core("doc", [options]), Set.of([Text("y")])) == [
     Part { id: "c", is_frame: true, depends_on: [] },
-    Part { id: "x", is_frame: false, depends_on: [:node("x's"), :content("y")] },
-    Part { id: "f", is_frame: false, depends_on: [:content("y")], choice: options },
+    Part { id: "x", is_frame: false, depends_on: [:node("x's"), :content("y")], chosen: "y" },
+    Part { id: "f", is_frame: false, depends_on: [:content("y")], choice: options, chosen: "y" },
   ]
 }

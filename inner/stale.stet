@@ -1,17 +1,19 @@
 // Drops the parts whose data has changed.
 
+import ./appearance { Edits }
 import ./cascade
 import ./changes { Comparison }
 import ./lemmas
-import ./parts { Part, Source, is_intact, is_outside_wholes }
+import ./parts { Basis, Part, Source, is_intact, is_outside_wholes }
 import ./scopes { Scopes }
 import ./tree { Dependency, Index, Node }
+import ./view { Known }
 
 pub data Pruned {
   document: Node,
 
-  // The parts that were dropped, by their ids, each with a dependency that had changed.
-  causes: Map<Text, Dependency>,
+  // The parts that were dropped, by their ids, each with something of its own that had changed.
+  causes: Map<Text, Basis>,
 }
 
 // Dropping one part can change the data of another, so this repeats until none is stale. The
@@ -22,10 +24,12 @@ pub fn prune(
   original: Node,
   before: Index,
   unseen: [Part],
+  known: Known,
   source: ProofOnly<Source>,
 ) -> Pruned {
   proved require tree.has_unique_ids(source.root) and is_intact(document, source)
   proved require identical(original, source.root)
+    and identical(known, source.known)
     and tree.is_index_of(before, original)
     and tree.is_indexed(original, before)
   proved require every part in unseen { parts.is_labeled(part, source.root, source.known) }
@@ -33,12 +37,16 @@ pub fn prune(
   claim tree.is_well_formed(result.document) and is_intact(result.document, source)
   claim has_lost_only(result.document, old document, result.causes, source)
   claim every part in unseen {
-    if tree.holds(result.document, part.id) { is_fresh(part, before, tree.index(result.document)) }
+    every basis: Basis {
+      if tree.holds(result.document, part.id) and part.relies_on(basis) {
+        is_unchanged(basis, original, result.document, known)
+      }
+    }
   }
 
   claim every id, cause in result.causes {
     parts.lists_reliance(unseen, id, cause)
-      and changes.differs(cause, before, tree.index(result.document))
+      and not is_unchanged(cause, original, result.document, known)
   }
 
   frames = Set.of(unseen.filter(part => part.is_frame).map(part => part.id))
@@ -52,7 +60,7 @@ pub fn prune(
     if part.choice is some(choice) { lemmas.indexed_within(original, choice, before) }
   }
 
-  var causes = Map<Text, Dependency>()
+  var causes = Map<Text, Basis>()
   loop {
     invariant is_intact(document, source)
     invariant has_lost_only(document, old document, causes, source)
@@ -63,9 +71,11 @@ pub fn prune(
     after = tree.index(document)
     proof lemmas.index_is_closed(original, before)
     var comparison = Comparison(before, after)
-    found = find_stale(unseen, edit comparison)
+    edits = appearance.compare(original, document, known)
+    found = find_stale(unseen, edit comparison, edits)
     if found.is_empty() {
-      check_causes(causes, edit comparison)
+      check_causes(causes, edit comparison, edits)
+      proof lemmas.indexes_agree(original, before, document, after)
       return Pruned { document, causes }
     }
 
@@ -75,42 +85,57 @@ pub fn prune(
   }
 }
 
-fn check_causes(causes: Map<Text, Dependency>, edit comparison: Comparison) {
+fn check_causes(causes: Map<Text, Basis>, edit comparison: Comparison, edits: Edits) {
   claim every _, cause in causes {
-    changes.differs(cause, (old comparison).before, (old comparison).after)
+    match cause {
+      :dependency(dependency) =>
+        changes.differs(dependency, (old comparison).before, (old comparison).after)
+      :appearance(id) => edits.get(id) == true
+    }
   }
 
   for _, cause in causes {
-    if not comparison.has_changed(cause) {
-      panic("the cascade foresaw a change that didn't happen")
+    has_changed = match cause {
+      :dependency(dependency) => comparison.has_changed(dependency)
+      :appearance(id) => was_edited(id, edits)
     }
+
+    if not has_changed { panic("a part was dropped for a change that didn't happen") }
   }
 }
 
-fn find_stale(unseen: [Part], edit comparison: Comparison) -> Map<Text, Dependency> {
+fn find_stale(unseen: [Part], edit comparison: Comparison, edits: Edits) -> Map<Text, Basis> {
   proved require parts.are_choices_indexed(unseen, comparison.before)
 
   claim comparison.is_like(old comparison)
   claim if result.is_empty() {
     every part in unseen {
-      if comparison.after.has(part.id) { is_fresh(part, comparison.before, comparison.after) }
+      if comparison.after.has(part.id) {
+        is_fresh(part, comparison.before, comparison.after, edits)
+      }
     }
   }
 
   claim every id, cause in result { parts.lists_reliance(unseen, id, cause) }
 
-  var stale = Map<Text, Dependency>(), by_choice = Map<Text, Dependency?>()
+  var stale = Map<Text, Basis>(), by_choice = Map<Text, Dependency?>()
   for part in unseen {
     if not comparison.after.has(part.id) { continue }
     if part.choice is some(choice)
         and first_changed_in(choice, edit comparison, edit by_choice) is some(cause) {
-      stale[part.id] = cause
+      stale[part.id] = :dependency(cause)
     } else if first_changed(part.depends_on, edit comparison) is some(cause) {
-      stale[part.id] = cause
+      stale[part.id] = :dependency(cause)
+    } else if part.chosen is some(id) and was_edited(id, edits) {
+      stale[part.id] = :appearance(id)
     }
   }
 
   stale
+}
+
+fn was_edited(id: Str, edits: Edits) -> Bool {
+  edits.get(id) else panic("an option whose content is unchanged is still the chosen one")
 }
 
 fn first_changed(dependencies: [Dependency], edit comparison: Comparison) -> Dependency? {
@@ -161,7 +186,7 @@ fn first_changed_in(
 
 fn remove_below(
   edit node: Node,
-  stale: Map<Text, Dependency>,
+  stale: Map<Text, Basis>,
   frames: Set<Text>,
   source: ProofOnly<Source>,
 ) {
@@ -199,7 +224,7 @@ fn remove_below(
 fn add_kept(
   take node: Node,
   edit kept: List<Node>,
-  stale: Map<Text, Dependency>,
+  stale: Map<Text, Basis>,
   frames: Set<Text>,
   source: ProofOnly<Source>,
 ) {
@@ -229,9 +254,16 @@ fn add_kept(
   }
 }
 
-pub spec fn is_fresh(part: Part, before: Index, after: Index) -> Bool {
-  every dependency: Dependency {
-    if part.relies_on(dependency) { not changes.differs(dependency, before, after) }
+pub spec fn is_unchanged(basis: Basis, original: Node, saved: Node, known: Known) -> Bool {
+  match basis {
+    :dependency(dependency) => changes.is_unchanged(dependency, original, saved)
+    :appearance(id) => appearance.is_unchanged(id, original, saved, known)
+  }
+}
+
+spec fn is_fresh(part: Part, before: Index, after: Index, edits: Edits) -> Bool {
+  (if part.chosen is some(id) { edits.get(id) == false }) and every dependency: Dependency {
+    if part.relies_on(:dependency(dependency)) { not changes.differs(dependency, before, after) }
   }
 }
 
@@ -253,12 +285,7 @@ spec fn are_causes(answers: Map<Text, Dependency?>, before: Index, after: Index)
 }
 
 // Whether `now` has no new node, and lacks only the stale parts and what was inside the whole ones.
-pub spec fn has_lost_only(
-  now: Node,
-  was: Node,
-  stale: Map<Text, Dependency>,
-  source: Source,
-) -> Bool {
+pub spec fn has_lost_only(now: Node, was: Node, stale: Map<Text, Basis>, source: Source) -> Bool {
   every id: Text {
     if tree.holds(now, id) {
       tree.holds(was, id)
@@ -268,12 +295,7 @@ pub spec fn has_lost_only(
   }
 }
 
-spec fn have_lost_only(
-  now: [Node],
-  was: [Node],
-  stale: Map<Text, Dependency>,
-  source: Source,
-) -> Bool {
+spec fn have_lost_only(now: [Node], was: [Node], stale: Map<Text, Basis>, source: Source) -> Bool {
   every id: Text {
     if tree.any_holds(now, id) {
       tree.any_holds(was, id)
@@ -283,6 +305,6 @@ spec fn have_lost_only(
   }
 }
 
-spec fn has_none_of(node: Node, stale: Map<Text, Dependency>) -> Bool {
+spec fn has_none_of(node: Node, stale: Map<Text, Basis>) -> Bool {
   not stale.has(node.id) and every id, _ in stale { not tree.holds(node, id) }
 }

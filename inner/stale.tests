@@ -8,9 +8,15 @@ fn pruned(rest: List<Node>) -> Text {
     original,
     tree.index(original),
     parts.unseen(original, Set()),
+    Set(),
     proof_only(Source { root: original, known: Set() }),
   )
-  outline(result.document) + result.causes.map((id, cause) => " {id}:{cause.target()}").join("")
+  causes = result.causes.map((id, cause) => {
+    :dependency(dependency) = cause else panic("no option was edited")
+    " {id}:{dependency.target()}"
+  })
+
+  outline(result.document) + causes.join("")
 }
 
 test "a stale part goes whole, and a stale wrapper leaves its content" {

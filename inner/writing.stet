@@ -1,8 +1,7 @@
 // Turns an edited view back into a whole document, and accounts for what was dropped.
 
-import ./changes
 import ./lemmas
-import ./parts { Part, Source }
+import ./parts { Basis, Part, Source }
 import ./restore { Breakage, Restored }
 import ./stale { Pruned }
 import ./tree { Dependency, Index, Malformed, Node }
@@ -14,14 +13,16 @@ pub data Dropped { part: Node, reason: Reason }
 
 pub type Reason =
   | changed(Dependency)
-  | parent_removed   // The node that held it is gone.
-  | content_removed  // The reader removed all that it held.
-  | content_split    // What it held is no longer side by side, or nothing can go around it.
+  | option_edited(Text)  // The reader edited the option with this id, which it was shown instead.
+  | parent_removed       // The node that held it is gone.
+  | content_removed      // The reader removed all that it held.
+  | content_split        // What it held is no longer side by side, or nothing can go around it.
 
 Dropped is Shown {
   fn text(self) -> Text {
     why = match @reason {
       :changed(dependency) => "{dependency} has changed"
+      :option_edited(id) => "{id} was edited"
       :parent_removed => "what held it was removed"
       :content_removed => "its content was removed"
       :content_split => "its content was split up"
@@ -59,12 +60,17 @@ pub fn merge(original: Node, known: Known, edited: Node) -> Outcome fails Malfor
 
   // The parts that were put back can make it far deeper than either the original or the edit.
   tree.check_depth(restored)
-  Pruned { document, causes } =
-    stale.prune(restored, original, before, unseen, proof_only(Source { root: original, known }))
+  Pruned { document, causes } = stale.prune(
+    restored,
+    original,
+    before,
+    unseen,
+    known,
+    proof_only(Source { root: original, known }),
+  )
   check_reopens(document, edited, known)
 
   after = tree.index(document)
-  proof lemmas.indexes_agree(original, before, document, after)
   dropped = report(unseen, before, after, causes, broken)
   Outcome { document, dropped }
 }
@@ -74,7 +80,7 @@ fn report(
   unseen: [Part],
   before: Index,
   after: Index,
-  causes: Map<Text, Dependency>,
+  causes: Map<Text, Basis>,
   broken: Map<Text, Breakage>,
 ) -> List<Dropped> {
   proved require every id, node in before { node.id == id }
@@ -103,9 +109,10 @@ fn report(
   dropped
 }
 
-fn reason_for(id: Str, causes: Map<Text, Dependency>, broken: Map<Text, Breakage>) -> Reason {
+fn reason_for(id: Str, causes: Map<Text, Basis>, broken: Map<Text, Breakage>) -> Reason {
   match (causes.get(id), broken.get(id)) {
-    (some(cause), _) => :changed(cause)
+    (some(:dependency(dependency)), _) => :changed(dependency)
+    (some(:appearance(chosen)), _) => :option_edited(chosen)
     (none, some(:content_removed)) => :content_removed
     (none, some(:content_split)) => :content_split
     (none, none) => :parent_removed
@@ -128,12 +135,13 @@ pub spec fn reopens_as(saved: Node, edited: Node, known: Known) -> Bool {
     and tree.are_alike(view.view_of(saved, known), view.view_of(edited, known))
 }
 
-// No part that was kept depends on data that differs from the original's.
+// No part that was kept depends on data, or on an option's appearance, that differs from the
+// original's.
 pub spec fn is_fresh(saved: Node, original: Node, known: Known) -> Bool {
   every id: Text {
-    every dependency: Dependency {
-      if parts.relies(original, known, id, dependency) and tree.holds(saved, id) {
-        changes.is_unchanged(dependency, original, saved)
+    every basis: Basis {
+      if parts.relies(original, known, id, basis) and tree.holds(saved, id) {
+        stale.is_unchanged(basis, original, saved, known)
       }
     }
   }
@@ -162,10 +170,14 @@ pub spec fn is_justified(
 ) -> Bool {
   id = dropped.part.id
   match dropped.reason {
-    :changed(dependency) => parts.relies(original, known, id, dependency)
-      and not changes.is_unchanged(dependency, original, saved)
+    :changed(dependency) => is_stale(id, :dependency(dependency), saved, original, known)
+    :option_edited(chosen) => is_stale(id, :appearance(chosen), saved, original, known)
     :content_removed => restore.is_broken_in(original, known, id, :content_removed, edited)
     :content_split => restore.is_broken_in(original, known, id, :content_split, edited)
     :parent_removed => restore.is_orphan(original, known, id, saved, edited)
   }
+}
+
+pub spec fn is_stale(id: Str, basis: Basis, saved: Node, original: Node, known: Known) -> Bool {
+  parts.relies(original, known, id, basis) and not stale.is_unchanged(basis, original, saved, known)
 }

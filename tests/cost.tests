@@ -128,3 +128,22 @@ test "nested frames don't each look at the content that has left its known wrapp
   expect (if written is :lossy(_, dropped) { dropped.size } else { 0 })
     == if is_split { depth } else { 0 }
 }
+
+test "nested choices don't each search for the link that was changed" {
+  var content = List.filled_by(4_000, n => core("p{n}")) + [known_wrapper("link", [])]
+  has_heading = each(false, true)
+  for n in 0..500 {
+    if has_heading { content.insert(0, core("heading{n}")) }
+    content = [choice("c{n}", [added(:alternative, "a{n}"), fallback("f{n}", content)])]
+  }
+
+  document = core("doc", content)
+  written = tasks.isolated(Limits { cpu: :total(5us * document.all().size) }, () => {
+    reading = extensible.open(document, ["known"])
+    var edited = copy reading.view
+    _ = edited.change("link", (edit link) => { link.fields["address"] = "new" })
+    reading.write_back(edited)
+  })
+
+  expect written is :lossy(_, dropped) and dropped.size == 500
+}

@@ -75,3 +75,19 @@ test "the deepest wrappers can be edited, whether or not the reader knows them" 
   :lossless(saved) = reading.write_back(edited) else panic("the unknown wrapper was dropped")
   expect saved.children[0].id == "secret1" and saved.all().size == depth_limit
 }
+
+test "the deepest choices notice an edit to a wrapper inside them" {
+  set_time_limit(120s)
+  var node = Node { id: "link", kind: :addition(Addition { extension: "known", role: :wrapper }) }
+  count = depth_limit / 2 - 1
+  for n in 0..count {
+    other = Node { id: "other{n}", kind: unknown(:alternative) }
+    chosen = Node { id: "chosen{n}", kind: :fallback, children: [node] }
+    node = Node { id: "choice{n}", kind: :choice, children: [other, chosen] }
+  }
+
+  reading = extensible.open(Node { id: "doc", children: [node] }, ["known"])
+  var edited = copy reading.view
+  edited.children[0].fields["address"] = "new"
+  expect reading.write_back(edited) is :lossy(_, dropped) and dropped.size == count
+}

@@ -148,5 +148,7 @@ pub fn appearance(root: Node, id: Str, known: [Text]) -> List<Node>? {
 }
 
 pub fn without_ignorables(row: [Node]) -> List<Node> {
-  row.filter(node => role(node) != :ignorable).map(node => Node { ..node, children: without_ignorables(node.children) })
+  row
+    .filter(node => role(node) != :ignorable)
+    .map(node => Node { ..node, children: without_ignorables(node.children) })
 }

@@ -4,7 +4,7 @@
 import extensible { Node }
 import ./model { datum, find, ids, nodes }
 
-// `why` is the name of its Reason's case.
+// `why` is the name of its Reason's case, or "changed" for either kind of stale part.
 pub data Loss { part: Node, why: Text }
 
 pub data Saving { original: Node, known: List<Text>, edited: Node }
@@ -98,7 +98,7 @@ fn Saving.place(self, edit saved: Node, part: Node, broken: [Text]) {
 fn Saving.is_stale(self, part: Part, saved: Node) -> Bool {
   if find(saved, part.node.id) is none { return false }
   if model.chosen_instead(@original, part.node.id, @known) is some(best)
-    and model.appearance(saved, best.id, @known) != model.appearance(@original, best.id, @known) {
+      and model.appearance(saved, best.id, @known) != model.appearance(@original, best.id, @known) {
     return true
   }
 

@@ -159,6 +159,10 @@ fn Session.expect_true_reasons(self) {
         expect nodes(part).any(node => model.dependencies(@original, node, @known).has(dependency))
         expect datum(@saved, dependency) != datum(@original, dependency)
       }
+      :option_edited(id) => {
+        expect model.chosen_instead(@original, part.id, @known)?.id == id
+        expect model.appearance(@saved, id, @known) != model.appearance(@original, id, @known)
+      }
       :parent_removed => expect @has_lost_holder(part.id)
       :content_removed => expect left.is_empty()
       :content_split => expect not left.is_empty() and not @are_side_by_side(left)
@@ -188,8 +192,9 @@ fn Session.expect_as_modeled(self) {
   expect @dropped.map(each => Loss { part: each.part, why: case_of(each.reason) }) == losses
 }
 
+// A stale option may be given either reason, if both are true.
 fn case_of(reason: Reason) -> Text {
-  if reason is :changed(_) { "changed" } else { "{reason}" }
+  if reason is :changed(_) | :option_edited(_) { "changed" } else { "{reason}" }
 }
 
 fn Session.expect_rules(self) {
