@@ -1,15 +1,7 @@
 # Notes
 
 ## Open questions
-SPEC.md is a brief, so these were decided here. The owner may want them otherwise.
-
-- **Which format?** It names none. The package works on a tree of nodes that a program maps its own format onto, so "reproduces the original document" means the same tree, and not the same bytes.
-- **What is an unknown part's "core data"?** Whatever its dependencies name. A node's content leaves out the ignorable additions and the wrappers in it, known or not, so adding a comment to a paragraph doesn't make a word count stale.
-- **Do the other alternatives survive an edit of the chosen one?** Not if its content has changed, even if they declare no dependency, since two readers would then see different documents. If that drops the fallback, readers without the extension can no longer open the document.
-- **What if no alternative suits a reader, and there's no fallback?** The read stops, as it does for an essential addition.
-- **May a reader write an addition that it doesn't know?** No, since it wouldn't see that in what it saved, and an essential one would lock it out. The exception is in a choice that it adds, where the options that it wouldn't choose are for other readers.
-- **How deep may a document be?** 10,000 levels below its root, so that no document can use up the stack. A deeper one is malformed for every reader, even one that wouldn't be shown the deep part. An edit is refused if it's deeper than that once the unknown parts are back, even if dropping the stale ones would have made it fit. As JavaScript the stack runs out well before that, so a page would need a lower limit, which callers can't set today.
-- **Should a costly document be refused?** None is, apart from its depth. Thousands of nested wrappers that each depend on their own content can still keep a write busy for a minute or more (README.md). A limit on such nesting would stop that, but would refuse well-formed documents.
+- **Should moving a comment away from a choice cost the other options?** A known ignorable addition is content like any other node, if the choice gave it to the view or it was in a known wrapper there. So `choice(chart plain(bold(a comment))) c`, written as `bold(a) c comment`, splits the choice, and chart goes with it, though only a comment was moved. Leaving such additions out of a choice's content would keep chart.
 
 ## Rules that must always hold
 1. I'm never shown a document whose chosen content has an essential addition that I don't know. In a well-formed document, nothing outside the chosen content stops me from reading.
@@ -23,6 +15,11 @@ SPEC.md is a brief, so these were decided here. The owner may want them otherwis
 9. An option that I wasn't shown is never kept after I've changed anything but ignorable additions in the one that I was shown.
 
 ## Other rules
+- "Reproduces the original document" means the same tree, and not the same bytes.
+- An unknown part's core data is whatever its dependencies name.
+- The other options are dropped after an edit of the chosen one even if they declare no dependency. If that drops the fallback, readers without the extension can no longer open the document.
+- The limit on depth is the same for every reader, even one that wouldn't be shown the deep part. An edit is refused if it's too deep once the unknown parts are back, even if dropping the stale ones would have made it fit. Callers can't set a lower limit, even for a page, whose stack runs out well before it.
+- No document is refused for being costly, apart from its depth.
 - An alternative outside a choice is treated as essential. A chosen alternative is never given up for a later one because of what's inside it.
 - A dependency may name a node that doesn't exist. It has changed only once that node is created.
 - An ignorable part, or an option that wasn't chosen, is kept or dropped whole. It's stale if any addition in it is.
