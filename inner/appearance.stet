@@ -38,8 +38,6 @@ pub fn compare(original: Node, saved: Node, known: Known) -> Edits {
   after = Outline.of(saved, known)
   var edits = Edits(), matches = Matches()
   for id, was in before.options {
-    invariant are_true(matches, before.steps, after.steps)
-
     now = after.options.get(id) else continue
     is_same = are_same(before.steps, was, after.steps, now, edit matches)
     prove is_same == is_unchanged(id, original, saved, known) by {
@@ -58,11 +56,7 @@ fn Outline.of(root: read Node, known: Known) -> Outline {
   claim result.is_of(root, known)
 
   var outline = Outline { left_out: [root] }
-  while outline.left_out.pop() is some(node) {
-    invariant outline.is_of(root, known)
-
-    outline.add(node, known, proof_only(root))
-  }
+  while outline.left_out.pop() is some(node) { outline.add(node, known, proof_only(root)) }
 
   outline
 }

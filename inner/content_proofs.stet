@@ -144,16 +144,7 @@ pub proof fn extent_is_true(
     }
   }
 
-  prove every id in ids {
-    if layout.places.get(id) is some(place) {
-      row.has(id) == not found.wrapped.covers(place.parent)
-    }
-  }
-
-  prove every id in row { ids.has(id) }
-
   if extent is :together(_) | :scattered and is_in_place(row, edited) {
-    prove row.size > 0
     prove any _, start in layout.places { is_row(layout, row, start) } by {
       prove every parent: Node {
         every at in 0..parent.children.size {
@@ -168,11 +159,6 @@ pub proof fn extent_is_true(
 
     start = layout.places[row[0]]
     prove is_row(layout, row, start)
-    prove every id in row {
-      layout.places.get(id) is some(place)
-        and place.parent == start.parent
-        and start.rank <= place.rank < start.rank + row.size
-    }
 
     prove every run in found.runs {
       found.wrapped.covers(run.parent)

@@ -135,7 +135,6 @@ fn Plan.survey_children(edit self, node: Node, known: Known) -> Content {
   var found = Content()
   for at, child in node.children {
     invariant @has_grown(old self, node, known) and @covers(node, at, known)
-    invariant found.describes(content_of(node.children[..at], known), @layout)
 
     next = @survey(child, known)
     spec was = found
