@@ -204,7 +204,8 @@ pub fn Maker.rewrap(edit self, edit view: Node) {
   id = @one_of(additions)
   parent = model.parent(view, id) else return
   _ = view.change(copy parent.id, (edit node) => {
-    at = node.children.find_where(child => child.id == id) else panic("that's its parent")
+    // An earlier edit may have given the parent's id to another node too, which has to be refused.
+    at = node.children.find_where(child => child.id == id) else return
     @rewrap_child(edit node.children, at)
   })
 }
