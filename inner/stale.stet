@@ -25,14 +25,13 @@ pub fn prune(
   before: Index,
   unseen: [Part],
   known: Known,
-  source: ProofOnly<Source>,
 ) -> Pruned {
-  proved require tree.has_unique_ids(source.root) and is_intact(document, source)
-  proved require identical(original, source.root)
-    and identical(known, source.known)
-    and tree.is_index_of(before, original)
-    and tree.is_indexed(original, before)
-  proved require every part in unseen { parts.is_labeled(part, source.root, source.known) }
+  proved require tree.has_unique_ids(original)
+    and is_intact(document, Source { root: original, known })
+  proved require tree.is_index_of(before, original) and tree.is_indexed(original, before)
+  proved require every part in unseen { parts.is_labeled(part, original, known) }
+
+  spec source = Source { root: original, known }
 
   claim tree.is_well_formed(result.document) and is_intact(result.document, source)
   claim has_lost_only(result.document, old document, result.causes, source)
@@ -80,7 +79,7 @@ pub fn prune(
     }
 
     stale = cascade.extended(found, unseen, Scopes(original, before), after)
-    remove_below(edit document, stale, frames, source)
+    remove_below(edit document, stale, frames, proof_only(source))
     for id, cause in stale { causes[id] = cause }
   }
 }

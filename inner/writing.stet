@@ -60,14 +60,7 @@ pub fn merge(original: Node, known: Known, edited: Node) -> Outcome fails Malfor
 
   // The parts that were put back can make it far deeper than either the original or the edit.
   tree.check_depth(restored)
-  Pruned { document, causes } = stale.prune(
-    restored,
-    original,
-    before,
-    unseen,
-    known,
-    proof_only(Source { root: original, known }),
-  )
+  Pruned { document, causes } = stale.prune(restored, original, before, unseen, known)
   check_reopens(document, edited, known)
 
   after = tree.index(document)
