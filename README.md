@@ -57,7 +57,7 @@ An addition's `depends_on` lists the data that it was made from:
 
 Below the named node, ignorable additions don't count, and wrappers are looked through, so bold doesn't make a word count stale.
 
-The options of a choice that weren't chosen also depend on the content of the one that was, and on its *appearance*, which is what the reader sees of it, leaving out ignorable additions and all that's in them. So they're dropped if a known wrapper in it is added, removed, changed or put around other nodes, and the reason is then `:option_edited`, with the chosen option's id. They outlive the loss of an unknown wrapper, and a new wrapper around all of the choice, which goes outside it. They also outlive edits to ignorable additions, so **other readers may see a comment as it was**. A fallback that wasn't chosen depends as well on all that's declared in its alternatives, however deep.
+The options of a choice that weren't chosen also depend on the content of the one that was, and on its *appearance*, which is what the reader sees of it, leaving out ignorable additions and all that's in them. So they're dropped if a known wrapper in it is added, removed, changed or put around other nodes, and if nothing else that they depend on has changed, the reason is `:option_edited`, with the chosen option's id. As long as the choice itself is kept, they outlive the loss of an unknown wrapper, and a new wrapper around all of the choice, which goes outside it. They also outlive edits to ignorable additions, so **other readers may see a comment as it was**. A fallback that wasn't chosen depends as well on all that's declared in its alternatives, however deep.
 
 ## Calls
 | Call | What it does |
@@ -70,11 +70,11 @@ The options of a choice that weren't chosen also depend on the content of the on
 
 **An addition that the reader knows is the reader's to keep up to date.** It's saved as the reader left it, even if its data has changed. A reader may also add a choice, if one of its options suits that reader. The other options may need any extensions.
 
-An unknown wrapper or a choice goes back around what's left of its *content*, if that's still side by side. Its content is the nodes that it gave the view, the children of each known wrapper among those, and so on. A node that the edit leaves anywhere inside one of those wrappers goes with that wrapper, and any other *counts* on its own. So removing the bold from `secret(bold(a) b)` saves `secret(a b)`.
+An unknown wrapper or a choice goes back around what's left of its *content*, if that's still side by side. Here that doesn't mean a `:content` dependency's data, but the nodes that it gave the view, the children of each known wrapper among those, and so on. A node that the edit leaves anywhere inside one of those wrappers goes with that wrapper, and any other *counts* on its own. So removing the bold from `secret(bold(a) b)` saves `secret(a b)`.
 
 A document may have 10,000 levels below its root (`depth_limit`). `open` fails with `Malformed` for a deeper one, and so does `write_back` if the edited tree is deeper, with or without the unknown parts put back. That keeps both within a native program's stack, but as JavaScript they run out of stack at about 2,000 levels, and a browser's may be smaller still. A `Node`'s own methods, such as `change`, don't check the depth.
 
-Time and memory grow in proportion to the size of the document and of the report, however deep it is, as long as ids and names are short. The exception is a `:children` or `:content` dependency on a wrapper, which takes time for each node that the wrapper is around: 100,000 paragraphs inside 9,999 such wrappers take 47 seconds to write back. So give an untrusted document a CPU limit, with `tasks.isolated`. On one core, bench/main.stet opens a document of 1.2 million nodes in half a second, and writes it back in two or three.
+Time and memory grow in proportion to the size of the document and of the report, however deep it is, as long as ids and names are short, and apart from keeping the known wrappers sorted. The exception is a `:children` or `:content` dependency on a wrapper, which takes time for each node that the wrapper is around: 100,000 paragraphs inside 9,999 such wrappers take 47 seconds to write back. So give an untrusted document a CPU limit, with `tasks.isolated`. On one core, bench/main.stet opens a document of 1.2 million nodes in half a second, and writes it back in two or three.
 
 ## What's proved
 A *part* is an unknown addition, a choice or an option that's in the chosen content but not in the view. The proofs cover calls that return or fail, and don't rule out a panic.
@@ -86,7 +86,7 @@ Reading:
 Writing an unedited view returns the original, with nothing dropped. For any other tree:
 - An edit that's allowed, as described above, is accepted, unless it's refused as too deep. One that isn't allowed is never accepted.
 - No kept part depends on data that differs between the original and the result, by the table above. That covers dependencies declared deep inside a part, a fallback's dependencies, and data that was lost with another part. It relies on the result's ids being unique, which is checked on every call.
-- An option that wasn't chosen is kept only if the chosen one has the same appearance in the original and the result. Which of the edit's nodes go into that one is only tested.
+- An option that wasn't chosen is kept only if the chosen one has the same appearance in the original and the result. That relies on unique ids too. Which of the edit's nodes go into the chosen option is only tested.
 - If a node's content counts as unchanged, it still has every core node that it had outside ignorable additions, with the same name and fields.
 - An ignorable part, or an option that wasn't chosen, is exactly as it was if it's kept.
 - The report names exactly the parts whose ids are missing from the result.
@@ -110,8 +110,9 @@ These are checked by examples, and against a plain model of the whole result and
 - The options that a reader wrote for other readers are saved.
 - Where a kept part goes. A kept wrapper or choice is unchanged, and still around all that's left of its content, whatever was done to the known wrappers.
 - A wrapper or a choice survives when its content is reordered, is partly removed or has new nodes put into it.
+- The other options are dropped for no edit but those described above.
 - The ignorable parts in a dropped wrapper or fallback pass to the node that held it.
 - Parts that depend on each other, or on themselves, aren't dropped without some other cause.
 - The report is in the original order, and each entry holds its part as it was.
 
-Only examples check what a failure says, `node.change`, that an edit is refused as too deep only past the limit, and that the deepest documents fit on the stack. The limits on time and memory are tested on documents that nest each kind of node 400 times.
+Only examples check what a failure says, `node.change`, that an edit is refused as too deep only past the limit, and that the deepest documents fit on the stack. The limits on time and memory are tested on documents that nest each kind of node at least 400 times.
