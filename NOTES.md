@@ -1,7 +1,8 @@
 # Notes
 
 ## Open questions
-- **Should moving a comment away from a choice cost the other options?** A known ignorable addition is content like any other node, if the choice gave it to the view or it was in a known wrapper there. So `choice(chart plain(bold(a comment))) c`, written as `bold(a) c comment`, splits the choice, and chart goes with it, though only a comment was moved. Leaving such additions out of a choice's content would keep chart.
+- **Is it right to divide a piece when a stale wrapper in it goes?** `secret(seal(a b)) x`, written as `a bold(x) b`, puts x inside seal, and so inside secret. If seal is then dropped as stale, x would be left in secret with nothing marked around it, against rule 11. So seal is taken out before the pieces are placed, which saves `secret(a) bold(x) secret-2(b)`. The last of the other rules has the details.
+- **Should a hidden part keep a divisible wrapper alive?** `secret(a note)`, written without a, drops secret as removed and keeps note, as an ordinary wrapper does. That's reported, but note is no longer marked as secret.
 
 ## Rules that must always hold
 1. I'm never shown a document whose chosen content has an essential addition that I don't know. In a well-formed document, nothing outside the chosen content stops me from reading.
@@ -11,21 +12,32 @@
 5. Every part that's dropped is reported, and nothing else is.
 6. An unknown part that my edits didn't affect is kept, just as it was.
 7. My edits are never lost: when I open what I saved, I see what I wrote. Of a choice that I added, I see the option that suits me, and the others are saved too.
-8. An unknown wrapper that's kept is still around all that's left of its content, whatever I did to the known wrappers.
+8. An unknown wrapper that's kept is still around all that's left of its content, whatever I did to the known wrappers. For a divisible one, that's its pieces together.
 9. An option that I wasn't shown is never kept after I've changed anything but ignorable additions in the one that I was shown.
+10. Unless a divisible wrapper is reported as dropped, everything in what I save that it marked is inside one of its pieces.
+11. A piece never takes in an unmarked node, unless that's now inside a marked one.
+12. Saving takes time and memory in proportion to the document, the result and the report, however many divisible wrappers are nested. README.md has the exceptions.
 
 ## Other rules
 - "Reproduces the original document" means the same tree, and not the same bytes.
 - An unknown part's core data is whatever its dependencies name.
 - The other options are dropped after an edit of the chosen one even if they declare no dependency. If that drops the fallback, readers without the extension can no longer open the document.
-- The limit on depth is the same for every reader, even one that wouldn't be shown the deep part. An edit is refused if it's too deep once the unknown parts are back, even if dropping the stale ones would have made it fit. Callers can't set a lower limit, even for a page, whose stack runs out well before it.
+- The limit on depth is the same for every reader, even one that wouldn't be shown the deep part. An edit is refused if it's too deep once the unknown parts are back, even if dropping the stale ones would have made it fit. Pieces count, even those of a stale wrapper. Callers can't set a lower limit, even for a page, whose stack runs out well before it.
 - No document is refused for being costly, apart from its depth.
 - An alternative outside a choice is treated as essential. A chosen alternative is never given up for a later one because of what's inside it.
 - A dependency may name a node that doesn't exist. It has changed only once that node is created.
 - An ignorable part, or an option that wasn't chosen, is kept or dropped whole. It's stale if any addition in it is.
 - A hidden part moves with the node that holds it, and is dropped with it, even if that node is a known wrapper whose content stays. Among its siblings, it follows the nearest one that used to come before it and is still there, or else goes first.
 - The content of an unknown wrapper, a choice or a chosen fallback is the nodes that it gave the view, the old children of each known wrapper among those, and so on through nested wrappers. After an edit, a node of that content that's anywhere inside one of those wrappers goes with that wrapper. Any other counts on its own, and the next two rules are about the nodes that count.
-- An unknown wrapper or a choice follows its content, for as long as what's left of that is side by side. New nodes between that content go inside it, and new nodes at its edges stay outside.
-- A wrapper or a choice is dropped if its content is all removed, is split by an old node, goes to different parents, or becomes the root or an option of a new choice. A choice's other options go with it. What's left of the content stays, and the ignorable parts in it pass to the node that held it.
+- An ordinary unknown wrapper or a choice follows its content, for as long as what's left of that is side by side. New nodes between that content go inside it, and new nodes at its edges stay outside.
+- An ordinary wrapper or a choice is dropped if its content is all removed, is split by an old node, goes to different parents, or becomes the root or an option of a new choice. A choice's other options go with it. What's left of the content stays, and the ignorable parts in it pass to the node that held it.
+- A known ignorable addition is content like any other node, so moving a comment away from a choice may split it. `choice(chart plain(bold(a comment))) c`, written as `bold(a) c comment`, drops the choice and chart.
 - Dropped parts are reported in their original order, each with one reason. A wrapper, a choice or a chosen fallback is reported without its children.
 - Only the final view counts, so an edit that's undone drops nothing. The order of a node's fields isn't data.
+- Being divisible matters only for an unknown wrapper that gave the view something. It marks every node that was inside it, at any depth, and every other node of the original is unmarked. A new node is marked or unmarked as its origin is, and is neither if it has none.
+- Choices and ordinary wrappers go back first. Then, outermost wrapper first, each longest run of marked siblings gets a piece, unless it's already inside one. A new node between them goes inside, unless it is or holds an unmarked node, at any depth. New nodes at a run's edges stay outside.
+- The first piece in document order keeps the wrapper's id, and is what a dependency on it means. The rest add `-2`, `-3` and so on, skipping any id that a node has, or a dependency names, in the original or the edit.
+- A divisible wrapper is dropped as removed if no node that it marked is in the edit, and as split if a piece would have to go around the root or an option of a new choice. If it's stale, all its pieces go, and its hidden parts stay where they were put.
+- A hidden part that a divisible wrapper held follows the nearest of its earlier siblings that's directly in one of that wrapper's pieces, or else goes first in the first piece. One that would follow a divisible wrapper follows the last piece that's directly in the part's holder, or in any piece of that holder.
+- An origin is ignored unless it's for a new node of the edit. If several weren't in the view, the failure names the first such node in document order, and any other flaw of the edit comes before it.
+- A marked ordinary wrapper *shelters* a node if a new node between its content, or between that of an ordinary wrapper directly in it, is or holds one that's unmarked. If it's stale, the save starts again without it, as if it had been split. If that makes another one stale, the save starts a last time without any that shelter a node and have a dependency, since going one at a time would break rule 12. Each is reported with a dependency that has changed, or as split if none has.
