@@ -22,6 +22,9 @@ pub data Addition {
   role: Role,
   depends_on: List<Dependency> = [],
   also_needs: List<Text> = [],
+
+  // Whether a wrapper is true of each thing inside it, so that it can go back in several pieces.
+  divisible: Bool = false,
 }
 
 // What a reader that doesn't know an addition does about it.
