@@ -1,0 +1,115 @@
+// Decides where the hidden parts go in a document that has divisible wrappers. As in restore.stet,
+// each follows the nearest of its earlier siblings that's directly in its holder, or else goes
+// first. Here a divisible wrapper can be that holder or that sibling, and any of its pieces will
+// do.
+
+import ./marks { Marks }
+import ./nesting { Layers }
+import ./runs { Spot }
+import ./tree { Node }
+
+// A spot, or the number of a divisible wrapper.
+pub type Holder = node(Size) | wrapper(Size)
+
+// A part that goes after a spot is outside the pieces that don't mark it, so it follows those too.
+pub type Anchor = first_in(Holder) | after(Size)
+
+// The ids of the parts at each anchor, in order.
+pub type Anchors = Map<Anchor, List<Str>>
+
+type Finder {
+  marks: read Marks,
+  spots: [Spot],
+  hidden: read Set<Text>,
+  broken: read Set<Text>,
+  positions: Map<Str, Size>,
+
+  // The last spot of a wrapper's last piece that's directly in a given holder.
+  ends: Map<(Size, Holder), Size>,
+}
+
+// The parts in a frame that's `broken` pass to its holder. Those whose holder is gone are left out.
+pub fn find(
+  original: read Node,
+  hidden: Set<Text>,
+  broken: Set<Text>,
+  marks: Marks,
+  spots: [Spot],
+) -> Anchors {
+  from original
+
+  positions = Map.of_pairs(List.filled_by(spots.size, at => (spots[at].node.id[..], Size(at))))
+  finder = Finder { marks, spots, hidden, broken, positions, ends: last_pieces(marks, spots) }
+  var anchors = Anchors()
+  finder.add_held(original, edit anchors)
+  anchors
+}
+
+fn last_pieces(marks: Marks, spots: [Spot]) -> Map<(Size, Holder), Size> {
+  var ends = Map<(Size, Holder), Size>(), nested = List<Layers>()
+  for at, spot in spots {
+    var inner = copy spot.layers
+    if not spot.layers.is_empty() and spot.parent is some(parent) {
+      inner.outer = marks.nesting.outermost(spot.layers)
+      ends[(inner.outer, :node(parent))] = at
+    }
+
+    nested.push(inner)
+  }
+
+  nested.reverse()
+  for wrapper, found in marks.nesting.first_in(nested) {
+    from_end = found else continue
+    ends[(wrapper, :wrapper(marks.nesting.parents[wrapper]))] = spots.size - 1 - from_end
+  }
+
+  ends
+}
+
+fn Finder.add_held(self, node: read Node, edit anchors: Anchors) {
+  from node
+
+  holder = @as_holder(node)
+  var anchor = holder.map(found => Anchor.first_in(found))
+  @add_children(node, holder, edit anchor, edit anchors)
+}
+
+fn Finder.add_children(
+  self,
+  parent: read Node,
+  holder: Holder?,
+  edit anchor: Anchor?,
+  edit anchors: Anchors,
+) {
+  from parent
+
+  for child in parent.children {
+    if @broken.has(child.id) {
+      @add_children(child, holder, edit anchor, edit anchors)
+    } else if @hidden.has(child.id) {
+      if anchor is some(place) { anchors.get_or_insert(place, []).push(child.id) }
+    } else {
+      // allow(may-not-terminate): each call is on a child of this node.
+      @add_held(child, edit anchors)
+      if holder is some(found) and @end_in(found, child) is some(at) { anchor = :after(at) }
+    }
+  }
+}
+
+fn Finder.as_holder(self, node: Node) -> Holder? {
+  if @marks.numbers.get(node.id) is some(wrapper) { return :wrapper(wrapper) }
+  :node(try @positions.get(node.id))
+}
+
+// Returns the spot where one of a holder's old children ends, if it's still directly in that
+// holder.
+fn Finder.end_in(self, holder: Holder, child: Node) -> Size? {
+  if @marks.numbers.get(child.id) is some(wrapper) { return @ends.get((wrapper, holder)) }
+  at = try @positions.get(child.id)
+  if holder_of(@spots[at]) == holder { at } else { none }
+}
+
+// What's directly around a spot's node.
+fn holder_of(spot: Spot) -> Holder? {
+  if spot.layers.is_empty() { :node(try spot.parent) } else { :wrapper(spot.layers.inner) }
+}

@@ -1,0 +1,44 @@
+import /tests/notation { parse }
+
+// Says where each note goes. "seal" is a frame that's broken.
+fn placed(original: Str, edited: Str) -> Text {
+  root = parse(original)
+  document = parse(edited)
+  hidden: Set<Text> = Set.of(["note1", "note2"])
+  marks = Marks(root, Set.of(["secret", "lang"]))
+  spots = runs.find(document, hidden, marks)
+  find(root, hidden, Set.of(["seal"]), marks, spots)
+    .map(
+      (anchor, ids) => "{ids.join(" ")} " + match anchor {
+        :first_in(:node(at)) => "first in {spots[at].node.id}"
+        :first_in(:wrapper(number)) => "first in {marks.wrappers[number].id}"
+        :after(at) => "after {spots[at].node.id}"
+      }
+    )
+    .join(", ")
+}
+
+test "a wrapper's part follows the nearest earlier sibling that's directly in a piece" {
+  original = "doc(secret(a b note1 c) x)"
+  expect placed(original, "doc(a x bold(b) c)") == "note1 after b"
+  expect placed(original, "doc(c x a)") == "note1 after a"
+  expect placed(original, "doc(a c(b))") == "note1 after a"
+  expect placed(original, "doc(c(a b))") == "note1 first in secret"
+}
+
+test "a part follows a wrapper's last piece among its siblings" {
+  original = "doc(x secret(a b c) note1)"
+  expect placed(original, "doc(a x b bold(c))") == "note1 after b"
+  expect placed(original, "doc(x bold(a b c))") == "note1 after x"
+  expect placed(original, "doc(bold(x a))") == "note1 first in doc"
+}
+
+test "that goes for a wrapper inside another, whose own parts come first" {
+  original = "doc(secret(lang(a b note1 c) note2 p) x)"
+  expect placed(original, "doc(a x bold(b) p(c))") == "note1 note2 after b"
+  expect placed(original, "doc(p(a))") == "note1 after a, note2 first in secret"
+}
+
+test "a broken frame's parts pass to its holder, and a removed node's have no place" {
+  expect placed("doc(secret(a seal(note1 b) p(note2)))", "doc(b a)") == "note1 after a"
+}
