@@ -3,7 +3,8 @@
 //
 // A frame is a node that the view replaced with its content: an unknown wrapper, a choice or a
 // chosen fallback. It goes back around that content. Anything else that the reader didn't see is
-// loose, and goes back beside its old neighbors.
+// loose, and goes back beside its old neighbors. A divisible wrapper that gave the view something
+// is neither, and is left for division.stet.
 
 part restore_proofs
 
@@ -19,6 +20,11 @@ pub data Restored {
 
   // The frames that couldn't be put back, by their ids.
   broken: Map<Text, Breakage>,
+
+  // The divisible wrappers that have still to be put back, and the loose nodes, which they may
+  // move.
+  divisible: Set<Text> = Set(),
+  loose: Set<Text> = Set(),
 }
 
 pub type Breakage = content_removed | content_split
@@ -36,6 +42,7 @@ type Plan {
   frames: Map<Place, List<Frame>> = Map(),
   loose: Set<Text> = Set(),
   broken: Map<Text, Breakage> = Map(),
+  divisible: Set<Text> = Set(),
 }
 
 // The edited view has to be well formed, and not use the id of a node that the reader didn't see.
@@ -75,7 +82,7 @@ pub fn put_back(root: Node, original: Index, known: Known, edited: Node) -> Rest
     plan_is_followed(plan, document, id)
   }
 
-  Restored { document, broken: plan.broken }
+  Restored { document, broken: plan.broken, divisible: plan.divisible, loose: plan.loose }
 }
 
 // Plans what to do with the frames and the loose nodes in one part of the original.
@@ -185,6 +192,7 @@ fn Plan.plan_frame(edit self, node: Node, edit found: Content, known: Known) {
   proof content.extent_is_true(found, extent, content_ids(node, known), @layout, @edited, @original)
   match extent {
     :never_shown => @loose.add(node.id)
+    _ if node.is_divisible() => @divisible.add(node.id)
     :removed => @broken[node.id] = :content_removed
     :together(run) if run.can_be_framed(@layout) => {
       end = Place { parent: run.parent, rank: run.last }

@@ -105,6 +105,10 @@ pub fn Node.role(self) -> Role? {
 // Whether this is something that a choice can hold.
 pub fn Node.is_option(self) -> Bool { @kind is :fallback or @role() == :alternative }
 
+pub fn Node.is_divisible(self) -> Bool {
+  @kind is :addition(Addition { role: :wrapper, divisible: true, .. })
+}
+
 // Returns a copy of this node that has other children.
 pub fn Node.with_children(self, take children: List<Node>) -> Node {
   Node { id: @id, name: @name, kind: @kind, fields: @fields, children }

@@ -1,5 +1,6 @@
 // Turns an edited view back into a whole document, and accounts for what was dropped.
 
+import ./division
 import ./lemmas
 import ./parts { Basis, Part, Source }
 import ./restore { Breakage, Restored }
@@ -56,11 +57,16 @@ pub fn merge(original: Node, known: Known, edited: Node) -> Outcome fails Malfor
   before = tree.index(original)
   proof lemmas.index_is_exact(original, before)
   unseen = parts.unseen(original, known)
-  Restored { document: restored, broken } = restore.put_back(original, before, known, edited)
+  var restored = restore.put_back(original, before, known, edited)
 
   // The parts that were put back can make it far deeper than either the original or the edit.
-  tree.check_depth(restored)
-  Pruned { document, causes } = stale.prune(restored, original, before, unseen, known)
+  tree.check_depth(restored.document)
+  if not restored.divisible.is_empty() {
+    restored = division.divide(restored, original, before, unseen, known)
+  }
+
+  Restored { document: whole, broken, .. } = take restored
+  Pruned { document, causes } = stale.prune(whole, original, before, unseen, known)
   check_reopens(document, edited, known)
 
   after = tree.index(document)

@@ -4,17 +4,23 @@
 import extensible { Addition, Kind, Node, Role, Written }
 import /inner/samples { outline }
 
-// The reader doesn't know "secret", "note", "count" or "chart".
+// The reader doesn't know "secret", "lang", "seal", "note", "sig", "count" or "chart".
 pub const known: List<Text> = ["bold", "italic", "link", "comment"]
 
-pub fn parse(text: Str) -> Node {
+// The wrappers of the extensions in `divisible` say that they are.
+pub fn parse(text: Str, divisible: [Text] = []) -> Node {
   var open: List<Node> = [Node { id: "" }]
   for word in text.replace("(", " ( ").replace(")", " ) ").words() {
     if word == "(" {
       parent = open[open.size - 1].children.pop() else panic("a ( follows an id")
       open.push(parent)
     } else {
-      node = if word == ")" { open.pop() else panic("a ) follows a (") } else { named(word) }
+      node = if word == ")" {
+        open.pop() else panic("a ) follows a (")
+      } else {
+        named(word, divisible)
+      }
+
       open[open.size - 1].children.push(node)
     }
   }
@@ -22,11 +28,12 @@ pub fn parse(text: Str) -> Node {
   open[0].children[0]
 }
 
-fn named(id: Str) -> Node {
+fn named(id: Str, divisible: [Text]) -> Node {
   extension = id.trim_chars(ascii_set("0123456789"))
   kind: Kind = match extension {
-    "bold" | "italic" | "link" | "secret" => :addition(Addition { extension, role: :wrapper })
-    "comment" | "note" => :addition(Addition { extension, role: :ignorable })
+    "bold" | "italic" | "link" | "secret" | "lang" | "seal" =>
+      :addition(Addition { extension, role: :wrapper, divisible: divisible.has(extension) })
+    "comment" | "note" | "sig" => :addition(Addition { extension, role: :ignorable })
     "count" => :addition(Addition { extension, role: :ignorable, depends_on: [:content("p")] })
     "chart" => :addition(Addition { extension, role: :alternative })
     "choice" => :choice

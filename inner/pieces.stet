@@ -1,0 +1,159 @@
+// Builds a document in which each divisible wrapper has gone back as pieces.
+
+import ./anchors { Anchor, Anchors }
+import ./marks { Marks }
+import ./nesting { Layers, outside }
+import ./runs { Spot }
+import ./tree { Index, Malformed, Node, depth_limit }
+
+// All that's needed to build it. This takes no more room when there are more pieces.
+pub type Pieces {
+  original: read Index,
+  marks: Marks,
+  spots: List<Spot>,
+  anchors: Anchors,
+
+  // The spot that starts each wrapper's first piece.
+  firsts: List<Size?>,
+}
+
+// Fails if the document would be too deep with every piece in it.
+pub fn Pieces.new(
+  original: read Index,
+  take marks: Marks,
+  take spots: List<Spot>,
+  take anchors: Anchors,
+) -> Pieces fails Malformed {
+  firsts = marks.nesting.first_in(spots.map(spot => spot.layers))
+  pieces = Pieces { original, marks, spots, anchors, firsts }
+  pieces.check_depth()
+  pieces
+}
+
+fn Pieces.check_depth(self) fails Malformed {
+  if @spots.first_where(spot => spot.depth > depth_limit) is some(spot) {
+    fail Malformed { id: spot.node.id, flaw: :too_deep }
+  }
+
+  for anchor, ids in @anchors {
+    for id in ids {
+      levels_left = Size.of(depth_limit - @depth_at(anchor, id))
+        else fail Malformed { id, flaw: :too_deep }
+      tree.check_depth(@original[id], levels_left)
+    }
+  }
+}
+
+// How many levels a hidden part is below the root.
+fn Pieces.depth_at(self, anchor: Anchor, id: Str) -> Int {
+  beside = match anchor {
+    :first_in(:node(at)) => return @spots[at].depth + 1
+    :first_in(:wrapper(number)) => @spots[@firsts[number] else panic("each wrapper has a piece")]
+    :after(at) => @spots[at]
+  }
+
+  beside.depth - @marks.nesting.count(Layers { inner: beside.layers.inner, outer: @mark_on(id) })
+}
+
+fn Pieces.mark_on(self, id: Str) -> Size {
+  @marks.on(id) else panic("a hidden part comes from the original")
+}
+
+// The wrappers in `doomed` get only their first piece, and all else is where it would be anyway.
+// `taken` has the ids that the other pieces can't have, apart from the original's.
+pub fn Pieces.build(self, doomed: Set<Text>, taken: Set<Str>) -> Node {
+  var lasting: List<Size> = [outside]
+  for number in 1..@marks.wrappers.size {
+    is_doomed = doomed.has(@marks.wrappers[number].id)
+    lasting.push(if is_doomed { lasting[@marks.nesting.parents[number]] } else { number })
+  }
+
+  var builder = Builder { pieces: self, taken, lasting, suffixes: List.filled(lasting.size, 1) }
+  builder.build(0)
+}
+
+type Builder {
+  pieces: read Pieces,
+  taken: read Set<Str>,
+
+  // For each wrapper, the innermost that is or holds it and isn't doomed.
+  lasting: List<Size>,
+
+  // The number at the end of each wrapper's latest piece, or 1 if there's none yet.
+  suffixes: List<Int>,
+}
+
+// The children of a node, as far as they've been built.
+type Row {
+  nodes: List<Node> = [],
+
+  // The pieces that are still taking nodes in, outermost first.
+  open: List<Piece> = [],
+}
+
+// It will go around a row's nodes from `start` on.
+data Piece { wrapper: Size, node: Node, start: Size }
+
+fn Builder.build(edit self, at: Size) -> Node {
+  pieces = @pieces
+  var row = Row {}
+  pieces.add_hidden(:first_in(:node(at)), edit row)
+  for child in pieces.spots[at].children {
+    row.close_inside(pieces.spots[child].joined)
+    for wrapper in reverse @starting_at(child) { @open(wrapper, child, edit row) }
+
+    // allow(may-not-terminate): a spot's children come after it.
+    row.nodes.push(@build(child))
+    pieces.add_hidden(:after(child), edit row)
+  }
+
+  row.close_inside(outside)
+  pieces.spots[at].node.with_children(row.nodes)
+}
+
+// Returns the wrappers that get a piece from this spot on, innermost first. Those whose first piece
+// it is are inside the others.
+fn Builder.starting_at(self, at: Size) -> List<Size> {
+  starts = @pieces.spots[at].starts()
+  var found = List<Size>(), wrapper = starts.inner
+  loop {
+    if @pieces.firsts[wrapper] != at { wrapper = @lasting[wrapper] }
+    if wrapper <= starts.outer { return found }
+    found.push(wrapper)
+    wrapper = @pieces.marks.nesting.parents[wrapper]
+  }
+}
+
+fn Builder.open(edit self, wrapper: Size, at: Size, edit row: Row) {
+  var node = @pieces.marks.wrappers[wrapper].with_children([])
+  is_first = @pieces.firsts[wrapper] == at
+  if not is_first { node.id = @next_id(wrapper) }
+  row.open.push(Piece { wrapper, node, start: row.nodes.size })
+  if is_first { @pieces.add_hidden(:first_in(:wrapper(wrapper)), edit row) }
+}
+
+// Two wrappers never come to the same id, since what's before its last "-" says whose it is.
+fn Builder.next_id(edit self, wrapper: Size) -> Text {
+  loop {
+    @suffixes[wrapper] += 1
+    id = "{@pieces.marks.wrappers[wrapper].id}-{@suffixes[wrapper]}"
+    if not @pieces.original.has(id) and not @taken.has(id) { return id }
+  }
+}
+
+fn Pieces.add_hidden(self, anchor: Anchor, edit row: Row) {
+  ids = @anchors.get(anchor) else return
+  for id in ids {
+    row.close_inside(@mark_on(id))
+    row.nodes.push(@original[id])
+  }
+}
+
+// Ends the pieces of the wrappers that are inside this one.
+fn Row.close_inside(edit self, wrapper: Size) {
+  while @open.last() is some(last) and last.wrapper > wrapper {
+    var piece = @open.pop() else panic("there's a last one")
+    piece.node.children = @nodes.split_off(piece.start)
+    @nodes.push(piece.node)
+  }
+}

@@ -1,0 +1,137 @@
+// What becomes of divisible wrappers. Here those are "secret" and "lang", and "seal" is an ordinary
+// one.
+
+import extensible { Addition, Dependency, Node }
+import ./notation { summary }
+
+fn parse(text: Str) -> Node { notation.parse(text, divisible: ["secret", "lang"]) }
+
+fn depending(take root: Node, id: Str, take on: Dependency) -> Node {
+  expect root.change(id, (edit node) => {
+    :addition(addition) = node.kind else panic("only an addition has dependencies")
+    node.kind = :addition(Addition { ..addition, depends_on: addition.depends_on + [on] })
+  })
+
+  root
+}
+
+fn written(original: Node, edited: Node) -> List<Text> {
+  summary(extensible.open(original, notation.known).write_back(edited))
+}
+
+fn saved(original: Str, edited: Str) -> List<Text> { written(parse(original), parse(edited)) }
+
+fn with_new_t(edited: Str) -> Node {
+  var root = parse(edited)
+  expect root.change("t", (edit node) => { node.fields["text"] = "new" })
+  root
+}
+
+test "making part of a divisible wrapper bold doesn't lose it, as it does an ordinary one" {
+  expect saved("doc(secret(a b c))", "doc(a bold(b) c)") == ["doc(secret(a bold(b) c))"]
+  expect saved("doc(secret(a b c))", "doc(bold(a) b c)") == ["doc(bold(secret(a)) secret-2(b c))"]
+
+  edited = each("doc(a bold(b) c)", "doc(bold(a) b c)")
+  expect saved("doc(seal(a b c))", edited)
+    == [edited, "seal was dropped, because its content was split up"]
+}
+
+test "hidden parts follow their earlier siblings into the pieces, or follow the last piece" {
+  original = "doc(p(secret(a note1 b) note2))"
+  expect saved(original, "doc(p(a) q(b))") == ["doc(p(secret(a note1) note2) q(secret-2(b)))"]
+  expect saved(original, "doc(p(bold(a) b))") == ["doc(p(bold(secret(a note1)) secret-2(b) note2))"]
+  expect saved("doc(secret(lang(a b note1) note2) x)", "doc(a x b)")
+    == ["doc(secret(lang(a)) x secret-2(lang-2(b note1) note2))"]
+}
+
+test "a hidden part with no such sibling goes first in the first piece" {
+  expect saved("doc(secret(a note1 lang(note2 b c)) x)", "doc(c x b)")
+    == ["doc(secret(note1 lang(note2 c)) x secret-2(lang-2(b)))"]
+}
+
+test "it marks nodes at any depth, and is removed only if none of them is left" {
+  original = "doc(p(x) secret(q(a)))"
+  expect saved(original, "doc(p(x a))") == ["doc(p(x secret(a)))"]
+  expect saved(original, "doc(p(x))")
+    == ["doc(p(x))", "secret was dropped, because its content was removed"]
+  expect saved("doc(secret(lang(a note) b))", "doc(b)")
+    == ["doc(secret(note b))", "lang was dropped, because its content was removed"]
+}
+
+test "a new node stays outside at a run's edge" {
+  expect saved("doc(secret(a))", "doc(a bold(b) c)") == ["doc(secret(a) bold(b) c)"]
+  expect saved("doc(secret(p(a b)))", "doc(p(a) q(b))") == ["doc(secret(p(a)) q(secret-2(b)))"]
+}
+
+test "a new node between marked ones goes inside, unless it holds an unmarked one" {
+  original = "doc(secret(a b) x)"
+  expect saved(original, "doc(a bold(x) b)") == ["doc(secret(a) bold(x) secret-2(b))"]
+  expect saved(original, "doc(a y b x)") == ["doc(secret(a y b) x)"]
+  expect saved(original, "doc(a(x) b)") == ["doc(secret(a(x) b))"]
+}
+
+test "wrappers and choices nest in their old order" {
+  expect saved("doc(secret(lang(a b) c) x)", "doc(a x b c)")
+    == ["doc(secret(lang(a)) x secret-2(lang-2(b) c))"]
+  expect saved("doc(seal(secret(p(a b))))", "doc(p(a) b)")
+    == ["doc(seal(secret(p(a))) secret-2(b))"]
+  expect saved("doc(secret(choice(chart plain(a)) b) x)", "doc(b x a)")
+    == ["doc(secret(b) x secret-2(choice(chart plain(a))))"]
+}
+
+test "it's split if a piece would go around the root, and the wrappers in it may still be kept" {
+  expect saved("doc(secret(p note lang(a)))", "p(doc(a))")
+    == ["p(doc(note lang(a)))", "secret was dropped, because its content was split up"]
+}
+
+test "it's split if a piece would go around an option of a new choice" {
+  reading = extensible.open(parse("doc(secret(a chart b))"), ["chart"])
+  expect summary(reading.write_back(parse("doc(a b choice(chart))")))
+    == ["doc(a b choice(chart))", "secret was dropped, because its content was split up"]
+  expect summary(reading.write_back(parse("doc(a choice(chart) b)")))
+    == ["doc(secret(a choice(chart) b))"]
+}
+
+test "a dependency on it means its first piece" {
+  original = depending(parse("doc(p(secret(a b)) count sig)"), "sig", :content("secret"))
+  expect written(original, parse("doc(p(bold(a) b))")) == [
+    "doc(p(bold(secret(a)) secret-2(b)) count)",
+    "sig was dropped, because the content of secret has changed",
+  ]
+}
+
+test "if it's stale, all its pieces go, and it's reported once" {
+  original = depending(parse("doc(secret(a b) t)"), "secret", :field("t", "text"))
+  expect written(original, with_new_t("doc(a t b)"))
+    == ["doc(a t b)", "secret was dropped, because the field text of t has changed"]
+}
+
+test "what was in a stale wrapper's pieces stays where it was put" {
+  original = depending(parse("doc(secret(lang(a b) note) t)"), "secret", :field("t", "text"))
+  expect written(original, with_new_t("doc(a t(b))"))[0] == "doc(lang(a) t(lang-2(b) note))"
+}
+
+test "a piece doesn't take an id that a node has or a dependency names" {
+  original = depending(parse("doc(secret(a b) secret-2 note)"), "note", :node("secret-3"))
+  expect written(original, parse("doc(a secret-2 b)"))
+    == ["doc(secret(a) secret-2 note secret-4(b))"]
+
+  edited = depending(parse("doc(bold(a) b secret-5 comment)"), "comment", :node("secret-4"))
+  expect written(original, edited) == ["doc(bold(secret(a)) secret-6(b) note secret-5 comment)"]
+}
+
+test "each piece is a copy of the wrapper" {
+  var original = depending(parse("doc(secret(a b) x)"), "secret", :node("x"))
+  original.children[0].name = "marking"
+  original.children[0].fields["level"] = "top"
+  :lossless(document) = extensible.open(original, []).write_back(parse("doc(a x b)"))
+    else panic("dividing loses nothing")
+  expect document.children[2]
+    == Node { ..original.children[0], id: "secret-2", children: [Node { id: "b" }] }
+}
+
+test "being divisible doesn't matter if it's known, or gave the view nothing" {
+  reading = extensible.open(parse("doc(secret(a b))"), ["secret"])
+  expect summary(reading.write_back(parse("doc(secret(a) b)"))) == ["doc(secret(a) b)"]
+  expect saved("doc(a secret(note) b)", "doc(b a)") == ["doc(b a secret(note))"]
+}
