@@ -71,7 +71,11 @@ pub type Written = lossless(Node) | lossy(Node, List<Dropped>)
 
 // Takes an edited copy of the view, puts back what the reader didn't see, and drops what's stale.
 // The Reading isn't changed, so a later call can bring back a part whose edit has been undone.
-pub fn Reading.write_back(self, edited: Node) -> Written fails Malformed {
+//
+// `origins` has, by a new node's id, the id of the node in the view that it was split or copied
+// from. A divisible wrapper marks the new node just if it marks that one.
+pub fn Reading.write_back(self, edited: Node, origins: Map<Text, Text> = Map()) -> Written
+    fails Malformed {
   claim if identical(edited, @view) or @is_unedited(edited) {
     succeeds and result is :lossless(document) and identical(document, @original)
   }
@@ -83,8 +87,10 @@ pub fn Reading.write_back(self, edited: Node) -> Written fails Malformed {
     }
   }
 
-  claim if @is_allowed(edited) { succeeds or fails Malformed { flaw: :too_deep, .. } }
-  claim if succeeds { @is_unedited(edited) or @is_allowed(edited) }
+  spec is_valid = @is_allowed(edited) and @has_true_origins(edited, origins)
+
+  claim if is_valid { succeeds or fails Malformed { flaw: :too_deep, .. } }
+  claim if succeeds { @is_unedited(edited) or is_valid }
   claim if succeeds { writing.reopens_as(document_in(result), edited, @known) }
 
   if tree.are_equal(edited, @view) {
@@ -93,7 +99,8 @@ pub fn Reading.write_back(self, edited: Node) -> Written fails Malformed {
   }
 
   @check_edit(edited)
-  writing.Outcome { document, dropped } = writing.merge(@original, @known, edited)
+  @check_origins(edited, origins)
+  writing.Outcome { document, dropped } = writing.merge(@original, @known, edited, origins)
   if dropped.is_empty() { :lossless(document) } else { :lossy(document, dropped) }
 }
 
@@ -112,6 +119,13 @@ pub spec fn Reading.is_allowed(self, edited: Node) -> Bool {
 pub spec fn keeps_role(node: Node, shown: Node) -> Bool {
   tree.holds(shown, node.id) and node.kind is :core | :addition(_) and every was: Node {
     if tree.is_within(was, shown) and was.id == node.id { was.role() == node.role() }
+  }
+}
+
+// Each new node that has an origin has one that the reader saw.
+pub spec fn Reading.has_true_origins(self, edited: Node, origins: Map<Text, Text>) -> Bool {
+  every id, origin in origins {
+    if tree.holds(edited, id) and not tree.holds(@original, id) { tree.holds(@view, origin) }
   }
 }
 
@@ -149,4 +163,16 @@ fn Reading.check_edit(self, edited: Node) fails Malformed {
   }
 
   view.check_known(edited, @known)
+}
+
+fn Reading.check_origins(self, edited: Node, origins: Map<Text, Text>) fails Malformed {
+  claim succeeds == @has_true_origins(edited, origins)
+
+  if origins.is_empty() { return }
+  shown = tree.index(@view)
+  for node in edited.all() {
+    if not @has_id(node.id) and origins.get(node.id) is some(origin) and not shown.has(origin) {
+      fail Malformed { id: node.id, flaw: :unknown_origin }
+    }
+  }
 }

@@ -5,7 +5,8 @@ fn placed(original: Str, edited: Str) -> Text {
   root = parse(original)
   document = parse(edited)
   hidden: Set<Text> = Set.of(["note1", "note2"])
-  marks = Marks(root, Set.of(["secret", "lang"]))
+  origins = Map<Text, Text>()
+  marks = Marks(root, Set.of(["secret", "lang"]), origins)
   spots = runs.find(document, hidden, marks)
   find(root, hidden, Set.of(["seal"]), marks, spots)
     .map(

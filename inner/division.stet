@@ -1,7 +1,7 @@
 // Puts the divisible wrappers back, once the choices and the other wrappers are.
 
 import ./anchors
-import ./marks { Marks }
+import ./marks { Marks, Origins }
 import ./parts { Part }
 import ./pieces { Pieces }
 import ./restore { Breakage, Restored }
@@ -18,9 +18,10 @@ pub fn divide(
   before: Index,
   unseen: [Part],
   known: Known,
+  origins: Origins,
 ) -> Restored fails Malformed {
   var broken = copy restored.broken
-  pieces = plan(restored, original, before, edit broken)
+  pieces = plan(restored, original, before, origins, edit broken)
   taken = names_in([original, restored.document])
   trial = pieces.build(restored.divisible, taken)
   doomed = Set.of(stale.prune(trial, original, before, unseen, known).causes.keys())
@@ -32,15 +33,16 @@ fn plan(
   restored: Restored,
   original: Node,
   before: Index,
+  origins: Origins,
   edit broken: Map<Text, Breakage>,
 ) -> Pieces fails Malformed {
-  from restored, original, before
+  from restored, original, before, origins
 
-  var marks = Marks(original, restored.divisible)
+  var marks = Marks(original, restored.divisible, origins)
   var spots = runs.find(restored.document, restored.loose, marks)
   lost = breakages(marks, spots)
   if not lost.is_empty() {
-    marks = Marks(original, restored.divisible.filter(id => not lost.has(id)))
+    marks = Marks(original, restored.divisible.filter(id => not lost.has(id)), origins)
     spots = runs.find(restored.document, restored.loose, marks)
   }
 

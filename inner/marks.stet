@@ -3,6 +3,9 @@
 import ./nesting { Nesting, outside }
 import ./tree { Node }
 
+// The node of the view that each new node was split or copied from, by their ids.
+pub type Origins = Map<Text, Text>
+
 pub type Marks {
   // By their numbers. The root stands in for `outside`.
   pub readonly wrappers: List<read Node>,
@@ -11,6 +14,7 @@ pub type Marks {
 
   // The innermost wrapper around each node of the original, which implies the others.
   innermost: Map<Str, Size>,
+  origins: read Origins,
 }
 
 type Numbering {
@@ -21,13 +25,13 @@ type Numbering {
 }
 
 // `divisible` has the ids of the wrappers that count.
-pub fn Marks.new(root: read Node, divisible: Set<Text>) -> Marks {
-  from root
+pub fn Marks.new(root: read Node, divisible: Set<Text>, origins: read Origins) -> Marks {
+  from root, origins
 
   var numbering = Numbering { wrappers: [root] }
   numbering.add(root, outside, divisible)
   Numbering { wrappers, parents, numbers, innermost } = take numbering
-  Marks { wrappers, numbers, nesting: Nesting(parents), innermost }
+  Marks { wrappers, numbers, nesting: Nesting(parents), innermost, origins }
 }
 
 fn Numbering.add(edit self, node: read Node, around: Size, divisible: Set<Text>) {
@@ -46,5 +50,7 @@ fn Numbering.add(edit self, node: read Node, around: Size, divisible: Set<Text>)
 }
 
 // Returns the innermost wrapper that marks a node, which is `outside` if all leave it unmarked. A
-// new node is neither marked nor unmarked, and has none.
-pub fn Marks.on(self, id: Str) -> Size? { @innermost.get(id) }
+// new node without an origin is neither marked nor unmarked, and has none.
+pub fn Marks.on(self, id: Str) -> Size? {
+  @innermost.get(id) else @innermost.get(try @origins.get(id))
+}

@@ -5,7 +5,8 @@ import /tests/notation { parse }
 fn found(original: Str, edited: Str) -> Text {
   root = parse(original)
   document = parse(edited)
-  marks = Marks(root, Set.of(["secret", "lang"]))
+  origins = Map<Text, Text>()
+  marks = Marks(root, Set.of(["secret", "lang"]), origins)
   find(document, Set.of(["note"]), marks)[1..]
     .map(spot => {
       var text = "{spot.node.id}@{spot.depth}", wrapper = spot.layers.inner

@@ -78,6 +78,7 @@ pub type Flaw =
   | role_changed
   | not_known
   | too_deep
+  | unknown_origin
 
 Malformed is Shown {
   fn text(self) -> Text {
@@ -90,6 +91,7 @@ Malformed is Shown {
       :role_changed => "{@id} has another role than it had, so it needs a new id"
       :not_known => "{@id} needs an extension that the reader who wrote it doesn't know"
       :too_deep => "{@id} is more than {depth_limit} levels below the root"
+      :unknown_origin => "the origin of {@id} wasn't in the view"
     }
   }
 }

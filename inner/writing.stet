@@ -2,6 +2,7 @@
 
 import ./division
 import ./lemmas
+import ./marks { Origins }
 import ./parts { Basis, Part, Source }
 import ./restore { Breakage, Restored }
 import ./stale { Pruned }
@@ -35,7 +36,8 @@ Dropped is Shown {
 
 pub data Outcome { document: Node, dropped: List<Dropped> }
 
-pub fn merge(original: Node, known: Known, edited: Node) -> Outcome fails Malformed {
+pub fn merge(original: Node, known: Known, edited: Node, origins: Origins) -> Outcome
+    fails Malformed {
   proved require tree.is_well_formed(original) and tree.is_well_formed(edited)
   proved require view.has_no_hidden_id(edited, original, known)
 
@@ -62,7 +64,7 @@ pub fn merge(original: Node, known: Known, edited: Node) -> Outcome fails Malfor
   // The parts that were put back can make it far deeper than either the original or the edit.
   tree.check_depth(restored.document)
   if not restored.divisible.is_empty() {
-    restored = division.divide(restored, original, before, unseen, known)
+    restored = division.divide(restored, original, before, unseen, known, origins)
   }
 
   Restored { document: whole, broken, .. } = take restored

@@ -1,7 +1,7 @@
 // What becomes of divisible wrappers. Here those are "secret" and "lang", and "seal" is an ordinary
 // one.
 
-import extensible { Addition, Dependency, Node }
+import extensible { Addition, Dependency, Malformed, Node }
 import ./notation { summary }
 
 fn parse(text: Str) -> Node { notation.parse(text, divisible: ["secret", "lang"]) }
@@ -15,11 +15,19 @@ fn depending(take root: Node, id: Str, take on: Dependency) -> Node {
   root
 }
 
-fn written(original: Node, edited: Node) -> List<Text> {
-  summary(extensible.open(original, notation.known).write_back(edited))
+// The origins are written as in "b:a c:a", which says that b and c came from a.
+fn written(original: Node, edited: Node, origins: Str = "") -> List<Text> {
+  by_id = Map.of(origins.words().list(), word => {
+    (id, origin) = word.cut(':')
+    (Text(id), Text(origin else panic("an id comes with its origin")))
+  })
+
+  summary(extensible.open(original, notation.known).write_back(edited, by_id))
 }
 
-fn saved(original: Str, edited: Str) -> List<Text> { written(parse(original), parse(edited)) }
+fn saved(original: Str, edited: Str, origins: Str = "") -> List<Text> {
+  written(parse(original), parse(edited), origins)
+}
 
 fn with_new_t(edited: Str) -> Node {
   var root = parse(edited)
@@ -134,4 +142,53 @@ test "being divisible doesn't matter if it's known, or gave the view nothing" {
   reading = extensible.open(parse("doc(secret(a b))"), ["secret"])
   expect summary(reading.write_back(parse("doc(secret(a) b)"))) == ["doc(secret(a) b)"]
   expect saved("doc(a secret(note) b)", "doc(b a)") == ["doc(b a secret(note))"]
+}
+
+test "a new node is marked if its origin is, even one that was removed" {
+  expect saved("doc(secret(a))", "doc(a bold(b) c)", "b:a c:a") == ["doc(secret(a bold(b) c))"]
+  expect saved("doc(secret(p(a b)))", "doc(p(a) q(b))", "q:p") == ["doc(secret(p(a) q(b)))"]
+  expect saved("doc(secret(lang(a) note) x)", "doc(x b)", "b:a") == ["doc(x secret(lang(b) note))"]
+}
+
+test "a new node is unmarked if its origin is" {
+  original = "doc(secret(a b) x)"
+  origins = each("y:x", "y:doc")
+  expect saved(original, "doc(a y b x)", origins) == ["doc(secret(a) y secret-2(b) x)"]
+  expect saved(original, "doc(a bold(y) b)", origins) == ["doc(secret(a) bold(y) secret-2(b))"]
+}
+
+test "a new node's children need origins of their own" {
+  expect saved("doc(secret(a) x)", "doc(a y(b) x)", "y:x b:a")
+    == ["doc(secret(a) y(secret-2(b)) x)"]
+  expect saved("doc(secret(a b) x)", "doc(y(a c b))", "y:x") == ["doc(y(secret(a c b)))"]
+}
+
+test "a marked new node can't be the root, or an option that's outside every piece" {
+  (edited, origins) = each(("root(a)", "root:a"), ("doc(choice(plain(a)))", "plain:a"))
+  expect saved("doc(secret(a))", edited, origins)
+    == [edited, "secret was dropped, because its content was split up"]
+  expect saved("doc(secret(a))", "doc(choice(plain(a)))", "choice:a plain:a")
+    == ["doc(secret(choice(plain(a))))"]
+}
+
+test "an origin doesn't matter to an ordinary wrapper" {
+  expect saved("doc(seal(a))", "doc(a b)", "b:a") == ["doc(seal(a) b)"]
+  expect saved("doc(seal(a b) x)", "doc(a y b)", "y:x") == ["doc(seal(a y b))"]
+}
+
+test "an origin has to have been in the view" {
+  origin = each("secret", "note", "c", "b", "missing")
+  original = each("doc(secret(a note))", "doc(a)")
+  expect saved(original, "doc(a bold(b) c)", "c:{origin} b:{origin}") fails Malformed {
+    id: "b",
+    flaw: :unknown_origin,
+  }
+
+  expect "{Malformed { id: "b", flaw: :unknown_origin }}" == "the origin of b wasn't in the view"
+}
+
+test "an entry that isn't for a new node is ignored" {
+  origins = each("x:a", "a:x", "a:missing", "missing:secret", "secret:x", "note:missing")
+  expect saved("doc(secret(a note) x)", "doc(a x)", origins) == ["doc(secret(a note) x)"]
+  expect saved("doc(secret(a note) x)", "doc(x a)", origins) == ["doc(x secret(a note))"]
 }

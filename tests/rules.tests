@@ -24,7 +24,7 @@ test "merging an unedited view gives the original" (seed: u64) {
   document = maker.document()
   known = maker.known()
   some([view]) = model.seen(document, known) else return
-  outcome = writing.merge(document, Set.of(known), view)
+  outcome = writing.merge(document, Set.of(known), view, Map())
   expect outcome.document == document and outcome.dropped.is_empty()
 }
 
