@@ -185,6 +185,56 @@ fn Maker.wrapped_node(edit self, depth: Int) -> Node {
   }
 }
 
+// Makes most of a document's wrappers divisible.
+pub fn Maker.make_divisible(edit self, edit node: Node) {
+  if node.kind is :addition(addition) and @below(3) > 0 {
+    node.kind = :addition(Addition { ..addition, divisible: true })
+  }
+
+  for edit child in node.children { @make_divisible(edit child) }
+}
+
+// These are mostly unknown wrappers, with core nodes and notes in and around each. They're for a
+// reader that knows only "a".
+pub fn Maker.marked_document(edit self) -> Node { @holding(@marked_nodes(3) + [@holding([])]) }
+
+fn Maker.marked_nodes(edit self, depth: Int) -> List<Node> {
+  List.filled_by(1 + @below(3), _ => match @below(if depth > 0 { 12 } else { 4 }) {
+    0 => @holding([], @light_addition(:ignorable, "b"))
+    1..=3 => @holding([])
+    4 => @holding(@marked_nodes(depth - 1))
+    5 => @wrapped_node(0)
+    else => {
+      children = @marked_nodes(depth - 1)
+      @holding(children, if @below(3) == 0 { @addition(:wrapper, ["b"]) } else { @light_addition(:wrapper, "b") })
+    }
+  })
+}
+
+// Makes one edit, which usually moves a node, or puts a new one among the others.
+pub fn Maker.shuffle(edit self, edit view: Node) {
+  match @below(8) {
+    0 => @change(edit view, ["a"])
+    1 => @insert(edit view, Node { id: "{@any_id()}-{2 + @below(2)}" })
+    2 | 3 => @insert(edit view, @holding([]))
+    4 => if @remove(edit view) is some(node) {
+      @insert(edit view, @holding([node], @light_addition(:wrapper, "a")))
+    }
+    5 => @surround(edit view, ["a"])
+    else => if @remove(edit view) is some(node) { @insert(edit view, node) }
+  }
+}
+
+// Gives some nodes an origin in the view, whether or not they're new.
+pub fn Maker.origins(edit self, view: Node, edited: Node) -> Map<Text, Text> {
+  var origins = Map<Text, Text>()
+  for id in model.ids(edited) {
+    if @below(3) == 0 { origins[id] = @one_of(model.ids(view)) }
+  }
+
+  origins
+}
+
 // Few of these declare anything, so that they're seldom stale for that reason.
 fn Maker.light_addition(edit self, role: Role, extension: Str) -> Kind {
   :addition(Addition {

@@ -118,7 +118,7 @@ pub fn datum(root: Node, dependency: Dependency) -> Node? {
   }
 }
 
-fn declared(node: Node) -> List<Dependency> {
+pub fn declared(node: Node) -> List<Dependency> {
   if node.kind is :addition(addition) { addition.depends_on } else { [] }
 }
 

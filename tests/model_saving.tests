@@ -3,22 +3,29 @@
 
 import extensible { Node }
 import ./model { datum, find, ids, nodes }
+import ./model_pieces { Marking, is_divided }
 
 // `why` is the name of its Reason's case, or "changed" for either kind of stale part.
 pub data Loss { part: Node, why: Text }
 
-pub data Saving { original: Node, known: List<Text>, edited: Node }
+pub data Saving { original: Node, known: List<Text>, edited: Node, marking: Marking }
 
 // A frame comes without its children. `content` has the ids of the nodes that it was around.
-data Part { node: Node, content: List<Text> = [] }
+data Part { node: Node, content: List<Text> = [], is_divided: Bool = false }
 
 // Returns the saved document, and what was dropped from it.
 pub fn Saving.result(self) -> (Node, List<Loss>) {
   parts = @parts(@original)
   var saved = copy @edited, broken = Map<Text, Text>()
   for part in reverse parts {
-    if part.content.is_empty() { continue }
+    if part.content.is_empty() or part.is_divided { continue }
     if @breakage(part) is some(why) { broken[part.node.id] = why } else { @wrap(edit saved, part) }
+  }
+
+  for part in parts {
+    if part.is_divided and @marking.divide(edit saved, part.node) is some(why) {
+      broken[part.node.id] = why
+    }
   }
 
   for part in parts {
@@ -26,7 +33,7 @@ pub fn Saving.result(self) -> (Node, List<Loss>) {
   }
 
   restored = ids(saved)
-  while parts.first_where(part => @is_stale(part, saved)) is some(part) { drop(edit saved, part) }
+  while parts.first_where(part => @is_stale(part, saved)) is some(part) { @drop(edit saved, part) }
 
   kept = ids(saved)
   losses = parts.filter(part => not kept.has(part.node.id)).map(part => {
@@ -43,7 +50,8 @@ fn Saving.parts(self, node: Node) -> List<Part> {
   if content.has(node.id) { return node.children.flat_map(child => @parts(child)) }
   if node.role() == :ignorable { return [Part { node }] }
 
-  [Part { node: Node { ..node, children: [] }, content }] + node.children.flat_map(child => {
+  frame = Part { node: Node { ..node, children: [] }, content, is_divided: is_divided(node, @known) }
+  [frame] + node.children.flat_map(child => {
     is_passed_over = node.kind is :choice and model.chosen(node, @known) != some(child)
     if is_passed_over { [Part { node: child }] } else { @parts(child) }
   })
@@ -89,10 +97,16 @@ fn Saving.place(self, edit saved: Node, part: Node, broken: [Text]) {
   holder = model.parent(outline, part.id) else panic("the root isn't a part")
   siblings = holder.children.map(child => child.id)
   earlier = siblings[..siblings.find(part.id) else panic("that's its parent")]
-  _ = saved.change(holder.id, (edit node) => {
-    positions = earlier.filter_map(id => node.children.find_where(child => child.id == id))
-    node.children.insert((positions.last() else -1) + 1, part)
-  })
+
+  // A divisible wrapper may have several pieces, and any other node is its own only one.
+  holders = nodes(saved).filter(node => @marking.owner(node.id) == holder.id)
+  first = holders.first() else return
+  places = earlier.flat_map(id => holders.filter_map(node => {
+    (node.id, 1 + (try node.children.find_last_where(child => @marking.owner(child.id) == id)))
+  }))
+
+  (id, at) = places.last() else (first.id, 0)
+  _ = saved.change(id, (edit node) => node.children.insert(at, part))
 }
 
 fn Saving.is_stale(self, part: Part, saved: Node) -> Bool {
@@ -107,8 +121,8 @@ fn Saving.is_stale(self, part: Part, saved: Node) -> Bool {
   })
 }
 
-fn drop(edit saved: Node, part: Part) {
-  gone = ids(part.node)
+fn Saving.drop(self, edit saved: Node, part: Part) {
+  gone = ids(saved).filter(id => ids(part.node).has(@marking.owner(id)))
   [rest] =
     model.only(saved, ids(saved).filter(id => not gone.has(id))) else panic("the root isn't a part")
   saved = rest

@@ -3,6 +3,7 @@
 import extensible { Dropped, Malformed, Node, Reason, Unsupported }
 import ./generated { Maker }
 import ./model { datum, find, ids, nodes }
+import ./model_pieces { Marking, is_divided }
 import ./model_saving { Loss, Saving }
 import /inner/tree
 import /inner/writing
@@ -20,9 +21,9 @@ test "the view is the model's, and the read stops just when the model's does" (s
 
 // write_back doesn't merge an unedited view, so this calls the merge itself.
 test "merging an unedited view gives the original" (seed: u64) {
-  var maker = Maker.new(seed)
-  document = maker.document()
+  var maker = Maker.new(seed), document = maker.document()
   known = maker.known()
+  if each(false, true) { maker.make_divisible(edit document) }
   some([view]) = model.seen(document, known) else return
   outcome = writing.merge(document, Set.of(known), view, Map())
   expect outcome.document == document and outcome.dropped.is_empty()
@@ -35,38 +36,61 @@ data Session {
   edited: Node,
   saved: Node,
   dropped: List<Dropped>,
+  marking: Marking,
+
+  // The divisible wrappers that the reader looked through.
+  divided: List<Node>,
 }
 
 // What a session's document and edits are mostly about.
-type Theme = anything | wrappers
+type Theme = anything | wrappers | markings
 
-fn session(seed: u64, theme: Theme = :anything) -> Session? {
+// With `divides`, most wrappers are divisible, and some new nodes have origins.
+fn session(seed: u64, theme: Theme = :anything, divides: Bool = false) -> Session? {
   var maker = Maker.new(seed)
-  (original, known): (Node, List<Text>) = match theme {
+  (drawn, known): (Node, List<Text>) = match theme {
     :anything => (maker.document(), maker.known())
     :wrappers => (maker.wrapped_document(), ["a"])
+    :markings => (maker.marked_document(), ["a"])
   }
 
+  var original = drawn
+  if divides { maker.make_divisible(edit original) }
   reading = extensible.open(original, known) catch Unsupported(_) { return none }
   var edited = copy reading.view
   for _ in 0..=maker.below(4) {
     match theme {
       :anything => maker.change(edit edited, known)
       :wrappers => maker.rewrap(edit edited)
+      :markings => maker.shuffle(edit edited)
     }
   }
 
+  origins = if divides { maker.origins(reading.view, edited) } else { Map<Text, Text>() }
   if not model.is_allowed(edited, original, reading.view, known) {
-    expect reading.write_back(edited) fails Malformed { .. }
+    expect reading.write_back(edited, origins) fails Malformed { .. }
     return none
   }
 
-  (saved, dropped) = match reading.write_back(edited) {
+  (saved, dropped) = match reading.write_back(edited, origins) {
     :lossless(saved) => (saved, List<Dropped>())
     :lossy(saved, dropped) => (saved, dropped)
   }
 
-  Session { original, known, view: reading.view, edited, saved, dropped }
+  shown = ids(reading.view)
+  divided = nodes(original).filter(node => {
+    is_divided(node, known) and shown.has(model.content(node, known)[0])
+  })
+
+  marking = Marking(original, edited, origins)
+  Session { original, known, view: reading.view, edited, saved, dropped, marking, divided }
+}
+
+fn Session.is_divided(self, id: Str) -> Bool { @divided.any(wrapper => wrapper.id == id) }
+
+// What was saved of a part, which is one node unless it was divided.
+fn Session.pieces(self, id: Str) -> List<Node> {
+  nodes(@saved).filter(node => @marking.owner(node.id) == id)
 }
 
 fn Session.unseen(self) -> List<Node> {
@@ -93,7 +117,7 @@ fn Session.marked_by(self, part: Node) -> List<Text> {
 
 fn Session.expect_no_marking_lost(self) {
   for part in @unseen() {
-    if find(@saved, part.id) is some(now) {
+    if not @is_divided(part.id) and find(@saved, part.id) is some(now) {
       expect Set.of(ids(now)).has_all(Set.of(@marked_by(part)))
     }
   }
@@ -101,6 +125,20 @@ fn Session.expect_no_marking_lost(self) {
   for Dropped { part, reason } in @dropped {
     was = find(@original, part.id) else panic("a part comes from the original")
     if reason is :content_removed { expect @marked_by(was).is_empty() }
+  }
+}
+
+fn Session.expect_all_marked_in_pieces(self) {
+  for wrapper in @divided {
+    pieces = @pieces(wrapper.id)
+    expect pieces.is_empty() == @dropped.any(each => each.part.id == wrapper.id)
+    if pieces.is_empty() { continue }
+    inside = pieces.flat_map(ids)
+    expect ids(@saved).all(id => inside.has(id) or @marking.marks(wrapper.id, id) != true)
+    expect pieces[0].id == wrapper.id
+    expect pieces.all(
+      piece => Node { ..piece, id: wrapper.id, children: wrapper.children } == wrapper
+    )
   }
 }
 
@@ -136,13 +174,16 @@ fn Session.expect_no_old_version_kept(self) {
 fn Session.expect_all_accounted_for(self) {
   reported = @dropped.flat_map(each => ids(each.part))
   expected = ids(@edited) + @unseen().map(node => node.id)
-  expect (ids(@saved) + reported).sorted() == expected.sorted()
+  kept = ids(@saved).filter(id => @marking.owner(id) == id or not @is_divided(@marking.owner(id)))
+  expect (kept + reported).sorted() == expected.sorted()
 }
 
 fn Session.expect_kept_parts_intact(self) {
   for node in @unseen() {
     now = find(@saved, node.id) else continue
     expect Node { ..now, children: [] } == Node { ..node, children: [] }
+
+    if @is_divided(node.id) { continue }
 
     // What was around some content is still around all that's left of it, and no other old content.
     held = model.only(now, ids(@edited)).map(each => each.id).filter(id => ids(@view).has(id))
@@ -165,9 +206,15 @@ fn Session.expect_true_reasons(self) {
       }
       :parent_removed => expect @has_lost_holder(part.id)
       :content_removed => expect left.is_empty()
+      :content_split if @is_divided(part.id) => expect @marks_root_or_option(part.id)
       :content_split => expect not left.is_empty() and not @are_side_by_side(left)
     }
   }
+}
+
+fn Session.marks_root_or_option(self, wrapper: Str) -> Bool {
+  options = nodes(@edited).filter(node => node.kind is :choice).flat_map(choice => choice.children)
+  ([@edited] + options).any(node => @marking.marks(wrapper, node.id) == true)
 }
 
 // Whether a part's choice is gone, or else the nearest node around it that the reader saw.
@@ -187,7 +234,8 @@ fn Session.are_side_by_side(self, content: [Text]) -> Bool {
 }
 
 fn Session.expect_as_modeled(self) {
-  (saved, losses) = Saving { original: @original, known: @known, edited: @edited }.result()
+  (saved, losses) =
+    Saving { original: @original, known: @known, edited: @edited, marking: @marking }.result()
   expect @saved == saved
   expect @dropped.map(each => Loss { part: each.part, why: case_of(each.reason) }) == losses
 }
@@ -200,6 +248,7 @@ fn case_of(reason: Reason) -> Text {
 fn Session.expect_rules(self) {
   @expect_edits_kept()
   @expect_no_marking_lost()
+  @expect_all_marked_in_pieces()
   @expect_nothing_stale()
   @expect_no_old_version_kept()
   @expect_all_accounted_for()
@@ -258,6 +307,17 @@ test "a write after edits to wrappers keeps every rule, and gives the model's re
   batch = each(0..4)
   for seed in batch * 250..(batch + 1) * 250 {
     written = session(u64(seed), :wrappers) else continue
+    written.expect_rules()
+    written.expect_as_modeled()
+  }
+}
+
+test "a write with divisible wrappers keeps every rule, and gives the model's result" {
+  set_time_limit(120s)
+  theme = each(Theme.all)
+  batch = each(0..4)
+  for seed in batch * 60..(batch + 1) * 60 {
+    written = session(u64(seed), theme, divides: true) else continue
     written.expect_rules()
     written.expect_as_modeled()
   }
