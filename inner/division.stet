@@ -2,6 +2,7 @@
 
 import ./anchors
 import ./marks { Marks, Origins }
+import ./nesting { outside }
 import ./parts { Part }
 import ./pieces { Pieces }
 import ./restore { Breakage, Restored }
@@ -13,36 +14,96 @@ import ./view { Known }
 // A wrapper that's stale gets only its first piece, which is all that a dependency can name. So
 // pruning the result drops the whole of it, and no time goes into pieces that won't be saved.
 pub fn divide(
-  restored: Restored,
+  take restored: Restored,
   original: Node,
   before: Index,
   unseen: [Part],
   known: Known,
+  edited: Node,
   origins: Origins,
 ) -> Restored fails Malformed {
-  var broken = copy restored.broken
-  pieces = plan(restored, original, before, origins, edit broken)
-  taken = names_in([original, restored.document])
-  trial = pieces.build(restored.divisible, taken)
-  doomed = Set.of(stale.prune(trial, original, before, unseen, known).causes.keys())
-  Restored { document: pieces.build(doomed, taken), broken }
+  taken = names_in([original, edited])
+  frames = Set.of(unseen.filter(part => part.is_frame).map(part => part.id))
+  loop {
+    marks = Marks(original, restored.divisible, origins)
+    spots = runs.find(restored.document, restored.loose, marks)
+    shelters = find_shelters(spots, frames)
+
+    var broken = copy restored.broken
+    pieces = plan(restored, marks, spots, before, edit broken)
+    trial = pieces.build(restored.divisible, taken)
+    doomed = Set.of(stale.prune(trial, original, before, unseen, known).causes.keys())
+    if not shelters.has_any(doomed) {
+      return Restored {
+        document: pieces.build(doomed, taken),
+        broken,
+        withdrawn: restored.withdrawn,
+      }
+    }
+
+    // Taking one out divides a piece, which may make another stale, and so on. Following that one
+    // at a time would take quadratic time, so there are three passes at most.
+    is_first_pass = restored.withdrawn.is_empty()
+    withdraw(edit restored, if is_first_pass { shelters.intersection(doomed) } else { shelters })
+  }
+}
+
+// Returns the ordinary wrappers that might be stale, and that keep an unmarked node from ending a
+// run. Pruning one would leave that node in a piece, with nothing marked around it.
+fn find_shelters(spots: [Spot], frames: Set<Text>) -> Set<Text> {
+  // The innermost wrapper whose run would go on right through each spot, if it were pruned.
+  var unbroken = spots.map(spot => spot.layers.inner), found = Set<Text>()
+  for at, spot in reverse spots {
+    if spot.node.role() != :wrapper or not frames.has(spot.node.id) { continue }
+    for rank, child in spot.children {
+      unbroken[at] = min(unbroken[at], unbroken[child])
+      if rank > 0 { unbroken[at] = min(unbroken[at], spots[child].joined) }
+    }
+
+    if unbroken[at] < spot.layers.inner and not parts.declared(spot.node).is_empty() {
+      found.add(spot.node.id)
+    }
+  }
+
+  found
+}
+
+// Takes ordinary wrappers out again, as if they had been split.
+fn withdraw(edit restored: Restored, wrappers: Set<Text>) {
+  for id in wrappers { restored.broken[id] = :content_split }
+  restored.withdrawn.add_all(wrappers)
+
+  var children = List<Node>()
+  add_children(restored.document, wrappers, edit children)
+  restored.document.children = children
+}
+
+fn add_children(parent: Node, left_out: Set<Text>, edit row: List<Node>) {
+  for child in parent.children {
+    if left_out.has(child.id) {
+      add_children(child, left_out, edit row)
+    } else {
+      var children = List<Node>()
+      add_children(child, left_out, edit children)
+      row.push(child.with_children(children))
+    }
+  }
 }
 
 // Adds the wrappers that can't be put back to `broken`, and plans the pieces of the rest.
 fn plan(
   restored: Restored,
-  original: Node,
+  take marks: Marks,
+  take spots: List<Spot>,
   before: Index,
-  origins: Origins,
   edit broken: Map<Text, Breakage>,
 ) -> Pieces fails Malformed {
-  from restored, original, before, origins
+  from restored, marks, spots, before
 
-  var marks = Marks(original, restored.divisible, origins)
-  var spots = runs.find(restored.document, restored.loose, marks)
+  original = marks.wrappers[outside]
   lost = breakages(marks, spots)
   if not lost.is_empty() {
-    marks = Marks(original, restored.divisible.filter(id => not lost.has(id)), origins)
+    marks = Marks(original, restored.divisible.filter(id => not lost.has(id)), marks.origins)
     spots = runs.find(restored.document, restored.loose, marks)
   }
 

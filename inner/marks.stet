@@ -14,7 +14,7 @@ pub type Marks {
 
   // The innermost wrapper around each node of the original, which implies the others.
   innermost: Map<Str, Size>,
-  origins: read Origins,
+  pub readonly origins: read Origins,
 }
 
 type Numbering {

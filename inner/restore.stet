@@ -25,6 +25,9 @@ pub data Restored {
   // move.
   divisible: Set<Text> = Set(),
   loose: Set<Text> = Set(),
+
+  // The broken wrappers that division.stet took out again, which are usually stale as well.
+  withdrawn: Set<Text> = Set(),
 }
 
 pub type Breakage = content_removed | content_split

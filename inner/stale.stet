@@ -19,12 +19,16 @@ pub data Pruned {
 // Dropping one part can change the data of another, so this repeats until none is stale. The
 // cascade foresees those changes, and the second pass should find nothing, but safety doesn't rest
 // on that. The last pass also checks that each change that was foreseen has happened.
+//
+// The parts in `withdrawn` are gone already, and get a cause if one of their dependencies has
+// changed.
 pub fn prune(
   take document: Node,
   original: Node,
   before: Index,
   unseen: [Part],
   known: Known,
+  withdrawn: Set<Text> = Set(),
 ) -> Pruned {
   proved require tree.has_unique_ids(original)
     and is_intact(document, Source { root: original, known })
@@ -73,6 +77,7 @@ pub fn prune(
     edits = appearance.compare(original, document, known)
     found = find_stale(unseen, edit comparison, edits)
     if found.is_empty() {
+      add_causes(withdrawn, unseen, edit comparison, edit causes)
       check_causes(causes, edit comparison, edits)
       proof lemmas.indexes_agree(original, before, document, after)
       return Pruned { document, causes }
@@ -81,6 +86,25 @@ pub fn prune(
     stale = cascade.extended(found, unseen, Scopes(original, before), after)
     remove_below(edit document, stale, frames, proof_only(source))
     for id, cause in stale { causes[id] = cause }
+  }
+}
+
+fn add_causes(
+  ids: Set<Text>,
+  unseen: [Part],
+  edit comparison: Comparison,
+  edit causes: Map<Text, Basis>,
+) {
+  proved require every id, cause in causes { parts.lists_reliance(unseen, id, cause) }
+
+  claim comparison.is_like(old comparison)
+  claim every id, cause in causes { parts.lists_reliance(unseen, id, cause) }
+  claim every id, _ in old causes { causes.has(id) }
+
+  for part in unseen {
+    if ids.has(part.id) and first_changed(part.depends_on, edit comparison) is some(cause) {
+      causes[part.id] = :dependency(cause)
+    }
   }
 }
 

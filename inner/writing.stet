@@ -64,11 +64,11 @@ pub fn merge(original: Node, known: Known, edited: Node, origins: Origins) -> Ou
   // The parts that were put back can make it far deeper than either the original or the edit.
   tree.check_depth(restored.document)
   if not restored.divisible.is_empty() {
-    restored = division.divide(restored, original, before, unseen, known, origins)
+    restored = division.divide(restored, original, before, unseen, known, edited, origins)
   }
 
-  Restored { document: whole, broken, .. } = take restored
-  Pruned { document, causes } = stale.prune(whole, original, before, unseen, known)
+  Restored { document: whole, broken, withdrawn, .. } = take restored
+  Pruned { document, causes } = stale.prune(whole, original, before, unseen, known, withdrawn)
   check_reopens(document, edited, known)
 
   after = tree.index(document)

@@ -192,3 +192,46 @@ test "an entry that isn't for a new node is ignored" {
   expect saved("doc(secret(a note) x)", "doc(a x)", origins) == ["doc(secret(a note) x)"]
   expect saved("doc(secret(a note) x)", "doc(x a)", origins) == ["doc(x secret(a note))"]
 }
+
+test "an ordinary wrapper in a piece can take in an unmarked node, as long as it's kept" {
+  original = depending(parse("doc(secret(c seal(a note b)) t)"), "seal", :field("t", "text"))
+  expect written(original, parse("doc(c a bold(t) b)")) == ["doc(secret(c seal(a note bold(t) b)))"]
+  expect written(original, with_new_t("doc(c a bold(t) b)")) == [
+    "doc(secret(c a note) bold(t) secret-2(b))",
+    "seal was dropped, because the field text of t has changed",
+  ]
+}
+
+test "only the stale ones of those are dropped, however they're nested" {
+  var original = parse("doc(secret(seal1(seal2(a b)) seal3(c d)) x)")
+  original = depending(original, "seal1", :content("seal1"))
+  original = depending(original, "seal2", :content("seal2"))
+  original = depending(original, "seal3", :node("x"))
+  expect written(original, parse("doc(a y b c z d x)"), "y:x z:x") == [
+    "doc(secret(a) y secret-2(b seal3(c z d)) x)",
+    "seal1 was dropped, because the content of seal1 has changed",
+    "seal2 was dropped, because the content of seal2 has changed",
+  ]
+}
+
+test "one that's stale only while it's there is dropped as split" {
+  original = depending(parse("doc(secret(seal(a comment)) x)"), "seal", :content("secret"))
+  expect written(original, parse("doc(a bold(x) comment)")) == [
+    "doc(secret(a) bold(x) secret-2(comment))",
+    "seal was dropped, because its content was split up",
+  ]
+}
+
+test "if dividing a piece makes another of those stale, all that could follow go at once" {
+  var original = parse("doc(secret(seal1(a b)) lang(seal2(c d) seal3(e f) seal4(g h)) t)")
+  original = depending(original, "seal1", :field("t", "text"))
+  original = depending(original, "seal2", :content("secret"))
+  original = depending(original, "seal3", :node("t"))
+  edited = with_new_t("doc(a comment b c x d e y f g z h t)")
+  expect written(original, edited, "comment:t x:t y:t z:t") == [
+    "doc(secret(a) comment secret-2(b) lang(c) x lang-2(d e) y lang-3(f seal4(g z h)) t)",
+    "seal1 was dropped, because the field text of t has changed",
+    "seal2 was dropped, because the content of secret has changed",
+    "seal3 was dropped, because its content was split up",
+  ]
+}

@@ -206,7 +206,10 @@ fn Maker.marked_nodes(edit self, depth: Int) -> List<Node> {
     5 => @wrapped_node(0)
     else => {
       children = @marked_nodes(depth - 1)
-      @holding(children, if @below(3) == 0 { @addition(:wrapper, ["b"]) } else { @light_addition(:wrapper, "b") })
+      @holding(
+        children,
+        if @below(3) == 0 { @addition(:wrapper, ["b"]) } else { @light_addition(:wrapper, "b") },
+      )
     }
   })
 }

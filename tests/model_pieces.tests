@@ -95,6 +95,16 @@ fn Marking.longest_run(self, row: [Node], wrapper: Str) -> List<Node> {
   run
 }
 
+// Whether an ordinary wrapper has a node that this divisible one would keep out, if it weren't
+// there.
+pub fn Marking.shelters(self, node: Node, wrapper: Str) -> Bool {
+  is_ordinary = node.role() == :wrapper and not @written.has(node.id)
+  is_ordinary and @marks(wrapper, node.id) == true and node.children.any(child => {
+    @shelters(child, wrapper)
+      or (@marks(wrapper, child.id) != true and @has_unmarked(child, wrapper))
+  })
+}
+
 fn Marking.has_unmarked(self, node: Node, wrapper: Str) -> Bool {
   ids(node).any(id => @marks(wrapper, id) == false)
 }

@@ -13,14 +13,21 @@ pub data Saving { original: Node, known: List<Text>, edited: Node, marking: Mark
 // A frame comes without its children. `content` has the ids of the nodes that it was around.
 data Part { node: Node, content: List<Text> = [], is_divided: Bool = false }
 
-// Returns the saved document, and what was dropped from it.
-pub fn Saving.result(self) -> (Node, List<Loss>) {
+// Returns the saved document, and what was dropped from it. The wrappers in `withdrawn` sheltered
+// an unmarked node in an earlier try.
+pub fn Saving.result(self, withdrawn: [Text] = []) -> (Node, List<Loss>) {
   parts = @parts(@original)
   var saved = copy @edited, broken = Map<Text, Text>()
   for part in reverse parts {
     if part.content.is_empty() or part.is_divided { continue }
-    if @breakage(part) is some(why) { broken[part.node.id] = why } else { @wrap(edit saved, part) }
+    breakage: Text? = if withdrawn.has(part.node.id) { "content_split" } else { @breakage(part) }
+    if breakage is some(why) { broken[part.node.id] = why } else { @wrap(edit saved, part) }
   }
+
+  shelters = nodes(saved)
+    .filter(node => parts.any(part => part.is_divided and @marking.shelters(node, part.node.id)))
+    .filter(node => not model.declared(node).is_empty())
+    .map(node => node.id)
 
   for part in parts {
     if part.is_divided and @marking.divide(edit saved, part.node) is some(why) {
@@ -36,9 +43,20 @@ pub fn Saving.result(self) -> (Node, List<Loss>) {
   while parts.first_where(part => @is_stale(part, saved)) is some(part) { @drop(edit saved, part) }
 
   kept = ids(saved)
+  stale = shelters.filter(id => not kept.has(id))
+  if not stale.is_empty() {
+    return @result(if withdrawn.is_empty() { stale } else { withdrawn + shelters })
+  }
+
   losses = parts.filter(part => not kept.has(part.node.id)).map(part => {
     id = part.node.id
-    why: Text = if restored.has(id) { "changed" } else { broken.get(id) else "parent_removed" }
+    has_changed = withdrawn.has(id) and @has_changed(part, saved)
+    why: Text = if restored.has(id) or has_changed {
+      "changed"
+    } else {
+      broken.get(id) else "parent_removed"
+    }
+
     Loss { part: part.node, why }
   })
 
@@ -50,7 +68,12 @@ fn Saving.parts(self, node: Node) -> List<Part> {
   if content.has(node.id) { return node.children.flat_map(child => @parts(child)) }
   if node.role() == :ignorable { return [Part { node }] }
 
-  frame = Part { node: Node { ..node, children: [] }, content, is_divided: is_divided(node, @known) }
+  frame = Part {
+    node: Node { ..node, children: [] },
+    content,
+    is_divided: is_divided(node, @known),
+  }
+
   [frame] + node.children.flat_map(child => {
     is_passed_over = node.kind is :choice and model.chosen(node, @known) != some(child)
     if is_passed_over { [Part { node: child }] } else { @parts(child) }
@@ -116,6 +139,10 @@ fn Saving.is_stale(self, part: Part, saved: Node) -> Bool {
     return true
   }
 
+  @has_changed(part, saved)
+}
+
+fn Saving.has_changed(self, part: Part, saved: Node) -> Bool {
   nodes(part.node).any(node => {
     model.dependencies(@original, node, @known).any(on => datum(saved, on) != datum(@original, on))
   })

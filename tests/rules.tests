@@ -142,6 +142,20 @@ fn Session.expect_all_marked_in_pieces(self) {
   }
 }
 
+fn Session.expect_no_unmarked_in_pieces(self) {
+  for wrapper in @divided {
+    expect not @pieces(wrapper.id)
+      .flat_map(piece => piece.children)
+      .any(child => @exposes(child, wrapper.id))
+  }
+}
+
+// Whether this is or holds an unmarked node that isn't inside a marked one.
+fn Session.exposes(self, node: Node, wrapper: Str) -> Bool {
+  if @marking.marks(wrapper, node.id) is some(is_marked) { return not is_marked }
+  node.children.any(child => @exposes(child, wrapper))
+}
+
 fn Session.expect_edits_kept(self) {
   expect model.only(@saved, ids(@edited)) == [@edited]
   expect model.seen(@saved, @known) == model.seen(@edited, @known)
@@ -249,6 +263,7 @@ fn Session.expect_rules(self) {
   @expect_edits_kept()
   @expect_no_marking_lost()
   @expect_all_marked_in_pieces()
+  @expect_no_unmarked_in_pieces()
   @expect_nothing_stale()
   @expect_no_old_version_kept()
   @expect_all_accounted_for()
