@@ -7,23 +7,24 @@ import ./parts { Part }
 import ./pieces { Pieces }
 import ./restore { Breakage, Restored }
 import ./runs { Spot }
-import ./stale
+import ./stale { Forecast }
 import ./tree { Index, Malformed, Node }
 import ./view { Known }
 
 // A wrapper that's stale gets only its first piece, which is all that a dependency can name. So
 // pruning the result drops the whole of it, and no time goes into pieces that won't be saved.
 pub fn divide(
-  take restored: Restored,
+  edit restored: Restored,
   original: Node,
   before: Index,
   unseen: [Part],
   known: Known,
   edited: Node,
   origins: Origins,
-) -> Restored fails Malformed {
+) -> Forecast fails Malformed {
   taken = names_in([original, edited])
   frames = Set.of(unseen.filter(part => part.is_frame).map(part => part.id))
+  var withdrawn = Set<Text>()
   loop {
     marks = Marks(original, restored.divisible, origins)
     spots = runs.find(restored.document, restored.loose, marks)
@@ -31,22 +32,28 @@ pub fn divide(
 
     var broken = copy restored.broken
     pieces = plan(restored, marks, spots, before, edit broken)
-    trial = pieces.build(restored.divisible, taken)
-    doomed = Set.of(stale.prune(trial, original, before, unseen, known).causes.keys())
+    at_risk = shelters.union(pieces.divided().filter(id => can_be_stale(before[id])))
+    var doomed = Set<Text>()
+    if not at_risk.is_empty() {
+      trial = pieces.build(restored.divisible, taken)
+      doomed = Set.of(stale.foresee(trial, original, before, unseen, known).keys())
+    }
+
     if not shelters.has_any(doomed) {
-      return Restored {
-        document: pieces.build(doomed, taken),
-        broken,
-        withdrawn: restored.withdrawn,
-      }
+      document = pieces.build(doomed, taken)
+      restored = Restored { document, broken }
+      return Forecast { verdicts: Map.of(at_risk.keys(), id => (id, doomed.has(id))), withdrawn }
     }
 
     // Taking one out divides a piece, which may make another stale, and so on. Following that one
     // at a time would take quadratic time, so there are three passes at most.
-    is_first_pass = restored.withdrawn.is_empty()
-    withdraw(edit restored, if is_first_pass { shelters.intersection(doomed) } else { shelters })
+    next = if withdrawn.is_empty() { shelters.intersection(doomed) } else { shelters }
+    withdraw(edit restored, next)
+    withdrawn.add_all(next)
   }
 }
+
+fn can_be_stale(wrapper: Node) -> Bool { not parts.declared(wrapper).is_empty() }
 
 // Returns the ordinary wrappers that might be stale, and that keep an unmarked node from ending a
 // run. Pruning one would leave that node in a piece, with nothing marked around it.
@@ -60,9 +67,7 @@ fn find_shelters(spots: [Spot], frames: Set<Text>) -> Set<Text> {
       if rank > 0 { unbroken[at] = min(unbroken[at], spots[child].joined) }
     }
 
-    if unbroken[at] < spot.layers.inner and not parts.declared(spot.node).is_empty() {
-      found.add(spot.node.id)
-    }
+    if unbroken[at] < spot.layers.inner and can_be_stale(spot.node) { found.add(spot.node.id) }
   }
 
   found
@@ -71,7 +76,6 @@ fn find_shelters(spots: [Spot], frames: Set<Text>) -> Set<Text> {
 // Takes ordinary wrappers out again, as if they had been split.
 fn withdraw(edit restored: Restored, wrappers: Set<Text>) {
   for id in wrappers { restored.broken[id] = :content_split }
-  restored.withdrawn.add_all(wrappers)
 
   var children = List<Node>()
   add_children(restored.document, wrappers, edit children)

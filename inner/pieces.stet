@@ -59,6 +59,19 @@ fn Pieces.mark_on(self, id: Str) -> Size {
   @marks.on(id) else panic("a hidden part comes from the original")
 }
 
+// Returns the ids of the wrappers that have more than one piece.
+pub fn Pieces.divided(self) -> Set<Text> {
+  lasts = @marks.nesting.first_in(@spots.map(spot => spot.starts()).reversed())
+  var found = Set<Text>()
+  for number, last in lasts {
+    if last is some(from_end) and @firsts[number] != @spots.size - 1 - from_end {
+      found.add(@marks.wrappers[number].id)
+    }
+  }
+
+  found
+}
+
 // The wrappers in `doomed` get only their first piece, and all else is where it would be anyway.
 // `taken` has the ids that the other pieces can't have, apart from the original's.
 pub fn Pieces.build(self, doomed: Set<Text>, taken: Set<Str>) -> Node {

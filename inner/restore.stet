@@ -25,9 +25,6 @@ pub data Restored {
   // move.
   divisible: Set<Text> = Set(),
   loose: Set<Text> = Set(),
-
-  // The broken wrappers that division.stet took out again, which are usually stale as well.
-  withdrawn: Set<Text> = Set(),
 }
 
 pub type Breakage = content_removed | content_split

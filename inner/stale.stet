@@ -16,19 +16,44 @@ pub data Pruned {
   causes: Map<Text, Basis>,
 }
 
+// What was taken for granted in building a document.
+pub data Forecast {
+  // Whether each of these parts will be stale, by their ids.
+  verdicts: Map<Text, Bool> = Map(),
+
+  // These were left out already. Each still gets a cause, if one of its dependencies has changed.
+  withdrawn: Set<Text> = Set(),
+}
+
+// Returns the parts that pruning should drop, in half the time that it takes to be sure.
+pub fn foresee(
+  document: Node,
+  original: Node,
+  before: Index,
+  unseen: [Part],
+  known: Known,
+) -> Map<Text, Basis> {
+  proved require tree.has_unique_ids(original) and tree.has_unique_ids(document)
+  proved require tree.is_index_of(before, original) and tree.is_indexed(original, before)
+  proved require parts.are_choices_indexed(unseen, before)
+
+  after = tree.index(document)
+  var comparison = Comparison(before, after)
+  found = find_stale(unseen, edit comparison, appearance.compare(original, document, known))
+  if found.is_empty() { return found }
+  cascade.extended(found, unseen, Scopes(original, before), after)
+}
+
 // Dropping one part can change the data of another, so this repeats until none is stale. The
 // cascade foresees those changes, and the second pass should find nothing, but safety doesn't rest
 // on that. The last pass also checks that each change that was foreseen has happened.
-//
-// The parts in `withdrawn` are gone already, and get a cause if one of their dependencies has
-// changed.
 pub fn prune(
   take document: Node,
   original: Node,
   before: Index,
   unseen: [Part],
   known: Known,
-  withdrawn: Set<Text> = Set(),
+  forecast: Forecast = Forecast {},
 ) -> Pruned {
   proved require tree.has_unique_ids(original)
     and is_intact(document, Source { root: original, known })
@@ -77,7 +102,11 @@ pub fn prune(
     edits = appearance.compare(original, document, known)
     found = find_stale(unseen, edit comparison, edits)
     if found.is_empty() {
-      add_causes(withdrawn, unseen, edit comparison, edit causes)
+      if forecast.verdicts.any((id, is_stale) => is_stale != causes.has(id)) {
+        panic("the document was built for other parts to be stale")
+      }
+
+      add_causes(forecast.withdrawn, unseen, edit comparison, edit causes)
       check_causes(causes, edit comparison, edits)
       proof lemmas.indexes_agree(original, before, document, after)
       return Pruned { document, causes }

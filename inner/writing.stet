@@ -5,7 +5,7 @@ import ./lemmas
 import ./marks { Origins }
 import ./parts { Basis, Part, Source }
 import ./restore { Breakage, Restored }
-import ./stale { Pruned }
+import ./stale { Forecast, Pruned }
 import ./tree { Dependency, Index, Malformed, Node }
 import ./view { Known }
 
@@ -63,12 +63,13 @@ pub fn merge(original: Node, known: Known, edited: Node, origins: Origins) -> Ou
 
   // The parts that were put back can make it far deeper than either the original or the edit.
   tree.check_depth(restored.document)
+  var forecast = Forecast {}
   if not restored.divisible.is_empty() {
-    restored = division.divide(restored, original, before, unseen, known, edited, origins)
+    forecast = division.divide(edit restored, original, before, unseen, known, edited, origins)
   }
 
-  Restored { document: whole, broken, withdrawn, .. } = take restored
-  Pruned { document, causes } = stale.prune(whole, original, before, unseen, known, withdrawn)
+  Restored { document: whole, broken, .. } = take restored
+  Pruned { document, causes } = stale.prune(whole, original, before, unseen, known, forecast)
   check_reopens(document, edited, known)
 
   after = tree.index(document)
