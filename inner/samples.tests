@@ -19,6 +19,11 @@ pub fn added(
   Node { id, kind: :addition(Addition { extension: id, role, depends_on: on }), children }
 }
 
+pub fn divisible(id: Str, take children: List<Node>, take on: List<Dependency> = []) -> Node {
+  addition = Addition { extension: id, role: :wrapper, depends_on: on, divisible: true }
+  Node { id, kind: :addition(addition), children }
+}
+
 // Writes a tree's ids, as in "doc(a b(c))".
 pub fn outline(node: Node) -> Text {
   if node.children.is_empty() { return node.id }

@@ -1,10 +1,10 @@
 // Tries documents that are small, but shaped to be costly. A test counts CPU time in steps, so
 // these limits don't depend on the machine.
 
-import extensible { Addition, Dependency, Node }
+import extensible { Addition, Dependency, Malformed, Node, Written, depth_limit }
 import tasks { Limits }
 import ./nested { Edit, Layer, Level, Need }
-import /inner/samples { added, choice, core, fallback }
+import /inner/samples { added, choice, core, divisible, fallback }
 
 // Renames the root, and returns how many parts that drops.
 fn save(document: Node, known: [Text], limits: Limits) -> Int {
@@ -146,4 +146,100 @@ test "nested choices don't each search for the link that was changed" {
   })
 
   expect written is :lossy(_, dropped) and dropped.size == 500
+}
+
+// The limits are for each of `count` nodes.
+fn written_within(count: Int, document: Node, edited: Node) -> Written {
+  tasks.isolated(Limits { memory: count * 3_000, cpu: :total(5us * count) }, () => {
+    extensible.open(document, ["known"]).write_back(edited)
+  })
+}
+
+// Puts nodes inside this many divisible wrappers, each of which also holds a note.
+fn marked(take content: List<Node>, depth: Int, on: [Dependency] = []) -> List<Node> {
+  for n in 0..depth {
+    content = [divisible("secret{n}", content + [added(:ignorable, "note{n}")], on)]
+  }
+
+  content
+}
+
+fn numbered(prefix: Str, count: Int) -> List<Node> {
+  List.filled_by(count, n => core("{prefix}{n}"))
+}
+
+// Puts an unmarked node after each marked one.
+fn alternating(count: Int) -> List<Node> {
+  List.filled_by(2 * count, n => core("{if n % 2 == 0 { "p" } else { "x" }}{n / 2}"))
+}
+
+test "nested divisible wrappers don't each look at the nodes inside them" {
+  set_time_limit(120s)
+  document = core("doc", marked(numbered("p", 2_000), 500))
+  var body = numbered("p", 2_000)
+  if each(false, true) {
+    body =
+      body.map(node => if node.id is "p0" | "p1999" { node } else { core("new-{node.id}", [node]) })
+  } else {
+    for n in 0..500 { body = [core("new{n}", body)] }
+  }
+
+  expect written_within(document.all().size, document, core("doc", body)) is :lossless(_)
+}
+
+test "many pieces cost no more than the result that they're in" {
+  set_time_limit(120s)
+  document = core("doc", marked(numbered("p", 100), 100) + numbered("x", 100))
+  written = written_within(100 * 100, document, core("doc", alternating(100)))
+  expect written is :lossless(saved) and saved.all().size == 1 + 300 + 100 * 100
+}
+
+test "the pieces of wrappers that are stale or split are never built" {
+  set_time_limit(120s)
+  is_stale = each(false, true)
+  content = marked(numbered("p", 1_001), 500, if is_stale { [:node("doc")] } else { [] })
+  document = core("doc", content + numbered("x", 1_000))
+  edited = core(
+    if is_stale { "new" } else { "p1000" },
+    [Node { id: "doc", name: "renamed" }] + alternating(1_000),
+  )
+  written = written_within(document.all().size, document, edited)
+  expect written is :lossy(_, dropped) and dropped.size == 500
+}
+
+test "nor are they if the last one would be too deep" {
+  set_time_limit(120s)
+  document = core("doc", marked(numbered("p", 1_001), 500) + numbered("x", 1_000))
+  var deep = core("p1000")
+  for n in 0..depth_limit - 500 { deep = core("new{n}", [deep]) }
+  edited = core("doc", alternating(1_000) + [deep])
+  expect written_within(edited.all().size, document, edited) fails Malformed {
+    id: "p1000",
+    flaw: :too_deep,
+  }
+}
+
+test "a chain of wrappers that each shelter a node isn't followed one at a time" {
+  set_time_limit(120s)
+  count = 300
+  document = core("doc", List.filled_by(count, n => {
+    on = Dependency.content(if n == 0 { "doc" } else { "secret{n - 1}" })
+    seal = added(:wrapper, "seal{n}", [core("a{n}"), core("b{n}")], on: [on])
+    core("p{n}", [divisible("secret{n}", [seal]), known_wrapper("link{n}", [])])
+  }))
+
+  edited = Node {
+    id: "doc",
+    name: "renamed",
+    children: List.filled_by(count, n => {
+      core("p{n}", [
+        core("a{n}"),
+        known_wrapper("bold{n}", [known_wrapper("link{n}", [])]),
+        core("b{n}"),
+      ])
+    }),
+  }
+
+  expect written_within(4 * document.all().size, document, edited) is :lossy(_, dropped)
+    and dropped.size == count
 }

@@ -1,6 +1,6 @@
 // Tries documents that are at the limit on depth, and far past it.
 
-import extensible { Addition, Kind, Malformed, Node, Role, depth_limit }
+import extensible { Addition, Dependency, Kind, Malformed, Node, Role, depth_limit }
 
 fn unknown(role: Role) -> Kind { :addition(Addition { extension: "x", role }) }
 
@@ -90,4 +90,65 @@ test "the deepest choices notice an edit to a wrapper inside them" {
   var edited = copy reading.view
   edited.children[0].fields["address"] = "new"
   expect reading.write_back(edited) is :lossy(_, dropped) and dropped.size == count
+}
+
+const divisible: Kind = :addition(Addition { extension: "x", role: :wrapper, divisible: true })
+
+test "the deepest divisible wrappers can be divided, and the deepest nodes can be in a piece" {
+  set_time_limit(120s)
+  (wrappers, others) = each((depth_limit - 1, 0), (1, depth_limit - 2))
+  a = buried(Node { id: "a" }, others)
+  inner = Node { id: "w0", kind: divisible, children: [a, Node { id: "b" }] }
+  original = Node {
+    id: "doc",
+    children: [buried(inner, wrappers - 1, divisible, "w"), Node { id: "x" }],
+  }
+
+  edited = Node { id: "doc", children: [a, Node { id: "x" }, Node { id: "b" }] }
+  expect extensible.open(original, []).write_back(edited) is :lossless(saved)
+    and saved.all().size == 4 + others + 2 * wrappers
+}
+
+test "later pieces count toward the limit, even if they're stale" {
+  set_time_limit(120s)
+  on: List<Dependency> = each([], [:content("doc")])
+  kind: Kind =
+    :addition(Addition { extension: "x", role: :wrapper, depends_on: on, divisible: true })
+  note = buried(Node { id: "leaf" }, each(0, 3), unknown(:ignorable))
+  b = Node { id: "b" }
+  inner = Node { id: "inner", kind, children: [Node { id: "a" }, b] }
+  outer = Node { id: "outer", kind, children: [inner, note] }
+  reading = extensible.open(Node { id: "doc", children: [outer] }, [])
+
+  // Below the new nodes there's a piece of outer, and then a piece of inner and b, or else the
+  // note.
+  room = depth_limit - 1 - max(2, note.all().size)
+  fits = Node { id: "doc", children: [Node { id: "a" }, buried(b, room, :core, "new")] }
+  expect (reading.write_back(fits) is :lossless(_)) == on.is_empty()
+
+  too_deep = Node { id: "doc", children: [Node { id: "a" }, buried(b, room + 1, :core, "new")] }
+  expect reading.write_back(too_deep) fails Malformed { flaw: :too_deep, .. }
+}
+
+test "a hidden part in a marked node counts the pieces around that" {
+  set_time_limit(120s)
+  is_first = each(false, true)
+  var children: List<Node> = [buried(Node { id: "leaf" }, 3, unknown(:ignorable)), Node { id: "a" }]
+  if not is_first { children.reverse() }
+  (holder, seen) = each(
+    (Node { id: "w", kind: divisible, children }, Node { id: "a" }),
+    (
+      buried(Node { id: "p", children }, 1, divisible, "w"),
+      Node { id: "p", children: [Node { id: "a" }] },
+    ),
+  )
+
+  reading = extensible.open(Node { id: "doc", children: [holder] }, [])
+  room = depth_limit - 4 - seen.all().size
+  expect reading.write_back(Node { id: "doc", children: [buried(seen, room, :core, "new")] })
+    is :lossless(_)
+  expect reading.write_back(Node {
+    id: "doc",
+    children: [buried(seen, room + 1, :core, "new")],
+  }) fails Malformed { id: "leaf", flaw: :too_deep }
 }

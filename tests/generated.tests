@@ -228,6 +228,18 @@ pub fn Maker.shuffle(edit self, edit view: Node) {
   }
 }
 
+// Puts new nodes in many places, so that ordinary wrappers often take in one that's unmarked.
+pub fn Maker.sprinkle(edit self, edit node: Node) {
+  for edit child in node.children { @sprinkle(edit child) }
+  for at in reverse 1..node.children.size {
+    if @below(4) > 0 { continue }
+    node.children.insert(
+      at,
+      if @below(2) == 0 { @holding([]) } else { @holding([], @light_addition(:ignorable, "a")) },
+    )
+  }
+}
+
 // Gives some nodes an origin in the view, whether or not they're new.
 pub fn Maker.origins(edit self, view: Node, edited: Node) -> Map<Text, Text> {
   var origins = Map<Text, Text>()

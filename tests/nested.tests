@@ -2,7 +2,7 @@
 // once for each level around a node stands out.
 
 import extensible { Addition, Dependency, Node, Role }
-import /inner/samples { choice, core, fallback }
+import /inner/samples { choice, core, divisible, fallback }
 
 const depth = 400
 const width = 800
@@ -12,6 +12,7 @@ pub type Layer =
   | section
   | known_wrapper
   | unknown_wrapper
+  | divisible_wrapper
   | known_ignorable
   | unknown_ignorable
   | chosen_alternative
@@ -39,7 +40,8 @@ pub fn document(levels: [Level]) -> Node {
 // How many levels of that document are wrappers whose children or content something depends on.
 pub fn watched_wrappers(levels: [Level]) -> Int {
   List.filled_by(depth, n => levels[n % levels.size]).count(level => {
-    level.layer is :known_wrapper | :unknown_wrapper and level.need is :its_children | :its_content
+    level.layer is :known_wrapper | :unknown_wrapper | :divisible_wrapper
+      and level.need is :its_children | :its_content
   })
 }
 
@@ -66,6 +68,7 @@ fn around(take content: List<Node>, level: Level, id: Str) -> Node {
     :section => core(id, content)
     :known_wrapper => added(id, "known", :wrapper, on, content)
     :unknown_wrapper => added(id, "unknown", :wrapper, on, content)
+    :divisible_wrapper => divisible(id, content, [on])
     :known_ignorable => added(id, "known", :ignorable, on, content)
     :unknown_ignorable => added(id, "unknown", :ignorable, on, content)
     :chosen_alternative =>

@@ -43,7 +43,7 @@ data Session {
 }
 
 // What a session's document and edits are mostly about.
-type Theme = anything | wrappers | markings
+type Theme = anything | wrappers | markings | insertions
 
 // With `divides`, most wrappers are divisible, and some new nodes have origins.
 fn session(seed: u64, theme: Theme = :anything, divides: Bool = false) -> Session? {
@@ -51,7 +51,7 @@ fn session(seed: u64, theme: Theme = :anything, divides: Bool = false) -> Sessio
   (drawn, known): (Node, List<Text>) = match theme {
     :anything => (maker.document(), maker.known())
     :wrappers => (maker.wrapped_document(), ["a"])
-    :markings => (maker.marked_document(), ["a"])
+    :markings | :insertions => (maker.marked_document(), ["a"])
   }
 
   var original = drawn
@@ -63,6 +63,7 @@ fn session(seed: u64, theme: Theme = :anything, divides: Bool = false) -> Sessio
       :anything => maker.change(edit edited, known)
       :wrappers => maker.rewrap(edit edited)
       :markings => maker.shuffle(edit edited)
+      :insertions => maker.sprinkle(edit edited)
     }
   }
 
