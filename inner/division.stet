@@ -1,15 +1,36 @@
 // Puts the divisible wrappers back, once the choices and the other wrappers are.
 
 import ./anchors
-import ./marks { Marks, Origins }
-import ./nesting { outside }
-import ./parts { Part }
+import ./lemmas
+import ./marks { Marks, Origins, may_be_split }
+import ./parts { Part, Source, is_intact, is_whole }
 import ./pieces { Pieces }
 import ./restore { Breakage, Restored }
 import ./runs { Spot }
 import ./stale { Forecast }
 import ./tree { Index, Malformed, Node }
 import ./view { Known }
+
+type Division {
+  original: read Node,
+  before: read Index,
+  origins: read Origins,
+  source: ProofOnly<Source>,
+
+  // The ids of the parts that the runs leave out, and of those that are frames.
+  hidden: Set<Text>,
+  frames: Set<Text>,
+}
+
+// One try at dividing the wrappers.
+data Attempt {
+  pieces: Pieces,
+  broken: Map<Text, Breakage>,
+
+  // The ordinary wrappers that might be stale, and that keep an unmarked node from ending a run.
+  // Pruning one would leave that node in a piece, with nothing marked around it.
+  shelters: Set<Text>,
+}
 
 // A wrapper that's stale gets only its first piece, which is all that a dependency can name. So
 // pruning the result drops the whole of it, and no time goes into pieces that won't be saved.
@@ -22,101 +43,101 @@ pub fn divide(
   edited: Node,
   origins: Origins,
 ) -> Forecast fails Malformed {
+  proved require tree.is_well_formed(original)
+    and tree.is_index_of(before, original)
+    and tree.is_indexed(original, before)
+  proved require every part in unseen { parts.is_labeled(part, original, known) }
+  proved require every id: Text {
+    parts.lists(unseen, id) == parts.is_part(original, known, id)
+  }
+
+  proved require can_divide(restored, Source { root: original, known })
+
+  claim succeeds or fails Malformed { flaw: :too_deep, .. }
+  claim if succeeds {
+    is_intact(restored.document, Source { root: original, known })
+  }
+
+  claim if succeeds { explains(old restored, restored.broken, original) }
+
+  spec source = Source { root: original, known }
+  proof lemmas.whole_is_not_reached(original, known)
+  proof lemmas.whole_is_a_part(original, known)
+  proof lemmas.choices_are_indexed(unseen, original, before, known)
+  var hidden = copy restored.loose, frames = Set<Text>()
+  for part in unseen {
+    if part.is_frame { frames.add(part.id) } else { hidden.add(part.id) }
+  }
+
+  division = Division { original, before, origins, source: proof_only(source), hidden, frames }
   taken = names_in([original, edited])
-  frames = Set.of(unseen.filter(part => part.is_frame).map(part => part.id))
   var withdrawn = Set<Text>()
   loop {
-    marks = Marks(original, restored.divisible, origins)
-    spots = runs.find(restored.document, restored.loose, marks)
-    shelters = find_shelters(spots, frames)
+    invariant can_divide(restored, source) and explains(old restored, restored.broken, original)
+    invariant identical(restored.emptied, old restored.emptied)
 
-    var broken = copy restored.broken
-    pieces = plan(restored, marks, spots, before, edit broken)
+    Attempt { pieces, broken, shelters } = division.attempt(restored)
     at_risk = shelters.union(pieces.divided().filter(id => can_be_stale(before[id])))
     var doomed = Set<Text>()
     if not at_risk.is_empty() {
-      trial = pieces.build(restored.divisible, taken)
+      trial = pieces.build(restored.divisible, taken, proof_only(source))
       doomed = Set.of(stale.foresee(trial, original, before, unseen, known).keys())
     }
 
     if not shelters.has_any(doomed) {
-      document = pieces.build(doomed, taken)
+      document = pieces.build(doomed, taken, proof_only(source))
       restored = Restored { document, broken }
       return Forecast { verdicts: Map.of(at_risk.keys(), id => (id, doomed.has(id))), withdrawn }
     }
 
     // Taking one out divides a piece, which may make another stale, and so on. Following that one
-    // at a time would take quadratic time, so there are three passes at most.
+    // at a time would take quadratic time, so there are three attempts at most.
     next = if withdrawn.is_empty() { shelters.intersection(doomed) } else { shelters }
     withdraw(edit restored, next)
     withdrawn.add_all(next)
   }
 }
 
-fn can_be_stale(wrapper: Node) -> Bool { not parts.declared(wrapper).is_empty() }
-
-// Returns the ordinary wrappers that might be stale, and that keep an unmarked node from ending a
-// run. Pruning one would leave that node in a piece, with nothing marked around it.
-fn find_shelters(spots: [Spot], frames: Set<Text>) -> Set<Text> {
-  // The innermost wrapper whose run would go on right through each spot, if it were pruned.
-  var unbroken = spots.map(spot => spot.layers.inner), found = Set<Text>()
-  for at, spot in reverse spots {
-    if spot.node.role() != :wrapper or not frames.has(spot.node.id) { continue }
-    for rank, child in spot.children {
-      unbroken[at] = min(unbroken[at], unbroken[child])
-      if rank > 0 { unbroken[at] = min(unbroken[at], spots[child].joined) }
-    }
-
-    if unbroken[at] < spot.layers.inner and can_be_stale(spot.node) { found.add(spot.node.id) }
+fn Division.attempt(self, restored: Restored) -> Attempt fails Malformed {
+  proved require identical(@original, @source.root) and tree.is_index_of(@before, @original)
+  proved require can_divide(restored, @source)
+  proved require not is_whole(@source.root, @source.known, @original.id)
+  proved require every id: Text {
+    if is_whole(@source.root, @source.known, id) { @hidden.has(id) }
   }
 
-  found
-}
-
-// Takes ordinary wrappers out again, as if they had been split.
-fn withdraw(edit restored: Restored, wrappers: Set<Text>) {
-  for id in wrappers { restored.broken[id] = :content_split }
-
-  var children = List<Node>()
-  add_children(restored.document, wrappers, edit children)
-  restored.document.children = children
-}
-
-fn add_children(parent: Node, left_out: Set<Text>, edit row: List<Node>) {
-  for child in parent.children {
-    if left_out.has(child.id) {
-      add_children(child, left_out, edit row)
-    } else {
-      var children = List<Node>()
-      add_children(child, left_out, edit children)
-      row.push(child.with_children(children))
-    }
+  claim succeeds or fails Malformed { flaw: :too_deep, .. }
+  claim if succeeds { result.pieces.leaves_wholes_alone(@source) }
+  claim if succeeds { explains(restored, result.broken, @original) }
+  claim if succeeds {
+    every id in result.shelters { may_be_split(id, @original) }
   }
-}
 
-// Adds the wrappers that can't be put back to `broken`, and plans the pieces of the rest.
-fn plan(
-  restored: Restored,
-  take marks: Marks,
-  take spots: List<Spot>,
-  before: Index,
-  edit broken: Map<Text, Breakage>,
-) -> Pieces fails Malformed {
-  from restored, marks, spots, before
-
-  original = marks.wrappers[outside]
+  var marks = Marks(@original, restored.divisible, @origins)
+  var spots = runs.find(restored.document, @hidden, marks)
+  shelters = @find_shelters(marks, spots)
   lost = breakages(marks, spots)
   if not lost.is_empty() {
-    marks = Marks(original, restored.divisible.filter(id => not lost.has(id)), marks.origins)
-    spots = runs.find(restored.document, restored.loose, marks)
+    marks = Marks(@original, restored.divisible.filter(id => not lost.has(id)), @origins)
+    spots = runs.find(restored.document, @hidden, marks)
   }
 
-  for id, why in lost { broken[id] = why }
-  hidden = anchors.find(original, restored.loose, Set.of(broken.keys()), marks, spots)
-  Pieces(before, marks, spots, hidden)
+  var broken = copy restored.broken
+  for id, why in lost {
+    if why is :content_removed and not restored.emptied.has(id) {
+      panic("{id} has content, but no piece")
+    }
+
+    broken[id] = why
+  }
+
+  places = anchors.find(@original, restored.loose, Set.of(broken.keys()), marks, spots)
+  Attempt { pieces: Pieces(@before, marks, spots, places), broken, shelters }
 }
 
 fn breakages(marks: Marks, spots: [Spot]) -> Map<Text, Breakage> {
+  claim every id, _ in result { marks.numbers.has(id) }
+
   present = marks.nesting.first_in(spots.map(spot => spot.layers))
   blocked = marks.nesting.first_in(
     spots.filter(spot => not can_be_wrapped(spot, spots)).map(spot => spot.layers)
@@ -136,6 +157,57 @@ fn can_be_wrapped(spot: Spot, spots: [Spot]) -> Bool {
   spot.parent is some(parent) and spots[parent].node.kind is not :choice
 }
 
+fn Division.find_shelters(self, marks: Marks, spots: [Spot]) -> Set<Text> {
+  claim every id in result {
+    marks.is_marked(id) and @before.has(id) and @before[id].role() == :wrapper
+  }
+
+  // The innermost wrapper whose run would go on right through each spot, if it were pruned.
+  var unbroken = spots.map(spot => spot.layers.inner), found = Set<Text>()
+  for at, spot in reverse spots {
+    id = spot.node.id
+    if not (@frames.has(id) and marks.is_marked(id) and @before[id].role() == :wrapper) { continue }
+    for rank, child in spot.children {
+      unbroken[at] = min(unbroken[at], unbroken[child])
+      if rank > 0 { unbroken[at] = min(unbroken[at], spots[child].joined) }
+    }
+
+    if unbroken[at] < spot.layers.inner and can_be_stale(spot.node) { found.add(id) }
+  }
+
+  found
+}
+
+fn can_be_stale(wrapper: Node) -> Bool { not parts.declared(wrapper).is_empty() }
+
+// Takes ordinary wrappers out again, as if they had been split.
+fn withdraw(edit restored: Restored, wrappers: Set<Text>) {
+  claim restored.document.id == old restored.document.id
+  claim identical(restored.divisible, old restored.divisible)
+    and identical(restored.emptied, old restored.emptied)
+  claim every id, why in restored.broken {
+    (old restored.broken).get(id) == why or (why is :content_split and wrappers.has(id))
+  }
+
+  for id in wrappers { restored.broken[id] = :content_split }
+
+  var children = List<Node>()
+  add_children(restored.document, wrappers, edit children)
+  restored.document.children = children
+}
+
+fn add_children(parent: Node, left_out: Set<Text>, edit row: List<Node>) {
+  for child in parent.children {
+    if left_out.has(child.id) {
+      add_children(child, left_out, edit row)
+    } else {
+      var children = List<Node>()
+      add_children(child, left_out, edit children)
+      row.push(child.with_children(children))
+    }
+  }
+}
+
 // The ids that these trees' nodes have, and that their dependencies name.
 fn names_in(roots: [read Node]) -> Set<Str> {
   var names = Set<Str>()
@@ -149,4 +221,20 @@ fn names_in(roots: [read Node]) -> Set<Str> {
   }
 
   names
+}
+
+// Whether each of these breakages was known before the division, or is one that it may add.
+pub spec fn explains(restored: Restored, broken: Map<Text, Breakage>, original: Node) -> Bool {
+  every id, why in broken {
+    restored.broken.get(id) == why or match why {
+      :content_removed => restored.emptied.has(id)
+      :content_split => may_be_split(id, original)
+    }
+  }
+}
+
+// Whether dividing these wrappers can leave each whole part as it is.
+pub spec fn can_divide(restored: Restored, source: Source) -> Bool {
+  not is_whole(source.root, source.known, restored.document.id)
+    and every id in restored.divisible { not is_whole(source.root, source.known, id) }
 }

@@ -1,7 +1,7 @@
 // Facts about trees and views that the proofs need. None of this is built.
 
 import ./changes
-import ./parts { Source, is_intact, is_whole }
+import ./parts { Part, Source, is_intact, is_whole }
 import ./tree {
   Dependency, Index, Node, Tree, are_alike, as_tree, has_unique_ids, holds, is_index_of, is_within,
 }
@@ -278,6 +278,31 @@ pub proof fn whole_is_not_reached(root: Node, known: Known) {
 
   claim every id: Text {
     not (is_whole(root, known, id) and view.reaches(root, known, id))
+  }
+}
+
+pub proof fn whole_is_a_part(root: Node, known: Known) {
+  claim every id: Text {
+    if is_whole(root, known, id) { parts.is_part(root, known, id) }
+  }
+}
+
+pub proof fn root_is_no_part(root: Node, known: Known) {
+  require has_unique_ids(root), root.kind is :core
+
+  claim not parts.is_part(root, known, root.id)
+}
+
+pub proof fn choices_are_indexed(unseen: [Part], original: Node, before: Index, known: Known) {
+  require tree.is_indexed(original, before),
+    every part in unseen { parts.is_labeled(part, original, known) }
+
+  claim parts.are_choices_indexed(unseen, before)
+
+  prove every part in unseen {
+    if part.choice is some(choice) { tree.is_indexed(choice, before) }
+  } by {
+    if part.choice is some(choice) { indexed_within(original, choice, before) }
   }
 }
 

@@ -1,7 +1,8 @@
 // Says which divisible wrappers mark each node.
 
 import ./nesting { Nesting, outside }
-import ./tree { Node }
+import ./tree { Addition, Node }
+import ./view
 
 // The node of the view that each new node was split or copied from, by their ids.
 pub type Origins = Map<Text, Text>
@@ -14,7 +15,7 @@ pub type Marks {
 
   // The innermost wrapper around each node of the original, which implies the others.
   innermost: Map<Str, Size>,
-  pub readonly origins: read Origins,
+  origins: read Origins,
 }
 
 type Numbering {
@@ -28,6 +29,8 @@ type Numbering {
 pub fn Marks.new(root: read Node, divisible: Set<Text>, origins: read Origins) -> Marks {
   from root, origins
 
+  claim result.is_of(root, divisible)
+
   var numbering = Numbering { wrappers: [root] }
   numbering.add(root, outside, divisible)
   Numbering { wrappers, parents, numbers, innermost } = take numbering
@@ -37,9 +40,20 @@ pub fn Marks.new(root: read Node, divisible: Set<Text>, origins: read Origins) -
 fn Numbering.add(edit self, node: read Node, around: Size, divisible: Set<Text>) {
   from node
 
+  claim every wrapper in @wrappers {
+    tree.is_listed(wrapper, old @wrappers) or divisible.has(wrapper.id)
+  }
+
+  claim every id, _ in @numbers { (old @numbers).has(id) or may_be_split(id, node) }
+  claim every id, wrapper in @innermost {
+    (old @innermost).get(id) == wrapper
+      or (wrapper == around and tree.holds(node, id))
+      or is_divisible_or_marked(node, id)
+  }
+
   @innermost[node.id] = around
   var inner = around
-  if divisible.has(node.id) {
+  if node.is_divisible() and divisible.has(node.id) {
     inner = @wrappers.size
     @wrappers.push(node)
     @parents.push(around)
@@ -53,4 +67,34 @@ fn Numbering.add(edit self, node: read Node, around: Size, divisible: Set<Text>)
 // new node without an origin is neither marked nor unmarked, and has none.
 pub fn Marks.on(self, id: Str) -> Size? {
   @innermost.get(id) else @innermost.get(try @origins.get(id))
+}
+
+// Whether this is a node of the original that some wrapper marks.
+pub fn Marks.is_marked(self, id: Str) -> Bool {
+  @innermost.get(id) is some(wrapper) and wrapper != outside
+}
+
+// Whether this is a wrapper that's divisible, or is inside one that is. Those are split by rules
+// that no claim states.
+pub spec fn may_be_split(id: Str, original: Node) -> Bool {
+  is_divisible_or_marked(original, id) and any node: Node {
+    tree.is_within(node, original) and node.id == id and view.has_role(node, :wrapper)
+  }
+}
+
+// Whether this is the id of a divisible wrapper, or of a node that's inside one.
+spec fn is_divisible_or_marked(root: Node, id: Str) -> Bool {
+  claim if result { tree.holds(root, id) }
+
+  if root.kind is :addition(Addition { role: :wrapper, divisible: true, .. }) {
+    tree.holds(root, id)
+  } else {
+    any child in root.children { is_divisible_or_marked(child, id) }
+  }
+}
+
+pub spec fn Marks.is_of(self, root: Node, divisible: Set<Text>) -> Bool {
+  (every wrapper in @wrappers { wrapper.id == root.id or divisible.has(wrapper.id) })
+    and (every id, _ in @numbers { may_be_split(id, root) })
+    and every id, wrapper in @innermost { wrapper == outside or is_divisible_or_marked(root, id) }
 }

@@ -1,8 +1,10 @@
 // Builds a document in which each divisible wrapper has gone back as pieces.
 
 import ./anchors { Anchor, Anchors }
+import ./lemmas
 import ./marks { Marks }
 import ./nesting { Layers, outside }
+import ./parts { Source, is_intact, is_whole }
 import ./runs { Spot }
 import ./tree { Index, Malformed, Node, depth_limit }
 
@@ -24,6 +26,13 @@ pub fn Pieces.new(
   take spots: List<Spot>,
   take anchors: Anchors,
 ) -> Pieces fails Malformed {
+  claim succeeds or fails Malformed { flaw: :too_deep, .. }
+  claim if succeeds {
+    identical(result.original, original)
+      and identical(result.marks, old marks)
+      and identical(result.spots, old spots)
+  }
+
   firsts = marks.nesting.first_in(spots.map(spot => spot.layers))
   pieces = Pieces { original, marks, spots, anchors, firsts }
   pieces.check_depth()
@@ -31,6 +40,8 @@ pub fn Pieces.new(
 }
 
 fn Pieces.check_depth(self) fails Malformed {
+  claim succeeds or fails Malformed { flaw: :too_deep, .. }
+
   if @spots.first_where(spot => spot.depth > depth_limit) is some(spot) {
     fail Malformed { id: spot.node.id, flaw: :too_deep }
   }
@@ -74,7 +85,11 @@ pub fn Pieces.divided(self) -> Set<Text> {
 
 // The wrappers in `doomed` get only their first piece, and all else is where it would be anyway.
 // `taken` has the ids that the other pieces can't have, apart from the original's.
-pub fn Pieces.build(self, doomed: Set<Text>, taken: Set<Str>) -> Node {
+pub fn Pieces.build(self, doomed: Set<Text>, taken: Set<Str>, source: ProofOnly<Source>) -> Node {
+  proved require @leaves_wholes_alone(source)
+
+  claim is_intact(result, source)
+
   var lasting: List<Size> = [outside]
   for number in 1..@marks.wrappers.size {
     is_doomed = doomed.has(@marks.wrappers[number].id)
@@ -82,7 +97,7 @@ pub fn Pieces.build(self, doomed: Set<Text>, taken: Set<Str>) -> Node {
   }
 
   var builder = Builder { pieces: self, taken, lasting, suffixes: List.filled(lasting.size, 1) }
-  builder.build(0)
+  builder.build(0, source)
 }
 
 type Builder {
@@ -107,17 +122,23 @@ type Row {
 // It will go around a row's nodes from `start` on.
 data Piece { wrapper: Size, node: Node, start: Size }
 
-fn Builder.build(edit self, at: Size) -> Node {
+fn Builder.build(edit self, at: Size, source: ProofOnly<Source>) -> Node {
+  proved require @pieces.leaves_wholes_alone(source)
+
+  claim is_intact(result, source) and identical(@pieces, old @pieces)
+
   pieces = @pieces
   var row = Row {}
-  pieces.add_hidden(:first_in(:node(at)), edit row)
+  pieces.add_hidden(:first_in(:node(at)), edit row, source)
   for child in pieces.spots[at].children {
+    invariant row.is_intact(source) and identical(@pieces, old @pieces)
+
     row.close_inside(pieces.spots[child].joined)
-    for wrapper in reverse @starting_at(child) { @open(wrapper, child, edit row) }
+    for wrapper in reverse @starting_at(child) { @open(wrapper, child, edit row, source) }
 
     // allow(may-not-terminate): a spot's children come after it.
-    row.nodes.push(@build(child))
-    pieces.add_hidden(:after(child), edit row)
+    row.nodes.push(@build(child, source))
+    pieces.add_hidden(:after(child), edit row, source)
   }
 
   row.close_inside(outside)
@@ -137,16 +158,24 @@ fn Builder.starting_at(self, at: Size) -> List<Size> {
   }
 }
 
-fn Builder.open(edit self, wrapper: Size, at: Size, edit row: Row) {
+fn Builder.open(edit self, wrapper: Size, at: Size, edit row: Row, source: ProofOnly<Source>) {
+  proved require @pieces.leaves_wholes_alone(source) and row.is_intact(source)
+
+  claim row.is_intact(source) and identical(@pieces, old @pieces)
+
   var node = @pieces.marks.wrappers[wrapper].with_children([])
   is_first = @pieces.firsts[wrapper] == at
   if not is_first { node.id = @next_id(wrapper) }
   row.open.push(Piece { wrapper, node, start: row.nodes.size })
-  if is_first { @pieces.add_hidden(:first_in(:wrapper(wrapper)), edit row) }
+  if is_first {
+    @pieces.add_hidden(:first_in(:wrapper(wrapper)), edit row, source)
+  }
 }
 
 // Two wrappers never come to the same id, since what's before its last "-" says whose it is.
 fn Builder.next_id(edit self, wrapper: Size) -> Text {
+  claim not @pieces.original.has(result) and identical(@pieces, old @pieces)
+
   loop {
     @suffixes[wrapper] += 1
     id = "{@pieces.marks.wrappers[wrapper].id}-{@suffixes[wrapper]}"
@@ -154,19 +183,41 @@ fn Builder.next_id(edit self, wrapper: Size) -> Text {
   }
 }
 
-fn Pieces.add_hidden(self, anchor: Anchor, edit row: Row) {
+fn Pieces.add_hidden(self, anchor: Anchor, edit row: Row, source: ProofOnly<Source>) {
+  proved require tree.is_index_of(@original, source.root) and row.is_intact(source)
+
+  claim row.is_intact(source)
+
   ids = @anchors.get(anchor) else return
   for id in ids {
     row.close_inside(@mark_on(id))
-    row.nodes.push(@original[id])
+    node = @original[id]
+    proof lemmas.original_is_intact(node, source)
+    row.nodes.push(node)
   }
 }
 
 // Ends the pieces of the wrappers that are inside this one.
 fn Row.close_inside(edit self, wrapper: Size) {
+  claim every source: Source {
+    if (old self).is_intact(source) { @is_intact(source) }
+  }
+
   while @open.last() is some(last) and last.wrapper > wrapper {
     var piece = @open.pop() else panic("there's a last one")
     piece.node.children = @nodes.split_off(piece.start)
     @nodes.push(piece.node)
   }
+}
+
+// Whether no node that gets new children is a part that's kept or dropped whole.
+pub spec fn Pieces.leaves_wholes_alone(self, source: Source) -> Bool {
+  tree.is_index_of(@original, source.root)
+    and (every spot in @spots { not is_whole(source.root, source.known, spot.node.id) })
+    and every node in @marks.wrappers { not is_whole(source.root, source.known, node.id) }
+}
+
+spec fn Row.is_intact(self, source: Source) -> Bool {
+  (every node in @nodes { is_intact(node, source) })
+    and every piece in @open { not is_whole(source.root, source.known, piece.node.id) }
 }

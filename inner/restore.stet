@@ -25,6 +25,9 @@ pub data Restored {
   // move.
   divisible: Set<Text> = Set(),
   loose: Set<Text> = Set(),
+
+  // Those of the divisible wrappers whose content is all removed. Something below it may be left.
+  emptied: Set<Text> = Set(),
 }
 
 pub type Breakage = content_removed | content_split
@@ -43,6 +46,7 @@ type Plan {
   loose: Set<Text> = Set(),
   broken: Map<Text, Breakage> = Map(),
   divisible: Set<Text> = Set(),
+  emptied: Set<Text> = Set(),
 }
 
 // The edited view has to be well formed, and not use the id of a node that the reader didn't see.
@@ -53,11 +57,15 @@ pub fn put_back(root: Node, original: Index, known: Known, edited: Node) -> Rest
   proved require tree.is_well_formed(root) and view.has_no_hidden_id(edited, root, known)
 
   claim every id, why in result.broken { is_broken_in(root, known, id, why, edited) }
+  claim every id in result.emptied { is_broken_in(root, known, id, :content_removed, edited) }
+  claim every id in result.divisible { not is_whole(root, known, id) }
   claim is_intact(result.document, Source { root, known })
+    and not is_whole(root, known, result.document.id)
   claim every id: Text {
     if parts.is_part(root, known, id) {
       tree.holds(result.document, id)
         or result.broken.has(id)
+        or result.divisible.has(id)
         or is_orphan(root, known, id, result.document, edited)
     }
   }
@@ -76,13 +84,20 @@ pub fn put_back(root: Node, original: Index, known: Known, edited: Node) -> Rest
     if plan.accounts_for(id) and id != root.id and tree.holds(root, id) {
       tree.holds(document, id)
         or plan.broken.has(id)
+        or plan.divisible.has(id)
         or is_orphan(root, known, id, document, edited)
     }
   } by {
     plan_is_followed(plan, document, id)
   }
 
-  Restored { document, broken: plan.broken, divisible: plan.divisible, loose: plan.loose }
+  Restored {
+    document,
+    broken: plan.broken,
+    divisible: plan.divisible,
+    loose: plan.loose,
+    emptied: plan.emptied,
+  }
 }
 
 // Plans what to do with the frames and the loose nodes in one part of the original.
@@ -181,6 +196,8 @@ fn Plan.plan_frame(edit self, node: Node, edit found: Content, known: Known) {
     if @has_frame(id) { (old self).has_frame(id) or id == node.id }
   }
 
+  claim every id in @divisible { (old @divisible).has(id) or id == node.id }
+
   claim every id: Text {
     if (old self).accounts_for(id) or id == node.id { @accounts_for(id) }
   }
@@ -192,7 +209,10 @@ fn Plan.plan_frame(edit self, node: Node, edit found: Content, known: Known) {
   proof content.extent_is_true(found, extent, content_ids(node, known), @layout, @edited, @original)
   match extent {
     :never_shown => @loose.add(node.id)
-    _ if node.is_divisible() => @divisible.add(node.id)
+    _ if node.is_divisible() => {
+      @divisible.add(node.id)
+      if extent is :removed { @emptied.add(node.id) }
+    }
     :removed => @broken[node.id] = :content_removed
     :together(run) if run.can_be_framed(@layout) => {
       end = Place { parent: run.parent, rank: run.last }
@@ -209,7 +229,7 @@ fn Plan.rebuild(self, edited: Node) -> Node {
     if @has_frame(id) or tree.holds(edited, id) { not is_whole(@source.root, @source.known, id) }
   }
 
-  claim @is_sound(result)
+  claim @is_sound(result) and result.id == edited.id
   claim every id: Text {
     if @is_due(edited, id) { tree.holds(result, id) }
   }

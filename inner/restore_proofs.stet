@@ -11,6 +11,7 @@ spec fn Plan.has_grown(self, was: Plan, node: Node, known: Known) -> Bool {
     and (every id: Text {
       if @has_frame(id) { was.has_frame(id) or view.reaches(node, known, id) }
     })
+    and (every id in @divisible { was.divisible.has(id) or view.reaches(node, known, id) })
     and (not was.explains_broken(known) or @explains_broken(known))
     and (not was.has_real_places() or @has_real_places())
 }
@@ -29,9 +30,12 @@ spec fn content_of(nodes: [Node], known: Known) -> [Text] {
 }
 
 spec fn Plan.explains_broken(self, known: Known) -> Bool {
-  every id, why in @broken {
-    @original.has(id) and is_broken(content_ids(@original[id], known), why, @edited)
-  }
+  (every id, why in @broken { @explains(id, why, known) })
+    and every id in @emptied { @explains(id, :content_removed, known) }
+}
+
+spec fn Plan.explains(self, id: Str, why: Breakage, known: Known) -> Bool {
+  @original.has(id) and is_broken(content_ids(@original[id], known), why, @edited)
 }
 
 spec fn Plan.has_frame(self, id: Str) -> Bool {
@@ -42,7 +46,11 @@ spec fn Plan.has_frame(self, id: Str) -> Bool {
 
 // Whether the plan says what becomes of this part.
 spec fn Plan.accounts_for(self, id: Str) -> Bool {
-  @loose.has(id) or @broken.has(id) or @has_frame(id) or @is_in_broken_choice(id)
+  @loose.has(id)
+    or @broken.has(id)
+    or @divisible.has(id)
+    or @has_frame(id)
+    or @is_in_broken_choice(id)
 }
 
 spec fn Plan.is_in_broken_choice(self, id: Str) -> Bool {
@@ -126,6 +134,7 @@ proof fn plan_is_followed(plan: Plan, document: Node, id: Str) {
 
   claim tree.holds(document, id)
     or plan.broken.has(id)
+    or plan.divisible.has(id)
     or is_orphan(plan.source.root, plan.source.known, id, document, plan.edited)
 
   prove every child, _ in plan.layout.places {

@@ -25,6 +25,8 @@ pub data Spot {
 pub fn find(root: read Node, hidden: Set<Text>, marks: Marks) -> List<Spot> {
   from root
 
+  claim every spot in result { spot.node.id == root.id or not hidden.has(spot.node.id) }
+
   var spots = List<Spot>()
   _ = add_spots(root, none, hidden, marks, edit spots)
 
@@ -43,6 +45,16 @@ fn add_spots(
   edit spots: List<Spot>,
 ) -> Size? {
   from node
+
+  claim every i, spot in spots {
+    if i < old spots.size {
+      spot.node.id == (old spots)[i].node.id
+    } else {
+      spot.node.id == node.id or not hidden.has(spot.node.id)
+    }
+  }
+
+  claim spots.size >= old spots.size
 
   at = spots.size
   var held = marks.on(node.id)
@@ -80,6 +92,9 @@ fn add_spots(
 // Takes out of each spot's layers the wrappers that have a piece around its parent. `level` is the
 // spot's depth before its own layers are counted.
 fn trim_layers(at: Size, level: Size, marks: Marks, edit entered: Entered, edit spots: List<Spot>) {
+  claim spots.size == old spots.size
+  claim every i, spot in spots { spot.node.id == (old spots)[i].node.id }
+
   layers = entered.enter(spots[at].layers.inner, marks.nesting)
   depth = level + marks.nesting.count(layers)
   spots[at].layers = layers

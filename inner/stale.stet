@@ -33,11 +33,14 @@ pub fn foresee(
   unseen: [Part],
   known: Known,
 ) -> Map<Text, Basis> {
-  proved require tree.has_unique_ids(original) and tree.has_unique_ids(document)
+  proved require tree.has_unique_ids(original)
   proved require tree.is_index_of(before, original) and tree.is_indexed(original, before)
   proved require parts.are_choices_indexed(unseen, before)
 
+  tree.check(document) catch flaw { panic("the trial document is malformed: {flaw}") }
   after = tree.index(document)
+  proof lemmas.index_is_closed(original, before)
+  proof lemmas.index_is_closed(document, after)
   var comparison = Comparison(before, after)
   found = find_stale(unseen, edit comparison, appearance.compare(original, document, known))
   if found.is_empty() { return found }
@@ -82,11 +85,7 @@ pub fn prune(
     frames.has(part.id) or parts.is_whole(source.root, source.known, part.id)
   }
 
-  prove every part in unseen {
-    if part.choice is some(choice) { tree.is_indexed(choice, before) }
-  } by {
-    if part.choice is some(choice) { lemmas.indexed_within(original, choice, before) }
-  }
+  proof lemmas.choices_are_indexed(unseen, original, before, known)
 
   var causes = Map<Text, Basis>()
   loop {

@@ -64,7 +64,8 @@ pub fn merge(original: Node, known: Known, edited: Node, origins: Origins) -> Ou
   // The parts that were put back can make it far deeper than either the original or the edit.
   tree.check_depth(restored.document)
   var forecast = Forecast {}
-  if not restored.divisible.is_empty() {
+  is_divided = not restored.divisible.is_empty()
+  if is_divided {
     forecast = division.divide(edit restored, original, before, unseen, known, edited, origins)
   }
 
@@ -74,6 +75,16 @@ pub fn merge(original: Node, known: Known, edited: Node, origins: Origins) -> Ou
 
   after = tree.index(document)
   dropped = report(unseen, before, after, causes, broken)
+  if is_divided { check_orphans(dropped, proof_only(original), before, after) }
+  prove every each in dropped {
+    if is_divided and each.reason is :parent_removed {
+      restore.is_orphan(original, known, each.part.id, document, edited)
+    }
+  } by {
+    lemmas.root_is_no_part(original, known)
+    lemmas.has_a_parent(original, each.part.id)
+  }
+
   Outcome { document, dropped }
 }
 
@@ -118,6 +129,35 @@ fn reason_for(id: Str, causes: Map<Text, Basis>, broken: Map<Text, Breakage>) ->
     (none, some(:content_removed)) => :content_removed
     (none, some(:content_split)) => :content_split
     (none, none) => :parent_removed
+  }
+}
+
+// Dividing places the hidden parts anew, and only a bug of ours can make it leave one out.
+fn check_orphans(dropped: [Dropped], original: ProofOnly<Node>, before: Index, after: Index) {
+  proved require tree.is_indexed(original, before)
+
+  claim every each in dropped {
+    every parent: Node {
+      if each.reason is :parent_removed
+          and tree.is_within(parent, original)
+          and tree.has_child(parent, each.part.id) {
+        not after.has(parent.id)
+      }
+    }
+  }
+
+  orphans = Set.of(dropped.filter(each => each.reason is :parent_removed).map(each => each.part.id))
+  if orphans.is_empty() { return }
+  for id, node in before {
+    if node.children.any(child => orphans.has(child.id)) and after.has(id) {
+      panic("a part was dropped, though {id} is there to hold it")
+    }
+  }
+
+  prove every parent: Node {
+    if tree.is_within(parent, original) { tree.is_indexed(parent, before) }
+  } by {
+    lemmas.indexed_within(original, parent, before)
   }
 }
 
@@ -176,6 +216,7 @@ pub spec fn is_justified(
     :option_edited(chosen) => is_stale(id, :appearance(chosen), saved, original, known)
     :content_removed => restore.is_broken_in(original, known, id, :content_removed, edited)
     :content_split => restore.is_broken_in(original, known, id, :content_split, edited)
+      or marks.may_be_split(id, original)
     :parent_removed => restore.is_orphan(original, known, id, saved, edited)
   }
 }
