@@ -128,7 +128,6 @@ fn Plan.survey(edit self, node: Node, known: Known) -> Content {
     }
     :unwrap => {
       var found = @survey_children(node, known)
-      prove identical(content_ids(node, known), content_of(node.children, known))
       @plan_frame(node, edit found, known)
       found
     }

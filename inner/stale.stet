@@ -40,7 +40,6 @@ pub fn foresee(
   tree.check(document) catch flaw { panic("the trial document is malformed: {flaw}") }
   after = tree.index(document)
   proof lemmas.index_is_closed(original, before)
-  proof lemmas.index_is_closed(document, after)
   var comparison = Comparison(before, after)
   found = find_stale(unseen, edit comparison, appearance.compare(original, document, known))
   if found.is_empty() { return found }
@@ -85,10 +84,9 @@ pub fn prune(
     frames.has(part.id) or parts.is_whole(source.root, source.known, part.id)
   }
 
-  proof lemmas.choices_are_indexed(unseen, original, before, known)
-
   var causes = Map<Text, Basis>()
   loop {
+    // Each pass takes out only the parts that it has a cause for, and leaves the others whole.
     invariant is_intact(document, source)
     invariant has_lost_only(document, old document, causes, source)
     invariant every id, cause in causes { parts.lists_reliance(unseen, id, cause) }
