@@ -1,7 +1,7 @@
 # Notes
 
 ## Open questions
-- **Is it right to divide a piece when a stale wrapper in it goes?** `secret(seal(a b)) x`, written as `a bold(x) b`, puts x inside seal, and so inside secret. If seal is then dropped as stale, x would be left in secret with nothing marked around it, against rule 11. So seal is taken out before the pieces are placed, which saves `secret(a) bold(x) secret-2(b)`. The last of the other rules has the details.
+- **Is it right to divide a piece when a stale wrapper in it goes?** `secret(seal(a b)) x`, written as `a bold(x) b`, puts x inside seal, and so inside secret. If seal is then dropped as stale, x would be left in secret with nothing marked around it, against rule 11. So seal is taken out before the pieces are placed, which saves `secret(a) bold(x) secret-2(b)`. If that sets off a chain, a wrapper like seal can be dropped as split though it isn't stale, to keep rule 12. The last of the other rules has the details.
 - **Should a hidden part keep a divisible wrapper alive?** `secret(a note)`, written without a, drops secret as removed and keeps note, as an ordinary wrapper does. That's reported, but note is no longer marked as secret.
 
 ## Rules that must always hold
@@ -34,10 +34,9 @@
 - A known ignorable addition is content like any other node, so moving a comment away from a choice may split it. `choice(chart plain(bold(a comment))) c`, written as `bold(a) c comment`, drops the choice and chart.
 - Dropped parts are reported in their original order, each with one reason. A wrapper, a choice or a chosen fallback is reported without its children.
 - Only the final view counts, so an edit that's undone drops nothing. The order of a node's fields isn't data.
-- Being divisible matters only for an unknown wrapper that gave the view something. It marks every node that was inside it, at any depth, and every other node of the original is unmarked. A new node is marked or unmarked as its origin is, and is neither if it has none.
-- Choices and ordinary wrappers go back first. Then, outermost wrapper first, each longest run of marked siblings gets a piece, unless it's already inside one. A new node between them goes inside, unless it is or holds an unmarked node, at any depth. New nodes at a run's edges stay outside.
-- The first piece in document order keeps the wrapper's id, and is what a dependency on it means. The rest add `-2`, `-3` and so on, skipping any id that a node has, or a dependency names, in the original or the edit.
-- A divisible wrapper is dropped as removed if no node that it marked is in the edit, and as split if a piece would have to go around the root or an option of a new choice. If it's stale, all its pieces go, and its hidden parts stay where they were put.
+- Being divisible matters only for an unknown wrapper that gave the view something. It marks the choices, wrappers and hidden parts that were inside it too. A new node ends a run however deep the unmarked node in it is.
+- Pieces are numbered in document order, and skip the ids that are had or named in either the original or the edit.
+- When a divisible wrapper is stale, its hidden parts stay where its pieces put them. When it's removed or split, they pass to the node that held it.
 - A hidden part that a divisible wrapper held follows the nearest of its earlier siblings that's directly in one of that wrapper's pieces, or else goes first in the first piece. One that would follow a divisible wrapper follows the last piece that's directly in the part's holder, or in any piece of that holder.
-- An origin is ignored unless it's for a new node of the edit. If several weren't in the view, the failure names the first such node in document order, and any other flaw of the edit comes before it.
+- If several origins weren't in the view, the failure names the first such node in document order, and any other flaw of the edit comes before it.
 - A marked ordinary wrapper *shelters* a node if a new node between its content, or between that of an ordinary wrapper directly in it, is or holds one that's unmarked. If it's stale, the save starts again without it, as if it had been split. If that makes another one stale, the save starts a last time without any that shelter a node and have a dependency, since going one at a time would break rule 12. Each is reported with a dependency that has changed, or as split if none has.

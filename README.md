@@ -66,25 +66,68 @@ The options of a choice that weren't chosen also depend on the content of the on
 | `reading.view` | The tree that the reader sees. Copy it, and set, add, remove or move what you like. A node is recognized by its id |
 | `reading.has_id(id)` | Says whether an id is taken, perhaps by a node that the reader doesn't see |
 | `node.change(id, f)` | Edits the node with that id, and says whether there was one |
-| `reading.write_back(edited)` | Returns `:lossless(document)` or `:lossy(document, dropped)`. Each `Dropped` has the `part` itself and a `reason`. It fails with `Malformed` if the edited tree is, takes a hidden node's id, gives an old node another role, or has an addition that the reader doesn't know |
+| `reading.write_back(edited, origins)` | Returns `:lossless(document)` or `:lossy(document, dropped)`. Each `Dropped` has the `part` itself and a `reason`. It fails with `Malformed` if the edited tree is, takes a hidden node's id, gives an old node another role, or has an addition that the reader doesn't know. `origins` is optional, and is described under "Divisible wrappers" |
 
 **An addition that the reader knows is the reader's to keep up to date.** It's saved as the reader left it, even if its data has changed. A reader may also add a choice, if one of its options suits that reader. The other options may need any extensions.
 
-An unknown wrapper or a choice goes back around what's left of its *content*, if that's still side by side. Here that doesn't mean a `:content` dependency's data, but the nodes that it gave the view, the children of each known wrapper among those, and so on. A node that the edit leaves anywhere inside one of those wrappers goes with that wrapper, and any other *counts* on its own. So removing the bold from `secret(bold(a) b)` saves `secret(a b)`.
+An unknown wrapper that isn't divisible, or a choice, goes back around what's left of its *content*, if that's still side by side. Here that doesn't mean a `:content` dependency's data, but the nodes that it gave the view, the children of each known wrapper among those, and so on. A node that the edit leaves anywhere inside one of those wrappers goes with that wrapper, and any other *counts* on its own. So removing the bold from `secret(bold(a) b)` saves `secret(a b)`.
 
-A document may have 10,000 levels below its root (`depth_limit`). `open` fails with `Malformed` for a deeper one, and so does `write_back` if the edited tree is deeper, with or without the unknown parts put back. That keeps both within a native program's stack, but as JavaScript they run out of stack at about 2,000 levels, and a browser's may be smaller still. A `Node`'s own methods, such as `change`, don't check the depth.
+A document may have 10,000 levels below its root (`depth_limit`). `open` fails with `Malformed` for a deeper one, and so does `write_back` if the edited tree is deeper, with or without the unknown parts put back, counting each piece of a divisible wrapper. That keeps both within a native program's stack, but as JavaScript they run out of stack at about 2,000 levels, and a browser's may be smaller still. A `Node`'s own methods, such as `change`, don't check the depth.
 
-Time and memory grow in proportion to the size of the document and of the report, however deep it is, as long as ids and names are short, and apart from keeping the known wrappers sorted. The exception is a `:children` or `:content` dependency on a wrapper, which takes time for each node that the wrapper is around: 100,000 paragraphs inside 9,999 such wrappers take 47 seconds to write back. So give an untrusted document a CPU limit, with `tasks.isolated`. On one core, bench/main.stet opens a document of 1.2 million nodes in half a second, and writes it back in two or three.
+Time and memory grow in proportion to the size of the document, the result and the report, however deep they are, as long as ids and names are short, and apart from a logarithmic factor for looking up wrappers. The result can be much larger than the document, since each node may need a piece of every divisible wrapper around it, but no time goes into the pieces of one that's dropped. The exception is a `:children` or `:content` dependency on a wrapper, which takes time for each node that the wrapper is around: 100,000 paragraphs inside 9,999 such wrappers take 47 seconds to write back. So give an untrusted document a CPU limit, with `tasks.isolated`. On one core, bench/main.stet opens a document of 1.2 million nodes in half a second, and writes it back in two or three.
+
+## Divisible wrappers
+A wrapper that's true of each thing inside it, such as a language or a secrecy marking, can say `divisible: true`. A reader that doesn't know it then can't lose it by ordinary editing, since it goes back as one or more *pieces*. When you save, you can also give each new node an *origin*, which is the node of your view that you split or copied it from.
+
+```stet
+import me/extensible { Addition, Node }
+
+fn outline(node: Node) -> Text {
+  if node.children.is_empty() { return node.id }
+  "{node.id}({node.children.map(outline).join(" ")})"
+}
+
+fn main() {
+  marking = Addition { extension: "secrecy", role: :wrapper, divisible: true }
+  secret = Node { id: "secret", kind: :addition(marking), children: [Node { id: "text" }] }
+  document = Node { id: "doc", children: [Node { id: "p", children: [secret] }] }
+  reading = extensible.open(document, [])
+
+  // The reader cuts the text in two, and puts the second half in a new paragraph.
+  var edited = copy reading.view
+  edited.children.push(Node { id: "q", children: [Node { id: "rest" }] })
+
+  var origins = Map<Text, Text>()
+  origins["q"] = "p"
+  origins["rest"] = "text"
+  if reading.write_back(edited, origins) is :lossless(saved) { Console.print(outline(saved)) }
+  if reading.write_back(edited) is :lossless(saved) { Console.print(outline(saved)) }
+}
+```
+```
+doc(p(secret(text)) q(secret-2(rest)))
+doc(p(secret(text)) q(rest))
+```
+
+**A new node without an origin can fall outside the wrapper,** as `rest` does in the second save, and that isn't reported. So give an origin to all that you split or copy, including its children.
+
+- The wrapper *marks* every node that was inside it, at any depth, and the original's other nodes are *unmarked*. A new node is marked or unmarked just as its origin is, even if you removed that one.
+- Choices and other wrappers go back first. Then each longest run of marked siblings gets a piece, unless it's already inside one. A new node between them goes inside, unless it is or holds an unmarked node. New nodes at a run's edges stay outside. Nested divisible wrappers keep their order.
+- Each piece is a copy of the wrapper. The first keeps its id, and is what a dependency on it means. The rest add `-2`, `-3` and so on, skipping any id that a node has or a dependency names.
+- Dividing isn't reported. The wrapper is dropped, and reported once, if it's stale, if nothing that it marked is left in the edit (`:content_removed`), or if a piece would have to go around the root or an option of a new choice (`:content_split`).
+- An entry of `origins` that isn't for a new node is ignored. Otherwise, an origin that wasn't in the view fails with `Malformed`, whose flaw is `:unknown_origin` and whose id is the new node's.
+
+NOTES.md says where hidden parts go among the pieces, and what happens when an ordinary wrapper in a piece is stale.
 
 ## What's proved
-A *part* is an unknown addition, a choice or an option that's in the chosen content but not in the view. The proofs cover calls that return or fail, and don't rule out a panic.
+A *part* is an unknown addition, a choice or an option that's in the chosen content but not in the view. For a divisible wrapper, that means the piece with its id. The proofs cover calls that return or fail, and don't rule out a panic.
 
 Reading:
 - `open` succeeds just when the document is well formed, and its chosen content has no unknown essential addition and no choice with nothing for the reader. Well formed means a core root, unique ids, choices that hold only their options, and at most 10,000 levels.
 - The view is exactly the chosen content, in order, with its names and fields. It has only core nodes and additions that the reader knows.
 
 Writing an unedited view returns the original, with nothing dropped. For any other tree:
-- An edit that's allowed, as described above, is accepted, unless it's refused as too deep. One that isn't allowed is never accepted.
+- An edit that's allowed, as described above and with its origins, is accepted, unless it's refused as too deep. One that isn't allowed is never accepted.
 - No kept part depends on data that differs between the original and the result, by the table above. That covers dependencies declared deep inside a part, a fallback's dependencies, and data that was lost with another part. It relies on the result's ids being unique, which is checked on every call.
 - An option that wasn't chosen is kept only if the chosen one has the same appearance in the original and the result. That relies on unique ids too. Which of the edit's nodes go into the chosen option is only tested.
 - If a node's content counts as unchanged, it still has every core node that it had outside ignorable additions, with the same name and fields.
@@ -96,9 +139,9 @@ Writing an unedited view returns the original, with nothing dropped. For any oth
 |-|-|
 | `:changed` | The dependency is one of that part's own |
 | `:option_edited` | The part is an option that wasn't chosen, and the id is that of the one that was |
-| `:content_removed` | The part had some content, and the edit has none of it |
-| `:content_split` | The edit has some of that content, but the nodes that count aren't one right after another, in their old order and outside a new choice's list of options |
-| `:parent_removed` | The node directly around the part isn't in the result, or is a choice for which one of the two rows just above holds |
+| `:content_removed` | The part had some content, and the edit has none of it. For a divisible wrapper, this is checked on every call |
+| `:content_split` | The edit has some of that content, but the nodes that count aren't one right after another, in their old order and outside a new choice's list of options. For a wrapper that's divisible, or is inside one that is, this reason is only tested |
+| `:parent_removed` | The node directly around the part isn't in the result, or is a choice for which one of the two rows just above holds. Where a divisible wrapper gave the view something, this is checked on every call |
 
 ## What's checked on every call
 After an edit, `write_back` checks these itself, and panics sooner than return a result that breaks one. The checks are proved to mean what's said here. That they never fail is only tested.
@@ -109,7 +152,9 @@ After an edit, `write_back` checks these itself, and panics sooner than return a
 These are checked by examples, and against a plain model of the whole result and report, on random documents, readers and edits:
 - The options that a reader wrote for other readers are saved.
 - Where a kept part goes. A kept wrapper or choice is unchanged, and still around all that's left of its content, whatever was done to the known wrappers.
-- A wrapper or a choice survives when its content is reordered, is partly removed or has new nodes put into it.
+- Where a divisible wrapper's pieces go, and their ids. Unless it's reported, all that it marked is inside one of them, and if it is, none is left. No piece takes in an unmarked node, unless that's inside a marked one.
+- A divisible wrapper is dropped as removed or split only as described above.
+- A wrapper or a choice survives when its content is reordered, is partly removed or has new nodes put into it. NOTES.md has one exception, for a wrapper inside a divisible one.
 - The other options are dropped for no edit but those described above.
 - The ignorable parts in a dropped wrapper or fallback pass to the node that held it.
 - Parts that depend on each other, or on themselves, aren't dropped without some other cause.
