@@ -1,8 +1,7 @@
 # Notes
 
 ## Open questions
-- **Is it right to divide a piece when a stale wrapper in it goes?** `secret(seal(a b)) x`, written as `a bold(x) b`, puts x inside seal, and so inside secret. If seal is then dropped as stale, x would be left in secret with nothing marked around it, against rule 11. So seal is taken out before the pieces are placed, which saves `secret(a) bold(x) secret-2(b)`. If that sets off a chain, a wrapper like seal can be dropped as split though it isn't stale, to keep rule 12. The last of the other rules has the details.
-- **Should a hidden part keep a divisible wrapper alive?** `secret(a note)`, written without a, drops secret as removed and keeps note, as an ordinary wrapper does. That's reported, but note is no longer marked as secret.
+- **Where should a moved part go when a divisible wrapper comes between it and its subject?** As the subject's next sibling it would break rule 10 or 11, so those rules win, and it's kept elsewhere. With note on a, `secret(a b) q(note)` written as `a b` saves `secret(a b) note`, and `a secret(q(note) b)` written the same way saves `a secret(b note)`. Cutting a piece, or giving note one of its own, would keep it nearer to a. But that can change the first piece, and so drop a signature on secret, or secret itself. The last of the other rules has the details.
 
 ## Rules that must always hold
 1. I'm never shown a document whose chosen content has an essential addition that I don't know. In a well-formed document, nothing outside the chosen content stops me from reading.
@@ -17,17 +16,21 @@
 10. Unless a divisible wrapper is reported as dropped, everything in what I save that it marked is inside one of its pieces.
 11. A piece never takes in an unmarked node, unless that's now inside a marked one.
 12. Saving takes time and memory in proportion to the document, the result and the report, however many divisible wrappers are nested. README.md has the exceptions.
+13. A part that's moved to its subject and kept is saved once, just as it was, and isn't reported.
+14. A part moves to its subject only if it has lost its holder, so a save in which none has is unaffected.
 
 ## Other rules
 - "Reproduces the original document" means the same tree, and not the same bytes.
 - An unknown part's core data is whatever its dependencies name.
 - The other options are dropped after an edit of the chosen one even if they declare no dependency. If that drops the fallback, readers without the extension can no longer open the document.
-- The limit on depth is the same for every reader, even one that wouldn't be shown the deep part. An edit is refused if it's too deep once the unknown parts are back, even if dropping the stale ones would have made it fit. Pieces count, even those of a stale wrapper. Callers can't set a lower limit, even for a page, whose stack runs out well before it.
+- The limit on depth is the same for every reader, even one that wouldn't be shown the deep part. An edit is refused if it's too deep once the unknown parts are back, even if dropping the stale ones would have made it fit. Pieces count, even those of a stale wrapper. A moved part has to fit beside its subject, and also wherever else it's put. Callers can't set a lower limit, even for a page, whose stack runs out well before it.
 - No document is refused for being costly, apart from its depth.
 - An alternative outside a choice is treated as essential. A chosen alternative is never given up for a later one because of what's inside it.
 - A dependency may name a node that doesn't exist. It has changed only once that node is created.
 - An ignorable part, or an option that wasn't chosen, is kept or dropped whole. It's stale if any addition in it is.
-- A hidden part moves with the node that holds it, and is dropped with it, even if that node is a known wrapper whose content stays. Among its siblings, it follows the nearest one that used to come before it and is still there, or else goes first.
+- A hidden part goes with the node that holds it. Among its siblings, it follows the nearest one that used to come before it and is still there, or else goes first. Unless it moves to its subject, it's dropped with its holder, even if that's a known wrapper whose content stays.
+- An ignorable part also moves to its subject from a wrapper or a chosen fallback that gave the view nothing, and is dropped with its own holder. Nothing moves out of another ignorable part or an option that wasn't chosen.
+- A moved part enters and leaves ordinary wrappers and choices freely, and that isn't reported.
 - The content of an unknown wrapper, a choice or a chosen fallback is the nodes that it gave the view, the old children of each known wrapper among those, and so on through nested wrappers. After an edit, a node of that content that's anywhere inside one of those wrappers goes with that wrapper. Any other counts on its own, and the next two rules are about the nodes that count.
 - An ordinary unknown wrapper or a choice follows its content, for as long as what's left of that is side by side. New nodes between that content go inside it, and new nodes at its edges stay outside.
 - An ordinary wrapper or a choice is dropped if its content is all removed, is split by an old node, goes to different parents, or becomes the root or an option of a new choice. A choice's other options go with it. What's left of the content stays, and the ignorable parts in it pass to the node that held it.
@@ -37,6 +40,8 @@
 - Being divisible matters only for an unknown wrapper that gave the view something. It marks the choices, wrappers and hidden parts that were inside it too. A new node ends a run however deep the unmarked node in it is.
 - Pieces are numbered in document order, and skip the ids that are had or named in either the original or the edit.
 - When a divisible wrapper is stale, its hidden parts stay where its pieces put them. When it's removed or split, they pass to the node that held it.
+- A hidden part doesn't keep a divisible wrapper alive, even if it's moved. `secret(a note)`, written without a, drops secret as removed and keeps note, which is no longer marked.
 - A hidden part that a divisible wrapper held follows the nearest of its earlier siblings that's directly in one of that wrapper's pieces, or else goes first in the first piece. One that would follow a divisible wrapper follows the last piece that's directly in the part's holder, or in any piece of that holder.
 - If several origins weren't in the view, the failure names the first such node in document order, and any other flaw of the edit comes before it.
-- A marked ordinary wrapper *shelters* a node if a new node between its content, or between that of an ordinary wrapper directly in it, is or holds one that's unmarked. If it's stale, the save starts again without it, as if it had been split. If that makes another one stale, the save starts a last time without any that shelter a node and have a dependency, since going one at a time would break rule 12. Each is reported with a dependency that has changed, or as split if none has.
+- A marked ordinary wrapper *shelters* a node if a new node between its content, or between that of an ordinary wrapper directly in it, is or holds one that's unmarked. If it's stale, the save starts again without it, as if it had been split, to keep rule 11. So `secret(seal(a b)) x`, written as `a bold(x) b` with seal stale, saves `secret(a) bold(x) secret-2(b)`. If that makes another one stale, the save starts a last time without any that shelter a node and have a dependency, since going one at a time would break rule 12. Each is reported with a dependency that has changed, or as split if none has.
+- A moved part never divides a piece or gets one of its own. If a divisible wrapper that's kept marks it, and has no piece around its subject, it goes last in the first piece of the innermost kept one that marks it. Otherwise, if rule 11 keeps it out of some pieces around its subject, it goes right after the outermost of those. Parts that are sent to one place are in the order of their subjects.
