@@ -140,7 +140,7 @@ Writing an unedited view returns the original, with nothing dropped. For any oth
 | `:changed` | The dependency is one of that part's own |
 | `:option_edited` | The part is an option that wasn't chosen, and the id is that of the one that was |
 | `:content_removed` | The part had some content, and the edit has none of it. For a divisible wrapper, this is checked on every call |
-| `:content_split` | The edit has some of that content, but the nodes that count aren't one right after another, in their old order and outside a new choice's list of options. For a wrapper that's divisible, or is inside one that is, this reason is only tested |
+| `:content_split` | The edit has some of that content, but the nodes that count aren't one right after another, in their old order and outside a new choice's list of options. For a wrapper that's divisible, or that has a dependency and is inside one that is, this reason is only tested |
 | `:parent_removed` | The node directly around the part isn't in the result, or is a choice for which one of the two rows just above holds. Where a divisible wrapper gave the view something, this is checked on every call |
 
 ## What's checked on every call

@@ -159,7 +159,10 @@ fn can_be_wrapped(spot: Spot, spots: [Spot]) -> Bool {
 
 fn Division.find_shelters(self, marks: Marks, spots: [Spot]) -> Set<Text> {
   claim every id in result {
-    marks.is_marked(id) and @before.has(id) and @before[id].role() == :wrapper
+    marks.is_marked(id)
+      and @before.has(id)
+      and @before[id].role() == :wrapper
+      and can_be_stale(@before[id])
   }
 
   // The innermost wrapper whose run would go on right through each spot, if it were pruned.
@@ -172,7 +175,7 @@ fn Division.find_shelters(self, marks: Marks, spots: [Spot]) -> Set<Text> {
       if rank > 0 { unbroken[at] = min(unbroken[at], spots[child].joined) }
     }
 
-    if unbroken[at] < spot.layers.inner and can_be_stale(spot.node) { found.add(id) }
+    if unbroken[at] < spot.layers.inner and can_be_stale(@before[id]) { found.add(id) }
   }
 
   found

@@ -2,7 +2,6 @@
 
 import ./nesting { Nesting, outside }
 import ./tree { Addition, Node }
-import ./view
 
 // The node of the view that each new node was split or copied from, by their ids.
 pub type Origins = Map<Text, Text>
@@ -74,11 +73,15 @@ pub fn Marks.is_marked(self, id: Str) -> Bool {
   @innermost.get(id) is some(wrapper) and wrapper != outside
 }
 
-// Whether this is a wrapper that's divisible, or is inside one that is. Those are split by rules
-// that no claim states.
+// Whether this is a wrapper that's divisible, or that has a dependency and is inside one that is.
+// Those are split by rules that no claim states.
 pub spec fn may_be_split(id: Str, original: Node) -> Bool {
   is_divisible_or_marked(original, id) and any node: Node {
-    tree.is_within(node, original) and node.id == id and view.has_role(node, :wrapper)
+    tree.is_within(node, original)
+      and node.id == id
+      and node.kind is :addition(addition)
+      and addition.role == :wrapper
+      and (addition.divisible or addition.depends_on.size > 0)
   }
 }
 
