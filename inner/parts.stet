@@ -18,6 +18,8 @@ pub data Part {
   chosen: Str? = none,
 }
 
+pub fn Part.is_ignorable(self) -> Bool { not @is_frame and @chosen is none }
+
 // Something that a part is stale without: some data, or how the option with this id looks.
 pub type Basis = dependency(Dependency) | appearance(Text)
 

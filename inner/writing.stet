@@ -3,6 +3,7 @@
 import ./division
 import ./lemmas
 import ./marks { Origins }
+import ./moves
 import ./parts { Basis, Part, Source }
 import ./restore { Breakage, Restored }
 import ./stale { Forecast, Pruned }
@@ -67,6 +68,9 @@ pub fn merge(original: Node, known: Known, edited: Node, origins: Origins) -> Ou
   is_divided = not restored.divisible.is_empty()
   if is_divided {
     forecast = division.divide(edit restored, original, before, unseen, known, edited, origins)
+  } else {
+    moved = moves.find(unseen, before, [restored.document], restored.document)
+    moves.apply(moved, edit restored.document, before)
   }
 
   Restored { document: whole, broken, .. } = take restored

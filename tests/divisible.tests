@@ -1,19 +1,10 @@
 // What becomes of divisible wrappers. Here those are "secret" and "lang", and "seal" is an ordinary
 // one.
 
-import extensible { Addition, Dependency, Malformed, Node }
-import ./notation { summary }
+import extensible { Malformed, Node }
+import ./notation { depending, summary }
 
 fn parse(text: Str) -> Node { notation.parse(text, divisible: ["secret", "lang"]) }
-
-fn depending(take root: Node, id: Str, take on: Dependency) -> Node {
-  expect root.change(id, (edit node) => {
-    :addition(addition) = node.kind else panic("only an addition has dependencies")
-    node.kind = :addition(Addition { ..addition, depends_on: addition.depends_on + [on] })
-  })
-
-  root
-}
 
 // The origins are written as in "b:a c:a", which says that b and c came from a.
 fn written(original: Node, edited: Node, origins: Str = "") -> List<Text> {

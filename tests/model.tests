@@ -12,6 +12,12 @@ pub fn parent(root: Node, id: Str) -> Node? {
   nodes(root).first_where(node => node.children.any(child => child.id == id))
 }
 
+pub fn insert_after(edit root: Node, id: Str, node: Node) {
+  holder = parent(root, id) else panic("nothing goes beside the root")
+  at = holder.children.find_where(child => child.id == id) else panic("that's its parent")
+  _ = root.change(holder.id, (edit found) => found.children.insert(at + 1, node))
+}
+
 fn is_unknown(node: Node, known: [Text]) -> Bool {
   node.kind is :addition(a) and ([a.extension] + a.also_needs).any(name => not known.has(name))
 }
@@ -120,6 +126,18 @@ pub fn datum(root: Node, dependency: Dependency) -> Node? {
 
 pub fn declared(node: Node) -> List<Dependency> {
   if node.kind is :addition(addition) { addition.depends_on } else { [] }
+}
+
+// The ids that a node's own dependencies name, in order.
+pub fn targets(node: Node) -> List<Text> {
+  declared(node).map(on => match on {
+    :node(id) | :field(id, _) | :children(id) | :content(id) => id
+  })
+}
+
+pub fn subject(part: Node, root: Node, known: [Text]) -> Text? {
+  shown = (try seen(root, known)).flat_map(ids)
+  targets(part).first_where(id => shown.has(id))
 }
 
 // What a node itself depends on, apart from the nodes that are in it.

@@ -53,11 +53,7 @@ pub fn Marking.divide(self, edit saved: Node, wrapper: Node) -> Text? {
   none
 }
 
-fn names(node: Node) -> List<Text> {
-  [node.id] + model.declared(node).map(on => match on {
-    :node(id) | :field(id, _) | :children(id) | :content(id) => id
-  })
-}
+fn names(node: Node) -> List<Text> { [node.id] + model.targets(node) }
 
 fn Marking.with_pieces(self, parent: Node, wrapper: Node, edit taken: List<Text>) -> Node {
   var children = List<Node>(), start = 0

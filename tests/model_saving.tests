@@ -39,6 +39,10 @@ pub fn Saving.result(self, withdrawn: [Text] = []) -> (Node, List<Loss>) {
     if part.content.is_empty() { @place(edit saved, part.node, broken.keys()) }
   }
 
+  if not parts.any(part => part.is_divided) {
+    for part in reverse parts { @move(edit saved, part.node) }
+  }
+
   restored = ids(saved)
   while parts.first_where(part => @is_stale(part, saved)) is some(part) { @drop(edit saved, part) }
 
@@ -130,6 +134,15 @@ fn Saving.place(self, edit saved: Node, part: Node, broken: [Text]) {
 
   (id, at) = places.last() else (first.id, 0)
   _ = saved.change(id, (edit node) => node.children.insert(at, part))
+}
+
+// Puts an ignorable part that found no place right after its subject, if it can.
+fn Saving.move(self, edit saved: Node, part: Node) {
+  if part.role() != :ignorable or ids(saved).has(part.id) { return }
+  subject = model.subject(part, @original, @known) else return
+  if model.parent(saved, subject) is some(parent) and parent.kind is not :choice {
+    model.insert_after(edit saved, subject, part)
+  }
 }
 
 fn Saving.is_stale(self, part: Part, saved: Node) -> Bool {

@@ -1,7 +1,7 @@
 // Reads documents that are written as in "doc(secret(a b))". A node's id says what kind it is, and
 // may end in digits so that a document can have several of one kind.
 
-import extensible { Addition, Kind, Node, Role, Written }
+import extensible { Addition, Dependency, Kind, Node, Role, Written }
 import /inner/samples { outline }
 
 // The reader doesn't know "secret", "lang", "seal", "note", "sig", "count" or "chart".
@@ -35,13 +35,22 @@ fn named(id: Str, divisible: [Text]) -> Node {
       :addition(Addition { extension, role: :wrapper, divisible: divisible.has(extension) })
     "comment" | "note" | "sig" => :addition(Addition { extension, role: :ignorable })
     "count" => :addition(Addition { extension, role: :ignorable, depends_on: [:content("p")] })
-    "chart" => :addition(Addition { extension, role: :alternative })
+    "chart" | "table" => :addition(Addition { extension, role: :alternative })
     "choice" => :choice
     "plain" => :fallback
     else => :core
   }
 
   Node { id, kind }
+}
+
+pub fn depending(take root: Node, id: Str, take on: Dependency) -> Node {
+  expect root.change(id, (edit node) => {
+    :addition(addition) = node.kind else panic("only an addition has dependencies")
+    node.kind = :addition(Addition { ..addition, depends_on: addition.depends_on + [on] })
+  })
+
+  root
 }
 
 // Returns an outline of the document, and then a line for each part that was dropped.

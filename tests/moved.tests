@@ -1,0 +1,118 @@
+// What becomes of a hidden part that has lost its holder.
+
+import extensible { Node }
+import ./notation { depending, summary }
+
+// The dependencies are written as in "note:a sig:note", which says that note depends on the content
+// of a, and sig on that of note.
+fn document(text: Str, on: Str) -> Node {
+  var root = notation.parse(text)
+  for word in on.words() {
+    (id, target) = word.cut(':')
+    root = depending(root, id, :content(target else panic("an id comes with what it's on")))
+  }
+
+  root
+}
+
+fn written(original: Node, edited: Node) -> List<Text> {
+  summary(extensible.open(original, ["bold", "comment", "table"]).write_back(edited))
+}
+
+fn saved(original: Str, on: Str, edited: Str) -> List<Text> {
+  written(document(original, on), notation.parse(edited))
+}
+
+fn with_new_text(edited: Str, id: Str) -> Node {
+  var root = notation.parse(edited)
+  expect root.change(id, (edit node) => { node.fields["text"] = "new" })
+  root
+}
+
+fn orphaned(id: Str) -> Text { "{id} was dropped, because what held it was removed" }
+
+fn stale(id: Str, on: Str) -> Text { "{id} was dropped, because the content of {on} has changed" }
+
+test "a note follows its subject when the bold that held it is taken off" {
+  original = "doc(p(a bold(b note c) d))"
+  edited = "doc(p(a b c d))"
+  expect saved(original, "note:b", edited) == ["doc(p(a b note c d))"]
+  expect saved(original, "note:c", edited) == ["doc(p(a b c note d))"]
+  expect saved(original, "", edited) == [edited, orphaned("note")]
+}
+
+test "it outlives its paragraph, unless its subject is changed or removed" {
+  original = "doc(p(a) q(note b))"
+  expect saved(original, "note:b", "doc(p(a b))") == ["doc(p(a b note))"]
+  expect written(document(original, "note:b"), with_new_text("doc(p(a b))", "b"))
+    == ["doc(p(a b))", stale("note", "b")]
+  expect saved(original, "note:b", "doc(p(a))") == ["doc(p(a))", orphaned("note")]
+}
+
+test "it doesn't move while it has a holder" {
+  expect saved("doc(p(a) q(note b))", "note:b", "doc(p(a b) q)") == ["doc(p(a b) q(note))"]
+  expect saved("doc(a q(seal(b note)))", "note:a", "doc(a b)") == ["doc(a seal(b note))"]
+  expect saved("doc(a q(seal(b note)))", "note:a", "doc(a q)")[0] == "doc(a q(note))"
+}
+
+test "those that move to one subject keep their order, and come before the parts that stayed" {
+  expect saved("doc(p(a note1) q(note2 note3))", "note1:a note2:a note3:a", "doc(p(a))")
+    == ["doc(p(a note2 note3 note1))"]
+}
+
+test "the subject is the first node of the view that it names, and others can still depend on it" {
+  expect saved("doc(p(a b) q(note) sig)", "note:missing note:b note:a sig:note", "doc(p(a b))")
+    == ["doc(p(a b note) sig)"]
+
+  unseen = each("note", "seal", "sig", "x", "choice", "chart", "y", "plain")
+  rest = "seal(b) sig(x) choice(chart(y) plain(c))"
+  expect saved("doc(a q(note) {rest})", "note:{unseen} note:a", "doc(a b c)")
+    == ["doc(a note {rest})"]
+}
+
+test "neither a later dependency nor one inside it stands in for the subject" {
+  expect saved("doc(a b q(note))", "note:b note:a", "doc(a)") == ["doc(a)", orphaned("note")]
+  expect saved("doc(a q(note(sig)))", "sig:a", "doc(a)") == ["doc(a)", orphaned("note")]
+}
+
+test "a new node isn't a subject" {
+  expect saved("doc(a q(note))", "note:b", "doc(a b)") == ["doc(a b)", orphaned("note")]
+  expect saved("doc(a q(note))", "note:b note:a", "doc(a b)") == ["doc(a b)", stale("note", "b")]
+}
+
+test "it goes inside the wrappers and choices that are around its subject" {
+  expect saved("doc(seal(a) q(note))", "note:a", "doc(a)") == ["doc(seal(a note))"]
+  expect saved("doc(choice(chart plain(a)) q(note))", "note:a", "doc(a)")
+    == ["doc(choice(chart plain(a note)))"]
+  expect saved("doc(a q(note))", "note:a", "doc(choice(table plain(a)))")
+    == ["doc(choice(table plain(a note)))"]
+}
+
+test "it can't go beside the root" {
+  original = depending(notation.parse("doc(a q(note))"), "note", :field("doc", "title"))
+  expect written(original, notation.parse("doc(a)")) == ["doc(a)", orphaned("note")]
+  expect written(original, notation.parse("a(doc)")) == ["a(doc note)"]
+  expect saved("doc(a q(note))", "note:a", "a") == ["a", orphaned("note")]
+}
+
+test "it can't go beside an option of a choice" {
+  expect saved("doc(choice(table plain(a)) q(note))", "note:table", "doc(table)")
+    == ["doc(choice(table plain(a)))", orphaned("note")]
+  expect saved("doc(table q(note))", "note:table", "doc(choice(table))")
+    == ["doc(choice(table))", orphaned("note")]
+  expect saved("doc(table q(note))", "note:table", "doc(table)") == ["doc(table note)"]
+}
+
+test "no other kind of part moves, but a note can leave one that's dropped" {
+  expect saved("doc(a q(seal(note)))", "seal:a note:a", "doc(a)")
+    == ["doc(a note)", orphaned("seal")]
+  expect saved("doc(a q(choice(chart(sig) plain(note))))", "chart:a sig:a note:a", "doc(a)")
+    == ["doc(a note)", orphaned("choice"), orphaned("chart"), orphaned("plain")]
+  expect saved("doc(a q(seal(b note)))", "note:a", "doc(a)")
+    == ["doc(a note)", "seal was dropped, because its content was removed"]
+}
+
+test "a moved part is stale if anything in it is, and so are those that depend on it" {
+  expect saved("doc(a q(note(sig1)) sig2)", "note:a sig1:q sig2:note", "doc(a)")
+    == ["doc(a)", stale("note", "q"), stale("sig2", "note")]
+}
