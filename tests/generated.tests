@@ -240,6 +240,46 @@ pub fn Maker.sprinkle(edit self, edit node: Node) {
   }
 }
 
+// These have notes on nodes all over the document, in holders that a reader can remove. They're for
+// a reader that knows only "a".
+pub fn Maker.noted_document(edit self) -> Node {
+  var document = @holding(@noted_nodes(3) + @noted_nodes(2))
+  @give_subjects(edit document, model.ids(document))
+  document
+}
+
+fn Maker.noted_nodes(edit self, depth: Int) -> List<Node> {
+  List.filled_by(1 + @below(3), _ => match @below(if depth > 0 { 13 } else { 4 }) {
+    0 | 1 => @holding([], @light_addition(:ignorable, "b"))
+    2 | 3 => @holding([])
+    4..=6 => @holding(@noted_nodes(depth - 1))
+    7 => @holding(@noted_nodes(depth - 1), @light_addition(:wrapper, "a"))
+    8 => @wrapped_node(0)
+    9 => @holding(@noted_nodes(depth - 1), @addition(:wrapper, ["b"]))
+    else => @holding(@noted_nodes(depth - 1), @light_addition(:wrapper, "b"))
+  })
+}
+
+fn Maker.give_subjects(edit self, edit node: Node, ids: [Text]) {
+  if node.kind is :addition(addition) and addition.role == :ignorable {
+    on = List.filled_by(1 + @below(3), _ => Dependency.node(@one_of(ids)))
+    node.kind = :addition(Addition { ..addition, depends_on: addition.depends_on + on })
+  }
+
+  for edit child in node.children { @give_subjects(edit child, ids) }
+}
+
+// Removes some nodes and leaves their children in their place, and may make one other edit.
+pub fn Maker.dissolve(edit self, edit view: Node) {
+  kept = view.all().filter(node => node.children.is_empty() or @below(3) > 0).map(node => node.id)
+  view.children = view.children.flat_map(child => model.only(child, kept))
+  match @below(4) {
+    0 => @sprinkle(edit view)
+    1 | 2 => @shuffle(edit view)
+    else => {}
+  }
+}
+
 // Gives some nodes an origin in the view, whether or not they're new.
 pub fn Maker.origins(edit self, view: Node, edited: Node) -> Map<Text, Text> {
   var origins = Map<Text, Text>()

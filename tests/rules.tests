@@ -43,7 +43,7 @@ data Session {
 }
 
 // What a session's document and edits are mostly about.
-type Theme = anything | wrappers | markings | insertions
+type Theme = anything | wrappers | markings | insertions | notes
 
 // With `divides`, most wrappers are divisible, and some new nodes have origins.
 fn session(seed: u64, theme: Theme = :anything, divides: Bool = false) -> Session? {
@@ -52,6 +52,7 @@ fn session(seed: u64, theme: Theme = :anything, divides: Bool = false) -> Sessio
     :anything => (maker.document(), maker.known())
     :wrappers => (maker.wrapped_document(), ["a"])
     :markings | :insertions => (maker.marked_document(), ["a"])
+    :notes => (maker.noted_document(), ["a"])
   }
 
   var original = drawn
@@ -64,6 +65,7 @@ fn session(seed: u64, theme: Theme = :anything, divides: Bool = false) -> Sessio
       :wrappers => maker.rewrap(edit edited)
       :markings => maker.shuffle(edit edited)
       :insertions => maker.sprinkle(edit edited)
+      :notes => maker.dissolve(edit edited)
     }
   }
 
@@ -219,7 +221,7 @@ fn Session.expect_true_reasons(self) {
         expect model.chosen_instead(@original, part.id, @known)?.id == id
         expect model.appearance(@saved, id, @known) != model.appearance(@original, id, @known)
       }
-      :parent_removed => expect @has_lost_holder(part.id)
+      :parent_removed => expect @has_lost_holder(part.id) and not @could_move(part)
       :content_removed => expect left.is_empty()
       :content_split if @is_divided(part.id) => expect @marks_root_or_option(part.id)
       :content_split => expect not left.is_empty() and not @are_side_by_side(left)
@@ -238,6 +240,14 @@ fn Session.has_lost_holder(self, id: Str) -> Bool {
   if ids(@view).has(holder.id) { return not ids(@saved).has(holder.id) }
   if ids(@saved).has(holder.id) { return false }
   holder.kind is :choice or @has_lost_holder(holder.id)
+}
+
+fn Session.could_move(self, part: Node) -> Bool {
+  part.role() == :ignorable
+    and @divided.is_empty()
+    and model.subject(part, @original, @known) is some(subject)
+    and model.parent(@saved, subject) is some(parent)
+    and parent.kind is not :choice
 }
 
 fn Session.are_side_by_side(self, content: [Text]) -> Bool {
@@ -337,4 +347,22 @@ test "a write with divisible wrappers keeps every rule, and gives the model's re
     written.expect_rules()
     written.expect_as_modeled()
   }
+}
+
+test "a write that takes away the holders of notes keeps every rule, and gives the model's result" {
+  set_time_limit(120s)
+  batch = each(0..4)
+  var moved = 0
+  for seed in batch * 60..(batch + 1) * 60 {
+    written = session(u64(seed), :notes) else continue
+    written.expect_rules()
+    written.expect_as_modeled()
+    moved += nodes(written.saved).count(node => {
+      written.could_move(node)
+        and not ids(written.view).has(node.id)
+        and written.has_lost_holder(node.id)
+    })
+  }
+
+  expect moved >= 10
 }
