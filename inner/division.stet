@@ -1,9 +1,12 @@
-// Puts the divisible wrappers back, once the choices and the other wrappers are.
+// Puts the divisible wrappers back, once the choices and the other wrappers are, and then the parts
+// that move to their subjects.
 
 import ./anchors
+import ./detours
 import ./lemmas
 import ./marks { Marks, Origins, may_be_split }
-import ./parts { Part, Source, is_intact, is_whole }
+import ./moves { Moves }
+import ./parts { Basis, Part, Source, is_intact, is_whole }
 import ./pieces { Pieces }
 import ./restore { Breakage, Restored }
 import ./runs { Spot }
@@ -14,6 +17,7 @@ import ./view { Known }
 type Division {
   original: read Node,
   before: read Index,
+  unseen: [Part],
   origins: read Origins,
   source: ProofOnly<Source>,
 
@@ -26,6 +30,7 @@ type Division {
 data Attempt {
   pieces: Pieces,
   broken: Map<Text, Breakage>,
+  moved: Moves,
 
   // The ordinary wrappers that might be stale, and that keep an unmarked node from ending a run.
   // Pruning one would leave that node in a piece, with nothing marked around it.
@@ -69,25 +74,50 @@ pub fn divide(
     if part.is_frame { frames.add(part.id) } else { hidden.add(part.id) }
   }
 
-  division = Division { original, before, origins, source: proof_only(source), hidden, frames }
+  division = Division {
+    original,
+    before,
+    unseen,
+    origins,
+    source: proof_only(source),
+    hidden,
+    frames,
+  }
+
   taken = names_in([original, edited])
   var withdrawn = Set<Text>()
   loop {
     invariant can_divide(restored, source) and explains(old restored, restored.broken, original)
     invariant identical(restored.emptied, old restored.emptied)
 
-    Attempt { pieces, broken, shelters } = division.attempt(restored)
-    at_risk = shelters.union(pieces.divided().filter(id => can_be_stale(before[id])))
-    var doomed = Set<Text>()
+    Attempt { pieces, broken, moved, shelters } = division.attempt(restored)
+
+    // Where a moved part goes may depend on whether any of the frames is kept.
+    deciding = if moved.is_empty() { pieces.divided() } else { copy division.frames }
+    at_risk = shelters.union(deciding.filter(id => can_be_stale(before[id])))
+    var causes = Map<Text, Basis>()
     if not at_risk.is_empty() {
-      trial = pieces.build(restored.divisible, taken, proof_only(source))
-      doomed = Set.of(stale.foresee(trial, original, before, unseen, known).keys())
+      var trial = pieces.build(restored.divisible, taken, proof_only(source))
+
+      // Where an ignorable part is makes no difference to what's stale.
+      for _, ids in moved {
+        for id in ids { trial.children.push(before[id]) }
+      }
+
+      causes = stale.foresee(trial, original, before, unseen, known)
     }
 
+    doomed = Set.of(causes.keys())
     if not shelters.has_any(doomed) {
-      document = pieces.build(doomed, taken, proof_only(source))
+      var document = pieces.build(doomed, taken, proof_only(source))
+      if not moved.is_empty() {
+        routed = detours.reroute(moved, document, pieces, doomed, taken)
+        moves.apply(routed, edit document, before)
+      }
+
       restored = Restored { document, broken }
-      return Forecast { verdicts: Map.of(at_risk.keys(), id => (id, doomed.has(id))), withdrawn }
+      verdicts = Map.of(at_risk.keys(), id => (id, doomed.has(id)))
+      return Forecast { verdicts, causes, withdrawn }
     }
 
     // Taking one out divides a piece, which may make another stale, and so on. Following that one
@@ -132,7 +162,15 @@ fn Division.attempt(self, restored: Restored) -> Attempt fails Malformed {
   }
 
   places = anchors.find(@original, restored.loose, Set.of(broken.keys()), marks, spots)
-  Attempt { pieces: Pieces(@before, marks, spots, places), broken, shelters }
+  var placed = List<read Node>()
+  for _, ids in places {
+    for id in ids { placed.push(@before[id]) }
+  }
+
+  moved = moves.find(@unseen, @before, placed, restored.document)
+  pieces = Pieces(@before, marks, spots, places)
+  pieces.check_room_for(moved)
+  Attempt { pieces, broken, moved, shelters }
 }
 
 fn breakages(marks: Marks, spots: [Spot]) -> Map<Text, Breakage> {

@@ -80,17 +80,21 @@ fn subject_of(part: Node, original: Index, hidden: Set<Str>) -> Text? {
 // Fails if the moved parts make the document too deep.
 pub fn apply(moves: Moves, edit document: Node, original: Index) fails Malformed {
   if moves.is_empty() { return }
-  document = with_moved(document, moves, original)
+  insert_below(edit document, moves, original)
   tree.check_depth(document)
 }
 
-fn with_moved(node: Node, moves: Moves, original: Index) -> Node {
-  var children = List<Node>()
-  for child in node.children {
-    children.push(with_moved(child, moves, original))
-    ids = moves.get(child.id) else continue
-    for id in ids { children.push(original[id]) }
-  }
+fn insert_below(edit node: Node, moves: Moves, original: Index) {
+  children = replace(edit node.children, [])
+  for child in take children {
+    var next = child
 
-  node.with_children(children)
+    // allow(may-not-terminate): each call is on a child of this node.
+    insert_below(edit next, moves, original)
+    ids = moves.get(next.id)
+    node.children.push(next)
+    if ids is some(following) {
+      for id in following { node.children.push(original[id]) }
+    }
+  }
 }

@@ -3,6 +3,7 @@
 import ./anchors { Anchor, Anchors }
 import ./lemmas
 import ./marks { Marks }
+import ./moves { Moves }
 import ./nesting { Layers, outside }
 import ./parts { Source, is_intact, is_whole }
 import ./runs { Spot }
@@ -11,7 +12,7 @@ import ./tree { Index, Malformed, Node, depth_limit }
 // All that's needed to build it. This takes no more room when there are more pieces.
 pub type Pieces {
   original: read Index,
-  marks: Marks,
+  pub readonly marks: Marks,
   spots: List<Spot>,
   anchors: Anchors,
 
@@ -55,6 +56,16 @@ fn Pieces.check_depth(self) fails Malformed {
   }
 }
 
+// Fails if a moved part would be too deep beside its subject, with every piece around that.
+pub fn Pieces.check_room_for(self, moves: Moves) fails Malformed {
+  claim succeeds or fails Malformed { flaw: :too_deep, .. }
+
+  for spot in @spots {
+    ids = moves.get(spot.node.id) else continue
+    for id in ids { tree.check_depth(@original[id], depth_limit - spot.depth) }
+  }
+}
+
 // How many levels a hidden part is below the root.
 fn Pieces.depth_at(self, anchor: Anchor, id: Str) -> Int {
   beside = match anchor {
@@ -90,21 +101,25 @@ pub fn Pieces.build(self, doomed: Set<Text>, taken: Set<Str>, source: ProofOnly<
 
   claim is_intact(result, source)
 
+  lasting = @lasting(doomed)
+  var builder = Builder { pieces: self, taken, lasting, suffixes: List.filled(lasting.size, 1) }
+  builder.build(0, source)
+}
+
+// Returns, for each wrapper, the innermost that is or holds it and isn't doomed.
+pub fn Pieces.lasting(self, doomed: Set<Text>) -> List<Size> {
   var lasting: List<Size> = [outside]
   for number in 1..@marks.wrappers.size {
     is_doomed = doomed.has(@marks.wrappers[number].id)
     lasting.push(if is_doomed { lasting[@marks.nesting.parents[number]] } else { number })
   }
 
-  var builder = Builder { pieces: self, taken, lasting, suffixes: List.filled(lasting.size, 1) }
-  builder.build(0, source)
+  lasting
 }
 
 type Builder {
   pieces: read Pieces,
   taken: read Set<Str>,
-
-  // For each wrapper, the innermost that is or holds it and isn't doomed.
   lasting: List<Size>,
 
   // The number at the end of each wrapper's latest piece, or 1 if there's none yet.
@@ -181,6 +196,13 @@ fn Builder.next_id(edit self, wrapper: Size) -> Text {
     id = "{@pieces.marks.wrappers[wrapper].id}-{@suffixes[wrapper]}"
     if not @pieces.original.has(id) and not @taken.has(id) { return id }
   }
+}
+
+// Returns the id of the wrapper that a built node is a later piece of, or else its own id.
+pub fn owner(id: Str, taken: Set<Str>) -> Str {
+  from id
+
+  if taken.has(id) { id } else { id.cut_last('-').0 }
 }
 
 fn Pieces.add_hidden(self, anchor: Anchor, edit row: Row, source: ProofOnly<Source>) {

@@ -21,6 +21,9 @@ pub data Forecast {
   // Whether each of these parts will be stale, by their ids.
   verdicts: Map<Text, Bool> = Map(),
 
+  // The parts that a trial found to be stale, which needn't be looked for again.
+  causes: Map<Text, Basis> = Map(),
+
   // These were left out already. Each still gets a cause, if one of its dependencies has changed.
   withdrawn: Set<Text> = Set(),
 }
@@ -84,7 +87,11 @@ pub fn prune(
     frames.has(part.id) or parts.is_whole(source.root, source.known, part.id)
   }
 
-  var causes = Map<Text, Basis>()
+  var causes = copy forecast.causes
+  if not causes.is_empty() {
+    remove_below(edit document, causes, frames, proof_only(source))
+  }
+
   loop {
     // Each pass takes out only the parts that it has a cause for, and leaves the others whole.
     invariant is_intact(document, source)

@@ -104,3 +104,39 @@ pub fn Marking.shelters(self, node: Node, wrapper: Str) -> Bool {
 fn Marking.has_unmarked(self, node: Node, wrapper: Str) -> Bool {
   ids(node).any(id => @marks(wrapper, id) == false)
 }
+
+// Takes a moved part away from its subject if it breaks rule 10 or 11 there. `moved` is in document
+// order, and `wrappers` has the divisible ones that were kept, in their original order.
+pub fn Marking.keep_markings(self, edit saved: Node, moved: [Text], wrappers: [Text]) {
+  var held_back = List<Node>()
+  for id in reverse moved {
+    var around =
+      nodes(saved).filter(node => node.id != id and ids(node).has(id)).map(node => node.id)
+    owners = around.map(each => @owner(each))
+    if wrappers.any(wrapper => @marks(wrapper, id) == true and not owners.has(wrapper)) {
+      held_back.insert(0, take_out(edit saved, id))
+      continue
+    }
+
+    for at, owner in reverse owners {
+      if wrappers.has(owner)
+          and (around[at + 1..] + [id]).all(each => @marks(owner, each) != true) {
+        part = take_out(edit saved, id)
+        model.insert_after(edit saved, around[at], part)
+        around.truncate(at)
+      }
+    }
+  }
+
+  for part in held_back {
+    innermost =
+      wrappers.last_where(wrapper => @marks(wrapper, part.id) == true) else panic("one marks it")
+    _ = saved.change(innermost, (edit piece) => piece.children.push(part))
+  }
+}
+
+fn take_out(edit root: Node, id: Str) -> Node {
+  node = model.find(root, id) else panic("it was saved")
+  root = model.only(root, ids(root).filter(each => not ids(node).has(each)))[0]
+  node
+}

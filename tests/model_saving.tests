@@ -39,9 +39,8 @@ pub fn Saving.result(self, withdrawn: [Text] = []) -> (Node, List<Loss>) {
     if part.content.is_empty() { @place(edit saved, part.node, broken.keys()) }
   }
 
-  if not parts.any(part => part.is_divided) {
-    for part in reverse parts { @move(edit saved, part.node) }
-  }
+  placed = ids(saved)
+  for part in reverse parts { @move(edit saved, part.node) }
 
   restored = ids(saved)
   while parts.first_where(part => @is_stale(part, saved)) is some(part) { @drop(edit saved, part) }
@@ -51,6 +50,10 @@ pub fn Saving.result(self, withdrawn: [Text] = []) -> (Node, List<Loss>) {
   if not stale.is_empty() {
     return @result(if withdrawn.is_empty() { stale } else { withdrawn + shelters })
   }
+
+  moved = kept.filter(id => not placed.has(id) and parts.any(part => part.node.id == id))
+  wrappers = parts.filter(part => part.is_divided and kept.has(part.node.id))
+  @marking.keep_markings(edit saved, moved, wrappers.map(part => part.node.id))
 
   losses = parts.filter(part => not kept.has(part.node.id)).map(part => {
     id = part.node.id

@@ -1,4 +1,4 @@
-// What becomes of a hidden part that has lost its holder.
+// What becomes of a hidden part that has lost its holder. Here "secret" and "lang" are divisible.
 
 import extensible { Node }
 import ./notation { depending, summary }
@@ -6,7 +6,7 @@ import ./notation { depending, summary }
 // The dependencies are written as in "note:a sig:note", which says that note depends on the content
 // of a, and sig on that of note.
 fn document(text: Str, on: Str) -> Node {
-  var root = notation.parse(text)
+  var root = notation.parse(text, divisible: ["secret", "lang"])
   for word in on.words() {
     (id, target) = word.cut(':')
     root = depending(root, id, :content(target else panic("an id comes with what it's on")))
@@ -115,4 +115,54 @@ test "no other kind of part moves, but a note can leave one that's dropped" {
 test "a moved part is stale if anything in it is, and so are those that depend on it" {
   expect saved("doc(a q(note(sig1)) sig2)", "note:a sig1:q sig2:note", "doc(a)")
     == ["doc(a)", stale("note", "q"), stale("sig2", "note")]
+}
+
+test "it goes into a piece with its subject if both are marked" {
+  expect saved("doc(secret(a b q(note1) note2) x)", "note1:b", "doc(a x b)")
+    == ["doc(secret(a) x secret-2(b note1 note2))"]
+  expect saved("doc(secret(a b q(note)))", "note:a", "doc(a b)") == ["doc(secret(a note b))"]
+}
+
+test "inside a marked node, it doesn't matter which of the two is marked" {
+  expect saved("doc(secret(p(a b)) q(note))", "note:a", "doc(p(a b))")
+    == ["doc(secret(p(a note b)))"]
+  expect saved("doc(a secret(p q(note)))", "note:a", "doc(p(a))") == ["doc(secret(p(a note)))"]
+  expect saved("doc(secret(seal(a)) q(note))", "note:a", "doc(a)") == ["doc(secret(seal(a note)))"]
+}
+
+test "a piece doesn't take in an unmarked one, which follows the piece instead" {
+  expect saved("doc(secret(a b) sig q(note))", "note:a sig:secret secret:secret", "doc(a b)")
+    == ["doc(secret(a b) note sig)"]
+  expect saved("doc(secret(lang(a b c)) q(note))", "note:b", "doc(a bold(b) c)")
+    == ["doc(secret(lang(a bold(b) c)) note)"]
+  expect saved("doc(secret(lang(a b) q(note)) x)", "note:b", "doc(a x b)")
+    == ["doc(secret(lang(a)) x secret-2(lang-2(b) note))"]
+  expect saved("doc(secret(seal(a)) q(note))", "note:a seal:q", "doc(a)")
+    == ["doc(secret(a) note)", stale("seal", "q")]
+}
+
+test "a marked one doesn't leave its wrapper, and goes last in the first piece instead" {
+  expect saved("doc(a secret(q(note) b))", "note:a", "doc(a b)") == ["doc(a secret(b note))"]
+  expect saved("doc(secret(a lang(q(note1 note2) b c)))", "note1:a note2:b", "doc(b a c)")
+    == ["doc(secret(lang(b note2 note1) a lang-2(c)))"]
+}
+
+test "a divisible wrapper that's dropped doesn't keep it from its subject" {
+  original = each("doc(secret(a b) q(note))", "doc(a secret(q(note) b))")
+  expect saved(original, "note:a secret:q", "doc(a b)") == ["doc(a note b)", stale("secret", "q")]
+  expect saved("doc(a q(secret(b note)))", "note:a", "doc(a)")
+    == ["doc(a note)", "secret was dropped, because its content was removed"]
+}
+
+test "a divided wrapper that depends on a moved part is kept just if that is" {
+  original = "doc(secret(a b) x q(note))"
+  expect saved(original, "note:x secret:note", "doc(a x b)")
+    == ["doc(secret(a) x note secret-2(b))"]
+  expect saved(original, "note:x note:q secret:note", "doc(a x b)")
+    == ["doc(a x b)", stale("secret", "note"), stale("note", "q")]
+}
+
+test "it moves if it loses its holder when a stale wrapper is taken out of a piece" {
+  expect saved("doc(secret(p(seal(a note b))) x)", "note:b seal:p", "doc(a bold(x) b)")
+    == ["doc(secret(a) bold(x) secret-2(b note))", stale("seal", "p")]
 }

@@ -244,7 +244,6 @@ fn Session.has_lost_holder(self, id: Str) -> Bool {
 
 fn Session.could_move(self, part: Node) -> Bool {
   part.role() == :ignorable
-    and @divided.is_empty()
     and model.subject(part, @original, @known) is some(subject)
     and model.parent(@saved, subject) is some(parent)
     and parent.kind is not :choice
