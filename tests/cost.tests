@@ -243,3 +243,24 @@ test "a chain of wrappers that each shelter a node isn't followed one at a time"
   expect written_within(4 * document.all().size, document, edited) is :lossy(_, dropped)
     and dropped.size == count
 }
+
+// A holder of notes that are all on one node.
+fn notes_on(subject: Str, count: Int) -> Node {
+  core("holder", List.filled_by(count, n => added(:ignorable, "moved{n}", on: [:node(subject)])))
+}
+
+test "moved parts don't each pass the others, or each pass the pieces around their subject" {
+  set_time_limit(120s)
+  depth = each(0, 500)
+  notes = notes_on(each("p", "x"), 2_000)
+  content = if each(false, true) {
+    marked([core("p"), notes], depth)
+  } else {
+    marked([core("p")], depth) + [notes]
+  }
+
+  document = core("doc", content + [core("x")])
+  count = document.all().size
+  expect written_within(count, document, core("doc", [core("p"), core("x")])) is :lossless(saved)
+    and saved.all().size == count - 1
+}

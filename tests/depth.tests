@@ -152,3 +152,71 @@ test "a hidden part in a marked node counts the pieces around that" {
     children: [buried(seen, room + 1, :core, "new")],
   }) fails Malformed { id: "leaf", flaw: :too_deep }
 }
+
+// A holder of a note that's on "a", and has this many levels below it.
+fn held_note(levels: Int) -> Node {
+  kind: Kind = :addition(Addition { extension: "x", role: :ignorable, depends_on: [:node("a")] })
+  note = Node { id: "note", kind, children: [buried(Node { id: "leaf" }, levels - 1)] }
+  Node { id: "holder", children: [note] }
+}
+
+test "a moved part has to fit beside its subject, even if it's stale" {
+  set_time_limit(120s)
+  var content: List<Node> = [Node { id: "a" }, held_note(3)]
+  pieces = each(0, 1)
+  if pieces == 1 {
+    content = [Node { id: "w", kind: divisible, children: content }]
+  }
+
+  reading = extensible.open(Node { id: "doc", children: content }, [])
+
+  a = Node { id: "a", name: each("", "renamed") }
+  room = depth_limit - 4 - pieces
+  fits = Node { id: "doc", children: [buried(a, room, :core, "new")] }
+  expect (reading.write_back(fits) is :lossless(_)) == a.name.is_empty()
+
+  too_deep = Node { id: "doc", children: [buried(a, room + 1, :core, "new")] }
+  expect reading.write_back(too_deep) fails Malformed { id: "leaf", flaw: :too_deep }
+}
+
+test "the later pieces around its subject count, even if they're stale" {
+  set_time_limit(120s)
+  marking = Addition {
+    extension: "x",
+    role: :wrapper,
+    depends_on: [:node("holder")],
+    divisible: true,
+  }
+
+  (a, b) = (Node { id: "a" }, Node { id: "b" })
+  wrapper = Node { id: "w", kind: :addition(marking), children: [b, a, held_note(3)] }
+  reading = extensible.open(Node { id: "doc", children: [wrapper] }, [])
+
+  fits = Node { id: "doc", children: [b, buried(a, depth_limit - 5, :core, "new")] }
+  expect reading.write_back(fits) is :lossy(_, dropped)
+    and dropped.map(each => each.part.id) == ["w"]
+
+  too_deep = Node { id: "doc", children: [b, buried(a, depth_limit - 4, :core, "new")] }
+  expect reading.write_back(too_deep) fails Malformed { id: "leaf", flaw: :too_deep }
+}
+
+test "one that stays in its wrapper has to fit there too" {
+  set_time_limit(120s)
+  (a, b) = (Node { id: "a" }, Node { id: "b" })
+  wrapper = Node { id: "w", kind: divisible, children: [b, held_note(3)] }
+  reading = extensible.open(Node { id: "doc", children: [a, wrapper] }, [])
+
+  fits = Node { id: "doc", children: [a, buried(b, depth_limit - 5, :core, "new")] }
+  expect reading.write_back(fits) is :lossless(_)
+
+  too_deep = Node { id: "doc", children: [a, buried(b, depth_limit - 4, :core, "new")] }
+  expect reading.write_back(too_deep) fails Malformed { id: "leaf", flaw: :too_deep }
+}
+
+test "the deepest part can be refused a place beside the deepest subject" {
+  set_time_limit(120s)
+  a = buried(Node { id: "a" }, depth_limit - 1, each(Kind.core, divisible), "w")
+  reading = extensible.open(Node { id: "doc", children: [a, held_note(depth_limit - 2)] }, [])
+  edited = Node { id: "doc", children: [reading.view.children[0]] }
+  expect reading.write_back(edited) fails Malformed { flaw: :too_deep, .. }
+}
