@@ -51,7 +51,13 @@ pub fn Saving.result(self, withdrawn: [Text] = []) -> (Node, List<Loss>) {
     return @result(if withdrawn.is_empty() { stale } else { withdrawn + shelters })
   }
 
-  moved = kept.filter(id => not placed.has(id) and parts.any(part => part.node.id == id))
+  arrivals = parts.filter(part => kept.has(part.node.id) and not placed.has(part.node.id))
+  moved = arrivals
+    .sorted_by(
+      part => kept.find(model.subject(part.node, @original, @known) else panic("it moved"))
+        else panic("its subject was saved")
+    )
+    .map(part => part.node.id)
   wrappers = parts.filter(part => part.is_divided and kept.has(part.node.id))
   @marking.keep_markings(edit saved, moved, wrappers.map(part => part.node.id))
 

@@ -145,6 +145,8 @@ test "a marked one doesn't leave its wrapper, and goes last in the first piece i
   expect saved("doc(a secret(q(note) b))", "note:a", "doc(a b)") == ["doc(a secret(b note))"]
   expect saved("doc(secret(a lang(q(note1 note2) b c)))", "note1:a note2:b", "doc(b a c)")
     == ["doc(secret(lang(b note2 note1) a lang-2(c)))"]
+  expect saved("doc(p(a) secret(q(note1 note2) b))", "note1:a note2:p", "doc(p(a) b)")
+    == ["doc(p(a) secret(b note2 note1))"]
 }
 
 test "a divisible wrapper that's dropped doesn't keep it from its subject" {
