@@ -1,7 +1,7 @@
 // Puts the divisible wrappers back, once the choices and the other wrappers are, and then the parts
 // that move to their subjects.
 
-import ./anchors
+import ./anchors { Anchors }
 import ./detours
 import ./lemmas
 import ./marks { Marks, Origins, may_be_split }
@@ -162,15 +162,21 @@ fn Division.attempt(self, restored: Restored) -> Attempt fails Malformed {
   }
 
   places = anchors.find(@original, restored.loose, Set.of(broken.keys()), marks, spots)
+  moved = @find_moves(restored, places)
+  pieces = Pieces(@before, marks, spots, places)
+  pieces.check_room_for(moved)
+  Attempt { pieces, broken, moved, shelters }
+}
+
+fn Division.find_moves(self, restored: Restored, places: Anchors) -> Moves {
+  if restored.has_whole_view { return Moves() }
+
   var placed = List<read Node>()
   for _, ids in places {
     for id in ids { placed.push(@before[id]) }
   }
 
-  moved = moves.find(@unseen, @before, placed, restored.document)
-  pieces = Pieces(@before, marks, spots, places)
-  pieces.check_room_for(moved)
-  Attempt { pieces, broken, moved, shelters }
+  moves.find(@unseen, @before, placed, restored.document)
 }
 
 fn breakages(marks: Marks, spots: [Spot]) -> Map<Text, Breakage> {

@@ -28,6 +28,10 @@ pub data Restored {
 
   // Those of the divisible wrappers whose content is all removed. Something below it may be left.
   emptied: Set<Text> = Set(),
+
+  // Whether the edit has every node of the view, in which case no ignorable part has lost its
+  // holder.
+  has_whole_view: Bool = false,
 }
 
 pub type Breakage = content_removed | content_split
@@ -47,6 +51,7 @@ type Plan {
   broken: Map<Text, Breakage> = Map(),
   divisible: Set<Text> = Set(),
   emptied: Set<Text> = Set(),
+  view_size: Int = 0,
 }
 
 // The edited view has to be well formed, and not use the id of a node that the reader didn't see.
@@ -91,12 +96,15 @@ pub fn put_back(root: Node, original: Index, known: Known, edited: Node) -> Rest
     plan_is_followed(plan, document, id)
   }
 
+  // The root has a place even if it's new.
+  old_count = plan.layout.places.size - if original.has(edited.id) { 0 } else { 1 }
   Restored {
     document,
     broken: plan.broken,
     divisible: plan.divisible,
     loose: plan.loose,
     emptied: plan.emptied,
+    has_whole_view: old_count == plan.view_size,
   }
 }
 
@@ -112,6 +120,7 @@ fn Plan.survey(edit self, node: Node, known: Known) -> Content {
 
   match view.treatment(node, known) {
     :show => {
+      @view_size += 1
       below = @survey_children(node, known)
       var found = if node.role() == :wrapper { below } else { Content() }
       spec inner: [Text] = if node.role() == :wrapper {

@@ -68,7 +68,7 @@ pub fn merge(original: Node, known: Known, edited: Node, origins: Origins) -> Ou
   is_divided = not restored.divisible.is_empty()
   if is_divided {
     forecast = division.divide(edit restored, original, before, unseen, known, edited, origins)
-  } else {
+  } else if not restored.has_whole_view {
     moved = moves.find(unseen, before, [restored.document], restored.document)
     moves.apply(moved, edit restored.document, before)
   }

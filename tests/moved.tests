@@ -92,6 +92,7 @@ test "it can't go beside the root" {
   original = depending(notation.parse("doc(a q(note))"), "note", :field("doc", "title"))
   expect written(original, notation.parse("doc(a)")) == ["doc(a)", orphaned("note")]
   expect written(original, notation.parse("a(doc)")) == ["a(doc note)"]
+  expect saved("doc(note a)", "note:a", "root(a)") == ["root(a note)"]
   expect saved("doc(a q(note))", "note:a", "a") == ["a", orphaned("note")]
 }
 
