@@ -64,6 +64,9 @@ pub fn divide(
   }
 
   claim if succeeds { explains(old restored, restored.broken, original) }
+  claim if succeeds {
+    every id, cause in result.causes { parts.lists_reliance(unseen, id, cause) }
+  }
 
   spec source = Source { root: original, known }
   proof lemmas.whole_is_not_reached(original, known)
@@ -112,7 +115,7 @@ pub fn divide(
       var document = pieces.build(doomed, taken, proof_only(source))
       if not moved.is_empty() {
         routed = detours.reroute(moved, document, pieces, doomed, taken)
-        moves.apply(routed, edit document, before)
+        moves.apply(routed, edit document, unseen, before, proof_only(source))
       }
 
       restored = Restored { document, broken }

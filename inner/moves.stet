@@ -1,8 +1,9 @@
 // Puts each ignorable part that has lost its holder after its subject, which is the first node of
 // the view that its own dependencies name. Whether it's stale is decided afterward.
 
-import ./parts { Part }
-import ./tree { Index, Malformed, Node }
+import ./lemmas
+import ./parts { Part, Source, is_intact, is_whole }
+import ./tree { Index, Malformed, Node, any_holds, holds }
 
 // The ids of the parts that go right after each node, in order, by that node's id.
 pub type Moves = Map<Text, List<Text>>
@@ -78,23 +79,105 @@ fn subject_of(part: Node, original: Index, hidden: Set<Str>) -> Text? {
 }
 
 // Fails if the moved parts make the document too deep.
-pub fn apply(moves: Moves, edit document: Node, original: Index) fails Malformed {
+pub fn apply(
+  moves: Moves,
+  edit document: Node,
+  unseen: [Part],
+  original: Index,
+  source: ProofOnly<Source>,
+) fails Malformed {
+  proved require tree.has_unique_ids(source.root) and is_intact(document, source)
+  proved require tree.is_index_of(original, source.root)
+  proved require every part in unseen { parts.is_labeled(part, source.root, source.known) }
+  proved require every id: Text {
+    parts.lists(unseen, id) == parts.is_part(source.root, source.known, id)
+  }
+
+  claim succeeds or fails Malformed { flaw: :too_deep, .. }
+  claim is_intact(document, source) and has_only_grown([document], [old document], original)
+
   if moves.is_empty() { return }
-  insert_below(edit document, moves, original)
+  wholes = Set.of(unseen.filter(part => not part.is_frame).map(part => part.id))
+  proof lemmas.whole_is_not_reached(source.root, source.known)
+  proof lemmas.whole_is_a_part(source.root, source.known)
+  proof lemmas.index_is_closed(source.root, original)
+  Mover { moves, original, wholes }.insert_below(edit document, source)
   tree.check_depth(document)
 }
 
-fn insert_below(edit node: Node, moves: Moves, original: Index) {
-  children = replace(edit node.children, [])
-  for child in take children {
-    var next = child
+// `wholes` has the ids of the parts that are kept or dropped whole, which nothing goes into.
+type Mover { moves: read Moves, original: read Index, wholes: Set<Text> }
 
-    // allow(may-not-terminate): each call is on a child of this node.
-    insert_below(edit next, moves, original)
-    ids = moves.get(next.id)
-    node.children.push(next)
-    if ids is some(following) {
-      for id in following { node.children.push(original[id]) }
-    }
+fn Mover.insert_below(self, edit node: Node, source: ProofOnly<Source>) {
+  proved require @is_for(source) and is_intact(node, source)
+
+  claim is_intact(node, source) and has_only_grown([node], [old node], @original)
+
+  if node.children.is_empty() or @wholes.has(node.id) { return }
+  spec was = node
+  children = replace(edit node.children, [])
+  for at, child in take children {
+    invariant every each in node.children { is_intact(each, source) }
+    invariant has_only_grown(node.children, was.children[..at], @original)
+
+    @add(child, edit node.children, source)
   }
+}
+
+// Adds a node to its parent's children, and then the parts that follow it.
+fn Mover.add(self, take node: Node, edit row: List<Node>, source: ProofOnly<Source>) {
+  proved require @is_for(source) and is_intact(node, source)
+  proved require every each in row { is_intact(each, source) }
+
+  claim every each in row { is_intact(each, source) }
+  claim has_only_grown(row, old row + [old node], @original)
+
+  // allow(may-not-terminate): it calls this only on the node's children.
+  @insert_below(edit node, source)
+  following = @moves.get(node.id)
+  row.push(node)
+  ids = following else return
+  for id in ids {
+    invariant every each in row { is_intact(each, source) }
+    invariant has_only_grown(row, old row + [old node], @original)
+
+    part = @original[id]
+    proof lemmas.original_is_intact(part, source)
+    prove every parent: Text {
+      every child: Text {
+        if holds(part, parent)
+            and @original.has(parent)
+            and tree.has_child(@original[parent], child) {
+          holds(part, child)
+        }
+      }
+    } by {
+      lemmas.holds_its_children(part, @original, parent, child)
+    }
+
+    row.push(part)
+  }
+}
+
+spec fn Mover.is_for(self, source: Source) -> Bool {
+  tree.is_index_of(@original, source.root) and tree.is_closed(@original) and every id: Text {
+    if is_whole(source.root, source.known, id) { @wholes.has(id) }
+  }
+}
+
+// Whether `now` lacks nothing that `was` had, and each node that it has gained came with its
+// children.
+pub spec fn has_only_grown(now: [Node], was: [Node], original: Index) -> Bool {
+  (every id: Text {
+    if any_holds(was, id) { any_holds(now, id) }
+  })
+    and every parent: Text {
+      every child: Text {
+        if any_holds(now, parent)
+            and original.has(parent)
+            and tree.has_child(original[parent], child) {
+          any_holds(was, parent) or any_holds(now, child)
+        }
+      }
+    }
 }

@@ -40,6 +40,8 @@ pub fn foresee(
   proved require tree.is_index_of(before, original) and tree.is_indexed(original, before)
   proved require parts.are_choices_indexed(unseen, before)
 
+  claim every id, cause in result { parts.lists_reliance(unseen, id, cause) }
+
   tree.check(document) catch flaw { panic("the trial document is malformed: {flaw}") }
   after = tree.index(document)
   proof lemmas.index_is_closed(original, before)
@@ -64,6 +66,7 @@ pub fn prune(
     and is_intact(document, Source { root: original, known })
   proved require tree.is_index_of(before, original) and tree.is_indexed(original, before)
   proved require every part in unseen { parts.is_labeled(part, original, known) }
+  proved require every id, cause in forecast.causes { parts.lists_reliance(unseen, id, cause) }
 
   spec source = Source { root: original, known }
 

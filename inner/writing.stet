@@ -42,16 +42,15 @@ pub fn merge(original: Node, known: Known, edited: Node, origins: Origins) -> Ou
   proved require tree.is_well_formed(original) and tree.is_well_formed(edited)
   proved require view.has_no_hidden_id(edited, original, known)
 
+  spec source = Source { root: original, known }
+
   claim succeeds or fails Malformed { flaw: :too_deep, .. }
   claim if succeeds { reopens_as(result.document, edited, known) }
   claim if succeeds {
     every each in result.dropped { is_justified(each, result.document, original, known, edited) }
   }
 
-  claim if succeeds {
-    parts.is_intact(result.document, Source { root: original, known })
-  }
-
+  claim if succeeds { parts.is_intact(result.document, source) }
   claim if succeeds { is_fresh(result.document, original, known) }
   claim if succeeds {
     is_accounted_for(result.document, result.dropped, original, known)
@@ -70,7 +69,17 @@ pub fn merge(original: Node, known: Known, edited: Node, origins: Origins) -> Ou
     forecast = division.divide(edit restored, original, before, unseen, known, edited, origins)
   } else if not restored.has_whole_view {
     moved = moves.find(unseen, before, [restored.document], restored.document)
-    moves.apply(moved, edit restored.document, before)
+    spec was = restored.document
+    moves.apply(moved, edit restored.document, unseen, before, proof_only(source))
+    proof orphan_is_moved_or_stays(restored.document, was, source, before, edited)
+  }
+
+  prove is_divided or every id: Text {
+    if parts.is_part(original, known, id) {
+      tree.holds(restored.document, id)
+        or restored.broken.has(id)
+        or restore.is_orphan(original, known, id, restored.document, edited)
+    }
   }
 
   Restored { document: whole, broken, .. } = take restored
@@ -172,6 +181,29 @@ fn check_reopens(saved: Node, edited: Node, known: Known) {
   claim reopens_as(saved, edited, known)
 
   if not view.look_alike(saved, edited, known) { panic("the saved document doesn't show the edit") }
+}
+
+// Moving parts brings back no holder without what it held.
+proof fn orphan_is_moved_or_stays(
+  now: Node,
+  was: Node,
+  source: Source,
+  before: Index,
+  edited: Node,
+) {
+  require tree.is_indexed(source.root, before), moves.has_only_grown([now], [was], before)
+
+  claim every id: Text {
+    if restore.is_orphan(source.root, source.known, id, was, edited) {
+      tree.holds(now, id) or restore.is_orphan(source.root, source.known, id, now, edited)
+    }
+  }
+
+  prove every parent: Node {
+    if tree.is_within(parent, source.root) { tree.is_indexed(parent, before) }
+  } by {
+    lemmas.indexed_within(source.root, parent, before)
+  }
 }
 
 // The reader can open what was saved, and sees what it wrote.
