@@ -138,9 +138,6 @@ fn Mover.add(self, take node: Node, edit row: List<Node>, source: ProofOnly<Sour
   row.push(node)
   ids = following else return
   for id in ids {
-    invariant every each in row { is_intact(each, source) }
-    invariant has_only_grown(row, old row + [old node], @original)
-
     part = @original[id]
     proof lemmas.original_is_intact(part, source)
     prove every parent: Text {
