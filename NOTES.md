@@ -29,7 +29,7 @@
 - A dependency may name a node that doesn't exist. It has changed only once that node is created.
 - An ignorable part, or an option that wasn't chosen, is kept or dropped whole. It's stale if any addition in it is.
 - A hidden part goes with the node that holds it. Among its siblings, it follows the nearest one that used to come before it and is still there, or else goes first. Unless it moves to its subject, it's dropped with its holder, even if that's a known wrapper whose content stays.
-- An ignorable part also moves to its subject from a wrapper or a chosen fallback that gave the view nothing, and is dropped with its own holder. Nothing moves out of another ignorable part or an option that wasn't chosen.
+- An ignorable part also moves to its subject from a wrapper or a chosen fallback that gave the view nothing, if that has lost its own holder. Nothing moves out of another ignorable part or an option that wasn't chosen.
 - A moved part enters and leaves ordinary wrappers and choices freely, and that isn't reported.
 - The content of an unknown wrapper, a choice or a chosen fallback is the nodes that it gave the view, the old children of each known wrapper among those, and so on through nested wrappers. After an edit, a node of that content that's anywhere inside one of those wrappers goes with that wrapper. Any other counts on its own, and the next two rules are about the nodes that count.
 - An ordinary unknown wrapper or a choice follows its content, for as long as what's left of that is side by side. New nodes between that content go inside it, and new nodes at its edges stay outside.
@@ -44,4 +44,4 @@
 - A hidden part that a divisible wrapper held follows the nearest of its earlier siblings that's directly in one of that wrapper's pieces, or else goes first in the first piece. One that would follow a divisible wrapper follows the last piece that's directly in the part's holder, or in any piece of that holder.
 - If several origins weren't in the view, the failure names the first such node in document order, and any other flaw of the edit comes before it.
 - A marked ordinary wrapper *shelters* a node if a new node between its content, or between that of an ordinary wrapper directly in it, is or holds one that's unmarked. If it's stale, the save starts again without it, as if it had been split, to keep rule 11. So `secret(seal(a b)) x`, written as `a bold(x) b` with seal stale, saves `secret(a) bold(x) secret-2(b)`. If that makes another one stale, the save starts a last time without any that shelter a node and have a dependency, since going one at a time would break rule 12. Each is reported with a dependency that has changed, or as split if none has.
-- A moved part never divides a piece or gets one of its own. If a divisible wrapper that's kept marks it, and has no piece around its subject, it goes last in the first piece of the innermost kept one that marks it. Otherwise, if rule 11 keeps it out of some pieces around its subject, it goes right after the outermost of those. Parts that are sent to one place are in the order of their subjects.
+- A moved part never divides a piece or gets one of its own. If a divisible wrapper that's kept marks it, and has no piece around its subject, it goes last in the first piece of the innermost kept one that marks it. Otherwise, if rule 11 keeps it out of some pieces around its subject, it goes right after the outermost of those. Parts that are sent to one place are in the order that their subjects have in what I save.

@@ -119,6 +119,16 @@ doc(p(secret(text)) q(rest))
 
 NOTES.md says where hidden parts go among the pieces, and what happens when an ordinary wrapper in a piece is stale.
 
+## Parts that lose their holder
+A hidden part goes with the node that holds it. If you remove that node, as when you take off a bold or join two paragraphs, an unknown ignorable addition moves to its *subject*. That's the first node of your view that its own `depends_on` names, in the order that they're listed. So if note depends on b, then `doc(p(a) q(note b))`, written as `doc(p(a b))`, saves as `doc(p(a b note))`.
+
+- It becomes its subject's next sibling. Several that move to one subject keep their original order, and come before any other hidden part that follows it.
+- It's then like any other part. If it's stale, it's dropped as `:changed`. If not, it's kept just as it was, isn't reported, and other parts may go on depending on it. It counts toward the limit on depth either way.
+- It's dropped as `:parent_removed` if it has no subject, if you removed its subject, or if that's the root or an option of a choice in what you save.
+- No other kind of part moves, and neither does one whose holder is still there.
+
+**A divisible wrapper that's kept can hold a moved part away from its subject.** If the wrapper marks the part and has no piece around the subject, the part goes last in its first piece. If it doesn't mark the part, that goes right after the piece that has the subject, unless the subject is inside a marked node there. So a secret note stays secret, and no piece is cut or added. NOTES.md has the rule for nested wrappers.
+
 ## What's proved
 A *part* is an unknown addition, a choice or an option that's in the chosen content but not in the view. For a divisible wrapper, that means the piece with its id. The proofs cover calls that return or fail, and don't rule out a panic.
 
@@ -131,7 +141,7 @@ Writing an unedited view returns the original, with nothing dropped. For any oth
 - No kept part depends on data that differs between the original and the result, by the table above. That covers dependencies declared deep inside a part, a fallback's dependencies, and data that was lost with another part. It relies on the result's ids being unique, which is checked on every call.
 - An option that wasn't chosen is kept only if the chosen one has the same appearance in the original and the result. That relies on unique ids too. Which of the edit's nodes go into the chosen option is only tested.
 - If a node's content counts as unchanged, it still has every core node that it had outside ignorable additions, with the same name and fields.
-- An ignorable part, or an option that wasn't chosen, is exactly as it was if it's kept.
+- An ignorable part, or an option that wasn't chosen, is exactly as it was if it's kept, even if it was moved.
 - The report names exactly the parts whose ids are missing from the result.
 - Each part is dropped for a reason, of which this much is proved:
 
@@ -141,11 +151,11 @@ Writing an unedited view returns the original, with nothing dropped. For any oth
 | `:option_edited` | The part is an option that wasn't chosen, and the id is that of the one that was |
 | `:content_removed` | The part had some content, and the edit has none of it. For a divisible wrapper, this is checked on every call |
 | `:content_split` | The edit has some of that content, but the nodes that count aren't one right after another, in their old order and outside a new choice's list of options. For a wrapper that's divisible, or that has a dependency and is inside one that is, this reason is only tested |
-| `:parent_removed` | The node directly around the part isn't in the result, or is a choice for which one of the two rows just above holds. Where a divisible wrapper gave the view something, this is checked on every call |
+| `:parent_removed` | The node directly around the part isn't in the result, or is a choice for which one of the two rows just above holds. Where a divisible wrapper gave the view something, this is checked on every call. That the part couldn't move to a subject is only tested |
 
 ## What's checked on every call
 After an edit, `write_back` checks these itself, and panics sooner than return a result that breaks one. The checks are proved to mean what's said here. That they never fail is only tested.
-- The result is well formed, the same reader can open it, and it sees there just what it wrote. Of a choice that it added, it sees the option that suits it.
+- The result is well formed, so no part is in it twice. The same reader can open it, and sees there just what it wrote. Of a choice that it added, it sees the option that suits it.
 - The data that a `:changed` reason names does differ in the result, and so does the appearance of the option that an `:option_edited` names.
 
 ## What's only tested
@@ -157,6 +167,7 @@ These are checked by examples, and against a plain model of the whole result and
 - A wrapper or a choice survives when its content is reordered, is partly removed or has new nodes put into it. NOTES.md has one exception, for a wrapper inside a divisible one.
 - The other options are dropped for no edit but those described above.
 - The ignorable parts in a dropped wrapper or fallback pass to the node that held it.
+- Which parts move to their subjects, and where they go. None moves unless it has lost its holder.
 - Parts that depend on each other, or on themselves, aren't dropped without some other cause.
 - The report is in the original order, and each entry holds its part as it was.
 
