@@ -121,7 +121,11 @@ pub fn prune(
 
     stale = cascade.extended(found, unseen, Scopes(original, before), after)
     remove_below(edit document, stale, frames, proof_only(source))
+    spec earlier = causes
     for id, cause in stale { causes[id] = cause }
+
+    // No cause is forgotten. Without this step, the second invariant needs a long search.
+    prove every id: Text { causes.has(id) == (earlier.has(id) or stale.has(id)) }
   }
 }
 
