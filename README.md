@@ -130,28 +130,30 @@ A hidden part goes with the node that holds it. If you remove that node, as when
 **A divisible wrapper that's kept can hold a moved part away from its subject.** If the wrapper marks the part and has no piece around the subject, the part goes last in its first piece. If it doesn't mark the part, that goes right after the piece that has the subject, unless the subject is inside a marked node there. So a secret note stays secret, and no piece is cut or added. NOTES.md has the rule for nested wrappers.
 
 ## What's proved
-A *part* is an unknown addition, a choice or an option that's in the chosen content but not in the view. For a divisible wrapper, that means the piece with its id. The proofs cover calls that return or fail, and don't rule out a panic.
+The proofs cover calls that return or fail, and don't rule out a panic. Those about an edit rely on the result's ids being unique, which is checked on every call.
 
 Reading:
-- `open` succeeds just when the document is well formed, and its chosen content has no unknown essential addition and no choice with nothing for the reader. Well formed means a core root, unique ids, choices that hold only their options, and at most 10,000 levels.
+- `open` succeeds just when the document is well formed, and its chosen content has no unknown essential addition and no choice with nothing for the reader. Well formed means a core root, unique ids, at most 10,000 levels, choices that hold options and nothing else, and no fallback but at the end of a choice.
 - The view is exactly the chosen content, in order, with its names and fields. It has only core nodes and additions that the reader knows.
 
-Writing an unedited view returns the original, with nothing dropped. For any other tree:
-- An edit that's allowed, as described above and with its origins, is accepted, unless it's refused as too deep. One that isn't allowed is never accepted.
-- No kept part depends on data that differs between the original and the result, by the table above. That covers dependencies declared deep inside a part, a fallback's dependencies, and data that was lost with another part. It relies on the result's ids being unique, which is checked on every call.
-- An option that wasn't chosen is kept only if the chosen one has the same appearance in the original and the result. That relies on unique ids too. Which of the edit's nodes go into the chosen option is only tested.
+Writing an unedited view returns the original, with nothing dropped.
+
+The rest is about writing an edited one. A *part* is something that `open` left out of the view: an unknown addition, a choice or an option. What's inside an ignorable part, or an option that wasn't chosen, belongs to that part. **For a divisible wrapper, these rules are proved only of the first piece.** That the others are kept or dropped with it is only tested.
+- An edit or an origin that breaks the rules above is never accepted. Any other is accepted, unless it's refused as too deep.
+- No kept part depends on data that differs between the original and the result, as the table of dependencies defines that. This covers dependencies declared deep inside a part, a fallback's dependencies, and data that was lost with another part.
+- An option that wasn't chosen is kept only if the chosen one has the same appearance in the original and the result. Which of the edit's nodes go into the chosen option is only tested.
 - If a node's content counts as unchanged, it still has every core node that it had outside ignorable additions, with the same name and fields.
 - An ignorable part, or an option that wasn't chosen, is exactly as it was if it's kept, even if it was moved.
-- The report names exactly the parts whose ids are missing from the result.
-- Each part is dropped for a reason, of which this much is proved:
+- The report names exactly the parts that are missing from the result.
+- Each part is dropped for a reason, of which the table below says what's proved. **That no part is dropped needlessly is only tested.**
 
 | Reason | What's proved |
 |-|-|
-| `:changed` | The dependency is one of that part's own |
+| `:changed` | The part does depend on that data. The dependency may be declared deep inside it, or be one that an option gets from its choice |
 | `:option_edited` | The part is an option that wasn't chosen, and the id is that of the one that was |
-| `:content_removed` | The part had some content, and the edit has none of it. For a divisible wrapper, this is checked on every call |
-| `:content_split` | The edit has some of that content, but the nodes that count aren't one right after another, in their old order and outside a new choice's list of options. For a wrapper that's divisible, or that has a dependency and is inside one that is, this reason is only tested |
-| `:parent_removed` | The node directly around the part isn't in the result, or is a choice for which one of the two rows just above holds. Where a divisible wrapper gave the view something, this is checked on every call. That the part couldn't move to a subject is only tested |
+| `:content_removed` | The part had some content, and the edit has none of it. For a divisible wrapper, this is checked on every call. That nothing deeper which it marked is left is only tested |
+| `:content_split` | The edit has some of the part's content, but the nodes that count are apart, in another order, the root, or options of a new choice. This reason is only tested for a divisible wrapper, and for a wrapper that has a dependency and is inside a divisible one |
+| `:parent_removed` | The node directly around the part isn't in the result, or is a choice whose content was removed or split. If any unknown divisible wrapper gave the view something, this is checked on every call. That the part couldn't move to a subject is only tested |
 
 ## What's checked on every call
 After an edit, `write_back` checks these itself, and panics sooner than return a result that breaks one. The checks are proved to mean what's said here. That they never fail is only tested.
