@@ -40,3 +40,42 @@ README.md or NOTES.md allows each of these, but it could hurt a user. The notati
 11. **The exception for a dependency on a wrapper is in bytes, and not only in nodes.** One node with 20 MB of text, inside 9,999 wrappers that each depend on their own content, takes 8 s to save after an edit elsewhere.
 
 NOTES.md's open question, about a moved part and a divisible wrapper, is still open. Both of its examples save as it says.
+
+## 2027-01-09, second review, at 2597804
+I found one more bug, which an ordinary edit reaches: bold can move a hidden chart, and drop a word count. The code hasn't changed since the first review, so its bug and gaps still stand.
+
+### What I tried
+The first review's random tests used the tests' own model, so mine compared saves with the original and with each other.
+- 79,000 saves that put one node in bold. Where no choice or option was dropped, the document's core data shouldn't change. It did in 427, each of which had a choice that showed the reader nothing. That's the bug below.
+- 53,000 saves that change one field. No part moved.
+- 37,000 saves repeated with odd ids: empty, only hyphens, ending in `-2`, or with line breaks and emoji. Each gave the same shape and dropped the same parts.
+- By hand, what other readers see after a save, and two or three saves in a row.
+- Deep parts moved to the bottom of deep edits, and documents and edits of 3 million levels, in optimized and development builds. Each was saved or refused cleanly.
+- JavaScript. 86 of the tests pass there, which is all that I ran. A built library saves 2,000 levels, as README.md says, and a result of 960,000 nodes.
+
+### Bug: bold moves a choice that showed the reader nothing, and makes a word count stale
+**Input.** In TICKET.md's notation, take `doc(p(a choice(chart plain) b) count)`. The fallback is empty, so a reader without chart just skips it. count is an unknown ignorable addition on p's content. The view is `doc(p(a b))`. Write it as `doc(p(bold(a) b))`.
+
+**Right answer.** The save is lossless, with the chart still between a and b, as in `doc(p(bold(a) choice(chart plain) b) count)`. README.md says that "bold doesn't make a word count stale", and NOTES.md's rule 6 keeps a part that the edit didn't affect. If the fallback holds a node, the choice does stay there, and count is kept.
+
+**What it did.** It saves `doc(p(choice(chart plain) bold(a) b))`, and says "count was dropped, because the content of p has changed". The reader changed no core data. The save did, by moving the chart.
+
+| The original | Written as | Saves | Reported |
+|-|-|-|-|
+| `doc(p(a choice(chart plain) b))` | `doc(p(bold(a) b))` | `doc(p(choice(chart plain) bold(a) b))` | Nothing |
+| `doc(p(bold(a) choice(chart plain) b) count)` | `doc(p(a b))` | `doc(p(choice(chart plain) a b))` | count |
+| `doc(p(a comment choice(chart plain) b) count)` | `doc(p(a b comment))` | `doc(p(a b comment choice(chart plain)))` | count |
+| `doc(choice1(chart1 plain1(a comment choice2(chart2 plain2) b)))` | `doc(a b comment)` | `doc(choice1(plain1(a b comment choice2(chart2 plain2))))` | chart1 |
+
+The first row is called lossless, but a reader that knows chart used to see `a chart b`, and now sees `chart a b`. Taking the bold off in a later save doesn't bring it back. The last row only moves a comment, and README.md says that the other options "outlive edits to ignorable additions".
+
+These places fit NOTES.md's rule that a hidden part follows an earlier sibling "or else goes first". So for such a choice, that rule conflicts with the promises above.
+
+### More gaps for the owner to decide
+README.md or NOTES.md allows each of these. As before, `secret` is an unknown divisible wrapper.
+
+12. **Making a word bold sends its note to the start of the paragraph.** With note on a, `doc(p(a note b))` written as `doc(p(bold(a) b))` saves `doc(p(note bold(a) b))`, and is lossless. A footnote's mark would now come before its word. Likewise, with note on b, `doc(p(a b note) q(c))` written as `doc(p(a) q(b c))` leaves note after a.
+13. **Joining two paragraphs or taking off a bold deletes a chart that has an empty fallback.** `doc(p(a) q(b choice(chart plain)))` written as `doc(p(a b))` drops the chart, and so does `doc(p(bold(a choice(chart plain) b)))` written as `doc(p(a b))`. It's reported, but the user never saw the chart, and nothing made it stale.
+14. **Copying an option locks other readers out, in a save that's called lossless.** `doc(choice(table(a) plain(b)))` written as `doc(table(a) table2(a2))` saves table2 outside any choice, even with origins. A reader without table could open the original, and now gets `Unsupported`. Unlike gap 4, nothing is reported.
+15. **Pieces never join again, so new text in a secret passage can be unmarked.** `doc(secret(a b))` written as `doc(a new b)` saves `doc(secret(a new b))`. But make a bold and then plain again, saving and reopening each time, and the same edit of the same view saves `doc(secret(a) new secret-2(b))`. Typed text has no origin to give.
+16. **Deleting the first piece can unmark all the others.** Say secret depends on `:node("secret")`, and an earlier save made `doc(p(secret(a)) q(secret-2(b)))`. Reopened and written as `doc(p q(b))`, that drops secret-2 too, so b is no longer secret. Both are reported.
