@@ -264,3 +264,33 @@ test "moved parts don't each pass the others, or each pass the pieces around the
   expect written_within(count, document, core("doc", [core("p"), core("x")])) is :lossless(saved)
     and saved.all().size == count - 1
 }
+
+fn in_choices(take node: Node, depth: Int) -> Node {
+  for n in 0..depth {
+    node = choice("c{n}", [added(:alternative, "chart{n}"), fallback("f{n}", [node])])
+  }
+
+  core("doc", [node])
+}
+
+test "nested choices don't each compare a large node that was changed" {
+  set_time_limit(120s)
+  var large = core("a")
+  if each(false, true) {
+    for n in 0..200_000 { large.fields["field{n}"] = "" }
+  } else {
+    large.fields["text"] = "x".repeat(20_000_000)
+  }
+
+  var changed = copy large
+  changed.fields[large.fields.keys()[large.fields.size - 1]].add("!")
+  edited = core("doc", [changed])
+  depth = each(1, 4_999)
+  document = in_choices(large, depth)
+  written = tasks.isolated(Limits { cpu: :total(50ms + 30us * depth) }, () => {
+    extensible.open(document, []).write_back(edited)
+  })
+
+  expect written is :lossy(_, dropped)
+    and dropped.map(each => each.part.id) == List.filled_by(depth, n => "chart{depth - 1 - n}")
+}
