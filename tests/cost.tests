@@ -294,3 +294,45 @@ test "nested choices don't each compare a large node that was changed" {
   expect written is :lossy(_, dropped)
     and dropped.map(each => each.part.id) == List.filled_by(depth, n => "chart{depth - 1 - n}")
 }
+
+// Which of a node's data is large.
+type Bulk = many_fields | long_text | long_name | many_dependencies
+
+// The two versions differ only at the very end of that data.
+fn bulky(bulk: Bulk, version: Str) -> Node {
+  var node = core("large")
+  match bulk {
+    :many_fields => {
+      for n in 0..20_000 { node.fields["field{n}"] = "" }
+      node.fields["last"] = version
+    }
+    :long_text => node.fields["text"] = "x".repeat(2_000_000) + version
+    :long_name => node.name = "x".repeat(2_000_000) + version
+    :many_dependencies => {
+      on = List.filled(20_000, Dependency.node("title")) + [Dependency.node(version)]
+      node.kind = :addition(Addition { extension: "known", role: :wrapper, depends_on: on })
+    }
+  }
+
+  node
+}
+
+test "a large node is read only a few times, whatever it's nested in and whatever is edited" {
+  set_time_limit(120s)
+  bulk = each(Bulk.all)
+  levels = [
+    Level { layer: each(:chosen_fallback, :chosen_alternative), need: :its_content },
+    Level { layer: each(Layer.all), need: :its_node },
+  ]
+
+  document = nested.around_all([core("first"), bulky(bulk, "old"), core("last")], levels)
+  var edited = copy extensible.open(document, ["known"]).view
+  _ = match each("first", "large", "last") {
+    "large" => edited.change("large", (edit node) => { node = bulky(bulk, "new") })
+    id => edited.change(id, (edit node) => { node.name = "changed" })
+  }
+
+  expect tasks.isolated(Limits { cpu: :total(20ms) }, () => {
+    extensible.open(document, ["known"]).write_back(edited)
+  }) succeeds
+}

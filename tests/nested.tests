@@ -25,9 +25,10 @@ pub data Level { layer: Layer, need: Need }
 
 pub type Edit = change_title | change_body | split_body | remove_body | remove_wrappers
 
+pub fn document(levels: [Level]) -> Node { around_all(body(), levels) }
+
 // The levels are repeated until it's deep enough.
-pub fn document(levels: [Level]) -> Node {
-  var content = body()
+pub fn around_all(take content: List<Node>, levels: [Level]) -> Node {
   for n in 0..depth {
     content = [around(content, levels[n % levels.size], "level{n}")]
   }
