@@ -21,8 +21,14 @@ type Outline {
 
 data Chosen { option: read Node, start: Size, end: Size }
 
-// How many steps are known to be the same, from a position in one outline and one in the other.
-type Matches = Map<(Size, Size), Size>
+// What has been found so far, by a position in one outline and one in the other.
+type Findings {
+  // How many steps are the same from there on.
+  matches: Map<(Size, Size), Size> = Map(),
+
+  // The steps that differ. Finding that out can take time for all of a node's data.
+  differences: Set<(Size, Size)> = Set(),
+}
 
 // Whether each option that's chosen in both documents was edited, by its id.
 pub type Edits = Map<Str, Bool>
@@ -36,10 +42,10 @@ pub fn compare(original: Node, saved: Node, known: Known) -> Edits {
 
   before = Outline.of(original, known)
   after = Outline.of(saved, known)
-  var edits = Edits(), matches = Matches()
+  var edits = Edits(), findings = Findings {}
   for id, was in before.options {
     now = after.options.get(id) else continue
-    is_same = are_same(before.steps, was, after.steps, now, edit matches)
+    is_same = are_same(before.steps, was, after.steps, now, edit findings)
     prove is_same == is_unchanged(id, original, saved, known) by {
       one_pair_decides(original, was.option, saved, now.option, known)
     }
@@ -97,12 +103,12 @@ fn are_same(
   was: Chosen,
   theirs: [read Node?],
   now: Chosen,
-  edit matches: Matches,
+  edit findings: Findings,
 ) -> Bool {
   proved require was.start <= was.end <= ours.size and now.start <= now.end <= theirs.size
-  proved require are_true(matches, ours, theirs)
+  proved require are_true(findings, ours, theirs)
 
-  claim are_true(matches, ours, theirs)
+  claim are_true(findings, ours, theirs)
   claim result == are_alike(ours[was.start..was.end], theirs[now.start..now.end])
 
   size = was.end - was.start
@@ -113,17 +119,18 @@ fn are_same(
     invariant is_match(ours, was.start, theirs, now.start, count)
 
     here = (was.start + count, now.start + count)
-    if matches.get(here) is some(skipped) {
+    if findings.matches.get(here) is some(skipped) {
       count += skipped
-    } else if is_same_step(ours[here.0], theirs[here.1]) {
+    } else if not findings.differences.has(here) and is_same_step(ours[here.0], theirs[here.1]) {
       count += 1
     } else {
       prove not is_alike(ours[was.start..was.end][count], theirs[now.start..now.end][count])
+      findings.differences.add(here)
       break
     }
   }
 
-  if count > 0 { matches[(was.start, now.start)] = count }
+  if count > 0 { findings.matches[(was.start, now.start)] = count }
   count >= size
 }
 
@@ -188,8 +195,13 @@ spec fn Outline.is_of(self, root: Node, known: Known) -> Bool {
   }
 }
 
-spec fn are_true(matches: Matches, ours: [Node?], theirs: [Node?]) -> Bool {
-  every from_here, count in matches { is_match(ours, from_here.0, theirs, from_here.1, count) }
+spec fn are_true(findings: Findings, ours: [Node?], theirs: [Node?]) -> Bool {
+  (every from_here, count in findings.matches {
+    is_match(ours, from_here.0, theirs, from_here.1, count)
+  })
+    and every here in findings.differences {
+      here.0 < ours.size and here.1 < theirs.size and not is_alike(ours[here.0], theirs[here.1])
+    }
 }
 
 spec fn is_match(ours: [Node?], start: Int, theirs: [Node?], other: Int, count: Int) -> Bool {
