@@ -53,8 +53,11 @@ test "it marks nodes at any depth, and is removed only if none of them is left" 
   expect saved(original, "doc(p(x a))") == ["doc(p(x secret(a)))"]
   expect saved(original, "doc(p(x))")
     == ["doc(p(x))", "secret was dropped, because its content was removed"]
-  expect saved("doc(secret(lang(a note) b))", "doc(b)")
-    == ["doc(secret(note b))", "lang was dropped, because its content was removed"]
+  expect saved("doc(secret(lang(a note) b))", "doc(b)") == [
+    "doc(secret(b))",
+    "lang was dropped, because its content was removed",
+    "note was dropped, because what held it was removed",
+  ]
 }
 
 test "a new node stays outside at a run's edge" {

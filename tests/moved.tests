@@ -150,11 +150,30 @@ test "a marked one doesn't leave its wrapper, and goes last in the first piece i
     == ["doc(p(a) secret(b note2 note1))"]
 }
 
-test "a divisible wrapper that's dropped doesn't keep it from its subject" {
+test "a divisible wrapper that's stale doesn't keep it from its subject" {
   original = each("doc(secret(a b) q(note))", "doc(a secret(q(note) b))")
   expect saved(original, "note:a secret:q", "doc(a b)") == ["doc(a note b)", stale("secret", "q")]
-  expect saved("doc(a q(secret(b note)))", "note:a", "doc(a)")
-    == ["doc(a note)", "secret was dropped, because its content was removed"]
+}
+
+fn emptied(id: Str) -> Text { "{id} was dropped, because its content was removed" }
+
+test "a divisible wrapper that's removed takes its hidden parts along, even those with a subject" {
+  on = each("", "note:a")
+  expect saved(each("doc(a secret(b note))", "doc(a q(secret(b note)))"), on, "doc(a)")
+    == ["doc(a)", emptied("secret"), orphaned("note")]
+  expect saved("doc(a q(secret(note)))", on, "doc(a)")
+    == ["doc(a)", orphaned("secret"), orphaned("note")]
+  expect saved("doc(a secret(b choice(chart plain)))", "", "doc(a)")
+    == ["doc(a)", emptied("secret"), orphaned("choice"), orphaned("chart"), orphaned("plain")]
+}
+
+test "one that's kept, stale or split doesn't, and nor does an ordinary one" {
+  expect saved("doc(a secret(b c note))", "", "doc(a c)") == ["doc(a secret(c note))"]
+  expect saved("doc(a seal(b note))", "", "doc(a)") == ["doc(a note)", emptied("seal")]
+  expect written(document("doc(a secret(b note))", "secret:a"), with_new_text("doc(a b)", "a"))
+    == ["doc(a b note)", stale("secret", "a")]
+  expect saved("doc(a secret(b q(note)))", "note:a", "b(a)")
+    == ["b(a note)", "secret was dropped, because its content was split up"]
 }
 
 test "a divided wrapper that depends on a moved part is kept just if that is" {
