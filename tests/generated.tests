@@ -151,7 +151,7 @@ fn Maker.insert(edit self, edit view: Node, node: Node) {
   })
 }
 
-fn Maker.remove(edit self, edit node: Node) -> Node? {
+pub fn Maker.remove(edit self, edit node: Node) -> Node? {
   if node.children.is_empty() { return none }
   at = @below(node.children.size)
   if @below(2) == 0 and @remove(edit node.children[at]) is some(removed) { return removed }

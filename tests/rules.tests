@@ -43,7 +43,7 @@ data Session {
 }
 
 // What a session's document and edits are mostly about.
-type Theme = anything | wrappers | markings | insertions | notes
+type Theme = anything | wrappers | markings | insertions | notes | deletions
 
 // With `divides`, most wrappers are divisible, and some new nodes have origins.
 fn session(seed: u64, theme: Theme = :anything, divides: Bool = false) -> Session? {
@@ -52,7 +52,7 @@ fn session(seed: u64, theme: Theme = :anything, divides: Bool = false) -> Sessio
     :anything => (maker.document(), maker.known())
     :wrappers => (maker.wrapped_document(), ["a"])
     :markings | :insertions => (maker.marked_document(), ["a"])
-    :notes => (maker.noted_document(), ["a"])
+    :notes | :deletions => (maker.noted_document(), ["a"])
   }
 
   var original = drawn
@@ -66,6 +66,7 @@ fn session(seed: u64, theme: Theme = :anything, divides: Bool = false) -> Sessio
       :markings => maker.shuffle(edit edited)
       :insertions => maker.sprinkle(edit edited)
       :notes => maker.dissolve(edit edited)
+      :deletions => _ = maker.remove(edit edited)
     }
   }
 
@@ -143,6 +144,17 @@ fn Session.expect_all_marked_in_pieces(self) {
       piece => Node { ..piece, id: wrapper.id, children: wrapper.children } == wrapper
     )
   }
+}
+
+// The ids of all that was inside a divisible wrapper that's reported as removed.
+fn Session.removed_with_marking(self) -> List<Text> {
+  @dropped
+    .filter(each => each.part.is_divisible() and each.reason is :content_removed | :parent_removed)
+    .flat_map(each => ids(find(@original, each.part.id) else panic("a part comes from there")))
+}
+
+fn Session.expect_nothing_outlives_its_marking(self) {
+  expect not Set.of(ids(@saved)).has_any(Set.of(@removed_with_marking()))
 }
 
 fn Session.expect_no_unmarked_in_pieces(self) {
@@ -273,6 +285,7 @@ fn Session.expect_rules(self) {
   @expect_edits_kept()
   @expect_no_marking_lost()
   @expect_all_marked_in_pieces()
+  @expect_nothing_outlives_its_marking()
   @expect_no_unmarked_in_pieces()
   @expect_nothing_stale()
   @expect_no_old_version_kept()
@@ -364,4 +377,19 @@ test "a write that takes away the holders of notes keeps every rule, and gives t
   }
 
   expect moved >= 10
+}
+
+test "whatever is deleted, nothing is saved that a removed divisible wrapper marked" {
+  set_time_limit(120s)
+  theme = each(Theme.deletions, Theme.markings)
+  var removed = 0
+  for seed in 0..200 {
+    written = session(u64(seed), theme, divides: true) else continue
+    written.expect_nothing_outlives_its_marking()
+    removed += written.dropped.count(each => {
+      each.part.role() == :ignorable and written.removed_with_marking().has(each.part.id)
+    })
+  }
+
+  expect removed >= 5
 }
