@@ -15,9 +15,10 @@
 9. An option that I wasn't shown is never kept after I've changed anything but ignorable additions in the one that I was shown.
 10. Unless a divisible wrapper is reported as dropped, everything in what I save that it marked is inside one of its pieces.
 11. A piece never takes in an unmarked node, unless that's now inside a marked one.
-12. Saving takes time and memory in proportion to the document, the result and the report, however many divisible wrappers are nested. README.md has the exceptions.
+12. Saving takes time and memory in proportion to the document, the result and the report, however many divisible wrappers or choices are nested. README.md has the exceptions.
 13. A part that's moved to its subject and kept is saved once, just as it was, and isn't reported.
 14. A part moves to its subject only if it has lost its holder, so a save in which none has is unaffected.
+15. No hidden part is saved once a divisible wrapper that marked it has been dropped as removed.
 
 ## Other rules
 - "Reproduces the original document" means the same tree, and not the same bytes.
@@ -29,7 +30,7 @@
 - A dependency may name a node that doesn't exist. It has changed only once that node is created.
 - An ignorable part, or an option that wasn't chosen, is kept or dropped whole. It's stale if any addition in it is.
 - A hidden part goes with the node that holds it. Among its siblings, it follows the nearest one that used to come before it and is still there, or else goes first. Unless it moves to its subject, it's dropped with its holder, even if that's a known wrapper whose content stays.
-- An ignorable part also moves to its subject from a wrapper or a chosen fallback that gave the view nothing, if that has lost its own holder. Nothing moves out of another ignorable part or an option that wasn't chosen.
+- An ignorable part also moves to its subject from a wrapper or a chosen fallback that gave the view nothing, if that has lost its own holder. Nothing moves out of a divisible wrapper that's removed, another ignorable part or an option that wasn't chosen.
 - A moved part enters and leaves ordinary wrappers and choices freely, and that isn't reported.
 - The content of an unknown wrapper, a choice or a chosen fallback is the nodes that it gave the view, the old children of each known wrapper among those, and so on through nested wrappers. After an edit, a node of that content that's anywhere inside one of those wrappers goes with that wrapper. Any other counts on its own, and the next two rules are about the nodes that count.
 - An ordinary unknown wrapper or a choice follows its content, for as long as what's left of that is side by side. New nodes between that content go inside it, and new nodes at its edges stay outside.
@@ -37,10 +38,10 @@
 - A known ignorable addition is content like any other node, so moving a comment away from a choice may split it. `choice(chart plain(bold(a comment))) c`, written as `bold(a) c comment`, drops the choice and chart.
 - Dropped parts are reported in their original order, each with one reason. A wrapper, a choice or a chosen fallback is reported without its children.
 - Only the final view counts, so an edit that's undone drops nothing. The order of a node's fields isn't data.
-- Being divisible matters only for an unknown wrapper that gave the view something. It marks the choices, wrappers and hidden parts that were inside it too. A new node ends a run however deep the unmarked node in it is.
+- Only an unknown divisible wrapper that gave the view something is divided. It marks the choices, wrappers and hidden parts that were inside it too. A new node ends a run however deep the unmarked node in it is.
 - Pieces are numbered in document order, and skip the ids that are had or named in either the original or the edit.
-- When a divisible wrapper is stale, its hidden parts stay where its pieces put them. When it's removed or split, they pass to the node that held it.
-- A hidden part doesn't keep a divisible wrapper alive, even if it's moved. `secret(a note)`, written without a, drops secret as removed and keeps note, which is no longer marked.
+- When a divisible wrapper is stale, its hidden parts stay where its pieces put them. When it's split, they pass to the node that held it.
+- A hidden part doesn't keep a divisible wrapper alive, even if it's moved. `secret(a note)`, written without a, drops secret as removed, and note with it.
 - A hidden part that a divisible wrapper held follows the nearest of its earlier siblings that's directly in one of that wrapper's pieces, or else goes first in the first piece. One that would follow a divisible wrapper follows the last piece that's directly in the part's holder, or in any piece of that holder.
 - If several origins weren't in the view, the failure names the first such node in document order, and any other flaw of the edit comes before it.
 - A marked ordinary wrapper *shelters* a node if a new node between its content, or between that of an ordinary wrapper directly in it, is or holds one that's unmarked. If it's stale, the save starts again without it, as if it had been split, to keep rule 11. So `secret(seal(a b)) x`, written as `a bold(x) b` with seal stale, saves `secret(a) bold(x) secret-2(b)`. If that makes another one stale, the save starts a last time without any that shelter a node and have a dependency, since going one at a time would break rule 12. Each is reported with a dependency that has changed, or as split if none has.

@@ -115,6 +115,7 @@ doc(p(secret(text)) q(rest))
 - Choices and other wrappers go back first. Then each longest run of marked siblings gets a piece, unless it's already inside one. A new node between them goes inside, unless it is or holds an unmarked node. New nodes at a run's edges stay outside. Nested divisible wrappers keep their order.
 - Each piece is a copy of the wrapper. The first keeps its id, and is what a dependency on it means. The rest add `-2`, `-3` and so on, skipping any id that a node has or a dependency names.
 - Dividing isn't reported. The wrapper is dropped, and reported once, if it's stale, if nothing that it marked is left in the edit (`:content_removed`), or if a piece would have to go around the root or an option of a new choice (`:content_split`).
+- If it's dropped because its content or its holder was removed, every hidden part that it marked goes too, as `:parent_removed`, even one with a subject. So `doc(a secret(b note))`, written as `doc(a)`, saves `doc(a)`.
 - An entry of `origins` that isn't for a new node is ignored. Otherwise, an origin that wasn't in the view fails with `Malformed`, whose flaw is `:unknown_origin` and whose id is the new node's.
 
 NOTES.md says where hidden parts go among the pieces, and what happens when an ordinary wrapper in a piece is stale.
@@ -124,7 +125,7 @@ A hidden part goes with the node that holds it. If you remove that node, as when
 
 - It becomes its subject's next sibling. Several that move to one subject keep their original order, and come before any other hidden part that follows it.
 - It's then like any other part. If it's stale, it's dropped as `:changed`. If not, it's kept just as it was, isn't reported, and other parts may go on depending on it. It counts toward the limit on depth either way.
-- It's dropped as `:parent_removed` if it has no subject, if you removed its subject, or if that's the root or an option of a choice in what you save.
+- It's dropped as `:parent_removed` if it has no subject, if you removed its subject, if that's the root or an option of a choice in what you save, or if a divisible wrapper that marked it was removed.
 - No other kind of part moves, and neither does one whose holder is still there.
 
 **A divisible wrapper that's kept can hold a moved part away from its subject.** If the wrapper marks the part and has no piece around the subject, the part goes last in its first piece. If it doesn't mark the part, that goes right after the piece that has the subject, unless the subject is inside a marked node there. So a secret note stays secret, and no piece is cut or added. NOTES.md has the rule for nested wrappers.
@@ -165,10 +166,10 @@ These are checked by examples, and against a plain model of the whole result and
 - The options that a reader wrote for other readers are saved.
 - Where a kept part goes. A kept wrapper or choice is unchanged, and still around all that's left of its content, whatever was done to the known wrappers.
 - Where a divisible wrapper's pieces go, and their ids. Unless it's reported, all that it marked is inside one of them, and if it is, none is left. No piece takes in an unmarked node, unless that's inside a marked one.
-- A divisible wrapper is dropped as removed or split only as described above.
+- A divisible wrapper is dropped as removed or split only as described above. If it's removed, no hidden part that it marked is saved.
 - A wrapper or a choice survives when its content is reordered, is partly removed or has new nodes put into it. NOTES.md has one exception, for a wrapper inside a divisible one.
 - The other options are dropped for no edit but those described above.
-- The ignorable parts in a dropped wrapper or fallback pass to the node that held it.
+- The ignorable parts in any other dropped wrapper or fallback pass to the node that held it.
 - Which parts move to their subjects, and where they go. None moves unless it has lost its holder.
 - Parts that depend on each other, or on themselves, aren't dropped without some other cause.
 - The report is in the original order, and each entry holds its part as it was.

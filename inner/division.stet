@@ -164,14 +164,17 @@ fn Division.attempt(self, restored: Restored) -> Attempt fails Malformed {
     broken[id] = why
   }
 
-  places = anchors.find(@original, restored.loose, Set.of(broken.keys()), marks, spots)
-  moved = @find_moves(restored, places)
+  // A divisible wrapper that's removed doesn't pass its hidden parts on, since they'd be unmarked.
+  removed = restored.divisible.filter(id => lost.get(id) == :content_removed)
+  passing = Set.of(broken.keys()).difference(removed)
+  places = anchors.find(@original, restored.loose, passing, marks, spots)
+  moved = @find_moves(restored, places, removed)
   pieces = Pieces(@before, marks, spots, places)
   pieces.check_room_for(moved)
   Attempt { pieces, broken, moved, shelters }
 }
 
-fn Division.find_moves(self, restored: Restored, places: Anchors) -> Moves {
+fn Division.find_moves(self, restored: Restored, places: Anchors, removed: Set<Text>) -> Moves {
   if restored.has_whole_view { return Moves() }
 
   var placed = List<read Node>()
@@ -179,7 +182,7 @@ fn Division.find_moves(self, restored: Restored, places: Anchors) -> Moves {
     for id in ids { placed.push(@before[id]) }
   }
 
-  moves.find(@unseen, @before, placed, restored.document)
+  moves.find(@unseen, @before, placed, restored.divisible.difference(removed), restored.document)
 }
 
 fn breakages(marks: Marks, spots: [Spot]) -> Map<Text, Breakage> {

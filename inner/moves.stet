@@ -8,10 +8,17 @@ import ./tree { Index, Malformed, Node, any_holds, holds }
 // The ids of the parts that go right after each node, in order, by that node's id.
 pub type Moves = Map<Text, List<Text>>
 
-// `placed` has the trees that hold all the parts that still have a place. `document` has the edit,
-// with its choices put back.
-pub fn find(unseen: [Part], original: Index, placed: [read Node], document: Node) -> Moves {
-  orphans = find_orphans(unseen, original, placed)
+// `placed` has the trees that hold all the parts that still have a place, and `marking` has the ids
+// of the other divisible wrappers that weren't removed. `document` has the edit, with its choices
+// put back.
+pub fn find(
+  unseen: [Part],
+  original: Index,
+  placed: [read Node],
+  marking: Set<Text>,
+  document: Node,
+) -> Moves {
+  orphans = find_orphans(unseen, original, placed, marking)
   if orphans.is_empty() { return Moves() }
 
   hidden = hidden_ids(unseen, original)
@@ -34,21 +41,31 @@ pub fn find(unseen: [Part], original: Index, placed: [read Node], document: Node
   moves
 }
 
-// Returns the ignorable parts that have a dependency but no place, in their original order.
-fn find_orphans(unseen: [Part], original: Index, placed: [read Node]) -> List<read Node> {
+// Returns the ignorable parts that have a dependency but no place, in their original order. Those
+// that a removed divisible wrapper marked are left out, since they go with it.
+fn find_orphans(
+  unseen: [Part],
+  original: Index,
+  placed: [read Node],
+  marking: Set<Text>,
+) -> List<read Node> {
   from original
 
   var present = Set<Str>()
   for root in placed {
     for node in root.all() {
-      if node.role() == :ignorable { present.add(node.id) }
+      if node.role() == :ignorable or node.is_divisible() { present.add(node.id) }
     }
   }
 
-  var orphans = List<read Node>()
+  var orphans = List<read Node>(), removed = Set<Str>()
   for part in unseen {
-    if part.is_ignorable() and not part.depends_on.is_empty() and not present.has(part.id) {
-      orphans.push(original[part.id])
+    if present.has(part.id) or marking.has(part.id) or removed.has(part.id) { continue }
+    node = original[part.id]
+    if node.is_divisible() {
+      for inner in node.all() { removed.add(inner.id) }
+    } else if part.is_ignorable() and not part.depends_on.is_empty() {
+      orphans.push(node)
     }
   }
 

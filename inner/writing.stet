@@ -68,7 +68,7 @@ pub fn merge(original: Node, known: Known, edited: Node, origins: Origins) -> Ou
   if is_divided {
     forecast = division.divide(edit restored, original, before, unseen, known, edited, origins)
   } else if not restored.has_whole_view {
-    moved = moves.find(unseen, before, [restored.document], restored.document)
+    moved = moves.find(unseen, before, [restored.document], Set(), restored.document)
     spec was = restored.document
     moves.apply(moved, edit restored.document, unseen, before, proof_only(source))
     proof orphan_is_moved_or_stays(restored.document, was, source, before, edited)

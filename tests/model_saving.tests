@@ -35,12 +35,18 @@ pub fn Saving.result(self, withdrawn: [Text] = []) -> (Node, List<Loss>) {
     }
   }
 
+  emptied = parts.filter(part => broken.get(part.node.id) == "content_removed")
   for part in parts {
-    if part.content.is_empty() { @place(edit saved, part.node, broken.keys()) }
+    if part.content.is_empty() and not @is_marked_by_any(emptied, part) {
+      @place(edit saved, part.node, broken.keys())
+    }
   }
 
   placed = ids(saved)
-  for part in reverse parts { @move(edit saved, part.node) }
+  removed = emptied + parts.filter(part => part.content.is_empty() and not placed.has(part.node.id))
+  for part in reverse parts {
+    if not @is_marked_by_any(removed, part) { @move(edit saved, part.node) }
+  }
 
   restored = ids(saved)
   while parts.first_where(part => @is_stale(part, saved)) is some(part) { @drop(edit saved, part) }
@@ -91,6 +97,12 @@ fn Saving.parts(self, node: Node) -> List<Part> {
     is_passed_over = node.kind is :choice and model.chosen(node, @known) != some(child)
     if is_passed_over { [Part { node: child }] } else { @parts(child) }
   })
+}
+
+fn Saving.is_marked_by_any(self, wrappers: [Part], part: Part) -> Bool {
+  wrappers.any(
+    each => each.node.is_divisible() and @marking.marks(each.node.id, part.node.id) == true
+  )
 }
 
 // Says why a frame can't go back around its content.

@@ -150,7 +150,8 @@ fn Session.expect_all_marked_in_pieces(self) {
 fn Session.removed_with_marking(self) -> List<Text> {
   @dropped
     .filter(each => each.part.is_divisible() and each.reason is :content_removed | :parent_removed)
-    .flat_map(each => ids(find(@original, each.part.id) else panic("a part comes from there")))
+    .flat_map(each => (find(@original, each.part.id) else panic("it's a part")).children)
+    .flat_map(ids)
 }
 
 fn Session.expect_nothing_outlives_its_marking(self) {
@@ -233,6 +234,7 @@ fn Session.expect_true_reasons(self) {
         expect model.chosen_instead(@original, part.id, @known)?.id == id
         expect model.appearance(@saved, id, @known) != model.appearance(@original, id, @known)
       }
+      :parent_removed if @removed_with_marking().has(part.id) => {}
       :parent_removed => expect @has_lost_holder(part.id) and not @could_move(part)
       :content_removed => expect left.is_empty()
       :content_split if @is_divided(part.id) => expect @marks_root_or_option(part.id)
@@ -381,10 +383,9 @@ test "a write that takes away the holders of notes keeps every rule, and gives t
 
 test "whatever is deleted, nothing is saved that a removed divisible wrapper marked" {
   set_time_limit(120s)
-  theme = each(Theme.deletions, Theme.markings)
   var removed = 0
   for seed in 0..200 {
-    written = session(u64(seed), theme, divides: true) else continue
+    written = session(u64(seed), :deletions, divides: true) else continue
     written.expect_nothing_outlives_its_marking()
     removed += written.dropped.count(each => {
       each.part.role() == :ignorable and written.removed_with_marking().has(each.part.id)
