@@ -1,7 +1,7 @@
 # Notes
 
 ## Open questions
-- **Where should a moved part go when a divisible wrapper comes between it and its subject?** As the subject's next sibling it would break rule 10 or 11, so those rules win, and it's kept elsewhere. With note on a, `secret(a b) q(note)` written as `a b` saves `secret(a b) note`, and `a secret(q(note) b)` written the same way saves `a secret(b note)`. Cutting a piece, or giving note one of its own, would keep it nearer to a. But that can change the first piece, and so drop a signature on secret, or secret itself. The last of the other rules has the details.
+None.
 
 ## Rules that must always hold
 1. I'm never shown a document whose chosen content has an essential addition that I don't know. In a well-formed document, nothing outside the chosen content stops me from reading.
@@ -45,4 +45,4 @@
 - A hidden part that a divisible wrapper held follows the nearest of its earlier siblings that's directly in one of that wrapper's pieces, or else goes first in the first piece. One that would follow a divisible wrapper follows the last piece that's directly in the part's holder, or in any piece of that holder.
 - If several origins weren't in the view, the failure names the first such node in document order, and any other flaw of the edit comes before it.
 - A marked ordinary wrapper *shelters* a node if a new node between its content, or between that of an ordinary wrapper directly in it, is or holds one that's unmarked. If it's stale, the save starts again without it, as if it had been split, to keep rule 11. So `secret(seal(a b)) x`, written as `a bold(x) b` with seal stale, saves `secret(a) bold(x) secret-2(b)`. If that makes another one stale, the save starts a last time without any that shelter a node and have a dependency, since going one at a time would break rule 12. Each is reported with a dependency that has changed, or as split if none has.
-- A moved part never divides a piece or gets one of its own. If a divisible wrapper that's kept marks it, and has no piece around its subject, it goes last in the first piece of the innermost kept one that marks it. Otherwise, if rule 11 keeps it out of some pieces around its subject, it goes right after the outermost of those. Parts that are sent to one place are in the order that their subjects have in what I save.
+- A moved part never divides a piece or gets one of its own. If a divisible wrapper that's kept marks it, and has no piece around its subject, it goes last in the first piece of the innermost kept one that marks it. Otherwise, if rule 11 keeps it out of some pieces around its subject, it goes right after the outermost of those. So with note on a, `secret(a b) q(note)` written as `a b` saves `secret(a b) note`, and `a secret(q(note) b)` saves `a secret(b note)`. Parts that are sent to one place are in the order that their subjects have in what I save.
