@@ -346,3 +346,83 @@ fn Maker.rewrap_child(edit self, edit row: List<Node>, at: Int) {
 }
 
 fn insert_all(edit row: List<Node>, at: Int, nodes: [Node]) { row = row[..at] + nodes + row[at..] }
+
+// These are paragraphs of formatted text, for a reader that knows only "a". The parts that show it
+// nothing are named "hidden". With `has_frames`, some text is in unknown wrappers and choices.
+pub fn Maker.formatted_document(edit self, has_frames: Bool) -> Node {
+  @holding(List.filled_by(1 + @below(2), _ => @holding(@formatted_text(3, has_frames))))
+}
+
+// Each row has a core node, so that no wrapper is empty.
+fn Maker.formatted_text(edit self, depth: Int, has_frames: Bool) -> List<Node> {
+  var row = List.filled_by(1 + @below(3), _ => @formatted_node(depth, has_frames))
+  if not row.any(has_text) { row.insert(@below(row.size + 1), @holding([])) }
+  row
+}
+
+fn Maker.formatted_node(edit self, depth: Int, has_frames: Bool) -> Node {
+  match @below(if depth == 0 { 6 } else if has_frames { 13 } else { 9 }) {
+    0 | 1 => @holding([])
+    2 => @holding([], bare(:ignorable, "a"))
+    3 => Node { ..@holding([], bare(:ignorable, "b")), name: "hidden" }
+    4 => Node { ..@holding([], bare(:wrapper, "b")), name: "hidden" }
+    5 => Node { ..@fallback_choice([]), name: "hidden" }
+    6..=8 => @holding(@formatted_text(depth - 1, has_frames), bare(:wrapper, "a"))
+    9 => @fallback_choice(@formatted_text(depth - 1, has_frames))
+    else => @holding(@formatted_text(depth - 1, has_frames), bare(:wrapper, "b"))
+  }
+}
+
+fn Maker.fallback_choice(edit self, take content: List<Node>) -> Node {
+  @holding([@holding([], bare(:alternative, "b")), @holding(content, :fallback)], :choice)
+}
+
+fn bare(role: Role, extension: Str) -> Kind { :addition(Addition { extension, role }) }
+
+fn has_text(node: Node) -> Bool { node.all().any(each => each.kind is :core) }
+
+// Adds, removes or resizes a known wrapper in one paragraph, and leaves all else in order.
+pub fn Maker.reformat(edit self, edit view: Node) {
+  edit paragraph = view.children[@below(view.children.size)]
+  var wrapper = @holding([], bare(:wrapper, "a"))
+  if @below(3) > 0 and @any_with_role(paragraph, :wrapper) is some(found) {
+    paragraph = without(paragraph, found.id)
+    if @below(3) == 0 { return }
+    wrapper = found
+  }
+
+  parent = (@any_with_role(paragraph, :wrapper) else paragraph).id
+  _ = paragraph.change(if @below(2) == 0 { parent } else { copy paragraph.id }, (edit node) => {
+    start = @below(node.children.size)
+    end = start + 1 + @below(node.children.size - start)
+    wrapper.children = copy node.children[start..end]
+    if not has_text(wrapper) { return }
+    node.children.remove_range(start, end)
+    node.children.insert(start, wrapper)
+  })
+}
+
+// Adds, removes or moves an ignorable addition.
+pub fn Maker.recomment(edit self, edit view: Node) {
+  var comment = @holding([], bare(:ignorable, "a"))
+  if @below(4) > 0 and @any_with_role(view, :ignorable) is some(found) {
+    view = without(view, found.id)
+    if @below(4) == 0 { return }
+    comment = found
+  }
+
+  edit paragraph = view.children[@below(view.children.size)]
+  parent = (@any_with_role(paragraph, :wrapper) else paragraph).id
+  _ = paragraph.change(if @below(2) == 0 { parent } else { copy paragraph.id }, (edit node) => {
+    node.children.insert(@below(node.children.size + 1), comment)
+  })
+}
+
+fn Maker.any_with_role(edit self, root: Node, role: Role) -> Node? {
+  found = model.nodes(root).filter(node => node.role() == role)
+  if found.is_empty() { none } else { found[@below(found.size)] }
+}
+
+fn without(root: Node, id: Str) -> Node {
+  model.only(root, model.ids(root).filter(each => each != id))[0]
+}
