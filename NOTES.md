@@ -29,7 +29,8 @@ None.
 - An alternative outside a choice is treated as essential. A chosen alternative is never given up for a later one because of what's inside it.
 - A dependency may name a node that doesn't exist. It has changed only once that node is created.
 - An ignorable part, or an option that wasn't chosen, is kept or dropped whole. It's stale if any addition in it is.
-- A hidden part goes with the node that holds it. Among its siblings, it follows the nearest one that used to come before it and is still there, or else goes first. Unless it moves to its subject, it's dropped with its holder, even if that's a known wrapper whose content stays.
+- A hidden part goes with the node that holds it. Among its siblings, it follows the nearest one that used to come before it and is still there, or else goes first. Unless it moves to its subject, it's dropped with its holder.
+- A known wrapper is deleted with its content if it held some nodes other than wrappers and ignorable additions, and the edit has none of those anywhere. Any other that's removed, even an empty one, passes its hidden parts to the node that held it.
 - An ignorable part also moves to its subject from a wrapper or a chosen fallback that gave the view nothing, if that has lost its own holder. Nothing moves out of a divisible wrapper that's removed, another ignorable part or an option that wasn't chosen.
 - A moved part enters and leaves ordinary wrappers and choices freely, and that isn't reported.
 - The content of an unknown wrapper, a choice or a chosen fallback is the nodes that it gave the view, the old children of each known wrapper among those, and so on through nested wrappers. After an edit, a node of that content that's anywhere inside one of those wrappers goes with that wrapper. Any other counts on its own, and the next two rules are about the nodes that count.

@@ -121,7 +121,7 @@ doc(p(secret(text)) q(rest))
 NOTES.md says where hidden parts go among the pieces, and what happens when an ordinary wrapper in a piece is stale.
 
 ## Parts that lose their holder
-A hidden part goes with the node that holds it. If you remove that node, as when you take off a bold or join two paragraphs, an unknown ignorable addition moves to its *subject*. That's the first node of your view that its own `depends_on` names, in the order that they're listed. So if note depends on b, then `doc(p(a) q(note b))`, written as `doc(p(a b))`, saves as `doc(p(a b note))`.
+A hidden part goes with the node that holds it. If you remove that node, as when you delete a bold passage or join two paragraphs, an unknown ignorable addition moves to its *subject*. That's the first node of your view that its own `depends_on` names, in the order that they're listed. So if note depends on b, then `doc(p(a) q(note b))`, written as `doc(p(a b))`, saves as `doc(p(a b note))`.
 
 - It becomes its subject's next sibling. Several that move to one subject keep their original order, and come before any other hidden part that follows it.
 - It's then like any other part. If it's stale, it's dropped as `:changed`. If not, it's kept just as it was, isn't reported, and other parts may go on depending on it. It counts toward the limit on depth either way.

@@ -1,10 +1,12 @@
-// Decides where the hidden parts go in a document that has divisible wrappers. As in restore.stet,
-// each follows the nearest of its earlier siblings that's directly in its holder, or else goes
-// first. Here a divisible wrapper can be that holder or that sibling, and any of its pieces will
-// do.
+// Decides where the hidden parts go in a document that has divisible wrappers or formatting. As in
+// restore.stet, each follows the nearest of its earlier siblings that's directly in its holder, or
+// else goes first. Here a divisible wrapper can be that holder or that sibling, and any of its
+// pieces will do.
 
 import ./marks { Marks }
 import ./nesting { Layers }
+import ./remains { Remains }
+import ./restore { Breakage }
 import ./runs { Spot }
 import ./tree { Node }
 
@@ -21,25 +23,35 @@ type Finder {
   marks: read Marks,
   spots: [Spot],
   hidden: read Set<Text>,
-  broken: read Set<Text>,
-  positions: Map<Str, Size>,
+  broken: read Map<Text, Breakage>,
+  positions: read Map<Str, Size>,
+  remains: Map<Text, Remains>,
 
   // The last spot of a wrapper's last piece that's directly in a given holder.
   ends: Map<(Size, Holder), Size>,
 }
 
-// The parts in a frame that's `broken` pass to its holder. Those whose holder is gone are left out.
+// Leaves out the parts whose holder is gone. `hidden` has the options that weren't chosen too.
 pub fn find(
   original: read Node,
   hidden: Set<Text>,
-  broken: Set<Text>,
+  broken: Map<Text, Breakage>,
   marks: Marks,
   spots: [Spot],
 ) -> Anchors {
   from original
 
   positions = Map.of_pairs(List.filled_by(spots.size, at => (spots[at].node.id[..], Size(at))))
-  finder = Finder { marks, spots, hidden, broken, positions, ends: last_pieces(marks, spots) }
+  finder = Finder {
+    marks,
+    spots,
+    hidden,
+    broken,
+    positions,
+    remains: remains.find(original, hidden, positions),
+    ends: last_pieces(marks, spots),
+  }
+
   var anchors = Anchors()
   finder.add_held(original, edit anchors)
   anchors
@@ -84,16 +96,25 @@ fn Finder.add_children(
   from parent
 
   for child in parent.children {
-    if @broken.has(child.id) {
-      @add_children(child, holder, edit anchor, edit anchors)
-    } else if @hidden.has(child.id) {
+    if @hidden.has(child.id) {
+      // The other options mean nothing outside their choice.
+      if parent.kind is :choice and @broken.has(parent.id) { continue }
       if anchor is some(place) { anchors.get_or_insert(place, []).push(child.id) }
+    } else if @passes_parts_on(child) {
+      @add_children(child, holder, edit anchor, edit anchors)
     } else {
       // allow(may-not-terminate): each call is on a child of this node.
       @add_held(child, edit anchors)
       if holder is some(found) and @end_in(found, child) is some(at) { anchor = :after(at) }
     }
   }
+}
+
+// Whether this is a frame or a known wrapper that's gone, and leaves its parts to its own holder.
+fn Finder.passes_parts_on(self, node: Node) -> Bool {
+  // What a divisible wrapper marked would be published without it.
+  if @broken.get(node.id) is some(why) { return why is :content_split or not node.is_divisible() }
+  node.role() == :wrapper and @as_holder(node) is none and @remains[node.id] is not :removed
 }
 
 fn Finder.as_holder(self, node: Node) -> Holder? {

@@ -8,7 +8,7 @@ fn placed(original: Str, edited: Str) -> Text {
   origins = Map<Text, Text>()
   marks = Marks(root, Set.of(["secret", "lang"]), origins)
   spots = runs.find(document, hidden, marks)
-  find(root, hidden, Set.of(["seal"]), marks, spots)
+  find(root, hidden, Map.of_pairs([(Text("seal"), Breakage.content_split)]), marks, spots)
     .map(
       (anchor, ids) => "{ids.join(" ")} " + match anchor {
         :first_in(:node(at)) => "first in {spots[at].node.id}"

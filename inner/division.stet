@@ -1,5 +1,5 @@
-// Puts the divisible wrappers back, once the choices and the other wrappers are, and then the parts
-// that move to their subjects.
+// Puts the divisible wrappers and the loose nodes back, once the choices and the other wrappers
+// are, and then the parts that move to their subjects.
 
 import ./anchors { Anchors }
 import ./detours
@@ -95,8 +95,9 @@ pub fn divide(
 
     Attempt { pieces, broken, moved, shelters } = division.attempt(restored)
 
-    // Where a moved part goes may depend on whether any of the frames is kept.
-    deciding = if moved.is_empty() { pieces.divided() } else { copy division.frames }
+    // Where a moved part goes among pieces may depend on whether any of the frames is kept.
+    may_detour = not moved.is_empty() and not restored.divisible.is_empty()
+    deciding = if may_detour { copy division.frames } else { pieces.divided() }
     at_risk = shelters.union(deciding.filter(id => can_be_stale(before[id])))
     var causes = Map<Text, Basis>()
     if not at_risk.is_empty() {
@@ -164,17 +165,19 @@ fn Division.attempt(self, restored: Restored) -> Attempt fails Malformed {
     broken[id] = why
   }
 
-  // A divisible wrapper that's removed doesn't pass its hidden parts on, since they'd be unmarked.
-  removed = restored.divisible.filter(id => lost.get(id) == :content_removed)
-  passing = Set.of(broken.keys()).difference(removed)
-  places = anchors.find(@original, restored.loose, passing, marks, spots)
-  moved = @find_moves(restored, places, removed)
+  places = anchors.find(@original, @hidden, broken, marks, spots)
+  moved = @find_moves(restored, places, lost)
   pieces = Pieces(@before, marks, spots, places)
   pieces.check_room_for(moved)
   Attempt { pieces, broken, moved, shelters }
 }
 
-fn Division.find_moves(self, restored: Restored, places: Anchors, removed: Set<Text>) -> Moves {
+fn Division.find_moves(
+  self,
+  restored: Restored,
+  places: Anchors,
+  lost: Map<Text, Breakage>,
+) -> Moves {
   if restored.has_whole_view { return Moves() }
 
   var placed = List<read Node>()
@@ -182,7 +185,8 @@ fn Division.find_moves(self, restored: Restored, places: Anchors, removed: Set<T
     for id in ids { placed.push(@before[id]) }
   }
 
-  moves.find(@unseen, @before, placed, restored.divisible.difference(removed), restored.document)
+  marking = restored.divisible.filter(id => lost.get(id) != :content_removed)
+  moves.find(@unseen, @before, placed, marking, restored.document)
 }
 
 fn breakages(marks: Marks, spots: [Spot]) -> Map<Text, Breakage> {

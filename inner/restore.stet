@@ -4,7 +4,8 @@
 // A frame is a node that the view replaced with its content: an unknown wrapper, a choice or a
 // chosen fallback. It goes back around that content. Anything else that the reader didn't see is
 // loose, and goes back beside its old neighbors. A divisible wrapper that gave the view something
-// is neither, and is left for division.stet.
+// is neither, and is left for division.stet. So are the loose nodes, if there's one of those or any
+// *formatting*, which is the wrappers and ignorable additions that the reader knows.
 
 part restore_proofs
 
@@ -21,8 +22,10 @@ pub data Restored {
   // The frames that couldn't be put back, by their ids.
   broken: Map<Text, Breakage>,
 
-  // The divisible wrappers that have still to be put back, and the loose nodes, which they may
-  // move.
+  // Whether the document has its loose nodes. If it does, there are no divisible wrappers.
+  is_complete: Bool = true,
+
+  // The divisible wrappers and the loose nodes that have still to be put back.
   divisible: Set<Text> = Set(),
   loose: Set<Text> = Set(),
 
@@ -52,6 +55,7 @@ type Plan {
   divisible: Set<Text> = Set(),
   emptied: Set<Text> = Set(),
   view_size: Int = 0,
+  has_formatting: Bool = false,
 }
 
 // The edited view has to be well formed, and not use the id of a node that the reader didn't see.
@@ -67,10 +71,9 @@ pub fn put_back(root: Node, original: Index, known: Known, edited: Node) -> Rest
   claim is_intact(result.document, Source { root, known })
     and not is_whole(root, known, result.document.id)
   claim every id: Text {
-    if parts.is_part(root, known, id) {
+    if result.is_complete and parts.is_part(root, known, id) {
       tree.holds(result.document, id)
         or result.broken.has(id)
-        or result.divisible.has(id)
         or is_orphan(root, known, id, result.document, edited)
     }
   }
@@ -84,6 +87,9 @@ pub fn put_back(root: Node, original: Index, known: Known, edited: Node) -> Rest
   }
 
   _ = plan.survey(root, known)
+  has_formatting = plan.has_formatting or not plan.layout.wrappers.is_empty()
+  is_complete = plan.divisible.is_empty() and (plan.loose.is_empty() or not has_formatting)
+  loose = if is_complete { Set<Text>() } else { replace(edit plan.loose, Set()) }
   document = plan.rebuild(edited)
   prove every id: Text {
     if plan.accounts_for(id) and id != root.id and tree.holds(root, id) {
@@ -101,8 +107,9 @@ pub fn put_back(root: Node, original: Index, known: Known, edited: Node) -> Rest
   Restored {
     document,
     broken: plan.broken,
+    is_complete,
     divisible: plan.divisible,
-    loose: plan.loose,
+    loose,
     emptied: plan.emptied,
     has_whole_view: old_count == plan.view_size,
   }
@@ -121,6 +128,7 @@ fn Plan.survey(edit self, node: Node, known: Known) -> Content {
   match view.treatment(node, known) {
     :show => {
       @view_size += 1
+      if node.role() is some(:wrapper) | some(:ignorable) { @has_formatting = true }
       below = @survey_children(node, known)
       var found = if node.role() == :wrapper { below } else { Content() }
       spec inner: [Text] = if node.role() == :wrapper {

@@ -64,7 +64,7 @@ pub fn merge(original: Node, known: Known, edited: Node, origins: Origins) -> Ou
   // The parts that were put back can make it far deeper than either the original or the edit.
   tree.check_depth(restored.document)
   var forecast = Forecast {}
-  is_divided = not restored.divisible.is_empty()
+  is_divided = not restored.is_complete
   if is_divided {
     forecast = division.divide(edit restored, original, before, unseen, known, edited, origins)
   } else if not restored.has_whole_view {

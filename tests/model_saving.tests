@@ -140,8 +140,8 @@ fn Saving.place(self, edit saved: Node, part: Node, broken: [Text]) {
   parent = model.parent(@original, part.id) else panic("the root isn't a part")
   if parent.kind is :choice and broken.has(parent.id) { return }
 
-  [outline] = model.only(@original, ids(@original).filter(id => not broken.has(id)))
-    else panic("the root isn't a frame")
+  left = nodes(@original).filter(node => not broken.has(node.id) and not @is_taken_off(node))
+  [outline] = model.only(@original, left.map(node => node.id)) else panic("the root isn't a frame")
   holder = model.parent(outline, part.id) else panic("the root isn't a part")
   siblings = holder.children.map(child => child.id)
   earlier = siblings[..siblings.find(part.id) else panic("that's its parent")]
@@ -155,6 +155,15 @@ fn Saving.place(self, edit saved: Node, part: Node, broken: [Text]) {
 
   (id, at) = places.last() else (first.id, 0)
   _ = saved.change(id, (edit node) => node.children.insert(at, part))
+}
+
+// Whether this is a known wrapper that the edit removed, and not along with its text.
+fn Saving.is_taken_off(self, node: Node) -> Bool {
+  if node.role() != :wrapper or not model.content(node, @known).has(node.id) { return false }
+  text = model.content(node, @known)
+    .filter(id => find(@original, id)?.role() is not some(:wrapper) | some(:ignorable))
+  written = ids(@edited)
+  not written.has(node.id) and (text.is_empty() or text.any(id => written.has(id)))
 }
 
 // Puts an ignorable part that found no place right after its subject, if it can.

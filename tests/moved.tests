@@ -33,12 +33,13 @@ fn orphaned(id: Str) -> Text { "{id} was dropped, because what held it was remov
 
 fn stale(id: Str, on: Str) -> Text { "{id} was dropped, because the content of {on} has changed" }
 
-test "a note follows its subject when the bold that held it is taken off" {
+test "a note follows its subject when the bold that held it is deleted, but not if it's taken off" {
   original = "doc(p(a bold(b note c) d))"
-  edited = "doc(p(a b c d))"
-  expect saved(original, "note:b", edited) == ["doc(p(a b note c d))"]
-  expect saved(original, "note:c", edited) == ["doc(p(a b c note d))"]
-  expect saved(original, "", edited) == [edited, orphaned("note")]
+  expect saved(original, "note:a", "doc(p(a d))") == ["doc(p(a note d))"]
+  expect saved(original, "note:d", "doc(p(a d))") == ["doc(p(a d note))"]
+  expect saved(original, "", "doc(p(a d))") == ["doc(p(a d))", orphaned("note")]
+  expect saved(original, each("note:b", "note:c", ""), "doc(p(a b c d))")
+    == ["doc(p(a b note c d))"]
 }
 
 test "it outlives its paragraph, unless its subject is changed or removed" {

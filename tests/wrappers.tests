@@ -48,9 +48,12 @@ test "each of two nested unknown wrappers goes by its own known ones" {
   ]
 }
 
-test "a hidden part is dropped with the known wrapper that held it" {
-  expect saved("doc(secret(bold(a note)) b)", "doc(a b)")
-    == ["doc(secret(a) b)", "note was dropped, because what held it was removed"]
+test "a hidden part is dropped with the known wrapper that held it only if its content is too" {
+  expect saved("doc(secret(bold(a note)) b)", "doc(a b)") == ["doc(secret(a note) b)"]
+  expect saved("doc(secret(bold(a note) b))", "doc(b)")
+    == ["doc(secret(b))", "note was dropped, because what held it was removed"]
+  expect saved(each("doc(a bold(note) b)", "doc(a bold(comment note) b)"), "doc(a b)")
+    == ["doc(a note b)"]
 }
 
 // Changes the link's address, and checks that the new one is saved.
