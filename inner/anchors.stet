@@ -11,10 +11,11 @@ import ./runs { Spot }
 import ./tree { Node }
 
 // A spot, or the number of a divisible wrapper.
-pub type Holder = node(Size) | wrapper(Size)
+type Holder = node(Size) | wrapper(Size)
 
-// A part that goes after a spot is outside the pieces that don't mark it, so it follows those too.
-pub type Anchor = first_in(Holder) | after(Size)
+// These name spots. A part that's before or after one is inside those of its pieces that mark the
+// part, and outside the others.
+pub type Anchor = first_in(Size) | before(Size) | after(Size)
 
 // The ids of the parts at each anchor, in order.
 pub type Anchors = Map<Anchor, List<Str>>
@@ -26,6 +27,9 @@ type Finder {
   broken: read Map<Text, Breakage>,
   positions: read Map<Str, Size>,
   remains: Map<Text, Remains>,
+
+  // The spot that starts each wrapper's first piece.
+  firsts: List<Size?>,
 
   // The last spot of a wrapper's last piece that's directly in a given holder.
   ends: Map<(Size, Holder), Size>,
@@ -49,6 +53,7 @@ pub fn find(
     broken,
     positions,
     remains: remains.find(original, hidden, positions),
+    firsts: marks.nesting.first_in(spots.map(spot => spot.layers)),
     ends: last_pieces(marks, spots),
   }
 
@@ -82,7 +87,7 @@ fn Finder.add_held(self, node: read Node, edit anchors: Anchors) {
   from node
 
   holder = @as_holder(node)
-  var anchor = holder.map(found => Anchor.first_in(found))
+  var anchor = holder.map(found => @start_of(found))
   @add_children(node, holder, edit anchor, edit anchors)
 }
 
@@ -120,6 +125,13 @@ fn Finder.passes_parts_on(self, node: Node) -> Bool {
 fn Finder.as_holder(self, node: Node) -> Holder? {
   if @marks.numbers.get(node.id) is some(wrapper) { return :wrapper(wrapper) }
   :node(try @positions.get(node.id))
+}
+
+fn Finder.start_of(self, holder: Holder) -> Anchor {
+  match holder {
+    :node(at) => :first_in(at)
+    :wrapper(number) => :before(@firsts[number] else panic("each wrapper has a piece"))
+  }
 }
 
 // Returns the spot where one of a holder's old children ends, if it's still directly in that

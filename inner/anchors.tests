@@ -11,8 +11,8 @@ fn placed(original: Str, edited: Str) -> Text {
   find(root, hidden, Map.of_pairs([(Text("seal"), Breakage.content_split)]), marks, spots)
     .map(
       (anchor, ids) => "{ids.join(" ")} " + match anchor {
-        :first_in(:node(at)) => "first in {spots[at].node.id}"
-        :first_in(:wrapper(number)) => "first in {marks.wrappers[number].id}"
+        :first_in(at) => "first in {spots[at].node.id}"
+        :before(at) => "before {spots[at].node.id}"
         :after(at) => "after {spots[at].node.id}"
       }
     )
@@ -24,7 +24,7 @@ test "a wrapper's part follows the nearest earlier sibling that's directly in a 
   expect placed(original, "doc(a x bold(b) c)") == "note1 after b"
   expect placed(original, "doc(c x a)") == "note1 after a"
   expect placed(original, "doc(a c(b))") == "note1 after a"
-  expect placed(original, "doc(c(a b))") == "note1 first in secret"
+  expect placed(original, "doc(c(a b))") == "note1 before c"
 }
 
 test "a part follows a wrapper's last piece among its siblings" {
@@ -37,7 +37,7 @@ test "a part follows a wrapper's last piece among its siblings" {
 test "that goes for a wrapper inside another, whose own parts come first" {
   original = "doc(secret(lang(a b note1 c) note2 p) x)"
   expect placed(original, "doc(a x bold(b) p(c))") == "note1 note2 after b"
-  expect placed(original, "doc(p(a))") == "note1 after a, note2 first in secret"
+  expect placed(original, "doc(p(a))") == "note1 after a, note2 before p"
 }
 
 test "a broken frame's parts pass to its holder, and a removed node's have no place" {

@@ -68,17 +68,27 @@ pub fn Pieces.check_room_for(self, moves: Moves) fails Malformed {
 
 // How many levels a hidden part is below the root.
 fn Pieces.depth_at(self, anchor: Anchor, id: Str) -> Int {
-  beside = match anchor {
-    :first_in(:node(at)) => return @spots[at].depth + 1
-    :first_in(:wrapper(number)) => @spots[@firsts[number] else panic("each wrapper has a piece")]
-    :after(at) => @spots[at]
+  match anchor {
+    :first_in(at) => @spots[at].depth + 1
+    :before(at) | :after(at) => @spots[at].depth
+      - @marks.nesting.count(Layers { inner: @spots[at].layers.inner, outer: @level(id, at) })
   }
-
-  beside.depth - @marks.nesting.count(Layers { inner: beside.layers.inner, outer: @mark_on(id) })
 }
 
-fn Pieces.mark_on(self, id: Str) -> Size {
-  @marks.on(id) else panic("a hidden part comes from the original")
+// The innermost of a spot's wrappers that has a piece around a hidden part beside it.
+fn Pieces.level(self, id: Str, at: Size) -> Size {
+  mark = @marks.on(id) else panic("a hidden part comes from the original")
+  max(@marks.nesting.common(@spots[at].layers.inner, mark), @spots[at].layers.outer)
+}
+
+// Returns the parts at an anchor. Those that are in more of its spot's pieces are nearer to that.
+fn Pieces.parts_at(self, anchor: Anchor) -> List<Str> {
+  ids = @anchors.get(anchor) else return []
+  match anchor {
+    :first_in(_) => ids
+    :before(at) => ids.sorted_by(id => @level(id, at))
+    :after(at) => ids.sorted_by(id => -@level(id, at))
+  }
 }
 
 // Returns the ids of the wrappers that have more than one piece.
@@ -144,16 +154,29 @@ fn Builder.build(edit self, at: Size, source: ProofOnly<Source>) -> Node {
 
   pieces = @pieces
   var row = Row {}
-  pieces.add_hidden(:first_in(:node(at)), edit row, source)
+  for id in pieces.parts_at(:first_in(at)) { pieces.add_hidden(id, edit row, source) }
   for child in pieces.spots[at].children {
     invariant row.is_intact(source) and identical(@pieces, old @pieces)
 
     row.close_inside(pieces.spots[child].joined)
-    for wrapper in reverse @starting_at(child) { @open(wrapper, child, edit row, source) }
+    var starting = @starting_at(child)
+    for id in pieces.parts_at(:before(child)) {
+      while starting.last() is some(wrapper) and wrapper <= pieces.level(id, child) {
+        @open(wrapper, child, edit row, source)
+        _ = starting.pop()
+      }
+
+      pieces.add_hidden(id, edit row, source)
+    }
+
+    for wrapper in reverse starting { @open(wrapper, child, edit row, source) }
 
     // allow(may-not-terminate): a spot's children come after it.
     row.nodes.push(@build(child, source))
-    pieces.add_hidden(:after(child), edit row, source)
+    for id in pieces.parts_at(:after(child)) {
+      row.close_inside(pieces.level(id, child))
+      pieces.add_hidden(id, edit row, source)
+    }
   }
 
   row.close_inside(outside)
@@ -179,12 +202,8 @@ fn Builder.open(edit self, wrapper: Size, at: Size, edit row: Row, source: Proof
   claim row.is_intact(source) and identical(@pieces, old @pieces)
 
   var node = @pieces.marks.wrappers[wrapper].with_children([])
-  is_first = @pieces.firsts[wrapper] == at
-  if not is_first { node.id = @next_id(wrapper) }
+  if @pieces.firsts[wrapper] != at { node.id = @next_id(wrapper) }
   row.open.push(Piece { wrapper, node, start: row.nodes.size })
-  if is_first {
-    @pieces.add_hidden(:first_in(:wrapper(wrapper)), edit row, source)
-  }
 }
 
 // Two wrappers never come to the same id, since what's before its last "-" says whose it is.
@@ -205,18 +224,14 @@ pub fn owner(id: Str, taken: Set<Str>) -> Str {
   if taken.has(id) { id } else { id.cut_last('-').0 }
 }
 
-fn Pieces.add_hidden(self, anchor: Anchor, edit row: Row, source: ProofOnly<Source>) {
+fn Pieces.add_hidden(self, id: Str, edit row: Row, source: ProofOnly<Source>) {
   proved require tree.is_index_of(@original, source.root) and row.is_intact(source)
 
   claim row.is_intact(source)
 
-  ids = @anchors.get(anchor) else return
-  for id in ids {
-    row.close_inside(@mark_on(id))
-    node = @original[id]
-    proof lemmas.original_is_intact(node, source)
-    row.nodes.push(node)
-  }
+  node = @original[id]
+  proof lemmas.original_is_intact(node, source)
+  row.nodes.push(node)
 }
 
 // Ends the pieces of the wrappers that are inside this one.
