@@ -3,6 +3,7 @@
 // else goes first. Here a divisible wrapper can be that holder or that sibling, and any of its
 // pieces will do.
 
+import ./flow { Anchor }
 import ./marks { Marks }
 import ./nesting { Layers }
 import ./remains { Remains }
@@ -12,10 +13,6 @@ import ./tree { Node }
 
 // A spot, or the number of a divisible wrapper.
 type Holder = node(Size) | wrapper(Size)
-
-// These name spots. A part that's before or after one is inside those of its pieces that mark the
-// part, and outside the others.
-pub type Anchor = first_in(Size) | before(Size) | after(Size)
 
 // The ids of the parts at each anchor, in order.
 pub type Anchors = Map<Anchor, List<Str>>

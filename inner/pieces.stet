@@ -1,6 +1,7 @@
 // Builds a document in which each divisible wrapper has gone back as pieces.
 
-import ./anchors { Anchor, Anchors }
+import ./anchors { Anchors }
+import ./flow { Anchor }
 import ./lemmas
 import ./marks { Marks }
 import ./moves { Moves }

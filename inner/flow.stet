@@ -1,0 +1,228 @@
+// Numbers the positions between the nodes of an edited document, in document order, and says which
+// of them a hidden part may have.
+//
+// Wrappers and frames are looked through, and any other node is a *block*. A block's positions are
+// those directly in it, and in the wrappers and frames that it holds. The old nodes among them
+// cut those into *stretches*, though ignorable additions don't.
+
+import ./marks { Marks }
+import ./nesting { outside }
+import ./runs { Spot }
+import ./tree { Index }
+
+// These name spots. A part that's before or after one is inside those of its pieces that mark the
+// part, and outside the others.
+pub type Anchor = first_in(Size) | before(Size) | after(Size)
+
+// Several pieces may end and start at one position. `offset` puts the parts there in order: it's
+// negative inside the pieces that end, and positive inside those that start.
+pub data Slot { position: Size, offset: Int = 0 }
+
+Slot is Ordered
+
+// The first three are spots. A stretch is named by its first position.
+data Position { parent: Size, left: Size?, right: Size?, block: Size, stretch: Size }
+
+// What a spot has between its first position and its last.
+data Inside {
+  first: Size,
+  last: Size = 0,
+  is_block: Bool,
+
+  // Whether it's inside a known wrapper in the same block, or is one.
+  is_wrapped: Bool,
+
+  // Whether it's a known wrapper or an ignorable addition, or is a frame that holds one.
+  has_formatting: Bool,
+
+  // The innermost divisible wrapper of the nearest node at or above it that has one.
+  marking: Size,
+
+  // The divisible wrapper that has to mark a part here, since its piece would take the part in.
+  needs: Size,
+}
+
+pub type Flow {
+  marks: read Marks,
+  spots: [Spot],
+  original: read Index,
+  frames: read Set<Text>,
+  positions: List<Position> = [],
+  insides: List<Inside> = [],
+
+  // The last position of each stretch, at its first one.
+  ends: List<Size> = [],
+}
+
+// `frames` has the ids of the original's frames.
+pub fn Flow.new(
+  marks: read Marks,
+  spots: [Spot],
+  original: read Index,
+  frames: read Set<Text>,
+) -> Flow {
+  from marks, spots, original, frames
+
+  var flow = Flow { marks, spots, original, frames }
+
+  // The positions beside the root are in no block.
+  flow.push(Position { parent: 0, left: none, right: 0, block: spots.size, stretch: 0 })
+  flow.add(0, Inside {
+    first: 0,
+    is_block: true,
+    is_wrapped: false,
+    has_formatting: false,
+    marking: outside,
+    needs: outside,
+  })
+
+  flow
+}
+
+fn Flow.push(edit self, position: Position) {
+  @ends.push(@positions.size)
+  @ends[position.stretch] = @positions.size
+  @positions.push(position)
+}
+
+// Adds the positions inside a spot, and the one after it. The one before it is the last so far.
+fn Flow.add(edit self, at: Size, outer: Inside) {
+  spot = @spots[at]
+  before = @positions[@positions.size - 1]
+  is_frame = @frames.has(spot.node.id)
+  is_wrapper = spot.node.role() == :wrapper and not is_frame
+  is_ignorable = spot.node.role() == :ignorable
+
+  // A piece may take in anything that's inside a node which it marks. But a frame may be stale.
+  needs = if not is_frame and @marks.on(spot.node.id) is not none {
+    outside
+  } else if spot.layers.is_empty() {
+    outer.needs
+  } else {
+    spot.layers.inner
+  }
+
+  inside = Inside {
+    first: @positions.size,
+    is_block: not is_frame and not is_wrapper,
+    is_wrapped: is_wrapper or (is_frame and outer.is_wrapped),
+    has_formatting: is_wrapper or is_ignorable,
+    marking: if spot.layers.inner == outside { outer.marking } else { spot.layers.inner },
+    needs,
+  }
+
+  @insides.push(inside)
+  (block, stretch) = if inside.is_block {
+    (at, inside.first)
+  } else {
+    (before.block, before.stretch)
+  }
+
+  @push(Position { parent: at, left: none, right: none, block, stretch })
+  for child in spot.children {
+    @positions[@positions.size - 1].right = child
+
+    // allow(may-not-terminate): a spot's children come after it.
+    @add(child, inside)
+    if is_frame and @insides[child].has_formatting { @insides[at].has_formatting = true }
+  }
+
+  @insides[at].last = @positions.size - 1
+  next = if not inside.is_block {
+    @stretch_of(@positions.size - 1)
+  } else if is_ignorable or not @original.has(spot.node.id) {
+    before.stretch
+  } else {
+    @positions.size
+  }
+
+  @push(Position { ..before, left: at, right: none, stretch: next })
+}
+
+pub fn Flow.first_in(self, spot: Size) -> Size { @insides[spot].first }
+
+pub fn Flow.last_in(self, spot: Size) -> Size { @insides[spot].last }
+
+pub fn Flow.before(self, spot: Size) -> Size { @first_in(spot) - 1 }
+
+pub fn Flow.after(self, spot: Size) -> Size { @last_in(spot) + 1 }
+
+pub fn Flow.is_in(self, position: Size, spot: Size) -> Bool {
+  @first_in(spot) <= position <= @last_in(spot)
+}
+
+pub fn Flow.is_block(self, spot: Size) -> Bool { @insides[spot].is_block }
+
+pub fn Flow.parent_of(self, position: Size) -> Size { @positions[position].parent }
+
+pub fn Flow.block_of(self, position: Size) -> Size { @positions[position].block }
+
+pub fn Flow.stretch_of(self, position: Size) -> Size { @positions[position].stretch }
+
+// Returns the last position of the stretch that has this one.
+pub fn Flow.end_of(self, position: Size) -> Size { @ends[@stretch_of(position)] }
+
+pub fn Flow.is_wrapped(self, position: Size) -> Bool { @insides[@parent_of(position)].is_wrapped }
+
+// Returns the next position in the same block.
+pub fn Flow.next(self, position: Size) -> Size {
+  if @positions[position].right is some(spot) and @is_block(spot) {
+    @after(spot)
+  } else {
+    position + 1
+  }
+}
+
+pub fn Flow.position_of(self, anchor: Anchor) -> Size {
+  match anchor {
+    :first_in(spot) => @first_in(spot)
+    :before(spot) => @before(spot)
+    :after(spot) => @after(spot)
+  }
+}
+
+// Whether an edit to the formatting alone could have moved this anchor.
+pub fn Flow.rests_on_formatting(self, anchor: Anchor) -> Bool {
+  match anchor {
+    :first_in(spot) if @is_block(spot) => false
+    :first_in(spot) | :before(spot) | :after(spot) => @insides[spot].has_formatting
+  }
+}
+
+pub fn Flow.anchor_of(self, slot: Slot) -> Anchor {
+  Position { parent, left, right, .. } = @positions[slot.position]
+  if slot.offset > 0 {
+    return :before(right else panic("a piece starts with a node"))
+  }
+
+  if left is some(spot) { :after(spot) } else { :first_in(parent) }
+}
+
+// Returns none if a part with this mark can't go there. It has to be in a piece of each wrapper
+// that marks it, and it can't divide a piece, or be taken in by one that doesn't mark it.
+pub fn Flow.slot_at(self, position: Size, mark: Size) -> Slot? {
+  Position { parent, left, right, block, .. } = @positions[position]
+  if @spots[parent].node.kind is :choice or not @holds(@insides[parent].needs, mark) { return none }
+
+  var is_in_piece = @holds(mark, @insides[parent].marking) or @holds(mark, @insides[block].marking)
+  if right is some(at) {
+    spot = @spots[at]
+    if spot.joined > spot.layers.outer and not @holds(spot.joined, mark) { return none }
+    is_in_piece = is_in_piece or @holds(mark, spot.starts().outer)
+  }
+
+  if is_in_piece or (left is some(at) and @holds(mark, @spots[at].layers.outer)) {
+    Slot { position }
+  } else if left is some(at) and @holds(mark, @spots[at].layers.inner) {
+    Slot { position, offset: -mark }
+  } else if right is some(at) and @holds(mark, @spots[at].layers.inner) {
+    Slot { position, offset: mark }
+  } else {
+    none
+  }
+}
+
+// Whether one divisible wrapper is another, or was around it.
+fn Flow.holds(self, outer: Size, inner: Size) -> Bool {
+  @marks.nesting.common(outer, inner) == outer
+}
