@@ -120,6 +120,18 @@ doc(p(secret(text)) q(rest))
 
 NOTES.md says where hidden parts go among the pieces, and what happens when an ordinary wrapper in a piece is stale.
 
+## Where hidden parts go
+A *hidden part* is an unknown ignorable addition, or an unknown wrapper or a choice that showed the reader nothing. It keeps its place among the content around it when you add, remove or resize known wrappers, or add, remove or move ignorable additions. It enters or leaves a known wrapper only to keep that place, or to stay in a piece.
+
+| The original | Written as | Saves |
+|-|-|-|
+| `p(a note b)` | `p(bold(a) b)` | `p(bold(a) note b)` |
+| `p(a note b)` | `p(bold(a b))` | `p(bold(a note b))` |
+| `p(bold(a note b))` | `p(a b)` | `p(a note b)` |
+| `p(a comment note b)` | `p(a b comment)` | `p(a note b comment)` |
+
+**Where other edits leave no one right place, it follows the nearest of its earlier siblings that's still there, even inside a wrapper, or else goes first in its holder.** So `p(a note b)`, written as `p(b bold(a))`, saves `p(b bold(a) note)`. It goes with a known wrapper that you move or delete together with its content, and with any other holder. NOTES.md has the details.
+
 ## Parts that lose their holder
 A hidden part goes with the node that holds it. If you remove that node, as when you delete a bold passage or join two paragraphs, an unknown ignorable addition moves to its *subject*. That's the first node of your view that its own `depends_on` names, in the order that they're listed. So if note depends on b, then `doc(p(a) q(note b))`, written as `doc(p(a b))`, saves as `doc(p(a b note))`.
 
@@ -154,7 +166,7 @@ The rest is about writing an edited one. A *part* is something that `open` left 
 | `:option_edited` | The part is an option that wasn't chosen, and the id is that of the one that was |
 | `:content_removed` | The part had some content, and the edit has none of it. For a divisible wrapper, this is checked on every call. That nothing deeper which it marked is left is only tested |
 | `:content_split` | The edit has some of the part's content, but the nodes that count are apart, in another order, the root, or options of a new choice. This reason is only tested for a divisible wrapper, and for a wrapper that has a dependency and is inside a divisible one |
-| `:parent_removed` | The node directly around the part isn't in the result, or is a choice whose content was removed or split. If any unknown divisible wrapper gave the view something, this is checked on every call. That the part couldn't move to a subject is only tested |
+| `:parent_removed` | The node directly around the part isn't in the result, or is a choice whose content was removed or split. If any unknown divisible wrapper gave the view something, or the reader saw a wrapper or an ignorable addition, or wrote a wrapper, this is checked on every call. That the part couldn't move to a subject is only tested |
 
 ## What's checked on every call
 After an edit, `write_back` checks these itself, and panics sooner than return a result that breaks one. The checks are proved to mean what's said here. That they never fail is only tested.
@@ -164,7 +176,8 @@ After an edit, `write_back` checks these itself, and panics sooner than return a
 ## What's only tested
 These are checked by examples, and against a plain model of the whole result and report, on random documents, readers and edits:
 - The options that a reader wrote for other readers are saved.
-- Where a kept part goes. A kept wrapper or choice is unchanged, and still around all that's left of its content, whatever was done to the known wrappers.
+- Where a kept part goes. Next to an edited wrapper or ignorable addition, the model asks only that it's beside a node that it was beside. Other random tests check that formatting never loses a hidden part, carries it past a core node or another hidden part, or puts it in or out of a known wrapper needlessly.
+- A kept wrapper or choice is unchanged, and still around all that's left of its content, whatever was done to the known wrappers.
 - Where a divisible wrapper's pieces go, and their ids. Unless it's reported, all that it marked is inside one of them, and if it is, none is left. No piece takes in an unmarked node, unless that's inside a marked one.
 - A divisible wrapper is dropped as removed or split only as described above. If it's removed, no hidden part that it marked is saved.
 - A wrapper or a choice survives when its content is reordered, is partly removed or has new nodes put into it. NOTES.md has one exception, for a wrapper inside a divisible one.

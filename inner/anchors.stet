@@ -1,14 +1,16 @@
-// Decides where the hidden parts go in a document that has divisible wrappers or formatting. As in
-// restore.stet, each follows the nearest of its earlier siblings that's directly in its holder, or
-// else goes first. Here a divisible wrapper can be that holder or that sibling, and any of its
-// pieces will do.
+// Decides where the hidden parts go in a document that has divisible wrappers or formatting.
+//
+// As in restore.stet, a part's usual place is after the nearest of its earlier siblings that's
+// directly in its holder, or else first. Here a divisible wrapper can be that holder or that
+// sibling, and any of its pieces will do. trail.stet corrects that where formatting was edited.
 
-import ./flow { Anchor }
+import ./flow { Anchor, Flow }
 import ./marks { Marks }
 import ./nesting { Layers }
 import ./remains { Remains }
 import ./restore { Breakage }
 import ./runs { Spot }
+import ./trail { Hidden, Placing, Trail }
 import ./tree { Node }
 
 // A spot, or the number of a divisible wrapper.
@@ -20,6 +22,7 @@ pub type Anchors = Map<Anchor, List<Str>>
 type Finder {
   marks: read Marks,
   spots: [Spot],
+  flow: read Flow,
   hidden: read Set<Text>,
   broken: read Map<Text, Breakage>,
   positions: read Map<Str, Size>,
@@ -32,30 +35,43 @@ type Finder {
   ends: Map<(Size, Holder), Size>,
 }
 
+// How far a holder's old children have been gone through.
+data Row {
+  holder: Holder?,
+  frame: Size?,
+
+  // The usual place of the next part, and the trail's count when that was found.
+  usual: Anchor?,
+  since: Int,
+}
+
 // Leaves out the parts whose holder is gone. `hidden` has the options that weren't chosen too.
 pub fn find(
   original: read Node,
   hidden: Set<Text>,
   broken: Map<Text, Breakage>,
-  marks: Marks,
-  spots: [Spot],
+  flow: Flow,
 ) -> Anchors {
   from original
 
+  marks = flow.marks
+  spots = flow.spots
   positions = Map.of_pairs(List.filled_by(spots.size, at => (spots[at].node.id[..], Size(at))))
   finder = Finder {
     marks,
     spots,
+    flow,
     hidden,
     broken,
     positions,
-    remains: remains.find(original, hidden, positions),
+    remains: remains.find(original, hidden, positions, flow),
     firsts: marks.nesting.first_in(spots.map(spot => spot.layers)),
     ends: last_pieces(marks, spots),
   }
 
-  var anchors = Anchors()
-  finder.add_held(original, edit anchors)
+  var placing = Placing(), anchors = Anchors()
+  finder.add_block(original, edit placing)
+  for (id, anchor) in placing.parts { anchors.get_or_insert(anchor, []).push(id) }
   anchors
 }
 
@@ -80,36 +96,171 @@ fn last_pieces(marks: Marks, spots: [Spot]) -> Map<(Size, Holder), Size> {
   ends
 }
 
-fn Finder.add_held(self, node: read Node, edit anchors: Anchors) {
+// Goes through a node whose parts don't depend on what's outside it.
+fn Finder.add_block(self, node: read Node, edit placing: Placing) {
+  from node
+
+  if node.children.is_empty() { return }
+  spot = @positions.get(node.id)
+  var trail = Trail(spot.map(at => @flow.first_in(at)), @flow)
+  if spot is some(at) and not @flow.is_block(at) {
+    @add_wrapped(node, at, none, edit trail, edit placing)
+  } else {
+    @add_held(node, none, edit trail, edit placing)
+  }
+
+  trail.follow(none, none, @flow, edit placing)
+}
+
+// `frame` is the spot of the innermost frame around this node's parts, in the same block.
+fn Finder.add_held(self, node: read Node, frame: Size?, edit trail: Trail, edit placing: Placing) {
   from node
 
   holder = @as_holder(node)
-  var anchor = holder.map(found => @start_of(found))
-  @add_children(node, holder, edit anchor, edit anchors)
+  var row = Row { holder, frame, usual: holder.map(found => @start_of(found)), since: trail.count }
+  @add_children(node, edit row, edit trail, edit placing)
 }
 
 fn Finder.add_children(
   self,
   parent: read Node,
-  holder: Holder?,
-  edit anchor: Anchor?,
-  edit anchors: Anchors,
+  edit row: Row,
+  edit trail: Trail,
+  edit placing: Placing,
 ) {
   from parent
 
   for child in parent.children {
     if @hidden.has(child.id) {
-      // The other options mean nothing outside their choice.
-      if parent.kind is :choice and @broken.has(parent.id) { continue }
-      if anchor is some(place) { anchors.get_or_insert(place, []).push(child.id) }
+      @add_hidden(child, parent, row, edit trail, edit placing)
     } else if @passes_parts_on(child) {
-      @add_children(child, holder, edit anchor, edit anchors)
+      @add_children(child, edit row, edit trail, edit placing)
     } else {
+      end = if row.holder is some(holder) { @end_in(holder, child) } else { none }
+
       // allow(may-not-terminate): each call is on a child of this node.
-      @add_held(child, edit anchors)
-      if holder is some(found) and @end_in(found, child) is some(at) { anchor = :after(at) }
+      @add_sibling(child, end, row.frame, edit trail, edit placing)
+      if end is some(at) { row = Row { ..row, usual: :after(at), since: trail.count } }
     }
   }
+}
+
+fn Finder.add_hidden(
+  self,
+  node: read Node,
+  parent: Node,
+  row: Row,
+  edit trail: Trail,
+  edit placing: Placing,
+) {
+  from node
+
+  // The other options mean nothing outside their choice, and never move in it.
+  is_option = parent.kind is :choice
+  if is_option and @broken.has(parent.id) { return }
+  number = placing.add(node.id, row.usual else return)
+  if is_option { return }
+
+  wrapper: Size? = if row.holder is some(:node(at)) and @flow.is_known_wrapper(at) {
+    at
+  } else {
+    none
+  }
+
+  trail.add(Hidden {
+    number,
+    mark: @marks.on(node.id) else panic("a hidden part comes from the original"),
+    wrapper,
+    frame: row.frame,
+    is_alone: wrapper is some(at) and @has_no_text(at),
+    is_usual_nearest: row.since == trail.count,
+  })
+}
+
+// Adds a node that was shown or held something that was. `end` is its last spot in its old holder.
+fn Finder.add_sibling(
+  self,
+  node: read Node,
+  end: Size?,
+  frame: Size?,
+  edit trail: Trail,
+  edit placing: Placing,
+) {
+  from node
+
+  match @as_holder(node) {
+    none => @add_block(node, edit placing)
+    some(:wrapper(_)) => {
+      // Its parts follow its pieces anywhere, but the parts after it stay in their own holder.
+      home: Size? = if end is some(at) { @flow.after(at) } else { trail.last }
+      @add_held(node, frame, edit trail, edit placing)
+      if not (home is some(position) and trail.is_in_block_of(position, @flow)) {
+        trail.follow(none, home, @flow, edit placing)
+      }
+    }
+    some(:node(at)) => {
+      (before, after) = (@flow.before(at), @flow.after(at))
+      is_here = trail.is_in_block_of(before, @flow)
+      if not @flow.is_block(at) and (is_here or not @takes_parts_along(at)) {
+        return @add_wrapped(node, at, frame, edit trail, edit placing)
+      }
+
+      @add_block(node, edit placing)
+      if node.role() == :ignorable {
+        // If it has stayed in the block that the text before it has left, it wasn't what moved.
+        if not is_here and end is not none and trail.home == @flow.block_of(before) {
+          trail.follow(before, after, @flow, edit placing)
+        } else {
+          trail.pass(before, after, @flow, edit placing)
+        }
+
+        trail.note_formatting()
+      } else if @flow.is_block(at) and (is_here or end is not none) {
+        trail.follow(before, after, @flow, edit placing)
+      }
+    }
+  }
+}
+
+// Goes through a frame or a known wrapper. A frame's start counts as a neighbor, which keeps the
+// parts before it out. So does its end, if it has no text to go by.
+fn Finder.add_wrapped(
+  self,
+  node: read Node,
+  at: Size,
+  frame: Size?,
+  edit trail: Trail,
+  edit placing: Placing,
+) {
+  from node
+
+  is_frame = not @flow.is_known_wrapper(at)
+  if is_frame {
+    trail.pass(@flow.before(at), @flow.first_in(at), @flow, edit placing)
+  }
+
+  trail.enter(at)
+  @add_held(node, if is_frame { at } else { frame }, edit trail, edit placing)
+  trail.leave(at)
+  if not is_frame {
+    trail.note_formatting()
+  } else if @lacks_old_text(at) {
+    trail.pass(@flow.last_in(at), @flow.after(at), @flow, edit placing)
+  }
+}
+
+// Whether a frame or a known wrapper that has gone to another block is still its parts' holder.
+fn Finder.takes_parts_along(self, at: Size) -> Bool {
+  not @flow.is_known_wrapper(at) or @remains[@spots[at].node.id] is :with_it
+}
+
+fn Finder.lacks_old_text(self, at: Size) -> Bool {
+  @remains[@spots[at].node.id] is :never_had_any | :removed
+}
+
+// Whether a known wrapper has none of its old text, and has gained no other.
+fn Finder.has_no_text(self, at: Size) -> Bool {
+  @lacks_old_text(at) and @flow.stretch_of(@flow.before(at)) == @flow.stretch_of(@flow.after(at))
 }
 
 // Whether this is a frame or a known wrapper that's gone, and leaves its parts to its own holder.

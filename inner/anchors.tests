@@ -8,7 +8,14 @@ fn placed(original: Str, edited: Str) -> Text {
   origins = Map<Text, Text>()
   marks = Marks(root, Set.of(["secret", "lang"]), origins)
   spots = runs.find(document, hidden, marks)
-  find(root, hidden, Map.of_pairs([(Text("seal"), Breakage.content_split)]), marks, spots)
+  index = tree.index(root)
+  frames = Set<Text>()
+  find(
+    root,
+    hidden,
+    Map.of_pairs([(Text("seal"), Breakage.content_split)]),
+    Flow(marks, spots, index, frames),
+  )
     .map(
       (anchor, ids) => "{ids.join(" ")} " + match anchor {
         :first_in(at) => "first in {spots[at].node.id}"
@@ -29,9 +36,10 @@ test "a wrapper's part follows the nearest earlier sibling that's directly in a 
 
 test "a part follows a wrapper's last piece among its siblings" {
   original = "doc(x secret(a b c) note1)"
-  expect placed(original, "doc(a x b bold(c))") == "note1 after b"
-  expect placed(original, "doc(x bold(a b c))") == "note1 after x"
-  expect placed(original, "doc(bold(x a))") == "note1 first in doc"
+  expect placed(original, "doc(a x b q(c))") == "note1 after b"
+  expect placed(original, "doc(a x b bold(c))") == "note1 after bold"
+  expect placed(original, "doc(x q(a b c))") == "note1 after x"
+  expect placed(original, "doc(q(x a))") == "note1 first in doc"
 }
 
 test "that goes for a wrapper inside another, whose own parts come first" {

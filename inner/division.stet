@@ -3,6 +3,7 @@
 
 import ./anchors { Anchors }
 import ./detours
+import ./flow { Flow }
 import ./lemmas
 import ./marks { Marks, Origins, may_be_split }
 import ./moves { Moves }
@@ -165,7 +166,7 @@ fn Division.attempt(self, restored: Restored) -> Attempt fails Malformed {
     broken[id] = why
   }
 
-  places = anchors.find(@original, @hidden, broken, marks, spots)
+  places = anchors.find(@original, @hidden, broken, Flow(marks, spots, @before, @frames))
   moved = @find_moves(restored, places, lost)
   pieces = Pieces(@before, marks, spots, places)
   pieces.check_room_for(moved)

@@ -43,8 +43,8 @@ data Inside {
 }
 
 pub type Flow {
-  marks: read Marks,
-  spots: [Spot],
+  pub readonly marks: read Marks,
+  pub readonly spots: [Spot],
   original: read Index,
   frames: read Set<Text>,
   positions: List<Position> = [],
@@ -152,6 +152,10 @@ pub fn Flow.is_in(self, position: Size, spot: Size) -> Bool {
 }
 
 pub fn Flow.is_block(self, spot: Size) -> Bool { @insides[spot].is_block }
+
+pub fn Flow.is_known_wrapper(self, spot: Size) -> Bool {
+  not @is_block(spot) and not @frames.has(@spots[spot].node.id)
+}
 
 pub fn Flow.parent_of(self, position: Size) -> Size { @positions[position].parent }
 

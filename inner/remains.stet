@@ -1,13 +1,23 @@
 // Says what an edit has left of the text in each wrapper and frame. That's the nodes directly in
 // it, or in the wrappers and frames that it holds, apart from the ignorable additions.
 
+import ./flow { Flow }
 import ./tree { Node }
 
-pub type Remains = never_had_any | removed | some_left
+pub type Remains =
+  | never_had_any
+  | removed
+  | some_left
+  | with_it  // Something that it held is left in the block that it's now in.
 
 // `hidden` has the ids of the parts that showed nothing, and `spots` has those of the edit's nodes.
-pub fn find(original: Node, hidden: Set<Text>, spots: Map<Str, Size>) -> Map<Text, Remains> {
-  var survey = Survey { hidden, spots }
+pub fn find(
+  original: Node,
+  hidden: Set<Text>,
+  spots: Map<Str, Size>,
+  flow: Flow,
+) -> Map<Text, Remains> {
+  var survey = Survey { hidden, spots, flow, counts: List.filled(flow.spots.size + 1, 0) }
   _ = survey.add(original)
   survey.found
 }
@@ -15,12 +25,18 @@ pub fn find(original: Node, hidden: Set<Text>, spots: Map<Str, Size>) -> Map<Tex
 type Survey {
   hidden: read Set<Text>,
   spots: read Map<Str, Size>,
+  flow: read Flow,
+
+  // How many nodes of text have been seen so far that are now in each block.
+  counts: List<Int>,
   found: Map<Text, Remains> = Map(),
 }
 
 // Returns what's left of the text that this node gives to the one around it.
 fn Survey.add(edit self, node: Node) -> Remains {
   if @hidden.has(node.id) { return :never_had_any }
+  block = @spots.get(node.id).map(at => @flow.block_of(@flow.before(at)))
+  earlier = block.map(at => @counts[at])
   var inner = Remains.never_had_any
   for child in node.children {
     next = @add(child)
@@ -29,9 +45,10 @@ fn Survey.add(edit self, node: Node) -> Remains {
 
   if node.role() == :ignorable { return :never_had_any }
   if node.role() != :wrapper and node.kind is not :choice | :fallback {
-    return if @spots.has(node.id) { :some_left } else { :removed }
+    @counts[block else return :removed] += 1
+    return :some_left
   }
 
-  @found[node.id] = inner
+  @found[node.id] = if block.map(at => @counts[at]) != earlier { :with_it } else { inner }
   inner
 }

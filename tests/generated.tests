@@ -353,7 +353,7 @@ pub fn Maker.formatted_document(edit self, has_frames: Bool) -> Node {
   @holding(List.filled_by(1 + @below(2), _ => @holding(@formatted_text(3, has_frames))))
 }
 
-// Each row has a core node, so that no wrapper is empty.
+// Each of these has a core node, so a frame around it stays among the others.
 fn Maker.formatted_text(edit self, depth: Int, has_frames: Bool) -> List<Node> {
   var row = List.filled_by(1 + @below(3), _ => @formatted_node(depth, has_frames))
   if not row.any(has_text) { row.insert(@below(row.size + 1), @holding([])) }
@@ -367,7 +367,11 @@ fn Maker.formatted_node(edit self, depth: Int, has_frames: Bool) -> Node {
     3 => Node { ..@holding([], bare(:ignorable, "b")), name: "hidden" }
     4 => Node { ..@holding([], bare(:wrapper, "b")), name: "hidden" }
     5 => Node { ..@fallback_choice([]), name: "hidden" }
-    6..=8 => @holding(@formatted_text(depth - 1, has_frames), bare(:wrapper, "a"))
+    6 | 7 => @holding(@formatted_text(depth - 1, has_frames), bare(:wrapper, "a"))
+    8 => {
+      row = List.filled_by(@below(3), _ => @formatted_node(depth - 1, has_frames))
+      @holding(row, bare(:wrapper, "a"))
+    }
     9 => @fallback_choice(@formatted_text(depth - 1, has_frames))
     else => @holding(@formatted_text(depth - 1, has_frames), bare(:wrapper, "b"))
   }
@@ -393,8 +397,8 @@ pub fn Maker.reformat(edit self, edit view: Node) {
 
   parent = (@any_with_role(paragraph, :wrapper) else paragraph).id
   _ = paragraph.change(if @below(2) == 0 { parent } else { copy paragraph.id }, (edit node) => {
-    start = @below(node.children.size)
-    end = start + 1 + @below(node.children.size - start)
+    start = @below(node.children.size + 1)
+    end = start + @below(node.children.size - start + 1)
     wrapper.children = copy node.children[start..end]
     if not has_text(wrapper) { return }
     node.children.remove_range(start, end)
@@ -416,6 +420,16 @@ pub fn Maker.recomment(edit self, edit view: Node) {
   _ = paragraph.change(if @below(2) == 0 { parent } else { copy paragraph.id }, (edit node) => {
     node.children.insert(@below(node.children.size + 1), comment)
   })
+}
+
+// Removes a core node, if there's one that had another beside it.
+pub fn Maker.cut_word(edit self, edit view: Node, original: Node) {
+  words = model.nodes(original)[1..].flat_map(parent => {
+    row = parent.children.filter(child => child.kind is :core)
+    if row.size > 1 { row } else { [] }
+  })
+
+  if not words.is_empty() { view = without(view, words[@below(words.size)].id) }
 }
 
 fn Maker.any_with_role(edit self, root: Node, role: Role) -> Node? {

@@ -4,11 +4,14 @@
 import extensible { Node }
 import ./model { datum, find, ids, nodes }
 import ./model_pieces { Marking, is_divided }
+import ./model_places { Place, Versions, shape, with_part }
 
 // `why` is the name of its Reason's case, or "changed" for either kind of stale part.
 pub data Loss { part: Node, why: Text }
 
-pub data Saving { original: Node, known: List<Text>, edited: Node, marking: Marking }
+// Edits to formatting may leave a hidden part several places. Of those, this takes the one that it
+// has in `actual`, if any.
+pub data Saving { original: Node, known: List<Text>, edited: Node, marking: Marking, actual: Node }
 
 // A frame comes without its children. `content` has the ids of the nodes that it was around.
 data Part { node: Node, content: List<Text> = [], is_divided: Bool = false }
@@ -35,10 +38,11 @@ pub fn Saving.result(self, withdrawn: [Text] = []) -> (Node, List<Loss>) {
     }
   }
 
+  hidden = parts.filter(part => part.content.is_empty()).map(part => part.node.id)
   emptied = parts.filter(part => broken.get(part.node.id) == "content_removed")
   for part in parts {
     if part.content.is_empty() and not @is_marked_by_any(emptied, part) {
-      @place(edit saved, part.node, broken.keys())
+      @place(edit saved, part.node, broken.keys(), hidden)
     }
   }
 
@@ -136,7 +140,7 @@ fn Saving.wrap(self, edit node: Node, frame: Part) {
 }
 
 // The parts that came before this one are already back.
-fn Saving.place(self, edit saved: Node, part: Node, broken: [Text]) {
+fn Saving.place(self, edit saved: Node, part: Node, broken: [Text], hidden: [Text]) {
   parent = model.parent(@original, part.id) else panic("the root isn't a part")
   if parent.kind is :choice and broken.has(parent.id) { return }
 
@@ -144,7 +148,9 @@ fn Saving.place(self, edit saved: Node, part: Node, broken: [Text]) {
   [outline] = model.only(@original, left.map(node => node.id)) else panic("the root isn't a frame")
   holder = model.parent(outline, part.id) else panic("the root isn't a part")
   siblings = holder.children.map(child => child.id)
-  earlier = siblings[..siblings.find(part.id) else panic("that's its parent")]
+  earlier = siblings[..siblings.find(part.id) else panic("that's its parent")].filter(
+    id => not hidden.has(id)
+  )
 
   // A divisible wrapper may have several pieces, and any other node is its own only one.
   holders = nodes(saved).filter(node => @marking.owner(node.id) == holder.id)
@@ -154,7 +160,29 @@ fn Saving.place(self, edit saved: Node, part: Node, broken: [Text]) {
   }))
 
   (id, at) = places.last() else (first.id, 0)
-  _ = saved.change(id, (edit node) => node.children.insert(at, part))
+  row = (find(saved, id) else panic("it's a holder")).children
+  usual = Place {
+    parent: id,
+    rank: at + (row[at..].find_where(node => not hidden.has(node.id)) else row.size - at),
+  }
+
+  is_fixed = parent.kind is :choice or hidden.has(parent.id)
+  saved = with_part(saved, if is_fixed { usual } else { @shifted(saved, part.id, usual) }, part)
+}
+
+fn Saving.shifted(self, saved: Node, id: Str, usual: Place) -> Place {
+  part = find(@original, id) else panic("it's a part")
+  common = (ids(saved) + ids(part)).filter(each => ids(@actual).has(each))
+  wanted = shape(@actual, common)
+  if shape(with_part(saved, usual, part), common) == wanted { return usual }
+
+  some([view]) = model.seen(@original, @known) else panic("it was opened")
+  versions = Versions { original: @original, view, edited: @edited }
+  if not versions.may_shift(id) { return usual }
+  model_places.places_in(saved).first_where(place => {
+    placed = with_part(saved, place, part)
+    shape(placed, common) == wanted and versions.is_by_a_neighbor(placed, id)
+  }) else usual
 }
 
 // Whether this is a known wrapper that the edit removed, and not along with its text.

@@ -75,3 +75,54 @@ test "it enters a bold only to keep its place" {
   expect saved("doc(p(secret(a) note b))", "doc(p(bold(a b)))")
     == ["doc(p(bold(secret(a) note b)))"]
 }
+
+test "it leaves one only to keep its place" {
+  expect saved("doc(bold(a note b))", "doc(a bold(b))") == ["doc(a bold(note b))"]
+  expect saved("doc(bold(a note b))", "doc(bold(a) b)") == ["doc(bold(a note) b)"]
+  expect saved("doc(bold(a b note))", "doc(bold(a) b)") == ["doc(bold(a) b note)"]
+  expect saved("doc(bold(italic(a note b c)))", "doc(a bold(b italic(c)))")
+    == ["doc(a bold(note b italic(c)))"]
+}
+
+test "it stays on its side of a comment that hasn't moved" {
+  edited = "doc(bold(a comment) b)"
+  expect saved("doc(a note comment b)", edited) == ["doc(bold(a note comment) b)"]
+  expect saved("doc(a comment note b)", edited) == ["doc(bold(a comment) note b)"]
+  expect saved("doc(secret(a comment note))", "doc(comment q(a))")
+    == ["doc(secret(comment note) q(secret-2(a)))"]
+}
+
+test "it stays in the pieces that mark it, and out of the others" {
+  expect saved("doc(secret(a note) b)", "doc(bold(a) b)") == ["doc(bold(secret(a note)) b)"]
+  expect saved("doc(x secret(comment note a))", "doc(comment x a)")
+    == ["doc(secret(comment) x secret-2(note a))"]
+  expect saved("doc(secret(bold(a)) note b)", "doc(a bold(b))") == ["doc(secret(a bold(note b)))"]
+  expect saved("doc(secret(a b) note x)", "doc(bold(b a) x)") == ["doc(bold(secret(b a)) note x)"]
+}
+
+test "it enters an unknown wrapper along with the text after it, but never leaves one" {
+  expect saved("doc(seal(bold(a)) note b)", "doc(bold(a b))") == ["doc(seal(bold(a note b)))"]
+  expect saved("doc(a seal(comment note) b)", "doc(a b comment)") == ["doc(a b seal(comment note))"]
+}
+
+test "it keeps its place in a wrapper that's moved and reformatted at once" {
+  expect saved("doc(p(bold(a b note)) q)", "doc(p q(bold(a) b))") == ["doc(p q(bold(a) b note))"]
+  expect saved("doc(p(secret(a b note c)))", "doc(q(a bold(b) c))")
+    == ["doc(q(secret(a bold(b) note c)))"]
+  expect saved("doc(x bold(note a))", "doc(bold(a) italic(x))") == ["doc(bold(note a) italic(x))"]
+  expect saved("doc(p(bold(a note)) q(b))", "doc(p(a) q(bold(b)))") == ["doc(p(a note) q(bold(b)))"]
+  expect saved("doc(a bold(note) b)", "doc(a b bold)") == ["doc(a b bold(note))"]
+}
+
+test "if other edits part its neighbors, it follows its earlier sibling, even into a bold" {
+  expect saved("doc(x a note b)", "doc(bold(a) x b)") == ["doc(bold(a) note x b)"]
+  expect saved("doc(a note b)", "doc(b bold(a))") == ["doc(b bold(a) note)"]
+  expect saved("doc(x a note b)", "doc(bold(x) b)") == ["doc(bold(x) note b)"]
+  expect saved("doc(bold(a b) note x)", "doc(x bold(b a))") == ["doc(x bold(b a) note)"]
+  expect saved("doc(a comment note b x)", "doc(a x comment b)") == ["doc(a x comment note b)"]
+}
+
+test "formatting that isn't next to it makes no difference" {
+  expect saved("doc(secret(a b) note x y)", "doc(b x a bold(y))")
+    == ["doc(secret(b) x secret-2(a) note bold(y))"]
+}

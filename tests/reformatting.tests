@@ -9,7 +9,7 @@ import /inner/samples { outline }
 data Save { original: Node, view: Node, edited: Node, saved: Node }
 
 // What's edited besides the known wrappers.
-type Extra = nothing | comments | insertions
+type Extra = nothing | comments | insertions | deletions
 
 fn save(seed: Int, extra: Extra, has_frames: Bool) -> Save {
   var maker = Maker.new(u64(seed)), original = maker.formatted_document(has_frames)
@@ -22,6 +22,7 @@ fn save(seed: Int, extra: Extra, has_frames: Bool) -> Save {
   }
 
   if extra is :insertions { maker.sprinkle(edit edited) }
+  if extra is :deletions { maker.cut_word(edit edited, original) }
   :lossless(saved) | :lossy(saved, _) = reading.write_back(edited)
   Save { original, view: reading.view, edited, saved }
 }
@@ -34,7 +35,9 @@ fn Save.hidden(self) -> List<Text> {
 fn Save.order(self, root: Node, has_comments: Bool) -> Text {
   shown =
     nodes(@view).filter(node => node.kind is :core or (has_comments and node.role() == :ignorable))
-  outline(model.only(root, shown.map(node => node.id) + @hidden())[0])
+  written = ids(@edited)
+  left = shown.map(node => node.id).filter(id => written.has(id))
+  outline(model.only(root, left + @hidden())[0])
 }
 
 test "no hidden part is lost, or carried past a core node or another hidden part" {

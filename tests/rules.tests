@@ -5,6 +5,7 @@ import ./generated { Maker }
 import ./model { datum, find, ids, nodes }
 import ./model_pieces { Marking, is_divided }
 import ./model_saving { Loss, Saving }
+import /inner/samples { outline }
 import /inner/tree
 import /inner/writing
 
@@ -272,8 +273,15 @@ fn Session.are_side_by_side(self, content: [Text]) -> Bool {
 }
 
 fn Session.expect_as_modeled(self) {
-  (saved, losses) =
-    Saving { original: @original, known: @known, edited: @edited, marking: @marking }.result()
+  (saved, losses) = Saving {
+    original: @original,
+    known: @known,
+    edited: @edited,
+    marking: @marking,
+    actual: @saved,
+  }.result()
+
+  expect outline(@saved) == outline(saved)
   expect @saved == saved
   expect @dropped.map(each => Loss { part: each.part, why: case_of(each.reason) }) == losses
 }
