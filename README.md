@@ -166,7 +166,7 @@ The rest is about writing an edited one. A *part* is something that `open` left 
 | `:option_edited` | The part is an option that wasn't chosen, and the id is that of the one that was |
 | `:content_removed` | The part had some content, and the edit has none of it. For a divisible wrapper, this is checked on every call. That nothing deeper which it marked is left is only tested |
 | `:content_split` | The edit has some of the part's content, but the nodes that count are apart, in another order, the root, or options of a new choice. This reason is only tested for a divisible wrapper, and for a wrapper that has a dependency and is inside a divisible one |
-| `:parent_removed` | The node directly around the part isn't in the result, or is a choice whose content was removed or split. If any unknown divisible wrapper gave the view something, or the reader saw a wrapper or an ignorable addition, or wrote a wrapper, this is checked on every call. That the part couldn't move to a subject is only tested |
+| `:parent_removed` | The node directly around the part isn't in the result, or is a choice whose content was removed or split. If any unknown divisible wrapper gave the view something, or the edit removed a known wrapper, or moved a node that is, is in or is beside a known wrapper or ignorable addition, this is checked on every call. That the part couldn't move to a subject is only tested |
 
 ## What's checked on every call
 After an edit, `write_back` checks these itself, and panics sooner than return a result that breaks one. The checks are proved to mean what's said here. That they never fail is only tested.

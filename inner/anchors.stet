@@ -1,4 +1,5 @@
-// Decides where the hidden parts go in a document that has divisible wrappers or formatting.
+// Decides where the hidden parts go in a document that has divisible wrappers, or whose
+// formatting was edited.
 //
 // As in restore.stet, a part's usual place is after the nearest of its earlier siblings that's
 // directly in its holder, or else first. Here a divisible wrapper can be that holder or that

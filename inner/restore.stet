@@ -4,12 +4,13 @@
 // A frame is a node that the view replaced with its content: an unknown wrapper, a choice or a
 // chosen fallback. It goes back around that content. Anything else that the reader didn't see is
 // loose, and goes back beside its old neighbors. A divisible wrapper that gave the view something
-// is neither, and is left for division.stet. So are the loose nodes, if there's one of those or any
-// *formatting*, which is the wrappers and ignorable additions that the reader knows.
+// is neither, and is left for division.stet. So are the loose nodes, if there's one of those or the
+// edit has removed a known wrapper or rearranged the formatting.
 
 part restore_proofs
 
 import ./content { Content }
+import ./formatting
 import ./layout { Layout, Place }
 import ./lemmas
 import ./parts { Source, is_intact, is_whole }
@@ -55,7 +56,7 @@ type Plan {
   divisible: Set<Text> = Set(),
   emptied: Set<Text> = Set(),
   view_size: Int = 0,
-  has_formatting: Bool = false,
+  has_lost_wrapper: Bool = false,
 }
 
 // The edited view has to be well formed, and not use the id of a node that the reader didn't see.
@@ -87,8 +88,9 @@ pub fn put_back(root: Node, original: Index, known: Known, edited: Node) -> Rest
   }
 
   _ = plan.survey(root, known)
-  has_formatting = plan.has_formatting or not plan.layout.wrappers.is_empty()
-  is_complete = plan.divisible.is_empty() and (plan.loose.is_empty() or not has_formatting)
+  is_complete = plan.divisible.is_empty()
+    and (plan.loose.is_empty()
+      or not (plan.has_lost_wrapper or formatting.is_rearranged(edited, original, known)))
   loose = if is_complete { Set<Text>() } else { replace(edit plan.loose, Set()) }
   document = plan.rebuild(edited)
   prove every id: Text {
@@ -128,7 +130,7 @@ fn Plan.survey(edit self, node: Node, known: Known) -> Content {
   match view.treatment(node, known) {
     :show => {
       @view_size += 1
-      if node.role() is some(:wrapper) | some(:ignorable) { @has_formatting = true }
+      if node.role() == :wrapper and not @layout.places.has(node.id) { @has_lost_wrapper = true }
       below = @survey_children(node, known)
       var found = if node.role() == :wrapper { below } else { Content() }
       spec inner: [Text] = if node.role() == :wrapper {

@@ -129,7 +129,8 @@ pub fn look_alike(saved: Node, edited: Node, known: Known) -> Bool {
   true
 }
 
-fn shown_children(node: Node, known: Known) -> List<read Node>? {
+// Returns none if the read stops at one of them.
+pub fn shown_children(node: Node, known: Known) -> List<read Node>? {
   from node
 
   claim if result is some(found) {

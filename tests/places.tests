@@ -111,6 +111,7 @@ test "it keeps its place in a wrapper that's moved and reformatted at once" {
     == ["doc(q(secret(a bold(b) note c)))"]
   expect saved("doc(x bold(note a))", "doc(bold(a) italic(x))") == ["doc(bold(note a) italic(x))"]
   expect saved("doc(p(bold(a note)) q(b))", "doc(p(a) q(bold(b)))") == ["doc(p(a note) q(bold(b)))"]
+  expect saved("doc(p(seal(bold(a note))))", "doc(a)") == ["doc(seal(a note))"]
   expect saved("doc(a bold(note) b)", "doc(a b bold)") == ["doc(a b bold(note))"]
 }
 
