@@ -336,3 +336,52 @@ test "a large node is read only a few times, whatever it's nested in and whateve
     extensible.open(document, ["known"]).write_back(edited)
   }) succeeds
 }
+
+// What an edit does to a body that was inside many known wrappers.
+type Rewrapping = take_off | renew | around_first | around_last | reverse_inside | move_comments
+
+fn wrapped_in(prefix: Str, depth: Int, take content: List<Node>) -> List<Node> {
+  for n in 0..depth { content = [known_wrapper("{prefix}{n}", content)] }
+  content
+}
+
+fn comment(n: Int) -> Node {
+  Node { id: "comment{n}", kind: :addition(Addition { extension: "known", role: :ignorable }) }
+}
+
+test "hidden parts don't each pass the wrappers or the new nodes between their neighbors" {
+  set_time_limit(120s)
+  (depth, width) = (400, 800)
+  is_marked = each(false, true)
+  var content = List
+    .filled_by(width, n => {
+      notes: List<Node> = [comment(n), added(:ignorable, "aside{n}")]
+      [core("p{n}"), added(:ignorable, "note{n}")]
+        + if is_marked { [divisible("own{n}", notes)] } else { notes }
+    })
+    .join([])
+
+  for n in 0..depth {
+    content = [added(:ignorable, "before{n}")] + content + [added(:ignorable, "after{n}")]
+    content = [
+      known_wrapper("bold{n}", if is_marked { [divisible("secret{n}", content)] } else { content }),
+    ]
+  }
+
+  words = numbered("p", width)
+  (first, last, new) = (words[0], words[width - 1], numbered("new", width))
+  body = match each(Rewrapping.all) {
+    :take_off => words
+    :renew => wrapped_in("italic", depth, new + words)
+    :around_first => wrapped_in("bold", depth, [first] + new) + words[1..]
+    :around_last => [first] + new + wrapped_in("bold", depth, [last])
+    :reverse_inside => wrapped_in("italic", depth, words.reversed() + new)
+    :move_comments =>
+      wrapped_in("bold", depth, [first] + new + [last] + List.filled_by(width, n => comment(n)))
+  }
+
+  document = core("doc", content)
+  written = written_within(2 * document.all().size, document, core("doc", body))
+  :lossless(saved) | :lossy(saved, _) = written
+  expect saved.all().count(node => node.id.starts_with("note")) == width
+}

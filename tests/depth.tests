@@ -220,3 +220,36 @@ test "the deepest part can be refused a place beside the deepest subject" {
   edited = Node { id: "doc", children: [reading.view.children[0]] }
   expect reading.write_back(edited) fails Malformed { flaw: :too_deep, .. }
 }
+
+const formatting: Kind = :addition(Addition { extension: "known", role: :wrapper })
+
+test "the deepest hidden part keeps its place when its word is made bold" {
+  set_time_limit(120s)
+  (a, b) = (Node { id: "a" }, Node { id: "b" })
+  note = Node { id: "note", kind: unknown(:ignorable) }
+  kind = each(Kind.core, formatting, unknown(:wrapper), divisible)
+  inner = buried(Node { id: "p", children: [a, note, b] }, depth_limit - 3, kind)
+  reading = extensible.open(Node { id: "doc", children: [inner] }, ["known"])
+
+  var edited = copy reading.view
+  expect edited.change("p", (edit p) => { p.children[0] = buried(a, 1, formatting, "bold") })
+  expect reading.write_back(edited) is :lossless(saved)
+    and saved.all().last_items(4).map(node => node.id) == ["bold1", "a", "note", "b"]
+}
+
+test "a hidden part has to fit where it keeps its place, and not where its wrapper has gone" {
+  set_time_limit(120s)
+  (a, b, c) = (Node { id: "a" }, Node { id: "b" }, Node { id: "c" })
+  note = buried(Node { id: "leaf" }, depth_limit - 2, unknown(:ignorable))
+  bold = Node { id: "bold", kind: formatting, children: [a, note, b, c] }
+  reading = extensible.open(Node { id: "doc", children: [bold] }, ["known"])
+
+  last = buried(Node { ..bold, children: [c] }, 1, formatting, "italic")
+  expect reading.write_back(Node { id: "doc", children: [a, b, last] }) is :lossless(_)
+
+  all = buried(Node { id: "link", kind: formatting, children: [a, b, c] }, 1, formatting, "italic")
+  expect reading.write_back(Node { id: "doc", children: [all] }) fails Malformed {
+    id: "leaf",
+    flaw: :too_deep,
+  }
+}
