@@ -26,7 +26,7 @@ type Finder {
   flow: read Flow,
   hidden: read Set<Text>,
   broken: read Map<Text, Breakage>,
-  positions: read Map<Str, Size>,
+  spots_by_id: read Map<Str, Size>,
   remains: Map<Text, Remains>,
 
   // The spot that starts each wrapper's first piece.
@@ -57,15 +57,15 @@ pub fn find(
 
   marks = flow.marks
   spots = flow.spots
-  positions = Map.of_pairs(List.filled_by(spots.size, at => (spots[at].node.id[..], Size(at))))
+  spots_by_id = Map.of_pairs(List.filled_by(spots.size, at => (spots[at].node.id[..], Size(at))))
   finder = Finder {
     marks,
     spots,
     flow,
     hidden,
     broken,
-    positions,
-    remains: remains.find(original, hidden, positions, flow),
+    spots_by_id,
+    remains: remains.find(original, hidden, spots_by_id, flow),
     firsts: marks.nesting.first_in(spots.map(spot => spot.layers)),
     ends: last_pieces(marks, spots),
   }
@@ -102,7 +102,7 @@ fn Finder.add_block(self, node: read Node, edit placing: Placing) {
   from node
 
   if node.children.is_empty() { return }
-  spot = @positions.get(node.id)
+  spot = @spots_by_id.get(node.id)
   var trail = Trail(spot.map(at => @flow.first_in(at)), @flow)
   if spot is some(at) and not @flow.is_block(at) {
     @add_wrapped(node, at, none, edit trail, edit placing)
@@ -273,7 +273,7 @@ fn Finder.passes_parts_on(self, node: Node) -> Bool {
 
 fn Finder.as_holder(self, node: Node) -> Holder? {
   if @marks.numbers.get(node.id) is some(wrapper) { return :wrapper(wrapper) }
-  :node(try @positions.get(node.id))
+  :node(try @spots_by_id.get(node.id))
 }
 
 fn Finder.start_of(self, holder: Holder) -> Anchor {
@@ -287,7 +287,7 @@ fn Finder.start_of(self, holder: Holder) -> Anchor {
 // holder.
 fn Finder.end_in(self, holder: Holder, child: Node) -> Size? {
   if @marks.numbers.get(child.id) is some(wrapper) { return @ends.get((wrapper, holder)) }
-  at = try @positions.get(child.id)
+  at = try @spots_by_id.get(child.id)
   if holder_of(@spots[at]) == holder { at } else { none }
 }
 

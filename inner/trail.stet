@@ -4,7 +4,7 @@
 // A part's *usual* place is the one that its holder and its siblings give it. That's always safe,
 // so the part goes there unless formatting has carried it off, or if there's nowhere better.
 
-import sorted { SortedMap }
+import sorted { SortedSet }
 import ./flow { Anchor, Flow, Slot }
 
 // Where the parts go, in their original order.
@@ -68,7 +68,7 @@ pub type Trail {
   steps: List<Step> = [],
 
   // The first position in each wrapper and frame that was around the first of those steps.
-  own: SortedMap<Size, Size> = SortedMap.new(),
+  own: SortedSet<Size> = SortedSet.new(),
 }
 
 pub fn Trail.new(start: Size?, flow: Flow) -> Trail {
@@ -96,7 +96,7 @@ pub fn Trail.note_formatting(edit self) { @is_plain = false }
 pub fn Trail.follow(edit self, next: Size?, last: Size?, flow: Flow, edit placing: Placing) {
   for step in replace(edit @steps, []) {
     match step {
-      :enter(spot) => _ = @own.put(flow.first_in(spot), spot)
+      :enter(spot) => _ = @own.add(flow.first_in(spot))
       :leave(spot) => _ = @own.remove(flow.first_in(spot))
       :part(part, is_plain) => if @last is some(start) {
         gap = Gap {
@@ -126,7 +126,7 @@ pub fn Trail.pass(edit self, before: Size, after: Size, flow: Flow, edit placing
 }
 
 // From a part's earlier neighbor to its later one, or else to the end of the block.
-data Gap { flow: read Flow, own: read SortedMap<Size, Size>, start: Size, next: Size? }
+data Gap { flow: read Flow, own: read SortedSet<Size>, start: Size, next: Size? }
 
 fn Gap.place(self, part: Hidden, is_plain: Bool, edit placing: Placing) {
   usual = placing.parts[part.number].1
@@ -219,6 +219,6 @@ fn Gap.better_than(self, position: Size, end: Size) -> Size? {
   }
 
   var later = @own.iter().greater_than(position).at_most(end).descending()
-  first = (try later.next()).key
+  first = try later.next()
   if @flow.stretch_of(first) == @flow.stretch_of(position) { first } else { none }
 }

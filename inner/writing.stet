@@ -64,8 +64,8 @@ pub fn merge(original: Node, known: Known, edited: Node, origins: Origins) -> Ou
   // The parts that were put back can make it far deeper than either the original or the edit.
   tree.check_depth(restored.document)
   var forecast = Forecast {}
-  is_divided = not restored.is_complete
-  if is_divided {
+  is_deferred = not restored.is_complete
+  if is_deferred {
     forecast = division.divide(edit restored, original, before, unseen, known, edited, origins)
   } else if not restored.has_whole_view {
     moved = moves.find(unseen, before, [restored.document], Set(), restored.document)
@@ -74,7 +74,7 @@ pub fn merge(original: Node, known: Known, edited: Node, origins: Origins) -> Ou
     proof orphan_is_moved_or_stays(restored.document, was, source, before, edited)
   }
 
-  prove is_divided or every id: Text {
+  prove is_deferred or every id: Text {
     if parts.is_part(original, known, id) {
       tree.holds(restored.document, id)
         or restored.broken.has(id)
@@ -88,9 +88,9 @@ pub fn merge(original: Node, known: Known, edited: Node, origins: Origins) -> Ou
 
   after = tree.index(document)
   dropped = report(unseen, before, after, causes, broken)
-  if is_divided { check_orphans(dropped, proof_only(original), before, after) }
+  if is_deferred { check_orphans(dropped, proof_only(original), before, after) }
   prove every each in dropped {
-    if is_divided and each.reason is :parent_removed {
+    if is_deferred and each.reason is :parent_removed {
       restore.is_orphan(original, known, each.part.id, document, edited)
     }
   } by {
