@@ -71,7 +71,8 @@ pub fn find(
   }
 
   var placing = Placing(), anchors = Anchors()
-  finder.add_block(original, edit placing)
+  placing.defer(original)
+  while placing.take_deferred() is some(node) { finder.add_block(node, edit placing) }
   for (id, anchor) in placing.parts { anchors.get_or_insert(anchor, []).push(id) }
   anchors
 }
@@ -101,7 +102,6 @@ fn last_pieces(marks: Marks, spots: [Spot]) -> Map<(Size, Holder), Size> {
 fn Finder.add_block(self, node: read Node, edit placing: Placing) {
   from node
 
-  if node.children.is_empty() { return }
   spot = @spots_by_id.get(node.id)
   var trail = Trail(spot.map(at => @flow.first_in(at)), @flow)
   if spot is some(at) and not @flow.is_block(at) {
@@ -190,7 +190,7 @@ fn Finder.add_sibling(
   from node
 
   match @as_holder(node) {
-    none => @add_block(node, edit placing)
+    none => placing.defer(node)
     some(:wrapper(_)) => {
       // Its parts follow its pieces anywhere, but the parts after it stay in their own holder.
       home: Size? = if end is some(at) { @flow.after(at) } else { trail.last }
@@ -206,7 +206,7 @@ fn Finder.add_sibling(
         return @add_wrapped(node, at, frame, edit trail, edit placing)
       }
 
-      @add_block(node, edit placing)
+      placing.defer(node)
       if node.role() == :ignorable {
         // If it has stayed in the block that the text before it has left, it wasn't what moved.
         if not is_here and end is not none and trail.home == @flow.block_of(before) {

@@ -16,8 +16,12 @@ pub fn is_rearranged(edited: Node, original: Index, known: Known) -> Bool {
   has_formatting = edited.role() == :wrapper
     or edited.children.any(child => is_formatting(child))
     or shown.any(child => is_formatting(child))
-  (has_formatting and not are_in_place(edited.children, shown, original))
-    or edited.children.any(child => is_rearranged(child, original, known))
+  if has_formatting and not are_in_place(edited.children, shown, original) { return true }
+  for child in edited.children {
+    if is_rearranged(child, original, known) { return true }
+  }
+
+  false
 }
 
 fn is_formatting(node: Node) -> Bool { node.role() is some(:wrapper) | some(:ignorable) }

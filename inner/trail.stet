@@ -6,10 +6,14 @@
 
 import sorted { SortedSet }
 import ./flow { Anchor, Flow, Slot }
+import ./tree { Node }
 
-// Where the parts go, in their original order.
+// Where the parts go. Those of one block are in their original order.
 pub type Placing {
   pub readonly parts: List<(Str, Anchor)> = [],
+
+  // The nodes whose parts are still to come. Recursing into them would take much more stack.
+  deferred: List<read Node> = [],
 
   // How far the parts have got that started from each position, so that none passes another.
   reached: Map<Size, Slot> = Map(),
@@ -20,6 +24,14 @@ pub type Placing {
 }
 
 pub fn Placing.new() -> Placing { Placing {} }
+
+pub fn Placing.defer(edit self, node: read Node) {
+  from node
+
+  if not node.children.is_empty() { @deferred.push(node) }
+}
+
+pub fn Placing.take_deferred(edit self) -> read Node? { @deferred.pop() }
 
 // Returns the part's number.
 pub fn Placing.add(edit self, id: Str, usual: Anchor) -> Size {
