@@ -166,7 +166,7 @@ The rest is about writing an edited one. A *part* is something that `open` left 
 | `:option_edited` | The part is an option that wasn't chosen, and the id is that of the one that was |
 | `:content_removed` | The part had some content, and the edit has none of it. For a divisible wrapper, this is checked on every call. That nothing deeper which it marked is left is only tested |
 | `:content_split` | The edit has some of the part's content, but the nodes that count are apart, in another order, the root, or options of a new choice. This reason is only tested for a divisible wrapper, and for a wrapper that has a dependency and is inside a divisible one |
-| `:parent_removed` | The node directly around the part isn't in the result, or is a choice whose content was removed or split. If any unknown divisible wrapper gave the view something, or the edit removed a known wrapper, or moved a node that is, is in or is beside a known wrapper or ignorable addition, this is checked on every call. That the part couldn't move to a subject is only tested |
+| `:parent_removed` | The node directly around the part isn't in the result, or is a choice whose content was removed or split. This is only checked on every call if any unknown divisible wrapper gave the view something, if the edit removed a known wrapper, or if it moved a node into one, or among siblings that include a known wrapper or ignorable addition. That the part couldn't move to a subject is only tested |
 
 ## What's checked on every call
 After an edit, `write_back` checks these itself, and panics sooner than return a result that breaks one. The checks are proved to mean what's said here. That they never fail is only tested.
@@ -176,7 +176,7 @@ After an edit, `write_back` checks these itself, and panics sooner than return a
 ## What's only tested
 These are checked by examples, and against a plain model of the whole result and report, on random documents, readers and edits:
 - The options that a reader wrote for other readers are saved.
-- Where a kept part goes. Next to an edited wrapper or ignorable addition, the model asks only that it's beside a node that it was beside. Other random tests check that formatting never loses a hidden part, carries it past a core node or another hidden part, or puts it in or out of a known wrapper needlessly.
+- Where a kept part goes. Next to an edited wrapper or ignorable addition, the model asks only that it's beside one of its old neighbors, or first in something that held it, and examples check the rule for other edits. Other random tests check that formatting never loses a hidden part, carries it past a core node or another hidden part, or puts it in or out of a known wrapper needlessly.
 - A kept wrapper or choice is unchanged, and still around all that's left of its content, whatever was done to the known wrappers.
 - Where a divisible wrapper's pieces go, and their ids. Unless it's reported, all that it marked is inside one of them, and if it is, none is left. No piece takes in an unmarked node, unless that's inside a marked one.
 - A divisible wrapper is dropped as removed or split only as described above. If it's removed, no hidden part that it marked is saved.

@@ -102,6 +102,7 @@ test "it stays in the pieces that mark it, and out of the others" {
 
 test "it enters an unknown wrapper along with the text after it, but never leaves one" {
   expect saved("doc(seal(bold(a)) note b)", "doc(bold(a b))") == ["doc(seal(bold(a note b)))"]
+  expect saved("doc(a seal(bold(note)) b c)", "doc(a b bold(c))") == ["doc(a b seal(bold(note c)))"]
   expect saved("doc(a seal(comment note) b)", "doc(a b comment)") == ["doc(a b seal(comment note))"]
 }
 
