@@ -63,6 +63,9 @@ pub fn Flow.new(
 ) -> Flow {
   from marks, spots, original, frames
 
+  // Every position but those beside the root is then in a block.
+  require spots.first() is some(root) and root.node.kind is :core
+
   var flow = Flow { marks, spots, original, frames }
 
   // The positions beside the root are in no block.
