@@ -1,8 +1,5 @@
 # Notes
 
-## Open questions
-- **Should a hidden part leave an unknown wrapper or a choice to keep its place?** It has to choose only if that held nothing but wrappers and ignorable additions, and follows one of them elsewhere. `a seal(bold(note)) b c`, written as `a b bold(c)`, saves `a b seal(bold(note c))`. That carries note past b, but a part goes with any holder other than a known wrapper, and for a divisible one rule 10 requires it.
-
 ## Rules that must always hold
 1. I'm never shown a document whose chosen content has an essential addition that I don't know. In a well-formed document, nothing outside the chosen content stops me from reading.
 2. My view has all the ordinary content that was chosen for me, and no addition that I don't know.
@@ -19,7 +16,8 @@
 13. A part that's moved to its subject and kept is saved once, just as it was, and isn't reported.
 14. A part moves to its subject only if it has lost its holder, so a save in which none has is unaffected.
 15. No hidden part is saved once a divisible wrapper that marked it has been dropped as removed.
-16. Adding, removing or resizing known wrappers around content that stays in order never loses a hidden part that isn't stale, or carries it past a core node. Rule 15 comes first, and the open question has the other exception.
+16. Adding, removing or resizing known wrappers around content that stays in order never loses a hidden part that isn't stale, or carries it past a core node. Rules 15 and 17 come first.
+17. A hidden part stays in an unknown wrapper or a choice that's kept, even if that carries it past a core node. So `a seal(bold(note)) b c`, written as `a b bold(c)`, saves `a b seal(bold(note c))`.
 
 ## Other rules
 - "Reproduces the original document" means the same tree, and not the same bytes.
