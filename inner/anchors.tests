@@ -2,7 +2,7 @@ import /tests/notation { parse }
 
 // Says where each note goes. "seal" is a frame that's broken.
 fn placed(original: Str, edited: Str) -> Text {
-  root = parse(original, divisible: ["secret", "lang"])
+  root = parse(original)
   document = parse(edited)
   hidden: Set<Text> = Set.of(["note1", "note2"])
   origins = Map<Text, Text>()

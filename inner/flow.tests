@@ -2,7 +2,7 @@ import /tests/notation { parse }
 
 // Returns what `describe` says of each position in the root's block. "seal" is a frame.
 fn described(original: Str, edited: Str, describe: fn(Flow, Marks, Size) -> Text?) -> Text {
-  root = parse(original, divisible: ["secret", "lang"])
+  root = parse(original)
   document = parse(edited)
   origins = Map<Text, Text>()
   marks = Marks(root, Set.of(["secret", "lang"]), origins)

@@ -3,7 +3,7 @@ import /tests/notation { parse }
 // Writes each node's id and depth, and the wrappers between it and its parent, outermost first.
 // Those whose piece starts there have a "+".
 fn found(original: Str, edited: Str) -> Text {
-  root = parse(original, divisible: ["secret", "lang"])
+  root = parse(original)
   document = parse(edited)
   origins = Map<Text, Text>()
   marks = Marks(root, Set.of(["secret", "lang"]), origins)

@@ -9,14 +9,16 @@ pub fn fallback(id: Str, take children: List<Node>) -> Node {
   Node { id, kind: :fallback, children }
 }
 
-// The addition's extension has the same name as its id.
+// The addition's extension has the same name as its id, unless one is given.
 pub fn added(
   role: Role,
   id: Str,
   take children: List<Node> = [],
   take on: List<Dependency> = [],
+  extension: Str? = none,
 ) -> Node {
-  Node { id, kind: :addition(Addition { extension: id, role, depends_on: on }), children }
+  addition = Addition { extension: extension else id, role, depends_on: on }
+  Node { id, kind: :addition(addition), children }
 }
 
 pub fn divisible(id: Str, take children: List<Node>, take on: List<Dependency> = []) -> Node {

@@ -85,7 +85,7 @@ test "the cost is in proportion to the size, whatever is nested in what" (
 }
 
 fn known_wrapper(id: Str, take children: List<Node>) -> Node {
-  Node { id, kind: :addition(Addition { extension: "known", role: :wrapper }), children }
+  added(:wrapper, id, children, extension: "known")
 }
 
 // Where an edit puts the known wrappers that used to be around all of the body.
@@ -345,9 +345,7 @@ fn wrapped_in(prefix: Str, depth: Int, take content: List<Node>) -> List<Node> {
   content
 }
 
-fn comment(n: Int) -> Node {
-  Node { id: "comment{n}", kind: :addition(Addition { extension: "known", role: :ignorable }) }
-}
+fn comment(n: Int) -> Node { added(:ignorable, "comment{n}", extension: "known") }
 
 test "hidden parts don't each pass the wrappers or the new nodes between their neighbors" {
   set_time_limit(120s)

@@ -1,30 +1,7 @@
-// What becomes of divisible wrappers. Here those are "secret" and "lang", and "seal" is an ordinary
-// one.
+// What becomes of divisible wrappers. Those are "secret" and "lang", and "seal" is an ordinary one.
 
 import extensible { Malformed, Node }
-import ./notation { depending, summary }
-
-fn parse(text: Str) -> Node { notation.parse(text, divisible: ["secret", "lang"]) }
-
-// The origins are written as in "b:a c:a", which says that b and c came from a.
-fn written(original: Node, edited: Node, origins: Str = "") -> List<Text> {
-  by_id = Map.of(origins.words().list(), word => {
-    (id, origin) = word.cut(':')
-    (Text(id), Text(origin else panic("an id comes with its origin")))
-  })
-
-  summary(extensible.open(original, notation.known).write_back(edited, by_id))
-}
-
-fn saved(original: Str, edited: Str, origins: Str = "") -> List<Text> {
-  written(parse(original), parse(edited), origins)
-}
-
-fn with_new_t(edited: Str) -> Node {
-  var root = parse(edited)
-  expect root.change("t", (edit node) => { node.fields["text"] = "new" })
-  root
-}
+import ./notation { depending, parse, saved, summary, with_new_text, written }
 
 test "making part of a divisible wrapper bold doesn't lose it, as it does an ordinary one" {
   expect saved("doc(secret(a b c))", "doc(a bold(b) c)") == ["doc(secret(a bold(b) c))"]
@@ -104,13 +81,13 @@ test "a dependency on it means its first piece" {
 
 test "if it's stale, all its pieces go, and it's reported once" {
   original = depending(parse("doc(secret(a b) t)"), "secret", :field("t", "text"))
-  expect written(original, with_new_t("doc(a t b)"))
+  expect written(original, with_new_text("doc(a t b)", "t"))
     == ["doc(a t b)", "secret was dropped, because the field text of t has changed"]
 }
 
 test "what was in a stale wrapper's pieces stays where it was put" {
   original = depending(parse("doc(secret(lang(a b) note) t)"), "secret", :field("t", "text"))
-  expect written(original, with_new_t("doc(a t(b))"))[0] == "doc(lang(a) t(lang-2(b) note))"
+  expect written(original, with_new_text("doc(a t(b))", "t"))[0] == "doc(lang(a) t(lang-2(b) note))"
 }
 
 test "a piece doesn't take an id that a node has or a dependency names" {
@@ -190,7 +167,7 @@ test "an entry that isn't for a new node is ignored" {
 test "an ordinary wrapper in a piece can take in an unmarked node, as long as it's kept" {
   original = depending(parse("doc(secret(c seal(a note b)) t)"), "seal", :field("t", "text"))
   expect written(original, parse("doc(c a bold(t) b)")) == ["doc(secret(c seal(a note bold(t) b)))"]
-  expect written(original, with_new_t("doc(c a bold(t) b)")) == [
+  expect written(original, with_new_text("doc(c a bold(t) b)", "t")) == [
     "doc(secret(c a note) bold(t) secret-2(b))",
     "seal was dropped, because the field text of t has changed",
   ]
@@ -221,7 +198,7 @@ test "if dividing a piece makes another of those stale, all that could follow go
   original = depending(original, "seal1", :field("t", "text"))
   original = depending(original, "seal2", :content("secret"))
   original = depending(original, "seal3", :node("t"))
-  edited = with_new_t("doc(a comment b c x d e y f g z h t)")
+  edited = with_new_text("doc(a comment b c x d e y f g z h t)", "t")
   expect written(original, edited, "comment:t x:t y:t z:t") == [
     "doc(secret(a) comment secret-2(b) lang(c) x lang-2(d e) y lang-3(f seal4(g z h)) t)",
     "seal1 was dropped, because the field text of t has changed",

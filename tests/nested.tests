@@ -1,8 +1,8 @@
 // Makes documents that have a wide body inside many levels, so that anything that's done or kept
 // once for each level around a node stands out.
 
-import extensible { Addition, Dependency, Node, Role }
-import /inner/samples { choice, core, divisible, fallback }
+import extensible { Dependency, Node }
+import /inner/samples { added, choice, core, divisible, fallback }
 
 const depth = 400
 const width = 800
@@ -34,7 +34,7 @@ pub fn around_all(take content: List<Node>, levels: [Level]) -> Node {
   }
 
   // Every edit makes this stale, so that some part is always dropped.
-  count = added("count", "unknown", :ignorable, :content("doc"))
+  count = added(:ignorable, "count", on: [:content("doc")])
   core("doc", [core("title"), count] + content)
 }
 
@@ -50,7 +50,7 @@ fn body() -> List<Node> {
   var nodes: List<Node> = [core("long".repeat(10_000), List.filled_by(width, n => core("item{n}")))]
   for n in 0..width {
     nodes.push(core("p{n}"))
-    nodes.push(added("note{n}", "unknown", :ignorable, :field("p{n}", "text")))
+    nodes.push(added(:ignorable, "note{n}", on: [:field("p{n}", "text")]))
   }
 
   nodes
@@ -64,29 +64,21 @@ fn around(take content: List<Node>, level: Level, id: Str) -> Node {
     :its_content => :content(id)
   }
 
-  content.push(added("{id}-note", "unknown", :ignorable, on))
+  content.push(added(:ignorable, "{id}-note", on: [on]))
   match level.layer {
     :section => core(id, content)
-    :known_wrapper => added(id, "known", :wrapper, on, content)
-    :unknown_wrapper => added(id, "unknown", :wrapper, on, content)
+    :known_wrapper => added(:wrapper, id, content, on: [on], extension: "known")
+    :unknown_wrapper => added(:wrapper, id, content, on: [on])
     :divisible_wrapper => divisible(id, content, [on])
-    :known_ignorable => added(id, "known", :ignorable, on, content)
-    :unknown_ignorable => added(id, "unknown", :ignorable, on, content)
-    :chosen_alternative =>
-      choice(id, [added("{id}-a", "known", :alternative, on, content), fallback("{id}-f", [])])
+    :known_ignorable => added(:ignorable, id, content, on: [on], extension: "known")
+    :unknown_ignorable => added(:ignorable, id, content, on: [on])
+    :chosen_alternative => choice(id, [
+      added(:alternative, "{id}-a", content, on: [on], extension: "known"),
+      fallback("{id}-f", []),
+    ])
     :chosen_fallback =>
-      choice(id, [added("{id}-a", "unknown", :alternative, on), fallback("{id}-f", content)])
+      choice(id, [added(:alternative, "{id}-a", on: [on]), fallback("{id}-f", content)])
   }
-}
-
-fn added(
-  id: Str,
-  extension: Str,
-  role: Role,
-  take on: Dependency,
-  take children: List<Node> = [],
-) -> Node {
-  Node { id, kind: :addition(Addition { extension, role, depends_on: [on] }), children }
 }
 
 pub fn edited(take view: Node, kind: Edit) -> Node {

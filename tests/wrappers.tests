@@ -5,53 +5,51 @@ import ./notation { parse, saved, summary }
 import /inner/samples { outline }
 
 test "an unknown wrapper stays around the content of a known one that's removed" {
-  expect saved("doc(secret(bold(a) b))", "doc(a b)") == ["doc(secret(a b))"]
-  expect saved("doc(secret(bold(a b)))", "doc(a b)") == ["doc(secret(a b))"]
-  expect saved("doc(secret(bold(italic(a) b)) c)", "doc(a b c)") == ["doc(secret(a b) c)"]
+  expect saved("doc(seal(bold(a) b))", "doc(a b)") == ["doc(seal(a b))"]
+  expect saved("doc(seal(bold(a b)))", "doc(a b)") == ["doc(seal(a b))"]
+  expect saved("doc(seal(bold(italic(a) b)) c)", "doc(a b c)") == ["doc(seal(a b) c)"]
   expect saved("doc(choice(plain(bold(a) b)))", "doc(a b)") == ["doc(choice(plain(a b)))"]
 }
 
 test "it stays around content that's taken out of a known wrapper, or put into one" {
-  original = "doc(secret(bold(a b) c))"
-  expect saved(original, "doc(a bold(b) c)") == ["doc(secret(a bold(b) c))"]
-  expect saved(original, "doc(bold(a b c))") == ["doc(secret(bold(a b c)))"]
+  original = "doc(seal(bold(a b) c))"
+  expect saved(original, "doc(a bold(b) c)") == ["doc(seal(a bold(b) c))"]
+  expect saved(original, "doc(bold(a b c))") == ["doc(seal(bold(a b c)))"]
 }
 
 test "content that's anywhere inside one of its known wrappers goes with that one" {
-  original = "doc(secret(bold(a) italic(b)) link(c))"
+  original = "doc(seal(bold(a) italic(b)) link(c))"
   expect saved(original, "doc(bold(link(new(c(a)))) italic(b))")
-    == ["doc(secret(bold(link(new(c(a)))) italic(b)))"]
-  expect saved(original, "doc(italic(bold a b))") == ["doc(secret(italic(bold a b)))"]
-  expect saved(original, "doc(link(a b c))") == ["doc(link(secret(a b) c))"]
+    == ["doc(seal(bold(link(new(c(a)))) italic(b)))"]
+  expect saved(original, "doc(italic(bold a b))") == ["doc(seal(italic(bold a b)))"]
+  expect saved(original, "doc(link(a b c))") == ["doc(link(seal(a b) c))"]
 }
 
 test "it's split if that content is, and removed only if none is left" {
-  original = "doc(secret(bold(a b)) c)"
+  original = "doc(seal(bold(a b)) c)"
   edited = each("doc(a c b)", "doc(bold(a) c b)", "doc(bold(a) new(b))", "doc(bold(a) c(b))")
-  expect saved(original, edited) == [edited, "secret was dropped, because its content was split up"]
+  expect saved(original, edited) == [edited, "seal was dropped, because its content was split up"]
   expect saved(original, "doc(c)")
-    == ["doc(c)", "secret was dropped, because its content was removed"]
+    == ["doc(c)", "seal was dropped, because its content was removed"]
 }
 
 test "what's below any other node isn't content" {
-  original = "doc(secret(p(bold(a)) b))"
-  expect saved(original, "doc(p b bold(a))") == ["doc(secret(p b) bold(a))"]
-  expect saved(original, "doc(bold(a p b))") == ["doc(bold(a secret(p b)))"]
+  original = "doc(seal(p(bold(a)) b))"
+  expect saved(original, "doc(p b bold(a))") == ["doc(seal(p b) bold(a))"]
+  expect saved(original, "doc(bold(a p b))") == ["doc(bold(a seal(p b)))"]
 }
 
 test "each of two nested unknown wrappers goes by its own known ones" {
-  original = "doc(secret1(bold(a) secret2(italic(b) c)))"
-  expect saved(original, "doc(bold(a b c))") == ["doc(secret1(bold(a secret2(b c))))"]
-  expect saved(original, "doc(italic(b) bold(a c))") == [
-    "doc(secret1(italic(b) bold(a c)))",
-    "secret2 was dropped, because its content was split up",
-  ]
+  original = "doc(seal1(bold(a) seal2(italic(b) c)))"
+  expect saved(original, "doc(bold(a b c))") == ["doc(seal1(bold(a seal2(b c))))"]
+  expect saved(original, "doc(italic(b) bold(a c))")
+    == ["doc(seal1(italic(b) bold(a c)))", "seal2 was dropped, because its content was split up"]
 }
 
 test "a hidden part is dropped with the known wrapper that held it only if its content is too" {
-  expect saved("doc(secret(bold(a note)) b)", "doc(a b)") == ["doc(secret(a note) b)"]
-  expect saved("doc(secret(bold(a note) b))", "doc(b)")
-    == ["doc(secret(b))", "note was dropped, because what held it was removed"]
+  expect saved("doc(seal(bold(a note)) b)", "doc(a b)") == ["doc(seal(a note) b)"]
+  expect saved("doc(seal(bold(a note) b))", "doc(b)")
+    == ["doc(seal(b))", "note was dropped, because what held it was removed"]
   expect saved(each("doc(a bold(note) b)", "doc(a bold(comment note) b)"), "doc(a b)")
     == ["doc(a note b)"]
 }
@@ -118,13 +116,11 @@ test "so does a wrapper around all of the choice" {
 }
 
 test "so does the loss of an unknown wrapper" {
-  var original = parse("doc(title choice(chart plain(secret(link(a)))))")
-  watcher = Addition { extension: "secret", role: :wrapper, depends_on: [:node("title")] }
-  expect original.change("secret", (edit node) => { node.kind = :addition(watcher) })
-  expect summary(extensible.open(original, notation.known).write_back(parse("doc(link(a))"))) == [
-    "doc(choice(chart plain(link(a))))",
-    "secret was dropped, because the node title has changed",
-  ]
+  var original = parse("doc(title choice(chart plain(seal(link(a)))))")
+  watcher = Addition { extension: "seal", role: :wrapper, depends_on: [:node("title")] }
+  expect original.change("seal", (edit node) => { node.kind = :addition(watcher) })
+  expect summary(extensible.open(original, notation.known).write_back(parse("doc(link(a))")))
+    == ["doc(choice(chart plain(link(a))))", "seal was dropped, because the node title has changed"]
 }
 
 test "a link is part of each option around it, as far as an ignorable addition" {
