@@ -1,5 +1,5 @@
 import ./inner/samples { added, choice, core, fallback, outline }
-import ./tests/notation { summary }
+import ./tests/notation { parse, saved, saved_document, summary }
 
 test "a document is checked, and then viewed" {
   document = core("doc", [core("a"), added(:ignorable, "x"), added(:essential, "y")])
@@ -148,6 +148,33 @@ test "a new choice needs an option for its writer, and the others can be for any
   edited = core("doc", [choice("c", [foreign, fallback("f", [core("a")])])])
   expect reading.write_back(edited) == :lossless(edited)
   expect outline(open(edited, []).view) == "doc(a)"
+}
+
+test "a copy of the chosen option is outside any choice, so other readers can't open the result" {
+  (original, edited) = ("doc(choice(table(a) plain(b)))", "doc(table(a) table2(a2))")
+  expect saved(original, edited, each("", "table2:table a2:a"))
+    == ["doc(choice(table(a) plain(b)) table2(a2))"]
+  expect open(saved_document(parse(original), edited), []) fails Unsupported {
+    id: "table2",
+    missing: ["table"],
+  }
+}
+
+fn with_fields(text: Str, names: [Text]) -> Node {
+  var root = parse(text)
+  expect root.change("a", (edit node) => {
+    for name in names { node.fields[name] = "the value of {name}" }
+  })
+
+  root
+}
+
+test "the order of a node's fields isn't data, and is saved as the reader wrote it" {
+  reading = open(with_fields("doc(p(a) count)", ["x", "y"]), [])
+  written = reading.write_back(with_fields("doc(p(a) new)", ["y", "x"]))
+  expect summary(written) == ["doc(p(a) count new)"]
+  expect written is :lossless(document)
+    and document.children[0].children[0].fields.keys() == ["y", "x"]
 }
 
 test "a dropped part says which data has changed, or that its content was split" {

@@ -1,7 +1,9 @@
 // What becomes of divisible wrappers. Those are "secret" and "lang", and "seal" is an ordinary one.
 
 import extensible { Malformed, Node }
-import ./notation { depending, parse, saved, summary, with_new_text, written }
+import ./notation {
+  depending, emptied, parse, saved, saved_document, summary, with_new_text, written,
+}
 
 test "making part of a divisible wrapper bold doesn't lose it, as it does an ordinary one" {
   expect saved("doc(secret(a b c))", "doc(a bold(b) c)") == ["doc(secret(a bold(b) c))"]
@@ -77,6 +79,25 @@ test "a dependency on it means its first piece" {
     "doc(p(bold(secret(a)) secret-2(b)) count)",
     "sig was dropped, because the content of secret has changed",
   ]
+}
+
+test "a later piece depends on what the wrapper did, which may be the first piece" {
+  original = depending(parse("doc(p(secret(a b)))"), "secret", :node("secret"))
+  expect written(original, parse("doc(p(a) q(b))")) == ["doc(p(secret(a)) q(secret-2(b)))"]
+  expect written(saved_document(original, "doc(p(a) q(b))"), parse("doc(p q(b))")) == [
+    "doc(p q(b))",
+    emptied("secret"),
+    "secret-2 was dropped, because the node secret has changed",
+  ]
+}
+
+test "pieces never join again, so a new node between them needs an origin" {
+  divided = saved_document(parse("doc(secret(a b))"), "doc(bold(a) b)")
+  expect written(divided, parse("doc(a b)")) == ["doc(secret(a) secret-2(b))"]
+
+  plain = saved_document(divided, "doc(a b)")
+  expect written(plain, parse("doc(a new b)")) == ["doc(secret(a) new secret-2(b))"]
+  expect written(plain, parse("doc(a new b)"), "new:a") == ["doc(secret(a new) secret-2(b))"]
 }
 
 test "if it's stale, all its pieces go, and it's reported once" {

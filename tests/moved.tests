@@ -59,6 +59,10 @@ test "it goes inside the wrappers and choices that are around its subject" {
     == ["doc(choice(table plain(a note)))"]
 }
 
+test "it leaves an ordinary wrapper to reach its subject" {
+  expect saved("doc(a seal(b q(note)))", "doc(a b)", on: "note:a") == ["doc(a note seal(b))"]
+}
+
 test "it can't go beside the root" {
   original = depending(parse("doc(a q(note))"), "note", :field("doc", "title"))
   expect written(original, parse("doc(a)")) == ["doc(a)", orphaned("note")]
@@ -136,6 +140,13 @@ test "a divisible wrapper that's removed takes its hidden parts along, even thos
     == ["doc(a)", orphaned("secret"), orphaned("note")]
   expect saved("doc(a secret(b choice(chart plain)))", "doc(a)")
     == ["doc(a)", emptied("secret"), orphaned("choice"), orphaned("chart"), orphaned("plain")]
+}
+
+test "that goes for nested ones, but an ordinary wrapper leaves its parts in the piece around it" {
+  expect saved("doc(a secret(lang(b note)))", "doc(a)", on: "note:a")
+    == ["doc(a)", emptied("secret"), emptied("lang"), orphaned("note")]
+  expect saved("doc(a secret(seal(b note) c))", "doc(a c)", on: "note:a")
+    == ["doc(a secret(note c))", emptied("seal")]
 }
 
 test "one that's kept, stale or split doesn't, and nor does an ordinary one" {

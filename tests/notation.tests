@@ -84,6 +84,13 @@ pub fn saved(original: Str, edited: Str, origins: Str = "", on: Str = "") -> Lis
   written(parse(original, on), parse(edited), origins)
 }
 
+// Returns what's saved, for a test that goes on to open it again.
+pub fn saved_document(original: Node, edited: Str) -> Node {
+  :lossless(document) | :lossy(document, _) =
+    extensible.open(original, known).write_back(parse(edited))
+  document
+}
+
 // These are lines of a summary.
 
 pub fn orphaned(id: Str) -> Text { "{id} was dropped, because what held it was removed" }

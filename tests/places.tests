@@ -1,7 +1,7 @@
 // Where a hidden part goes when known wrappers and ignorable additions are edited around it.
 
 import extensible
-import ./notation { orphaned, parse, saved, with_new_text }
+import ./notation { orphaned, parse, saved, saved_document, stale, with_new_text, written }
 
 test "taking off a bold leaves its hidden parts where they were, whatever they're on" {
   expect saved("doc(p(bold(a C b)) count)", "doc(p(a b))") == ["doc(p(a C b) count)"]
@@ -42,6 +42,15 @@ test "nor does moving a comment" {
     == ["doc(choice1(chart1 plain1(a C b comment)))"]
 }
 
+test "several parts between two new wrappers keep their order, there and back" {
+  original = parse("doc(p(a note1 C note2 b) count)")
+  edited = "doc(p(bold(a) italic(b)))"
+  expect written(original, parse(edited)) == ["doc(p(bold(a) note1 C note2 italic(b)) count)"]
+
+  reading = extensible.open(saved_document(original, edited), notation.known)
+  expect reading.write_back(parse("doc(p(a b))")) == :lossless(original)
+}
+
 test "a note still follows its word when that's made bold, and other things are edited too" {
   expect saved("doc(p(a note b))", "doc(p(bold(a) b))") == ["doc(p(bold(a) note b))"]
 
@@ -49,6 +58,15 @@ test "a note still follows its word when that's made bold, and other things are 
   expected = with_new_text("doc(p(bold(a) note b new) q(c))", "c")
   expect extensible.open(parse("doc(p(a note b) q(c))"), notation.known).write_back(edited)
     == :lossless(expected)
+}
+
+test "a part that's stale is dropped when its bold is taken off, and the others stay" {
+  original = parse("doc(p(bold(a note1 b note2)) count)", on: "note1:a note2:b")
+  edited = with_new_text("doc(p(a b))", "a")
+  expect written(original, edited)
+    == ["doc(p(a b note2))", stale("note1", "a"), stale("count", "p")]
+  expect extensible.open(original, notation.known).write_back(edited) is :lossy(document, _)
+    and document.children[0].children[0] == edited.children[0].children[0]
 }
 
 test "it enters a bold only to keep its place" {
