@@ -2,7 +2,9 @@
 // original, and use no model of where a part goes.
 
 import extensible { Node }
-import ./generated { Maker }
+import ./generated/formatted
+import ./generated/making { Maker }
+import ./generated/marked
 import ./model { ids, nodes }
 import /inner/samples { outline }
 
@@ -12,17 +14,17 @@ data Save { original: Node, view: Node, edited: Node, saved: Node }
 type Extra = nothing | comments | insertions | deletions
 
 fn save(seed: Int, extra: Extra, has_frames: Bool) -> Save {
-  var maker = Maker.new(u64(seed)), original = maker.formatted_document(has_frames)
+  var maker = Maker.new(u64(seed)), original = formatted.document(edit maker, has_frames)
   maker.make_divisible(edit original)
   reading = extensible.open(original, ["a"])
   var edited = copy reading.view
   for _ in 0..=maker.below(5) {
-    maker.reformat(edit edited)
-    if extra is :comments { maker.recomment(edit edited) }
+    formatted.reformat(edit maker, edit edited)
+    if extra is :comments { formatted.recomment(edit maker, edit edited) }
   }
 
-  if extra is :insertions { maker.sprinkle(edit edited) }
-  if extra is :deletions { maker.cut_word(edit edited, original) }
+  if extra is :insertions { marked.sprinkle(edit maker, edit edited) }
+  if extra is :deletions { formatted.cut_word(edit maker, edit edited, original) }
   :lossless(saved) | :lossy(saved, _) = reading.write_back(edited)
   Save { original, view: reading.view, edited, saved }
 }

@@ -1,7 +1,11 @@
 // Tries the rules in NOTES.md on random documents, readers and edits.
 
 import extensible { Dropped, Malformed, Node, Reason, Unsupported }
-import ./generated { Maker }
+import ./generated/general
+import ./generated/making { Maker }
+import ./generated/marked
+import ./generated/noted
+import ./generated/wrapped
 import ./model { datum, find, ids, nodes }
 import ./model_pieces { Marking, is_divided }
 import ./model_saving { Loss, Saving }
@@ -11,7 +15,7 @@ import /inner/writing
 
 test "the view is the model's, and the read stops just when the model's does" (seed: u64) {
   var maker = Maker.new(seed)
-  document = maker.document()
+  document = general.document(edit maker)
   known = maker.known()
   if model.seen(document, known) is some(expected) {
     expect [extensible.open(document, known).view] == expected
@@ -22,7 +26,7 @@ test "the view is the model's, and the read stops just when the model's does" (s
 
 // write_back doesn't merge an unedited view, so this calls the merge itself.
 test "merging an unedited view gives the original" (seed: u64) {
-  var maker = Maker.new(seed), document = maker.document()
+  var maker = Maker.new(seed), document = general.document(edit maker)
   known = maker.known()
   if each(false, true) { maker.make_divisible(edit document) }
   some([view]) = model.seen(document, known) else return
@@ -50,10 +54,10 @@ type Theme = anything | wrappers | markings | insertions | notes | deletions
 fn session(seed: u64, theme: Theme = :anything, divides: Bool = false) -> Session? {
   var maker = Maker.new(seed)
   (drawn, known): (Node, List<Text>) = match theme {
-    :anything => (maker.document(), maker.known())
-    :wrappers => (maker.wrapped_document(), ["a"])
-    :markings | :insertions => (maker.marked_document(), ["a"])
-    :notes | :deletions => (maker.noted_document(), ["a"])
+    :anything => (general.document(edit maker), maker.known())
+    :wrappers => (wrapped.document(edit maker), ["a"])
+    :markings | :insertions => (marked.document(edit maker), ["a"])
+    :notes | :deletions => (noted.document(edit maker), ["a"])
   }
 
   var original = drawn
@@ -62,11 +66,11 @@ fn session(seed: u64, theme: Theme = :anything, divides: Bool = false) -> Sessio
   var edited = copy reading.view
   for _ in 0..=maker.below(4) {
     match theme {
-      :anything => maker.change(edit edited, known)
-      :wrappers => maker.rewrap(edit edited)
-      :markings => maker.shuffle(edit edited)
-      :insertions => maker.sprinkle(edit edited)
-      :notes => maker.dissolve(edit edited)
+      :anything => general.change(edit maker, edit edited, known)
+      :wrappers => wrapped.rewrap(edit maker, edit edited)
+      :markings => marked.shuffle(edit maker, edit edited)
+      :insertions => marked.sprinkle(edit maker, edit edited)
+      :notes => noted.dissolve(edit maker, edit edited)
       :deletions => _ = maker.remove(edit edited)
     }
   }
