@@ -1,5 +1,6 @@
-// A slow, plain statement of where a divisible wrapper's pieces go, taken from the ticket's words.
-// It places one wrapper at a time, and calls nothing of the package's.
+// A slow, plain statement of where a divisible wrapper's pieces go, taken from "Divisible wrappers"
+// in README.md and in NOTES.md. It places one wrapper at a time, and calls nothing of the
+// package's.
 
 import extensible { Addition, Node }
 import ./model { ids, nodes }

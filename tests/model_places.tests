@@ -1,5 +1,6 @@
-// A slow, plain statement of where edits to formatting may leave a hidden part, taken from the
-// ticket's words. It calls nothing of the package's.
+// A slow, plain statement of where edits to formatting may leave a hidden part, taken from
+// "Where hidden parts go" in README.md. It allows any place beside a neighbor, where NOTES.md picks
+// one, so only places.tests checks that pick. It calls nothing of the package's.
 
 import extensible { Node }
 import ./model { ids, nodes }
