@@ -21,7 +21,7 @@ type Outline {
 
 data Chosen { option: read Node, start: Size, end: Size }
 
-// What has been found so far, by a position in one outline and one in the other.
+// What has been found so far, by an index in one outline and one in the other.
 type Findings {
   // How many steps are the same from there on.
   matches: Map<(Size, Size), Size> = Map(),

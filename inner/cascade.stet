@@ -6,12 +6,12 @@ import ./scopes { Scopes }
 import ./tree { Dependency, Index, Node }
 
 type Cascade {
-  // The parts that are still waiting on each dependency, by their positions in the list of parts.
+  // The parts that are still waiting on each dependency, by their indexes in the list of parts.
   dependents: Map<Dependency, List<Size>> = Map(),
   by_target: Map<Text, List<Dependency>> = Map(),
   parents: Map<Str, Str> = Map(),
 
-  // The positions of the fallbacks that are still waiting on a choice, by that choice's id.
+  // The indexes of the fallbacks that are still waiting on a choice, by that choice's id.
   fallbacks: Map<Text, Size> = Map(),
 
   // The nodes whose content has already been found to change.
@@ -113,8 +113,8 @@ fn Cascade.remove(edit self, id: Str) {
 }
 
 spec fn are_dependents(dependents: Map<Dependency, List<Size>>, unseen: [Part]) -> Bool {
-  every dependency, positions in dependents {
-    every at in positions { at < unseen.size and unseen[at].depends_on.has(dependency) }
+  every dependency, indexes in dependents {
+    every at in indexes { at < unseen.size and unseen[at].depends_on.has(dependency) }
   }
 }
 

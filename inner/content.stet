@@ -6,17 +6,17 @@
 
 part content_proofs
 
-import ./layout { Layout, Place }
+import ./layout { Layout, Rank }
 import ./lemmas
 import ./spans { Spans }
 import ./tree { Index, Node, any_holds, holds, is_within }
 import ./view { has_role }
 
 // `count` nodes that are children of one parent, and have ranks from `first` to `last`.
-pub data Run { parent: Size, first: Size, last: Size, count: Size }
+pub data Group { parent: Size, first: Size, last: Size, count: Size }
 
 // What has become of the nodes that count.
-pub type Extent = never_shown | removed | together(Run) | scattered
+pub type Extent = never_shown | removed | together(Group) | scattered
 
 // Where an edit has left the content of some part of the original. A frame passes its content on to
 // the one around it, so that nested frames don't each look at every node.
@@ -24,7 +24,7 @@ pub type Content {
   was_shown: Bool = false,
 
   // In no order. Those whose parent is wrapped don't count, and are dropped when they're next met.
-  runs: List<Run> = [],
+  groups: List<Group> = [],
 
   // The numbers of the content's wrappers, and of all that's inside them.
   wrapped: Spans = Spans(),
@@ -45,8 +45,8 @@ pub fn Content.add(edit self, id: Str, layout: Layout) {
   }
 
   @was_shown = true
-  Place { parent, rank } = layout.places.get(id) else return
-  @runs.push(Run { parent, first: rank, last: rank, count: 1 })
+  Rank { parent, nth } = layout.ranks.get(id) else return
+  @groups.push(Group { parent, first: nth, last: nth, count: 1 })
   if layout.wrappers.get(id) is some(span) { @wrapped.add(span) }
 }
 
@@ -54,53 +54,54 @@ pub fn Content.add(edit self, id: Str, layout: Layout) {
 pub fn Content.add_all(edit self, take other: Content) {
   claim @is_sum_of(old self, old other)
 
-  if @runs.size < other.runs.size { swap(edit @runs, edit other.runs) }
+  if @groups.size < other.groups.size { swap(edit @groups, edit other.groups) }
   @was_shown = @was_shown or other.was_shown
-  @runs.extend(other.runs)
+  @groups.extend(other.groups)
   @wrapped.add_all(take other.wrapped)
 }
 
-// This merges the runs that it looks at, and stops as soon as two have different parents. So the
+// This merges the groups that it looks at, and stops as soon as two have different parents. So the
 // frames around this one have little to look at again.
 pub fn Content.extent(edit self) -> Extent {
   claim @is_like(old self) and @has_extent(result)
 
   if not @was_shown { return :never_shown }
-  var run = @pop_counted() else return :removed
+  var group = @pop_counted() else return :removed
   while @pop_counted() is some(next) {
-    invariant not @wrapped.covers(run.parent) and stands_for(@runs + [run], old @runs, @wrapped)
+    invariant not @wrapped.covers(group.parent)
+      and stands_for(@groups + [group], old @groups, @wrapped)
 
-    if next.parent != run.parent {
-      @runs.push(next)
-      @runs.push(run)
+    if next.parent != group.parent {
+      @groups.push(next)
+      @groups.push(group)
       return :scattered
     }
 
-    run = joined(run, next)
+    group = joined(group, next)
   }
 
-  @runs.push(run)
-  :together(run)
+  @groups.push(group)
+  :together(group)
 }
 
-fn Content.pop_counted(edit self) -> Run? {
-  claim if result is some(run) {
-    not @wrapped.covers(run.parent) and stands_for(@runs + [run], old @runs, @wrapped)
+fn Content.pop_counted(edit self) -> Group? {
+  claim if result is some(group) {
+    not @wrapped.covers(group.parent) and stands_for(@groups + [group], old @groups, @wrapped)
   } else {
-    @runs.size == 0 and stands_for([], old @runs, @wrapped)
+    @groups.size == 0 and stands_for([], old @groups, @wrapped)
   }
 
-  while @runs.pop() is some(run) {
-    invariant stands_for(@runs, old @runs, @wrapped)
+  while @groups.pop() is some(group) {
+    invariant stands_for(@groups, old @groups, @wrapped)
 
-    if not @wrapped.has(run.parent) { return run }
+    if not @wrapped.has(group.parent) { return group }
   }
 
   none
 }
 
-fn joined(a: Run, b: Run) -> Run {
-  Run {
+fn joined(a: Group, b: Group) -> Group {
+  Group {
     parent: a.parent,
     first: min(a.first, b.first),
     last: max(a.last, b.last),
@@ -108,8 +109,8 @@ fn joined(a: Run, b: Run) -> Run {
   }
 }
 
-// Whether a frame can go around this run, and no other old node.
-pub fn Run.can_be_framed(self, layout: Layout) -> Bool {
+// Whether a frame can go around this group, and no other old node.
+pub fn Group.can_be_framed(self, layout: Layout) -> Bool {
   @last - @first < @count and not layout.closed.has(@parent)
 }
 

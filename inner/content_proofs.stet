@@ -8,39 +8,40 @@ pub spec fn Content.describes(self, ids: [Text], layout: Layout) -> Bool {
     and (every number: Size {
       @wrapped.covers(number) == any id in ids { wraps(layout, id, number) }
     })
-    and (every run in @runs { is_real(run, ids, layout) })
+    and (every group in @groups { is_real(group, ids, layout) })
     and (every parent: Size {
-      @wrapped.covers(parent) or total(@runs, parent) == ids.count(id => is_in(layout, id, parent))
+      @wrapped.covers(parent)
+        or total(@groups, parent) == ids.count(id => is_in(layout, id, parent))
     })
     and @has_outermost()
 }
 
 spec fn wraps(layout: Layout, id: Str, number: Int) -> Bool {
-  layout.places.has(id) and layout.wrappers.get(id) is some(span) and span.has(number)
+  layout.ranks.has(id) and layout.wrappers.get(id) is some(span) and span.has(number)
 }
 
 spec fn is_in(layout: Layout, id: Str, parent: Int) -> Bool {
-  layout.places.get(id) is some(place) and place.parent == parent
+  layout.ranks.get(id) is some(rank) and rank.parent == parent
 }
 
-// A run starts and ends at nodes that have these ids.
-spec fn is_real(run: Run, ids: [Text], layout: Layout) -> Bool {
+// A group starts and ends at nodes that have these ids.
+spec fn is_real(group: Group, ids: [Text], layout: Layout) -> Bool {
   (any id in ids {
-    layout.places.get(id) == Place { parent: run.parent, rank: run.first }
+    layout.ranks.get(id) == Rank { parent: group.parent, nth: group.first }
   })
     and any id in ids {
-      layout.places.get(id) == Place { parent: run.parent, rank: run.last }
+      layout.ranks.get(id) == Rank { parent: group.parent, nth: group.last }
     }
 }
 
-spec fn total(runs: [Run], parent: Int) -> Int {
-  runs.sum(run => if run.parent == parent { run.count } else { 0 })
+spec fn total(groups: [Group], parent: Int) -> Int {
+  groups.sum(group => if group.parent == parent { group.count } else { 0 })
 }
 
 // The first wrapper isn't inside another, so something counts if anything is left.
 spec fn Content.has_outermost(self) -> Bool {
   (every number: Size { not @wrapped.covers(number) })
-    or any run in @runs { @is_before_wrappers(run.parent) }
+    or any group in @groups { @is_before_wrappers(group.parent) }
 }
 
 spec fn Content.is_before_wrappers(self, parent: Int) -> Bool {
@@ -52,10 +53,11 @@ spec fn Content.is_before_wrappers(self, parent: Int) -> Bool {
 pub spec fn Content.has_extent(self, extent: Extent) -> Bool {
   match extent {
     :never_shown => not @was_shown
-    :removed => @was_shown and @runs.size == 0
-    :together(run) => @runs.size == 1 and @runs[0] == run and not @wrapped.covers(run.parent)
-    :scattered => any a in @runs {
-      any b in @runs {
+    :removed => @was_shown and @groups.size == 0
+    :together(group) =>
+      @groups.size == 1 and @groups[0] == group and not @wrapped.covers(group.parent)
+    :scattered => any a in @groups {
+      any b in @groups {
         a.parent != b.parent and not @wrapped.covers(a.parent) and not @wrapped.covers(b.parent)
       }
     }
@@ -64,29 +66,29 @@ pub spec fn Content.has_extent(self, extent: Extent) -> Bool {
 
 pub spec fn Content.is_sum_of(self, a: Content, b: Content) -> Bool {
   @was_shown == (a.was_shown or b.was_shown)
-    and (identical(@runs, a.runs + b.runs) or identical(@runs, b.runs + a.runs))
+    and (identical(@groups, a.groups + b.groups) or identical(@groups, b.groups + a.groups))
     and every number: Size {
       @wrapped.covers(number) == (a.wrapped.covers(number) or b.wrapped.covers(number))
     }
 }
 
-// Whether these differ only in how their runs are merged, and in runs that don't count.
+// Whether these differ only in how their groups are merged, and in groups that don't count.
 pub spec fn Content.is_like(self, was: Content) -> Bool {
   @was_shown == was.was_shown
     and identical(@wrapped, was.wrapped)
-    and stands_for(@runs, was.runs, @wrapped)
+    and stands_for(@groups, was.groups, @wrapped)
 }
 
-spec fn stands_for(runs: [Run], earlier: [Run], wrapped: Spans) -> Bool {
+spec fn stands_for(groups: [Group], earlier: [Group], wrapped: Spans) -> Bool {
   (every parent: Size {
-    wrapped.covers(parent) or total(runs, parent) == total(earlier, parent)
+    wrapped.covers(parent) or total(groups, parent) == total(earlier, parent)
   })
-    and (every run in runs {
-      (any was in earlier { was.parent == run.parent and was.first == run.first })
-        and any was in earlier { was.parent == run.parent and was.last == run.last }
+    and (every group in groups {
+      (any was in earlier { was.parent == group.parent and was.first == group.first })
+        and any was in earlier { was.parent == group.parent and was.last == group.last }
     })
     and every was in earlier {
-      wrapped.covers(was.parent) or any run in runs { run.parent == was.parent }
+      wrapped.covers(was.parent) or any group in groups { group.parent == was.parent }
     }
 }
 
@@ -125,31 +127,31 @@ pub proof fn extent_is_true(
 
   claim (extent is :never_shown) == (ids.size == 0)
   claim (extent is :never_shown | :removed) == not any id in ids { holds(edited, id) }
-  claim if extent is :together(run) and run.can_be_framed(layout) {
-    layout.is_taken(Place { parent: run.parent, rank: run.last })
+  claim if extent is :together(group) and group.can_be_framed(layout) {
+    layout.is_taken(Rank { parent: group.parent, nth: group.last })
   }
 
   claim if extent is :together(_) | :scattered and is_in_place(counted(ids, edited), edited) {
-    extent is :together(run) and run.can_be_framed(layout)
+    extent is :together(group) and group.can_be_framed(layout)
   }
 
-  prove every id in ids { holds(edited, id) == layout.places.has(id) } by {
+  prove every id in ids { holds(edited, id) == layout.ranks.has(id) } by {
     lemmas.has_a_parent(edited, id)
   }
 
   spec row = counted(ids, edited)
   prove every id in ids {
-    if layout.places.get(id) is some(place) {
-      found.wrapped.covers(place.parent) == is_in_a_wrapper(id, ids, edited)
+    if layout.ranks.get(id) is some(rank) {
+      found.wrapped.covers(rank.parent) == is_in_a_wrapper(id, ids, edited)
     }
   }
 
   if extent is :together(_) | :scattered and is_in_place(row, edited) {
-    prove any _, start in layout.places { is_row(layout, row, start) } by {
+    prove any _, start in layout.ranks { is_row(layout, row, start) } by {
       prove every parent: Node {
         every at in 0..parent.children.size {
           if is_within(parent, edited) and parent.kind is not :choice and is_at(row, parent, at) {
-            layout.places.get(row[0]) is some(start) and is_row(layout, row, start)
+            layout.ranks.get(row[0]) is some(start) and is_row(layout, row, start)
           }
         }
       } by {
@@ -157,12 +159,12 @@ pub proof fn extent_is_true(
       }
     }
 
-    start = layout.places[row[0]]
+    start = layout.ranks[row[0]]
     prove is_row(layout, row, start)
 
-    prove every run in found.runs {
-      found.wrapped.covers(run.parent)
-        or (run.parent == start.parent and run.last - run.first < row.size)
+    prove every group in found.groups {
+      found.wrapped.covers(group.parent)
+        or (group.parent == start.parent and group.last - group.first < row.size)
     }
 
     prove ids.count(id => is_in(layout, id, start.parent)) == row.size by {
@@ -175,12 +177,12 @@ pub proof fn extent_is_true(
   }
 }
 
-// Whether these nodes have one place after another, from `start` on, and a frame can go there.
-spec fn is_row(layout: Layout, ids: [Text], start: Place) -> Bool {
+// Whether these nodes have one rank after another, from `start` on, and a frame can go there.
+spec fn is_row(layout: Layout, ids: [Text], start: Rank) -> Bool {
   not layout.closed.has(start.parent) and every at, id in ids {
-    layout.places.get(id) is some(place)
-      and place.parent == start.parent
-      and place.rank == start.rank + at
+    layout.ranks.get(id) is some(rank)
+      and rank.parent == start.parent
+      and rank.nth == start.nth + at
   }
 }
 
@@ -190,7 +192,7 @@ proof fn neighbors_are_a_row(layout: Layout, ids: [Text], parent: Node, at: Int,
     is_at(ids, parent, at)
   require ids.size > 0, every id in ids { original.has(id) }
 
-  claim layout.places.get(ids[0]) is some(start) and is_row(layout, ids, start)
+  claim layout.ranks.get(ids[0]) is some(start) and is_row(layout, ids, start)
 
   if ids.size > 1 {
     neighbors_are_a_row(layout, ids[..ids.size - 1], parent, at, original)

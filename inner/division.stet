@@ -1,7 +1,7 @@
 // Puts the divisible wrappers and the loose nodes back, once the choices and the other wrappers
 // are, and then the parts that move to their subjects.
 
-import ./anchors { Anchors }
+import ./places as places { Places }
 import ./detours
 import ./flow { Flow }
 import ./lemmas
@@ -10,7 +10,7 @@ import ./moves { Moves }
 import ./parts { Basis, Part, Source, is_intact, is_whole }
 import ./pieces { Pieces }
 import ./restore { Breakage, Restored }
-import ./runs { Spot }
+import ./runs { Entry }
 import ./stale { Forecast }
 import ./tree { Index, Malformed, Node }
 import ./view { Known }
@@ -149,12 +149,12 @@ fn Division.attempt(self, restored: Restored) -> Attempt fails Malformed {
   }
 
   var marks = Marks(@original, restored.divisible, @origins)
-  var spots = runs.find(restored.document, @hidden, marks)
-  shelters = @find_shelters(marks, spots)
-  lost = breakages(marks, spots)
+  var entries = runs.find(restored.document, @hidden, marks)
+  shelters = @find_shelters(marks, entries)
+  lost = breakages(marks, entries)
   if not lost.is_empty() {
     marks = Marks(@original, restored.divisible.filter(id => not lost.has(id)), @origins)
-    spots = runs.find(restored.document, @hidden, marks)
+    entries = runs.find(restored.document, @hidden, marks)
   }
 
   var broken = copy restored.broken
@@ -166,9 +166,9 @@ fn Division.attempt(self, restored: Restored) -> Attempt fails Malformed {
     broken[id] = why
   }
 
-  places = anchors.find(@original, @hidden, broken, Flow(marks, spots, @before, @frames))
-  moved = @find_moves(restored, places, lost)
-  pieces = Pieces(@before, marks, spots, places)
+  placed = places.find(@original, @hidden, broken, Flow(marks, entries, @before, @frames))
+  moved = @find_moves(restored, placed, lost)
+  pieces = Pieces(@before, marks, entries, placed)
   pieces.check_room_for(moved)
   Attempt { pieces, broken, moved, shelters }
 }
@@ -176,13 +176,13 @@ fn Division.attempt(self, restored: Restored) -> Attempt fails Malformed {
 fn Division.find_moves(
   self,
   restored: Restored,
-  places: Anchors,
+  by_place: Places,
   lost: Map<Text, Breakage>,
 ) -> Moves {
   if restored.has_whole_view { return Moves() }
 
   var placed = List<read Node>()
-  for _, ids in places {
+  for _, ids in by_place {
     for id in ids { placed.push(@before[id]) }
   }
 
@@ -190,12 +190,12 @@ fn Division.find_moves(
   moves.find(@unseen, @before, placed, marking, restored.document)
 }
 
-fn breakages(marks: Marks, spots: [Spot]) -> Map<Text, Breakage> {
+fn breakages(marks: Marks, entries: [Entry]) -> Map<Text, Breakage> {
   claim every id, _ in result { marks.numbers.has(id) }
 
-  present = marks.nesting.first_in(spots.map(spot => spot.layers))
+  present = marks.nesting.first_in(entries.map(entry => entry.layers))
   blocked = marks.nesting.first_in(
-    spots.filter(spot => not can_be_wrapped(spot, spots)).map(spot => spot.layers)
+    entries.filter(entry => not can_be_wrapped(entry, entries)).map(entry => entry.layers)
   )
 
   var found = Map<Text, Breakage>()
@@ -208,11 +208,11 @@ fn breakages(marks: Marks, spots: [Spot]) -> Map<Text, Breakage> {
 }
 
 // The root has to be a core node, and a choice can hold only options.
-fn can_be_wrapped(spot: Spot, spots: [Spot]) -> Bool {
-  spot.parent is some(parent) and spots[parent].node.kind is not :choice
+fn can_be_wrapped(entry: Entry, entries: [Entry]) -> Bool {
+  entry.parent is some(parent) and entries[parent].node.kind is not :choice
 }
 
-fn Division.find_shelters(self, marks: Marks, spots: [Spot]) -> Set<Text> {
+fn Division.find_shelters(self, marks: Marks, entries: [Entry]) -> Set<Text> {
   claim every id in result {
     marks.is_marked(id)
       and @before.has(id)
@@ -220,17 +220,17 @@ fn Division.find_shelters(self, marks: Marks, spots: [Spot]) -> Set<Text> {
       and can_be_stale(@before[id])
   }
 
-  // The innermost wrapper whose run would go on right through each spot, if it were pruned.
-  var unbroken = spots.map(spot => spot.layers.inner), found = Set<Text>()
-  for at, spot in reverse spots {
-    id = spot.node.id
+  // The innermost wrapper whose run would go on right through each entry, if it were pruned.
+  var unbroken = entries.map(entry => entry.layers.inner), found = Set<Text>()
+  for at, entry in reverse entries {
+    id = entry.node.id
     if not (@frames.has(id) and marks.is_marked(id) and @before[id].role() == :wrapper) { continue }
-    for rank, child in spot.children {
+    for nth, child in entry.children {
       unbroken[at] = min(unbroken[at], unbroken[child])
-      if rank > 0 { unbroken[at] = min(unbroken[at], spots[child].joined) }
+      if nth > 0 { unbroken[at] = min(unbroken[at], entries[child].joined) }
     }
 
-    if unbroken[at] < spot.layers.inner and can_be_stale(@before[id]) { found.add(id) }
+    if unbroken[at] < entry.layers.inner and can_be_stale(@before[id]) { found.add(id) }
   }
 
   found

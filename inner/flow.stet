@@ -7,23 +7,23 @@
 
 import ./marks { Marks }
 import ./nesting { outside }
-import ./runs { Spot }
+import ./runs { Entry }
 import ./tree { Index }
 
-// These name spots. A part that's before or after one is inside those of its pieces that mark the
+// These name entries. A part that's before or after one is inside those of its pieces that mark the
 // part, and outside the others.
-pub type Anchor = first_in(Size) | before(Size) | after(Size)
+pub type Place = first_in(Size) | before(Size) | after(Size)
 
 // Several pieces may end and start at one position. `offset` puts the parts there in order: it's
 // negative inside the pieces that end, and positive inside those that start.
-pub data Slot { position: Size, offset: Int = 0 }
+pub data ExactPosition { position: Size, offset: Int = 0 }
 
-Slot is Ordered
+ExactPosition is Ordered
 
-// The first three are spots. A stretch is named by its first position.
+// The first three are entries. A stretch is named by its first position.
 data Position { parent: Size, left: Size?, right: Size?, block: Size, stretch: Size }
 
-// What a spot has between its first position and its last.
+// What an entry has between its first position and its last.
 data Inside {
   first: Size,
   last: Size = 0,
@@ -44,7 +44,7 @@ data Inside {
 
 pub type Flow {
   pub readonly marks: read Marks,
-  pub readonly spots: [Spot],
+  pub readonly entries: [Entry],
   original: read Index,
   frames: read Set<Text>,
   positions: List<Position> = [],
@@ -57,19 +57,19 @@ pub type Flow {
 // `frames` has the ids of the original's frames.
 pub fn Flow.new(
   marks: read Marks,
-  spots: [Spot],
+  entries: [Entry],
   original: read Index,
   frames: read Set<Text>,
 ) -> Flow {
-  from marks, spots, original, frames
+  from marks, entries, original, frames
 
   // Every position but those beside the root is then in a block.
-  require spots.first() is some(root) and root.node.kind is :core
+  require entries.first() is some(root) and root.node.kind is :core
 
-  var flow = Flow { marks, spots, original, frames }
+  var flow = Flow { marks, entries, original, frames }
 
   // The positions beside the root are in no block.
-  flow.push(Position { parent: 0, left: none, right: 0, block: spots.size, stretch: 0 })
+  flow.push(Position { parent: 0, left: none, right: 0, block: entries.size, stretch: 0 })
   flow.add(0, Inside {
     first: 0,
     is_block: true,
@@ -88,21 +88,21 @@ fn Flow.push(edit self, position: Position) {
   @positions.push(position)
 }
 
-// Adds the positions inside a spot, and the one after it. The one before it is the last so far.
+// Adds the positions inside an entry, and the one after it. The one before it is the last so far.
 fn Flow.add(edit self, at: Size, outer: Inside) {
-  spot = @spots[at]
+  entry = @entries[at]
   before = @positions[@positions.size - 1]
-  is_frame = @frames.has(spot.node.id)
-  is_wrapper = spot.node.role() == :wrapper and not is_frame
-  is_ignorable = spot.node.role() == :ignorable
+  is_frame = @frames.has(entry.node.id)
+  is_wrapper = entry.node.role() == :wrapper and not is_frame
+  is_ignorable = entry.node.role() == :ignorable
 
   // A piece may take in anything that's inside a node which it marks. But a frame may be stale.
-  needs = if not is_frame and @marks.on(spot.node.id) is not none {
+  needs = if not is_frame and @marks.on(entry.node.id) is not none {
     outside
-  } else if spot.layers.is_empty() {
+  } else if entry.layers.is_empty() {
     outer.needs
   } else {
-    spot.layers.inner
+    entry.layers.inner
   }
 
   inside = Inside {
@@ -110,7 +110,7 @@ fn Flow.add(edit self, at: Size, outer: Inside) {
     is_block: not is_frame and not is_wrapper,
     is_wrapped: is_wrapper or (is_frame and outer.is_wrapped),
     has_formatting: is_wrapper or is_ignorable,
-    marking: if spot.layers.inner == outside { outer.marking } else { spot.layers.inner },
+    marking: if entry.layers.inner == outside { outer.marking } else { entry.layers.inner },
     needs,
   }
 
@@ -122,10 +122,10 @@ fn Flow.add(edit self, at: Size, outer: Inside) {
   }
 
   @push(Position { parent: at, left: none, right: none, block, stretch })
-  for child in spot.children {
+  for child in entry.children {
     @positions[@positions.size - 1].right = child
 
-    // allow(may-not-terminate): a spot's children come after it.
+    // allow(may-not-terminate): an entry's children come after it.
     @add(child, inside)
     if is_frame and @insides[child].has_formatting { @insides[at].has_formatting = true }
   }
@@ -133,7 +133,7 @@ fn Flow.add(edit self, at: Size, outer: Inside) {
   @insides[at].last = @positions.size - 1
   next = if not inside.is_block {
     @stretch_of(@positions.size - 1)
-  } else if is_ignorable or not @original.has(spot.node.id) {
+  } else if is_ignorable or not @original.has(entry.node.id) {
     before.stretch
   } else {
     @positions.size
@@ -142,22 +142,22 @@ fn Flow.add(edit self, at: Size, outer: Inside) {
   @push(Position { ..before, left: at, right: none, stretch: next })
 }
 
-pub fn Flow.first_in(self, spot: Size) -> Size { @insides[spot].first }
+pub fn Flow.first_in(self, entry: Size) -> Size { @insides[entry].first }
 
-pub fn Flow.last_in(self, spot: Size) -> Size { @insides[spot].last }
+pub fn Flow.last_in(self, entry: Size) -> Size { @insides[entry].last }
 
-pub fn Flow.before(self, spot: Size) -> Size { @first_in(spot) - 1 }
+pub fn Flow.before(self, entry: Size) -> Size { @first_in(entry) - 1 }
 
-pub fn Flow.after(self, spot: Size) -> Size { @last_in(spot) + 1 }
+pub fn Flow.after(self, entry: Size) -> Size { @last_in(entry) + 1 }
 
-pub fn Flow.is_in(self, position: Size, spot: Size) -> Bool {
-  @first_in(spot) <= position <= @last_in(spot)
+pub fn Flow.is_in(self, position: Size, entry: Size) -> Bool {
+  @first_in(entry) <= position <= @last_in(entry)
 }
 
-pub fn Flow.is_block(self, spot: Size) -> Bool { @insides[spot].is_block }
+pub fn Flow.is_block(self, entry: Size) -> Bool { @insides[entry].is_block }
 
-pub fn Flow.is_known_wrapper(self, spot: Size) -> Bool {
-  not @is_block(spot) and not @frames.has(@spots[spot].node.id)
+pub fn Flow.is_known_wrapper(self, entry: Size) -> Bool {
+  not @is_block(entry) and not @frames.has(@entries[entry].node.id)
 }
 
 pub fn Flow.parent_of(self, position: Size) -> Size { @positions[position].parent }
@@ -173,57 +173,59 @@ pub fn Flow.is_wrapped(self, position: Size) -> Bool { @insides[@parent_of(posit
 
 // Returns the next position in the same block.
 pub fn Flow.next(self, position: Size) -> Size {
-  if @positions[position].right is some(spot) and @is_block(spot) {
-    @after(spot)
+  if @positions[position].right is some(entry) and @is_block(entry) {
+    @after(entry)
   } else {
     position + 1
   }
 }
 
-pub fn Flow.position_of(self, anchor: Anchor) -> Size {
-  match anchor {
-    :first_in(spot) => @first_in(spot)
-    :before(spot) => @before(spot)
-    :after(spot) => @after(spot)
+pub fn Flow.position_of(self, place: Place) -> Size {
+  match place {
+    :first_in(entry) => @first_in(entry)
+    :before(entry) => @before(entry)
+    :after(entry) => @after(entry)
   }
 }
 
-// Whether an edit to the formatting alone could have moved this anchor.
-pub fn Flow.rests_on_formatting(self, anchor: Anchor) -> Bool {
-  match anchor {
-    :first_in(spot) if @is_block(spot) => false
-    :first_in(spot) | :before(spot) | :after(spot) => @insides[spot].has_formatting
+// Whether an edit to the formatting alone could have moved this place.
+pub fn Flow.rests_on_formatting(self, place: Place) -> Bool {
+  match place {
+    :first_in(entry) if @is_block(entry) => false
+    :first_in(entry) | :before(entry) | :after(entry) => @insides[entry].has_formatting
   }
 }
 
-pub fn Flow.anchor_of(self, slot: Slot) -> Anchor {
-  Position { parent, left, right, .. } = @positions[slot.position]
-  if slot.offset > 0 {
+pub fn Flow.place_of(self, exact: ExactPosition) -> Place {
+  Position { parent, left, right, .. } = @positions[exact.position]
+  if exact.offset > 0 {
     return :before(right else panic("a piece starts with a node"))
   }
 
-  if left is some(spot) { :after(spot) } else { :first_in(parent) }
+  if left is some(entry) { :after(entry) } else { :first_in(parent) }
 }
 
 // Returns none if a part with this mark can't go there. It has to be in a piece of each wrapper
 // that marks it, and it can't divide a piece, or be taken in by one that doesn't mark it.
-pub fn Flow.slot_at(self, position: Size, mark: Size) -> Slot? {
+pub fn Flow.exact_at(self, position: Size, mark: Size) -> ExactPosition? {
   Position { parent, left, right, block, .. } = @positions[position]
-  if @spots[parent].node.kind is :choice or not @holds(@insides[parent].needs, mark) { return none }
+  if @entries[parent].node.kind is :choice or not @holds(@insides[parent].needs, mark) {
+    return none
+  }
 
   var is_in_piece = @holds(mark, @insides[parent].marking) or @holds(mark, @insides[block].marking)
   if right is some(at) {
-    spot = @spots[at]
-    if spot.joined > spot.layers.outer and not @holds(spot.joined, mark) { return none }
-    is_in_piece = is_in_piece or @holds(mark, spot.starts().outer)
+    entry = @entries[at]
+    if entry.joined > entry.layers.outer and not @holds(entry.joined, mark) { return none }
+    is_in_piece = is_in_piece or @holds(mark, entry.starts().outer)
   }
 
-  if is_in_piece or (left is some(at) and @holds(mark, @spots[at].layers.outer)) {
-    Slot { position }
-  } else if left is some(at) and @holds(mark, @spots[at].layers.inner) {
-    Slot { position, offset: -mark }
-  } else if right is some(at) and @holds(mark, @spots[at].layers.inner) {
-    Slot { position, offset: mark }
+  if is_in_piece or (left is some(at) and @holds(mark, @entries[at].layers.outer)) {
+    ExactPosition { position }
+  } else if left is some(at) and @holds(mark, @entries[at].layers.inner) {
+    ExactPosition { position, offset: -mark }
+  } else if right is some(at) and @holds(mark, @entries[at].layers.inner) {
+    ExactPosition { position, offset: mark }
   } else {
     none
   }

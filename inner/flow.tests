@@ -6,10 +6,10 @@ fn described(original: Str, edited: Str, describe: fn(Flow, Marks, Size) -> Text
   document = parse(edited)
   origins = Map<Text, Text>()
   marks = Marks(root, Set.of(["secret", "lang"]), origins)
-  spots = runs.find(document, Set(), marks)
+  entries = runs.find(document, Set(), marks)
   index = tree.index(root)
   frames: Set<Text> = Set.of(["seal"])
-  flow = Flow(marks, spots, index, frames)
+  flow = Flow(marks, entries, index, frames)
 
   var found = List<Text>(), position = flow.first_in(0)
   loop {
@@ -20,11 +20,11 @@ fn described(original: Str, edited: Str, describe: fn(Flow, Marks, Size) -> Text
 }
 
 // Writes "a(" for first in a, "<a" for before it, and "a>" for after it.
-fn Flow.name(self, slot: Slot) -> Text {
-  match @anchor_of(slot) {
-    :first_in(at) => "{@spots[at].node.id}("
-    :before(at) => "<{@spots[at].node.id}"
-    :after(at) => "{@spots[at].node.id}>"
+fn Flow.name(self, exact: ExactPosition) -> Text {
+  match @place_of(exact) {
+    :first_in(at) => "{@entries[at].node.id}("
+    :before(at) => "<{@entries[at].node.id}"
+    :after(at) => "{@entries[at].node.id}>"
   }
 }
 
@@ -33,30 +33,30 @@ test "only old nodes end a stretch, and wrappers and frames are looked through" 
     "doc(a comment seal(b) q(c))",
     "doc(bold(a new) comment seal(b) q(c))",
     (flow, _, position) => {
-      if flow.end_of(position) == position { flow.name(Slot { position }) } else { none }
+      if flow.end_of(position) == position { flow.name(ExactPosition { position }) } else { none }
     },
   )
 
   expect ends == "bold( seal( seal> q>"
 }
 
-fn slots(original: Str, edited: Str) -> Text {
+fn allowed(original: Str, edited: Str) -> Text {
   described(original, edited, (flow, marks, position) => {
-    flow.name(try flow.slot_at(position, try marks.on("note")))
+    flow.name(try flow.exact_at(position, try marks.on("note")))
   })
 }
 
 test "a marked part can go only in a piece" {
-  expect slots("doc(x secret(a b note))", "doc(x a bold(b))") == "<a a> <b b>"
-  expect slots("doc(secret(bold(a) note) x)", "doc(bold(x a))") == "<bold bold( x> a> bold>"
+  expect allowed("doc(x secret(a b note))", "doc(x a bold(b))") == "<a a> <b b>"
+  expect allowed("doc(secret(bold(a) note) x)", "doc(bold(x a))") == "<bold bold( x> a> bold>"
 }
 
 test "an unmarked one can go in a piece only inside a marked node that can't be stale" {
-  expect slots("doc(secret(a b c) note)", "doc(a bold(b) c)") == "doc( c>"
-  expect slots("doc(secret(a bold(b)) note)", "doc(a bold(b))") == "doc( bold( b> bold>"
-  expect slots("doc(secret(seal(a)) note)", "doc(seal(a))") == "doc( seal>"
+  expect allowed("doc(secret(a b c) note)", "doc(a bold(b) c)") == "doc( c>"
+  expect allowed("doc(secret(a bold(b)) note)", "doc(a bold(b))") == "doc( bold( b> bold>"
+  expect allowed("doc(secret(seal(a)) note)", "doc(seal(a))") == "doc( seal>"
 }
 
 test "one that's in an outer wrapper stays between the pieces of an inner one" {
-  expect slots("doc(secret(lang(a b) note c))", "doc(a b c)") == "<a b> c>"
+  expect allowed("doc(secret(lang(a b) note c))", "doc(a b c)") == "<a b> c>"
 }

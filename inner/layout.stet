@@ -7,15 +7,16 @@ import ./spans { Span }
 import ./tree { Index, Node, any_holds, holds, is_within }
 import ./view { has_role }
 
-// Where a node of the original is in the edited view, whose nodes are numbered in document order.
-// The rank doesn't count new nodes, so they can come between a frame's nodes without splitting it.
-pub data Place { parent: Size, rank: Size }
+// Says that an old node is now the `nth` old child of a parent. The edit's nodes are numbered in
+// document order. New children don't count, so they can come between a frame's nodes without
+// splitting it.
+pub data Rank { parent: Size, nth: Size }
 
-// The root has no parent, so its place has a number that no node does.
+// The root has no parent, so its rank has a number that no node does.
 const above_root = 0
 
 pub data Layout {
-  places: Map<Text, Place> = Map(),
+  ranks: Map<Text, Rank> = Map(),
 
   // The numbers of each wrapper and all that's inside it.
   wrappers: Map<Text, Span> = Map(),
@@ -32,7 +33,7 @@ pub fn Layout.of(edited: Node, original: Index) -> Layout {
   claim result.is_layout_of(edited, original)
 
   var layout = Layout {}
-  layout.places[edited.id] = Place { parent: above_root, rank: 0 }
+  layout.ranks[edited.id] = Rank { parent: above_root, nth: 0 }
   layout.closed.add(above_root)
   layout.add(edited, original)
   layout
@@ -43,7 +44,7 @@ fn Layout.add(edit self, node: Node, original: Index) {
   proved require tree.has_unique_ids(node) and @is_numbered() and @is_in_order()
   proved require every id: Text {
     if holds(node, id) {
-      not @wrappers.has(id) and (id == node.id or not @places.has(id))
+      not @wrappers.has(id) and (id == node.id or not @ranks.has(id))
     }
   }
 
@@ -53,7 +54,7 @@ fn Layout.add(edit self, node: Node, original: Index) {
   prove every child in node.children { holds(child, child.id) }
   number = @next_number
   @next_number += 1
-  @note_places(node, number, original)
+  @note_ranks(node, number, original)
   for at, child in node.children {
     invariant @is_numbered() and @is_in_order() and @has_grown(old self, node)
     invariant @has_children_of(node, original) and not @wrappers.has(node.id)
@@ -61,7 +62,7 @@ fn Layout.add(edit self, node: Node, original: Index) {
     invariant every i in at..node.children.size {
       every id: Text {
         if holds(node.children[i], id) {
-          not @wrappers.has(id) and (id == node.children[i].id or not @places.has(id))
+          not @wrappers.has(id) and (id == node.children[i].id or not @ranks.has(id))
         }
       }
     }
@@ -83,7 +84,7 @@ fn Layout.add(edit self, node: Node, original: Index) {
   }
 }
 
-fn Layout.note_places(edit self, parent: Node, number: Size, original: Index) {
+fn Layout.note_ranks(edit self, parent: Node, number: Size, original: Index) {
   proved require not @closed.has(number)
   proved require every at, child in parent.children {
     every earlier in 0..at { parent.children[earlier].id != child.id }
@@ -95,25 +96,25 @@ fn Layout.note_places(edit self, parent: Node, number: Size, original: Index) {
   }
 
   claim every id: Text {
-    @places.get(id) == (old @places).get(id)
-      or (tree.has_child(parent, id) and @places.get(id) is some(place) and place.parent == number)
+    @ranks.get(id) == (old @ranks).get(id)
+      or (tree.has_child(parent, id) and @ranks.get(id) is some(rank) and rank.parent == number)
   }
 
   if parent.kind is :choice { @closed.add(number) }
 
-  var rank = 0
+  var nth = 0
   for at, child in parent.children {
-    invariant rank == old_count(parent, at, original)
+    invariant nth == old_count(parent, at, original)
     invariant every done in 0..at {
       if original.has(parent.children[done].id) {
-        @places.get(parent.children[done].id) is some(place)
-          and place.parent == number
-          and place.rank == old_count(parent, done, original)
+        @ranks.get(parent.children[done].id) is some(rank)
+          and rank.parent == number
+          and rank.nth == old_count(parent, done, original)
       }
     }
 
     if not original.has(child.id) { continue }
-    @places[child.id] = Place { parent: number, rank }
-    rank += 1
+    @ranks[child.id] = Rank { parent: number, nth }
+    nth += 1
   }
 }

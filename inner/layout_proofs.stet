@@ -10,8 +10,8 @@ spec fn old_count(parent: Node, end: Int, original: Index) -> Int {
 }
 
 pub spec fn Layout.is_layout_of(self, edited: Node, original: Index) -> Bool {
-  (@places.get(edited.id) is some(place) and @closed.has(place.parent))
-    and (every id, _ in @places { holds(edited, id) })
+  (@ranks.get(edited.id) is some(rank) and @closed.has(rank.parent))
+    and (every id, _ in @ranks { holds(edited, id) })
     and (every id, _ in @wrappers { holds(edited, id) })
     and @is_in_order()
     and @has_all_of(edited, original)
@@ -20,7 +20,7 @@ pub spec fn Layout.is_layout_of(self, edited: Node, original: Index) -> Bool {
 // A wrapper's parent comes before it.
 pub spec fn Layout.is_in_order(self) -> Bool {
   every id, span in @wrappers {
-    if @places.get(id) is some(place) { place.parent < span.start }
+    if @ranks.get(id) is some(rank) { rank.parent < span.start }
   }
 }
 
@@ -34,15 +34,15 @@ pub spec fn Layout.has_all_of(self, root: Node, original: Index) -> Bool {
 pub spec fn Layout.has_span_of(self, node: Node) -> Bool {
   span = @wrappers.get(node.id) else return not has_role(node, :wrapper)
   has_role(node, :wrapper)
-    and every id, place in @places { span.has(place.parent) == any_holds(node.children, id) }
+    and every id, rank in @ranks { span.has(rank.parent) == any_holds(node.children, id) }
 }
 
-// Each old child has a place, and old neighbors have neighboring places.
+// Each old child has a rank, and old neighbors have neighboring ranks.
 pub spec fn Layout.has_children_of(self, parent: Node, original: Index) -> Bool {
   every at, child in parent.children {
     if original.has(child.id) {
-      @places.get(child.id) is some(place)
-        and @closed.has(place.parent) == (parent.kind is :choice)
+      @ranks.get(child.id) is some(rank)
+        and @closed.has(rank.parent) == (parent.kind is :choice)
         and (at == 0
           or not original.has(parent.children[at - 1].id)
           or @follows(child.id, parent.children[at - 1].id))
@@ -51,25 +51,25 @@ pub spec fn Layout.has_children_of(self, parent: Node, original: Index) -> Bool 
 }
 
 pub spec fn Layout.follows(self, id: Str, previous: Str) -> Bool {
-  @places.get(id) is some(a)
-    and @places.get(previous) is some(b)
+  @ranks.get(id) is some(a)
+    and @ranks.get(previous) is some(b)
     and a.parent == b.parent
-    and a.rank == b.rank + 1
+    and a.nth == b.nth + 1
 }
 
-// Whether some node other than the root has this place.
-pub spec fn Layout.is_taken(self, place: Place) -> Bool {
-  not @closed.has(place.parent) and any _, each in @places { each == place }
+// Whether some node other than the root has this rank.
+pub spec fn Layout.is_taken(self, rank: Rank) -> Bool {
+  not @closed.has(rank.parent) and any _, each in @ranks { each == rank }
 }
 
 // All the numbers that are in use have been given out.
 spec fn Layout.is_numbered(self) -> Bool {
   (every number in @closed { number < @next_number })
-    and (every _, place in @places { place.parent < @next_number })
+    and (every _, rank in @ranks { rank.parent < @next_number })
     and every _, span in @wrappers { span.end <= @next_number }
 }
 
-// What numbering a node may do: it places only what's below that node, under new numbers.
+// What numbering a node may do: it ranks only what's below that node, under new numbers.
 spec fn Layout.has_grown(self, was: Layout, node: Node) -> Bool {
   @next_number >= was.next_number
     and (every number: Size {
@@ -77,11 +77,11 @@ spec fn Layout.has_grown(self, was: Layout, node: Node) -> Bool {
     })
     and (every id: Text { holds(node, id) or @wrappers.get(id) == was.wrappers.get(id) })
     and every id: Text {
-      @places.get(id) == was.places.get(id)
-        or (not was.places.has(id)
+      @ranks.get(id) == was.ranks.get(id)
+        or (not was.ranks.has(id)
           and any_holds(node.children, id)
-          and @places.get(id) is some(place)
-          and place.parent >= was.next_number)
+          and @ranks.get(id) is some(rank)
+          and rank.parent >= was.next_number)
     }
 }
 

@@ -67,7 +67,7 @@ pub fn Nesting.outermost(self, layers: Layers) -> Size {
   @largest_children[layers.outer]
 }
 
-// Returns, for each wrapper, the position of the first of these that includes it.
+// Returns, for each wrapper, the index of the first of these that includes it.
 pub fn Nesting.first_in(self, list: [Layers]) -> List<Size?> {
   var found: List<Size?> = List.filled(@parents.size, none)
 

@@ -1,23 +1,23 @@
 // Builds a document in which each divisible wrapper has gone back as pieces.
 
-import ./anchors { Anchors }
-import ./flow { Anchor }
+import ./places { Places }
+import ./flow { Place }
 import ./lemmas
 import ./marks { Marks }
 import ./moves { Moves }
 import ./nesting { Layers, outside }
 import ./parts { Source, is_intact, is_whole }
-import ./runs { Spot }
+import ./runs { Entry }
 import ./tree { Index, Malformed, Node, depth_limit }
 
 // All that's needed to build it. This takes no more room when there are more pieces.
 pub type Pieces {
   original: read Index,
   pub readonly marks: Marks,
-  spots: List<Spot>,
-  anchors: Anchors,
+  entries: List<Entry>,
+  places: Places,
 
-  // The spot that starts each wrapper's first piece.
+  // The entry that starts each wrapper's first piece.
   firsts: List<Size?>,
 }
 
@@ -25,18 +25,18 @@ pub type Pieces {
 pub fn Pieces.new(
   original: read Index,
   take marks: Marks,
-  take spots: List<Spot>,
-  take anchors: Anchors,
+  take entries: List<Entry>,
+  take places: Places,
 ) -> Pieces fails Malformed {
   claim succeeds or fails Malformed { flaw: :too_deep, .. }
   claim if succeeds {
     identical(result.original, original)
       and identical(result.marks, old marks)
-      and identical(result.spots, old spots)
+      and identical(result.entries, old entries)
   }
 
-  firsts = marks.nesting.first_in(spots.map(spot => spot.layers))
-  pieces = Pieces { original, marks, spots, anchors, firsts }
+  firsts = marks.nesting.first_in(entries.map(entry => entry.layers))
+  pieces = Pieces { original, marks, entries, places, firsts }
   pieces.check_depth()
   pieces
 }
@@ -44,13 +44,13 @@ pub fn Pieces.new(
 fn Pieces.check_depth(self) fails Malformed {
   claim succeeds or fails Malformed { flaw: :too_deep, .. }
 
-  if @spots.first_where(spot => spot.depth > depth_limit) is some(spot) {
-    fail Malformed { id: spot.node.id, flaw: :too_deep }
+  if @entries.first_where(entry => entry.depth > depth_limit) is some(entry) {
+    fail Malformed { id: entry.node.id, flaw: :too_deep }
   }
 
-  for anchor, ids in @anchors {
+  for place, ids in @places {
     for id in ids {
-      levels_left = Size.of(depth_limit - @depth_at(anchor, id))
+      levels_left = Size.of(depth_limit - @depth_at(place, id))
         else fail Malformed { id, flaw: :too_deep }
       tree.check_depth(@original[id], levels_left)
     }
@@ -61,31 +61,31 @@ fn Pieces.check_depth(self) fails Malformed {
 pub fn Pieces.check_room_for(self, moves: Moves) fails Malformed {
   claim succeeds or fails Malformed { flaw: :too_deep, .. }
 
-  for spot in @spots {
-    ids = moves.get(spot.node.id) else continue
-    for id in ids { tree.check_depth(@original[id], depth_limit - spot.depth) }
+  for entry in @entries {
+    ids = moves.get(entry.node.id) else continue
+    for id in ids { tree.check_depth(@original[id], depth_limit - entry.depth) }
   }
 }
 
 // How many levels a hidden part is below the root.
-fn Pieces.depth_at(self, anchor: Anchor, id: Str) -> Int {
-  match anchor {
-    :first_in(at) => @spots[at].depth + 1
-    :before(at) | :after(at) => @spots[at].depth
-      - @marks.nesting.count(Layers { inner: @spots[at].layers.inner, outer: @level(id, at) })
+fn Pieces.depth_at(self, place: Place, id: Str) -> Int {
+  match place {
+    :first_in(at) => @entries[at].depth + 1
+    :before(at) | :after(at) => @entries[at].depth
+      - @marks.nesting.count(Layers { inner: @entries[at].layers.inner, outer: @level(id, at) })
   }
 }
 
-// The innermost of a spot's wrappers that has a piece around a hidden part beside it.
+// The innermost of an entry's wrappers that has a piece around a hidden part beside it.
 fn Pieces.level(self, id: Str, at: Size) -> Size {
   mark = @marks.on(id) else panic("a hidden part comes from the original")
-  max(@marks.nesting.common(@spots[at].layers.inner, mark), @spots[at].layers.outer)
+  max(@marks.nesting.common(@entries[at].layers.inner, mark), @entries[at].layers.outer)
 }
 
-// Returns the parts at an anchor. Those that are in more of its spot's pieces are nearer to that.
-fn Pieces.parts_at(self, anchor: Anchor) -> List<Str> {
-  ids = @anchors.get(anchor) else return []
-  match anchor {
+// Returns the parts at a place. Those that are in more of its entry's pieces are nearer to that.
+fn Pieces.parts_at(self, place: Place) -> List<Str> {
+  ids = @places.get(place) else return []
+  match place {
     :first_in(_) => ids
     :before(at) => ids.sorted_by(id => @level(id, at))
     :after(at) => ids.sorted_by(id => -@level(id, at))
@@ -94,10 +94,10 @@ fn Pieces.parts_at(self, anchor: Anchor) -> List<Str> {
 
 // Returns the ids of the wrappers that have more than one piece.
 pub fn Pieces.divided(self) -> Set<Text> {
-  lasts = @marks.nesting.first_in(@spots.map(spot => spot.starts()).reversed())
+  lasts = @marks.nesting.first_in(@entries.map(entry => entry.starts()).reversed())
   var found = Set<Text>()
   for number, last in lasts {
-    if last is some(from_end) and @firsts[number] != @spots.size - 1 - from_end {
+    if last is some(from_end) and @firsts[number] != @entries.size - 1 - from_end {
       found.add(@marks.wrappers[number].id)
     }
   }
@@ -156,10 +156,10 @@ fn Builder.build(edit self, at: Size, source: ProofOnly<Source>) -> Node {
   pieces = @pieces
   var row = Row {}
   for id in pieces.parts_at(:first_in(at)) { pieces.add_hidden(id, edit row, source) }
-  for child in pieces.spots[at].children {
+  for child in pieces.entries[at].children {
     invariant row.is_intact(source) and identical(@pieces, old @pieces)
 
-    row.close_inside(pieces.spots[child].joined)
+    row.close_inside(pieces.entries[child].joined)
     var starting = @starting_at(child)
     for id in pieces.parts_at(:before(child)) {
       while starting.last() is some(wrapper) and wrapper <= pieces.level(id, child) {
@@ -172,7 +172,7 @@ fn Builder.build(edit self, at: Size, source: ProofOnly<Source>) -> Node {
 
     for wrapper in reverse starting { @open(wrapper, child, edit row, source) }
 
-    // allow(may-not-terminate): a spot's children come after it.
+    // allow(may-not-terminate): an entry's children come after it.
     row.nodes.push(@build(child, source))
     for id in pieces.parts_at(:after(child)) {
       row.close_inside(pieces.level(id, child))
@@ -181,13 +181,13 @@ fn Builder.build(edit self, at: Size, source: ProofOnly<Source>) -> Node {
   }
 
   row.close_inside(outside)
-  pieces.spots[at].node.with_children(row.nodes)
+  pieces.entries[at].node.with_children(row.nodes)
 }
 
-// Returns the wrappers that get a piece from this spot on, innermost first. Those whose first piece
-// it is are inside the others.
+// Returns the wrappers that get a piece from this entry on, innermost first. Those whose first
+// piece it is are inside the others.
 fn Builder.starting_at(self, at: Size) -> List<Size> {
-  starts = @pieces.spots[at].starts()
+  starts = @pieces.entries[at].starts()
   var found = List<Size>(), wrapper = starts.inner
   loop {
     if @pieces.firsts[wrapper] != at { wrapper = @lasting[wrapper] }
@@ -251,7 +251,7 @@ fn Row.close_inside(edit self, wrapper: Size) {
 // Whether no node that gets new children is a part that's kept or dropped whole.
 pub spec fn Pieces.leaves_wholes_alone(self, source: Source) -> Bool {
   tree.is_index_of(@original, source.root)
-    and (every spot in @spots { not is_whole(source.root, source.known, spot.node.id) })
+    and (every entry in @entries { not is_whole(source.root, source.known, entry.node.id) })
     and every node in @marks.wrappers { not is_whole(source.root, source.known, node.id) }
 }
 

@@ -10,21 +10,22 @@ pub type Remains =
   | some_left
   | with_it  // Something that it held is left in the block that it's now in.
 
-// `hidden` has the ids of the parts that showed nothing, and `spots` has those of the edit's nodes.
+// `hidden` has the ids of the parts that showed nothing, and `entries` has those of the edit's
+// nodes.
 pub fn find(
   original: Node,
   hidden: Set<Text>,
-  spots: Map<Str, Size>,
+  entries: Map<Str, Size>,
   flow: Flow,
 ) -> Map<Text, Remains> {
-  var survey = Survey { hidden, spots, flow, counts: List.filled(flow.spots.size + 1, 0) }
+  var survey = Survey { hidden, entries, flow, counts: List.filled(flow.entries.size + 1, 0) }
   _ = survey.add(original)
   survey.found
 }
 
 type Survey {
   hidden: read Set<Text>,
-  spots: read Map<Str, Size>,
+  entries: read Map<Str, Size>,
   flow: read Flow,
 
   // How many nodes of text have been seen so far that are now in each block.
@@ -35,7 +36,7 @@ type Survey {
 // Returns what's left of the text that this node gives to the one around it.
 fn Survey.add(edit self, node: Node) -> Remains {
   if @hidden.has(node.id) { return :never_had_any }
-  block = @spots.get(node.id).map(at => @flow.block_of(@flow.before(at)))
+  block = @entries.get(node.id).map(at => @flow.block_of(@flow.before(at)))
   earlier = block.map(at => @counts[at])
   var inner = Remains.never_had_any
   for child in node.children {

@@ -11,7 +11,7 @@ part restore_proofs
 
 import ./content { Content }
 import ./formatting
-import ./layout { Layout, Place }
+import ./layout { Layout, Rank }
 import ./lemmas
 import ./parts { Source, is_intact, is_whole }
 import ./tree { Index, Node, any_holds, is_among }
@@ -40,7 +40,7 @@ pub data Restored {
 
 pub type Breakage = content_removed | content_split
 
-// A frame to put back, and the rank of its first node.
+// A frame to put back, and the `nth` of its first node's rank.
 data Frame { id: Text, first: Size }
 
 type Plan {
@@ -49,8 +49,8 @@ type Plan {
   edited: ProofOnly<Node>,
   layout: Layout,
 
-  // The frames that end at each place, innermost first.
-  frames: Map<Place, List<Frame>> = Map(),
+  // The frames that end at each rank, innermost first.
+  frames: Map<Rank, List<Frame>> = Map(),
   loose: Set<Text> = Set(),
   broken: Map<Text, Breakage> = Map(),
   divisible: Set<Text> = Set(),
@@ -104,8 +104,8 @@ pub fn put_back(root: Node, original: Index, known: Known, edited: Node) -> Rest
     plan_is_followed(plan, document, id)
   }
 
-  // The root has a place even if it's new.
-  old_count = plan.layout.places.size - if original.has(edited.id) { 0 } else { 1 }
+  // The root has a rank even if it's new.
+  old_count = plan.layout.ranks.size - if original.has(edited.id) { 0 } else { 1 }
   Restored {
     document,
     broken: plan.broken,
@@ -130,7 +130,7 @@ fn Plan.survey(edit self, node: Node, known: Known) -> Content {
   match view.treatment(node, known) {
     :show => {
       @view_size += 1
-      if node.role() == :wrapper and not @layout.places.has(node.id) { @has_lost_wrapper = true }
+      if node.role() == :wrapper and not @layout.ranks.has(node.id) { @has_lost_wrapper = true }
       below = @survey_children(node, known)
       var found = if node.role() == :wrapper { below } else { Content() }
       spec inner: [Text] = if node.role() == :wrapper {
@@ -220,7 +220,7 @@ fn Plan.plan_frame(edit self, node: Node, edit found: Content, known: Known) {
     if (old self).accounts_for(id) or id == node.id { @accounts_for(id) }
   }
 
-  claim if (old self).has_real_places() { @has_real_places() }
+  claim if (old self).has_real_ranks() { @has_real_ranks() }
 
   extent = found.extent()
   proof content.like_is_described(found, old found, content_ids(node, known), @layout)
@@ -232,9 +232,9 @@ fn Plan.plan_frame(edit self, node: Node, edit found: Content, known: Known) {
       if extent is :removed { @emptied.add(node.id) }
     }
     :removed => @broken[node.id] = :content_removed
-    :together(run) if run.can_be_framed(@layout) => {
-      end = Place { parent: run.parent, rank: run.last }
-      @frames.get_or_insert(end, []).push(Frame { id: node.id, first: run.first })
+    :together(group) if group.can_be_framed(@layout) => {
+      end = Rank { parent: group.parent, nth: group.last }
+      @frames.get_or_insert(end, []).push(Frame { id: node.id, first: group.first })
     }
     :together(_) | :scattered => @broken[node.id] = :content_split
   }
@@ -252,7 +252,7 @@ fn Plan.rebuild(self, edited: Node) -> Node {
     if @is_due(edited, id) { tree.holds(result, id) }
   }
 
-  // `starts` says, for each rank, how many children there were just before that node was added.
+  // `starts` says, for each old child, how many children there were just before it was added.
   var children = List<Node>(), starts = List<Size>()
   for at, child in edited.children {
     invariant every each in children { @is_sound(each) }
@@ -267,9 +267,9 @@ fn Plan.rebuild(self, edited: Node) -> Node {
     start = children.size
     spec earlier = children
     children.push(@rebuild(child))
-    place = @layout.places.get(child.id) else continue
+    rank = @layout.ranks.get(child.id) else continue
     starts.push(start)
-    frames = @frames.get(place) else continue
+    frames = @frames.get(rank) else continue
     for done, frame in frames {
       invariant every id: Text {
         if any_holds(earlier, id) or @is_due(child, id) or any i in 0..done { frames[i].id == id } {
@@ -325,8 +325,8 @@ fn Plan.with_loose(self, parent: Node, take children: List<Node>) -> List<Node> 
 
   if not siblings.any(node => @loose.has(node.id)) { return children }
 
-  positions = Map.of_pairs(List.filled_by(children.size, at => (children[at].id, at)))
-  prove every id, _ in positions { any_holds(children, id) }
+  indexes = Map.of_pairs(List.filled_by(children.size, at => (children[at].id, at)))
+  prove every id, _ in indexes { any_holds(children, id) }
   var gaps = List.filled(children.size + 1, List<Node>()), gap = 0
   for done, node in siblings {
     invariant every waiting in gaps {
@@ -335,11 +335,11 @@ fn Plan.with_loose(self, parent: Node, take children: List<Node>) -> List<Node> 
 
     invariant every i in 0..done {
       if @loose.has(siblings[i].id) {
-        positions.has(siblings[i].id) or any waiting in gaps { any_holds(waiting, siblings[i].id) }
+        indexes.has(siblings[i].id) or any waiting in gaps { any_holds(waiting, siblings[i].id) }
       }
     }
 
-    if positions.get(node.id) is some(at) {
+    if indexes.get(node.id) is some(at) {
       gap = at + 1
     } else if @loose.has(node.id) {
       gaps[gap].push(node)

@@ -13,7 +13,7 @@ spec fn Plan.has_grown(self, was: Plan, node: Node, known: Known) -> Bool {
     })
     and (every id in @divisible { was.divisible.has(id) or view.reaches(node, known, id) })
     and (not was.explains_broken(known) or @explains_broken(known))
-    and (not was.has_real_places() or @has_real_places())
+    and (not was.has_real_ranks() or @has_real_ranks())
 }
 
 // Whether the plan accounts for the parts in the first `count` children of a node.
@@ -60,16 +60,16 @@ spec fn Plan.is_in_broken_choice(self, id: Str) -> Bool {
 }
 
 // Each frame ends at some node of the edited view, so the rebuild comes across it.
-spec fn Plan.has_real_places(self) -> Bool {
-  every place, _ in @frames { @layout.is_taken(place) }
+spec fn Plan.has_real_ranks(self) -> Bool {
+  every rank, _ in @frames { @layout.is_taken(rank) }
 }
 
 spec fn Plan.is_loose(self, id: Str) -> Bool { @loose.has(id) and not @broken.has(id) }
 
 // Whether the last node of this frame is that child.
 spec fn Plan.ends_at(self, child: Str, frame: Str) -> Bool {
-  @layout.places.get(child) is some(place)
-    and @frames.get(place) is some(frames)
+  @layout.ranks.get(child) is some(rank)
+    and @frames.get(rank) is some(frames)
     and any each in frames { each.id == frame }
 }
 
@@ -125,7 +125,7 @@ proof fn plan_is_followed(plan: Plan, document: Node, id: Str) {
   require tree.is_index_of(plan.original, plan.source.root),
     tree.is_indexed(plan.source.root, plan.original)
   require plan.layout.is_layout_of(plan.edited, plan.original),
-    plan.has_real_places(),
+    plan.has_real_ranks(),
     plan.explains_broken(plan.source.known)
   require plan.is_sound(document)
   require every frame: Text {
@@ -137,7 +137,7 @@ proof fn plan_is_followed(plan: Plan, document: Node, id: Str) {
     or plan.divisible.has(id)
     or is_orphan(plan.source.root, plan.source.known, id, document, plan.edited)
 
-  prove every child, _ in plan.layout.places {
+  prove every child, _ in plan.layout.ranks {
     if plan.ends_at(child, id) { tree.holds(document, id) }
   } by {
     frame_is_due(plan, plan.edited, child, id)

@@ -8,10 +8,10 @@ fn found(original: Str, edited: Str) -> Text {
   origins = Map<Text, Text>()
   marks = Marks(root, Set.of(["secret", "lang"]), origins)
   find(document, Set.of(["note"]), marks)[1..]
-    .map(spot => {
-      var text = "{spot.node.id}@{spot.depth}", wrapper = spot.layers.inner
-      while wrapper != spot.layers.outer {
-        text = "{if wrapper > spot.starts().outer { "+" } else { "" }}{marks.wrappers[wrapper].id}/{text}"
+    .map(entry => {
+      var text = "{entry.node.id}@{entry.depth}", wrapper = entry.layers.inner
+      while wrapper != entry.layers.outer {
+        text = "{if wrapper > entry.starts().outer { "+" } else { "" }}{marks.wrappers[wrapper].id}/{text}"
         wrapper = marks.nesting.parents[wrapper]
       }
 

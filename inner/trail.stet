@@ -5,18 +5,18 @@
 // so the part goes there unless formatting has carried it off, or if there's nowhere better.
 
 import sorted { SortedSet }
-import ./flow { Anchor, Flow, Slot }
+import ./flow { Place, Flow, ExactPosition }
 import ./tree { Node }
 
 // Where the parts go. Those of one block are in their original order.
 pub type Placing {
-  pub readonly parts: List<(Str, Anchor)> = [],
+  pub readonly parts: List<(Str, Place)> = [],
 
   // The nodes whose parts are still to come. Recursing into them would take much more stack.
   deferred: List<read Node> = [],
 
   // How far the parts have got that started from each position, so that none passes another.
-  reached: Map<Size, Slot> = Map(),
+  reached: Map<Size, ExactPosition> = Map(),
 
   // The ends of the stretches that a part has searched in vain. Searching again for each of the
   // others could take quadratic time.
@@ -34,23 +34,23 @@ pub fn Placing.defer(edit self, node: read Node) {
 pub fn Placing.take_deferred(edit self) -> read Node? { @deferred.pop() }
 
 // Returns the part's number.
-pub fn Placing.add(edit self, id: Str, usual: Anchor) -> Size {
+pub fn Placing.add(edit self, id: Str, usual: Place) -> Size {
   from id
 
   @parts.push((id, usual))
   @parts.size - 1
 }
 
-fn Placing.put(edit self, part: Hidden, slot: Slot, start: Size, flow: Flow) {
-  @reached[start] = slot
-  @parts[part.number].1 = flow.anchor_of(slot)
+fn Placing.put(edit self, part: Hidden, exact: ExactPosition, start: Size, flow: Flow) {
+  @reached[start] = exact
+  @parts[part.number].1 = flow.place_of(exact)
 }
 
 pub data Hidden {
   number: Size,
   mark: Size,
 
-  // The spots of the known wrapper that's directly around it, and of its innermost frame.
+  // The entries of the known wrapper that's directly around it, and of its innermost frame.
   wrapper: Size?,
   frame: Size?,
 
@@ -61,7 +61,7 @@ pub data Hidden {
   is_usual_nearest: Bool,
 }
 
-// The first two have the spot of a known wrapper or a frame. The last says whether there's no
+// The first two have the entry of a known wrapper or a frame. The last says whether there's no
 // formatting between the part and its earlier neighbor.
 type Step = enter(Size) | leave(Size) | part(Hidden, Bool)
 
@@ -97,9 +97,9 @@ pub fn Trail.is_in_block_of(self, position: Size, flow: Flow) -> Bool {
 
 pub fn Trail.add(edit self, part: Hidden) { @steps.push(:part(part, @is_plain)) }
 
-pub fn Trail.enter(edit self, spot: Size) { @steps.push(:enter(spot)) }
+pub fn Trail.enter(edit self, entry: Size) { @steps.push(:enter(entry)) }
 
-pub fn Trail.leave(edit self, spot: Size) { @steps.push(:leave(spot)) }
+pub fn Trail.leave(edit self, entry: Size) { @steps.push(:leave(entry)) }
 
 pub fn Trail.note_formatting(edit self) { @is_plain = false }
 
@@ -108,8 +108,8 @@ pub fn Trail.note_formatting(edit self) { @is_plain = false }
 pub fn Trail.follow(edit self, next: Size?, last: Size?, flow: Flow, edit placing: Placing) {
   for step in replace(edit @steps, []) {
     match step {
-      :enter(spot) => _ = @own.add(flow.first_in(spot))
-      :leave(spot) => _ = @own.remove(flow.first_in(spot))
+      :enter(entry) => _ = @own.add(flow.first_in(entry))
+      :leave(entry) => _ = @own.remove(flow.first_in(entry))
       :part(part, is_plain) => if @last is some(start) {
         gap = Gap {
           flow,
@@ -143,16 +143,16 @@ data Gap { flow: read Flow, own: read SortedSet<Size>, start: Size, next: Size? 
 fn Gap.place(self, part: Hidden, is_plain: Bool, edit placing: Placing) {
   usual = placing.parts[part.number].1
   position = @flow.position_of(usual)
-  slot = @flow.slot_at(position, part.mark) else Slot { position }
+  exact = @flow.exact_at(position, part.mark) else ExactPosition { position }
   (first, end) = @range_from(@start, part, placing)
-  is_in_range = @is_near(position) and first <= slot and position <= end
-  if is_in_range { placing.reached[@start] = slot }
+  is_in_range = @is_near(position) and first <= exact and position <= end
+  if is_in_range { placing.reached[@start] = exact }
   if is_plain and part.wrapper is none and not @flow.rests_on_formatting(usual) { return }
   if is_in_range {
     // A wrapper that was around the part's holder may now start inside it.
     if @flow.last_in(@flow.parent_of(position)) >= end
         and @better_than(position, end) is some(inner)
-        and @flow.slot_at(inner, part.mark) is some(better) {
+        and @flow.exact_at(inner, part.mark) is some(better) {
       placing.put(part, better, @start, @flow)
     }
 
@@ -175,7 +175,7 @@ fn Gap.is_near(self, position: Size) -> Bool {
 // Whether a part keeps a usual place that isn't next to its earlier neighbor.
 fn Gap.stays_at(self, usual: Size, part: Hidden) -> Bool {
   if part.is_alone { return true }
-  has_lost_neighbor = part.wrapper is some(spot) and not @flow.is_in(@start, spot)
+  has_lost_neighbor = part.wrapper is some(entry) and not @flow.is_in(@start, entry)
   if not part.is_usual_nearest and not has_lost_neighbor { return false }
 
   // There's no place between neighbors that have changed places.
@@ -183,33 +183,34 @@ fn Gap.stays_at(self, usual: Size, part: Hidden) -> Bool {
   @flow.block_of(usual) == @flow.block_of(@start) and @start < usual <= (@next else usual)
 }
 
-// Returns the first slot and the last position that a part may have, from `start` on.
-fn Gap.range_from(self, start: Size, part: Hidden, placing: Placing) -> (Slot, Size) {
+// Returns the first position and the last that a part may have, from `start` on.
+fn Gap.range_from(self, start: Size, part: Hidden, placing: Placing) -> (ExactPosition, Size) {
   var end = @flow.end_of(start)
   if @next is some(next) and next >= start { end = min(end, next) }
-  if part.frame is some(spot) { end = min(end, @flow.last_in(spot)) }
-  (placing.reached.get(start) else Slot { position: start, offset: Int.min_value() }, end)
+  if part.frame is some(entry) { end = min(end, @flow.last_in(entry)) }
+  (placing.reached.get(start) else ExactPosition { position: start, offset: Int.min_value() }, end)
 }
 
 // Puts a part in the best place from `start` on in one stretch. Returns false if there's none.
 fn Gap.settle(self, start: Size, part: Hidden, edit placing: Placing) -> Bool {
   (first, end) = @range_from(start, part, placing)
-  if first.position > end or (part.frame is some(spot) and not @flow.is_in(first.position, spot)) {
+  if first.position > end
+      or (part.frame is some(entry) and not @flow.is_in(first.position, entry)) {
     return false
   }
 
   // This never goes back, so it passes a place that the part may have only if it's sure of another.
-  can_end = @flow.slot_at(end, part.mark) is some(last) and first <= last
+  can_end = @flow.exact_at(end, part.mark) is some(last) and first <= last
   var position = first.position
   loop {
-    if @flow.slot_at(position, part.mark) is some(slot) and first <= slot {
+    if @flow.exact_at(position, part.mark) is some(exact) and first <= exact {
       if @better_than(position, end) is some(next)
-          and (can_end or @flow.slot_at(next, part.mark) is not none) {
+          and (can_end or @flow.exact_at(next, part.mark) is not none) {
         position = next
         continue
       }
 
-      placing.put(part, slot, start, @flow)
+      placing.put(part, exact, start, @flow)
       return true
     }
 

@@ -5,34 +5,34 @@
 // directly in its holder, or else first. Here a divisible wrapper can be that holder or that
 // sibling, and any of its pieces will do. trail.stet corrects that where formatting was edited.
 
-import ./flow { Anchor, Flow }
+import ./flow { Place, Flow }
 import ./marks { Marks }
 import ./nesting { Layers }
 import ./remains { Remains }
 import ./restore { Breakage }
-import ./runs { Spot }
+import ./runs { Entry }
 import ./trail { Hidden, Placing, Trail }
 import ./tree { Node }
 
-// A spot, or the number of a divisible wrapper.
+// An entry, or the number of a divisible wrapper.
 type Holder = node(Size) | wrapper(Size)
 
-// The ids of the parts at each anchor, in order.
-pub type Anchors = Map<Anchor, List<Str>>
+// The ids of the parts at each place, in order.
+pub type Places = Map<Place, List<Str>>
 
 type Finder {
   marks: read Marks,
-  spots: [Spot],
+  entries: [Entry],
   flow: read Flow,
   hidden: read Set<Text>,
   broken: read Map<Text, Breakage>,
-  spots_by_id: read Map<Str, Size>,
+  entries_by_id: read Map<Str, Size>,
   remains: Map<Text, Remains>,
 
-  // The spot that starts each wrapper's first piece.
+  // The entry that starts each wrapper's first piece.
   firsts: List<Size?>,
 
-  // The last spot of a wrapper's last piece that's directly in a given holder.
+  // The last entry of a wrapper's last piece that's directly in a given holder.
   ends: Map<(Size, Holder), Size>,
 }
 
@@ -42,7 +42,7 @@ data Row {
   frame: Size?,
 
   // The usual place of the next part, and the trail's count when that was found.
-  usual: Anchor?,
+  usual: Place?,
   since: Int,
 }
 
@@ -52,37 +52,38 @@ pub fn find(
   hidden: Set<Text>,
   broken: Map<Text, Breakage>,
   flow: Flow,
-) -> Anchors {
+) -> Places {
   from original
 
   marks = flow.marks
-  spots = flow.spots
-  spots_by_id = Map.of_pairs(List.filled_by(spots.size, at => (spots[at].node.id[..], Size(at))))
+  entries = flow.entries
+  entries_by_id =
+    Map.of_pairs(List.filled_by(entries.size, at => (entries[at].node.id[..], Size(at))))
   finder = Finder {
     marks,
-    spots,
+    entries,
     flow,
     hidden,
     broken,
-    spots_by_id,
-    remains: remains.find(original, hidden, spots_by_id, flow),
-    firsts: marks.nesting.first_in(spots.map(spot => spot.layers)),
-    ends: last_pieces(marks, spots),
+    entries_by_id,
+    remains: remains.find(original, hidden, entries_by_id, flow),
+    firsts: marks.nesting.first_in(entries.map(entry => entry.layers)),
+    ends: last_pieces(marks, entries),
   }
 
-  var placing = Placing(), anchors = Anchors()
+  var placing = Placing(), places = Places()
   placing.defer(original)
   while placing.take_deferred() is some(node) { finder.add_block(node, edit placing) }
-  for (id, anchor) in placing.parts { anchors.get_or_insert(anchor, []).push(id) }
-  anchors
+  for (id, place) in placing.parts { places.get_or_insert(place, []).push(id) }
+  places
 }
 
-fn last_pieces(marks: Marks, spots: [Spot]) -> Map<(Size, Holder), Size> {
+fn last_pieces(marks: Marks, entries: [Entry]) -> Map<(Size, Holder), Size> {
   var ends = Map<(Size, Holder), Size>(), nested = List<Layers>()
-  for at, spot in spots {
-    var inner = copy spot.layers
-    if not spot.layers.is_empty() and spot.parent is some(parent) {
-      inner.outer = marks.nesting.outermost(spot.layers)
+  for at, entry in entries {
+    var inner = copy entry.layers
+    if not entry.layers.is_empty() and entry.parent is some(parent) {
+      inner.outer = marks.nesting.outermost(entry.layers)
       ends[(inner.outer, :node(parent))] = at
     }
 
@@ -92,7 +93,7 @@ fn last_pieces(marks: Marks, spots: [Spot]) -> Map<(Size, Holder), Size> {
   nested.reverse()
   for wrapper, found in marks.nesting.first_in(nested) {
     from_end = found else continue
-    ends[(wrapper, :wrapper(marks.nesting.parents[wrapper]))] = spots.size - 1 - from_end
+    ends[(wrapper, :wrapper(marks.nesting.parents[wrapper]))] = entries.size - 1 - from_end
   }
 
   ends
@@ -102,9 +103,9 @@ fn last_pieces(marks: Marks, spots: [Spot]) -> Map<(Size, Holder), Size> {
 fn Finder.add_block(self, node: read Node, edit placing: Placing) {
   from node
 
-  spot = @spots_by_id.get(node.id)
-  var trail = Trail(spot.map(at => @flow.first_in(at)), @flow)
-  if spot is some(at) and not @flow.is_block(at) {
+  entry = @entries_by_id.get(node.id)
+  var trail = Trail(entry.map(at => @flow.first_in(at)), @flow)
+  if entry is some(at) and not @flow.is_block(at) {
     @add_wrapped(node, at, none, edit trail, edit placing)
   } else {
     @add_held(node, none, edit trail, edit placing)
@@ -113,7 +114,7 @@ fn Finder.add_block(self, node: read Node, edit placing: Placing) {
   trail.follow(none, none, @flow, edit placing)
 }
 
-// `frame` is the spot of the innermost frame around this node's parts, in the same block.
+// `frame` is the entry of the innermost frame around this node's parts, in the same block.
 fn Finder.add_held(self, node: read Node, frame: Size?, edit trail: Trail, edit placing: Placing) {
   from node
 
@@ -178,7 +179,7 @@ fn Finder.add_hidden(
   })
 }
 
-// Adds a node that was shown or held something that was. `end` is its last spot in its old holder.
+// Adds a node that was shown or held something that was. `end` is its last entry in its old holder.
 fn Finder.add_sibling(
   self,
   node: read Node,
@@ -252,11 +253,11 @@ fn Finder.add_wrapped(
 
 // Whether a frame or a known wrapper that has gone to another block is still its parts' holder.
 fn Finder.takes_parts_along(self, at: Size) -> Bool {
-  not @flow.is_known_wrapper(at) or @remains[@spots[at].node.id] is :with_it
+  not @flow.is_known_wrapper(at) or @remains[@entries[at].node.id] is :with_it
 }
 
 fn Finder.lacks_old_text(self, at: Size) -> Bool {
-  @remains[@spots[at].node.id] is :never_had_any | :removed
+  @remains[@entries[at].node.id] is :never_had_any | :removed
 }
 
 // Whether a known wrapper has none of its old text, and has gained no other.
@@ -273,25 +274,25 @@ fn Finder.passes_parts_on(self, node: Node) -> Bool {
 
 fn Finder.as_holder(self, node: Node) -> Holder? {
   if @marks.numbers.get(node.id) is some(wrapper) { return :wrapper(wrapper) }
-  :node(try @spots_by_id.get(node.id))
+  :node(try @entries_by_id.get(node.id))
 }
 
-fn Finder.start_of(self, holder: Holder) -> Anchor {
+fn Finder.start_of(self, holder: Holder) -> Place {
   match holder {
     :node(at) => :first_in(at)
     :wrapper(number) => :before(@firsts[number] else panic("each wrapper has a piece"))
   }
 }
 
-// Returns the spot where one of a holder's old children ends, if it's still directly in that
+// Returns the entry where one of a holder's old children ends, if it's still directly in that
 // holder.
 fn Finder.end_in(self, holder: Holder, child: Node) -> Size? {
   if @marks.numbers.get(child.id) is some(wrapper) { return @ends.get((wrapper, holder)) }
-  at = try @spots_by_id.get(child.id)
-  if holder_of(@spots[at]) == holder { at } else { none }
+  at = try @entries_by_id.get(child.id)
+  if holder_of(@entries[at]) == holder { at } else { none }
 }
 
-// What's directly around a spot's node.
-fn holder_of(spot: Spot) -> Holder? {
-  if spot.layers.is_empty() { :node(try spot.parent) } else { :wrapper(spot.layers.inner) }
+// What's directly around an entry's node.
+fn holder_of(entry: Entry) -> Holder? {
+  if entry.layers.is_empty() { :node(try entry.parent) } else { :wrapper(entry.layers.inner) }
 }

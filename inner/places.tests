@@ -7,20 +7,20 @@ fn placed(original: Str, edited: Str) -> Text {
   hidden: Set<Text> = Set.of(["note1", "note2"])
   origins = Map<Text, Text>()
   marks = Marks(root, Set.of(["secret", "lang"]), origins)
-  spots = runs.find(document, hidden, marks)
+  entries = runs.find(document, hidden, marks)
   index = tree.index(root)
   frames = Set<Text>()
   find(
     root,
     hidden,
     Map.of_pairs([(Text("seal"), Breakage.content_split)]),
-    Flow(marks, spots, index, frames),
+    Flow(marks, entries, index, frames),
   )
     .map(
-      (anchor, ids) => "{ids.join(" ")} " + match anchor {
-        :first_in(at) => "first in {spots[at].node.id}"
-        :before(at) => "before {spots[at].node.id}"
-        :after(at) => "after {spots[at].node.id}"
+      (place, ids) => "{ids.join(" ")} " + match place {
+        :first_in(at) => "first in {entries[at].node.id}"
+        :before(at) => "before {entries[at].node.id}"
+        :after(at) => "after {entries[at].node.id}"
       }
     )
     .join(", ")
