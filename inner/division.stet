@@ -4,6 +4,7 @@
 import ./places as places { Places }
 import ./detours
 import ./flow { Flow }
+import ./inventory { Inventory }
 import ./lemmas
 import ./marks { Marks, Origins, may_be_split }
 import ./moves { Moves }
@@ -13,18 +14,13 @@ import ./restore { Breakage, Restored }
 import ./runs { Entry }
 import ./stale { Forecast }
 import ./tree { Index, Malformed, Node }
-import ./view { Known }
 
 type Division {
-  original: read Node,
-  before: read Index,
-  unseen: [Part],
+  original: read Inventory,
   origins: read Origins,
-  source: ProofOnly<Source>,
 
-  // The ids of the parts that the runs leave out, and of those that are frames.
+  // The ids of the parts that the runs leave out.
   hidden: Set<Text>,
-  frames: Set<Text>,
 }
 
 // One try at dividing the wrappers.
@@ -42,74 +38,54 @@ data Attempt {
 // pruning the result drops the whole of it, and no time goes into pieces that won't be saved.
 pub fn divide(
   edit restored: Restored,
-  original: Node,
-  before: Index,
-  unseen: [Part],
-  known: Known,
+  original: Inventory,
   edited: Node,
   origins: Origins,
 ) -> Forecast fails Malformed {
-  proved require tree.is_well_formed(original)
-    and tree.is_index_of(before, original)
-    and tree.is_indexed(original, before)
-  proved require every part in unseen { parts.is_labeled(part, original, known) }
-  proved require every id: Text {
-    parts.lists(unseen, id) == parts.is_part(original, known, id)
-  }
+  proved require can_divide(restored, original.source())
 
-  proved require can_divide(restored, Source { root: original, known })
+  spec source = original.source()
 
   claim succeeds or fails Malformed { flaw: :too_deep, .. }
+  claim if succeeds { is_intact(restored.document, source) }
+  claim if succeeds { explains(old restored, restored.broken, original.root) }
   claim if succeeds {
-    is_intact(restored.document, Source { root: original, known })
+    every id, cause in result.causes { parts.lists_reliance(original.parts, id, cause) }
   }
 
-  claim if succeeds { explains(old restored, restored.broken, original) }
-  claim if succeeds {
-    every id, cause in result.causes { parts.lists_reliance(unseen, id, cause) }
-  }
-
-  spec source = Source { root: original, known }
-  proof lemmas.whole_is_not_reached(original, known)
-  proof lemmas.whole_is_a_part(original, known)
-  proof lemmas.choices_are_indexed(unseen, original, before, known)
-  var hidden = copy restored.loose, frames = Set<Text>()
-  for part in unseen {
-    if part.is_frame { frames.add(part.id) } else { hidden.add(part.id) }
-  }
-
-  division = Division {
-    original,
-    before,
-    unseen,
-    origins,
-    source: proof_only(source),
-    hidden,
-    frames,
-  }
-
-  taken = names_in([original, edited])
+  proof lemmas.whole_is_not_reached(original.root, original.known)
+  proof lemmas.whole_is_a_part(original.root, original.known)
+  var hidden = copy restored.loose
+  for id in original.wholes { hidden.add(id) }
+  division = Division { original, origins, hidden }
+  taken = names_in([original.root, edited])
   var withdrawn = Set<Text>()
   loop {
-    invariant can_divide(restored, source) and explains(old restored, restored.broken, original)
+    invariant can_divide(restored, source)
+      and explains(old restored, restored.broken, original.root)
     invariant identical(restored.emptied, old restored.emptied)
 
     Attempt { pieces, broken, moved, shelters } = division.attempt(restored)
 
     // Where a moved part goes among pieces may depend on whether any of the frames is kept.
     may_detour = not moved.is_empty() and not restored.divisible.is_empty()
-    deciding = if may_detour { copy division.frames } else { pieces.divided() }
-    at_risk = shelters.union(deciding.filter(id => can_be_stale(before[id])))
+    deciding = if may_detour {
+      Set.of(original.frames.map(id => Text(id)))
+    } else {
+      pieces.divided()
+    }
+
+    at_risk = shelters.union(deciding.filter(id => can_be_stale(original.index[id])))
     var causes = Map<Text, Basis>()
     if not at_risk.is_empty() {
       var trial = pieces.build(restored.divisible, taken, proof_only(source))
 
       // Where an ignorable part is makes no difference to what's stale.
       for _, ids in moved {
-        for id in ids { trial.children.push(before[id]) }
+        for id in ids { trial.children.push(original.index[id]) }
       }
 
-      causes = stale.foresee(trial, original, before, unseen, known)
+      causes = stale.foresee(trial, original)
     }
 
     doomed = Set.of(causes.keys())
@@ -117,7 +93,7 @@ pub fn divide(
       var document = pieces.build(doomed, taken, proof_only(source))
       if not moved.is_empty() {
         routed = detours.reroute(moved, document, pieces, doomed, taken)
-        moves.apply(routed, edit document, unseen, before, proof_only(source))
+        moves.apply(routed, edit document, original)
       }
 
       restored = Restored { document, broken }
@@ -134,26 +110,25 @@ pub fn divide(
 }
 
 fn Division.attempt(self, restored: Restored) -> Attempt fails Malformed {
-  proved require identical(@original, @source.root) and tree.is_index_of(@before, @original)
-  proved require can_divide(restored, @source)
-  proved require not is_whole(@source.root, @source.known, @original.id)
+  proved require can_divide(restored, @original.source())
+  proved require not is_whole(@original.root, @original.known, @original.root.id)
   proved require every id: Text {
-    if is_whole(@source.root, @source.known, id) { @hidden.has(id) }
+    if is_whole(@original.root, @original.known, id) { @hidden.has(id) }
   }
 
   claim succeeds or fails Malformed { flaw: :too_deep, .. }
-  claim if succeeds { result.pieces.leaves_wholes_alone(@source) }
-  claim if succeeds { explains(restored, result.broken, @original) }
+  claim if succeeds { result.pieces.leaves_wholes_alone(@original.source()) }
+  claim if succeeds { explains(restored, result.broken, @original.root) }
   claim if succeeds {
-    every id in result.shelters { may_be_split(id, @original) }
+    every id in result.shelters { may_be_split(id, @original.root) }
   }
 
-  var marks = Marks(@original, restored.divisible, @origins)
+  var marks = Marks(@original.root, restored.divisible, @origins)
   var entries = runs.find(restored.document, @hidden, marks)
   shelters = @find_shelters(marks, entries)
   lost = breakages(marks, entries)
   if not lost.is_empty() {
-    marks = Marks(@original, restored.divisible.filter(id => not lost.has(id)), @origins)
+    marks = Marks(@original.root, restored.divisible.filter(id => not lost.has(id)), @origins)
     entries = runs.find(restored.document, @hidden, marks)
   }
 
@@ -166,9 +141,14 @@ fn Division.attempt(self, restored: Restored) -> Attempt fails Malformed {
     broken[id] = why
   }
 
-  placed = places.find(@original, @hidden, broken, Flow(marks, entries, @before, @frames))
+  placed = places.find(
+    @original.root,
+    @hidden,
+    broken,
+    Flow(marks, entries, @original.index, @original.frames),
+  )
   moved = @find_moves(restored, placed, lost)
-  pieces = Pieces(@before, marks, entries, placed)
+  pieces = Pieces(@original.index, marks, entries, placed)
   pieces.check_room_for(moved)
   Attempt { pieces, broken, moved, shelters }
 }
@@ -183,11 +163,11 @@ fn Division.find_moves(
 
   var placed = List<read Node>()
   for _, ids in by_place {
-    for id in ids { placed.push(@before[id]) }
+    for id in ids { placed.push(@original.index[id]) }
   }
 
   marking = restored.divisible.filter(id => lost.get(id) != :content_removed)
-  moves.find(@unseen, @before, placed, marking, restored.document)
+  moves.find(@original, placed, marking, restored.document)
 }
 
 fn breakages(marks: Marks, entries: [Entry]) -> Map<Text, Breakage> {
@@ -215,22 +195,27 @@ fn can_be_wrapped(entry: Entry, entries: [Entry]) -> Bool {
 fn Division.find_shelters(self, marks: Marks, entries: [Entry]) -> Set<Text> {
   claim every id in result {
     marks.is_marked(id)
-      and @before.has(id)
-      and @before[id].role() == :wrapper
-      and can_be_stale(@before[id])
+      and @original.index.has(id)
+      and @original.index[id].role() == :wrapper
+      and can_be_stale(@original.index[id])
   }
 
   // The innermost wrapper whose run would go on right through each entry, if it were pruned.
   var unbroken = entries.map(entry => entry.layers.inner), found = Set<Text>()
   for at, entry in reverse entries {
     id = entry.node.id
-    if not (@frames.has(id) and marks.is_marked(id) and @before[id].role() == :wrapper) { continue }
+    if not (@original.frames.has(id)
+        and marks.is_marked(id)
+        and @original.index[id].role() == :wrapper) {
+      continue
+    }
+
     for nth, child in entry.children {
       unbroken[at] = min(unbroken[at], unbroken[child])
       if nth > 0 { unbroken[at] = min(unbroken[at], entries[child].joined) }
     }
 
-    if unbroken[at] < entry.layers.inner and can_be_stale(@before[id]) { found.add(id) }
+    if unbroken[at] < entry.layers.inner and can_be_stale(@original.index[id]) { found.add(id) }
   }
 
   found

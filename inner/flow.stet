@@ -46,7 +46,7 @@ pub type Flow {
   pub readonly marks: read Marks,
   pub readonly entries: [Entry],
   original: read Index,
-  frames: read Set<Text>,
+  frames: read Set<Str>,
   positions: List<Position> = [],
   insides: List<Inside> = [],
 
@@ -59,7 +59,7 @@ pub fn Flow.new(
   marks: read Marks,
   entries: [Entry],
   original: read Index,
-  frames: read Set<Text>,
+  frames: read Set<Str>,
 ) -> Flow {
   from marks, entries, original, frames
 

@@ -8,7 +8,7 @@ fn described(original: Str, edited: Str, describe: fn(Flow, Marks, Size) -> Text
   marks = Marks(root, Set.of(["secret", "lang"]), origins)
   entries = runs.find(document, Set(), marks)
   index = tree.index(root)
-  frames: Set<Text> = Set.of(["seal"])
+  frames: Set<Str> = Set.of(["seal"])
   flow = Flow(marks, entries, index, frames)
 
   var found = List<Text>(), position = flow.first_in(0)

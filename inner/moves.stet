@@ -1,8 +1,9 @@
 // Puts each ignorable part that has lost its holder after its subject, which is the first node of
 // the view that its own dependencies name. Whether it's stale is decided afterward.
 
+import ./inventory { Inventory }
 import ./lemmas
-import ./parts { Part, Source, is_intact, is_whole }
+import ./parts { Source, is_intact, is_whole }
 import ./tree { Index, Malformed, Node, any_holds, holds }
 
 // The ids of the parts that go right after each node, in order, by that node's id.
@@ -11,20 +12,14 @@ pub type Moves = Map<Text, List<Text>>
 // `placed` has the trees that hold all the parts that still have a place, and `marking` has the ids
 // of the other divisible wrappers that weren't removed. `document` has the edit, with its choices
 // put back.
-pub fn find(
-  unseen: [Part],
-  original: Index,
-  placed: [read Node],
-  marking: Set<Text>,
-  document: Node,
-) -> Moves {
-  orphans = find_orphans(unseen, original, placed, marking)
+pub fn find(original: Inventory, placed: [read Node], marking: Set<Text>, document: Node) -> Moves {
+  orphans = find_orphans(original, placed, marking)
   if orphans.is_empty() { return Moves() }
 
-  hidden = hidden_ids(unseen, original)
+  outside_view = ids_outside_view(original)
   var by_subject = Moves()
   for orphan in orphans {
-    if subject_of(orphan, original, hidden) is some(subject) {
+    if subject_of(orphan, original.index, outside_view) is some(subject) {
       by_subject.get_or_insert(subject, []).push(orphan.id)
     }
   }
@@ -43,12 +38,7 @@ pub fn find(
 
 // Returns the ignorable parts that have a dependency but no place, in their original order. Those
 // that a removed divisible wrapper marked are left out, since they go with it.
-fn find_orphans(
-  unseen: [Part],
-  original: Index,
-  placed: [read Node],
-  marking: Set<Text>,
-) -> List<read Node> {
+fn find_orphans(original: Inventory, placed: [read Node], marking: Set<Text>) -> List<read Node> {
   from original
 
   var present = Set<Str>()
@@ -59,9 +49,9 @@ fn find_orphans(
   }
 
   var orphans = List<read Node>(), removed = Set<Str>()
-  for part in unseen {
+  for part in original.parts {
     if present.has(part.id) or marking.has(part.id) or removed.has(part.id) { continue }
-    node = original[part.id]
+    node = original.index[part.id]
     if node.is_divisible() {
       for inner in node.all() { removed.add(inner.id) }
     } else if part.is_ignorable() and not part.depends_on.is_empty() {
@@ -72,58 +62,44 @@ fn find_orphans(
   orphans
 }
 
-// The ids of the original's nodes that weren't in the view.
-fn hidden_ids(unseen: [Part], original: Index) -> Set<Str> {
-  var ids = Set<Str>()
-  for part in unseen {
-    if part.is_frame {
-      ids.add(part.id)
-    } else {
-      for node in original[part.id].all() { ids.add(node.id) }
-    }
+fn ids_outside_view(original: Inventory) -> Set<Str> {
+  var ids = copy original.frames
+  for id in original.wholes {
+    for node in original.index[id].all() { ids.add(node.id) }
   }
 
   ids
 }
 
-fn subject_of(part: Node, original: Index, hidden: Set<Str>) -> Text? {
+fn subject_of(part: Node, original: Index, outside_view: Set<Str>) -> Text? {
   for dependency in parts.declared(part) {
     id = dependency.target()
-    if original.has(id) and not hidden.has(id) { return id }
+    if original.has(id) and not outside_view.has(id) { return id }
   }
 
   none
 }
 
 // Fails if the moved parts make the document too deep.
-pub fn apply(
-  moves: Moves,
-  edit document: Node,
-  unseen: [Part],
-  original: Index,
-  source: ProofOnly<Source>,
-) fails Malformed {
-  proved require tree.has_unique_ids(source.root) and is_intact(document, source)
-  proved require tree.is_index_of(original, source.root)
-  proved require every part in unseen { parts.is_labeled(part, source.root, source.known) }
-  proved require every id: Text {
-    parts.lists(unseen, id) == parts.is_part(source.root, source.known, id)
-  }
+pub fn apply(moves: Moves, edit document: Node, original: Inventory) fails Malformed {
+  proved require is_intact(document, original.source())
+
+  spec source = original.source()
 
   claim succeeds or fails Malformed { flaw: :too_deep, .. }
-  claim is_intact(document, source) and has_only_grown([document], [old document], original)
+  claim is_intact(document, source) and has_only_grown([document], [old document], original.index)
 
   if moves.is_empty() { return }
-  wholes = Set.of(unseen.filter(part => not part.is_frame).map(part => part.id))
   proof lemmas.whole_is_not_reached(source.root, source.known)
   proof lemmas.whole_is_a_part(source.root, source.known)
-  proof lemmas.index_is_closed(source.root, original)
-  Mover { moves, original, wholes }.insert_below(edit document, source)
+  proof lemmas.index_is_closed(source.root, original.index)
+  mover = Mover { moves, original: original.index, wholes: original.wholes }
+  mover.insert_below(edit document, proof_only(source))
   tree.check_depth(document)
 }
 
 // `wholes` has the ids of the parts that are kept or dropped whole, which nothing goes into.
-type Mover { moves: read Moves, original: read Index, wholes: Set<Text> }
+type Mover { moves: read Moves, original: read Index, wholes: read Set<Str> }
 
 fn Mover.insert_below(self, edit node: Node, source: ProofOnly<Source>) {
   proved require @is_for(source) and is_intact(node, source)

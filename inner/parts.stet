@@ -6,7 +6,7 @@ import ./view { Known, has_role, is_unknown }
 // A frame is a single node, whose children stay if it's dropped. Any other part is kept or dropped
 // whole, since we can't tell whether it would still make sense with a piece missing.
 pub data Part {
-  id: Text,
+  id: Str,
   is_frame: Bool,
   depends_on: List<Dependency>,
 

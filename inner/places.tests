@@ -9,7 +9,7 @@ fn placed(original: Str, edited: Str) -> Text {
   marks = Marks(root, Set.of(["secret", "lang"]), origins)
   entries = runs.find(document, hidden, marks)
   index = tree.index(root)
-  frames = Set<Text>()
+  frames = Set<Str>()
   find(
     root,
     hidden,

@@ -3,6 +3,7 @@
 import ./appearance { Edits }
 import ./cascade
 import ./changes { Comparison }
+import ./inventory { Inventory }
 import ./lemmas
 import ./parts { Basis, Part, Source, is_intact, is_outside_wholes }
 import ./scopes { Scopes }
@@ -29,63 +30,50 @@ pub data Forecast {
 }
 
 // Returns the parts that pruning should drop, in half the time that it takes to be sure.
-pub fn foresee(
-  document: Node,
-  original: Node,
-  before: Index,
-  unseen: [Part],
-  known: Known,
-) -> Map<Text, Basis> {
-  proved require tree.has_unique_ids(original)
-  proved require tree.is_index_of(before, original) and tree.is_indexed(original, before)
-  proved require parts.are_choices_indexed(unseen, before)
-
-  claim every id, cause in result { parts.lists_reliance(unseen, id, cause) }
+pub fn foresee(document: Node, original: Inventory) -> Map<Text, Basis> {
+  claim every id, cause in result { parts.lists_reliance(original.parts, id, cause) }
 
   tree.check(document) catch flaw { panic("the trial document is malformed: {flaw}") }
   after = tree.index(document)
-  proof lemmas.index_is_closed(original, before)
-  var comparison = Comparison(before, after)
-  found = find_stale(unseen, edit comparison, appearance.compare(original, document, known))
+  proof lemmas.index_is_closed(original.root, original.index)
+  proof lemmas.choices_are_indexed(original.parts, original.root, original.index, original.known)
+  var comparison = Comparison(original.index, after)
+  edits = appearance.compare(original.root, document, original.known)
+  found = find_stale(original.parts, edit comparison, edits)
   if found.is_empty() { return found }
-  cascade.extended(found, unseen, Scopes(original, before), after)
+  cascade.extended(found, original.parts, Scopes(original.root, original.index), after)
 }
 
 // Dropping one part can change the data of another, so this repeats until none is stale. The
 // cascade foresees those changes, and the second pass should find nothing, but safety doesn't rest
 // on that. The last pass also checks that each change that was foreseen has happened.
-pub fn prune(
-  take document: Node,
-  original: Node,
-  before: Index,
-  unseen: [Part],
-  known: Known,
-  forecast: Forecast = Forecast {},
-) -> Pruned {
-  proved require tree.has_unique_ids(original)
-    and is_intact(document, Source { root: original, known })
-  proved require tree.is_index_of(before, original) and tree.is_indexed(original, before)
-  proved require every part in unseen { parts.is_labeled(part, original, known) }
-  proved require every id, cause in forecast.causes { parts.lists_reliance(unseen, id, cause) }
+pub fn prune(take document: Node, original: Inventory, forecast: Forecast = Forecast {}) -> Pruned {
+  proved require is_intact(document, original.source())
+  proved require every id, cause in forecast.causes {
+    parts.lists_reliance(original.parts, id, cause)
+  }
 
-  spec source = Source { root: original, known }
+  spec source = original.source()
 
   claim tree.is_well_formed(result.document) and is_intact(result.document, source)
   claim has_lost_only(result.document, old document, result.causes, source)
-  claim every part in unseen {
+  claim every part in original.parts {
     every basis: Basis {
       if tree.holds(result.document, part.id) and part.relies_on(basis) {
-        is_unchanged(basis, original, result.document, known)
+        is_unchanged(basis, original.root, result.document, original.known)
       }
     }
   }
 
   claim every id, cause in result.causes {
-    parts.lists_reliance(unseen, id, cause)
-      and not is_unchanged(cause, original, result.document, known)
+    parts.lists_reliance(original.parts, id, cause)
+      and not is_unchanged(cause, original.root, result.document, original.known)
   }
 
-  frames = Set.of(unseen.filter(part => part.is_frame).map(part => part.id))
+  root = original.root
+  before = original.index
+  unseen = original.parts
+  frames = original.frames
   prove every part in unseen {
     frames.has(part.id) or parts.is_whole(source.root, source.known, part.id)
   }
@@ -104,9 +92,9 @@ pub fn prune(
     // Only a bug of ours can make this panic. The comparison relies on the ids being unique.
     tree.check(document) catch flaw { panic("the saved document is malformed: {flaw}") }
     after = tree.index(document)
-    proof lemmas.index_is_closed(original, before)
+    proof lemmas.index_is_closed(root, before)
     var comparison = Comparison(before, after)
-    edits = appearance.compare(original, document, known)
+    edits = appearance.compare(root, document, original.known)
     found = find_stale(unseen, edit comparison, edits)
     if found.is_empty() {
       if forecast.verdicts.any((id, is_stale) => is_stale != causes.has(id)) {
@@ -115,11 +103,11 @@ pub fn prune(
 
       add_causes(forecast.withdrawn, unseen, edit comparison, edit causes)
       check_causes(causes, edit comparison, edits)
-      proof lemmas.indexes_agree(original, before, document, after)
+      proof lemmas.indexes_agree(root, before, document, after)
       return Pruned { document, causes }
     }
 
-    stale = cascade.extended(found, unseen, Scopes(original, before), after)
+    stale = cascade.extended(found, unseen, Scopes(root, before), after)
     remove_below(edit document, stale, frames, proof_only(source))
     spec earlier = causes
     for id, cause in stale { causes[id] = cause }
@@ -250,7 +238,7 @@ fn first_changed_in(
 fn remove_below(
   edit node: Node,
   stale: Map<Text, Basis>,
-  frames: Set<Text>,
+  frames: Set<Str>,
   source: ProofOnly<Source>,
 ) {
   proved require tree.has_unique_ids(source.root) and is_intact(node, source)
@@ -288,7 +276,7 @@ fn add_kept(
   take node: Node,
   edit kept: List<Node>,
   stale: Map<Text, Basis>,
-  frames: Set<Text>,
+  frames: Set<Str>,
   source: ProofOnly<Source>,
 ) {
   proved require tree.has_unique_ids(source.root) and is_intact(node, source)

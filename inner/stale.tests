@@ -3,8 +3,8 @@ import ./samples { added, choice, core, fallback, outline }
 // Prunes a document from which the node "a" has been removed.
 fn pruned(rest: List<Node>) -> Text {
   original = core("doc", [core("a")] + rest)
-  result =
-    prune(core("doc", rest), original, tree.index(original), parts.unseen(original, Set()), Set())
+  known = Known()
+  result = prune(core("doc", rest), Inventory(original, known))
   causes = result.causes.map((id, cause) => {
     :dependency(dependency) = cause else panic("no option was edited")
     " {id}:{dependency.target()}"

@@ -1,6 +1,7 @@
 // Turns an edited view back into a whole document, and accounts for what was dropped.
 
 import ./division
+import ./inventory { Inventory }
 import ./lemmas
 import ./marks { Origins }
 import ./moves
@@ -56,9 +57,8 @@ pub fn merge(original: Node, known: Known, edited: Node, origins: Origins) -> Ou
     is_accounted_for(result.document, result.dropped, original, known)
   }
 
-  before = tree.index(original)
-  proof lemmas.index_is_exact(original, before)
-  unseen = parts.unseen(original, known)
+  inventory = Inventory(original, known)
+  before = inventory.index
   var restored = restore.put_back(original, before, known, edited)
 
   // The parts that were put back can make it far deeper than either the original or the edit.
@@ -66,11 +66,11 @@ pub fn merge(original: Node, known: Known, edited: Node, origins: Origins) -> Ou
   var forecast = Forecast {}
   is_deferred = not restored.is_complete
   if is_deferred {
-    forecast = division.divide(edit restored, original, before, unseen, known, edited, origins)
+    forecast = division.divide(edit restored, inventory, edited, origins)
   } else if not restored.has_whole_view {
-    moved = moves.find(unseen, before, [restored.document], Set(), restored.document)
+    moved = moves.find(inventory, [restored.document], Set(), restored.document)
     spec was = restored.document
-    moves.apply(moved, edit restored.document, unseen, before, proof_only(source))
+    moves.apply(moved, edit restored.document, inventory)
     proof orphan_is_moved_or_stays(restored.document, was, source, before, edited)
   }
 
@@ -83,11 +83,11 @@ pub fn merge(original: Node, known: Known, edited: Node, origins: Origins) -> Ou
   }
 
   Restored { document: whole, broken, .. } = take restored
-  Pruned { document, causes } = stale.prune(whole, original, before, unseen, known, forecast)
+  Pruned { document, causes } = stale.prune(whole, inventory, forecast)
   check_reopens(document, edited, known)
 
   after = tree.index(document)
-  dropped = report(unseen, before, after, causes, broken)
+  dropped = report(inventory.parts, before, after, causes, broken)
   if is_deferred { check_orphans(dropped, proof_only(original), before, after) }
   prove every each in dropped {
     if is_deferred and each.reason is :parent_removed {
