@@ -36,7 +36,14 @@ pub fn reroute(
   doomed: Set<Text>,
   taken: Set<Str>,
 ) -> Moves {
-  var router = Router { wanted, marks: built.marks, doomed, taken, lasting: built.lasting(doomed) }
+  var router = Router {
+    wanted,
+    marks: built.runs.marks,
+    doomed,
+    taken,
+    lasting: built.lasting(doomed),
+  }
+
   router.visit(document, 0)
   for wrapper, ids in router.held_back {
     router.moves.get_or_insert(router.ends[wrapper], []).extend(ids)
@@ -78,8 +85,7 @@ fn Router.route(edit self, id: Str, subject: Str, sheltered: Size) {
 
   // Each of these marks the next, so those that mark the part come first.
   nearest = @around[sheltered..]
-  count =
-    nearest.partition_point(piece => @marks.nesting.common(piece.wrapper, mark) == piece.wrapper)
+  count = nearest.partition_point(piece => @marks.nesting.encloses(piece.wrapper, mark))
   previous: Text = if nearest.get(count) is some(piece) { piece.id } else { subject }
   @moves.get_or_insert(previous, []).push(id)
 }

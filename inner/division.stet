@@ -11,7 +11,7 @@ import ./moves { Moves }
 import ./parts { Basis, Part, Source, is_intact, is_whole }
 import ./pieces { Pieces }
 import ./restore { Breakage, Restored }
-import ./runs { Entry }
+import ./runs { Entry, Runs }
 import ./stale { Forecast }
 import ./tree { Index, Malformed, Node }
 
@@ -123,13 +123,13 @@ fn Division.attempt(self, restored: Restored) -> Attempt fails Malformed {
     every id in result.shelters { may_be_split(id, @original.root) }
   }
 
-  var marks = Marks(@original.root, restored.divisible, @origins)
-  var entries = runs.find(restored.document, @hidden, marks)
-  shelters = @find_shelters(marks, entries)
-  lost = breakages(marks, entries)
+  marks = Marks(@original.root, restored.divisible, @origins)
+  var found = runs.find(restored.document, @hidden, marks)
+  shelters = @find_shelters(found.marks, found.entries)
+  lost = breakages(found)
   if not lost.is_empty() {
-    marks = Marks(@original.root, restored.divisible.filter(id => not lost.has(id)), @origins)
-    entries = runs.find(restored.document, @hidden, marks)
+    kept = Marks(@original.root, restored.divisible.filter(id => not lost.has(id)), @origins)
+    found = runs.find(restored.document, @hidden, kept)
   }
 
   var broken = copy restored.broken
@@ -145,10 +145,11 @@ fn Division.attempt(self, restored: Restored) -> Attempt fails Malformed {
     @original.root,
     @hidden,
     broken,
-    Flow(marks, entries, @original.index, @original.frames),
+    found,
+    Flow(found, @original.index, @original.frames),
   )
   moved = @find_moves(restored, placed, lost)
-  pieces = Pieces(@original.index, marks, entries, placed)
+  pieces = Pieces(@original.index, found, placed)
   pieces.check_room_for(moved)
   Attempt { pieces, broken, moved, shelters }
 }
@@ -170,17 +171,18 @@ fn Division.find_moves(
   moves.find(@original, placed, marking, restored.document)
 }
 
-fn breakages(marks: Marks, entries: [Entry]) -> Map<Text, Breakage> {
-  claim every id, _ in result { marks.numbers.has(id) }
+fn breakages(runs: Runs) -> Map<Text, Breakage> {
+  claim every id, _ in result { runs.marks.numbers.has(id) }
 
-  present = marks.nesting.first_in(entries.map(entry => entry.layers))
+  marks = runs.marks
+  entries = runs.entries
   blocked = marks.nesting.first_in(
     entries.filter(entry => not can_be_wrapped(entry, entries)).map(entry => entry.layers)
   )
 
   var found = Map<Text, Breakage>()
   for id, wrapper in marks.numbers {
-    if present[wrapper] is none { found[id] = :content_removed }
+    if runs.firsts[wrapper] is none { found[id] = :content_removed }
     if blocked[wrapper] is not none { found[id] = :content_split }
   }
 

@@ -7,7 +7,7 @@
 
 import ./marks { Marks }
 import ./nesting { outside }
-import ./runs { Entry }
+import ./runs { Entry, Runs }
 import ./tree { Index }
 
 // These name entries. A part that's before or after one is inside those of its pieces that mark the
@@ -43,7 +43,7 @@ data Inside {
 }
 
 pub type Flow {
-  pub readonly marks: read Marks,
+  marks: read Marks,
   pub readonly entries: [Entry],
   original: read Index,
   frames: read Set<Str>,
@@ -55,18 +55,14 @@ pub type Flow {
 }
 
 // `frames` has the ids of the original's frames.
-pub fn Flow.new(
-  marks: read Marks,
-  entries: [Entry],
-  original: read Index,
-  frames: read Set<Str>,
-) -> Flow {
-  from marks, entries, original, frames
+pub fn Flow.new(runs: read Runs, original: read Index, frames: read Set<Str>) -> Flow {
+  from runs, original, frames
 
   // Every position but those beside the root is then in a block.
-  require entries.first() is some(root) and root.node.kind is :core
+  require runs.entries.first() is some(root) and root.node.kind is :core
 
-  var flow = Flow { marks, entries, original, frames }
+  entries = runs.entries
+  var flow = Flow { marks: runs.marks, entries, original, frames }
 
   // The positions beside the root are in no block.
   flow.push(Position { parent: 0, left: none, right: 0, block: entries.size, stretch: 0 })
@@ -209,29 +205,29 @@ pub fn Flow.place_of(self, exact: ExactPosition) -> Place {
 // that marks it, and it can't divide a piece, or be taken in by one that doesn't mark it.
 pub fn Flow.exact_at(self, position: Size, mark: Size) -> ExactPosition? {
   Position { parent, left, right, block, .. } = @positions[position]
-  if @entries[parent].node.kind is :choice or not @holds(@insides[parent].needs, mark) {
+  nesting = @marks.nesting
+  if @entries[parent].node.kind is :choice or not nesting.encloses(@insides[parent].needs, mark) {
     return none
   }
 
-  var is_in_piece = @holds(mark, @insides[parent].marking) or @holds(mark, @insides[block].marking)
+  var is_in_piece = nesting.encloses(mark, @insides[parent].marking)
+    or nesting.encloses(mark, @insides[block].marking)
   if right is some(at) {
     entry = @entries[at]
-    if entry.joined > entry.layers.outer and not @holds(entry.joined, mark) { return none }
-    is_in_piece = is_in_piece or @holds(mark, entry.starts().outer)
+    if entry.joined > entry.layers.outer and not nesting.encloses(entry.joined, mark) {
+      return none
+    }
+
+    is_in_piece = is_in_piece or nesting.encloses(mark, entry.starts().outer)
   }
 
-  if is_in_piece or (left is some(at) and @holds(mark, @entries[at].layers.outer)) {
+  if is_in_piece or (left is some(at) and nesting.encloses(mark, @entries[at].layers.outer)) {
     ExactPosition { position }
-  } else if left is some(at) and @holds(mark, @entries[at].layers.inner) {
+  } else if left is some(at) and nesting.encloses(mark, @entries[at].layers.inner) {
     ExactPosition { position, offset: -mark }
-  } else if right is some(at) and @holds(mark, @entries[at].layers.inner) {
+  } else if right is some(at) and nesting.encloses(mark, @entries[at].layers.inner) {
     ExactPosition { position, offset: mark }
   } else {
     none
   }
-}
-
-// Whether one divisible wrapper is another, or was around it.
-fn Flow.holds(self, outer: Size, inner: Size) -> Bool {
-  @marks.nesting.common(outer, inner) == outer
 }

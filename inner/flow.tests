@@ -6,10 +6,10 @@ fn described(original: Str, edited: Str, describe: fn(Flow, Marks, Size) -> Text
   document = parse(edited)
   origins = Map<Text, Text>()
   marks = Marks(root, Set.of(["secret", "lang"]), origins)
-  entries = runs.find(document, Set(), marks)
+  found_runs = runs.find(document, Set(), marks)
   index = tree.index(root)
   frames: Set<Str> = Set.of(["seal"])
-  flow = Flow(marks, entries, index, frames)
+  flow = Flow(found_runs, index, frames)
 
   var found = List<Text>(), position = flow.first_in(0)
   loop {

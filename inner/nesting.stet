@@ -54,6 +54,9 @@ pub fn Nesting.common(self, one: Size, other: Size) -> Size {
   min(a, b)
 }
 
+// Whether one wrapper is another, or was around it.
+pub fn Nesting.encloses(self, outer: Size, inner: Size) -> Bool { @common(outer, inner) == outer }
+
 pub fn Nesting.outermost(self, layers: Layers) -> Size {
   require not layers.is_empty()
 

@@ -3,40 +3,24 @@
 import ./places { Places }
 import ./flow { Place }
 import ./lemmas
-import ./marks { Marks }
 import ./moves { Moves }
 import ./nesting { Layers, outside }
 import ./parts { Source, is_intact, is_whole }
-import ./runs { Entry }
+import ./runs { Runs }
 import ./tree { Index, Malformed, Node, depth_limit }
 
 // All that's needed to build it. This takes no more room when there are more pieces.
-pub type Pieces {
-  original: read Index,
-  pub readonly marks: Marks,
-  entries: List<Entry>,
-  places: Places,
-
-  // The entry that starts each wrapper's first piece.
-  firsts: List<Size?>,
-}
+pub type Pieces { original: read Index, pub readonly runs: Runs, places: Places }
 
 // Fails if the document would be too deep with every piece in it.
-pub fn Pieces.new(
-  original: read Index,
-  take marks: Marks,
-  take entries: List<Entry>,
-  take places: Places,
-) -> Pieces fails Malformed {
+pub fn Pieces.new(original: read Index, take runs: Runs, take places: Places) -> Pieces
+    fails Malformed {
   claim succeeds or fails Malformed { flaw: :too_deep, .. }
   claim if succeeds {
-    identical(result.original, original)
-      and identical(result.marks, old marks)
-      and identical(result.entries, old entries)
+    identical(result.original, original) and identical(result.runs, old runs)
   }
 
-  firsts = marks.nesting.first_in(entries.map(entry => entry.layers))
-  pieces = Pieces { original, marks, entries, places, firsts }
+  pieces = Pieces { original, runs, places }
   pieces.check_depth()
   pieces
 }
@@ -44,7 +28,7 @@ pub fn Pieces.new(
 fn Pieces.check_depth(self) fails Malformed {
   claim succeeds or fails Malformed { flaw: :too_deep, .. }
 
-  if @entries.first_where(entry => entry.depth > depth_limit) is some(entry) {
+  if @runs.entries.first_where(entry => entry.depth > depth_limit) is some(entry) {
     fail Malformed { id: entry.node.id, flaw: :too_deep }
   }
 
@@ -61,7 +45,7 @@ fn Pieces.check_depth(self) fails Malformed {
 pub fn Pieces.check_room_for(self, moves: Moves) fails Malformed {
   claim succeeds or fails Malformed { flaw: :too_deep, .. }
 
-  for entry in @entries {
+  for entry in @runs.entries {
     ids = moves.get(entry.node.id) else continue
     for id in ids { tree.check_depth(@original[id], depth_limit - entry.depth) }
   }
@@ -70,16 +54,21 @@ pub fn Pieces.check_room_for(self, moves: Moves) fails Malformed {
 // How many levels a hidden part is below the root.
 fn Pieces.depth_at(self, place: Place, id: Str) -> Int {
   match place {
-    :first_in(at) => @entries[at].depth + 1
-    :before(at) | :after(at) => @entries[at].depth
-      - @marks.nesting.count(Layers { inner: @entries[at].layers.inner, outer: @level(id, at) })
+    :first_in(at) => @runs.entries[at].depth + 1
+    :before(at) | :after(at) => @runs.entries[at].depth - @runs.marks.nesting.count(Layers {
+      inner: @runs.entries[at].layers.inner,
+      outer: @level(id, at),
+    })
   }
 }
 
 // The innermost of an entry's wrappers that has a piece around a hidden part beside it.
 fn Pieces.level(self, id: Str, at: Size) -> Size {
-  mark = @marks.on(id) else panic("a hidden part comes from the original")
-  max(@marks.nesting.common(@entries[at].layers.inner, mark), @entries[at].layers.outer)
+  mark = @runs.marks.on(id) else panic("a hidden part comes from the original")
+  max(
+    @runs.marks.nesting.common(@runs.entries[at].layers.inner, mark),
+    @runs.entries[at].layers.outer,
+  )
 }
 
 // Returns the parts at a place. Those that are in more of its entry's pieces are nearer to that.
@@ -94,11 +83,11 @@ fn Pieces.parts_at(self, place: Place) -> List<Str> {
 
 // Returns the ids of the wrappers that have more than one piece.
 pub fn Pieces.divided(self) -> Set<Text> {
-  lasts = @marks.nesting.first_in(@entries.map(entry => entry.starts()).reversed())
+  lasts = @runs.marks.nesting.first_in(@runs.entries.map(entry => entry.starts()).reversed())
   var found = Set<Text>()
   for number, last in lasts {
-    if last is some(from_end) and @firsts[number] != @entries.size - 1 - from_end {
-      found.add(@marks.wrappers[number].id)
+    if last is some(from_end) and @runs.firsts[number] != @runs.entries.size - 1 - from_end {
+      found.add(@runs.marks.wrappers[number].id)
     }
   }
 
@@ -120,9 +109,9 @@ pub fn Pieces.build(self, doomed: Set<Text>, taken: Set<Str>, source: ProofOnly<
 // Returns, for each wrapper, the innermost that is or holds it and isn't doomed.
 pub fn Pieces.lasting(self, doomed: Set<Text>) -> List<Size> {
   var lasting: List<Size> = [outside]
-  for number in 1..@marks.wrappers.size {
-    is_doomed = doomed.has(@marks.wrappers[number].id)
-    lasting.push(if is_doomed { lasting[@marks.nesting.parents[number]] } else { number })
+  for number in 1..@runs.marks.wrappers.size {
+    is_doomed = doomed.has(@runs.marks.wrappers[number].id)
+    lasting.push(if is_doomed { lasting[@runs.marks.nesting.parents[number]] } else { number })
   }
 
   lasting
@@ -156,10 +145,10 @@ fn Builder.build(edit self, at: Size, source: ProofOnly<Source>) -> Node {
   pieces = @pieces
   var row = Row {}
   for id in pieces.parts_at(:first_in(at)) { pieces.add_hidden(id, edit row, source) }
-  for child in pieces.entries[at].children {
+  for child in pieces.runs.entries[at].children {
     invariant row.is_intact(source) and identical(@pieces, old @pieces)
 
-    row.close_inside(pieces.entries[child].joined)
+    row.close_inside(pieces.runs.entries[child].joined)
     var starting = @starting_at(child)
     for id in pieces.parts_at(:before(child)) {
       while starting.last() is some(wrapper) and wrapper <= pieces.level(id, child) {
@@ -181,19 +170,19 @@ fn Builder.build(edit self, at: Size, source: ProofOnly<Source>) -> Node {
   }
 
   row.close_inside(outside)
-  pieces.entries[at].node.with_children(row.nodes)
+  pieces.runs.entries[at].node.with_children(row.nodes)
 }
 
 // Returns the wrappers that get a piece from this entry on, innermost first. Those whose first
 // piece it is are inside the others.
 fn Builder.starting_at(self, at: Size) -> List<Size> {
-  starts = @pieces.entries[at].starts()
+  starts = @pieces.runs.entries[at].starts()
   var found = List<Size>(), wrapper = starts.inner
   loop {
-    if @pieces.firsts[wrapper] != at { wrapper = @lasting[wrapper] }
+    if @pieces.runs.firsts[wrapper] != at { wrapper = @lasting[wrapper] }
     if wrapper <= starts.outer { return found }
     found.push(wrapper)
-    wrapper = @pieces.marks.nesting.parents[wrapper]
+    wrapper = @pieces.runs.marks.nesting.parents[wrapper]
   }
 }
 
@@ -202,8 +191,8 @@ fn Builder.open(edit self, wrapper: Size, at: Size, edit row: Row, source: Proof
 
   claim row.is_intact(source) and identical(@pieces, old @pieces)
 
-  var node = @pieces.marks.wrappers[wrapper].with_children([])
-  if @pieces.firsts[wrapper] != at { node.id = @next_id(wrapper) }
+  var node = @pieces.runs.marks.wrappers[wrapper].with_children([])
+  if @pieces.runs.firsts[wrapper] != at { node.id = @next_id(wrapper) }
   row.open.push(Piece { wrapper, node, start: row.nodes.size })
 }
 
@@ -213,7 +202,7 @@ fn Builder.next_id(edit self, wrapper: Size) -> Text {
 
   loop {
     @suffixes[wrapper] += 1
-    id = "{@pieces.marks.wrappers[wrapper].id}-{@suffixes[wrapper]}"
+    id = "{@pieces.runs.marks.wrappers[wrapper].id}-{@suffixes[wrapper]}"
     if not @pieces.original.has(id) and not @taken.has(id) { return id }
   }
 }
@@ -251,8 +240,8 @@ fn Row.close_inside(edit self, wrapper: Size) {
 // Whether no node that gets new children is a part that's kept or dropped whole.
 pub spec fn Pieces.leaves_wholes_alone(self, source: Source) -> Bool {
   tree.is_index_of(@original, source.root)
-    and (every entry in @entries { not is_whole(source.root, source.known, entry.node.id) })
-    and every node in @marks.wrappers { not is_whole(source.root, source.known, node.id) }
+    and (every entry in @runs.entries { not is_whole(source.root, source.known, entry.node.id) })
+    and every node in @runs.marks.wrappers { not is_whole(source.root, source.known, node.id) }
 }
 
 spec fn Row.is_intact(self, source: Source) -> Bool {

@@ -10,7 +10,7 @@ import ./marks { Marks }
 import ./nesting { Layers }
 import ./remains { Remains }
 import ./restore { Breakage }
-import ./runs { Entry }
+import ./runs { Entry, Runs }
 import ./trail { Hidden, Placing, Trail }
 import ./tree { Node }
 
@@ -30,7 +30,7 @@ type Finder {
   remains: Map<Text, Remains>,
 
   // The entry that starts each wrapper's first piece.
-  firsts: List<Size?>,
+  firsts: [Size?],
 
   // The last entry of a wrapper's last piece that's directly in a given holder.
   ends: Map<(Size, Holder), Size>,
@@ -51,12 +51,13 @@ pub fn find(
   original: read Node,
   hidden: Set<Text>,
   broken: Map<Text, Breakage>,
+  runs: Runs,
   flow: Flow,
 ) -> Places {
   from original
 
-  marks = flow.marks
-  entries = flow.entries
+  marks = runs.marks
+  entries = runs.entries
   entries_by_id =
     Map.of_pairs(List.filled_by(entries.size, at => (entries[at].node.id[..], Size(at))))
   finder = Finder {
@@ -67,7 +68,7 @@ pub fn find(
     broken,
     entries_by_id,
     remains: remains.find(original, hidden, entries_by_id, flow),
-    firsts: marks.nesting.first_in(entries.map(entry => entry.layers)),
+    firsts: runs.firsts,
     ends: last_pieces(marks, entries),
   }
 

@@ -7,14 +7,16 @@ fn placed(original: Str, edited: Str) -> Text {
   hidden: Set<Text> = Set.of(["note1", "note2"])
   origins = Map<Text, Text>()
   marks = Marks(root, Set.of(["secret", "lang"]), origins)
-  entries = runs.find(document, hidden, marks)
+  found_runs = runs.find(document, hidden, marks)
+  entries = found_runs.entries
   index = tree.index(root)
   frames = Set<Str>()
   find(
     root,
     hidden,
     Map.of_pairs([(Text("seal"), Breakage.content_split)]),
-    Flow(marks, entries, index, frames),
+    found_runs,
+    Flow(found_runs, index, frames),
   )
     .map(
       (place, ids) => "{ids.join(" ")} " + match place {

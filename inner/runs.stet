@@ -21,18 +21,30 @@ pub data Entry {
   depth: Size = 0,
 }
 
-// Returns the entries in document order. `hidden` has the ids of the parts to leave out.
-pub fn find(root: read Node, hidden: Set<Text>, marks: Marks) -> List<Entry> {
-  from root
+pub type Runs {
+  pub readonly marks: Marks,
 
-  claim every entry in result { entry.node.id == root.id or not hidden.has(entry.node.id) }
+  // In document order.
+  pub readonly entries: List<Entry>,
+
+  // The entry that starts each wrapper's first piece.
+  pub readonly firsts: List<Size?>,
+}
+
+// `hidden` has the ids of the parts to leave out.
+pub fn find(root: read Node, hidden: Set<Text>, take marks: Marks) -> Runs {
+  from root, marks
+
+  claim identical(result.marks, old marks)
+  claim every entry in result.entries { entry.node.id == root.id or not hidden.has(entry.node.id) }
 
   var entries = List<Entry>()
   _ = add_entries(root, none, hidden, marks, edit entries)
 
   var entered = Entered(marks.nesting)
   trim_layers(0, 0, marks, edit entered, edit entries)
-  entries
+  firsts = marks.nesting.first_in(entries.map(entry => entry.layers))
+  Runs { marks, entries, firsts }
 }
 
 // Works as if no node were inside a piece already. Returns the innermost wrapper for which this

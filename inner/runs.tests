@@ -7,7 +7,7 @@ fn found(original: Str, edited: Str) -> Text {
   document = parse(edited)
   origins = Map<Text, Text>()
   marks = Marks(root, Set.of(["secret", "lang"]), origins)
-  find(document, Set.of(["note"]), marks)[1..]
+  find(document, Set.of(["note"]), marks).entries[1..]
     .map(entry => {
       var text = "{entry.node.id}@{entry.depth}", wrapper = entry.layers.inner
       while wrapper != entry.layers.outer {
