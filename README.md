@@ -66,7 +66,7 @@ The options of a choice that weren't chosen also depend on the content of the on
 | `reading.view` | The tree that the reader sees. Copy it, and set, add, remove or move what you like. A node is recognized by its id |
 | `reading.has_id(id)` | Says whether an id is taken, perhaps by a node that the reader doesn't see |
 | `node.change(id, f)` | Edits the node with that id, and says whether there was one |
-| `reading.write_back(edited, origins)` | Returns `:lossless(document)` or `:lossy(document, dropped)`. Each `Dropped` has the `part` itself and a `reason`. It fails with `Malformed` if the edited tree is, takes a hidden node's id, gives an old node another role, or has an addition that the reader doesn't know. `origins` is optional, and is described under "Divisible wrappers" |
+| `reading.write_back(edited, origins)` | Returns `:lossless(document)` or `:lossy(document, dropped)`. Each `Dropped` has the `part` itself and a `reason`. It fails with `Malformed` if the edited tree is, takes the id of a node outside the view, gives an old node another role, or has an addition that the reader doesn't know. `origins` is optional, and is described under "Divisible wrappers" |
 
 **An addition that the reader knows is the reader's to keep up to date.** It's saved as the reader left it, even if its data has changed. A reader may also add a choice, if one of its options suits that reader. The other options may need any extensions.
 

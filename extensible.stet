@@ -146,7 +146,7 @@ pub spec fn Reading.is_safe(self, edited: Node, saved: Node, dropped: [Dropped])
 fn Reading.check_edit(self, edited: Node) fails Malformed {
   claim succeeds == @is_allowed(edited)
   claim if succeeds {
-    tree.is_well_formed(edited) and view.has_no_hidden_id(edited, @original, @known)
+    tree.is_well_formed(edited) and view.has_no_unseen_id(edited, @original, @known)
   }
 
   tree.check(edited)

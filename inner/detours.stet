@@ -16,7 +16,7 @@ type Router {
   lasting: List<Size>,
 
   // The pieces around the node that's being visited, outermost first, and their wrappers.
-  around: List<Piece> = [],
+  around: List<BuiltPiece> = [],
   entered: Set<Size> = Set.of([Size(outside)]),
 
   // The parts that have to stay in each wrapper, and the last child of its first piece.
@@ -25,7 +25,7 @@ type Router {
   moves: Moves = Map(),
 }
 
-data Piece { wrapper: Size, id: Text }
+data BuiltPiece { wrapper: Size, id: Text }
 
 // `document` is what was built from the last three arguments. This looks through the frames in
 // `doomed`, since they won't be saved.
@@ -52,39 +52,39 @@ pub fn reroute(
   router.moves
 }
 
-// The first `sheltered` of the pieces around this node may take in anything here, since it's inside
+// The first `admitting` of the pieces around this node may take in anything here, since it's inside
 // a node that they mark.
-fn Router.visit(edit self, node: Node, sheltered: Size) {
+fn Router.visit(edit self, node: Node, admitting: Size) {
   if @wanted.get(node.id) is some(ids) {
-    for id in ids { @route(id, node.id, sheltered) }
+    for id in ids { @route(id, node.id, admitting) }
   }
 
   last = node.children.last() else return
-  if @doomed.has(node.id) { return @visit_children(node, sheltered) }
+  if @doomed.has(node.id) { return @visit_children(node, admitting) }
   wrapper = @marks.numbers.get(pieces.owner(node.id, @taken)) else {
-    // No piece took this node in unless it's marked, or is new and has no origin.
-    is_shelter = @marks.on(node.id) is not none
-    return @visit_children(node, if is_shelter { @around.size } else { sheltered })
+    // A piece takes in only the nodes that it marks, and new ones that have no origin.
+    is_marked = @marks.on(node.id) is not none
+    return @visit_children(node, if is_marked { @around.size } else { admitting })
   }
 
   _ = @ends.get_or_insert(wrapper, last.id)
-  @around.push(Piece { wrapper, id: node.id })
+  @around.push(BuiltPiece { wrapper, id: node.id })
   @entered.add(wrapper)
-  @visit_children(node, sheltered)
+  @visit_children(node, admitting)
   _ = @entered.swap_remove(wrapper)
   _ = @around.pop()
 }
 
-fn Router.visit_children(edit self, node: Node, sheltered: Size) {
-  for child in node.children { @visit(child, sheltered) }
+fn Router.visit_children(edit self, node: Node, admitting: Size) {
+  for child in node.children { @visit(child, admitting) }
 }
 
-fn Router.route(edit self, id: Str, subject: Str, sheltered: Size) {
+fn Router.route(edit self, id: Str, subject: Str, admitting: Size) {
   mark = @lasting[@marks.on(id) else panic("a moved part comes from the original")]
   if not @entered.has(mark) { return @held_back.get_or_insert(mark, []).push(id) }
 
   // Each of these marks the next, so those that mark the part come first.
-  nearest = @around[sheltered..]
+  nearest = @around[admitting..]
   count = nearest.partition_point(piece => @marks.nesting.encloses(piece.wrapper, mark))
   previous: Text = if nearest.get(count) is some(piece) { piece.id } else { subject }
   @moves.get_or_insert(previous, []).push(id)

@@ -1,9 +1,8 @@
-// Puts the divisible wrappers and the loose nodes back, once the choices and the other wrappers
+// Puts the divisible wrappers and the hidden parts back, once the choices and the other wrappers
 // are, and then the parts that move to their subjects.
 
 import ./places as places { Places }
 import ./detours
-import ./flow { Flow }
 import ./inventory { Inventory }
 import ./lemmas
 import ./marks { Marks, Origins, may_be_split }
@@ -15,13 +14,7 @@ import ./runs { Entry, Runs }
 import ./stale { Forecast }
 import ./tree { Index, Malformed, Node }
 
-type Division {
-  original: read Inventory,
-  origins: read Origins,
-
-  // The ids of the parts that the runs leave out.
-  hidden: Set<Text>,
-}
+type Division { original: read Inventory, origins: read Origins }
 
 // One try at dividing the wrappers.
 data Attempt {
@@ -55,9 +48,7 @@ pub fn divide(
 
   proof lemmas.whole_is_not_reached(original.root, original.known)
   proof lemmas.whole_is_a_part(original.root, original.known)
-  var hidden = copy restored.loose
-  for id in original.wholes { hidden.add(id) }
-  division = Division { original, origins, hidden }
+  division = Division { original, origins }
   taken = names_in([original.root, edited])
   var withdrawn = Set<Text>()
   loop {
@@ -112,9 +103,6 @@ pub fn divide(
 fn Division.attempt(self, restored: Restored) -> Attempt fails Malformed {
   proved require can_divide(restored, @original.source())
   proved require not is_whole(@original.root, @original.known, @original.root.id)
-  proved require every id: Text {
-    if is_whole(@original.root, @original.known, id) { @hidden.has(id) }
-  }
 
   claim succeeds or fails Malformed { flaw: :too_deep, .. }
   claim if succeeds { result.pieces.leaves_wholes_alone(@original.source()) }
@@ -124,12 +112,12 @@ fn Division.attempt(self, restored: Restored) -> Attempt fails Malformed {
   }
 
   marks = Marks(@original.root, restored.divisible, @origins)
-  var found = runs.find(restored.document, @hidden, marks)
+  var found = runs.find(restored.document, marks)
   shelters = @find_shelters(found.marks, found.entries)
   lost = breakages(found)
   if not lost.is_empty() {
     kept = Marks(@original.root, restored.divisible.filter(id => not lost.has(id)), @origins)
-    found = runs.find(restored.document, @hidden, kept)
+    found = runs.find(restored.document, kept)
   }
 
   var broken = copy restored.broken
@@ -141,13 +129,7 @@ fn Division.attempt(self, restored: Restored) -> Attempt fails Malformed {
     broken[id] = why
   }
 
-  placed = places.find(
-    @original.root,
-    @hidden,
-    broken,
-    found,
-    Flow(found, @original.index, @original.frames),
-  )
+  placed = places.find(@original, restored.hidden, broken, found)
   moved = @find_moves(restored, placed, lost)
   pieces = Pieces(@original.index, found, placed)
   pieces.check_room_for(moved)

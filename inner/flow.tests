@@ -6,7 +6,7 @@ fn described(original: Str, edited: Str, describe: fn(Flow, Marks, Size) -> Text
   document = parse(edited)
   origins = Map<Text, Text>()
   marks = Marks(root, Set.of(["secret", "lang"]), origins)
-  found_runs = runs.find(document, Set(), marks)
+  found_runs = runs.find(document, marks)
   index = tree.index(root)
   frames: Set<Str> = Set.of(["seal"])
   flow = Flow(found_runs, index, frames)

@@ -131,11 +131,11 @@ type Row {
   nodes: List<Node> = [],
 
   // The pieces that are still taking nodes in, outermost first.
-  open: List<Piece> = [],
+  open: List<OpenPiece> = [],
 }
 
 // It will go around a row's nodes from `start` on.
-data Piece { wrapper: Size, node: Node, start: Size }
+data OpenPiece { wrapper: Size, node: Node, start: Size }
 
 fn Builder.build(edit self, at: Size, source: ProofOnly<Source>) -> Node {
   proved require @pieces.leaves_wholes_alone(source)
@@ -193,7 +193,7 @@ fn Builder.open(edit self, wrapper: Size, at: Size, edit row: Row, source: Proof
 
   var node = @pieces.runs.marks.wrappers[wrapper].with_children([])
   if @pieces.runs.firsts[wrapper] != at { node.id = @next_id(wrapper) }
-  row.open.push(Piece { wrapper, node, start: row.nodes.size })
+  row.open.push(OpenPiece { wrapper, node, start: row.nodes.size })
 }
 
 // Two wrappers never come to the same id, since what's before its last "-" says whose it is.

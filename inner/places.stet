@@ -6,12 +6,13 @@
 // sibling, and any of its pieces will do. trail.stet corrects that where formatting was edited.
 
 import ./flow { Place, Flow }
+import ./inventory { Inventory }
 import ./marks { Marks }
 import ./nesting { Layers }
 import ./remains { Remains }
 import ./restore { Breakage }
 import ./runs { Entry, Runs }
-import ./trail { Hidden, Placing, Trail }
+import ./trail { HiddenPart, Placing, Trail }
 import ./tree { Node }
 
 // An entry, or the number of a divisible wrapper.
@@ -25,6 +26,7 @@ type Finder {
   entries: [Entry],
   flow: read Flow,
   hidden: read Set<Text>,
+  wholes: read Set<Str>,
   broken: read Map<Text, Breakage>,
   entries_by_id: read Map<Str, Size>,
   remains: Map<Text, Remains>,
@@ -37,7 +39,7 @@ type Finder {
 }
 
 // How far a holder's old children have been gone through.
-data Row {
+data Progress {
   holder: Holder?,
   frame: Size?,
 
@@ -46,16 +48,16 @@ data Row {
   since: Int,
 }
 
-// Leaves out the parts whose holder is gone. `hidden` has the options that weren't chosen too.
+// Leaves out the parts whose holder is gone. The options that weren't chosen get places too.
 pub fn find(
-  original: read Node,
+  original: read Inventory,
   hidden: Set<Text>,
   broken: Map<Text, Breakage>,
   runs: Runs,
-  flow: Flow,
 ) -> Places {
   from original
 
+  flow = Flow(runs, original.index, original.frames)
   marks = runs.marks
   entries = runs.entries
   entries_by_id =
@@ -65,6 +67,7 @@ pub fn find(
     entries,
     flow,
     hidden,
+    wholes: original.wholes,
     broken,
     entries_by_id,
     remains: remains.find(original, hidden, entries_by_id, flow),
@@ -73,7 +76,7 @@ pub fn find(
   }
 
   var placing = Placing(), places = Places()
-  placing.defer(original)
+  placing.defer(original.root)
   while placing.take_deferred() is some(node) { finder.add_block(node, edit placing) }
   for (id, place) in placing.parts { places.get_or_insert(place, []).push(id) }
   places
@@ -120,30 +123,38 @@ fn Finder.add_held(self, node: read Node, frame: Size?, edit trail: Trail, edit 
   from node
 
   holder = @as_holder(node)
-  var row = Row { holder, frame, usual: holder.map(found => @start_of(found)), since: trail.count }
-  @add_children(node, edit row, edit trail, edit placing)
+  var progress = Progress {
+    holder,
+    frame,
+    usual: holder.map(found => @start_of(found)),
+    since: trail.count,
+  }
+
+  @add_children(node, edit progress, edit trail, edit placing)
 }
 
 fn Finder.add_children(
   self,
   parent: read Node,
-  edit row: Row,
+  edit progress: Progress,
   edit trail: Trail,
   edit placing: Placing,
 ) {
   from parent
 
   for child in parent.children {
-    if @hidden.has(child.id) {
-      @add_hidden(child, parent, row, edit trail, edit placing)
+    if @hidden.has(child.id) or (child.is_option() and @wholes.has(child.id)) {
+      @add_hidden(child, parent, progress, edit trail, edit placing)
     } else if @passes_parts_on(child) {
-      @add_children(child, edit row, edit trail, edit placing)
+      @add_children(child, edit progress, edit trail, edit placing)
     } else {
-      end = if row.holder is some(holder) { @end_in(holder, child) } else { none }
+      end = if progress.holder is some(holder) { @end_in(holder, child) } else { none }
 
       // allow(may-not-terminate): each call is on a child of this node.
-      @add_sibling(child, end, row.frame, edit trail, edit placing)
-      if end is some(at) { row = Row { ..row, usual: :after(at), since: trail.count } }
+      @add_sibling(child, end, progress.frame, edit trail, edit placing)
+      if end is some(at) {
+        progress = Progress { ..progress, usual: :after(at), since: trail.count }
+      }
     }
   }
 }
@@ -152,7 +163,7 @@ fn Finder.add_hidden(
   self,
   node: read Node,
   parent: Node,
-  row: Row,
+  progress: Progress,
   edit trail: Trail,
   edit placing: Placing,
 ) {
@@ -161,22 +172,22 @@ fn Finder.add_hidden(
   // The other options mean nothing outside their choice, and never move in it.
   is_option = parent.kind is :choice
   if is_option and @broken.has(parent.id) { return }
-  number = placing.add(node.id, row.usual else return)
+  number = placing.add(node.id, progress.usual else return)
   if is_option { return }
 
-  wrapper: Size? = if row.holder is some(:node(at)) and @flow.is_known_wrapper(at) {
+  wrapper: Size? = if progress.holder is some(:node(at)) and @flow.is_known_wrapper(at) {
     at
   } else {
     none
   }
 
-  trail.add(Hidden {
+  trail.add(HiddenPart {
     number,
     mark: @marks.on(node.id) else panic("a hidden part comes from the original"),
     wrapper,
-    frame: row.frame,
+    frame: progress.frame,
     is_alone: wrapper is some(at) and @has_no_text(at),
-    is_usual_nearest: row.since == trail.count,
+    is_usual_nearest: progress.since == trail.count,
   })
 }
 

@@ -4,20 +4,13 @@ import /tests/notation { parse }
 fn placed(original: Str, edited: Str) -> Text {
   root = parse(original)
   document = parse(edited)
-  hidden: Set<Text> = Set.of(["note1", "note2"])
+  known = Set.of(notation.known)
+  inventory = Inventory(root, known)
   origins = Map<Text, Text>()
-  marks = Marks(root, Set.of(["secret", "lang"]), origins)
-  found_runs = runs.find(document, hidden, marks)
-  entries = found_runs.entries
-  index = tree.index(root)
-  frames = Set<Str>()
-  find(
-    root,
-    hidden,
-    Map.of_pairs([(Text("seal"), Breakage.content_split)]),
-    found_runs,
-    Flow(found_runs, index, frames),
-  )
+  found = runs.find(document, Marks(root, Set.of(["secret", "lang"]), origins))
+  entries = found.entries
+  hidden: Set<Text> = Set.of(["note1", "note2"])
+  find(inventory, hidden, Map.of_pairs([(Text("seal"), Breakage.content_split)]), found)
     .map(
       (place, ids) => "{ids.join(" ")} " + match place {
         :first_in(at) => "first in {entries[at].node.id}"

@@ -2,6 +2,7 @@
 // it, or in the wrappers and frames that it holds, apart from the ignorable additions.
 
 import ./flow { Flow }
+import ./inventory { Inventory }
 import ./tree { Node }
 
 pub type Remains =
@@ -10,21 +11,28 @@ pub type Remains =
   | some_left
   | with_it  // Something that it held is left in the block that it's now in.
 
-// `hidden` has the ids of the parts that showed nothing, and `entries` has those of the edit's
-// nodes.
+// `entries` has the index of each entry, by its node's id.
 pub fn find(
-  original: Node,
+  original: Inventory,
   hidden: Set<Text>,
   entries: Map<Str, Size>,
   flow: Flow,
 ) -> Map<Text, Remains> {
-  var survey = Survey { hidden, entries, flow, counts: List.filled(flow.entries.size + 1, 0) }
-  _ = survey.add(original)
+  var survey = Survey {
+    hidden,
+    wholes: original.wholes,
+    entries,
+    flow,
+    counts: List.filled(flow.entries.size + 1, 0),
+  }
+
+  _ = survey.add(original.root)
   survey.found
 }
 
 type Survey {
   hidden: read Set<Text>,
+  wholes: read Set<Str>,
   entries: read Map<Str, Size>,
   flow: read Flow,
 
@@ -35,7 +43,7 @@ type Survey {
 
 // Returns what's left of the text that this node gives to the one around it.
 fn Survey.add(edit self, node: Node) -> Remains {
-  if @hidden.has(node.id) { return :never_had_any }
+  if @hidden.has(node.id) or (node.is_option() and @wholes.has(node.id)) { return :never_had_any }
   block = @entries.get(node.id).map(at => @flow.block_of(@flow.before(at)))
   earlier = block.map(at => @counts[at])
   var inner = Remains.never_had_any

@@ -1,11 +1,10 @@
 // Puts what a reader didn't see back into its edited view, wherever there's still a place for it.
 // Whether it's stale is decided afterward.
 //
-// A frame is a node that the view replaced with its content: an unknown wrapper, a choice or a
-// chosen fallback. It goes back around that content. Anything else that the reader didn't see is
-// loose, and goes back beside its old neighbors. A divisible wrapper that gave the view something
-// is neither, and is left for division.stet. So are the loose nodes, if there's one of those or the
-// edit has removed a known wrapper or rearranged the formatting.
+// A frame goes back around its content. A hidden part, or an option that wasn't chosen, showed the
+// reader nothing, and goes back beside its old siblings. A divisible wrapper that gave the view
+// something is left for division.stet. So are the parts that showed nothing, if there's one of
+// those or the edit has removed a known wrapper or rearranged the formatting.
 
 part restore_proofs
 
@@ -23,12 +22,13 @@ pub data Restored {
   // The frames that couldn't be put back, by their ids.
   broken: Map<Text, Breakage>,
 
-  // Whether the document has its loose nodes. If it does, there are no divisible wrappers.
+  // Whether the document has the parts that showed nothing. If it does, there are no divisible
+  // wrappers.
   is_complete: Bool = true,
 
-  // The divisible wrappers and the loose nodes that have still to be put back.
+  // The divisible wrappers and the hidden parts that have still to be put back.
   divisible: Set<Text> = Set(),
-  loose: Set<Text> = Set(),
+  hidden: Set<Text> = Set(),
 
   // Those of the divisible wrappers whose content is all removed. Something below it may be left.
   emptied: Set<Text> = Set(),
@@ -51,7 +51,10 @@ type Plan {
 
   // The frames that end at each rank, innermost first.
   frames: Map<Rank, List<Frame>> = Map(),
-  loose: Set<Text> = Set(),
+  hidden: Set<Text> = Set(),
+
+  // The options that weren't chosen, apart from those whose choice is broken.
+  unchosen: Set<Text> = Set(),
   broken: Map<Text, Breakage> = Map(),
   divisible: Set<Text> = Set(),
   emptied: Set<Text> = Set(),
@@ -64,7 +67,7 @@ pub fn put_back(root: Node, original: Index, known: Known, edited: Node) -> Rest
   proved require tree.is_index_of(original, root)
     and tree.is_indexed(root, original)
     and tree.has_unique_ids(edited)
-  proved require tree.is_well_formed(root) and view.has_no_hidden_id(edited, root, known)
+  proved require tree.is_well_formed(root) and view.has_no_unseen_id(edited, root, known)
 
   claim every id, why in result.broken { is_broken_in(root, known, id, why, edited) }
   claim every id in result.emptied { is_broken_in(root, known, id, :content_removed, edited) }
@@ -89,9 +92,10 @@ pub fn put_back(root: Node, original: Index, known: Known, edited: Node) -> Rest
 
   _ = plan.survey(root, known)
   is_complete = plan.divisible.is_empty()
-    and (plan.loose.is_empty()
+    and ((plan.hidden.is_empty() and plan.unchosen.is_empty())
       or not (plan.has_lost_wrapper or formatting.is_rearranged(edited, original, known)))
-  loose = if is_complete { Set<Text>() } else { replace(edit plan.loose, Set()) }
+  hidden = if is_complete { Set<Text>() } else { replace(edit plan.hidden, Set()) }
+  if not is_complete { plan.unchosen.clear() }
   document = plan.rebuild(edited)
   prove every id: Text {
     if plan.accounts_for(id) and id != root.id and tree.holds(root, id) {
@@ -111,13 +115,13 @@ pub fn put_back(root: Node, original: Index, known: Known, edited: Node) -> Rest
     broken: plan.broken,
     is_complete,
     divisible: plan.divisible,
-    loose,
+    hidden,
     emptied: plan.emptied,
     has_whole_view: old_count == plan.view_size,
   }
 }
 
-// Plans what to do with the frames and the loose nodes in one part of the original.
+// Plans what to do with the parts at or below one node of the original.
 fn Plan.survey(edit self, node: Node, known: Known) -> Content {
   proved require tree.is_indexed(node, @original) and @layout.is_layout_of(@edited, @original)
 
@@ -158,7 +162,7 @@ fn Plan.survey(edit self, node: Node, known: Known) -> Content {
       found
     }
     :hide => {
-      @loose.add(node.id)
+      @hidden.add(node.id)
       Content()
     }
     :stop => panic("the document was opened for this reader")
@@ -199,7 +203,7 @@ fn Plan.plan_options(edit self, choice: Node, chosen: Size) {
   // The other options mean nothing outside their choice.
   if @broken.has(choice.id) { return }
   for at, option in choice.children {
-    if at != chosen { @loose.add(option.id) }
+    if at != chosen { @unchosen.add(option.id) }
   }
 }
 
@@ -226,7 +230,7 @@ fn Plan.plan_frame(edit self, node: Node, edit found: Content, known: Known) {
   proof content.like_is_described(found, old found, content_ids(node, known), @layout)
   proof content.extent_is_true(found, extent, content_ids(node, known), @layout, @edited, @original)
   match extent {
-    :never_shown => @loose.add(node.id)
+    :never_shown => @hidden.add(node.id)
     _ if node.is_divisible() => {
       @divisible.add(node.id)
       if extent is :removed { @emptied.add(node.id) }
@@ -281,7 +285,7 @@ fn Plan.rebuild(self, edited: Node) -> Node {
     }
   }
 
-  if @original.get(edited.id) is some(was) { children = @with_loose(was, children) }
+  if @original.get(edited.id) is some(was) { children = @with_usual_places(was, children) }
   edited.with_children(children)
 }
 
@@ -299,12 +303,14 @@ fn Plan.wrap(self, edit children: List<Node>, start: Size, id: Str) {
 
   content = children.split_off(start)
   was = @original[id]
-  children.push(was.with_children(@with_loose(was, content)))
+  children.push(was.with_children(@with_usual_places(was, content)))
 }
 
-// Adds a parent's loose nodes to its new children. Each follows the nearest of the siblings that
-// used to come before it that's still there, or else goes first.
-fn Plan.with_loose(self, parent: Node, take children: List<Node>) -> List<Node> {
+fn Plan.showed_nothing(self, id: Str) -> Bool { @hidden.has(id) or @unchosen.has(id) }
+
+// Adds a parent's hidden parts, or a choice's other options, to its new children. Each gets its
+// *usual place*, after the nearest of its earlier siblings that's still there, or else first.
+fn Plan.with_usual_places(self, parent: Node, take children: List<Node>) -> List<Node> {
   proved require tree.is_within(parent, @source.root) and tree.is_indexed(@source.root, @original)
   proved require every child in children { @is_sound(child) }
 
@@ -314,7 +320,7 @@ fn Plan.with_loose(self, parent: Node, take children: List<Node>) -> List<Node> 
   }
 
   claim every child in parent.children {
-    if @is_loose(child.id) { any_holds(result, child.id) }
+    if @is_waiting(child.id) { any_holds(result, child.id) }
   }
 
   siblings = @old_children(parent)
@@ -323,7 +329,7 @@ fn Plan.with_loose(self, parent: Node, take children: List<Node>) -> List<Node> 
     original_is_sound(self, node)
   }
 
-  if not siblings.any(node => @loose.has(node.id)) { return children }
+  if not siblings.any(node => @showed_nothing(node.id)) { return children }
 
   indexes = Map.of_pairs(List.filled_by(children.size, at => (children[at].id, at)))
   prove every id, _ in indexes { any_holds(children, id) }
@@ -334,14 +340,14 @@ fn Plan.with_loose(self, parent: Node, take children: List<Node>) -> List<Node> 
     }
 
     invariant every i in 0..done {
-      if @loose.has(siblings[i].id) {
+      if @showed_nothing(siblings[i].id) {
         indexes.has(siblings[i].id) or any waiting in gaps { any_holds(waiting, siblings[i].id) }
       }
     }
 
     if indexes.get(node.id) is some(at) {
       gap = at + 1
-    } else if @loose.has(node.id) {
+    } else if @showed_nothing(node.id) {
       gaps[gap].push(node)
       prove any_holds(gaps[gap], node.id)
     }

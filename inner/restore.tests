@@ -9,7 +9,7 @@ fn restored(take original: List<Node>, take edited: List<Node>, known: [Text] = 
 
 fn plain(ids: Str) -> List<Node> { ids.words().map(id => core(id)) }
 
-test "a loose node follows the nearest earlier sibling that's still there" {
+test "a hidden part follows the nearest earlier sibling that's still there" {
   original = [added(:ignorable, "x"), core("a"), core("b"), added(:ignorable, "y"), core("c")]
   expect restored(original, plain("a b c")) == "doc(x a b y c)"
   expect restored(original, plain("c b new a")) == "doc(x c b y new a)"
@@ -17,7 +17,7 @@ test "a loose node follows the nearest earlier sibling that's still there" {
   expect restored(original, plain("c")) == "doc(x y c)"
 }
 
-test "a loose node moves with its parent, and goes when that does" {
+test "a hidden part moves with its parent, and goes when that does" {
   original = [core("a", [added(:ignorable, "x")]), core("b")]
   expect restored(original, [core("b", plain("a"))]) == "doc(b(a(x)))"
   expect restored(original, plain("b")) == "doc(b)"
@@ -30,7 +30,7 @@ test "a wrapper goes back around what's left of its content, and anything new in
   expect restored(original, [core("d", plain("a b"))]) == "doc(d(w(a b)))"
 }
 
-test "a wrapper is broken when its content is split or gone, and its loose nodes stay" {
+test "a wrapper is broken when its content is split or gone, and its hidden parts stay" {
   original = [added(:wrapper, "w", [core("a"), added(:ignorable, "x"), core("b")]), core("c")]
   expect restored(original, plain("a c b")) == "doc(a x c b) w:content_split"
   expect restored(original, [core("a"), core("c", plain("b"))]) == "doc(a x c(b)) w:content_split"
@@ -44,7 +44,7 @@ test "an inner wrapper can break while the outer one holds, and the other way ar
   expect restored(original, plain("a b d c")) == "doc(w(a b) d c) v:content_split"
 }
 
-test "a frame that showed nothing is put back like a loose node" {
+test "a frame that showed nothing is a hidden part too" {
   empty = choice("c", [added(:alternative, "y"), fallback("f", [])])
   original = [core("a"), added(:wrapper, "w", [added(:ignorable, "x")]), empty, core("b")]
   expect restored(original, plain("b a")) == "doc(b a w(x) c(y f))"

@@ -46,7 +46,7 @@ spec fn Plan.has_frame(self, id: Str) -> Bool {
 
 // Whether the plan says what becomes of this part.
 spec fn Plan.accounts_for(self, id: Str) -> Bool {
-  @loose.has(id)
+  @showed_nothing(id)
     or @broken.has(id)
     or @divisible.has(id)
     or @has_frame(id)
@@ -64,7 +64,8 @@ spec fn Plan.has_real_ranks(self) -> Bool {
   every rank, _ in @frames { @layout.is_taken(rank) }
 }
 
-spec fn Plan.is_loose(self, id: Str) -> Bool { @loose.has(id) and not @broken.has(id) }
+// Whether this part goes back as soon as its parent does.
+spec fn Plan.is_waiting(self, id: Str) -> Bool { @showed_nothing(id) and not @broken.has(id) }
 
 // Whether the last node of this frame is that child.
 spec fn Plan.ends_at(self, child: Str, frame: Str) -> Bool {
@@ -78,15 +79,16 @@ spec fn Plan.is_due(self, node: Node, frame: Str) -> Bool {
   any child in node.children { @ends_at(child.id, frame) or @is_due(child, frame) }
 }
 
-spec fn Plan.is_loose_in(self, parent: Str, id: Str) -> Bool {
-  @original.get(parent) is some(was) and tree.has_child(was, id) and @is_loose(id)
+spec fn Plan.is_waiting_in(self, parent: Str, id: Str) -> Bool {
+  @original.get(parent) is some(was) and tree.has_child(was, id) and @is_waiting(id)
 }
 
-// The whole parts in a tree are as they were, and each of its nodes has its loose children.
+// The whole parts in a tree are as they were, and each of its nodes has the children that were
+// waiting for it.
 spec fn Plan.is_sound(self, node: Node) -> Bool {
   is_intact(node, @source) and every parent: Text {
     every id: Text {
-      if tree.holds(node, parent) and @is_loose_in(parent, id) { tree.holds(node, id) }
+      if tree.holds(node, parent) and @is_waiting_in(parent, id) { tree.holds(node, id) }
     }
   }
 }
@@ -100,7 +102,7 @@ proof fn original_is_sound(plan: Plan, node: Node) {
   lemmas.indexed_within(plan.source.root, node, plan.original)
   prove every parent: Text {
     every id: Text {
-      if tree.holds(node, parent) and plan.is_loose_in(parent, id) { tree.holds(node, id) }
+      if tree.holds(node, parent) and plan.is_waiting_in(parent, id) { tree.holds(node, id) }
     }
   } by {
     lemmas.holds_its_children(node, plan.original, parent, id)
@@ -147,8 +149,8 @@ proof fn plan_is_followed(plan: Plan, document: Node, id: Str) {
   prove every parent: Node {
     if tree.is_within(parent, plan.source.root)
         and tree.has_child(parent, id)
-        and plan.is_loose(id) {
-      plan.is_loose_in(parent.id, id)
+        and plan.is_waiting(id) {
+      plan.is_waiting_in(parent.id, id)
     }
   } by {
     lemmas.indexed_within(plan.source.root, parent, plan.original)

@@ -31,15 +31,15 @@ pub type Runs {
   pub readonly firsts: List<Size?>,
 }
 
-// `hidden` has the ids of the parts to leave out.
-pub fn find(root: read Node, hidden: Set<Text>, take marks: Marks) -> Runs {
+// `root` is the edit with its frames back, and none of the parts that showed nothing.
+pub fn find(root: read Node, take marks: Marks) -> Runs {
   from root, marks
 
   claim identical(result.marks, old marks)
-  claim every entry in result.entries { entry.node.id == root.id or not hidden.has(entry.node.id) }
+  claim every entry in result.entries { tree.holds(root, entry.node.id) }
 
   var entries = List<Entry>()
-  _ = add_entries(root, none, hidden, marks, edit entries)
+  _ = add_entries(root, none, marks, edit entries)
 
   var entered = Entered(marks.nesting)
   trim_layers(0, 0, marks, edit entered, edit entries)
@@ -49,20 +49,14 @@ pub fn find(root: read Node, hidden: Set<Text>, take marks: Marks) -> Runs {
 
 // Works as if no node were inside a piece already. Returns the innermost wrapper for which this
 // node isn't unmarked and holds nothing that is, or none if that's so for every wrapper.
-fn add_entries(
-  node: read Node,
-  parent: Size?,
-  hidden: Set<Text>,
-  marks: Marks,
-  edit entries: List<Entry>,
-) -> Size? {
+fn add_entries(node: read Node, parent: Size?, marks: Marks, edit entries: List<Entry>) -> Size? {
   from node
 
   claim every i, entry in entries {
     if i < old entries.size {
       entry.node.id == (old entries)[i].node.id
     } else {
-      entry.node.id == node.id or not hidden.has(entry.node.id)
+      tree.holds(node, entry.node.id)
     }
   }
 
@@ -75,10 +69,9 @@ fn add_entries(
   // The new nodes that will join a run if it goes on after them, and the innermost that still can.
   var between = List<Size>(), running: Size = outside
   for child in node.children {
-    if hidden.has(child.id) { continue }
     next = entries.size
     entries[at].children.push(next)
-    if add_entries(child, at, hidden, marks, edit entries) is some(inner) {
+    if add_entries(child, at, marks, edit entries) is some(inner) {
       held = marks.nesting.common(held else inner, inner)
       running = marks.nesting.common(running, marks.on(child.id) else inner)
     }

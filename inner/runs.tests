@@ -7,7 +7,7 @@ fn found(original: Str, edited: Str) -> Text {
   document = parse(edited)
   origins = Map<Text, Text>()
   marks = Marks(root, Set.of(["secret", "lang"]), origins)
-  find(document, Set.of(["note"]), marks).entries[1..]
+  find(document, marks).entries[1..]
     .map(entry => {
       var text = "{entry.node.id}@{entry.depth}", wrapper = entry.layers.inner
       while wrapper != entry.layers.outer {
@@ -20,8 +20,8 @@ fn found(original: Str, edited: Str) -> Text {
     .join(" ")
 }
 
-test "an unmarked node ends a run, and a hidden one is left out" {
-  expect found("doc(secret(a b c) x note)", "doc(a note b x c)")
+test "an unmarked node ends a run" {
+  expect found("doc(secret(a b c) x note)", "doc(a b x c)")
     == "+secret/a@2 secret/b@2 x@1 +secret/c@2"
 }
 

@@ -41,12 +41,12 @@ pub fn Placing.add(edit self, id: Str, usual: Place) -> Size {
   @parts.size - 1
 }
 
-fn Placing.put(edit self, part: Hidden, exact: ExactPosition, start: Size, flow: Flow) {
+fn Placing.put(edit self, part: HiddenPart, exact: ExactPosition, start: Size, flow: Flow) {
   @reached[start] = exact
   @parts[part.number].1 = flow.place_of(exact)
 }
 
-pub data Hidden {
+pub data HiddenPart {
   number: Size,
   mark: Size,
 
@@ -63,7 +63,7 @@ pub data Hidden {
 
 // The first two have the entry of a known wrapper or a frame. The last says whether there's no
 // formatting between the part and its earlier neighbor.
-type Step = enter(Size) | leave(Size) | part(Hidden, Bool)
+type Step = enter(Size) | leave(Size) | part(HiddenPart, Bool)
 
 // Goes through one block of the original in order, and follows its nodes to where they are now.
 pub type Trail {
@@ -95,7 +95,7 @@ pub fn Trail.is_in_block_of(self, position: Size, flow: Flow) -> Bool {
   @last is some(last) and flow.block_of(last) == flow.block_of(position)
 }
 
-pub fn Trail.add(edit self, part: Hidden) { @steps.push(:part(part, @is_plain)) }
+pub fn Trail.add(edit self, part: HiddenPart) { @steps.push(:part(part, @is_plain)) }
 
 pub fn Trail.enter(edit self, entry: Size) { @steps.push(:enter(entry)) }
 
@@ -140,7 +140,7 @@ pub fn Trail.pass(edit self, before: Size, after: Size, flow: Flow, edit placing
 // From a part's earlier neighbor to its later one, or else to the end of the block.
 data Gap { flow: read Flow, own: read SortedSet<Size>, start: Size, next: Size? }
 
-fn Gap.place(self, part: Hidden, is_plain: Bool, edit placing: Placing) {
+fn Gap.place(self, part: HiddenPart, is_plain: Bool, edit placing: Placing) {
   usual = placing.parts[part.number].1
   position = @flow.position_of(usual)
   exact = @flow.exact_at(position, part.mark) else ExactPosition { position }
@@ -173,7 +173,7 @@ fn Gap.is_near(self, position: Size) -> Bool {
 }
 
 // Whether a part keeps a usual place that isn't next to its earlier neighbor.
-fn Gap.stays_at(self, usual: Size, part: Hidden) -> Bool {
+fn Gap.stays_at(self, usual: Size, part: HiddenPart) -> Bool {
   if part.is_alone { return true }
   has_lost_neighbor = part.wrapper is some(entry) and not @flow.is_in(@start, entry)
   if not part.is_usual_nearest and not has_lost_neighbor { return false }
@@ -184,7 +184,7 @@ fn Gap.stays_at(self, usual: Size, part: Hidden) -> Bool {
 }
 
 // Returns the first position and the last that a part may have, from `start` on.
-fn Gap.range_from(self, start: Size, part: Hidden, placing: Placing) -> (ExactPosition, Size) {
+fn Gap.range_from(self, start: Size, part: HiddenPart, placing: Placing) -> (ExactPosition, Size) {
   var end = @flow.end_of(start)
   if @next is some(next) and next >= start { end = min(end, next) }
   if part.frame is some(entry) { end = min(end, @flow.last_in(entry)) }
@@ -192,7 +192,7 @@ fn Gap.range_from(self, start: Size, part: Hidden, placing: Placing) -> (ExactPo
 }
 
 // Puts a part in the best place from `start` on in one stretch. Returns false if there's none.
-fn Gap.settle(self, start: Size, part: Hidden, edit placing: Placing) -> Bool {
+fn Gap.settle(self, start: Size, part: HiddenPart, edit placing: Placing) -> Bool {
   (first, end) = @range_from(start, part, placing)
   if first.position > end
       or (part.frame is some(entry) and not @flow.is_in(first.position, entry)) {

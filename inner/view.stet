@@ -296,7 +296,7 @@ pub spec fn reaches(node: Node, known: Known, id: Str) -> Bool {
   node.id == id or any child in node.children { reaches(child, known, id) }
 }
 
-pub spec fn has_no_hidden_id(edited: Node, original: Node, known: Known) -> Bool {
+pub spec fn has_no_unseen_id(edited: Node, original: Node, known: Known) -> Bool {
   every id: Text {
     if tree.holds(edited, id) and tree.holds(original, id) { reaches(original, known, id) }
   }

@@ -41,7 +41,7 @@ pub data Outcome { document: Node, dropped: List<Dropped> }
 pub fn merge(original: Node, known: Known, edited: Node, origins: Origins) -> Outcome
     fails Malformed {
   proved require tree.is_well_formed(original) and tree.is_well_formed(edited)
-  proved require view.has_no_hidden_id(edited, original, known)
+  proved require view.has_no_unseen_id(edited, original, known)
 
   spec source = Source { root: original, known }
 
