@@ -151,6 +151,8 @@ pub fn declared(node: Node) -> List<Dependency> {
   if node.kind is :addition(addition) { addition.depends_on } else { [] }
 }
 
+pub fn can_be_stale(frame: Node) -> Bool { not declared(frame).is_empty() }
+
 fn declared_within(node: Node) -> List<Dependency> {
   claim every dependency: Dependency { result.has(dependency) == declares_within(node, dependency) }
 

@@ -207,6 +207,21 @@ fn Builder.next_id(edit self, wrapper: Size) -> Text {
   }
 }
 
+// The ids that these trees' nodes have, and that their dependencies name. No piece may have one.
+pub fn names_in(roots: [read Node]) -> Set<Str> {
+  var names = Set<Str>()
+  for root in roots {
+    for node in root.all() {
+      names.add(node.id)
+      if node.kind is :addition(addition) {
+        for dependency in addition.depends_on { names.add(dependency.target()) }
+      }
+    }
+  }
+
+  names
+}
+
 // Returns the id of the wrapper that a built node is a later piece of, or else its own id.
 pub fn owner(id: Str, taken: Set<Str>) -> Str {
   from id

@@ -1,41 +1,36 @@
-// Puts what a reader didn't see back into its edited view, wherever there's still a place for it.
-// Whether it's stale is decided afterward.
+// Plans how the parts go back into an edited view, and puts them back. Whether they're stale is
+// decided afterward.
 //
 // A frame goes back around its content. A hidden part, or an option that wasn't chosen, showed the
-// reader nothing, and goes back beside its old siblings. A divisible wrapper that gave the view
-// something is left for division.stet. So are the parts that showed nothing, if there's one of
-// those or the edit has removed a known wrapper or rearranged the formatting.
+// reader nothing, and goes back beside its old siblings. That's the quick way to place it, and
+// writing.stet says when it will do.
 
 part restore_proofs
 
 import ./content { Content }
-import ./formatting
+import ./inventory { Inventory }
 import ./layout { Layout, Rank }
 import ./lemmas
 import ./parts { Source, is_intact, is_whole }
-import ./tree { Index, Node, any_holds, is_among }
+import ./tree { Index, Malformed, Node, any_holds, is_among }
 import ./view { Known, content_ids }
 
-pub data Restored {
-  document: Node,
+// An edit with every part back that still has a holder. `broken` has the frames that couldn't be
+// put back, by their ids.
+pub data Restored { document: Node, broken: Map<Text, Breakage> }
 
-  // The frames that couldn't be put back, by their ids.
+// An edit with its choices and its ordinary wrappers back, and no other part.
+pub data Framed {
+  document: Node,
   broken: Map<Text, Breakage>,
 
-  // Whether the document has the parts that showed nothing. If it does, there are no divisible
-  // wrappers.
-  is_complete: Bool = true,
-
-  // The divisible wrappers and the hidden parts that have still to be put back.
-  divisible: Set<Text> = Set(),
-  hidden: Set<Text> = Set(),
+  // The hidden parts, and the divisible wrappers that gave the view something.
+  hidden: Set<Text>,
+  divisible: Set<Text>,
 
   // Those of the divisible wrappers whose content is all removed. Something below it may be left.
-  emptied: Set<Text> = Set(),
-
-  // Whether the edit has every node of the view, in which case no ignorable part has lost its
-  // holder.
-  has_whole_view: Bool = false,
+  emptied: Set<Text>,
+  has_whole_view: Bool,
 }
 
 pub type Breakage = content_removed | content_split
@@ -43,7 +38,7 @@ pub type Breakage = content_removed | content_split
 // A frame to put back, and the `nth` of its first node's rank.
 data Frame { id: Text, first: Size }
 
-type Plan {
+pub type Plan {
   original: read Index,
   source: ProofOnly<Source>,
   edited: ProofOnly<Node>,
@@ -56,68 +51,106 @@ type Plan {
   // The options that weren't chosen, apart from those whose choice is broken.
   unchosen: Set<Text> = Set(),
   broken: Map<Text, Breakage> = Map(),
-  divisible: Set<Text> = Set(),
+  pub readonly divisible: Set<Text> = Set(),
   emptied: Set<Text> = Set(),
   view_size: Int = 0,
-  has_lost_wrapper: Bool = false,
+
+  // Whether the edit removed a known wrapper.
+  pub readonly has_lost_wrapper: Bool = false,
 }
 
 // The edited view has to be well formed, and not use the id of a node that the reader didn't see.
-pub fn put_back(root: Node, original: Index, known: Known, edited: Node) -> Restored {
-  proved require tree.is_index_of(original, root)
-    and tree.is_indexed(root, original)
-    and tree.has_unique_ids(edited)
-  proved require tree.is_well_formed(root) and view.has_no_unseen_id(edited, root, known)
+pub fn Plan.new(original: read Inventory, edited: Node) -> Plan {
+  from original
 
-  claim every id, why in result.broken { is_broken_in(root, known, id, why, edited) }
-  claim every id in result.emptied { is_broken_in(root, known, id, :content_removed, edited) }
-  claim every id in result.divisible { not is_whole(root, known, id) }
-  claim is_intact(result.document, Source { root, known })
-    and not is_whole(root, known, result.document.id)
-  claim every id: Text {
-    if result.is_complete and parts.is_part(root, known, id) {
-      tree.holds(result.document, id)
-        or result.broken.has(id)
-        or is_orphan(root, known, id, result.document, edited)
+  proved require tree.has_unique_ids(edited)
+    and view.has_no_unseen_id(edited, original.root, original.known)
+
+  claim result.is_for(original, edited)
+
+  var plan = Plan {
+    original: original.index,
+    source: proof_only(original.source()),
+    edited: proof_only(edited),
+    layout: Layout.of(edited, original.index),
+  }
+
+  _ = plan.survey(original.root, original.known)
+  plan
+}
+
+// Whether some hidden part, or some option that wasn't chosen, needs a place.
+pub fn Plan.has_parts_to_place(self) -> Bool { not (@hidden.is_empty() and @unchosen.is_empty()) }
+
+// Whether the edit has every node of the view, in which case no part has lost its holder.
+pub fn Plan.has_whole_view(self, edited: Node) -> Bool {
+  // The root has a rank even if it's new.
+  old_count = @layout.ranks.size - if @original.has(edited.id) { 0 } else { 1 }
+  old_count == @view_size
+}
+
+// Puts the frames back, and gives each part that showed nothing its usual place.
+pub fn Plan.put_back_all(take self, original: ProofOnly<Inventory>, edited: Node) -> Restored
+    fails Malformed {
+  proved require @is_for(original, edited) and @divisible.is_empty()
+
+  claim succeeds or fails Malformed { flaw: :too_deep, .. }
+  claim if succeeds { is_intact(result.document, original.source()) }
+  claim if succeeds {
+    every id, why in result.broken { is_broken_in(original.root, original.known, id, why, edited) }
+  }
+
+  claim if succeeds {
+    every id: Text {
+      if parts.is_part(original.root, original.known, id) {
+        tree.holds(result.document, id)
+          or result.broken.has(id)
+          or is_orphan(original.root, original.known, id, result.document, edited)
+      }
     }
   }
 
-  proof lemmas.whole_is_not_reached(root, known)
-  var plan = Plan {
-    original,
-    source: proof_only(Source { root, known }),
-    edited: proof_only(edited),
-    layout: Layout.of(edited, original),
-  }
-
-  _ = plan.survey(root, known)
-  is_complete = plan.divisible.is_empty()
-    and ((plan.hidden.is_empty() and plan.unchosen.is_empty())
-      or not (plan.has_lost_wrapper or formatting.is_rearranged(edited, original, known)))
-  hidden = if is_complete { Set<Text>() } else { replace(edit plan.hidden, Set()) }
-  if not is_complete { plan.unchosen.clear() }
-  document = plan.rebuild(edited)
+  proof lemmas.whole_is_not_reached(original.root, original.known)
+  proof lemmas.root_is_no_part(original.root, original.known)
+  document = @rebuild(edited)
   prove every id: Text {
-    if plan.accounts_for(id) and id != root.id and tree.holds(root, id) {
+    if parts.is_part(original.root, original.known, id) {
       tree.holds(document, id)
-        or plan.broken.has(id)
-        or plan.divisible.has(id)
-        or is_orphan(root, known, id, document, edited)
+        or @broken.has(id)
+        or is_orphan(original.root, original.known, id, document, edited)
     }
   } by {
-    plan_is_followed(plan, document, id)
+    plan_is_followed(self, document, id)
   }
 
-  // The root has a rank even if it's new.
-  old_count = plan.layout.ranks.size - if original.has(edited.id) { 0 } else { 1 }
-  Restored {
+  // The parts that were put back can make it far deeper than either the original or the edit.
+  tree.check_depth(document)
+  Restored { document, broken: @broken }
+}
+
+// Puts back only the choices and the ordinary wrappers that gave the view something.
+pub fn Plan.put_back_frames(take self, original: ProofOnly<Inventory>, edited: Node) -> Framed
+    fails Malformed {
+  proved require @is_for(original, edited)
+
+  claim succeeds or fails Malformed { flaw: :too_deep, .. }
+  claim if succeeds {
+    result.is_of(original, edited) and identical(result.divisible, old @divisible)
+  }
+
+  proof lemmas.whole_is_not_reached(original.root, original.known)
+  has_whole_view = @has_whole_view(edited)
+  hidden = replace(edit @hidden, Set())
+  @unchosen.clear()
+  document = @rebuild(edited)
+  tree.check_depth(document)
+  Framed {
     document,
-    broken: plan.broken,
-    is_complete,
-    divisible: plan.divisible,
+    broken: @broken,
     hidden,
-    emptied: plan.emptied,
-    has_whole_view: old_count == plan.view_size,
+    divisible: @divisible,
+    emptied: @emptied,
+    has_whole_view,
   }
 }
 
@@ -418,6 +451,24 @@ fn Plan.add_old_children(self, parent: read Node, edit found: List<read Node>) {
 
   for child in parent.children {
     if @broken.has(child.id) { @add_old_children(child, edit found) } else { found.push(child) }
+  }
+}
+
+// Whether this is what `put_back_frames` makes of an edit.
+pub spec fn Framed.is_of(self, original: Inventory, edited: Node) -> Bool {
+  @leaves_wholes_alone(original.source())
+    and (every id, why in @broken { is_broken_in(original.root, original.known, id, why, edited) })
+    and every id in @emptied {
+      is_broken_in(original.root, original.known, id, :content_removed, edited)
+    }
+}
+
+// Whether no node that will get other children is a part that's kept or dropped whole.
+pub spec fn Framed.leaves_wholes_alone(self, source: Source) -> Bool {
+  every id: Text {
+    if tree.holds(@document, id) or @divisible.has(id) {
+      not is_whole(source.root, source.known, id)
+    }
   }
 }
 

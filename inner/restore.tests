@@ -2,9 +2,14 @@ import ./samples { added, choice, core, fallback, outline }
 
 // Returns an outline of the result, and then the frames that were broken.
 fn restored(take original: List<Node>, take edited: List<Node>, known: [Text] = []) -> Text {
-  root = core("doc", original)
-  result = put_back(root, tree.index(root), Set.of(known), core("doc", edited))
-  outline(result.document) + result.broken.map((id, why) => " {id}:{why.name}").join("")
+  Restored { document, broken } =
+    put_back(core("doc", original), core("doc", edited), Set.of(known))
+  outline(document) + broken.map((id, why) => " {id}:{why.name}").join("")
+}
+
+fn put_back(original: Node, edited: Node, known: Known) -> Restored {
+  inventory = Inventory(original, known)
+  Plan(inventory, edited).put_back_all(proof_only(inventory), edited)
 }
 
 fn plain(ids: Str) -> List<Node> { ids.words().map(id => core(id)) }
@@ -68,6 +73,6 @@ test "an alternative that the reader puts in a new choice leaves its old one" {
 test "a frame is split if some of its content becomes the root" {
   original = core("doc", [added(:wrapper, "w", plain("a b"))])
   edited = core("a", each(plain(""), plain("b")))
-  result = put_back(original, tree.index(original), Set(), edited)
-  expect result.document == edited and result.broken.get("w") == :content_split
+  Restored { document, broken } = put_back(original, edited, Set())
+  expect document == edited and broken.get("w") == :content_split
 }

@@ -2,6 +2,24 @@
 
 part of restore
 
+// Whether this is a finished plan for an edit.
+pub spec fn Plan.is_for(self, original: Inventory, edited: Node) -> Bool {
+  identical(@original, original.index)
+    and identical(@source.root, original.root)
+    and identical(@source.known, original.known)
+    and identical(@edited, edited)
+    and view.has_no_unseen_id(edited, original.root, original.known)
+    and @layout.is_layout_of(edited, @original)
+    and @has_real_ranks()
+    and @explains_broken(original.known)
+    and (every id: Text {
+      if @has_frame(id) or @divisible.has(id) { view.reaches(original.root, original.known, id) }
+    })
+    and every id: Text {
+      if parts.is_part(original.root, original.known, id) { @accounts_for(id) }
+    }
+}
+
 // What surveying some of `node` may do to a plan: it forgets nothing, gives true reasons, and adds
 // only frames that the reader gets to.
 spec fn Plan.has_grown(self, was: Plan, node: Node, known: Known) -> Bool {

@@ -1,13 +1,17 @@
-// Turns an edited view back into a whole document, and accounts for what was dropped.
+// Turns an edited view back into a whole document, and accounts for what was dropped. `merge` has
+// the steps of a save, and `Way` says why there's more than one way to take the second.
 
+import ./arrangement
 import ./division
+import ./draft { Draft }
+import ./formatting
 import ./inventory { Inventory }
 import ./lemmas
 import ./marks { Origins }
 import ./moves
 import ./parts { Basis, Part, Source }
-import ./restore { Breakage, Restored }
-import ./stale { Forecast, Pruned }
+import ./restore { Breakage, Plan }
+import ./stale { Pruned }
 import ./tree { Dependency, Index, Malformed, Node }
 import ./view { Known }
 
@@ -57,40 +61,40 @@ pub fn merge(original: Node, known: Known, edited: Node, origins: Origins) -> Ou
     is_accounted_for(result.document, result.dropped, original, known)
   }
 
+  // 1. List the parts, and see what the edit has done to each frame's content.
   inventory = Inventory(original, known)
-  before = inventory.index
-  var restored = restore.put_back(original, before, known, edited)
+  plan = Plan(inventory, edited)
 
-  // The parts that were put back can make it far deeper than either the original or the edit.
-  tree.check_depth(restored.document)
-  var forecast = Forecast {}
-  is_deferred = not restored.is_complete
-  if is_deferred {
-    forecast = division.divide(edit restored, inventory, edited, origins)
-  } else if not restored.has_whole_view {
-    moved = moves.find(inventory, [restored.document], Set(), restored.document)
-    spec was = restored.document
-    moves.apply(moved, edit restored.document, inventory)
-    proof orphan_is_moved_or_stays(restored.document, was, source, before, edited)
-  }
-
-  prove is_deferred or every id: Text {
-    if parts.is_part(original, known, id) {
-      tree.holds(restored.document, id)
-        or restored.broken.has(id)
-        or restore.is_orphan(original, known, id, restored.document, edited)
+  // 2. Put the parts back, and move those that have lost their holders to their subjects.
+  way = way_for(plan, inventory, edited)
+  drafted = match way {
+    :quick => draft_quickly(plan, inventory, edited)
+    :by_neighbors => {
+      framed = plan.put_back_frames(proof_only(inventory), edited)
+      arrangement.without_pieces(framed, inventory, edited)
+    }
+    :in_pieces => {
+      framed = plan.put_back_frames(proof_only(inventory), edited)
+      division.divide(framed, inventory, edited, origins)
     }
   }
 
-  Restored { document: whole, broken, .. } = take restored
-  Pruned { document, causes } = stale.prune(whole, inventory, forecast)
+  prove way is not :quick or drafted.is_complete(inventory, edited)
+
+  // 3. Drop the stale parts, and make sure that the reader would see what it wrote.
+  Draft { document: unpruned, broken, forecast } = take drafted
+  Pruned { document, causes } = stale.prune(unpruned, inventory, forecast)
   check_reopens(document, edited, known)
 
+  // 4. Report the parts that are missing.
   after = tree.index(document)
-  dropped = report(inventory.parts, before, after, causes, broken)
-  if is_deferred { check_orphans(dropped, proof_only(original), before, after) }
+  dropped = report(inventory.parts, inventory.index, after, causes, broken)
+  if way is not :quick {
+    check_orphans(dropped, proof_only(original), inventory.index, after)
+  }
+
   prove every each in dropped {
-    if is_deferred and each.reason is :parent_removed {
+    if way is not :quick and each.reason is :parent_removed {
       restore.is_orphan(original, known, each.part.id, document, edited)
     }
   } by {
@@ -99,6 +103,52 @@ pub fn merge(original: Node, known: Known, edited: Node, origins: Origins) -> Ou
   }
 
   Outcome { document, dropped }
+}
+
+// Hidden parts are placed in one of two ways. Most edits leave each in its usual place, after an
+// old sibling, so the quick way adds them in the same pass as the frames. But formatting can take
+// that sibling into a wrapper or somewhere else, and a divisible wrapper can turn it, or the
+// holder, into several pieces. So the general way puts the frames back first, and then follows each
+// part's neighbors. It takes up to twice as long.
+type Way =
+  | quick
+  | by_neighbors  // The general way.
+  | in_pieces     // The general way, with divisible wrappers to divide as well.
+
+fn way_for(plan: Plan, original: Inventory, edited: Node) -> Way {
+  claim (result is :in_pieces) == not plan.divisible.is_empty()
+
+  if not plan.divisible.is_empty() { return :in_pieces }
+  if not plan.has_parts_to_place() { return :quick }
+  is_reformatted =
+    plan.has_lost_wrapper or formatting.is_rearranged(edited, original.index, original.known)
+  if is_reformatted { :by_neighbors } else { :quick }
+}
+
+fn draft_quickly(take plan: Plan, original: Inventory, edited: Node) -> Draft fails Malformed {
+  proved require plan.is_for(original, edited) and plan.divisible.is_empty()
+
+  claim succeeds or fails Malformed { flaw: :too_deep, .. }
+  claim if succeeds {
+    result.is_faithful(original, edited) and result.is_complete(original, edited)
+  }
+
+  has_whole_view = plan.has_whole_view(edited)
+  var restored = plan.put_back_all(proof_only(original), edited)
+  if not has_whole_view {
+    moved = moves.find(original, [restored.document], Set(), restored.document)
+    spec was = restored.document
+    moves.apply(moved, edit restored.document, original)
+    proof orphan_is_moved_or_stays(
+      restored.document,
+      was,
+      original.source(),
+      original.index,
+      edited,
+    )
+  }
+
+  Draft { document: restored.document, broken: restored.broken }
 }
 
 // The report comes from what's missing at the end, so no step can drop a part without saying so.
@@ -145,7 +195,8 @@ fn reason_for(id: Str, causes: Map<Text, Basis>, broken: Map<Text, Breakage>) ->
   }
 }
 
-// Dividing places the hidden parts anew, and only a bug of ours can make it leave one out.
+// The general way isn't proved to give a place to each part whose parent is there, so this panics
+// if a bug of ours has left one out.
 fn check_orphans(dropped: [Dropped], original: ProofOnly<Node>, before: Index, after: Index) {
   proved require tree.is_indexed(original, before)
 
