@@ -28,11 +28,6 @@
 - An alternative outside a choice is treated as essential. A chosen alternative is never given up for a later one because of what's inside it.
 - A dependency may name a node that doesn't exist. It has changed only once that node is created.
 - An ignorable part, or an option that wasn't chosen, is kept or dropped whole. It's stale if any addition in it is.
-- A hidden part goes with the node that holds it. Its *usual place* is after the nearest of its siblings that used to come before it and is still there, or else first. Unless it moves to its subject, it's dropped with its holder.
-- A known wrapper is deleted with its content if it held some nodes other than wrappers and ignorable additions, and the edit has none of those anywhere. Any other that's removed, even an empty one, passes its hidden parts to the node that held it.
-- A part's *neighbors* are the nearest old nodes before and after it that are still in the same node, looking through wrappers and choices. A known ignorable addition is one only if it hasn't been moved past another. The part keeps its usual place if that's right after its earlier neighbor, apart from new nodes and the ends of wrappers, or if no known wrapper or ignorable addition is next to either. Otherwise it goes after that neighbor, outside each wrapper that ends there and didn't hold it, and inside each that starts there and did. If rule 10 or 11 forbids that, it takes the first place there that they allow, then one right before its later neighbor, and then its usual one.
-- If the neighbors have been parted or have changed places, the part keeps a usual place that comes from something nearer than its earlier neighbor, or from a known wrapper that this neighbor has left. That place has to be between them if they're still in order.
-- A known wrapper that goes to another node takes its hidden parts along if any of its content goes there too. One that has no content but wrappers and ignorable additions takes them wherever it goes.
 - An ignorable part also moves to its subject from a wrapper or a chosen fallback that gave the view nothing, if that has lost its own holder. Nothing moves out of a divisible wrapper that's removed, another ignorable part or an option that wasn't chosen.
 - A moved part enters and leaves ordinary wrappers and choices freely, and that isn't reported.
 - The content of an unknown wrapper, a choice or a chosen fallback is the nodes that it gave the view, the old children of each known wrapper among those, and so on through nested wrappers. After an edit, a node of that content that's anywhere inside one of those wrappers goes with that wrapper. Any other counts on its own, and the next two rules are about the nodes that count.
@@ -45,7 +40,23 @@
 - Pieces are numbered in document order, and skip the ids that are had or named in either the original or the edit.
 - When a divisible wrapper is stale, its hidden parts stay where its pieces put them. When it's split, they pass to the node that held it.
 - A hidden part doesn't keep a divisible wrapper alive, even if it's moved. `secret(a note)`, written without a, drops secret as removed, and note with it.
-- The usual place of a hidden part that a divisible wrapper held is after the nearest of its earlier siblings that's directly in one of that wrapper's pieces, or else first in the first piece. One that would follow a divisible wrapper follows the last piece that's directly in the part's holder, or in any piece of that holder.
 - If several origins weren't in the view, the failure names the first such node in document order, and any other flaw of the edit comes before it.
 - A marked ordinary wrapper *shelters* a node if a new node between its content, or between that of an ordinary wrapper directly in it, is or holds one that's unmarked. If it's stale, the save starts again without it, as if it had been split, to keep rule 11. So `secret(seal(a b)) x`, written as `a bold(x) b` with seal stale, saves `secret(a) bold(x) secret-2(b)`. If that makes another one stale, the save starts a last time without any that shelter a node and have a dependency, since going one at a time would break rule 12. Each is reported with a dependency that has changed, or as split if none has.
 - A moved part never divides a piece or gets one of its own. If a divisible wrapper that's kept marks it, and has no piece around its subject, it goes last in the first piece of the innermost kept one that marks it. Otherwise, if rule 11 keeps it out of some pieces around its subject, it goes right after the outermost of those. So with note on a, `secret(a b) q(note)` written as `a b` saves `secret(a b) note`, and `a secret(q(note) b)` saves `a secret(b note)`. Parts that are sent to one place are in the order that their subjects have in what I save.
+
+### Where a hidden part goes
+*Text* here means nodes other than wrappers and ignorable additions.
+
+**Its holder.** A known wrapper that's removed is *taken off*, and passes its hidden parts to its own holder, unless it had some text and the edit has none of that anywhere. One that goes to another node takes them along if any of its text goes there too.
+
+**Its usual place** is after the nearest of its earlier siblings that's still directly in its holder, or else first there. If the holder is a divisible wrapper, any of its pieces will do, and first means in the first piece. If the sibling is one, the part follows its last piece that's directly in the holder.
+
+**Its neighbors** are the nearest old nodes before and after it that are still in the same node, looking through wrappers and choices. A known ignorable addition is one only if it hasn't been moved past another.
+
+The first of these cases that fits says where it goes:
+1. **Away from formatting.** If no known wrapper or ignorable addition is next to the part or its usual place, it keeps that place.
+2. **Already after its neighbor.** So it does if that place is right after its earlier neighbor, apart from new nodes and the ends of wrappers. But it enters a wrapper that held it and now starts there.
+3. **In an empty wrapper.** So it does if it's directly in a known wrapper that now has no text, wherever that has gone.
+4. **Neighbors swapped.** So it does if its neighbors have changed places, and it has a *closer tie*. That means that its usual place comes from something nearer than its earlier neighbor, or from a known wrapper that this neighbor has left.
+5. **Neighbors parted.** So it does if it has a closer tie, and that place is still between its neighbors.
+6. **Carried off.** Otherwise it goes after its earlier neighbor, outside each wrapper that ends there and didn't hold it, and inside each that starts there and did. If rule 10 or 11 forbids that, it takes the first place there that they allow, then one right before its later neighbor, and then its usual one.

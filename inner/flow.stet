@@ -14,11 +14,22 @@ import ./tree { Index }
 // part, and outside the others.
 pub type Place = first_in(Size) | before(Size) | after(Size)
 
-// Several pieces may end and start at one position. `offset` puts the parts there in order: it's
-// negative inside the pieces that end, and positive inside those that start.
+// Several pieces may end and start at one position, and a part there may be inside any of them.
+// `offset` puts those parts in document order. It's 0 for one that's inside none.
 pub data ExactPosition { position: Size, offset: Int = 0 }
 
 ExactPosition is Ordered
+
+// The pieces that end at one position are nested, and so are those that start there. An inner
+// wrapper has a greater number, so its number can stand for its depth. The innermost piece ends
+// first, and starts last.
+fn in_ending_piece(position: Size, wrapper: Size) -> ExactPosition {
+  ExactPosition { position, offset: -wrapper }
+}
+
+fn in_starting_piece(position: Size, wrapper: Size) -> ExactPosition {
+  ExactPosition { position, offset: wrapper }
+}
 
 // The first three are entries. A stretch is named by its first position.
 data Position { parent: Size, left: Size?, right: Size?, block: Size, stretch: Size }
@@ -224,9 +235,9 @@ pub fn Flow.exact_at(self, position: Size, mark: Size) -> ExactPosition? {
   if is_in_piece or (left is some(at) and nesting.encloses(mark, @entries[at].layers.outer)) {
     ExactPosition { position }
   } else if left is some(at) and nesting.encloses(mark, @entries[at].layers.inner) {
-    ExactPosition { position, offset: -mark }
+    in_ending_piece(position, mark)
   } else if right is some(at) and nesting.encloses(mark, @entries[at].layers.inner) {
-    ExactPosition { position, offset: mark }
+    in_starting_piece(position, mark)
   } else {
     none
   }

@@ -186,7 +186,7 @@ fn Finder.add_hidden(
     mark: @marks.on(node.id) else panic("a hidden part comes from the original"),
     wrapper,
     frame: progress.frame,
-    is_alone: wrapper is some(at) and @has_no_text(at),
+    is_in_empty_wrapper: wrapper is some(at) and @has_no_text(at),
     is_usual_nearest: progress.since == trail.count,
   })
 }

@@ -41,16 +41,20 @@ type Survey {
   found: Map<Text, Remains> = Map(),
 }
 
+// Text counts as removed only if there was some, and none of it is left.
+table together(one: Remains, other: Remains) -> Remains {
+  :never_had_any             | :never_had_any             => :never_had_any
+  :never_had_any or :removed | :never_had_any or :removed => :removed
+  _                          | _                          => :some_left
+}
+
 // Returns what's left of the text that this node gives to the one around it.
 fn Survey.add(edit self, node: Node) -> Remains {
   if @hidden.has(node.id) or (node.is_option() and @wholes.has(node.id)) { return :never_had_any }
   block = @entries.get(node.id).map(at => @flow.block_of(@flow.before(at)))
   earlier = block.map(at => @counts[at])
   var inner = Remains.never_had_any
-  for child in node.children {
-    next = @add(child)
-    if Int(next) > Int(inner) { inner = next }
-  }
+  for child in node.children { inner = together(inner, @add(child)) }
 
   if node.role() == :ignorable { return :never_had_any }
   if node.role() != :wrapper and node.kind is not :choice | :fallback {

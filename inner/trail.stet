@@ -1,8 +1,8 @@
 // Keeps each hidden part between its *neighbors*, which are the nearest nodes before and after it
 // that are still in its block, whatever was done to the wrappers around them.
 //
-// A part's *usual* place is the one that its holder and its siblings give it. That's always safe,
-// so the part goes there unless formatting has carried it off, or if there's nowhere better.
+// A part's usual place is the one that its holder and its siblings give it. That's always safe, so
+// the part goes there unless formatting has carried it off, or if there's nowhere better.
 
 import sorted { SortedSet }
 import ./flow { Place, Flow, ExactPosition }
@@ -55,7 +55,7 @@ pub data HiddenPart {
   frame: Size?,
 
   // Whether that wrapper has no text, so that the part can only go by the wrapper itself.
-  is_alone: Bool,
+  is_in_empty_wrapper: Bool,
 
   // Whether its usual place comes from something at least as near to it as its earlier neighbor.
   is_usual_nearest: Bool,
@@ -140,6 +140,17 @@ pub fn Trail.pass(edit self, before: Size, after: Size, flow: Flow, edit placing
 // From a part's earlier neighbor to its later one, or else to the end of the block.
 data Gap { flow: read Flow, own: read SortedSet<Size>, start: Size, next: Size? }
 
+// These are the cases of "Where a hidden part goes" in NOTES.md, by the same names and in the same
+// order.
+type Case =
+  | away_from_formatting
+  | already_after_neighbor
+  | in_empty_wrapper
+  | neighbors_swapped
+  | neighbors_parted
+  | carried_off
+
+// The part is in its usual place to begin with.
 fn Gap.place(self, part: HiddenPart, is_plain: Bool, edit placing: Placing) {
   usual = placing.parts[part.number].1
   position = @flow.position_of(usual)
@@ -147,40 +158,64 @@ fn Gap.place(self, part: HiddenPart, is_plain: Bool, edit placing: Placing) {
   (first, end) = @range_from(@start, part, placing)
   is_in_range = @is_near(position) and first <= exact and position <= end
   if is_in_range { placing.reached[@start] = exact }
-  if is_plain and part.wrapper is none and not @flow.rests_on_formatting(usual) { return }
-  if is_in_range {
-    // A wrapper that was around the part's holder may now start inside it.
-    if @flow.last_in(@flow.parent_of(position)) >= end
-        and @better_than(position, end) is some(inner)
-        and @flow.exact_at(inner, part.mark) is some(better) {
-      placing.put(part, better, @start, @flow)
-    }
-
-    return
-  }
-
-  if not @is_near(position) and @stays_at(position, part) { return }
-
-  // If a piece goes on past the earlier neighbor, there may still be room before the later one.
-  last = @next else @flow.last_in(@flow.block_of(@start))
-  if not @settle(@start, part, edit placing) and last > @flow.end_of(@start) {
-    _ = @settle(@flow.stretch_of(last), part, edit placing)
+  match @case_of(part, usual, is_plain, is_in_range) {
+    :away_from_formatting | :in_empty_wrapper | :neighbors_swapped | :neighbors_parted => {}
+    :already_after_neighbor => @enter_own_wrapper(part, position, end, edit placing)
+    :carried_off => @bring_back(part, edit placing)
   }
 }
 
+// `is_in_range` says whether the usual place is right after the earlier neighbor, and in order with
+// the other parts there.
+fn Gap.case_of(self, part: HiddenPart, usual: Place, is_plain: Bool, is_in_range: Bool) -> Case {
+  if is_plain and part.wrapper is none and not @flow.rests_on_formatting(usual) {
+    return :away_from_formatting
+  }
+
+  if is_in_range { return :already_after_neighbor }
+
+  // Here it's by that neighbor, but has passed another part or an ignorable addition.
+  position = @flow.position_of(usual)
+  if @is_near(position) { return :carried_off }
+  if part.is_in_empty_wrapper { return :in_empty_wrapper }
+  if @has_closer_tie(part) and @are_neighbors_swapped() { return :neighbors_swapped }
+  if @has_closer_tie(part) and @is_between_neighbors(position) { return :neighbors_parted }
+  :carried_off
+}
+
+// Whether no old node, other than formatting, comes between a position and the earlier neighbor.
 fn Gap.is_near(self, position: Size) -> Bool {
   @flow.stretch_of(position) == @flow.stretch_of(@start)
 }
 
-// Whether a part keeps a usual place that isn't next to its earlier neighbor.
-fn Gap.stays_at(self, usual: Size, part: HiddenPart) -> Bool {
-  if part.is_alone { return true }
-  has_lost_neighbor = part.wrapper is some(entry) and not @flow.is_in(@start, entry)
-  if not part.is_usual_nearest and not has_lost_neighbor { return false }
+// Whether the usual place comes from something nearer than the earlier neighbor, or from a known
+// wrapper that this neighbor has left.
+fn Gap.has_closer_tie(self, part: HiddenPart) -> Bool {
+  part.is_usual_nearest or (part.wrapper is some(entry) and not @flow.is_in(@start, entry))
+}
 
-  // There's no place between neighbors that have changed places.
-  if @next is some(next) and next < @start { return true }
-  @flow.block_of(usual) == @flow.block_of(@start) and @start < usual <= (@next else usual)
+fn Gap.are_neighbors_swapped(self) -> Bool { @next is some(next) and next < @start }
+
+fn Gap.is_between_neighbors(self, position: Size) -> Bool {
+  @flow.block_of(position) == @flow.block_of(@start) and @start < position <= (@next else position)
+}
+
+// A wrapper that was around the part's holder may now start inside it, right after the part.
+fn Gap.enter_own_wrapper(self, part: HiddenPart, usual: Size, end: Size, edit placing: Placing) {
+  if @flow.last_in(@flow.parent_of(usual)) >= end
+      and @better_than(usual, end) is some(inner)
+      and @flow.exact_at(inner, part.mark) is some(better) {
+    placing.put(part, better, @start, @flow)
+  }
+}
+
+// Puts a part right after its earlier neighbor. If a piece goes on past that, there may still be
+// room right before the later one. Failing that too, it keeps its usual place.
+fn Gap.bring_back(self, part: HiddenPart, edit placing: Placing) {
+  last = @next else @flow.last_in(@flow.block_of(@start))
+  if not @settle(@start, part, edit placing) and last > @flow.end_of(@start) {
+    _ = @settle(@flow.stretch_of(last), part, edit placing)
+  }
 }
 
 // Returns the first position and the last that a part may have, from `start` on.
