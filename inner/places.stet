@@ -1,11 +1,10 @@
-// Decides where the hidden parts go in a document that has divisible wrappers, or whose
-// formatting was edited.
+// Decides where each hidden part goes, the general way.
 //
-// As in restore.stet, a part's usual place is after the nearest of its earlier siblings that's
-// directly in its holder, or else first. Here a divisible wrapper can be that holder or that
-// sibling, and any of its pieces will do. trail.stet corrects that where formatting was edited.
+// This goes through the original in order, and gives each part its usual place, as restore.stet
+// does. Here a divisible wrapper can be the part's holder or its sibling, and any of its pieces
+// will do. It also tells trail.stet of each neighbor, and that corrects the place if it has to.
 
-import ./flow { Place, Flow }
+import ./flow { Flow, Place }
 import ./inventory { Inventory }
 import ./marks { Marks }
 import ./nesting { Layers }
@@ -41,12 +40,26 @@ type Finder {
 // How far a holder's old children have been gone through.
 data Progress {
   holder: Holder?,
+
+  // The entry of the innermost frame around these children, in the same block.
   frame: Size?,
 
   // The usual place of the next part, and the trail's count when that was found.
   usual: Place?,
   since: Int,
 }
+
+// What an edit has done with one of a holder's old children, other than a hidden part. The numbers
+// are those of a divisible wrapper for `divided`, and otherwise of the child's entry.
+type Fate =
+  | unchosen              // It's an option that the reader wasn't shown.
+  | taken_off             // It's a wrapper or a frame that's gone, but leaves its parts here.
+  | gone                  // It was removed or went to another block, along with its parts.
+  | divided(Size)         // It's a divisible wrapper, and goes back as pieces.
+  | looked_through(Size)  // It's a wrapper or a frame, and the neighbors may be inside it.
+  | neighbor(Size)        // It's text that's still in this block, or in its holder.
+  | ignorable(Size)       // It's a neighbor only if it hasn't been moved past another.
+  | left_behind(Size)     // It's ignorable, and stayed when the text before it moved away.
 
 // Leaves out the parts whose holder is gone. The options that weren't chosen get places too.
 pub fn find(
@@ -110,29 +123,18 @@ fn Finder.add_block(self, node: read Node, edit placing: Placing) {
   entry = @entries_by_id.get(node.id)
   var trail = Trail(entry.map(at => @flow.first_in(at)), @flow)
   if entry is some(at) and not @flow.is_block(at) {
-    @add_wrapped(node, at, none, edit trail, edit placing)
+    var progress = @enter(at, none, edit trail, edit placing)
+    @add_children(node, edit progress, edit trail, edit placing)
+    @leave(at, edit trail, edit placing)
   } else {
-    @add_held(node, none, edit trail, edit placing)
+    var progress = @start(entry.map(at => Holder.node(at)), none, trail)
+    @add_children(node, edit progress, edit trail, edit placing)
   }
 
   trail.follow(none, none, @flow, edit placing)
 }
 
-// `frame` is the entry of the innermost frame around this node's parts, in the same block.
-fn Finder.add_held(self, node: read Node, frame: Size?, edit trail: Trail, edit placing: Placing) {
-  from node
-
-  holder = @as_holder(node)
-  var progress = Progress {
-    holder,
-    frame,
-    usual: holder.map(found => @start_of(found)),
-    since: trail.count,
-  }
-
-  @add_children(node, edit progress, edit trail, edit placing)
-}
-
+// This is the only function here that recurses, since JavaScript has little stack for each level.
 fn Finder.add_children(
   self,
   parent: read Node,
@@ -143,17 +145,71 @@ fn Finder.add_children(
   from parent
 
   for child in parent.children {
-    if @hidden.has(child.id) or (child.is_option() and @wholes.has(child.id)) {
-      @add_hidden(child, parent, progress, edit trail, edit placing)
-    } else if @passes_parts_on(child) {
-      @add_children(child, edit progress, edit trail, edit placing)
-    } else {
-      end = if progress.holder is some(holder) { @end_in(holder, child) } else { none }
+    if @hidden.has(child.id) {
+      @add_hidden(child, progress, edit trail, edit placing)
+      continue
+    }
 
-      // allow(may-not-terminate): each call is on a child of this node.
-      @add_sibling(child, end, progress.frame, edit trail, edit placing)
-      if end is some(at) {
-        progress = Progress { ..progress, usual: :after(at), since: trail.count }
+    now = @as_holder(child)
+    end = @end_in(progress.holder, now)
+    match @fate_of(child, now, is_in_holder: end is not none, trail: trail) {
+      :unchosen => @add_option(child, parent, progress, edit placing)
+      :taken_off => @add_children(child, edit progress, edit trail, edit placing)
+      :gone => placing.defer(child)
+      :divided(wrapper) => {
+        // Its parts follow its pieces anywhere, but the parts after it stay in their own holder.
+        home: Size? = if end is some(at) { @flow.after(at) } else { trail.last }
+        var inner = @start(:wrapper(wrapper), progress.frame, trail)
+        @add_children(child, edit inner, edit trail, edit placing)
+        trail.go_back_to(home, @flow, edit placing)
+      }
+      :looked_through(at) => {
+        var inner = @enter(at, progress.frame, edit trail, edit placing)
+        @add_children(child, edit inner, edit trail, edit placing)
+        @leave(at, edit trail, edit placing)
+      }
+      :neighbor(at) => {
+        placing.defer(child)
+        trail.follow(@flow.before(at), @flow.after(at), @flow, edit placing)
+      }
+      :ignorable(at) => {
+        placing.defer(child)
+        trail.pass(@flow.before(at), @flow.after(at), @flow, edit placing)
+        trail.note_formatting()
+      }
+      :left_behind(at) => {
+        placing.defer(child)
+        trail.follow(@flow.before(at), @flow.after(at), @flow, edit placing)
+        trail.note_formatting()
+      }
+    }
+
+    if end is some(at) {
+      progress = Progress { ..progress, usual: :after(at), since: trail.count }
+    }
+  }
+}
+
+// `now` is what the node has become, and `is_in_holder` says whether that's still directly in its
+// old holder.
+fn Finder.fate_of(self, node: Node, now: Holder?, is_in_holder: Bool, trail: Trail) -> Fate {
+  match now {
+    none if @wholes.has(node.id) => :unchosen
+    none => if @passes_parts_on(node) { :taken_off } else { :gone }
+    some(:wrapper(wrapper)) => :divided(wrapper)
+    some(:node(at)) => {
+      block = @flow.block_of(@flow.before(at))
+      is_here = trail.is_in_block_of(@flow.before(at), @flow)
+      if not @flow.is_block(at) {
+        if is_here or not @takes_parts_along(at) { :looked_through(at) } else { :gone }
+      } else if node.role() == :ignorable {
+        if not is_here and is_in_holder and trail.home == block {
+          :left_behind(at)
+        } else {
+          :ignorable(at)
+        }
+      } else {
+        if is_here or is_in_holder { :neighbor(at) } else { :gone }
       }
     }
   }
@@ -162,19 +218,13 @@ fn Finder.add_children(
 fn Finder.add_hidden(
   self,
   node: read Node,
-  parent: Node,
   progress: Progress,
   edit trail: Trail,
   edit placing: Placing,
 ) {
   from node
 
-  // The other options mean nothing outside their choice, and never move in it.
-  is_option = parent.kind is :choice
-  if is_option and @broken.has(parent.id) { return }
   number = placing.add(node.id, progress.usual else return)
-  if is_option { return }
-
   wrapper: Size? = if progress.holder is some(:node(at)) and @flow.is_known_wrapper(at) {
     at
   } else {
@@ -191,72 +241,45 @@ fn Finder.add_hidden(
   })
 }
 
-// Adds a node that was shown or held something that was. `end` is its last entry in its old holder.
-fn Finder.add_sibling(
+// The other options mean nothing outside their choice, and never move in it.
+fn Finder.add_option(
   self,
-  node: read Node,
-  end: Size?,
-  frame: Size?,
-  edit trail: Trail,
+  option: read Node,
+  choice: Node,
+  progress: Progress,
   edit placing: Placing,
 ) {
-  from node
+  from option
 
-  match @as_holder(node) {
-    none => placing.defer(node)
-    some(:wrapper(_)) => {
-      // Its parts follow its pieces anywhere, but the parts after it stay in their own holder.
-      home: Size? = if end is some(at) { @flow.after(at) } else { trail.last }
-      @add_held(node, frame, edit trail, edit placing)
-      if not (home is some(position) and trail.is_in_block_of(position, @flow)) {
-        trail.follow(none, home, @flow, edit placing)
-      }
-    }
-    some(:node(at)) => {
-      (before, after) = (@flow.before(at), @flow.after(at))
-      is_here = trail.is_in_block_of(before, @flow)
-      if not @flow.is_block(at) and (is_here or not @takes_parts_along(at)) {
-        return @add_wrapped(node, at, frame, edit trail, edit placing)
-      }
-
-      placing.defer(node)
-      if node.role() == :ignorable {
-        // If it has stayed in the block that the text before it has left, it wasn't what moved.
-        if not is_here and end is not none and trail.home == @flow.block_of(before) {
-          trail.follow(before, after, @flow, edit placing)
-        } else {
-          trail.pass(before, after, @flow, edit placing)
-        }
-
-        trail.note_formatting()
-      } else if @flow.is_block(at) and (is_here or end is not none) {
-        trail.follow(before, after, @flow, edit placing)
-      }
-    }
-  }
+  if not @broken.has(choice.id) { _ = placing.add(option.id, progress.usual else return) }
 }
 
-// Goes through a frame or a known wrapper. A frame's start counts as a neighbor, which keeps the
-// parts before it out. So does its end, if it has no text to go by.
-fn Finder.add_wrapped(
+fn Finder.start(self, holder: Holder?, frame: Size?, trail: Trail) -> Progress {
+  Progress { holder, frame, usual: holder.map(found => @start_of(found)), since: trail.count }
+}
+
+// Goes into a known wrapper or a frame. A frame's start counts as a neighbor, which keeps the parts
+// before it out.
+fn Finder.enter(
   self,
-  node: read Node,
   at: Size,
   frame: Size?,
   edit trail: Trail,
   edit placing: Placing,
-) {
-  from node
-
+) -> Progress {
   is_frame = not @flow.is_known_wrapper(at)
   if is_frame {
     trail.pass(@flow.before(at), @flow.first_in(at), @flow, edit placing)
   }
 
   trail.enter(at)
-  @add_held(node, if is_frame { at } else { frame }, edit trail, edit placing)
+  @start(:node(at), if is_frame { at } else { frame }, trail)
+}
+
+// A frame's end counts as a neighbor too, if it has no text to go by.
+fn Finder.leave(self, at: Size, edit trail: Trail, edit placing: Placing) {
   trail.leave(at)
-  if not is_frame {
+  if @flow.is_known_wrapper(at) {
     trail.note_formatting()
   } else if @lacks_old_text(at) {
     trail.pass(@flow.last_in(at), @flow.after(at), @flow, edit placing)
@@ -277,11 +300,11 @@ fn Finder.has_no_text(self, at: Size) -> Bool {
   @lacks_old_text(at) and @flow.stretch_of(@flow.before(at)) == @flow.stretch_of(@flow.after(at))
 }
 
-// Whether this is a frame or a known wrapper that's gone, and leaves its parts to its own holder.
+// Whether a node that's gone leaves its parts to its own holder.
 fn Finder.passes_parts_on(self, node: Node) -> Bool {
   // What a divisible wrapper marked would be published without it.
   if @broken.get(node.id) is some(why) { return why is :content_split or not node.is_divisible() }
-  node.role() == :wrapper and @as_holder(node) is none and @remains[node.id] is not :removed
+  node.role() == :wrapper and @remains[node.id] is not :removed
 }
 
 fn Finder.as_holder(self, node: Node) -> Holder? {
@@ -298,10 +321,12 @@ fn Finder.start_of(self, holder: Holder) -> Place {
 
 // Returns the entry where one of a holder's old children ends, if it's still directly in that
 // holder.
-fn Finder.end_in(self, holder: Holder, child: Node) -> Size? {
-  if @marks.numbers.get(child.id) is some(wrapper) { return @ends.get((wrapper, holder)) }
-  at = try @entries_by_id.get(child.id)
-  if holder_of(@entries[at]) == holder { at } else { none }
+fn Finder.end_in(self, holder: Holder?, child: Holder?) -> Size? {
+  around = try holder
+  match try child {
+    :wrapper(wrapper) => @ends.get((wrapper, around))
+    :node(at) => if holder_of(@entries[at]) == around { at } else { none }
+  }
 }
 
 // What's directly around an entry's node.

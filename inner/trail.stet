@@ -137,6 +137,12 @@ pub fn Trail.pass(edit self, before: Size, after: Size, flow: Flow, edit placing
   @is_plain = was_plain
 }
 
+// Goes on from `position` if a divisible wrapper's pieces have led out of its block.
+pub fn Trail.go_back_to(edit self, position: Size?, flow: Flow, edit placing: Placing) {
+  if position is some(at) and @is_in_block_of(at, flow) { return }
+  @follow(none, position, flow, edit placing)
+}
+
 // From a part's earlier neighbor to its later one, or else to the end of the block.
 data Gap { flow: read Flow, own: read SortedSet<Size>, start: Size, next: Size? }
 
