@@ -152,6 +152,7 @@ fn Reading.check_edit(self, edited: Node) fails Malformed {
   tree.check(edited)
   shown = tree.index(@view)
   proof lemmas.id_has_one_kind(@view, @original)
+  proof lemmas.shown_is_not_blank(@view, @original, @known)
   for node in edited.all() {
     if not @has_id(node.id) { continue }
     was = shown.get(node.id) else fail Malformed { id: node.id, flaw: :id_in_use }

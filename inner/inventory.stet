@@ -20,8 +20,9 @@ pub type Inventory {
   claim every part in @parts { parts.is_labeled(part, @root, @known) }
   claim every id: Text { parts.lists(@parts, id) == parts.is_part(@root, @known, id) }
   claim every part in @parts {
-    if part.is_frame { @frames.has(part.id) } else { @wholes.has(part.id) }
+    if part.is_frame { @frames.has(part.id) }
   }
+  claim every id: Text { @wholes.has(id) == parts.is_whole(@root, @known, id) }
 
 pub fn Inventory.new(root: read Node, known: read Known) -> Inventory {
   from root, known
@@ -39,10 +40,16 @@ pub fn Inventory.new(root: read Node, known: read Known) -> Inventory {
   proof lemmas.index_is_exact(root, index)
   unseen = parts.unseen(root, known)
   var frames = Set<Str>(), wholes = Set<Str>()
-  for part in unseen {
+  for at, part in unseen {
+    invariant every id: Text {
+      wholes.has(id) == any i in 0..at { unseen[i].id == id and not unseen[i].is_frame }
+    }
+
     if part.is_frame { frames.add(part.id) } else { wholes.add(part.id) }
   }
 
+  proof lemmas.whole_is_not_reached(root, known)
+  proof lemmas.whole_is_a_part(root, known)
   Inventory { root, known, index, parts: unseen, frames, wholes }
 }
 

@@ -107,6 +107,34 @@ pub proof fn id_has_one_kind(shown: Node, original: Node) {
   }
 }
 
+pub proof fn shown_is_not_blank(shown: Node, original: Node, known: Known) {
+  require has_unique_ids(original), view.comes_from(shown, original), is_all_known(shown, known)
+
+  claim every node: Node {
+    if is_within(node, original) and holds(shown, node.id) { not view.is_blank(node, known) }
+  }
+
+  prove every each: Node {
+    if is_within(each, shown) { is_all_known(each, known) }
+  } by {
+    known_within(shown, each, known)
+  }
+
+  prove every a: Node {
+    every b: Node {
+      if is_within(a, original) and is_within(b, original) and a.id == b.id { identical(a, b) }
+    }
+  } by {
+    id_names_one_node(original, a, b)
+  }
+}
+
+proof fn known_within(root: Node, node: Node, known: Known) {
+  require is_all_known(root, known), is_within(node, root)
+
+  claim is_all_known(node, known)
+}
+
 pub proof fn index_is_exact(root: Node, nodes: Index) {
   require has_unique_ids(root), is_index_of(nodes, root)
 

@@ -90,8 +90,6 @@ pub fn apply(moves: Moves, edit document: Node, original: Inventory) fails Malfo
   claim is_intact(document, source) and has_only_grown([document], [old document], original.index)
 
   if moves.is_empty() { return }
-  proof lemmas.whole_is_not_reached(source.root, source.known)
-  proof lemmas.whole_is_a_part(source.root, source.known)
   proof lemmas.index_is_closed(source.root, original.index)
   mover = Mover { moves, original: original.index, wholes: original.wholes }
   mover.insert_below(edit document, proof_only(source))

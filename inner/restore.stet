@@ -143,6 +143,15 @@ pub fn Plan.put_back_frames(take self, original: ProofOnly<Inventory>, edited: N
   hidden = replace(edit @hidden, Set())
   @unchosen.clear()
   document = @rebuild(edited)
+  prove every id: Text { @has_frame(id) == (old self).has_frame(id) }
+  prove every frame: Text {
+    if (old self).is_due(edited, frame) { @is_due(edited, frame) }
+  } by {
+    same_frames_are_due(old self, self, edited, frame)
+  }
+
+  proof frames_were_seen(old self, document, original, edited)
+  proof parts_are_left_to_place(old self, document, original, edited)
   tree.check_depth(document)
   Framed {
     document,
@@ -233,6 +242,11 @@ fn Plan.plan_options(edit self, choice: Node, chosen: Size) {
 
   claim every at, option in choice.children { at == chosen or @accounts_for(option.id) }
 
+  claim every id in @unchosen {
+    (old @unchosen).has(id)
+      or any at, option in choice.children { at != chosen and option.id == id }
+  }
+
   // The other options mean nothing outside their choice.
   if @broken.has(choice.id) { return }
   for at, option in choice.children {
@@ -246,6 +260,7 @@ fn Plan.plan_frame(edit self, node: Node, edit found: Content, known: Known) {
 
   claim found.describes(content_ids(node, known), @layout)
   claim if (old self).explains_broken(known) { @explains_broken(known) }
+  claim if (old self).knows_blanks(known) { @knows_blanks(known) }
 
   claim every id: Text {
     if @has_frame(id) { (old self).has_frame(id) or id == node.id }
@@ -289,10 +304,17 @@ fn Plan.rebuild(self, edited: Node) -> Node {
     if @is_due(edited, id) { tree.holds(result, id) }
   }
 
+  claim every id: Text {
+    if not @has_parts_to_place() and tree.holds(result, id) {
+      tree.holds(edited, id) or @has_frame(id)
+    }
+  }
+
   // `starts` says, for each old child, how many children there were just before it was added.
   var children = List<Node>(), starts = List<Size>()
   for at, child in edited.children {
     invariant every each in children { @is_sound(each) }
+    invariant @adds_only_frames(children, edited)
     invariant every id: Text {
       if any i in 0..at {
         @ends_at(edited.children[i].id, id) or @is_due(edited.children[i], id)
@@ -308,6 +330,7 @@ fn Plan.rebuild(self, edited: Node) -> Node {
     starts.push(start)
     frames = @frames.get(rank) else continue
     for done, frame in frames {
+      invariant @adds_only_frames(children, edited)
       invariant every id: Text {
         if any_holds(earlier, id) or @is_due(child, id) or any i in 0..done { frames[i].id == id } {
           any_holds(children, id)
@@ -334,6 +357,10 @@ fn Plan.wrap(self, edit children: List<Node>, start: Size, id: Str) {
     if other == id or any_holds(old children, other) { any_holds(children, other) }
   }
 
+  claim @has_parts_to_place() or every other: Text {
+    if any_holds(children, other) { other == id or any_holds(old children, other) }
+  }
+
   content = children.split_off(start)
   was = @original[id]
   children.push(was.with_children(@with_usual_places(was, content)))
@@ -348,6 +375,7 @@ fn Plan.with_usual_places(self, parent: Node, take children: List<Node>) -> List
   proved require every child in children { @is_sound(child) }
 
   claim every child in result { @is_sound(child) }
+  claim @has_parts_to_place() or identical(result, old children)
   claim every id: Text {
     if any_holds(old children, id) { any_holds(result, id) }
   }
@@ -457,10 +485,38 @@ fn Plan.add_old_children(self, parent: read Node, edit found: List<read Node>) {
 // Whether this is what `put_back_frames` makes of an edit.
 pub spec fn Framed.is_of(self, original: Inventory, edited: Node) -> Bool {
   @leaves_wholes_alone(original.source())
+    and view.has_no_unseen_id(@document, original.root, original.known)
+    and (every id in @hidden {
+      original.index.has(id) and view.is_blank(original.index[id], original.known)
+    })
+    and @accounts_for_parts(original, edited)
     and (every id, why in @broken { is_broken_in(original.root, original.known, id, why, edited) })
     and every id in @emptied {
       is_broken_in(original.root, original.known, id, :content_removed, edited)
     }
+}
+
+// Each part is back, or is broken, or is still to be put back.
+pub spec fn Framed.accounts_for_parts(self, original: Inventory, edited: Node) -> Bool {
+  every id: Text {
+    if parts.is_part(original.root, original.known, id) {
+      tree.holds(@document, id)
+        or @broken.has(id)
+        or @divisible.has(id)
+        or @hidden.has(id)
+        or is_whole(original.root, original.known, id)
+        or is_in_broken_choice(original.root, original.known, id, edited)
+    }
+  }
+}
+
+pub spec fn is_in_broken_choice(root: Node, known: Known, id: Str, edited: Node) -> Bool {
+  any parent: Node {
+    tree.is_within(parent, root)
+      and tree.has_child(parent, id)
+      and parent.kind is :choice
+      and any why: Breakage { is_broken(content_ids(parent, known), why, edited) }
+  }
 }
 
 // Whether no node that will get other children is a part that's kept or dropped whole.

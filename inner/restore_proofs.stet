@@ -12,6 +12,8 @@ pub spec fn Plan.is_for(self, original: Inventory, edited: Node) -> Bool {
     and @layout.is_layout_of(edited, @original)
     and @has_real_ranks()
     and @explains_broken(original.known)
+    and @knows_blanks(original.known)
+    and (every id in @unchosen { is_whole(original.root, original.known, id) })
     and (every id: Text {
       if @has_frame(id) or @divisible.has(id) { view.reaches(original.root, original.known, id) }
     })
@@ -31,6 +33,8 @@ spec fn Plan.has_grown(self, was: Plan, node: Node, known: Known) -> Bool {
     })
     and (every id in @divisible { was.divisible.has(id) or view.reaches(node, known, id) })
     and (not was.explains_broken(known) or @explains_broken(known))
+    and (every id in @unchosen { was.unchosen.has(id) or is_whole(node, known, id) })
+    and (not was.knows_blanks(known) or @knows_blanks(known))
     and (not was.has_real_ranks() or @has_real_ranks())
 }
 
@@ -54,6 +58,16 @@ spec fn Plan.explains_broken(self, known: Known) -> Bool {
 
 spec fn Plan.explains(self, id: Str, why: Breakage, known: Known) -> Bool {
   @original.has(id) and is_broken(content_ids(@original[id], known), why, @edited)
+}
+
+// The hidden parts gave the view nothing, and the frames that go back gave it something.
+spec fn Plan.knows_blanks(self, known: Known) -> Bool {
+  (every id in @hidden { @original.has(id) and view.is_blank(@original[id], known) })
+    and every id: Text {
+      if @has_frame(id) {
+        @original.has(id) and not view.is_blank(@original[id], known)
+      }
+    }
 }
 
 spec fn Plan.has_frame(self, id: Str) -> Bool {
@@ -99,6 +113,12 @@ spec fn Plan.is_due(self, node: Node, frame: Str) -> Bool {
 
 spec fn Plan.is_waiting_in(self, parent: Str, id: Str) -> Bool {
   @original.get(parent) is some(was) and tree.has_child(was, id) and @is_waiting(id)
+}
+
+spec fn Plan.adds_only_frames(self, nodes: [Node], edited: Node) -> Bool {
+  @has_parts_to_place() or every id: Text {
+    if any_holds(nodes, id) { tree.holds(edited, id) or @has_frame(id) }
+  }
 }
 
 // The whole parts in a tree are as they were, and each of its nodes has the children that were
@@ -172,5 +192,59 @@ proof fn plan_is_followed(plan: Plan, document: Node, id: Str) {
     }
   } by {
     lemmas.indexed_within(plan.source.root, parent, plan.original)
+  }
+}
+
+// A document with just the frames that a plan puts back has nothing that the reader didn't get to.
+proof fn frames_were_seen(plan: Plan, document: Node, original: Inventory, edited: Node) {
+  require plan.is_for(original, edited)
+  require every id: Text {
+    if tree.holds(document, id) { tree.holds(edited, id) or plan.has_frame(id) }
+  }
+
+  claim view.has_no_unseen_id(document, original.root, original.known)
+
+  prove every node: Node {
+    if tree.is_within(node, original.root) { tree.is_indexed(node, original.index) }
+  } by {
+    lemmas.indexed_within(original.root, node, original.index)
+  }
+}
+
+proof fn parts_are_left_to_place(plan: Plan, document: Node, original: Inventory, edited: Node) {
+  require plan.is_for(original, edited)
+  require every frame: Text {
+    if plan.is_due(edited, frame) { tree.holds(document, frame) }
+  }
+
+  claim every id: Text {
+    if parts.is_part(original.root, original.known, id) {
+      tree.holds(document, id)
+        or plan.broken.has(id)
+        or plan.divisible.has(id)
+        or plan.hidden.has(id)
+        or is_whole(original.root, original.known, id)
+        or is_in_broken_choice(original.root, original.known, id, edited)
+    }
+  }
+
+  prove every id: Text {
+    if plan.has_frame(id) { tree.holds(document, id) }
+  } by {
+    prove every child, _ in plan.layout.ranks {
+      if plan.ends_at(child, id) { tree.holds(document, id) }
+    } by {
+      frame_is_due(plan, edited, child, id)
+    }
+  }
+}
+
+proof fn same_frames_are_due(was: Plan, now: Plan, node: Node, frame: Str) {
+  require identical(was.layout, now.layout), identical(was.frames, now.frames)
+
+  claim was.is_due(node, frame) == now.is_due(node, frame)
+
+  prove every child in node.children { was.is_due(child, frame) == now.is_due(child, frame) } by {
+    same_frames_are_due(was, now, child, frame)
   }
 }

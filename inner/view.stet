@@ -296,8 +296,18 @@ pub spec fn reaches(node: Node, known: Known, id: Str) -> Bool {
   node.id == id or any child in node.children { reaches(child, known, id) }
 }
 
+// Whether a node gives the view nothing. No node that the reader is shown is blank.
+pub spec fn is_blank(node: Node, known: Known) -> Bool { content_ids(node, known).size == 0 }
+
+// Whether each old id in a tree is that of a node that the reader is shown, or of a frame that
+// gives it something.
 pub spec fn has_no_unseen_id(edited: Node, original: Node, known: Known) -> Bool {
-  every id: Text {
+  (every id: Text {
     if tree.holds(edited, id) and tree.holds(original, id) { reaches(original, known, id) }
-  }
+  })
+    and every node: Node {
+      if tree.is_within(node, original) and tree.holds(edited, node.id) {
+        not is_blank(node, known)
+      }
+    }
 }
