@@ -64,6 +64,8 @@ pub type Flow {
   // The last position of each stretch, at its first one.
   ends: List<Size> = [],
 }
+  claim runs.is_tree(@entries)
+  claim every position in @positions { position.is_among(@entries) }
 
 // `frames` has the ids of the original's frames.
 pub fn Flow.new(runs: read Runs, original: read Index, frames: read Set<Str>) -> Flow {
@@ -72,11 +74,13 @@ pub fn Flow.new(runs: read Runs, original: read Index, frames: read Set<Str>) ->
   // Every position but those beside the root is then in a block.
   require runs.entries.first() is some(root) and root.node.kind is :core
 
+  claim identical(result.entries, runs.entries)
+
   entries = runs.entries
   var flow = Flow { marks: runs.marks, entries, original, frames }
 
-  // The positions beside the root are in no block.
-  flow.push(Position { parent: 0, left: none, right: 0, block: entries.size, stretch: 0 })
+  // The positions beside the root are in no block, and no part can have one.
+  flow.push(Position { parent: 0, left: none, right: none, block: entries.size, stretch: 0 })
   flow.add(0, Inside {
     first: 0,
     is_block: true,
@@ -90,6 +94,8 @@ pub fn Flow.new(runs: read Runs, original: read Index, frames: read Set<Str>) ->
 }
 
 fn Flow.push(edit self, position: Position) {
+  proved require position.is_among(@entries)
+
   @ends.push(@positions.size)
   @ends[position.stretch] = @positions.size
   @positions.push(position)
@@ -97,6 +103,8 @@ fn Flow.push(edit self, position: Position) {
 
 // Adds the positions inside an entry, and the one after it. The one before it is the last so far.
 fn Flow.add(edit self, at: Size, outer: Inside) {
+  claim identical(@entries, old @entries)
+
   entry = @entries[at]
   before = @positions[@positions.size - 1]
   is_frame = @frames.has(entry.node.id)
@@ -146,7 +154,8 @@ fn Flow.add(edit self, at: Size, outer: Inside) {
     @positions.size
   }
 
-  @push(Position { ..before, left: at, right: none, stretch: next })
+  left: Size? = if entry.parent is none { none } else { at }
+  @push(Position { ..before, left, right: none, stretch: next })
 }
 
 pub fn Flow.first_in(self, entry: Size) -> Size { @insides[entry].first }
@@ -204,6 +213,8 @@ pub fn Flow.rests_on_formatting(self, place: Place) -> Bool {
 }
 
 pub fn Flow.place_of(self, exact: ExactPosition) -> Place {
+  claim result.is_among(@entries)
+
   Position { parent, left, right, .. } = @positions[exact.position]
   if exact.offset > 0 {
     return :before(right else panic("a piece starts with a node"))
@@ -241,4 +252,18 @@ pub fn Flow.exact_at(self, position: Size, mark: Size) -> ExactPosition? {
   } else {
     none
   }
+}
+
+// Whether this is in one of these entries, or beside one that isn't the root.
+pub spec fn Place.is_among(self, entries: [Entry]) -> Bool {
+  match self {
+    :first_in(at) => at < entries.size
+    :before(at) | :after(at) => 0 < at < entries.size
+  }
+}
+
+spec fn Position.is_among(self, entries: [Entry]) -> Bool {
+  @parent < entries.size
+    and (if @left is some(at) { 0 < at < entries.size })
+    and (if @right is some(at) { 0 < at < entries.size })
 }

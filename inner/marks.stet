@@ -29,6 +29,7 @@ pub fn Marks.new(root: read Node, divisible: Set<Text>, origins: read Origins) -
   from root, origins
 
   claim result.is_of(root, divisible)
+  claim if divisible.is_empty() { result.has_no_wrapper() }
 
   var numbering = Numbering { wrappers: [root] }
   numbering.add(root, outside, divisible)
@@ -41,6 +42,10 @@ fn Numbering.add(edit self, node: read Node, around: Size, divisible: Set<Text>)
 
   claim every wrapper in @wrappers {
     tree.is_listed(wrapper, old @wrappers) or divisible.has(wrapper.id)
+  }
+
+  claim if divisible.is_empty() {
+    @wrappers.size == old @wrappers.size and @numbers.size == old @numbers.size
   }
 
   claim every id, _ in @numbers { (old @numbers).has(id) or may_be_split(id, node) }
@@ -95,6 +100,8 @@ spec fn is_divisible_or_marked(root: Node, id: Str) -> Bool {
     any child in root.children { is_divisible_or_marked(child, id) }
   }
 }
+
+pub spec fn Marks.has_no_wrapper(self) -> Bool { @wrappers.size == 1 and @numbers.is_empty() }
 
 pub spec fn Marks.is_of(self, root: Node, divisible: Set<Text>) -> Bool {
   (every wrapper in @wrappers { wrapper.id == root.id or divisible.has(wrapper.id) })

@@ -30,13 +30,14 @@ pub type Runs {
   // The entry that starts each wrapper's first piece.
   pub readonly firsts: List<Size?>,
 }
+  claim @entries.size > 0 and is_tree(@entries)
 
 // `root` is the edit with its frames back, and none of the parts that showed nothing.
 pub fn find(root: read Node, take marks: Marks) -> Runs {
   from root, marks
 
   claim identical(result.marks, old marks)
-  claim every entry in result.entries { tree.holds(root, entry.node.id) }
+  claim every id: Text { has_entry(result.entries, id) == tree.holds(root, id) }
 
   var entries = List<Entry>()
   _ = add_entries(root, none, marks, edit entries)
@@ -52,25 +53,31 @@ pub fn find(root: read Node, take marks: Marks) -> Runs {
 fn add_entries(node: read Node, parent: Size?, marks: Marks, edit entries: List<Entry>) -> Size? {
   from node
 
-  claim every i, entry in entries {
-    if i < old entries.size {
-      entry.node.id == (old entries)[i].node.id
-    } else {
-      tree.holds(node, entry.node.id)
-    }
-  }
+  proved require is_tree(entries)
+  proved require if parent is some(above) { above < entries.size } else { entries.is_empty() }
 
-  claim entries.size >= old entries.size
+  claim is_tree(entries) and entries.size > old entries.size
+  claim every id: Text {
+    has_entry(entries, id) == (has_entry(old entries, id) or tree.holds(node, id))
+  }
 
   at = entries.size
   var held = marks.on(node.id)
   entries.push(Entry { node, parent, layers: Layers { inner: held else outside, outer: outside } })
+  if parent is some(above) { entries[above].children.push(at) }
 
   // The new nodes that will join a run if it goes on after them, and the innermost that still can.
   var between = List<Size>(), running: Size = outside
-  for child in node.children {
+  for nth, child in node.children {
+    invariant is_tree(entries) and entries.size > at
+    invariant every id: Text {
+      has_entry(entries, id)
+        == (has_entry(old entries, id)
+          or node.id == id
+          or any i in 0..nth { tree.holds(node.children[i], id) })
+    }
+
     next = entries.size
-    entries[at].children.push(next)
     if add_entries(child, at, marks, edit entries) is some(inner) {
       held = marks.nesting.common(held else inner, inner)
       running = marks.nesting.common(running, marks.on(child.id) else inner)
@@ -103,8 +110,7 @@ fn trim_layers(
   edit entered: Entered,
   edit entries: List<Entry>,
 ) {
-  claim entries.size == old entries.size
-  claim every i, entry in entries { entry.node.id == (old entries)[i].node.id }
+  claim have_same_nodes(entries, old entries)
 
   layers = entered.enter(entries[at].layers.inner, marks.nesting)
   depth = level + marks.nesting.count(layers)
@@ -121,4 +127,28 @@ fn trim_layers(
 // The wrappers that have a piece that starts with this node.
 pub fn Entry.starts(self) -> Layers {
   Layers { inner: @layers.inner, outer: max(@layers.outer, @joined) }
+}
+
+pub spec fn has_entry(entries: [Entry], id: Str) -> Bool {
+  any entry in entries { entry.node.id == id }
+}
+
+// The first entry is the root, and each other is a child of an earlier one.
+pub spec fn is_tree(entries: [Entry]) -> Bool {
+  every at, entry in entries {
+    (every child in entry.children { at < child < entries.size })
+      and if entry.parent is some(parent) {
+        parent < at and entries[parent].children.has(at)
+      } else {
+        at == 0
+      }
+  }
+}
+
+spec fn have_same_nodes(now: [Entry], was: [Entry]) -> Bool {
+  now.size == was.size and every at, entry in now {
+    entry.node.id == was[at].node.id
+      and entry.parent == was[at].parent
+      and identical(entry.children, was[at].children)
+  }
 }

@@ -13,7 +13,7 @@ pub type Placing {
   pub readonly parts: List<(Str, Place)> = [],
 
   // The nodes whose parts are still to come. Recursing into them would take much more stack.
-  deferred: List<read Node> = [],
+  pub readonly deferred: List<read Node> = [],
 
   // How far the parts have got that started from each position, so that none passes another.
   reached: Map<Size, ExactPosition> = Map(),
@@ -106,6 +106,8 @@ pub fn Trail.note_formatting(edit self) { @is_plain = false }
 // Places the parts that were waiting for a neighbor that starts at `next`, and goes on from `last`.
 // `next` is none if there isn't one.
 pub fn Trail.follow(edit self, next: Size?, last: Size?, flow: Flow, edit placing: Placing) {
+  claim placing.corrects(old placing, flow)
+
   for step in replace(edit @steps, []) {
     match step {
       :enter(entry) => _ = @own.add(flow.first_in(entry))
@@ -130,6 +132,8 @@ pub fn Trail.follow(edit self, next: Size?, last: Size?, flow: Flow, edit placin
 
 // Makes a neighbor of what's between two positions, if it hasn't been moved past one.
 pub fn Trail.pass(edit self, before: Size, after: Size, flow: Flow, edit placing: Placing) {
+  claim placing.corrects(old placing, flow)
+
   last = @last else return
   if before < last or flow.stretch_of(before) != flow.stretch_of(last) { return }
   was_plain = @is_plain
@@ -139,6 +143,8 @@ pub fn Trail.pass(edit self, before: Size, after: Size, flow: Flow, edit placing
 
 // Goes on from `position` if a divisible wrapper's pieces have led out of its block.
 pub fn Trail.go_back_to(edit self, position: Size?, flow: Flow, edit placing: Placing) {
+  claim placing.corrects(old placing, flow)
+
   if position is some(at) and @is_in_block_of(at, flow) { return }
   @follow(none, position, flow, edit placing)
 }
@@ -158,6 +164,8 @@ type Case =
 
 // The part is in its usual place to begin with.
 fn Gap.place(self, part: HiddenPart, is_plain: Bool, edit placing: Placing) {
+  claim placing.corrects(old placing, @flow)
+
   usual = placing.parts[part.number].1
   position = @flow.position_of(usual)
   exact = @flow.exact_at(position, part.mark) else ExactPosition { position }
@@ -234,6 +242,8 @@ fn Gap.range_from(self, start: Size, part: HiddenPart, placing: Placing) -> (Exa
 
 // Puts a part in the best place from `start` on in one stretch. Returns false if there's none.
 fn Gap.settle(self, start: Size, part: HiddenPart, edit placing: Placing) -> Bool {
+  claim placing.corrects(old placing, @flow)
+
   (first, end) = @range_from(start, part, placing)
   if first.position > end
       or (part.frame is some(entry) and not @flow.is_in(first.position, entry)) {
@@ -275,4 +285,13 @@ fn Gap.better_than(self, position: Size, end: Size) -> Size? {
   var later = @own.iter().greater_than(position).at_most(end).descending()
   first = try later.next()
   if @flow.stretch_of(first) == @flow.stretch_of(position) { first } else { none }
+}
+
+// Whether this differs from an earlier version only in giving some parts other places that exist.
+pub spec fn Placing.corrects(self, was: Placing, flow: Flow) -> Bool {
+  identical(@deferred, was.deferred)
+    and @parts.size == was.parts.size
+    and every at, part in @parts {
+      part.0 == was.parts[at].0 and (part.1 == was.parts[at].1 or part.1.is_among(flow.entries))
+    }
 }
