@@ -129,6 +129,21 @@ pub proof fn shown_is_not_blank(shown: Node, original: Node, known: Known) {
   }
 }
 
+// The reader gets to a node only through the child that holds it.
+pub proof fn reached_through(node: Node, child: Node, id: Str, known: Known) {
+  require has_unique_ids(node),
+    tree.is_among(child, node.children),
+    holds(child, id),
+    view.reaches(node, known, id)
+
+  claim view.reaches(child, known, id) and view.reaches(child, known, child.id)
+  claim every other: Text {
+    if view.reaches(child, known, other) { view.reaches(node, known, other) }
+  }
+
+  claim view.is_blank(child, known) or not view.is_blank(node, known)
+}
+
 proof fn known_within(root: Node, node: Node, known: Known) {
   require is_all_known(root, known), is_within(node, root)
 

@@ -4,15 +4,19 @@
 // does. Here a divisible wrapper can be the part's holder or its sibling, and any of its pieces
 // will do. It also tells trail.stet of each neighbor, and that corrects the place if it has to.
 
+part places_proofs
+
 import ./flow { Flow, Place }
 import ./inventory { Inventory }
+import ./lemmas
 import ./marks { Marks }
 import ./nesting { Layers }
 import ./remains { Remains }
 import ./restore { Breakage }
-import ./runs { Entry, Runs }
+import ./runs { Entry, Runs, has_entry }
 import ./trail { HiddenPart, Placing, Trail }
 import ./tree { Node }
+import ./view { is_blank }
 
 // An entry, or the number of a divisible wrapper.
 type Holder = node(Size) | wrapper(Size)
@@ -70,6 +74,16 @@ pub fn find(
 ) -> Places {
   from original
 
+  claim if runs.marks.numbers.is_empty() and are_apart(hidden, runs.entries, original) {
+    every parent: Node {
+      every id: Text {
+        if needs_place(id, parent, original, hidden, broken, runs.entries) {
+          is_placed(result, id, runs.entries)
+        }
+      }
+    }
+  }
+
   flow = Flow(runs, original.index, original.frames)
   marks = runs.marks
   entries = runs.entries
@@ -88,10 +102,39 @@ pub fn find(
     ends: last_pieces(marks, entries),
   }
 
-  var placing = Placing(), places = Places()
+  var placing = Placing()
   placing.defer(original.root)
-  while placing.take_deferred() is some(node) { finder.add_block(node, edit placing) }
-  for (id, place) in placing.parts { places.get_or_insert(place, []).push(id) }
+  while placing.take_deferred() is some(node) {
+    invariant every id: Text {
+      if finder.is_due(original.root, id) { finder.covers(placing, id) }
+    }
+
+    finder.add_block(node, edit placing)
+  }
+
+  prove every id: Text { finder.entries_by_id.has(id) == has_entry(entries, id) }
+  prove if runs.marks.numbers.is_empty() and are_apart(hidden, entries, original) {
+    every parent: Node {
+      every id: Text {
+        if needs_place(id, parent, original, hidden, broken, entries) {
+          finder.is_due(original.root, id)
+        }
+      }
+    }
+  } by {
+    needed_is_due(finder, original)
+  }
+
+  by_place(placing.parts)
+}
+
+fn by_place(parts: [(Str, Place)]) -> Places {
+  claim every part in parts {
+    result.get(part.1) is some(ids) and any id in ids { id == part.0 }
+  }
+
+  var places = Places()
+  for (id, place) in parts { places.get_or_insert(place, []).push(id) }
   places
 }
 
@@ -120,6 +163,13 @@ fn last_pieces(marks: Marks, entries: [Entry]) -> Map<(Size, Holder), Size> {
 fn Finder.add_block(self, node: read Node, edit placing: Placing) {
   from node
 
+  proved require @is_sound()
+
+  claim @forgets_nothing(placing, old placing)
+  claim every id: Text {
+    if @is_due(node, id) { @covers(placing, id) }
+  }
+
   entry = @entries_by_id.get(node.id)
   var trail = Trail(entry.map(at => @flow.first_in(at)), @flow)
   if entry is some(at) and not @flow.is_block(at) {
@@ -144,7 +194,23 @@ fn Finder.add_children(
 ) {
   from parent
 
-  for child in parent.children {
+  proved require @is_sound() and @fits(progress, parent)
+
+  claim @fits(progress, parent) and (old progress.usual is none or progress.usual is not none)
+  claim @forgets_nothing(placing, old placing)
+  claim every id: Text {
+    if @is_due(parent, id) { @covers(placing, id) }
+  }
+
+  for nth, child in parent.children {
+    invariant @fits(progress, parent) and (old progress.usual is none or progress.usual is not none)
+    invariant @forgets_nothing(placing, old placing)
+    invariant every id: Text {
+      if any i in 0..nth { @is_due_through(parent, parent.children[i], id) } {
+        @covers(placing, id)
+      }
+    }
+
     if @hidden.has(child.id) {
       @add_hidden(child, progress, edit trail, edit placing)
       continue
@@ -245,13 +311,14 @@ fn Finder.add_hidden(
 fn Finder.add_option(
   self,
   option: read Node,
-  choice: Node,
+  parent: Node,
   progress: Progress,
   edit placing: Placing,
 ) {
   from option
 
-  if not @broken.has(choice.id) { _ = placing.add(option.id, progress.usual else return) }
+  if parent.kind is :choice and @broken.has(parent.id) { return }
+  _ = placing.add(option.id, progress.usual else return)
 }
 
 fn Finder.start(self, holder: Holder?, frame: Size?, trail: Trail) -> Progress {
