@@ -72,7 +72,7 @@ The options of a choice that weren't chosen also depend on the content of the on
 
 An unknown wrapper that isn't divisible, or a choice, goes back around what's left of its *content*, if that's still side by side. Here that doesn't mean a `:content` dependency's data, but the nodes that it gave the view, the children of each known wrapper among those, and so on. A node that the edit leaves anywhere inside one of those wrappers goes with that wrapper, and any other *counts* on its own. So removing the bold from `secret(bold(a) b)` saves `secret(a b)`.
 
-A document may have 10,000 levels below its root (`depth_limit`). `open` fails with `Malformed` for a deeper one, and so does `write_back` if the edited tree is deeper, with or without the unknown parts put back, counting each piece of a divisible wrapper. That keeps both within a native program's stack, but as JavaScript they run out of stack at about 2,000 levels, or 1,000 of them that are wrappers or choices, and a browser's may be smaller still. A `Node`'s own methods, such as `change`, don't check the depth.
+A document may have 10,000 levels below its root (`depth_limit`). `open` fails with `Malformed` for a deeper one, and so does `write_back` if the edited tree is deeper, with or without the unknown parts put back, counting each piece of a divisible wrapper. That keeps both within a native program's stack, but as JavaScript they run out of stack at about 2,000 levels, and a browser's may be smaller still. A `Node`'s own methods, such as `change`, don't check the depth.
 
 Time and memory grow in proportion to the size of the document, the result and the report, however deep they are, as long as ids and names are short, and apart from a logarithmic factor for looking up wrappers. The result can be much larger than the document, since each node may need a piece of every divisible wrapper around it, but no time goes into the pieces of one that's dropped. The exception is a `:children` or `:content` dependency on a wrapper, which takes time for each node that the wrapper is around: 100,000 paragraphs inside 9,999 such wrappers take 47 seconds to write back. So give an untrusted document a CPU limit, with `tasks.isolated`. On one core, bench/main.stet opens a document of 1.2 million nodes in half a second, and writes it back in two or three.
 
@@ -166,7 +166,7 @@ The rest is about writing an edited one. A *part* is something that `open` left 
 | `:option_edited` | The part is an option that wasn't chosen, and the id is that of the one that was |
 | `:content_removed` | The part had some content, and the edit has none of it. For a divisible wrapper, this is checked on every call. That nothing deeper which it marked is left is only tested |
 | `:content_split` | The edit has some of the part's content, but the nodes that count are apart, in another order, the root, or options of a new choice. This reason is only tested for a divisible wrapper, and for a wrapper that has a dependency and is inside a divisible one |
-| `:parent_removed` | The node directly around the part isn't in the result, or is a choice whose content was removed or split. This is only checked on every call if any unknown divisible wrapper gave the view something, if the edit removed a known wrapper, or if it moved a node into one, or among siblings that include a known wrapper or ignorable addition. That the part couldn't move to a subject is only tested |
+| `:parent_removed` | The node directly around the part isn't in the result, or is a choice whose content was removed or split. This is only checked on every call if any unknown divisible wrapper gave the view something. That the part couldn't move to a subject is only tested |
 
 ## What's checked on every call
 After an edit, `write_back` checks these itself, and panics sooner than return a result that breaks one. The checks are proved to mean what's said here. That they never fail is only tested.

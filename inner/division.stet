@@ -8,6 +8,7 @@ import ./arrangement { Arrangement }
 import ./detours
 import ./draft { Draft }
 import ./inventory { Inventory }
+import ./lemmas
 import ./marks { Marks, Origins, may_be_split }
 import ./moves
 import ./parts { Basis }
@@ -76,6 +77,7 @@ fn Division.attempt(self, framed: Framed) -> Attempt fails Malformed {
     every id in result.shelters { may_be_split(id, @original.root) }
   }
 
+  proof lemmas.index_is_closed(@original.root, @original.index)
   var found = runs.find(framed.document, Marks(@original.root, framed.divisible, @origins))
   sheltering = shelters.find(found, @original)
   lost = breakages(found)

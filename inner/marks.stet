@@ -45,7 +45,7 @@ fn Numbering.add(edit self, node: read Node, around: Size, divisible: Set<Text>)
   }
 
   claim if divisible.is_empty() {
-    @wrappers.size == old @wrappers.size and @numbers.size == old @numbers.size
+    @parents.size == old @parents.size and @numbers.size == old @numbers.size
   }
 
   claim every id, _ in @numbers { (old @numbers).has(id) or may_be_split(id, node) }
@@ -101,7 +101,9 @@ spec fn is_divisible_or_marked(root: Node, id: Str) -> Bool {
   }
 }
 
-pub spec fn Marks.has_no_wrapper(self) -> Bool { @wrappers.size == 1 and @numbers.is_empty() }
+pub spec fn Marks.has_no_wrapper(self) -> Bool {
+  @nesting.parents.size == 1 and @numbers.is_empty()
+}
 
 pub spec fn Marks.is_of(self, root: Node, divisible: Set<Text>) -> Bool {
   (every wrapper in @wrappers { wrapper.id == root.id or divisible.has(wrapper.id) })

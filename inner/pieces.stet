@@ -1,23 +1,31 @@
 // Builds a document in which each divisible wrapper has gone back as pieces.
 
-import ./places { Places }
+part pieces_proofs
+
+import ./places { Places, is_placed }
 import ./flow { Place }
 import ./lemmas
 import ./moves { Moves }
 import ./nesting { Layers, outside }
 import ./parts { Source, is_intact, is_whole }
-import ./runs { Runs }
-import ./tree { Index, Malformed, Node, depth_limit }
+import ./runs { Runs, has_entry }
+import ./tree { Index, Malformed, Node, any_holds, depth_limit, holds }
 
 // All that's needed to build it. This takes no more room when there are more pieces.
-pub type Pieces { original: read Index, pub readonly runs: Runs, places: Places }
+pub type Pieces {
+  pub readonly original: read Index,
+  pub readonly runs: Runs,
+  pub readonly places: Places,
+}
 
 // Fails if the document would be too deep with every piece in it.
 pub fn Pieces.new(original: read Index, take runs: Runs, take places: Places) -> Pieces
     fails Malformed {
   claim succeeds or fails Malformed { flaw: :too_deep, .. }
   claim if succeeds {
-    identical(result.original, original) and identical(result.runs, old runs)
+    identical(result.original, original)
+      and identical(result.runs, old runs)
+      and identical(result.places, old places)
   }
 
   pieces = Pieces { original, runs, places }
@@ -73,6 +81,12 @@ fn Pieces.level(self, id: Str, at: Size) -> Size {
 
 // Returns the parts at a place. Those that are in more of its entry's pieces are nearer to that.
 fn Pieces.parts_at(self, place: Place) -> List<Str> {
+  claim every id: Text {
+    if @is_listed(place, id) {
+      any each in result { each == id }
+    }
+  }
+
   ids = @places.get(place) else return []
   match place {
     :first_in(_) => ids
@@ -100,7 +114,13 @@ pub fn Pieces.build(self, doomed: Set<Text>, taken: Set<Str>, source: ProofOnly<
   proved require @leaves_wholes_alone(source)
 
   claim is_intact(result, source)
+  claim if @runs.marks.has_no_wrapper() {
+    @adds_only_subtrees(result) and every id: Text {
+      if has_entry(@runs.entries, id) or is_placed(@places, id, @runs.entries) { holds(result, id) }
+    }
+  }
 
+  proof all_are_due(self)
   lasting = @lasting(doomed)
   var builder = Builder { pieces: self, taken, lasting, suffixes: List.filled(lasting.size, 1) }
   builder.build(0, source)
@@ -140,42 +160,102 @@ data OpenPiece { wrapper: Size, node: Node, start: Size }
 fn Builder.build(edit self, at: Size, source: ProofOnly<Source>) -> Node {
   proved require @pieces.leaves_wholes_alone(source)
 
+  spec is_plain = (old @pieces).runs.marks.has_no_wrapper()
+
   claim is_intact(result, source) and identical(@pieces, old @pieces)
-
-  pieces = @pieces
-  var row = Row {}
-  for id in pieces.parts_at(:first_in(at)) { pieces.add_hidden(id, edit row, source) }
-  for child in pieces.runs.entries[at].children {
-    invariant row.is_intact(source) and identical(@pieces, old @pieces)
-
-    row.close_inside(pieces.runs.entries[child].joined)
-    var starting = @starting_at(child)
-    for id in pieces.parts_at(:before(child)) {
-      while starting.last() is some(wrapper) and wrapper <= pieces.level(id, child) {
-        @open(wrapper, child, edit row, source)
-        _ = starting.pop()
-      }
-
-      pieces.add_hidden(id, edit row, source)
-    }
-
-    for wrapper in reverse starting { @open(wrapper, child, edit row, source) }
-
-    // allow(may-not-terminate): an entry's children come after it.
-    row.nodes.push(@build(child, source))
-    for id in pieces.parts_at(:after(child)) {
-      row.close_inside(pieces.level(id, child))
-      pieces.add_hidden(id, edit row, source)
+  claim if is_plain {
+    @pieces.adds_only_subtrees(result) and every id: Text {
+      if @pieces.is_due(at, id) { holds(result, id) }
     }
   }
 
+  pieces = @pieces
+  entry = pieces.runs.entries[at]
+  var row = Row {}
+  pieces.add_first(at, edit row, source)
+  for nth, child in entry.children {
+    invariant row.is_intact(source) and identical(@pieces, old @pieces)
+    invariant if is_plain {
+      row.is_plain(pieces) and every id: Text {
+        if pieces.is_listed(:first_in(at), id) or any i in 0..nth {
+          pieces.is_beside(entry.children[i], id) or pieces.is_due(entry.children[i], id)
+        } {
+          any_holds(row.nodes, id)
+        }
+      }
+    }
+
+    @add_before(child, edit row, source)
+
+    // allow(may-not-terminate): an entry's children come after it.
+    row.nodes.push(@build(child, source))
+    pieces.add_after(child, edit row, source)
+  }
+
   row.close_inside(outside)
-  pieces.runs.entries[at].node.with_children(row.nodes)
+  entry.node.with_children(row.nodes)
+}
+
+fn Pieces.add_first(self, at: Size, edit row: Row, source: ProofOnly<Source>) {
+  proved require @leaves_wholes_alone(source) and row.is_intact(source)
+
+  claim row.is_intact(source) and row.has_gained(old row, :first_in(at), self)
+
+  ids = @parts_at(:first_in(at))
+  for done, id in ids {
+    invariant row.is_intact(source) and row.has_grown(old row, ids[..done], self)
+
+    @add_part(id, edit row, source)
+  }
+}
+
+// Ends the pieces that don't reach an entry, starts its own, and adds the parts that go among
+// those.
+fn Builder.add_before(edit self, at: Size, edit row: Row, source: ProofOnly<Source>) {
+  proved require @pieces.leaves_wholes_alone(source) and row.is_intact(source)
+
+  claim row.is_intact(source) and identical(@pieces, old @pieces)
+  claim row.has_gained(old row, :before(at), @pieces)
+
+  pieces = @pieces
+  row.close_inside(pieces.runs.entries[at].joined)
+  var starting = @starting_at(at)
+  ids = pieces.parts_at(:before(at))
+  for done, id in ids {
+    invariant row.is_intact(source) and identical(@pieces, old @pieces)
+    invariant row.has_grown(old row, ids[..done], pieces)
+    invariant if pieces.runs.marks.has_no_wrapper() { starting.is_empty() }
+
+    while starting.last() is some(wrapper) and wrapper <= pieces.level(id, at) {
+      @open(wrapper, at, edit row, source)
+      _ = starting.pop()
+    }
+
+    pieces.add_part(id, edit row, source)
+  }
+
+  for wrapper in reverse starting { @open(wrapper, at, edit row, source) }
+}
+
+fn Pieces.add_after(self, at: Size, edit row: Row, source: ProofOnly<Source>) {
+  proved require @leaves_wholes_alone(source) and row.is_intact(source)
+
+  claim row.is_intact(source) and row.has_gained(old row, :after(at), self)
+
+  ids = @parts_at(:after(at))
+  for done, id in ids {
+    invariant row.is_intact(source) and row.has_grown(old row, ids[..done], self)
+
+    row.close_inside(@level(id, at))
+    @add_part(id, edit row, source)
+  }
 }
 
 // Returns the wrappers that get a piece from this entry on, innermost first. Those whose first
 // piece it is are inside the others.
 fn Builder.starting_at(self, at: Size) -> List<Size> {
+  claim every wrapper in result { outside < wrapper < @pieces.runs.marks.nesting.parents.size }
+
   starts = @pieces.runs.entries[at].starts()
   var found = List<Size>(), wrapper = starts.inner
   loop {
@@ -229,13 +309,14 @@ pub fn owner(id: Str, taken: Set<Str>) -> Str {
   if taken.has(id) { id } else { id.cut_last('-').0 }
 }
 
-fn Pieces.add_hidden(self, id: Str, edit row: Row, source: ProofOnly<Source>) {
-  proved require tree.is_index_of(@original, source.root) and row.is_intact(source)
+fn Pieces.add_part(self, id: Str, edit row: Row, source: ProofOnly<Source>) {
+  proved require @leaves_wholes_alone(source) and row.is_intact(source)
 
-  claim row.is_intact(source)
+  claim row.is_intact(source) and row.has_grown(old row, [id], self)
 
   node = @original[id]
   proof lemmas.original_is_intact(node, source)
+  prove @adds_only_subtrees(node) by { subtree_is_whole(self, node) }
   row.nodes.push(node)
 }
 
@@ -244,6 +325,8 @@ fn Row.close_inside(edit self, wrapper: Size) {
   claim every source: Source {
     if (old self).is_intact(source) { @is_intact(source) }
   }
+
+  claim if (old @open).is_empty() { identical(self, old self) }
 
   while @open.last() is some(last) and last.wrapper > wrapper {
     var piece = @open.pop() else panic("there's a last one")
@@ -255,6 +338,7 @@ fn Row.close_inside(edit self, wrapper: Size) {
 // Whether no node that gets new children is a part that's kept or dropped whole.
 pub spec fn Pieces.leaves_wholes_alone(self, source: Source) -> Bool {
   tree.is_index_of(@original, source.root)
+    and tree.is_closed(@original)
     and (every entry in @runs.entries { not is_whole(source.root, source.known, entry.node.id) })
     and every node in @runs.marks.wrappers { not is_whole(source.root, source.known, node.id) }
 }

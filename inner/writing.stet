@@ -10,7 +10,7 @@ import ./lemmas
 import ./marks { Origins }
 import ./moves
 import ./parts { Basis, Part, Source }
-import ./restore { Breakage, Plan }
+import ./restore { Breakage, Plan, Restored }
 import ./stale { Pruned }
 import ./tree { Dependency, Index, Malformed, Node }
 import ./view { Known }
@@ -79,7 +79,7 @@ pub fn merge(original: Node, known: Known, edited: Node, origins: Origins) -> Ou
     }
   }
 
-  prove way is not :quick or drafted.is_complete(inventory, edited)
+  prove way is :in_pieces or drafted.is_complete(inventory, edited)
 
   // 3. Drop the stale parts, and make sure that the reader would see what it wrote.
   Draft { document: unpruned, broken, forecast } = take drafted
@@ -89,12 +89,12 @@ pub fn merge(original: Node, known: Known, edited: Node, origins: Origins) -> Ou
   // 4. Report the parts that are missing.
   after = tree.index(document)
   dropped = report(inventory.parts, inventory.index, after, causes, broken)
-  if way is not :quick {
+  if way is :in_pieces {
     check_orphans(dropped, proof_only(original), inventory.index, after)
   }
 
   prove every each in dropped {
-    if way is not :quick and each.reason is :parent_removed {
+    if way is :in_pieces and each.reason is :parent_removed {
       restore.is_orphan(original, known, each.part.id, document, edited)
     }
   } by {
@@ -134,21 +134,14 @@ fn draft_quickly(take plan: Plan, original: Inventory, edited: Node) -> Draft fa
   }
 
   has_whole_view = plan.has_whole_view(edited)
-  var restored = plan.put_back_all(proof_only(original), edited)
+  Restored { document, broken } = plan.put_back_all(proof_only(original), edited)
+  var made = Draft { document, broken }
   if not has_whole_view {
-    moved = moves.find(original, [restored.document], Set(), restored.document)
-    spec was = restored.document
-    moves.apply(moved, edit restored.document, original)
-    proof orphan_is_moved_or_stays(
-      restored.document,
-      was,
-      original.source(),
-      original.index,
-      edited,
-    )
+    moved = moves.find(original, [made.document], Set(), made.document)
+    made.move_parts(moved, original, proof_only(edited))
   }
 
-  Draft { document: restored.document, broken: restored.broken }
+  made
 }
 
 // The report comes from what's missing at the end, so no step can drop a part without saying so.
@@ -195,8 +188,8 @@ fn reason_for(id: Str, causes: Map<Text, Basis>, broken: Map<Text, Breakage>) ->
   }
 }
 
-// The general way isn't proved to give a place to each part whose parent is there, so this panics
-// if a bug of ours has left one out.
+// With divisible wrappers, it isn't proved that each part whose parent is saved gets a place. So
+// this panics if a bug of ours has left one out.
 fn check_orphans(dropped: [Dropped], original: ProofOnly<Node>, before: Index, after: Index) {
   proved require tree.is_indexed(original, before)
 
@@ -232,29 +225,6 @@ fn check_reopens(saved: Node, edited: Node, known: Known) {
   claim reopens_as(saved, edited, known)
 
   if not view.look_alike(saved, edited, known) { panic("the saved document doesn't show the edit") }
-}
-
-// Moving parts brings back no holder without what it held.
-proof fn orphan_is_moved_or_stays(
-  now: Node,
-  was: Node,
-  source: Source,
-  before: Index,
-  edited: Node,
-) {
-  require tree.is_indexed(source.root, before), moves.has_only_grown([now], [was], before)
-
-  claim every id: Text {
-    if restore.is_orphan(source.root, source.known, id, was, edited) {
-      tree.holds(now, id) or restore.is_orphan(source.root, source.known, id, now, edited)
-    }
-  }
-
-  prove every parent: Node {
-    if tree.is_within(parent, source.root) { tree.is_indexed(parent, before) }
-  } by {
-    lemmas.indexed_within(source.root, parent, before)
-  }
 }
 
 // The reader can open what was saved, and sees what it wrote.
