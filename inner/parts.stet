@@ -156,6 +156,7 @@ pub fn can_be_stale(frame: Node) -> Bool { not declared(frame).is_empty() }
 fn declared_within(node: Node) -> List<Dependency> {
   claim every dependency: Dependency { result.has(dependency) == declares_within(node, dependency) }
 
+  if node.children.is_empty() { return declared(node) }
   node.all().flat_map(inner => declared(inner))
 }
 

@@ -28,7 +28,7 @@ type Finder {
   marks: read Marks,
   entries: [Entry],
   flow: read Flow,
-  hidden: read Set<Text>,
+  hidden: read Set<Str>,
   wholes: read Set<Str>,
   broken: read Map<Text, Breakage>,
   entries_by_id: read Map<Str, Size>,
@@ -68,7 +68,7 @@ type Fate =
 // Leaves out the parts whose holder is gone. The options that weren't chosen get places too.
 pub fn find(
   original: read Inventory,
-  hidden: Set<Text>,
+  hidden: Set<Str>,
   broken: Map<Text, Breakage>,
   runs: Runs,
 ) -> Places {

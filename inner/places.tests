@@ -9,7 +9,7 @@ fn placed(original: Str, edited: Str) -> Text {
   origins = Map<Text, Text>()
   found = runs.find(document, Marks(root, Set.of(["secret", "lang"]), origins))
   entries = found.entries
-  hidden: Set<Text> = Set.of(["note1", "note2"])
+  hidden: Set<Str> = Set.of(["note1", "note2"])
   find(inventory, hidden, Map.of_pairs([(Text("seal"), Breakage.content_split)]), found)
     .map(
       (place, ids) => "{ids.join(" ")} " + match place {

@@ -14,7 +14,7 @@ pub spec fn needs_place(
   id: Str,
   parent: Node,
   original: Inventory,
-  hidden: Set<Text>,
+  hidden: Set<Str>,
   broken: Map<Text, Breakage>,
   entries: [Entry],
 ) -> Bool {
@@ -27,7 +27,7 @@ pub spec fn needs_place(
 
 // Whether the hidden parts gave the view nothing, and each old node with an entry gave it
 // something.
-pub spec fn are_apart(hidden: Set<Text>, entries: [Entry], original: Inventory) -> Bool {
+pub spec fn are_apart(hidden: Set<Str>, entries: [Entry], original: Inventory) -> Bool {
   (every id in hidden {
     original.index.has(id) and is_blank(original.index[id], original.known)
   })

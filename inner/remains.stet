@@ -14,7 +14,7 @@ pub type Remains =
 // `entries` has the index of each entry, by its node's id.
 pub fn find(
   original: Inventory,
-  hidden: Set<Text>,
+  hidden: Set<Str>,
   entries: Map<Str, Size>,
   flow: Flow,
 ) -> Map<Text, Remains> {
@@ -31,7 +31,7 @@ pub fn find(
 }
 
 type Survey {
-  hidden: read Set<Text>,
+  hidden: read Set<Str>,
   wholes: read Set<Str>,
   entries: read Map<Str, Size>,
   flow: read Flow,

@@ -25,7 +25,7 @@ pub data Framed {
   broken: Map<Text, Breakage>,
 
   // The hidden parts, and the divisible wrappers that gave the view something.
-  hidden: Set<Text>,
+  hidden: Set<Str>,
   divisible: Set<Text>,
 
   // Those of the divisible wrappers whose content is all removed. Something below it may be left.
@@ -46,10 +46,10 @@ pub type Plan {
 
   // The frames that end at each rank, innermost first.
   frames: Map<Rank, List<Frame>> = Map(),
-  hidden: Set<Text> = Set(),
+  hidden: Set<Str> = Set(),
 
   // The options that weren't chosen, apart from those whose choice is broken.
-  unchosen: Set<Text> = Set(),
+  unchosen: Set<Str> = Set(),
   broken: Map<Text, Breakage> = Map(),
   pub readonly divisible: Set<Text> = Set(),
   emptied: Set<Text> = Set(),
@@ -164,7 +164,9 @@ pub fn Plan.put_back_frames(take self, original: ProofOnly<Inventory>, edited: N
 }
 
 // Plans what to do with the parts at or below one node of the original.
-fn Plan.survey(edit self, node: Node, known: Known) -> Content {
+fn Plan.survey(edit self, node: read Node, known: Known) -> Content {
+  from node
+
   proved require tree.is_indexed(node, @original) and @layout.is_layout_of(@edited, @original)
 
   claim result.describes(content_ids(node, known), @layout)
@@ -211,7 +213,9 @@ fn Plan.survey(edit self, node: Node, known: Known) -> Content {
   }
 }
 
-fn Plan.survey_children(edit self, node: Node, known: Known) -> Content {
+fn Plan.survey_children(edit self, node: read Node, known: Known) -> Content {
+  from node
+
   proved require tree.is_indexed(node, @original) and @layout.is_layout_of(@edited, @original)
   proved require view.treatment(node, known) is :show | :unwrap
 
@@ -233,7 +237,9 @@ fn Plan.survey_children(edit self, node: Node, known: Known) -> Content {
   found
 }
 
-fn Plan.plan_options(edit self, choice: Node, chosen: Size) {
+fn Plan.plan_options(edit self, choice: read Node, chosen: Size) {
+  from choice
+
   proved require tree.is_indexed(choice, @original) and choice.kind is :choice
 
   claim every id: Text {
@@ -254,7 +260,9 @@ fn Plan.plan_options(edit self, choice: Node, chosen: Size) {
   }
 }
 
-fn Plan.plan_frame(edit self, node: Node, edit found: Content, known: Known) {
+fn Plan.plan_frame(edit self, node: read Node, edit found: Content, known: Known) {
+  from node
+
   proved require tree.is_indexed(node, @original) and @layout.is_layout_of(@edited, @original)
   proved require found.describes(content_ids(node, known), @layout)
 
@@ -384,6 +392,7 @@ fn Plan.with_usual_places(self, parent: Node, take children: List<Node>) -> List
     if @is_waiting(child.id) { any_holds(result, child.id) }
   }
 
+  if parent.children.is_empty() or not @has_parts_to_place() { return children }
   siblings = @old_children(parent)
   prove every node in siblings { @is_sound(node) } by {
     lemmas.within_within(@source.root, parent, node)
