@@ -53,6 +53,7 @@ pub fn divide(take framed: Framed, original: Inventory, edited: Node, origins: O
 
     doomed = Set.of(causes.keys())
     if not sheltering.has_any(doomed) {
+      // Pruning checks that the trial was right about the parts that made a difference.
       verdicts = Map.of(at_risk.keys(), id => (id, doomed.has(id)))
       forecast = Forecast { verdicts, causes, withdrawn }
       return Draft { document: division.build(arranged, doomed), broken, forecast }

@@ -10,10 +10,9 @@ pub type Inventory {
   pub readonly known: read Known,
   pub readonly index: Index,
 
-  // The parts in document order, and then the ids of each of their two sorts.
+  // The parts in document order, and the ids of those that are frames.
   pub readonly parts: List<Part>,
   pub readonly frames: Set<Str>,
-  pub readonly wholes: Set<Str>,
 }
   claim tree.is_well_formed(@root)
   claim tree.is_index_of(@index, @root) and tree.is_indexed(@root, @index)
@@ -22,7 +21,6 @@ pub type Inventory {
   claim every part in @parts {
     if part.is_frame { @frames.has(part.id) }
   }
-  claim every id: Text { @wholes.has(id) == parts.is_whole(@root, @known, id) }
 
 pub fn Inventory.new(root: read Node, known: read Known) -> Inventory {
   from root, known
@@ -39,18 +37,31 @@ pub fn Inventory.new(root: read Node, known: read Known) -> Inventory {
   index = tree.index(root)
   proof lemmas.index_is_exact(root, index)
   unseen = parts.unseen(root, known)
-  var frames = Set<Str>(), wholes = Set<Str>()
-  for at, part in unseen {
-    invariant every id: Text {
-      wholes.has(id) == any i in 0..at { unseen[i].id == id and not unseen[i].is_frame }
-    }
-
-    if part.is_frame { frames.add(part.id) } else { wholes.add(part.id) }
+  var frames = Set<Str>()
+  for part in unseen {
+    if part.is_frame { frames.add(part.id) }
   }
 
-  proof lemmas.whole_is_not_reached(root, known)
-  proof lemmas.whole_is_a_part(root, known)
-  Inventory { root, known, index, parts: unseen, frames, wholes }
+  Inventory { root, known, index, parts: unseen, frames }
+}
+
+// The ids of the parts that are kept or dropped whole. Most saves never ask, and keeping them would
+// slow those by up to a tenth.
+pub fn Inventory.wholes(self) -> Set<Str> {
+  claim every id: Text { result.has(id) == parts.is_whole(@root, @known, id) }
+
+  proof lemmas.whole_is_not_reached(@root, @known)
+  proof lemmas.whole_is_a_part(@root, @known)
+  var ids = Set<Str>()
+  for at, part in @parts {
+    invariant every id: Text {
+      ids.has(id) == any i in 0..at { @parts[i].id == id and not @parts[i].is_frame }
+    }
+
+    if not part.is_frame { ids.add(part.id) }
+  }
+
+  ids
 }
 
 pub spec fn Inventory.source(self) -> Source { Source { root: @root, known: @known } }

@@ -64,8 +64,9 @@ fn find_orphans(original: Inventory, placed: [read Node], marking: Set<Text>) ->
 
 fn ids_outside_view(original: Inventory) -> Set<Str> {
   var ids = copy original.frames
-  for id in original.wholes {
-    for node in original.index[id].all() { ids.add(node.id) }
+  for part in original.parts {
+    if part.is_frame { continue }
+    for node in original.index[part.id].all() { ids.add(node.id) }
   }
 
   ids
@@ -91,13 +92,13 @@ pub fn apply(moves: Moves, edit document: Node, original: Inventory) fails Malfo
 
   if moves.is_empty() { return }
   proof lemmas.index_is_closed(source.root, original.index)
-  mover = Mover { moves, original: original.index, wholes: original.wholes }
+  mover = Mover { moves, original: original.index, wholes: original.wholes() }
   mover.insert_below(edit document, proof_only(source))
   tree.check_depth(document)
 }
 
 // `wholes` has the ids of the parts that are kept or dropped whole, which nothing goes into.
-type Mover { moves: read Moves, original: read Index, wholes: read Set<Str> }
+type Mover { moves: read Moves, original: read Index, wholes: Set<Str> }
 
 fn Mover.insert_below(self, edit node: Node, source: ProofOnly<Source>) {
   proved require @is_for(source) and is_intact(node, source)

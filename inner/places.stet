@@ -11,6 +11,7 @@ import ./inventory { Inventory }
 import ./lemmas
 import ./marks { Marks }
 import ./nesting { Layers }
+import ./parts
 import ./remains { Remains }
 import ./restore { Breakage }
 import ./runs { Entry, Runs, has_entry }
@@ -85,6 +86,7 @@ pub fn find(
   }
 
   flow = Flow(runs, original.index, original.frames)
+  wholes = original.wholes()
   marks = runs.marks
   entries = runs.entries
   entries_by_id =
@@ -94,10 +96,10 @@ pub fn find(
     entries,
     flow,
     hidden,
-    wholes: original.wholes,
+    wholes,
     broken,
     entries_by_id,
-    remains: remains.find(original, hidden, entries_by_id, flow),
+    remains: remains.find(original.root, hidden, wholes, entries_by_id, flow),
     firsts: runs.firsts,
     ends: last_pieces(marks, entries),
   }

@@ -20,7 +20,7 @@ pub spec fn needs_place(
 ) -> Bool {
   tree.is_within(parent, original.root)
     and tree.has_child(parent, id)
-    and (hidden.has(id) or original.wholes.has(id))
+    and (hidden.has(id) or parts.is_whole(original.root, original.known, id))
     and has_entry(entries, parent.id)
     and not (parent.kind is :choice and broken.has(parent.id))
 }
@@ -117,7 +117,10 @@ proof fn due_from_above(finder: Finder, node: Node, parent: Node, id: Str, origi
 
 proof fn needed_is_due(finder: Finder, original: Inventory) {
   require finder.marks.numbers.is_empty(), are_apart(finder.hidden, finder.entries, original)
-  require identical(finder.wholes, original.wholes)
+  require every id: Text {
+    finder.wholes.has(id) == parts.is_whole(original.root, original.known, id)
+  }
+
   require every id: Text {
     finder.entries_by_id.has(id) == has_entry(finder.entries, id)
   }

@@ -2,7 +2,6 @@
 // it, or in the wrappers and frames that it holds, apart from the ignorable additions.
 
 import ./flow { Flow }
-import ./inventory { Inventory }
 import ./tree { Node }
 
 pub type Remains =
@@ -13,20 +12,21 @@ pub type Remains =
 
 // `entries` has the index of each entry, by its node's id.
 pub fn find(
-  original: Inventory,
+  original: Node,
   hidden: Set<Str>,
+  wholes: Set<Str>,
   entries: Map<Str, Size>,
   flow: Flow,
 ) -> Map<Text, Remains> {
   var survey = Survey {
     hidden,
-    wholes: original.wholes,
+    wholes,
     entries,
     flow,
     counts: List.filled(flow.entries.size + 1, 0),
   }
 
-  _ = survey.add(original.root)
+  _ = survey.add(original)
   survey.found
 }
 

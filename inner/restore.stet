@@ -19,7 +19,8 @@ import ./view { Known, content_ids }
 // put back, by their ids.
 pub data Restored { document: Node, broken: Map<Text, Breakage> }
 
-// An edit with its choices and its ordinary wrappers back, and no other part.
+// An edit with its choices and its ordinary wrappers back, and no other part. The general way of
+// placing hidden parts starts from this.
 pub data Framed {
   document: Node,
   broken: Map<Text, Breakage>,
