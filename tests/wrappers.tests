@@ -1,7 +1,7 @@
 // What edits to known wrappers do to the parts around them.
 
 import extensible { Addition }
-import ./notation { parse, saved, summary }
+import ./notation { depending, parse, saved, summary }
 import /inner/samples { outline }
 
 test "an unknown wrapper stays around the content of a known one that's removed" {
@@ -70,6 +70,14 @@ const chart_dropped = "chart was dropped, because plain was edited"
 test "changing a link drops the other options, but not what depends on the content around it" {
   expect summary(readdressed("doc(choice(chart plain(p(link(a)))) count)"))
     == ["doc(choice(plain(p(link(a)))) count)", chart_dropped]
+}
+
+test "a signature covers a link's address only if it names the link" {
+  original = parse("doc(p(link(a)) sig1 sig2)", on: "sig1:p")
+  var edited = parse("doc(p(link(a)))")
+  edited.children[0].children[0].fields["address"] = "new"
+  expect notation.written(depending(original, "sig2", :field("link", "address")), edited)
+    == ["doc(p(link(a)) sig1)", "sig2 was dropped, because the field address of link has changed"]
 }
 
 test "changing a link in an alternative drops the fallback" {
