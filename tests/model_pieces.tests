@@ -106,7 +106,7 @@ fn Marking.has_unmarked(self, node: Node, wrapper: Str) -> Bool {
   ids(node).any(id => @marks(wrapper, id) == false)
 }
 
-// Takes a moved part away from its subject if it breaks rule 10 or 11 there. `moved` is in the
+// Takes a moved part away from its subject if it breaks rule 8 or 10 there. `moved` is in the
 // order of their subjects, and `wrappers` has the divisible ones that were kept, in their original
 // order.
 pub fn Marking.keep_markings(self, edit saved: Node, moved: [Text], wrappers: [Text]) {
