@@ -87,6 +87,15 @@ fn Division.attempt(self, framed: Framed) -> Attempt fails Malformed {
     found = runs.find(framed.document, Marks(@original.root, kept, @origins))
   }
 
+  // Without these steps, the claim about whole parts needs a long search.
+  prove every entry in found.entries { tree.holds(framed.document, entry.node.id) }
+  prove every node in found.marks.wrappers {
+    not parts.is_whole(@original.root, @original.known, node.id)
+  } by {
+    lemmas.whole_is_a_part(@original.root, @original.known)
+    lemmas.root_is_no_part(@original.root, @original.known)
+  }
+
   var broken = copy framed.broken
   for id, why in lost {
     if why is :content_removed and not framed.emptied.has(id) {

@@ -114,12 +114,6 @@ pub proof fn shown_is_not_blank(shown: Node, original: Node, known: Known) {
     if is_within(node, original) and holds(shown, node.id) { not view.is_blank(node, known) }
   }
 
-  prove every each: Node {
-    if is_within(each, shown) { is_all_known(each, known) }
-  } by {
-    known_within(shown, each, known)
-  }
-
   prove every a: Node {
     every b: Node {
       if is_within(a, original) and is_within(b, original) and a.id == b.id { identical(a, b) }
@@ -142,12 +136,6 @@ pub proof fn reached_through(node: Node, child: Node, id: Str, known: Known) {
   }
 
   claim view.is_blank(child, known) or not view.is_blank(node, known)
-}
-
-proof fn known_within(root: Node, node: Node, known: Known) {
-  require is_all_known(root, known), is_within(node, root)
-
-  claim is_all_known(node, known)
 }
 
 pub proof fn index_is_exact(root: Node, nodes: Index) {

@@ -174,7 +174,6 @@ fn Builder.build(edit self, at: Size, source: ProofOnly<Source>) -> Node {
   var row = Row {}
   pieces.add_first(at, edit row, source)
   for nth, child in entry.children {
-    invariant row.is_intact(source) and identical(@pieces, old @pieces)
     invariant if is_plain {
       row.is_plain(pieces) and every id: Text {
         if pieces.is_listed(:first_in(at), id) or any i in 0..nth {

@@ -82,18 +82,6 @@ proof fn subtree_is_whole(pieces: Pieces, node: Node) {
   require tree.is_indexed(node, pieces.original)
 
   claim pieces.adds_only_subtrees(node)
-
-  prove every parent: Text {
-    every child: Text {
-      if holds(node, parent)
-          and pieces.original.has(parent)
-          and tree.has_child(pieces.original[parent], child) {
-        holds(node, child)
-      }
-    }
-  } by {
-    lemmas.holds_its_children(node, pieces.original, parent, child)
-  }
 }
 
 spec fn Row.is_plain(self, pieces: Pieces) -> Bool {

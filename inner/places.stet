@@ -114,7 +114,6 @@ pub fn find(
     finder.add_block(node, edit placing)
   }
 
-  prove every id: Text { finder.entries_by_id.has(id) == has_entry(entries, id) }
   prove if runs.marks.numbers.is_empty() and are_apart(hidden, entries, original) {
     every parent: Node {
       every id: Text {

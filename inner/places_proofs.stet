@@ -101,7 +101,6 @@ proof fn due_from_above(finder: Finder, node: Node, parent: Node, id: Str, origi
   claim finder.is_due(node, id) and not is_blank(node, original.known)
 
   if identical(parent, node) { return }
-  prove every child in node.children { tree.holds(child, child.id) }
   prove every child in node.children {
     if tree.is_within(parent, child) {
       finder.is_due(node, id) and not is_blank(node, original.known)
@@ -109,7 +108,6 @@ proof fn due_from_above(finder: Finder, node: Node, parent: Node, id: Str, origi
   } by {
     lemmas.reached_through(node, child, parent.id, original.known)
     due_from_above(finder, child, parent, id, original)
-    prove view.reaches(child, original.known, child.id)
     prove not finder.is_leaf(child.id)
     prove finder.is_due_through(node, child, id)
   }
@@ -141,7 +139,6 @@ proof fn needed_is_due(finder: Finder, original: Inventory) {
       }
     }
   } by {
-    prove finder.is_leaf(id)
     due_from_above(finder, original.root, parent, id, original)
   }
 }

@@ -112,7 +112,6 @@ pub fn Plan.put_back_all(take self, original: ProofOnly<Inventory>, edited: Node
   }
 
   proof lemmas.whole_is_not_reached(original.root, original.known)
-  proof lemmas.root_is_no_part(original.root, original.known)
   document = @rebuild(edited)
   prove every id: Text {
     if parts.is_part(original.root, original.known, id) {
@@ -144,7 +143,6 @@ pub fn Plan.put_back_frames(take self, original: ProofOnly<Inventory>, edited: N
   hidden = replace(edit @hidden, Set())
   @unchosen.clear()
   document = @rebuild(edited)
-  prove every id: Text { @has_frame(id) == (old self).has_frame(id) }
   prove every frame: Text {
     if (old self).is_due(edited, frame) { @is_due(edited, frame) }
   } by {
@@ -339,7 +337,6 @@ fn Plan.rebuild(self, edited: Node) -> Node {
     starts.push(start)
     frames = @frames.get(rank) else continue
     for done, frame in frames {
-      invariant @adds_only_frames(children, edited)
       invariant every id: Text {
         if any_holds(earlier, id) or @is_due(child, id) or any i in 0..done { frames[i].id == id } {
           any_holds(children, id)

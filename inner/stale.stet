@@ -36,7 +36,6 @@ pub fn foresee(document: Node, original: Inventory) -> Map<Text, Basis> {
   tree.check(document) catch flaw { panic("the trial document is malformed: {flaw}") }
   after = tree.index(document)
   proof lemmas.index_is_closed(original.root, original.index)
-  proof lemmas.choices_are_indexed(original.parts, original.root, original.index, original.known)
   var comparison = Comparison(original.index, after)
   edits = appearance.compare(original.root, document, original.known)
   found = find_stale(original.parts, edit comparison, edits)
@@ -74,9 +73,6 @@ pub fn prune(take document: Node, original: Inventory, forecast: Forecast = Fore
   before = original.index
   unseen = original.parts
   frames = original.frames
-  prove every part in unseen {
-    frames.has(part.id) or parts.is_whole(source.root, source.known, part.id)
-  }
 
   var causes = copy forecast.causes
   if not causes.is_empty() {
@@ -84,8 +80,10 @@ pub fn prune(take document: Node, original: Inventory, forecast: Forecast = Fore
   }
 
   loop {
-    // Each pass takes out only the parts that it has a cause for, and leaves the others whole.
+    // Each pass leaves whole the parts that it keeps.
     invariant is_intact(document, source)
+
+    // It loses nothing without a cause, which is why the report can give each part a reason.
     invariant has_lost_only(document, old document, causes, source)
     invariant every id, cause in causes { parts.lists_reliance(unseen, id, cause) }
 
