@@ -75,6 +75,8 @@ pub fn find(
 ) -> Places {
   from original
 
+  require runs.entries.first() is some(root) and root.node.kind is :core
+
   claim if runs.marks.numbers.is_empty() and are_apart(hidden, runs.entries, original) {
     every parent: Node {
       every id: Text {
